@@ -1,0 +1,15 @@
+// Helpers that let tests make and read bitmaps a pixel at a time.
+import ./bitmap { Bitmap }
+
+pub fn bitmap_where(width: Int, height: Int, is_set: fn(Int, Int) -> Bool) -> Bitmap {
+  var bitmap = Bitmap.blank(width, height)
+  for y in 0..height {
+    for x in 0..width {
+      if is_set(x, y) {
+        bitmap.words[y * width.ceil_div(64) + x / 64] |= u64(1) << (x % 64)
+      }
+    }
+  }
+
+  bitmap
+}
