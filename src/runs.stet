@@ -1,0 +1,93 @@
+// A bitmap's row as runs of set pixels, which are far fewer than the pixels.
+import ./groups { Link }
+
+// The pixels in columns `start..end`.
+pub data Run { start: u32, end: u32 } where start < end
+
+// Visits a row's runs from left to right.
+pub inline fn each_run(row: [u64], visit: fn(Run)) {
+  var start = 0, is_inside = false
+  for at, word in row {
+    var changes = word ^ ((word <<% 1) | u64(is_inside))
+    while changes != 0 {
+      x = at * 64 + changes.trailing_zeros()
+      if is_inside { visit(Run { start: u32(start), end: u32(x) }) } else { start = x }
+      is_inside = not is_inside
+      changes &= changes - 1
+    }
+  }
+
+  if is_inside { visit(Run { start: u32(start), end: u32(row.size * 64) }) }
+}
+
+pub fn runs_of(row: [u64]) -> List<Run> {
+  var runs = List<Run>()
+  each_run(row, run => runs.push(run))
+  runs
+}
+
+// Visits the index of each word that the run is in, and the run's bits in that word.
+inline fn Run.each_word(self, visit: fn(Int, u64)) {
+  last = @end - 1
+  var mask = u64.max_value() <<% (@start % 64)
+  for at in @start / 64..last / 64 {
+    visit(at, mask)
+    mask = u64.max_value()
+  }
+
+  visit(last / 64, mask & (u64.max_value() >> (63 - last % 64)))
+}
+
+// True if any of the run's pixels is set in `row`.
+pub fn Run.meets(self, row: [u64]) -> Bool {
+  var found: u64 = 0
+  @each_word((at, mask) => { found |= row[at] & mask })
+  found != 0
+}
+
+pub fn Run.paint(self, edit row: [u64]) {
+  @each_word((at, mask) => { row[at] |= mask })
+}
+
+// Runs in neighboring rows touch if they share a column or meet at a corner.
+pub spec fn touches(above: [Run], below: [Run], pair: Link) -> Bool {
+  above.get(pair.a) is some(a)
+    and below.get(pair.b) is some(b)
+    and a.start <= b.end
+    and b.start <= a.end
+}
+
+pub spec fn is_in_order(runs: [Run]) -> Bool {
+  every j in 0..runs.size {
+    every i in 0..j { runs[i].end < runs[j].start }
+  }
+}
+
+// Returns the pairs of runs that touch, as positions in `above` and `below`.
+pub fn touching(above: [Run], below: [Run]) -> List<Link> {
+  claim every pair in result { touches(above, below, pair) }
+  claim if is_in_order(above) and is_in_order(below) {
+    every pair: Link {
+      if touches(above, below, pair) { result.has(pair) }
+    }
+  }
+
+  var pairs = List<Link>(), a: u32 = 0, b: u32 = 0
+  while a < above.size and b < below.size {
+    invariant every pair in pairs { touches(above, below, pair) }
+    invariant if is_in_order(above) and is_in_order(below) {
+      every pair: Link {
+        if touches(above, below, pair) { pairs.has(pair) or (pair.a >= a and pair.b >= b) }
+      }
+    }
+
+    if above[a].start <= below[b].end and below[b].start <= above[a].end {
+      pairs.push(Link { a, b })
+    }
+
+    // The run that ends first can't touch anything further right.
+    if above[a].end < below[b].end { a += 1 } else { b += 1 }
+  }
+
+  pairs
+}
