@@ -13,3 +13,9 @@ pub fn bitmap_where(width: Int, height: Int, is_set: fn(Int, Int) -> Bool) -> Bi
 
   bitmap
 }
+
+// Sets the pixels whose character in the drawing is one of `set`.
+pub fn bitmap_of(drawing: Str, set: Str = "#") -> Bitmap {
+  rows = drawing.lines()
+  bitmap_where(rows[0].size, rows.size, (x, y) => set.bytes.has(rows[y][x]))
+}
