@@ -1,0 +1,161 @@
+// Reads scans in the binary PGM and PPM formats, and writes pages as binary PBM.
+import ./bitmap { Bitmap }
+import ./scan { Scan, Side }
+
+pub table Problem | message: LogLine {
+  wrong_format    | "not a binary PGM or PPM picture"
+  bad_size        | "the width and the height have to be from 1 to 2147483647"
+  bad_white       | "the maximum sample has to be from 1 to 65535"
+  too_bright      | "a sample is above the header's maximum"
+  cut_short       | "the picture is cut short"
+  extra_data      | "there's more data after the picture"
+}
+
+type White = Int where 1 <= it <= 65_535
+
+data Header { is_color: Bool, width: Side, height: Side, white: White }
+
+fn Header.sample_bytes(self) -> Int {
+  if @white > 255 { 2 } else { 1 }
+}
+
+fn Header.pixel_bytes(self) -> Int {
+  @sample_bytes() * if @is_color { 3 } else { 1 }
+}
+
+// The input that has arrived, of which the bytes before `at` are used up.
+type Input { bytes: List<u8> = [], at: Size = 0 }
+
+// Waits for at least `count` unused bytes. Returns false if the input ends first.
+fn Input.fill<E>(edit self, count: Int, next: fn() -> List<u8>? fails E) -> Bool {
+  while @bytes.size - @at < count {
+    piece = next() else return false
+    @bytes = if @at == @bytes.size { piece } else { concat([@bytes[@at..], piece]) }
+    @at = 0
+  }
+
+  true
+}
+
+// Decodes the file whose pieces `next` returns, until it returns none. Pixels are turned to gray as
+// they arrive, so the file is never held whole, and a false header can't claim any memory.
+pub fn decode<E>(next: fn() -> List<u8>? fails E) -> Scan {
+  var input = Input {}
+  header = read_header(() => {
+    if not input.fill(1, next) { fail Problem.cut_short }
+    input.at += 1
+    input.bytes[input.at - 1]
+  })
+
+  gray_by_sample = List.filled_by(header.white + 1, sample => to_gray(sample, header.white))
+  pixel_count = header.width * header.height
+  var pixels = List<u8>()
+  while pixels.size < pixel_count {
+    if not input.fill(header.pixel_bytes(), next) { fail Problem.cut_short }
+    count = min((input.bytes.size - input.at) / header.pixel_bytes(), pixel_count - pixels.size)
+    end = input.at + count * header.pixel_bytes()
+    add_pixels(header, input.bytes[input.at..end], gray_by_sample, edit pixels)
+    input.at = end
+  }
+
+  // A file may hold several pictures, and to drop the later ones quietly would lose pages.
+  while input.fill(1, next) {
+    if not input.bytes[input.at].is_space() { fail Problem.extra_data }
+    input.at += 1
+  }
+
+  Scan { width: header.width, height: header.height, pixels }
+}
+
+fn read_header<E>(next_byte: fn() -> u8 fails E) -> Header {
+  if next_byte() != 'P' { fail Problem.wrong_format }
+  kind = next_byte()
+  if kind is not '5' | '6' or not skip_comment(next_byte).is_space() { fail Problem.wrong_format }
+
+  width = read_number(next_byte) else fail Problem.bad_size
+  height = read_number(next_byte) else fail Problem.bad_size
+  maximum = read_number(next_byte) else fail Problem.bad_white
+  white = White.of(maximum) else fail Problem.bad_white
+  Header { is_color: kind == '6', width, height, white }
+}
+
+// Returns the next byte, or if that starts a comment, the line ending after it.
+fn skip_comment<E>(next_byte: fn() -> u8 fails E) -> u8 {
+  var byte = next_byte()
+  if byte == '#' {
+    while byte is not '\n' | '\r' { byte = next_byte() }
+  }
+
+  byte
+}
+
+// Reads a positive number, and just one space after it, since the first pixel may look like
+// another.
+fn read_number<E>(next_byte: fn() -> u8 fails E) -> Side? {
+  var byte = skip_comment(next_byte), number: u32 = 0
+  while byte.is_space() { byte = skip_comment(next_byte) }
+  while not byte.is_space() {
+    digit = try byte.to_digit(10)
+    number = try u32.of(Int(number) * 10 + digit)
+    byte = skip_comment(next_byte)
+  }
+
+  Side.of(number)
+}
+
+fn to_gray(sample: Size, white: White) -> u8 {
+  require sample <= white
+
+  // It's the nearest of the 256 levels.
+  claim 2 * (Int(result) * white - sample * 255).abs() <= white
+
+  u8((sample * 255 + white / 2) / white)
+}
+
+simd fn add_pixels(header: Header, bytes: [u8], gray_by_sample: [u8], edit pixels: List<u8>) {
+  if header.white == 255 and not header.is_color {
+    pixels.extend(bytes)
+    return
+  }
+
+  var samples = List<u16>.filled(bytes.size / header.sample_bytes(), 0)
+  if header.sample_bytes() == 1 {
+    for at in 0..samples.size { samples[at] = bytes[at] }
+  } else {
+    for at in 0..samples.size {
+      samples[at] = (u16(bytes[2 * at]) << 8) | u16(bytes[2 * at + 1])
+    }
+  }
+
+  var brightest: u16 = 0
+  for sample in samples { brightest = max(brightest, sample) }
+  if brightest > header.white { fail Problem.too_bright }
+
+  if header.is_color { samples = brightness_of(samples) }
+  start = pixels.size
+  pixels.grow_by(samples.size, 0)
+  edit added = pixels[start..]
+  for at, sample in samples { added[at] = gray_by_sample[sample] }
+}
+
+// Mixes red, green and blue by the weights of ITU-R BT.601.
+simd fn brightness_of(colors: [u16]) -> List<u16> {
+  var mixed = List<u16>.filled(colors.size / 3, 0)
+  for at in 0..mixed.size {
+    sum = 77 * u32(colors[3 * at]) + 150 * u32(colors[3 * at + 1]) + 29 * u32(colors[3 * at + 2])
+    mixed[at] = u16((sum + 128) / 256)
+  }
+
+  mixed
+}
+
+// Passes a PBM file to `add`, a piece at a time. Set pixels are black.
+pub fn encode<E>(page: Bitmap, add: fn([u8]) fails E) {
+  add("P4\n{page.width} {page.height}\n")
+
+  var bytes = List<u8>.filled(page.words_per_row() * 8, 0)
+  for y in 0..page.height {
+    for at, word in page.row(y) { bytes.store_be64(at * 8, word.reverse_bits()) }
+    add(bytes[..page.width.ceil_div(8)])
+  }
+}
