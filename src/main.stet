@@ -1,7 +1,9 @@
-// The command: it reads a scan, separates the ink from the paper, and saves the clean page.
+// The command: it reads a scan, separates the ink from the paper, saves the clean page and prints
+// where its lines are.
 import cli
 import cores
 import io
+import ./lines
 import ./marks { Percent, Thresholds, Tiling, Window }
 import ./netpbm
 import ./scan { Scan }
@@ -10,7 +12,7 @@ import ./strokes
 type ThreadCount = Int where it >= 1
 
 // Separates ink from stained paper. Reads SCAN, a binary PGM or PPM file or - for standard input,
-// and saves the clean PAGE as PBM.
+// saves the clean PAGE as PBM, and prints the box around each line of text.
 data Options {
   scan: cli.FileOrDash,
   page: cli.File,
@@ -48,6 +50,15 @@ fn mark_ink(take scan: Scan, options: Options) -> marks.Marks {
   marks.mark(scan, thresholds, Tiling.for_width(scan.width))
 }
 
+fn describe(found: [lines.Line]) -> Text {
+  var text = "left\ttop\twidth\theight\n"
+  for line in found {
+    text.add("{line.left}\t{line.top}\t{line.right - line.left}\t{line.bottom - line.top}\n")
+  }
+
+  text
+}
+
 fn main() -> u8 {
   // Nothing is saved unless the whole scan was read.
   claim before io.save_with(_, _, _) { read_scan returned _ }
@@ -67,6 +78,10 @@ fn main() -> u8 {
   page = strokes.follow(marked, strokes.strip_rows_for(marked.ink.width))
   io.save_with(options.page.path(), add => netpbm.encode(page, add)) catch e {
     return io.report(3, "ink: the page wasn't saved: {e}")
+  }
+
+  io.write_stdout(describe(lines.find(page))) catch e {
+    return io.report(3, "ink: the lines weren't printed: {e}")
   }
 
   0

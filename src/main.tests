@@ -47,7 +47,8 @@ fn with_scan(scene: fn()) {
 test "the page has the strong ink, and the faint ink that connects to it" with scenarios {
   options = each("", " -j 1", " --threads 3")
   with_scan(() => {
-    expect run_command("scan page{options}") == CommandResult {}
+    expect run_command("scan page{options}")
+      == CommandResult { stdout: "left\ttop\twidth\theight\n2\t1\t9\t7\n" }
     expect read_file_bytes("page") == page_file("#+")
   })
 }

@@ -27,7 +27,7 @@ pub fn runs_of(row: [u64]) -> List<Run> {
 }
 
 // Visits the index of each word that the run is in, and the run's bits in that word.
-inline fn Run.each_word(self, visit: fn(Int, u64)) {
+pub inline fn Run.each_word(self, visit: fn(Int, u64)) {
   last = @end - 1
   var mask = u64.max_value() <<% (@start % 64)
   for at in @start / 64..last / 64 {

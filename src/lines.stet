@@ -1,0 +1,173 @@
+// Finds the lines of text on a clean page.
+//
+// A row through the middle of a line crosses many strokes, and a row between lines crosses few. So
+// the page is cut into bands at the valleys of that count. Strokes are counted and not pixels, so
+// that a blot or a black margin weighs no more than a letter's stem.
+import parallel
+import ./bitmap { Bitmap }
+import ./runs { Run, runs_of }
+
+// The pixels in columns `left..right` of rows `top..bottom`.
+pub data Line { left: Int, top: Int, right: Int, bottom: Int }
+
+fn Line.joined_with(self, other: Line) -> Line {
+  Line {
+    left: min(@left, other.left),
+    top: min(@top, other.top),
+    right: max(@right, other.right),
+    bottom: max(@bottom, other.bottom),
+  }
+}
+
+// The rows `top..bottom`.
+data Rows { top: Size, bottom: Size } where top < bottom
+
+fn Rows.height(self) -> Size { @bottom - @top }
+
+fn Rows.gap_to(self, other: Rows) -> Int { max(other.top - @bottom, @top - other.bottom) }
+
+// The rows between two valleys. In a line of text, the body is as tall as the small letters.
+data Band { rows: Rows, body: Rows, peak: Int, crossings: Int }
+
+// A valley has at most a third as many crossings as the peaks on both sides.
+const valley_ratio = 3
+
+// Writing can't be read at less than this height in pixels.
+const min_body_height = 4
+
+// Returns the box around each line's ink, from the top line down.
+pub fn find(page: Bitmap) -> List<Line> {
+  crossings = parallel.filled_by(page.height, y => count_strokes(page.row(y)))
+  bands = text_bands(cut_at_valleys(crossings))
+  parallel.map(bands, band => box_of(page, band)).filter_map(line => line)
+}
+
+simd fn count_strokes(row: [u64]) -> Int {
+  var count = 0, before: u64 = 0
+  for word in row {
+    count += (word & ~((word <<% 1) | (before >> 63))).count_ones()
+    before = word
+  }
+
+  count
+}
+
+fn cut_at_valleys(crossings: [Int]) -> List<Band> {
+  // The valley is the lowest ground since the peak. If it's flat, the cut goes in its middle.
+  var bands = List<Band>(), top = 0, peak = 0, valley = 0, valley_start = 0, valley_end = 0
+  for y, count in crossings {
+    if peak > 0 and count > valley and min(peak, count) >= valley_ratio * valley {
+      cut = (valley_start + valley_end) / 2
+      bands.push(Band(crossings, Rows { top, bottom: cut }, peak))
+      (top, peak) = (cut, 0)
+    }
+
+    if count > peak or count < valley { (valley, valley_start) = (count, y) }
+    if count == valley { valley_end = y + 1 }
+    peak = max(peak, count)
+  }
+
+  if peak > 0 {
+    bands.push(Band(crossings, Rows { top, bottom: crossings.size }, peak))
+  }
+
+  bands
+}
+
+fn Band.new(crossings: [Int], rows: Rows, peak: Int) -> Band {
+  var top = rows.top, bottom = rows.bottom
+  while crossings[top] * valley_ratio <= peak { top += 1 }
+  while crossings[bottom - 1] * valley_ratio <= peak { bottom -= 1 }
+  Band { rows, body: Rows { top, bottom }, peak, crossings: crossings[top..bottom].sum() }
+}
+
+// Keeps the bands that could be lines. The others hold dots, accents, rules or specks, and each
+// joins the nearer line if it's within that line's reach.
+fn text_bands(bands: [Band]) -> List<Band> {
+  usual = usual_body_height(bands) else return []
+  var kept = bands.filter(band => band.could_be_line(usual))
+  for small in bands {
+    if small.could_be_line(usual) { continue }
+    below = kept.partition_point(band => band.body.top < small.body.top)
+    edit neighbors = kept[max(below - 1, 0)..min(below + 1, kept.size)]
+    nearer = neighbors.find_min_by(band => band.body.gap_to(small.body)) else continue
+    edit line = neighbors[nearer]
+    if line.body.gap_to(small.body) < line.body.height() {
+      line.rows = Rows {
+        top: min(line.rows.top, small.rows.top),
+        bottom: max(line.rows.bottom, small.rows.bottom),
+      }
+    }
+  }
+
+  kept
+}
+
+fn Band.could_be_line(self, usual_height: Size) -> Bool {
+  @peak >= 2 and @body.height() >= max(usual_height / 3, min_body_height)
+}
+
+// The median, with each band weighed by its crossings so that many specks can't outvote the text.
+fn usual_body_height(bands: [Band]) -> Size? {
+  var remaining = bands.sum(band => band.crossings) / 2
+  for band in bands.sorted_by(band => band.body.height()) {
+    remaining -= band.crossings
+    if remaining < 0 { return band.body.height() }
+  }
+
+  none
+}
+
+// Returns the box around a band's writing, or none if it has only specks.
+fn box_of(page: Bitmap, band: Band) -> Line? {
+  columns = try written_columns(page, band.body)
+
+  // Ascenders and descenders go no further than this, though the band may take in a whole margin.
+  reach = 2 * band.body.height()
+  var line: Line? = none
+  for y in max(band.rows.top, band.body.top - reach)..min(
+    band.rows.bottom,
+    band.body.bottom + reach,
+  ) {
+    row = page.row(y)
+    columns.each_word((at, mask) => {
+      ink = row[at] & mask
+      if ink == 0 { return }
+      part = Line {
+        left: at * 64 + ink.trailing_zeros(),
+        top: y,
+        right: at * 64 + ink.bit_width(),
+        bottom: y + 1,
+      }
+
+      line = part.joined_with(line else part)
+    })
+  }
+
+  line
+}
+
+// Returns the columns from the first word to the last, and a little more for strokes that overhang.
+// A mark that stands alone and is much narrower than a letter, such as a speck, is no word.
+fn written_columns(page: Bitmap, body: Rows) -> Run? {
+  var has_ink = List<u64>.filled(page.words_per_row(), 0)
+  for y in body.top..body.bottom {
+    for at, word in page.row(y) { has_ink[at] |= word }
+  }
+
+  runs = runs_of(has_ink)
+  var left: Int? = none, right = 0, first = 0, inked = 0
+  for index, run in runs {
+    inked += run.end - run.start
+    if runs.get(index + 1) is some(next) and next.start - run.end <= 2 * body.height() { continue }
+    if 2 * inked >= body.height() {
+      left = left else runs[first].start
+      right = run.end
+    }
+
+    (first, inked) = (index + 1, 0)
+  }
+
+  start = max((try left) - body.height(), 0)
+  Run { start: u32(start), end: u32(min(right + body.height(), page.width)) }
+}
