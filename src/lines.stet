@@ -6,6 +6,7 @@
 import parallel
 import ./bitmap { Bitmap }
 import ./runs { Run, runs_of }
+import ./tilt { Leveled }
 
 // The pixels in columns `left..right` of rows `top..bottom`.
 pub data Line { left: Int, top: Int, right: Int, bottom: Int }
@@ -37,9 +38,10 @@ const min_body_height = 4
 
 // Returns the box around each line's ink, from the top line down.
 pub fn find(page: Bitmap) -> List<Line> {
-  crossings = parallel.filled_by(page.height, y => count_strokes(page.row(y)))
+  leveled = tilt.level(page)
+  crossings = parallel.filled_by(leveled.bitmap.height, y => count_strokes(leveled.bitmap.row(y)))
   bands = text_bands(cut_at_valleys(crossings))
-  parallel.map(bands, band => box_of(page, band)).filter_map(line => line)
+  parallel.map(bands, band => box_of(leveled, band)).filter_map(line => line)
 }
 
 simd fn count_strokes(row: [u64]) -> Int {
@@ -118,9 +120,9 @@ fn usual_body_height(bands: [Band]) -> Size? {
   none
 }
 
-// Returns the box around a band's writing, or none if it has only specks.
-fn box_of(page: Bitmap, band: Band) -> Line? {
-  columns = try written_columns(page, band.body)
+// Returns the box around a band's writing on the original page, or none if it has only specks.
+fn box_of(leveled: Leveled, band: Band) -> Line? {
+  columns = try written_columns(leveled.bitmap, band.body)
 
   // Ascenders and descenders go no further than this, though the band may take in a whole margin.
   reach = 2 * band.body.height()
@@ -129,15 +131,15 @@ fn box_of(page: Bitmap, band: Band) -> Line? {
     band.rows.bottom,
     band.body.bottom + reach,
   ) {
-    row = page.row(y)
+    row = leveled.bitmap.row(y)
     columns.each_word((at, mask) => {
       ink = row[at] & mask
       if ink == 0 { return }
       part = Line {
         left: at * 64 + ink.trailing_zeros(),
-        top: y,
+        top: y - leveled.shifts[at],
         right: at * 64 + ink.bit_width(),
-        bottom: y + 1,
+        bottom: y - leveled.shifts[at] + 1,
       }
 
       line = part.joined_with(line else part)

@@ -69,3 +69,15 @@ test "whatever is on a page, each box is inside it" (seed: u32) {
     expect 0 <= line.left < line.right <= width and 0 <= line.top < line.bottom <= page.height
   }
 }
+
+test "tilted lines are told apart, though no blank row lies between them" {
+  drop = each(-50, -23, 0, 9, 50)
+  page = bitmap_where(641, 200, (x, y) => {
+    level_y = y - 60 - drop * x / 640
+    x % 5 == 0 and 0 <= level_y < 72 and level_y % 24 < 12
+  })
+
+  expect find(page) == [60, 84, 108].map(top => {
+    Line { left: 0, top: top + min(drop, 0), right: 641, bottom: top + 12 + max(drop, 0) }
+  })
+}
