@@ -87,9 +87,14 @@ fn Band.new(crossings: [Int], rows: Rows, peak: Int) -> Band {
 // joins the nearer line if it's within that line's reach.
 fn text_bands(bands: [Band]) -> List<Band> {
   usual = usual_body_height(bands) else return []
-  var kept = bands.filter(band => band.could_be_line(usual))
-  for small in bands {
-    if small.could_be_line(usual) { continue }
+  var kept = List<Band>(), others = List<Band>()
+  for index, band in bands {
+    is_fringe =
+      bands[max(index - 1, 0)..min(index + 2, bands.size)].any(near => band.is_fringe_of(near))
+    if band.could_be_line(usual) and not is_fringe { kept.push(band) } else { others.push(band) }
+  }
+
+  for small in others {
     below = kept.partition_point(band => band.body.top < small.body.top)
     edit neighbors = kept[max(below - 1, 0)..min(below + 1, kept.size)]
     nearer = neighbors.find_min_by(band => band.body.gap_to(small.body)) else continue
@@ -107,6 +112,14 @@ fn text_bands(bands: [Band]) -> List<Band> {
 
 fn Band.could_be_line(self, usual_height: Size) -> Bool {
   @peak >= 2 and @body.height() >= max(usual_height / 3, min_body_height)
+}
+
+// Dots and ascenders can be as tall as small writing, but they sit right against a much fuller
+// band.
+fn Band.is_fringe_of(self, other: Band) -> Bool {
+  3 * @crossings <= other.crossings
+    and 2 * @body.gap_to(other.body) < other.body.height()
+    and @peak < other.peak
 }
 
 // The median, with each band weighed by its crossings so that many specks can't outvote the text.

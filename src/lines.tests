@@ -81,3 +81,8 @@ test "tilted lines are told apart, though no blank row lies between them" {
     Line { left: 0, top: top + min(drop, 0), right: 641, bottom: top + 12 + max(drop, 0) }
   })
 }
+
+test "tall accents aren't a line of their own" {
+  page = bitmap_where(60, 20, (x, y) => (y < 5 and x % 12 == 0) or (7 <= y < 19 and x % 4 == 0))
+  expect find(page) == [Line { left: 0, top: 0, right: 57, bottom: 19 }]
+}
