@@ -5,7 +5,7 @@
 // that a blot or a black margin weighs no more than a letter's stem.
 import parallel
 import ./bitmap { Bitmap }
-import ./runs { Run, runs_of }
+import ./runs { Run, count_runs, runs_of }
 import ./tilt { Leveled }
 
 // The pixels in columns `left..right` of rows `top..bottom`.
@@ -39,19 +39,9 @@ const min_body_height = 4
 // Returns the box around each line's ink, from the top line down.
 pub fn find(page: Bitmap) -> List<Line> {
   leveled = tilt.level(page)
-  crossings = parallel.filled_by(leveled.bitmap.height, y => count_strokes(leveled.bitmap.row(y)))
+  crossings = parallel.filled_by(leveled.bitmap.height, y => count_runs(leveled.bitmap.row(y)))
   bands = text_bands(cut_at_valleys(crossings))
   parallel.map(bands, band => box_of(leveled, band)).filter_map(line => line)
-}
-
-simd fn count_strokes(row: [u64]) -> Int {
-  var count = 0, before: u64 = 0
-  for word in row {
-    count += (word & ~((word <<% 1) | (before >> 63))).count_ones()
-    before = word
-  }
-
-  count
 }
 
 fn cut_at_valleys(crossings: [Int]) -> List<Band> {

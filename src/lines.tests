@@ -86,3 +86,12 @@ test "tall accents aren't a line of their own" {
   page = bitmap_where(60, 20, (x, y) => (y < 5 and x % 12 == 0) or (7 <= y < 19 and x % 4 == 0))
   expect find(page) == [Line { left: 0, top: 0, right: 57, bottom: 19 }]
 }
+
+test "a scanner's level black border doesn't hide the tilt of the writing" {
+  page = bitmap_where(641, 200, (x, y) => {
+    level_y = y - 60 - 40 * x / 640
+    y < 30 or (x % 5 == 0 and 0 <= level_y < 72 and level_y % 24 < 12)
+  })
+
+  expect find(page) == [60, 84, 108].map(top => Line { left: 0, top, right: 641, bottom: top + 52 })
+}

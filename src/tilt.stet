@@ -2,6 +2,7 @@
 // enough to run each line into the rows of the next.
 import parallel
 import ./bitmap { Bitmap }
+import ./runs { count_runs }
 
 // A page with each column of words moved down by its shift, so that the lines run along rows.
 pub data Leveled { bitmap: Bitmap, shifts: List<Size> }
@@ -38,9 +39,10 @@ const max_slabs = 64
 const steps_each_way = 64
 
 // Returns how many rows lower a line is at the page's right edge than at its left. It's the drop
-// that packs the ink into the fewest rows, up to a slope of 1 in 11, which is about five degrees.
+// that packs the strokes into the fewest rows, up to a slope of 1 in 11, which is about five
+// degrees.
 fn measure_drop(page: Bitmap) -> Int {
-  slabs = ink_by_slab(page)
+  slabs = crossings_by_slab(page)
   steepest = min(page.width / 11, page.height)
 
   // Search coarsely, and then more finely around the best so far.
@@ -58,26 +60,18 @@ fn measure_drop(page: Bitmap) -> Int {
   best
 }
 
-// Cuts the page into upright slabs, and counts the ink in each row of each.
-fn ink_by_slab(page: Bitmap) -> List<List<u32>> {
+// Cuts the page into upright slabs, and counts the strokes that each row of each one crosses. If it
+// counted pixels, a scanner's black border would outweigh the writing.
+fn crossings_by_slab(page: Bitmap) -> List<List<u32>> {
   stride = page.words_per_row()
   count = min(stride, max_slabs)
-  parallel.filled_by(
-    count,
-    slab => ink_by_row(page, slab * stride / count, (slab + 1) * stride / count),
-  )
+  parallel.filled_by(count, slab => {
+    (first, end) = (slab * stride / count, (slab + 1) * stride / count)
+    List.filled_by(page.height, y => u32(count_runs(page.row(y)[first..end])))
+  })
 }
 
-simd fn ink_by_row(page: Bitmap, first_word: Size, end_word: Size) -> List<u32> {
-  var counts = List<u32>.filled(page.height, 0)
-  for y in 0..page.height {
-    for word in page.row(y)[first_word..end_word] { counts[y] += u32(word.count_ones()) }
-  }
-
-  counts
-}
-
-// The sum of the squares of the leveled rows' ink.
+// The sum of the squares of the leveled rows' crossings.
 fn sharpness(slabs: [List<u32>], drop: Int) -> i128 {
   var counts = List<u32>.filled(slabs[0].size + drop.abs(), 0)
   for index, slab in slabs {
