@@ -153,7 +153,6 @@ fn box_of(leveled: Leveled, band: Band) -> Line? {
 }
 
 // Returns the columns from the first word to the last, and a little more for strokes that overhang.
-// A mark that stands alone and is much narrower than a letter, such as a speck, is no word.
 fn written_columns(page: Bitmap, body: Rows) -> Run? {
   var has_ink = List<u64>.filled(page.words_per_row(), 0)
   for y in body.top..body.bottom {
@@ -161,18 +160,37 @@ fn written_columns(page: Bitmap, body: Rows) -> Run? {
   }
 
   runs = runs_of(has_ink)
-  var left: Int? = none, right = 0, first = 0, inked = 0
+  var left: Int? = none, right = 0, first = 0, inked_columns = 0
   for index, run in runs {
-    inked += run.end - run.start
+    inked_columns += run.end - run.start
     if runs.get(index + 1) is some(next) and next.start - run.end <= 2 * body.height() { continue }
-    if 2 * inked >= body.height() {
-      left = left else runs[first].start
-      right = run.end
+    cluster = Run { start: runs[first].start, end: run.end }
+    if is_writing(page, body, cluster, inked_columns) {
+      left = left else cluster.start
+      right = cluster.end
     }
 
-    (first, inked) = (index + 1, 0)
+    (first, inked_columns) = (index + 1, 0)
   }
 
   start = max((try left) - body.height(), 0)
   Run { start: u32(start), end: u32(min(right + body.height(), page.width)) }
+}
+
+// A ruled margin is much narrower than a letter. Specks have less ink than two stems, or cover less
+// than a twentieth of the area that they're spread over.
+fn is_writing(page: Bitmap, body: Rows, cluster: Run, inked_columns: Int) -> Bool {
+  ink = count_ink(page, body, cluster)
+  area = body.height() * Int(cluster.end - cluster.start)
+  2 * inked_columns >= body.height() and ink >= 2 * body.height() and ink >= area / 20
+}
+
+fn count_ink(page: Bitmap, rows: Rows, columns: Run) -> Int {
+  var count = 0
+  for y in rows.top..rows.bottom {
+    row = page.row(y)
+    columns.each_word((at, mask) => { count += (row[at] & mask).count_ones() })
+  }
+
+  count
 }

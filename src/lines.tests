@@ -95,3 +95,7 @@ test "a scanner's level black border doesn't hide the tilt of the writing" {
 
   expect find(page) == [60, 84, 108].map(top => Line { left: 0, top, right: 641, bottom: top + 52 })
 }
+
+test "scattered specks aren't a line" {
+  expect find(bitmap_where(60, 20, (x, y) => 5 <= y < 11 and x % 30 == 5 * (y - 5))) == []
+}
