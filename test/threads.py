@@ -1,0 +1,30 @@
+#!/usr/bin/env python3
+"""Checks that real threads, in any number, give the same page and the same lines."""
+import os
+import random
+import subprocess
+
+import manuscript
+
+
+def clean(threads):
+    # STET_CORES lets the count go above this machine's.
+    lines = subprocess.check_output(
+        [os.environ["PROGRAM"], "scan.pgm", "page.pbm", "--threads", str(threads)],
+        env={**os.environ, "STET_CORES": "16"})
+    with open("page.pbm", "rb") as file:
+        return file.read(), lines
+
+
+# In the maze, 40% of the pixels are faint and a few are strong, so shapes wind through every seam.
+shades = bytes([0] + [150] * 102 + [220] * 153)
+noise = random.Random(1)
+maze = [noise.randbytes(8001).translate(shades) for _ in range(5000)]
+writing = [row * 6 for row in manuscript.Manuscript().rows()] * 6
+
+for rows in maze, writing:
+    manuscript.save("scan.pgm", rows)
+    expected = clean(1)
+    assert len(set(expected[0])) > 50, "the page is all but blank"
+    for threads in 2, 3, 4, 7, 16:
+        assert clean(threads) == expected, f"{threads} threads differ from one"
