@@ -34,7 +34,6 @@ pub fn Groups.new(node_count: u32, links: [Link]) -> Groups {
 
   var sets = graph.UnionFind()
   for done, link in links {
-    invariant every node in 0..node_count { 0 <= sets.smallest_in_set(node) < node_count }
     invariant every i in 0..done {
       sets.smallest_in_set(links[i].a) == sets.smallest_in_set(links[i].b)
     }

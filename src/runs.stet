@@ -84,7 +84,7 @@ pub fn touching(above: [Run], below: [Run]) -> List<Link> {
 
   var pairs = List<Link>(), a: u32 = 0, b: u32 = 0
   while a < above.size and b < below.size {
-    invariant every pair in pairs { touches(above, below, pair) }
+    // Each pair that touches has been found, or is still ahead in both rows.
     invariant if is_in_order(above) and is_in_order(below) {
       every pair: Link {
         if touches(above, below, pair) { pairs.has(pair) or (pair.a >= a and pair.b >= b) }

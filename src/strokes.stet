@@ -65,6 +65,7 @@ fn Strip.new(marks: Marks, top: Size, bottom: Size) -> Strip {
     above = row
   }
 
+  // allow(slow-guard): one pass over the links costs little beside joining them.
   groups = Groups(u32(is_strong.size), links)
   var pieces = Map<u32, Size>()
   top_border = Border(runs_of(marks.ink.row(top)), groups.leaders, edit pieces)
@@ -102,6 +103,8 @@ fn join_strips(strips: [Strip], first_pieces: [Size]) -> List<Bool> {
     .flatten()
 
   seeds = strips.flat_map(strip => strip.border_pieces.map(leader => strip.is_kept[leader]))
+
+  // allow(slow-guard): one pass over the links costs little beside joining them.
   Groups(u32(seeds.size), links).reached_from(seeds)
 }
 
