@@ -12,3 +12,15 @@
 4. A pixel is judged only against the paper around it, so a stain or a shadow elsewhere can't change its mark.
 5. A damaged scan is refused, and never turned into part of a page.
 6. The scan is never overwritten, and a page is saved whole or not at all.
+
+## Other rules
+- A window stops at the page's edge, and uses only the pixels that are there.
+- A pixel that's exactly at a threshold doesn't pass it.
+- A solid dark area that's wider than the window counts as stained paper, so only its rim is kept.
+- A dark speck is a strong mark. So it stays, along with any faint writing that touches it.
+- Color and deeper samples are turned into 256 gray levels first.
+- A file with a second picture, or anything but white space after the first, is refused.
+- An existing page file is replaced.
+- Lines run across the page, and share one tilt of up to about five degrees. The saved page isn't straightened, so tilted lines' boxes can overlap.
+- A line has to cross two strokes. Its small letters have to be at least 4 pixels tall, and a third as tall as is usual on that page. Other marks stay on the page, but aren't a line of their own.
+- Dots and accents are in the box of the nearer line.
