@@ -28,7 +28,7 @@ It exits with 1 for a damaged scan, 2 for a wrong command line or a file that ca
 3. `strokes` groups the ink in each strip of rows, joins the groups across the seams, and keeps those that have a strong pixel. Nothing is dropped for its size.
 4. `tilt` and `lines` level the writing, and cut it at the gaps between lines.
 
-On four cores, a gray scan of a billion pixels of writing takes about 2.5 seconds and 1.3 GB. The slowest one tried at that size, a checkerboard, takes 12 seconds and 3.4 GB.
+On four cores, a gray scan of a billion pixels of writing takes 2 to 4 seconds and 1.3 GB. The slowest one tried at that size, a checkerboard, takes 12 seconds and 3.4 GB.
 
 ## What's proved, and what's tested
 Proved:
