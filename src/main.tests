@@ -1,4 +1,5 @@
 // These tests run the real main on a simulated machine.
+import random
 import server/scenarios {
   CommandResult, check_all_or_nothing, read_file_bytes, run_command, write_file,
 }
@@ -103,5 +104,90 @@ test "whatever fails, the page is the old one or the new one" with scenarios {
   with_scan(() => {
     write_file("page", "old")
     check_all_or_nothing("scan page")
+  })
+}
+
+// Returns what the command prints for a scan whose samples go up to `white`.
+fn lines_printed(
+  width: Int,
+  height: Int,
+  white: Int,
+  options: Str,
+  sample_at: fn(Int, Int) -> Int,
+) -> Text {
+  samples = List.filled_by(width * height, at => u8(sample_at(at % width, at / width)))
+  write_file("scan", concat(["P5 {width} {height} {white}\n", samples]))
+  ran = run_command("scan page{options}")
+  expect ran.exit_code == 0
+  ran.stdout
+}
+
+const heading = "left\ttop\twidth\theight\n"
+
+// Three lines of stems that fill 62 by 44 pixels, out of 126. Their ink is gray 40, which is as
+// dark as a backdrop.
+fn three_lines(x: Int, y: Int) -> Int {
+  (left, right) = if y < 18 { (0, 62) } else if y < 36 { (0, 17) } else { (5, 62) }
+  if left <= x < right and 0 <= y < 44 and x % 5 < 2 and y % 18 < 8 { 20 } else { 110 }
+}
+
+fn three_boxes(left: Int, top: Int) -> Text {
+  "{heading}{left}\t{top}\t62\t8\n{left}\t{top + 18}\t17\t8\n{left + 5}\t{top + 36}\t57\t8\n"
+}
+
+test "a plain or grainy surround only moves the lines" with scenarios {
+  (border, grain, options) =
+    each((12, 0, ""), (30, 3, " --window 15"), (30, 3, " --window 15 -j 1"))
+  var rng = random.new(1)
+  with_scan(() => {
+    printed = lines_printed(110 + 2 * border, 90 + 2 * border, 126, options, (x, y) => {
+      if 0 <= x - border < 110 and 0 <= y - border < 90 {
+        three_lines(x - border - 22, y - border - 22)
+      } else {
+        9 - grain + rng.below(2 * grain + 1)
+      }
+    })
+
+    expect printed == three_boxes(border + 22, border + 22)
+  })
+}
+
+test "a backdrop along one edge is no part of a line" with scenarios {
+  var rng = random.new(1)
+  with_scan(() => {
+    printed = lines_printed(146, 90, 126, " --window 15", (x, y) => {
+      if x < 110 { three_lines(x - 22, y - 22) } else { 6 + rng.below(7) }
+    })
+
+    expect printed == three_boxes(22, 22)
+  })
+}
+
+test "a blank leaf on a backdrop has no lines" with scenarios {
+  var rng = random.new(1)
+  with_scan(() => {
+    printed = lines_printed(130, 110, 126, " --window 15", (x, y) => {
+      if 30 <= x < 100 and 30 <= y < 80 { 110 } else { 6 + rng.below(7) }
+    })
+
+    expect printed == heading
+  })
+}
+
+test "a leaf that lies askew has only its own lines" with scenarios {
+  with_scan(() => {
+    printed = lines_printed(130, 110, 126, "", (x, y) => {
+      is_leaf =
+        15 - (y - 5) / 16 <= x < 120 - (y - 10) / 16 and 10 + (x - 10) / 16 <= y < 94 + (x - 9) / 16
+      if is_leaf { three_lines(x - 32, y - 32) } else { 9 }
+    })
+
+    expect printed == three_boxes(32, 32)
+  })
+}
+
+test "writing that runs off a tightly cropped scan is still writing" with scenarios {
+  with_scan(() => {
+    expect lines_printed(62, 44, 126, "", three_lines) == three_boxes(0, 0)
   })
 }
