@@ -191,3 +191,99 @@ test "writing that runs off a tightly cropped scan is still writing" with scenar
     expect lines_printed(62, 44, 126, "", three_lines) == three_boxes(0, 0)
   })
 }
+
+// Three to five lines of stems, whose margins may be missing.
+fn draw_leaf(edit rng: random.Rng, paper: Int, ink: Int) -> Scan {
+  [left, top, right, bottom] =
+    List.filled_by(4, _ => rng.below(3) * rng.below(12)) else panic("four")
+  ends = List.filled_by(3 + rng.below(3), line => if line == 0 { 92 } else { 20 + rng.below(73) })
+  (width, height) = (left + 92 + right, top + 18 * ends.size - 10 + bottom)
+  pixels = List.filled_by(width * height, at => {
+    (x, y) = (at % width - left, at / width - top)
+    is_ink = 0 <= y < 18 * ends.size and y % 18 < 8 and 0 <= x < ends[y / 18] and x % 5 < 2
+    u8(rng.below(5) + if is_ink { ink } else { paper })
+  })
+
+  Scan { width, height, pixels }
+}
+
+// The lines on a scan's clean page, with all of that scan taken for leaf.
+fn lines_when_bare(leaf: Scan, window: Window) -> List<lines.Line> {
+  marked =
+    marks.mark(leaf, Thresholds { window, strong: 30, faint: 10 }, Tiling.for_width(leaf.width))
+  lines.find(strokes.follow(marked, leaf.height))
+}
+
+test "a level leaf has the same lines on any backdrop as it has bare" (seed: u32) with scenarios {
+  var rng = random.new(seed)
+  paper = 130 + rng.below(120)
+  leaf = draw_leaf(edit rng, paper, rng.below(2) * paper * 2 / 5 + rng.below(50))
+  window = [15, 101, 301][rng.below(3)]
+  [left, top, right, bottom] =
+    List.filled_by(4, _ => [0, 1, 3, 20, 70][rng.below(5)]) else panic("four")
+  (gray, grain) = (rng.below(49), rng.below(2) * rng.below(9))
+  expected = lines_when_bare(leaf, window).map(line => lines.Line {
+    left: left + line.left,
+    top: top + line.top,
+    right: left + line.right,
+    bottom: top + line.bottom,
+  })
+
+  (width, height) = (left + leaf.width + right, top + leaf.height + bottom)
+  with_scan(() => {
+    printed = lines_printed(width, height, 255, " --window {window}", (x, y) => {
+      if 0 <= x - left < leaf.width and 0 <= y - top < leaf.height {
+        leaf.row(y - top)[x - left]
+      } else {
+        (gray - grain + rng.below(2 * grain + 1)).abs()
+      }
+    })
+
+    expect printed == describe(expected)
+  })
+}
+
+test "a leaf's lines are its writing, whether its edges are askew, ragged or blurred" (seed: u32)
+    with scenarios {
+  var rng = random.new(seed)
+  (gray, grain) = (rng.below(49), rng.below(2) * rng.below(5))
+  (paper, window) = (150 + rng.below(100), [15, 101][rng.below(2)])
+  (ink, is_blank) = ([40, paper * 3 / 5][rng.below(2)], rng.below(5) == 0)
+  (border, slope, blur) = (6 + rng.below(30), F64(rng.below(17) - 8) / 100.0, F64(1 + rng.below(4)))
+  roughness = if blur == 1.0 { rng.below(6) } else { 0 }
+  (width, height) = (102 + 2 * border, 84 + 2 * border)
+  bites = List.filled_by(width + height, _ => F64(rng.below(roughness + 1)))
+  with_scan(() => {
+    printed = lines_printed(width, height, 255, " --window {window}", (x, y) => {
+      (across, down) = (F64(x - width / 2), F64(y - height / 2))
+      inside = min(
+        51.0 - (across + slope * down).abs() - bites[y],
+        42.0 - (down - slope * across).abs() - bites[height + x],
+      )
+      cloth = (gray - grain + rng.below(2 * grain + 1)).abs()
+      is_ink = not is_blank and three_lines(x - border - 20, y - border - 20) == 20
+      if is_ink {
+        ink
+      } else {
+        cloth + (F64(paper - cloth) * inside / blur).to_int_clamped(0, paper - cloth)
+      }
+    })
+
+    expect printed == if is_blank { heading } else { three_boxes(border + 20, border + 20) }
+  })
+}
+
+test "dim light or a deep shadow isn't a backdrop" (seed: u32) with scenarios {
+  var rng = random.new(seed)
+  var leaf = draw_leaf(edit rng, 200, 40)
+  (darkest, start, is_upright) = (10 + rng.below(25), rng.below(100), rng.below(2) == 0)
+  for at, edit pixel in leaf.pixels {
+    distance = if is_upright { at % leaf.width } else { at / leaf.width }
+    pixel = u8(Int(pixel) * (darkest + distance - start).clamp(darkest, 100) / 100)
+  }
+
+  with_scan(() => {
+    expect lines_printed(leaf.width, leaf.height, 255, "", (x, y) => leaf.row(y)[x])
+      == describe(lines_when_bare(leaf, 101))
+  })
+}
