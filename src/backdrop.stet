@@ -1,0 +1,146 @@
+// Finds the dark backdrop that a leaf lies on.
+//
+// Ink and shadows can be just as dark, so a backdrop is known by its shape. It's a solid band that
+// runs a long way along the scan's edge from a corner, and it ends sharply at the leaf. A ray goes
+// straight in from each of the band's edge pixels, until it meets something lighter than the band.
+import parallel
+import ./scan { Scan, Side }
+
+// A backdrop is about gray 48 or darker, and this leaves room for its grain.
+const lightest_backdrop: u8 = 64
+
+// Anything that's lighter than a backdrop's own shade by more than this is on the leaf.
+const shade_margin = 12
+
+// A light spot that's smaller than this both ways is grain or lint.
+const speck_size = 8
+
+// At a leaf's edge, the gray rises by `sharp_rise` within `sharp_width` pixels. A shadow is softer.
+const sharp_rise = 16
+const sharp_width = 4
+
+// A band is judged by about this many rays, so that a scan with no backdrop costs almost nothing.
+const probe_count = 256
+
+// How many pixels the backdrop reaches in from each edge, for each column or row.
+pub data Backdrop { top: List<u32>, bottom: List<u32>, left: List<u32>, right: List<u32> }
+
+pub fn find(scan: Scan) -> Backdrop? {
+  [top, bottom, left, right] = edges_of(scan)
+  found = Backdrop {
+    top: View { scan, edge: top }.backdrop_depths(),
+    bottom: View { scan, edge: bottom }.backdrop_depths(),
+    left: View { scan, edge: left }.backdrop_depths(),
+    right: View { scan, edge: right }.backdrop_depths(),
+  }
+
+  is_bare = found.depths_by_edge().all(depths => depths.max() == 0)
+  if is_bare { none } else { found }
+}
+
+fn Backdrop.depths_by_edge(self) -> [[u32]; 4] { [@top[..], @bottom[..], @left[..], @right[..]] }
+
+// One of a scan's edges. It has `rays` pixels, and the scan goes on for `span` pixels behind each.
+data Edge { rays: Side, span: Side, origin: Size, along: Int, inward: Int }
+
+fn Edge.index(self, ray: Int, depth: Int) -> Size {
+  require 0 <= ray < @rays, 0 <= depth < @span
+
+  @origin + ray * @along + depth * @inward
+}
+
+// Returns the top, bottom, left and right edges.
+fn edges_of(scan: Scan) -> [Edge; 4] {
+  top = Edge { rays: scan.width, span: scan.height, origin: 0, along: 1, inward: scan.width }
+  left = Edge { rays: scan.height, span: scan.width, origin: 0, along: scan.width, inward: 1 }
+  bottom = Edge { ..top, origin: scan.pixels.size - scan.width, inward: -scan.width }
+  [top, bottom, left, Edge { ..left, origin: scan.width - 1, inward: -1 }]
+}
+
+// The scan as it's seen from one edge.
+type View { scan: read Scan, edge: Edge }
+
+fn View.gray(self, ray: Int, depth: Int) -> u8 { @scan.pixels[@edge.index(ray, depth)] }
+
+fn View.backdrop_depths(self) -> List<u32> {
+  rays = @edge.rays
+  var first = 0, last = rays
+  while first < rays and not @is_leaf(first, 0, lightest_backdrop) { first += 1 }
+  while last > first and not @is_leaf(last - 1, 0, lightest_backdrop) { last -= 1 }
+
+  var depths = List<u32>.filled(rays, 0)
+  for (start, end) in [(0, first), (last, rays)] {
+    // A letter in the corner of a tightly cropped scan is shorter than this.
+    if end - start < min(max(rays, @edge.span).ceil_div(4), rays) { continue }
+    step = (end - start).ceil_div(probe_count)
+    probes = List.filled_by((end - start).ceil_div(step), index => start + index * step)
+    limit = @band_limit(probes) else continue
+    if not @ends_sharply(probes, limit) { continue }
+    depths[start..end].parallel_each((index, edit depth) => {
+      depth = u32(@dark_depth(start + index, limit))
+    })
+  }
+
+  depths
+}
+
+// Returns the lightest gray that belongs to a dark band, or none if the band isn't solid.
+fn View.band_limit(self, probes: [Int]) -> u8? {
+  if 10 * probes.count(ray => @gray(ray, 0) > lightest_backdrop) > probes.size { return none }
+
+  // The band's shade is the gray that nine tenths of it are within, up to where the leaf begins.
+  thickness = try parallel.map(probes, ray => @dark_depth(ray, lightest_backdrop)).min()
+  var counts = [0; 256]
+  for ray in probes {
+    for depth in 0..thickness { counts[@gray(ray, depth)] += 1 }
+  }
+
+  var within = 0
+  for shade in 0..=lightest_backdrop {
+    within += counts[shade]
+    if 10 * within >= 9 * probes.size * thickness {
+      return min(u8(shade) + shade_margin, lightest_backdrop)
+    }
+  }
+
+  none
+}
+
+// True if most of the rays that end at all do so at a sharp edge.
+fn View.ends_sharply(self, probes: [Int], limit: u8) -> Bool {
+  votes = parallel.map(probes, ray => {
+    depth = @dark_depth(ray, limit)
+    if depth == @edge.span { return 0 }
+    if @lightest_from(ray, depth, sharp_width) >= Int(limit) + sharp_rise { 1 } else { -1 }
+  })
+
+  votes.sum() > 0
+}
+
+fn View.lightest_from(self, ray: Int, start: Int, count: Int) -> u8 {
+  var lightest: u8 = 0
+  for depth in start..min(start + count, @edge.span) { lightest = max(lightest, @gray(ray, depth)) }
+  lightest
+}
+
+// Returns how far a ray goes before it meets the leaf, which may be all the way across.
+fn View.dark_depth(self, ray: Int, limit: u8) -> Size {
+  var depth = 0
+  while depth < @edge.span and not @is_leaf(ray, depth, limit) { depth += 1 }
+  depth
+}
+
+// True if a pixel is lighter than `limit`, and isn't just a speck.
+inline fn View.is_leaf(self, ray: Int, depth: Int, limit: u8) -> Bool {
+  @gray(ray, depth) > limit
+    and (is_in_long_run(depth, @edge.span, near => @gray(ray, near) > limit)
+      or is_in_long_run(ray, @edge.rays, near => @gray(near, depth) > limit))
+}
+
+// True if the light pixel `at`, in a line of `size` pixels, is one of `speck_size` in a row.
+fn is_in_long_run(at: Int, size: Int, is_light: fn(Int) -> Bool) -> Bool {
+  var start = at, end = at + 1
+  while end - start < speck_size and end < size and is_light(end) { end += 1 }
+  while end - start < speck_size and start > 0 and is_light(start - 1) { start -= 1 }
+  end - start == speck_size
+}

@@ -1,0 +1,53 @@
+fn scan_where(width: Int, height: Int, gray_at: fn(Int, Int) -> u8) -> Scan {
+  Scan {
+    width,
+    height,
+    pixels: List.filled_by(width * height, at => gray_at(at % width, at / width)),
+  }
+}
+
+// The depths from the top edge of a scan that's 40 by 40.
+fn top_depths(gray_at: fn(Int, Int) -> u8) -> List<u32>? { find(scan_where(40, 40, gray_at))?.top }
+
+test "the backdrop reaches from each edge to the leaf, or across the scan" {
+  scan = scan_where(30, 20, (x, y) => if 1 <= x < 27 and 2 <= y < 16 { 200 } else { 48 })
+  expect find(scan) == Backdrop {
+    top: List.filled_by(30, x => if 1 <= x < 27 { 2 } else { 20 }),
+    bottom: List.filled_by(30, x => if 1 <= x < 27 { 4 } else { 20 }),
+    left: List.filled_by(20, y => if 2 <= y < 16 { 1 } else { 30 }),
+    right: List.filled_by(20, y => if 2 <= y < 16 { 3 } else { 30 }),
+  }
+}
+
+test "a backdrop is gray 64 or darker" {
+  expect top_depths((_, y) => if y < 5 { 64 } else { 200 }) == List<u32>.filled(40, 5)
+  expect top_depths((_, y) => if y < 5 { 65 } else { 200 }) is none
+}
+
+test "a backdrop runs from a corner, for a quarter of the longer side" {
+  expect top_depths((x, y) => if y < 3 and x >= 30 { 10 } else { 200 })
+    == List.filled_by(40, x => if x >= 30 { u32(3) } else { 0 })
+  expect top_depths((x, y) => if y < 3 and x >= 31 { 10 } else { 200 }) is none
+  expect top_depths((x, y) => if y < 3 and 1 <= x < 39 { 10 } else { 200 }) is none
+}
+
+test "lint doesn't end a backdrop" {
+  expect top_depths((x, y) => if y >= 20 or (5 <= x < 12 and 5 <= y < 12) { 200 } else { 10 })
+    == List<u32>.filled(40, 20)
+}
+
+test "a backdrop can have two shades" {
+  expect top_depths((_, y) => if y < 5 { 0 } else if y < 10 { 45 } else { 200 })
+    == List<u32>.filled(40, 10)
+}
+
+test "a dark stain on the leaf's edge ends a darker backdrop" {
+  expect top_depths((x, y) => if y < 5 { 10 } else if x < 20 and y < 20 { 50 } else { 200 })
+    == List<u32>.filled(40, 5)
+}
+
+test "a shadow, a pattern or a scan that's all dark has no backdrop" {
+  expect top_depths((_, y) => u8(20 + 3 * y)) is none
+  expect top_depths((x, y) => if y < 20 and (x + y) % 2 == 0 { 10 } else { 200 }) is none
+  expect top_depths((_, _) => 10) is none
+}
