@@ -38,6 +38,11 @@ pub fn find(scan: Scan) -> Backdrop? {
   if is_bare { none } else { found }
 }
 
+pub fn Backdrop.covers(self, x: Size, y: Size) -> Bool {
+  (width, height) = (@top.size, @left.size)
+  not (@top[x] <= y < height - @bottom[x] and @left[y] <= x < width - @right[y])
+}
+
 fn Backdrop.depths_by_edge(self) -> [[u32]; 4] { [@top[..], @bottom[..], @left[..], @right[..]] }
 
 // One of a scan's edges. It has `rays` pixels, and the scan goes on for `span` pixels behind each.

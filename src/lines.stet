@@ -11,6 +11,10 @@ import ./tilt { Leveled }
 // The pixels in columns `left..right` of rows `top..bottom`.
 pub data Line { left: Int, top: Int, right: Int, bottom: Int }
 
+pub fn Line.moved_by(self, across: Int, down: Int) -> Line {
+  Line { left: @left + across, top: @top + down, right: @right + across, bottom: @bottom + down }
+}
+
 fn Line.joined_with(self, other: Line) -> Line {
   Line {
     left: min(@left, other.left),

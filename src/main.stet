@@ -3,6 +3,7 @@
 import cli
 import cores
 import io
+import ./leaf { Leaf }
 import ./lines
 import ./marks { Percent, Thresholds, Tiling, Window }
 import ./netpbm
@@ -44,10 +45,12 @@ fn open_scan(options: Options) -> io.Reader {
   file.into_reader()
 }
 
-// Takes the scan, so that its memory is free again for the later steps.
-fn mark_ink(take scan: Scan, options: Options) -> marks.Marks {
+// Marks the whole scan, and then the leaf alone if it lies on a backdrop. Takes the scan, so that
+// its memory is free again for the later steps.
+fn mark_ink(take scan: Scan, options: Options) -> (marks.Marks, Leaf?) {
   thresholds = Thresholds { window: options.window, strong: options.strong, faint: options.faint }
-  marks.mark(scan, thresholds, Tiling.for_width(scan.width))
+  marked = marks.mark(scan, thresholds, Tiling.for_width(scan.width))
+  (marked, leaf.mark(scan, thresholds))
 }
 
 fn describe(found: [lines.Line]) -> Text {
@@ -74,13 +77,14 @@ fn main() -> u8 {
     }
   }
 
-  marked = mark_ink(scan, options)
+  (marked, on_backdrop) = mark_ink(scan, options)
   page = strokes.follow(marked, strokes.strip_rows_for(marked.ink.width))
   io.save_with(options.page.path(), add => netpbm.encode(page, add)) catch e {
     return io.report(3, "ink: the page wasn't saved: {e}")
   }
 
-  io.write_stdout(describe(lines.find(page))) catch e {
+  found = on_backdrop?.lines() else lines.find(page)
+  io.write_stdout(describe(found)) catch e {
     return io.report(3, "ink: the lines weren't printed: {e}")
   }
 
