@@ -80,9 +80,14 @@ fn View.backdrop_depths(self) -> List<u32> {
     step = (end - start).ceil_div(probe_count)
     probes = List.filled_by((end - start).ceil_div(step), index => start + index * step)
     limit = @band_limit(probes) else continue
-    if not @ends_sharply(probes, limit) { continue }
+    ends = parallel
+      .map(probes, ray => RayEnd { ray, depth: @dark_depth(ray, limit) })
+      .filter(probe => probe.depth < @edge.span)
+    if 2 * ends.count(probe => @is_sharp(probe, limit)) <= ends.size { continue }
+
+    blur = @usual_blur(ends)
     depths[start..end].parallel_each((index, edit depth) => {
-      depth = u32(@dark_depth(start + index, limit))
+      depth = u32(min(@dark_depth(start + index, limit) + blur, @edge.span))
     })
   }
 
@@ -111,15 +116,34 @@ fn View.band_limit(self, probes: [Int]) -> u8? {
   none
 }
 
-// True if most of the rays that end at all do so at a sharp edge.
-fn View.ends_sharply(self, probes: [Int], limit: u8) -> Bool {
-  votes = parallel.map(probes, ray => {
-    depth = @dark_depth(ray, limit)
-    if depth == @edge.span { return 0 }
-    if @lightest_from(ray, depth, sharp_width) >= Int(limit) + sharp_rise { 1 } else { -1 }
+// Where a ray meets the leaf.
+data RayEnd { ray: Size, depth: Size }
+
+fn View.is_sharp(self, end: RayEnd, limit: u8) -> Bool {
+  @lightest_from(end.ray, end.depth, sharp_width) >= Int(limit) + sharp_rise
+}
+
+// A lens blurs the backdrop into the leaf's edge, and that fringe would be marked as ink. Returns
+// its width. It's the median, so that writing at the edge isn't taken for it.
+fn View.usual_blur(self, ends: [RayEnd]) -> Size {
+  require not ends.is_empty()
+
+  widths = ends.map(end => {
+    var depth = end.depth
+    while depth + 1 < @edge.span and @is_fringe(end.ray, depth) { depth += 1 }
+    depth - end.depth
   })
 
-  votes.sum() > 0
+  // An edge falls between pixels, so some rays cross one more than most do.
+  median = widths.sorted()[widths.size / 2]
+  if median == 0 { 0 } else { median + 1 }
+}
+
+// True if the gray is still rising, and is an eighth darker than the paper just beyond.
+fn View.is_fringe(self, ray: Int, depth: Int) -> Bool {
+  gray = @gray(ray, depth)
+  gray < @gray(ray, depth + 1)
+    and 8 * Int(gray) < 7 * Int(@lightest_from(ray, depth, 2 * sharp_width))
 }
 
 fn View.lightest_from(self, ray: Int, start: Int, count: Int) -> u8 {

@@ -51,3 +51,7 @@ test "a shadow, a pattern or a scan that's all dark has no backdrop" {
   expect top_depths((x, y) => if y < 20 and (x + y) % 2 == 0 { 10 } else { 200 }) is none
   expect top_depths((_, _) => 10) is none
 }
+
+test "the backdrop takes in a blurred edge" {
+  expect top_depths((_, y) => u8((10 + 40 * (y - 4)).clamp(10, 200))) == List<u32>.filled(40, 10)
+}
