@@ -75,20 +75,24 @@ fn View.backdrop_depths(self) -> List<u32> {
 
   var depths = List<u32>.filled(rays, 0)
   for (start, end) in [(0, first), (last, rays)] {
-    // A letter in the corner of a tightly cropped scan is shorter than this.
-    if end - start < min(max(rays, @edge.span).ceil_div(4), rays) { continue }
+    if start == end { continue }
     step = (end - start).ceil_div(probe_count)
     probes = List.filled_by((end - start).ceil_div(step), index => start + index * step)
     limit = @band_limit(probes) else continue
     ends = parallel
       .map(probes, ray => RayEnd { ray, depth: @dark_depth(ray, limit) })
       .filter(probe => probe.depth < @edge.span)
+
+    // Part of an edge has to border the leaf for longer than a letter in its corner would.
+    if end - start < rays and 4 * ends.size * step < max(rays, @edge.span) { continue }
     if 2 * ends.count(probe => @is_sharp(probe, limit)) <= ends.size { continue }
 
     blur = @usual_blur(ends)
     depths[start..end].parallel_each((index, edit depth) => {
       depth = u32(min(@dark_depth(start + index, limit) + blur, @edge.span))
     })
+
+    spare_strokes(edit depths[start..end], @edge.span)
   }
 
   depths
@@ -114,6 +118,25 @@ fn View.band_limit(self, probes: [Int]) -> u8? {
   }
 
   none
+}
+
+// Rays run on into a stroke that's as dark as the backdrop and touches it. If the leaf's edge is
+// plainly level, this stops them at that edge.
+fn spare_strokes(edit depths: [u32], span: Side) {
+  ends = depths.filter(depth => depth < span)
+  level = ends.min() else return
+
+  // An edge that's askew or ragged deepens a pixel at a time, and a notch is thicker than a stroke.
+  at_level = ends.count(depth => depth == level)
+  is_level = 3 * at_level >= ends.size and at_level > 2 * ends.count(depth => depth == level + 1)
+  has_notch = any at in speck_size..=ends.size {
+    ends[at - speck_size..at].all(depth => depth >= level + speck_size)
+  }
+
+  if not is_level or has_notch { return }
+  for edit depth in depths {
+    if level + 1 < depth < span { depth = level }
+  }
 }
 
 // Where a ray meets the leaf.

@@ -55,3 +55,14 @@ test "a shadow, a pattern or a scan that's all dark has no backdrop" {
 test "the backdrop takes in a blurred edge" {
   expect top_depths((_, y) => u8((10 + 40 * (y - 4)).clamp(10, 200))) == List<u32>.filled(40, 10)
 }
+
+test "at a level edge, a stroke is on the leaf and a notch isn't" {
+  (width, depth) = each((7, u32(5)), (8, u32(15)))
+  expect top_depths((x, y) => if y < 5 or (y < 15 and 20 <= x < 20 + width) { 10 } else { 200 })
+    == List.filled_by(40, x => if 20 <= x < 20 + width { depth } else { 5 })
+}
+
+test "a letter that runs off the scan isn't made longer by the backdrop beside it" {
+  expect top_depths((x, y) => if x < 12 or (x < 20 and y < 2) { 10 } else { 200 })
+    == List<u32>.filled(40, 0)
+}
