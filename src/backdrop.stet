@@ -43,6 +43,19 @@ pub fn Backdrop.covers(self, x: Size, y: Size) -> Bool {
   not (@top[x] <= y < height - @bottom[x] and @left[y] <= x < width - @right[y])
 }
 
+// Paints over the `width` pixels of backdrop that are nearest the leaf, with the leaf's mirror
+// image. A window that reaches past the leaf's edge then still sees only paper and writing.
+pub fn Backdrop.paint_over(self, edit scan: Scan, width: Size) {
+  depths_by_edge = @depths_by_edge()
+  for index, edge in edges_of(scan) {
+    for ray, depth in depths_by_edge[index] {
+      for step in 0..min(width, min(Int(depth), edge.span - depth)) {
+        scan.pixels[edge.index(ray, depth - 1 - step)] = scan.pixels[edge.index(ray, depth + step)]
+      }
+    }
+  }
+}
+
 fn Backdrop.depths_by_edge(self) -> [[u32]; 4] { [@top[..], @bottom[..], @left[..], @right[..]] }
 
 // One of a scan's edges. It has `rays` pixels, and the scan goes on for `span` pixels behind each.

@@ -27,6 +27,7 @@ pub fn mark(take scan: Scan, thresholds: Thresholds) -> Leaf? {
     height: try Side.of(scan.height - top - try around.bottom.min()),
   }
 
+  around.paint_over(edit scan, thresholds.window / 2)
   marked = marks.mark(crop(scan, bounds), thresholds, Tiling.for_width(bounds.width))
   ink = without_backdrop(take marked.ink, bounds, around)
   strong = without_backdrop(take marked.strong, bounds, around)

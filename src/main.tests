@@ -287,3 +287,15 @@ test "dim light or a deep shadow isn't a backdrop" (seed: u32) with scenarios {
       == describe(lines_when_bare(leaf, 101))
   })
 }
+
+test "a backdrop doesn't hide pale writing beside an edge that's askew" with scenarios {
+  with_scan(() => {
+    printed = lines_printed(700, 160, 255, "", (x, y) => {
+      below_edge = y - x / 14
+      is_ink = 20 <= x < 680 and x % 10 < 2 and 6 <= below_edge < 18
+      if below_edge < 0 { 15 } else if is_ink { 130 } else { 200 }
+    })
+
+    expect printed == "{heading}20\t7\t652\t58\n"
+  })
+}
