@@ -195,11 +195,20 @@ fn View.dark_depth(self, ray: Int, limit: u8) -> Size {
   depth
 }
 
-// True if a pixel is lighter than `limit`, and isn't just a speck.
 inline fn View.is_leaf(self, ray: Int, depth: Int, limit: u8) -> Bool {
-  @gray(ray, depth) > limit
-    and (is_in_long_run(depth, @edge.span, near => @gray(ray, near) > limit)
-      or is_in_long_run(ray, @edge.rays, near => @gray(near, depth) > limit))
+  @gray(ray, depth) > limit and not @is_speck(ray, depth, limit)
+}
+
+// Grain that's right beside the leaf makes a long run with it. So a pixel that's barely lighter
+// than `limit` has to be in long runs both ways.
+fn View.is_speck(self, ray: Int, depth: Int, limit: u8) -> Bool {
+  is_deep = is_in_long_run(depth, @edge.span, near => @gray(ray, near) > limit)
+  is_wide = is_in_long_run(ray, @edge.rays, near => @gray(near, depth) > limit)
+  if @gray(ray, depth) < Int(limit) + sharp_rise {
+    not (is_deep and is_wide)
+  } else {
+    not (is_deep or is_wide)
+  }
 }
 
 // True if the light pixel `at`, in a line of `size` pixels, is one of `speck_size` in a row.

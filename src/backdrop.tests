@@ -66,3 +66,14 @@ test "a letter that runs off the scan isn't made longer by the backdrop beside i
   expect top_depths((x, y) => if x < 12 or (x < 20 and y < 2) { 10 } else { 200 })
     == List<u32>.filled(40, 0)
 }
+
+test "coarse grain beside the leaf is part of the backdrop, however narrow that is" {
+  border = each(1, 5)
+  expect top_depths((x, y) => if y >= border {
+    200
+  } else if y == border - 1 and x % 15 == 7 {
+    70
+  } else {
+    48
+  }) == List<u32>.filled(40, u32(border))
+}
