@@ -3,7 +3,7 @@ import random
 import server/scenarios {
   CommandResult, check_all_or_nothing, read_file_bytes, run_command, write_file,
 }
-import ./drawings { bitmap_of }
+import ./drawings { bitmap_of, bitmap_where }
 
 // # is strong ink, + is faint ink that connects to it, and o is faint ink that doesn't.
 const drawing = """
@@ -297,5 +297,14 @@ test "a backdrop doesn't hide pale writing beside an edge that's askew" with sce
     })
 
     expect printed == "{heading}20\t7\t652\t58\n"
+  })
+}
+
+test "the saved page is of the whole scan, with the backdrop's rim" with scenarios {
+  with_scan(() => {
+    _ = lines_printed(40, 30, 255, " --window 7", (x, _) => if x < 10 { 0 } else { 200 })
+    var expected = List<u8>()
+    netpbm.encode(bitmap_where(40, 30, (x, _) => 7 <= x < 10), piece => expected.extend(piece))
+    expect read_file_bytes("page") == expected
   })
 }

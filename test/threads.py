@@ -21,8 +21,11 @@ shades = bytes([0] + [150] * 102 + [220] * 153)
 noise = random.Random(1)
 maze = [noise.randbytes(8001).translate(shades) for _ in range(5000)]
 writing = [row * 6 for row in manuscript.Manuscript().rows()] * 6
+grain = bytes(12 + byte % 9 for byte in range(256))
+askew = [noise.randbytes(400 - y // 16).translate(grain) + row + noise.randbytes(y // 16).translate(grain)
+         for y, row in enumerate(writing)]
 
-for rows in maze, writing:
+for rows in maze, writing, askew:
     manuscript.save("scan.pgm", rows)
     expected = clean(1)
     assert len(set(expected[0])) > 50, "the page is all but blank"
