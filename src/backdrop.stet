@@ -81,6 +81,7 @@ type View { scan: read Scan, edge: Edge }
 fn View.gray(self, ray: Int, depth: Int) -> u8 { @scan.pixels[@edge.index(ray, depth)] }
 
 fn View.backdrop_depths(self) -> List<u32> {
+  // The edge is dark from one corner up to `first`, and from `last` to the other.
   rays = @edge.rays
   var first = 0, last = rays
   while first < rays and not @is_leaf(first, 0, lightest_backdrop) { first += 1 }
@@ -88,27 +89,34 @@ fn View.backdrop_depths(self) -> List<u32> {
 
   var depths = List<u32>.filled(rays, 0)
   for (start, end) in [(0, first), (last, rays)] {
-    if start == end { continue }
-    step = (end - start).ceil_div(probe_count)
-    probes = List.filled_by((end - start).ceil_div(step), index => start + index * step)
-    limit = @band_limit(probes) else continue
-    ends = parallel
-      .map(probes, ray => RayEnd { ray, depth: @dark_depth(ray, limit) })
-      .filter(probe => probe.depth < @edge.span)
-
-    // Part of an edge has to border the leaf for longer than a letter in its corner would.
-    if end - start < rays and 4 * ends.size * step < max(rays, @edge.span) { continue }
-    if 2 * ends.count(probe => @is_sharp(probe, limit)) <= ends.size { continue }
-
-    blur = @usual_blur(ends)
+    band = @measure_band(start, end) else continue
     depths[start..end].parallel_each((index, edit depth) => {
-      depth = u32(min(@dark_depth(start + index, limit) + blur, @edge.span))
+      depth = u32(min(@dark_depth(start + index, band.limit) + band.blur, @edge.span))
     })
 
     spare_strokes(edit depths[start..end], @edge.span)
   }
 
   depths
+}
+
+// `limit` is a band's lightest gray, and `blur` is how much further it fades into the leaf.
+data Band { limit: u8, blur: Size }
+
+// Returns none if the dark stretch `start..end` of the edge isn't a backdrop.
+fn View.measure_band(self, start: Size, end: Size) -> Band? {
+  if start == end { return none }
+  step = (end - start).ceil_div(probe_count)
+  probes = List.filled_by((end - start).ceil_div(step), index => start + index * step)
+  limit = try @band_limit(probes)
+  ends = parallel
+    .map(probes, ray => RayEnd { ray, depth: @dark_depth(ray, limit) })
+    .filter(probe => probe.depth < @edge.span)
+
+  // Part of an edge has to border the leaf for longer than a letter in its corner would.
+  is_long = end - start == @edge.rays or 4 * ends.size * step >= max(@edge.rays, @edge.span)
+  is_sharp = 2 * ends.count(probe => @is_sharp(probe, limit)) > ends.size
+  if is_long and is_sharp { Band { limit, blur: @usual_blur(ends) } } else { none }
 }
 
 // Returns the lightest gray that belongs to a dark band, or none if the band isn't solid.
@@ -156,7 +164,10 @@ fn spare_strokes(edit depths: [u32], span: Side) {
 data RayEnd { ray: Size, depth: Size }
 
 fn View.is_sharp(self, end: RayEnd, limit: u8) -> Bool {
-  @lightest_from(end.ray, end.depth, sharp_width) >= Int(limit) + sharp_rise
+  // In a shadow, a ray can pass `limit` before it ends, by taking gaps between strokes for specks.
+  behind = min(end.depth, speck_size)
+  before = max(limit, @lightest_from(end.ray, end.depth - behind, behind))
+  @lightest_from(end.ray, end.depth, sharp_width) >= Int(before) + sharp_rise
 }
 
 // A lens blurs the backdrop into the leaf's edge, and that fringe would be marked as ink. Returns

@@ -1,4 +1,5 @@
 // These tests run the real main on a simulated machine.
+import arrays
 import random
 import server/scenarios {
   CommandResult, check_all_or_nothing, read_file_bytes, run_command, write_file,
@@ -194,8 +195,7 @@ test "writing that runs off a tightly cropped scan is still writing" with scenar
 
 // Three to five lines of stems, whose margins may be missing.
 fn draw_leaf(edit rng: random.Rng, paper: Int, ink: Int) -> Scan {
-  [left, top, right, bottom] =
-    List.filled_by(4, _ => rng.below(3) * rng.below(12)) else panic("four")
+  [left, top, right, bottom] = arrays.map([0; 4], _ => rng.below(3) * rng.below(12))
   ends = List.filled_by(3 + rng.below(3), line => if line == 0 { 92 } else { 20 + rng.below(73) })
   (width, height) = (left + 92 + right, top + 18 * ends.size - 10 + bottom)
   pixels = List.filled_by(width * height, at => {
@@ -219,8 +219,7 @@ test "a level leaf has the same lines on any backdrop as it has bare" (seed: u32
   paper = 130 + rng.below(120)
   leaf = draw_leaf(edit rng, paper, rng.below(2) * paper * 2 / 5 + rng.below(50))
   window = [15, 101, 301][rng.below(3)]
-  [left, top, right, bottom] =
-    List.filled_by(4, _ => [0, 1, 3, 20, 70][rng.below(5)]) else panic("four")
+  [left, top, right, bottom] = arrays.map([0; 4], _ => [0, 1, 3, 20, 70][rng.below(5)])
   (gray, grain) = (rng.below(49), rng.below(2) * rng.below(9))
   expected = lines_when_bare(leaf, window).map(line => lines.Line {
     left: left + line.left,
@@ -273,7 +272,7 @@ test "a leaf's lines are its writing, whether its edges are askew, ragged or blu
   })
 }
 
-test "dim light or a deep shadow isn't a backdrop" (seed: u32) with scenarios {
+fn draw_shaded_leaf(seed: u32) -> Scan {
   var rng = random.new(seed)
   var leaf = draw_leaf(edit rng, 200, 40)
   (darkest, start, is_upright) = (10 + rng.below(25), rng.below(100), rng.below(2) == 0)
@@ -282,10 +281,22 @@ test "dim light or a deep shadow isn't a backdrop" (seed: u32) with scenarios {
     pixel = u8(Int(pixel) * (darkest + distance - start).clamp(darkest, 100) / 100)
   }
 
+  leaf
+}
+
+fn expect_no_backdrop(leaf: Scan) {
   with_scan(() => {
     expect lines_printed(leaf.width, leaf.height, 255, "", (x, y) => leaf.row(y)[x])
       == describe(lines_when_bare(leaf, 101))
   })
+}
+
+test "dim light or a deep shadow isn't a backdrop" (seed: u32) with scenarios {
+  expect_no_backdrop(draw_shaded_leaf(seed))
+}
+
+test "close strokes where a shadow fades don't make it a backdrop" with scenarios {
+  expect_no_backdrop(draw_shaded_leaf(each(22, 655_407)))
 }
 
 test "a backdrop doesn't hide pale writing beside an edge that's askew" with scenarios {
