@@ -91,7 +91,7 @@ fn View.backdrop_depths(self) -> List<u32> {
   for (start, end) in [(0, first), (last, rays)] {
     band = @measure_band(start, end) else continue
     depths[start..end].parallel_each((index, edit depth) => {
-      depth = u32(min(@dark_depth(start + index, band.limit) + band.blur, @edge.span))
+      depth = u32(@reach(start + index, band))
     })
 
     spare_strokes(edit depths[start..end], @edge.span)
@@ -117,6 +117,14 @@ fn View.measure_band(self, start: Size, end: Size) -> Band? {
   is_long = end - start == @edge.rays or 4 * ends.size * step >= max(@edge.rays, @edge.span)
   is_sharp = 2 * ends.count(probe => @is_sharp(probe, limit)) > ends.size
   if is_long and is_sharp { Band { limit, blur: @usual_blur(ends) } } else { none }
+}
+
+fn View.reach(self, ray: Int, band: Band) -> Size {
+  depth = min(@dark_depth(ray, band.limit) + band.blur, @edge.span)
+
+  // The leaf's edge may cut through the next pixel, which is then partly backdrop.
+  is_cut = depth + 1 < @edge.span and Int(@gray(ray, depth)) + sharp_rise <= @gray(ray, depth + 1)
+  if is_cut { depth + 1 } else { depth }
 }
 
 // Returns the lightest gray that belongs to a dark band, or none if the band isn't solid.
@@ -181,9 +189,7 @@ fn View.usual_blur(self, ends: [RayEnd]) -> Size {
     depth - end.depth
   })
 
-  // An edge falls between pixels, so some rays cross one more than most do.
-  median = widths.sorted()[widths.size / 2]
-  if median == 0 { 0 } else { median + 1 }
+  widths.sorted()[widths.size / 2]
 }
 
 // True if the gray is still rising, and is an eighth darker than the paper just beyond.

@@ -53,7 +53,7 @@ test "a shadow, a pattern or a scan that's all dark has no backdrop" {
 }
 
 test "the backdrop takes in a blurred edge" {
-  expect top_depths((_, y) => u8((10 + 40 * (y - 4)).clamp(10, 200))) == List<u32>.filled(40, 10)
+  expect top_depths((_, y) => u8((10 + 40 * (y - 4)).clamp(10, 200))) == List<u32>.filled(40, 9)
 }
 
 test "at a level edge, a stroke is on the leaf and a notch isn't" {
@@ -76,4 +76,9 @@ test "coarse grain beside the leaf is part of the backdrop, however narrow that 
   } else {
     48
   }) == List<u32>.filled(40, u32(border))
+}
+
+test "the backdrop takes in the pixels that the leaf's edge cuts through, however few" {
+  expect top_depths((x, y) => if y < 5 { 10 } else if y == 5 and x < 9 { 90 } else { 200 })
+    == List.filled_by(40, x => if x < 9 { u32(6) } else { 5 })
 }
