@@ -113,8 +113,15 @@ fn View.measure_band(self, start: Size, end: Size) -> Band? {
     .map(probes, ray => RayEnd { ray, depth: @dark_depth(ray, limit) })
     .filter(probe => probe.depth < @edge.span)
 
-  // Part of an edge has to border the leaf for longer than a letter in its corner would.
-  is_long = end - start == @edge.rays or 4 * ends.size * step >= max(@edge.rays, @edge.span)
+  // It has to border the leaf for longer than a letter at the scan's edge would.
+  bordered = ends.size * step
+  is_long = if end - start == @edge.rays {
+    passes_both_ends = [start, end - 1].all(ray => @dark_depth(ray, limit) == @edge.span)
+    passes_both_ends or 4 * bordered >= @edge.rays
+  } else {
+    4 * bordered >= max(@edge.rays, @edge.span)
+  }
+
   is_sharp = 2 * ends.count(probe => @is_sharp(probe, limit)) > ends.size
   if is_long and is_sharp { Band { limit, blur: @usual_blur(ends) } } else { none }
 }

@@ -63,7 +63,8 @@ test "at a level edge, a stroke is on the leaf and a notch isn't" {
 }
 
 test "a letter that runs off the scan isn't made longer by the backdrop beside it" {
-  expect top_depths((x, y) => if x < 12 or (x < 20 and y < 2) { 10 } else { 200 })
+  right = each(35, 40)
+  expect top_depths((x, y) => if x < 12 or x >= right or (x < 20 and y < 2) { 10 } else { 200 })
     == List<u32>.filled(40, 0)
 }
 
@@ -81,4 +82,12 @@ test "coarse grain beside the leaf is part of the backdrop, however narrow that 
 test "the backdrop takes in the pixels that the leaf's edge cuts through, however few" {
   expect top_depths((x, y) => if y < 5 { 10 } else if y == 5 and x < 9 { 90 } else { 200 })
     == List.filled_by(40, x => if x < 9 { u32(6) } else { 5 })
+}
+
+test "a small leaf is found on a wide backdrop" {
+  expect find(scan_where(200, 200, (x, y) => if 90 <= x < 110 and 90 <= y < 110 {
+    200
+  } else {
+    10
+  }))?.top == List.filled_by(200, x => if 90 <= x < 110 { u32(90) } else { 200 })
 }

@@ -296,7 +296,7 @@ test "dim light or a deep shadow isn't a backdrop" (seed: u32) with scenarios {
 }
 
 test "close strokes where a shadow fades don't make it a backdrop" with scenarios {
-  expect_no_backdrop(draw_shaded_leaf(each(22, 655_407)))
+  expect_no_backdrop(draw_shaded_leaf(each(22, 655_407, 3_600_001)))
 }
 
 test "a backdrop doesn't hide pale writing beside an edge that's askew" with scenarios {
