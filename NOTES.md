@@ -4,6 +4,7 @@
 - **Which file formats?** SPEC.md names none. The command reads binary PGM and PPM and writes PBM, which any imaging tool converts. Should it read TIFF or JPEG 2000 itself?
 - **Do pixels that meet at a corner connect?** Here they do, or a slanting hairline would fall apart.
 - **Is a line on a page of two columns one line or two?** Here it's one, which spans both.
+- **Is a dark stroke that touches the backdrop writing, or a nick in the leaf's edge?** If they're the same shade, the scan can't say. Here it's backdrop, unless it's thin and the edge is straight and level. README.md has the rule.
 
 ## Rules that must always hold
 1. Faint ink is kept exactly when it connects to strong ink, however many strips it crosses.
@@ -12,6 +13,8 @@
 4. A pixel is judged only against the paper around it, so a stain or a shadow elsewhere can't change its mark.
 5. A damaged scan is refused, and never turned into part of a page.
 6. The scan is never overwritten, and a page is saved whole or not at all.
+7. What the leaf lies on makes no line, and is no part of any line's writing. It doesn't join, split or hide lines.
+8. Looking for a backdrop never changes the saved page, or the lines of a scan that has none. Writing that runs off a tightly cropped scan is still writing.
 
 ## Other rules
 - A window stops at the page's edge, and uses only the pixels that are there.
@@ -24,3 +27,5 @@
 - Lines run across the page, and share one tilt of up to about five degrees. The saved page isn't straightened, so tilted lines' boxes can overlap.
 - A line has to cross two strokes. Its small letters have to be at least 4 pixels tall, and a third as tall as is usual on that page. Other marks stay on the page, but aren't a line of their own.
 - Dots and accents are in the box of the nearer line.
+- A blank leaf on a backdrop prints only the heading.
+- On a leaf that lies askew, a line's box can overlap the backdrop, since boxes are upright.

@@ -22,13 +22,23 @@ The scan is a binary PGM or PPM file of up to 16 bits a sample, or `-` for stand
 
 It exits with 1 for a damaged scan, 2 for a wrong command line or a file that can't be read, and 3 if output was lost.
 
+## A dark backdrop
+If the leaf lies on a dark backdrop, the lines are found on the leaf alone, as if it had been scanned bare. Their boxes are still counted from the scan's top left. The saved page is always of the whole scan, so it shows the backdrop's rim and grain, and can lack pale writing right beside it.
+
+**The rule.** A backdrop is a solid band of gray 64 or darker that runs along the scan's edge from a corner, and ends sharply at the leaf. It fills that edge, or borders the leaf for a quarter of the scan's longer side. It reaches straight in until it meets something lighter than itself, other than a speck of under 8 pixels.
+
+**Its limit.** The rule goes by shape and shade alone.
+- Ink or a stain that fits it is taken for backdrop, such as a black rule along a whole edge. So is a stroke that touches a backdrop and is about as dark, as far as it runs straight in, though thin strokes at a straight, level edge are spared.
+- A backdrop that doesn't fit it is read as part of the leaf, such as a small wedge in one corner, or one that fades in like a shadow. So is a ruler or a label that lies on the backdrop. A leaf that sits in the scan's very corner is missed if it's under a quarter of the scan both ways.
+
 ## How it works
 1. `summed_area` builds running totals of the gray levels and their squares, with a parallel pass over rows and another over columns.
 2. `marks` takes each window's mean and variance from those, and marks strong and faint ink by Sauvola's rule. The two percentages are its k, so they ask for less where the contrast is high.
 3. `strokes` groups the ink in each strip of rows, joins the groups across the seams, and keeps those that have a strong pixel. Nothing is dropped for its size.
 4. `tilt` and `lines` level the writing, and cut it at the gaps between lines.
+5. If `backdrop` finds one, `leaf` cuts the leaf out and repeats those steps on it, to get the lines.
 
-On four cores, a gray scan of a billion pixels of writing takes 2 to 4 seconds and 1.3 GB. The slowest one tried at that size, a checkerboard, takes 12 seconds and 3.4 GB.
+On four cores, a gray scan of a billion pixels of writing takes 2 to 4 seconds and 1.3 GB. The slowest one tried at that size, a checkerboard, takes 12 seconds and 3.4 GB. A backdrop about doubles the time and adds 0.25 GB, and a scan that's nearly all backdrop has taken up to 13 seconds.
 
 ## What's proved, and what's tested
 Proved:
@@ -43,5 +53,6 @@ Only tested:
 - That every thread count gives the same output, with counts from 1 to 16. How the work is cut up never depends on the count.
 - That damaged scans are refused, that the scan isn't overwritten, and that a crash leaves the old page or the new one.
 - How clean the page is, and where its lines are. Both were tried on drawn manuscripts, and not on real scans. On a heavily speckled page, boxes take in the specks near them, and now and then there is one line too many.
+- Finding the backdrop, and that it changes no line. Drawn leaves on random backdrops are compared with the bare leaf if they're level, and with what was written if they're askew, ragged or blurred. Dim and shadowed pages have to keep their lines. No real photograph was tried.
 
 The indexes and sums that the compiler can't prove safe are checked at run time.
