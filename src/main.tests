@@ -1,5 +1,4 @@
 // These tests run the real main on a simulated machine.
-import arrays
 import random
 import server/scenarios {
   CommandResult, check_all_or_nothing, read_file_bytes, run_command, write_file,
@@ -193,9 +192,11 @@ test "writing that runs off a tightly cropped scan is still writing" with scenar
   })
 }
 
+fn for_each_edge(draw: fn() -> Int) -> (Int, Int, Int, Int) { (draw(), draw(), draw(), draw()) }
+
 // Three to five lines of stems, whose margins may be missing.
 fn draw_leaf(edit rng: random.Rng, paper: Int, ink: Int) -> Scan {
-  [left, top, right, bottom] = arrays.map([0; 4], _ => rng.below(3) * rng.below(12))
+  (left, top, right, bottom) = for_each_edge(() => rng.below(3) * rng.below(12))
   ends = List.filled_by(3 + rng.below(3), line => if line == 0 { 92 } else { 20 + rng.below(73) })
   (width, height) = (left + 92 + right, top + 18 * ends.size - 10 + bottom)
   pixels = List.filled_by(width * height, at => {
@@ -219,7 +220,7 @@ test "a level leaf has the same lines on any backdrop as it has bare" (seed: u32
   paper = 130 + rng.below(120)
   leaf = draw_leaf(edit rng, paper, rng.below(2) * paper * 2 / 5 + rng.below(50))
   window = [15, 101, 301][rng.below(3)]
-  [left, top, right, bottom] = arrays.map([0; 4], _ => [0, 1, 3, 20, 70][rng.below(5)])
+  (left, top, right, bottom) = for_each_edge(() => [0, 1, 3, 20, 70][rng.below(5)])
   (gray, grain) = (rng.below(49), rng.below(2) * rng.below(9))
   expected = lines_when_bare(leaf, window).map(line => lines.Line {
     left: left + line.left,
