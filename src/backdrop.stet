@@ -170,8 +170,12 @@ fn spare_strokes(edit depths: [u32], span: Side) {
   }
 
   if not is_level or has_notch { return }
-  for edit depth in depths {
-    if level + 1 < depth < span { depth = level }
+
+  // A long step of one pixel is the leaf lying very slightly askew.
+  is_step = depths.map(depth => depth == level + 1)
+  for at, edit depth in depths {
+    is_askew = is_step[at] and is_in_long_run(at, is_step.size, near => is_step[near])
+    if depth < span and not is_askew { depth = level }
   }
 }
 
@@ -235,10 +239,10 @@ fn View.is_speck(self, ray: Int, depth: Int, limit: u8) -> Bool {
   }
 }
 
-// True if the light pixel `at`, in a line of `size` pixels, is one of `speck_size` in a row.
-fn is_in_long_run(at: Int, size: Int, is_light: fn(Int) -> Bool) -> Bool {
+// True if the pixel `at`, in a line of `size` pixels, is one of `speck_size` like it in a row.
+fn is_in_long_run(at: Int, size: Int, is_alike: fn(Int) -> Bool) -> Bool {
   var start = at, end = at + 1
-  while end - start < speck_size and end < size and is_light(end) { end += 1 }
-  while end - start < speck_size and start > 0 and is_light(start - 1) { start -= 1 }
+  while end - start < speck_size and end < size and is_alike(end) { end += 1 }
+  while end - start < speck_size and start > 0 and is_alike(start - 1) { start -= 1 }
   end - start == speck_size
 }

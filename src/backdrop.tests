@@ -91,3 +91,8 @@ test "a small leaf is found on a wide backdrop" {
     10
   }))?.top == List.filled_by(200, x => if 90 <= x < 110 { u32(90) } else { 200 })
 }
+
+test "at a level edge, the tip of a stroke that was trimmed off is on the leaf" {
+  expect top_depths((x, y) => if y < 5 { 10 } else if y == 5 and 20 <= x < 24 { 50 } else { 200 })
+    == List<u32>.filled(40, 5)
+}
