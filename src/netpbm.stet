@@ -1,5 +1,6 @@
 // Reads scans in the binary PGM and PPM formats, and writes pages as binary PBM.
 import ./bitmap { Bitmap }
+import ./samples { Format, White }
 import ./scan { Scan, Side }
 
 pub table Problem | message: LogLine {
@@ -11,17 +12,7 @@ pub table Problem | message: LogLine {
   extra_data      | "there's more data after the picture"
 }
 
-type White = Int where 1 <= it <= 65_535
-
-data Header { is_color: Bool, width: Side, height: Side, white: White }
-
-fn Header.sample_bytes(self) -> Int {
-  if @white > 255 { 2 } else { 1 }
-}
-
-fn Header.pixel_bytes(self) -> Int {
-  @sample_bytes() * if @is_color { 3 } else { 1 }
-}
+data Header { format: Format, width: Side, height: Side }
 
 // The input that has arrived, of which the bytes before `at` are used up.
 type Input { bytes: List<u8> = [], at: Size = 0 }
@@ -47,14 +38,19 @@ pub fn decode<E>(next: fn() -> List<u8>? fails E) -> Scan {
     input.bytes[input.at - 1]
   })
 
-  gray_by_sample = List.filled_by(header.white + 1, sample => to_gray(sample, header.white))
+  pixel_bytes = header.format.pixel_bytes()
   pixel_count = header.width * header.height
   var pixels = List<u8>()
   while pixels.size < pixel_count {
-    if not input.fill(header.pixel_bytes(), next) { fail Problem.cut_short }
-    count = min((input.bytes.size - input.at) / header.pixel_bytes(), pixel_count - pixels.size)
-    end = input.at + count * header.pixel_bytes()
-    add_pixels(header, input.bytes[input.at..end], gray_by_sample, edit pixels)
+    if not input.fill(pixel_bytes, next) { fail Problem.cut_short }
+    count = min((input.bytes.size - input.at) / pixel_bytes, pixel_count - pixels.size)
+    end = input.at + count * pixel_bytes
+    start = pixels.size
+    pixels.grow_by(count, 0)
+    if not header.format.convert(input.bytes[input.at..end], edit pixels[start..]) {
+      fail Problem.too_bright
+    }
+
     input.at = end
   }
 
@@ -76,7 +72,7 @@ fn read_header<E>(next_byte: fn() -> u8 fails E) -> Header {
   height = read_number(next_byte) else fail Problem.bad_size
   maximum = read_number(next_byte) else fail Problem.bad_white
   white = White.of(maximum) else fail Problem.bad_white
-  Header { is_color: kind == '6', width, height, white }
+  Header { format: Format(kind == '6', white), width, height }
 }
 
 // Returns the next byte, or if that starts a comment, the line ending after it.
@@ -101,52 +97,6 @@ fn read_number<E>(next_byte: fn() -> u8 fails E) -> Side? {
   }
 
   Side.of(number)
-}
-
-fn to_gray(sample: Size, white: White) -> u8 {
-  require sample <= white
-
-  // It's the nearest of the 256 levels.
-  claim 2 * (Int(result) * white - sample * 255).abs() <= white
-
-  u8((sample * 255 + white / 2) / white)
-}
-
-simd fn add_pixels(header: Header, bytes: [u8], gray_by_sample: [u8], edit pixels: List<u8>) {
-  if header.white == 255 and not header.is_color {
-    pixels.extend(bytes)
-    return
-  }
-
-  var samples = List<u16>.filled(bytes.size / header.sample_bytes(), 0)
-  if header.sample_bytes() == 1 {
-    for at in 0..samples.size { samples[at] = bytes[at] }
-  } else {
-    for at in 0..samples.size {
-      samples[at] = (u16(bytes[2 * at]) << 8) | u16(bytes[2 * at + 1])
-    }
-  }
-
-  var brightest: u16 = 0
-  for sample in samples { brightest = max(brightest, sample) }
-  if brightest > header.white { fail Problem.too_bright }
-
-  if header.is_color { samples = brightness_of(samples) }
-  start = pixels.size
-  pixels.grow_by(samples.size, 0)
-  edit added = pixels[start..]
-  for at, sample in samples { added[at] = gray_by_sample[sample] }
-}
-
-// Mixes red, green and blue by the weights of ITU-R BT.601.
-simd fn brightness_of(colors: [u16]) -> List<u16> {
-  var mixed = List<u16>.filled(colors.size / 3, 0)
-  for at in 0..mixed.size {
-    sum = 77 * u32(colors[3 * at]) + 150 * u32(colors[3 * at + 1]) + 29 * u32(colors[3 * at + 2])
-    mixed[at] = u16((sum + 128) / 256)
-  }
-
-  mixed
 }
 
 // Passes a PBM file to `add`, a piece at a time. Set pixels are black.
