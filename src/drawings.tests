@@ -1,11 +1,11 @@
 // Helpers that let tests make and read bitmaps a pixel at a time.
 import ./bitmap { Bitmap }
 
-pub fn bitmap_where(width: Int, height: Int, is_set: fn(Int, Int) -> Bool) -> Bitmap {
+pub fn bitmap_where(width: Int, height: Int, is_black: fn(Int, Int) -> Bool) -> Bitmap {
   var bitmap = Bitmap.blank(width, height)
   for y in 0..height {
     for x in 0..width {
-      if is_set(x, y) {
+      if is_black(x, y) {
         bitmap.words[y * width.ceil_div(64) + x / 64] |= u64(1) << (x % 64)
       }
     }
@@ -18,4 +18,8 @@ pub fn bitmap_where(width: Int, height: Int, is_set: fn(Int, Int) -> Bool) -> Bi
 pub fn bitmap_of(drawing: Str, set: Str = "#") -> Bitmap {
   rows = drawing.lines()
   bitmap_where(rows[0].size, rows.size, (x, y) => set.bytes.has(rows[y][x]))
+}
+
+pub fn is_set(bitmap: Bitmap, x: Int, y: Int) -> Bool {
+  (bitmap.row(y)[x / 64] >> (x % 64)) & 1 == 1
 }

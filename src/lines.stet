@@ -4,9 +4,9 @@
 // the page is cut into bands at the valleys of that count. Strokes are counted and not pixels, so
 // that a blot or a black margin weighs no more than a letter's stem.
 import parallel
-import ./bitmap { Bitmap }
-import ./runs { Run, count_runs, runs_of }
-import ./tilt { Leveled }
+import ./page { Page }
+import ./runs { Run, runs_of }
+import ./tilt
 
 // The pixels in columns `left..right` of rows `top..bottom`.
 pub data Line { left: Int, top: Int, right: Int, bottom: Int }
@@ -40,10 +40,27 @@ const valley_ratio = 3
 // Writing can't be read at less than this height in pixels.
 const min_body_height = 4
 
+// A page with each column of words moved down by its shift, so that the lines run along rows.
+type Leveled { page: read Page, shifts: List<Size> }
+
+// Visits the words of column `at` that are moved into `rows`, each with its row on the page.
+inline fn Leveled.each_word(self, at: Size, rows: Rows, visit: fn(Int, u64)) {
+  @page.each_word(at, rows.top - @shifts[at], rows.bottom - @shifts[at], visit)
+}
+
+// A thread counts the crossings of this many rows at a time.
+const batch_rows = 512
+
 // Returns the box around each line's ink, from the top line down.
-pub fn find(page: Bitmap) -> List<Line> {
-  leveled = tilt.level(page)
-  crossings = parallel.filled_by(leveled.bitmap.height, y => count_runs(leveled.bitmap.row(y)))
+pub fn find(page: Page) -> List<Line> {
+  drop = tilt.measure_drop(page)
+  leveled = Leveled { page, shifts: tilt.leveling_shifts(page, drop) }
+  height = page.height + drop.abs()
+  batches = parallel.filled_by(height.ceil_div(batch_rows), batch => {
+    page.crossings(0, leveled.shifts, batch * batch_rows, min((batch + 1) * batch_rows, height))
+  })
+
+  crossings = batches.flat_map(counts => counts.map(count => Int(count)))
   bands = text_bands(cut_at_valleys(crossings))
   parallel.map(bands, band => box_of(leveled, band)).filter_map(line => line)
 }
@@ -128,39 +145,44 @@ fn usual_body_height(bands: [Band]) -> Size? {
 }
 
 // Returns the box around a band's writing on the original page, or none if it has only specks.
-fn box_of(leveled: Leveled, band: Band) -> Line? {
-  columns = try written_columns(leveled.bitmap, band.body)
+simd fn box_of(leveled: Leveled, band: Band) -> Line? {
+  columns = try written_columns(leveled, band.body)
 
   // Ascenders and descenders go no further than this, though the band may take in a whole margin.
   reach = 2 * band.body.height()
-  var line: Line? = none
-  for y in max(band.rows.top, band.body.top - reach)..min(
-    band.rows.bottom,
-    band.body.bottom + reach,
-  ) {
-    row = leveled.bitmap.row(y)
-    columns.each_word((at, mask) => {
-      ink = row[at] & mask
-      if ink == 0 { return }
-      part = Line {
-        left: at * 64 + ink.trailing_zeros(),
-        top: y - leveled.shifts[at],
-        right: at * 64 + ink.bit_width(),
-        bottom: y - leveled.shifts[at] + 1,
-      }
-
-      line = part.joined_with(line else part)
-    })
+  rows = Rows {
+    top: max(band.rows.top, band.body.top - reach),
+    bottom: min(band.rows.bottom, band.body.bottom + reach),
   }
+
+  var line: Line? = none
+  columns.each_word((at, mask) => {
+    var ink: u64 = 0, top = Int.max_value(), bottom = 0
+    leveled.each_word(at, rows, (y, word) => {
+      if word & mask != 0 {
+        (ink, top, bottom) = (ink | (word & mask), min(top, y), y + 1)
+      }
+    })
+
+    if ink == 0 { return }
+    part = Line {
+      left: at * 64 + ink.trailing_zeros(),
+      top,
+      right: at * 64 + ink.bit_width(),
+      bottom,
+    }
+
+    line = part.joined_with(line else part)
+  })
 
   line
 }
 
 // Returns the columns from the first word to the last, and a little more for strokes that overhang.
-fn written_columns(page: Bitmap, body: Rows) -> Run? {
-  var has_ink = List<u64>.filled(page.words_per_row(), 0)
-  for y in body.top..body.bottom {
-    for at, word in page.row(y) { has_ink[at] |= word }
+simd fn written_columns(leveled: Leveled, body: Rows) -> Run? {
+  var has_ink = List<u64>.filled(leveled.shifts.size, 0)
+  for at, edit column in has_ink {
+    leveled.each_word(at, body, (_, word) => { column |= word })
   }
 
   runs = runs_of(has_ink)
@@ -169,7 +191,7 @@ fn written_columns(page: Bitmap, body: Rows) -> Run? {
     inked_columns += run.end - run.start
     if runs.get(index + 1) is some(next) and next.start - run.end <= 2 * body.height() { continue }
     cluster = Run { start: runs[first].start, end: run.end }
-    if is_writing(page, body, cluster, inked_columns) {
+    if is_writing(leveled, body, cluster, inked_columns) {
       left = left else cluster.start
       right = cluster.end
     }
@@ -178,23 +200,22 @@ fn written_columns(page: Bitmap, body: Rows) -> Run? {
   }
 
   start = max((try left) - body.height(), 0)
-  Run { start: u32(start), end: u32(min(right + body.height(), page.width)) }
+  Run { start: u32(start), end: u32(min(right + body.height(), leveled.page.width)) }
 }
 
 // A ruled margin is much narrower than a letter. Specks have less ink than two stems, or cover less
 // than a twentieth of the area that they're spread over.
-fn is_writing(page: Bitmap, body: Rows, cluster: Run, inked_columns: Int) -> Bool {
-  ink = count_ink(page, body, cluster)
+fn is_writing(leveled: Leveled, body: Rows, cluster: Run, inked_columns: Int) -> Bool {
+  ink = count_ink(leveled, body, cluster)
   area = body.height() * Int(cluster.end - cluster.start)
   2 * inked_columns >= body.height() and ink >= 2 * body.height() and ink >= area / 20
 }
 
-fn count_ink(page: Bitmap, rows: Rows, columns: Run) -> Int {
+simd fn count_ink(leveled: Leveled, rows: Rows, columns: Run) -> Int {
   var count = 0
-  for y in rows.top..rows.bottom {
-    row = page.row(y)
-    columns.each_word((at, mask) => { count += (row[at] & mask).count_ones() })
-  }
+  columns.each_word((at, mask) => {
+    leveled.each_word(at, rows, (_, word) => { count += (word & mask).count_ones() })
+  })
 
   count
 }

@@ -1,7 +1,11 @@
 import random
+import ./bitmap { Bitmap }
 import ./drawings { bitmap_of, bitmap_where }
+import ./plain/lines as plain_lines
 
-test "a blank page has no lines" { expect find(Bitmap.blank(100, 100)) == [] }
+fn lines_on(bitmap: Bitmap) -> List<Line> { find(Page.of(bitmap, 70)) }
+
+test "a blank page has no lines" { expect lines_on(Bitmap.blank(100, 100)) == [] }
 
 test "dots belong to the line below them, and specks and rules to none" {
   page = bitmap_of("""
@@ -27,7 +31,7 @@ test "dots belong to the line below them, and specks and rules to none" {
     ........................
     ########################
     """)
-  expect find(page) == [
+  expect lines_on(page) == [
     Line { left: 2, top: 1, right: 9, bottom: 7 },
     Line { left: 1, top: 9, right: 6, bottom: 15 },
   ]
@@ -46,7 +50,7 @@ test "two lines stay apart when a descender joins them" {
     #.#.#..
     #.#.#..
     """)
-  expect find(page) == [
+  expect lines_on(page) == [
     Line { left: 0, top: 0, right: 7, bottom: 5 },
     Line { left: 0, top: 5, right: 5, bottom: 10 },
   ]
@@ -54,7 +58,7 @@ test "two lines stay apart when a descender joins them" {
 
 test "a ruled margin is no part of a line" {
   page = bitmap_where(120, 60, (x, y) => x == 2 or (x >= 40 and x % 4 == 0 and 10 <= y % 30 < 20))
-  expect find(page) == [
+  expect lines_on(page) == [
     Line { left: 40, top: 10, right: 117, bottom: 20 },
     Line { left: 40, top: 40, right: 117, bottom: 50 },
   ]
@@ -65,7 +69,7 @@ test "whatever is on a page, each box is inside it" (seed: u32) {
   width = 1 + rng.below(300)
   densities = List.filled_by(1 + rng.below(12), _ => rng.below(11).pow(2))
   page = bitmap_where(width, densities.size * 3, (_, y) => rng.below(100) < densities[y / 3])
-  for line in find(page) {
+  for line in lines_on(page) {
     expect 0 <= line.left < line.right <= width and 0 <= line.top < line.bottom <= page.height
   }
 }
@@ -77,14 +81,14 @@ test "tilted lines are told apart, though no blank row lies between them" {
     x % 5 == 0 and 0 <= level_y < 72 and level_y % 24 < 12
   })
 
-  expect find(page) == [60, 84, 108].map(top => {
+  expect lines_on(page) == [60, 84, 108].map(top => {
     Line { left: 0, top: top + min(drop, 0), right: 641, bottom: top + 12 + max(drop, 0) }
   })
 }
 
 test "tall accents aren't a line of their own" {
   page = bitmap_where(60, 20, (x, y) => (y < 5 and x % 12 == 0) or (7 <= y < 19 and x % 4 == 0))
-  expect find(page) == [Line { left: 0, top: 0, right: 57, bottom: 19 }]
+  expect lines_on(page) == [Line { left: 0, top: 0, right: 57, bottom: 19 }]
 }
 
 test "a scanner's level black border doesn't hide the tilt of the writing" {
@@ -93,9 +97,35 @@ test "a scanner's level black border doesn't hide the tilt of the writing" {
     y < 30 or (x % 5 == 0 and 0 <= level_y < 72 and level_y % 24 < 12)
   })
 
-  expect find(page) == [60, 84, 108].map(top => Line { left: 0, top, right: 641, bottom: top + 52 })
+  expect lines_on(page)
+    == [60, 84, 108].map(top => Line { left: 0, top, right: 641, bottom: top + 52 })
 }
 
 test "scattered specks aren't a line" {
-  expect find(bitmap_where(60, 20, (x, y) => 5 <= y < 11 and x % 30 == 5 * (y - 5))) == []
+  expect lines_on(bitmap_where(60, 20, (x, y) => 5 <= y < 11 and x % 30 == 5 * (y - 5))) == []
+}
+
+fn expect_plain_lines(edit rng: random.Rng, width: Int, height: Int) {
+  (drop, pitch, specks) = (rng.below(61) - 30, 8 + rng.below(30), rng.below(3) * rng.below(20))
+  (spacing, thickness) = (3 + rng.below(20), 1 + rng.below(6))
+  bitmap = bitmap_where(width, height, (x, y) => {
+    is_written = (y + 30 + drop * x / width) % pitch < pitch / 2 and x % spacing < thickness
+    is_written != (rng.below(1000) < specks)
+  })
+
+  expect find(Page.of(bitmap, 1 + rng.below(150))) == plain_lines.find(bitmap).map(line => {
+    Line { left: line.left, top: line.top, right: line.right, bottom: line.bottom }
+  })
+}
+
+test "tilted and speckled pages have the plain version's lines" (seed: u32) {
+  var rng = random.new(seed)
+  (width, height) = (1 + rng.below(400), 1 + rng.below(100))
+  expect_plain_lines(edit rng, width, height)
+}
+
+test "so does a page with several batches of rows, or several words to a slab" {
+  var rng = random.new(each(1, 2))
+  (width, height) = each((200, 2200), (8500, 90))
+  expect_plain_lines(edit rng, width, height)
 }

@@ -212,7 +212,7 @@ fn draw_leaf(edit rng: random.Rng, paper: Int, ink: Int) -> Scan {
 fn lines_when_bare(leaf: Scan, window: Window) -> List<lines.Line> {
   marked =
     marks.mark(leaf, Thresholds { window, strong: 30, faint: 10 }, Tiling.for_width(leaf.width))
-  lines.find(strokes.follow(marked, leaf.height))
+  lines.find(Page.of(strokes.follow(marked, leaf.height), leaf.height))
 }
 
 test "a level leaf has the same lines on any backdrop as it has bare" (seed: u32) with scenarios {

@@ -26,16 +26,6 @@ pub fn runs_of(row: [u64]) -> List<Run> {
   runs
 }
 
-pub simd fn count_runs(row: [u64]) -> Int {
-  var count = 0, before: u64 = 0
-  for word in row {
-    count += (word & ~((word <<% 1) | (before >> 63))).count_ones()
-    before = word
-  }
-
-  count
-}
-
 // Visits the index of each word that the run is in, and the run's bits in that word.
 pub inline fn Run.each_word(self, visit: fn(Int, u64)) {
   last = @end - 1

@@ -1,6 +1,5 @@
 test "a row's runs are in order and apart, and paint that row" (row: List<u64>) {
   runs = runs_of(row)
-  expect count_runs(row) == runs.size
   for i in 1..runs.size { expect runs[i - 1].end < runs[i].start }
 
   var painted = List<u64>.filled(row.size, 0)

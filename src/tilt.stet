@@ -1,27 +1,11 @@
 // Measures how much a page's writing is tilted, and levels it. On a wide page, even one degree is
 // enough to run each line into the rows of the next.
 import parallel
-import ./bitmap { Bitmap }
-import ./runs { count_runs }
+import ./page { Page }
 
-// A page with each column of words moved down by its shift, so that the lines run along rows.
-pub data Leveled { bitmap: Bitmap, shifts: List<Size> }
-
-pub fn level(page: Bitmap) -> Leveled {
-  stride = page.words_per_row()
-  drop = measure_drop(page)
-  shifts = List.filled_by(stride, at => shift_at(at, stride, drop))
-
-  var bitmap = Bitmap.blank(page.width, page.height + drop.abs())
-  bitmap.words.parallel_chunks(stride, (start, edit row) => {
-    leveled_y = start / stride
-    for at, shift in shifts {
-      y = leveled_y - shift
-      if 0 <= y < page.height { row[at] = page.words[y * stride + at] }
-    }
-  })
-
-  Leveled { bitmap, shifts }
+// How far down to move each column of words, so that the lines run along rows.
+pub fn leveling_shifts(page: Page, drop: Int) -> List<Size> {
+  List.filled_by(page.words_per_row(), at => shift_at(at, page.words_per_row(), drop))
 }
 
 // How far to move one of `count` equal columns down, if lines drop by `drop` rows across them all.
@@ -41,9 +25,9 @@ const steps_each_way = 64
 // Returns how many rows lower a line is at the page's right edge than at its left. It's the drop
 // that packs the strokes into the fewest rows, up to a slope of 1 in 11, which is about five
 // degrees.
-fn measure_drop(page: Bitmap) -> Int {
-  slabs = crossings_by_slab(page)
+pub fn measure_drop(page: Page) -> Int {
   steepest = min(page.width / 11, page.height)
+  slabs = Slabs(page, steepest)
 
   // Search coarsely, and then more finely around the best so far.
   var best = 0, reach = steepest
@@ -52,7 +36,8 @@ fn measure_drop(page: Bitmap) -> Int {
     drops = List
       .filled_by(2 * (reach / step) + 1, index => best + (index - reach / step) * step)
       .filter(drop => drop.abs() <= steepest)
-    scored = parallel.map(drops, drop => (sharpness(slabs, drop), -drop.abs(), drop))
+    scores = slabs.sharpness_of(drops)
+    scored = List.filled_by(drops.size, at => (scores[at], -drops[at].abs(), drops[at]))
     best = (scored.max() else panic("the best so far is always tried")).2
     reach = step - 1
   }
@@ -60,26 +45,65 @@ fn measure_drop(page: Bitmap) -> Int {
   best
 }
 
-// Cuts the page into upright slabs, and counts the strokes that each row of each one crosses. If it
-// counted pixels, a scanner's black border would outweigh the writing.
-fn crossings_by_slab(page: Bitmap) -> List<List<u32>> {
+// The page cut into upright slabs, with the number of strokes that each row of each one crosses. If
+// it counted pixels, a scanner's black border would outweigh the writing. There are `margin` blank
+// rows above the page, and enough below it to fill `leveled_rows` at any drop.
+type Slabs { crossings: List<List<u32>>, margin: Size, leveled_rows: Size }
+
+// This many rows are added up in registers.
+const rows_at_once = 128
+
+// This many are scored for every drop, while their crossings are in the cache.
+const batch_rows = 16 * rows_at_once
+
+fn Slabs.new(page: Page, steepest: Size) -> Slabs {
   stride = page.words_per_row()
   count = min(stride, max_slabs)
-  parallel.filled_by(count, slab => {
+  leveled_rows = (page.height + steepest).round_up(rows_at_once)
+  crossings = parallel.filled_by(count, slab => {
     (first, end) = (slab * stride / count, (slab + 1) * stride / count)
-    List.filled_by(page.height, y => u32(count_runs(page.row(y)[first..end])))
+    page.crossings(first, List<Size>.filled(end - first, 0), -steepest, leveled_rows)
+  })
+
+  Slabs { crossings, margin: steepest, leveled_rows }
+}
+
+// For each drop, the sum of the squares of the leveled rows' crossings.
+fn Slabs.sharpness_of(self, drops: [Int]) -> List<i128> {
+  batches = parallel.filled_by(@leveled_rows.ceil_div(batch_rows), batch => {
+    top = batch * batch_rows
+    drops.map(drop => @sharpness_in(top, min(top + batch_rows, @leveled_rows), drop))
+  })
+
+  List.filled_by(drops.size, at => {
+    var total = i128(0)
+    for batch in batches { total += batch[at] }
+    total
   })
 }
 
-// The sum of the squares of the leveled rows' crossings.
-fn sharpness(slabs: [List<u32>], drop: Int) -> i128 {
-  var counts = List<u32>.filled(slabs[0].size + drop.abs(), 0)
-  for index, slab in slabs {
-    edit shifted = counts[shift_at(index, slabs.size, drop)..][..slab.size]
-    for y, count in slab { shifted[y] += count }
+simd fn Slabs.sharpness_in(self, top: Size, bottom: Size, drop: Int) -> i128 {
+  var shifted = List<[u32]>(), total = i128(0)
+  for index, slab in @crossings {
+    shifted.push(slab[@margin - shift_at(index, @crossings.size, drop)..])
   }
 
-  var total = i128(0)
-  for count in counts { total += i128(count) * i128(count) }
+  for y in top..bottom by rows_at_once {
+    // A row has fewer crossings than pixels, so these never wrap.
+    var counts = [[u32(0); 16]; 8]
+    for slab in shifted {
+      part = slab[y..y + rows_at_once]
+      for vector in 0..8 {
+        for k in 0..16 {
+          counts[vector][k] = counts[vector][k] +% part[16 * vector + k]
+        }
+      }
+    }
+
+    for vector in counts {
+      for count in vector { total += i128(u64(count) * u64(count)) }
+    }
+  }
+
   total
 }

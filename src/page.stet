@@ -1,0 +1,133 @@
+// A black and white page, in strips of rows. Most of a page is blank, so only the words that have
+// ink are stored, and only those are visited.
+import ./bitmap { Bitmap }
+import ./runs { Run }
+import ./scan { Side }
+
+// A stack is one column of words in this many rows.
+const stack_rows = 64
+
+// For each stack in reading order, `inked` has a bit for each word that's stored, and `starts` has
+// the place of the first in `words`.
+pub type Strip { stride: Side, inked: List<u64>, starts: List<u32>, words: List<u64> }
+
+pub simd fn Strip.new(bitmap: Bitmap) -> Strip {
+  stride = bitmap.words_per_row()
+  var inked = List<u64>.filled(bitmap.height.ceil_div(stack_rows) * stride, 0)
+  for y in 0..bitmap.height {
+    edit stacks = inked.chunk(y / stack_rows, stride)
+    row = bitmap.row(y)[..stride]
+    bit = u64(1) << (y % stack_rows)
+    for at in 0..stride {
+      stacks[at] |= if row[at] != 0 { bit } else { 0 }
+    }
+  }
+
+  var starts = List<u32>.filled(inked.size, 0), count = 0
+  var words = List<u64>.filled(inked.sum(rows => rows.count_ones()), 0)
+  for tier in 0..inked.size / stride {
+    source = bitmap.words[tier * stack_rows * stride..]
+    for at in 0..stride {
+      starts[tier * stride + at] = u32(count)
+      var rows = inked[tier * stride + at]
+      while rows != 0 {
+        words[count] = source[rows.trailing_zeros() * stride + at]
+        count += 1
+        rows &= rows - 1
+      }
+    }
+  }
+
+  Strip { stride, inked, starts, words }
+}
+
+// The bits of the rows that are above row `y` in its stack.
+inline fn rows_above(y: Size) -> u64 { (u64(1) << (y % stack_rows)) - 1 }
+
+// Clears a run of row `y`, all of whose pixels have to be set.
+pub fn Strip.erase(edit self, y: Size, run: Run) {
+  run.each_word((at, mask) => {
+    stack = y / stack_rows * @stride + at
+    @words[Int(@starts[stack]) + (@inked[stack] & rows_above(y)).count_ones()] &= ~mask
+  })
+}
+
+// Every strip but the last has `strip_rows` rows.
+pub data Page { width: Side, height: Size, strip_rows: Side, strips: List<Strip> }
+  where strips.size == height.ceil_div(strip_rows)
+
+pub fn Page.of(bitmap: Bitmap, strip_rows: Side) -> Page {
+  strips = bitmap.words.chunks(strip_rows * bitmap.words_per_row()).map(words => {
+    Strip(Bitmap { width: bitmap.width, height: words.size / bitmap.words_per_row(), words })
+  })
+
+  Page { width: bitmap.width, height: bitmap.height, strip_rows, strips }
+}
+
+pub fn Page.words_per_row(self) -> Side { @width.ceil_div(64) }
+
+// Visits the row and the pixels of each stored word in column `at` of rows `top..bottom`, which may
+// go past the page. A word that has been erased is 0.
+pub inline fn Page.each_word(self, at: Size, top: Int, bottom: Int, visit: fn(Int, u64)) {
+  end = min(bottom, @height)
+  var y: Size = max(top, 0), index = y / @strip_rows
+  while y < end {
+    strip = @strips[index]
+    strip_top = index * @strip_rows
+    stack = (y - strip_top) / stack_rows * strip.stride + at
+    stack_top = y - (y - strip_top) % stack_rows
+    next = min(min(stack_top + stack_rows, strip_top + @strip_rows), end)
+
+    skipped = strip.inked[stack] & rows_above(y - strip_top)
+    var rows = (strip.inked[stack] ^ skipped) & (u64.max_value() >> (stack_top + stack_rows - next))
+    for word in strip.words[
+      Int(strip.starts[stack]) + skipped.count_ones()..
+    ][..rows.count_ones()] {
+      visit(stack_top + rows.trailing_zeros(), word)
+      rows &= rows -% 1
+    }
+
+    y = next
+    if y == strip_top + @strip_rows { index += 1 }
+  }
+}
+
+// Counts the strokes that each of the rows `top..bottom` crosses, in the columns of words from
+// `first` on, once each of those is moved down by its item of `shifts`.
+pub simd fn Page.crossings(self, first: Size, shifts: [Size], top: Int, bottom: Int) -> List<u32> {
+  var counts = List<u32>.filled(bottom - top, 0)
+
+  // For each row, the last column that a stroke was about to enter from the left, plus one.
+  var entering = List<u32>.filled(bottom - top, 0)
+  for column, shift in shifts {
+    number = u32(column + 1)
+    @each_word(first + column, top - shift, bottom - shift, (y, word) => {
+      row = y + shift - top
+      counts[row] += u32((word & ~((word <<% 1) | u64(entering[row] == number))).count_ones())
+      entering[row] = number + u32(word >> 63)
+    })
+  }
+
+  counts
+}
+
+// Fills `part` with the pixels from column `left` of row `top` on.
+pub simd fn Page.copy_to(self, left: Size, top: Size, edit part: Bitmap) {
+  require left + part.width <= @width
+
+  (stride, first, offset) = (part.words_per_row(), left / 64, left % 64)
+  (bottom, last_bits) = (top + part.height, u64.max_value() >> (stride * 64 - part.width))
+  edit words = part.words[..]
+  words.fill(0)
+  for at in 0..stride {
+    bits = if at == stride - 1 { last_bits } else { u64.max_value() }
+    @each_word(first + at, top, bottom, (y, word) => {
+      words[(y - top) * stride + at] = (word >> offset) & bits
+    })
+
+    if offset == 0 or first + at + 1 == @words_per_row() { continue }
+    @each_word(first + at + 1, top, bottom, (y, word) => {
+      words[(y - top) * stride + at] |= (word <<% (64 - offset)) & bits
+    })
+  }
+}

@@ -1,0 +1,191 @@
+// The plain version of ../lines, which works on a whole bitmap. Tests compare the two.
+import ../bitmap { Bitmap }
+import ../runs { Run, runs_of }
+import ./tilt { Leveled }
+
+// The pixels in columns `left..right` of rows `top..bottom`.
+pub data Line { left: Int, top: Int, right: Int, bottom: Int }
+
+fn Line.joined_with(self, other: Line) -> Line {
+  Line {
+    left: min(@left, other.left),
+    top: min(@top, other.top),
+    right: max(@right, other.right),
+    bottom: max(@bottom, other.bottom),
+  }
+}
+
+// The rows `top..bottom`.
+data Rows { top: Size, bottom: Size } where top < bottom
+
+fn Rows.height(self) -> Size { @bottom - @top }
+
+fn Rows.gap_to(self, other: Rows) -> Int { max(other.top - @bottom, @top - other.bottom) }
+
+// The rows between two valleys. In a line of text, the body is as tall as the small letters.
+data Band { rows: Rows, body: Rows, peak: Int, crossings: Int }
+
+// A valley has at most a third as many crossings as the peaks on both sides.
+const valley_ratio = 3
+
+// Writing can't be read at less than this height in pixels.
+const min_body_height = 4
+
+// Returns the box around each line's ink, from the top line down.
+pub fn find(page: Bitmap) -> List<Line> {
+  leveled = tilt.level(page)
+  crossings = List.filled_by(leveled.bitmap.height, y => Int(runs_of(leveled.bitmap.row(y)).size))
+  bands = text_bands(cut_at_valleys(crossings))
+  bands.map(band => box_of(leveled, band)).filter_map(line => line)
+}
+
+fn cut_at_valleys(crossings: [Int]) -> List<Band> {
+  // The valley is the lowest ground since the peak. If it's flat, the cut goes in its middle.
+  var bands = List<Band>(), top = 0, peak = 0, valley = 0, valley_start = 0, valley_end = 0
+  for y, count in crossings {
+    if peak > 0 and count > valley and min(peak, count) >= valley_ratio * valley {
+      cut = (valley_start + valley_end) / 2
+      bands.push(Band(crossings, Rows { top, bottom: cut }, peak))
+      (top, peak) = (cut, 0)
+    }
+
+    if count > peak or count < valley { (valley, valley_start) = (count, y) }
+    if count == valley { valley_end = y + 1 }
+    peak = max(peak, count)
+  }
+
+  if peak > 0 {
+    bands.push(Band(crossings, Rows { top, bottom: crossings.size }, peak))
+  }
+
+  bands
+}
+
+fn Band.new(crossings: [Int], rows: Rows, peak: Int) -> Band {
+  var top = rows.top, bottom = rows.bottom
+  while crossings[top] * valley_ratio <= peak { top += 1 }
+  while crossings[bottom - 1] * valley_ratio <= peak { bottom -= 1 }
+  Band { rows, body: Rows { top, bottom }, peak, crossings: crossings[top..bottom].sum() }
+}
+
+// Keeps the bands that could be lines. The others hold dots, accents, rules or specks, and each
+// joins the nearer line if it's within that line's reach.
+fn text_bands(bands: [Band]) -> List<Band> {
+  usual = usual_body_height(bands) else return []
+  var kept = List<Band>(), others = List<Band>()
+  for index, band in bands {
+    is_fringe =
+      bands[max(index - 1, 0)..min(index + 2, bands.size)].any(near => band.is_fringe_of(near))
+    if band.could_be_line(usual) and not is_fringe { kept.push(band) } else { others.push(band) }
+  }
+
+  for small in others {
+    below = kept.partition_point(band => band.body.top < small.body.top)
+    edit neighbors = kept[max(below - 1, 0)..min(below + 1, kept.size)]
+    nearer = neighbors.find_min_by(band => band.body.gap_to(small.body)) else continue
+    edit line = neighbors[nearer]
+    if line.body.gap_to(small.body) < line.body.height() {
+      line.rows = Rows {
+        top: min(line.rows.top, small.rows.top),
+        bottom: max(line.rows.bottom, small.rows.bottom),
+      }
+    }
+  }
+
+  kept
+}
+
+fn Band.could_be_line(self, usual_height: Size) -> Bool {
+  @peak >= 2 and @body.height() >= max(usual_height / 3, min_body_height)
+}
+
+// Dots and ascenders can be as tall as small writing, but they sit right against a much fuller
+// band.
+fn Band.is_fringe_of(self, other: Band) -> Bool {
+  3 * @crossings <= other.crossings
+    and 2 * @body.gap_to(other.body) < other.body.height()
+    and @peak < other.peak
+}
+
+// The median, with each band weighed by its crossings so that many specks can't outvote the text.
+fn usual_body_height(bands: [Band]) -> Size? {
+  var remaining = bands.sum(band => band.crossings) / 2
+  for band in bands.sorted_by(band => band.body.height()) {
+    remaining -= band.crossings
+    if remaining < 0 { return band.body.height() }
+  }
+
+  none
+}
+
+// Returns the box around a band's writing on the original page, or none if it has only specks.
+fn box_of(leveled: Leveled, band: Band) -> Line? {
+  columns = try written_columns(leveled.bitmap, band.body)
+
+  // Ascenders and descenders go no further than this, though the band may take in a whole margin.
+  reach = 2 * band.body.height()
+  var line: Line? = none
+  for y in max(band.rows.top, band.body.top - reach)..min(
+    band.rows.bottom,
+    band.body.bottom + reach,
+  ) {
+    row = leveled.bitmap.row(y)
+    columns.each_word((at, mask) => {
+      ink = row[at] & mask
+      if ink == 0 { return }
+      part = Line {
+        left: at * 64 + ink.trailing_zeros(),
+        top: y - leveled.shifts[at],
+        right: at * 64 + ink.bit_width(),
+        bottom: y - leveled.shifts[at] + 1,
+      }
+
+      line = part.joined_with(line else part)
+    })
+  }
+
+  line
+}
+
+// Returns the columns from the first word to the last, and a little more for strokes that overhang.
+fn written_columns(page: Bitmap, body: Rows) -> Run? {
+  var has_ink = List<u64>.filled(page.words_per_row(), 0)
+  for y in body.top..body.bottom {
+    for at, word in page.row(y) { has_ink[at] |= word }
+  }
+
+  runs = runs_of(has_ink)
+  var left: Int? = none, right = 0, first = 0, inked_columns = 0
+  for index, run in runs {
+    inked_columns += run.end - run.start
+    if runs.get(index + 1) is some(next) and next.start - run.end <= 2 * body.height() { continue }
+    cluster = Run { start: runs[first].start, end: run.end }
+    if is_writing(page, body, cluster, inked_columns) {
+      left = left else cluster.start
+      right = cluster.end
+    }
+
+    (first, inked_columns) = (index + 1, 0)
+  }
+
+  start = max((try left) - body.height(), 0)
+  Run { start: u32(start), end: u32(min(right + body.height(), page.width)) }
+}
+
+// A ruled margin is much narrower than a letter. Specks have less ink than two stems, or cover less
+// than a twentieth of the area that they're spread over.
+fn is_writing(page: Bitmap, body: Rows, cluster: Run, inked_columns: Int) -> Bool {
+  ink = count_ink(page, body, cluster)
+  area = body.height() * Int(cluster.end - cluster.start)
+  2 * inked_columns >= body.height() and ink >= 2 * body.height() and ink >= area / 20
+}
+
+fn count_ink(page: Bitmap, rows: Rows, columns: Run) -> Int {
+  var count = 0
+  for y in rows.top..rows.bottom {
+    row = page.row(y)
+    columns.each_word((at, mask) => { count += (row[at] & mask).count_ones() })
+  }
+
+  count
+}
