@@ -1,5 +1,7 @@
 // Helpers that let tests make and read bitmaps a pixel at a time.
 import ./bitmap { Bitmap }
+import ./page { Page, Strip }
+import ./scan
 
 pub fn bitmap_where(width: Int, height: Int, is_black: fn(Int, Int) -> Bool) -> Bitmap {
   var bitmap = Bitmap.blank(width, height)
@@ -22,4 +24,18 @@ pub fn bitmap_of(drawing: Str, set: Str = "#") -> Bitmap {
 
 pub fn is_set(bitmap: Bitmap, x: Int, y: Int) -> Bool {
   (bitmap.row(y)[x / 64] >> (x % 64)) & 1 == 1
+}
+
+pub fn page_of(bitmap: Bitmap, strip_rows: scan.Side) -> Page {
+  strips = bitmap.words.chunks(strip_rows * bitmap.words_per_row()).map(words => {
+    Strip(Bitmap { width: bitmap.width, height: words.size / bitmap.words_per_row(), words })
+  })
+
+  Page { width: bitmap.width, height: bitmap.height, strip_rows, strips }
+}
+
+pub fn pixels_of(page: Page) -> Bitmap {
+  var bitmap = Bitmap.blank(page.width, page.height)
+  page.copy_to(0, 0, edit bitmap)
+  bitmap
 }

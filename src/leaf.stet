@@ -7,7 +7,6 @@ import ./backdrop { Backdrop }
 import ./bitmap { Bitmap }
 import ./lines { Line }
 import ./marks { Marks, Thresholds, Tiling }
-import ./page { Page }
 import ./scan { Scan, Side }
 import ./strokes
 
@@ -38,7 +37,7 @@ pub fn mark(take scan: Scan, thresholds: Thresholds) -> Leaf? {
 // The boxes are counted from the scan's top left.
 pub fn Leaf.lines(self) -> List<Line> {
   page = strokes.follow(@marks, strokes.strip_rows_for(@bounds.width))
-  lines.find(Page.of(page, 128)).map(line => line.moved_by(@bounds.left, @bounds.top))
+  lines.find(page).map(line => line.moved_by(@bounds.left, @bounds.top))
 }
 
 // Works in place, since a second giant scan would double the memory.

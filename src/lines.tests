@@ -1,9 +1,9 @@
 import random
 import ./bitmap { Bitmap }
-import ./drawings { bitmap_of, bitmap_where }
+import ./drawings { bitmap_of, bitmap_where, page_of }
 import ./plain/lines as plain_lines
 
-fn lines_on(bitmap: Bitmap) -> List<Line> { find(Page.of(bitmap, 70)) }
+fn lines_on(bitmap: Bitmap) -> List<Line> { find(page_of(bitmap, 70)) }
 
 test "a blank page has no lines" { expect lines_on(Bitmap.blank(100, 100)) == [] }
 
@@ -113,7 +113,7 @@ fn expect_plain_lines(edit rng: random.Rng, width: Int, height: Int) {
     is_written != (rng.below(1000) < specks)
   })
 
-  expect find(Page.of(bitmap, 1 + rng.below(150))) == plain_lines.find(bitmap).map(line => {
+  expect find(page_of(bitmap, 1 + rng.below(150))) == plain_lines.find(bitmap).map(line => {
     Line { left: line.left, top: line.top, right: line.right, bottom: line.bottom }
   })
 }

@@ -7,7 +7,6 @@ import ./leaf { Leaf }
 import ./lines
 import ./marks { Percent, Thresholds, Tiling, Window }
 import ./netpbm
-import ./page { Page }
 import ./scan { Scan }
 import ./strokes
 
@@ -84,7 +83,7 @@ fn main() -> u8 {
     return io.report(3, "ink: the page wasn't saved: {e}")
   }
 
-  found = on_backdrop?.lines() else lines.find(Page.of(page, 128))
+  found = on_backdrop?.lines() else lines.find(page)
   io.write_stdout(describe(found)) catch e {
     return io.report(3, "ink: the lines weren't printed: {e}")
   }

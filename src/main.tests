@@ -3,7 +3,7 @@ import random
 import server/scenarios {
   CommandResult, check_all_or_nothing, read_file_bytes, run_command, write_file,
 }
-import ./drawings { bitmap_of, bitmap_where }
+import ./drawings { bitmap_of, bitmap_where, page_of }
 
 // # is strong ink, + is faint ink that connects to it, and o is faint ink that doesn't.
 const drawing = """
@@ -34,7 +34,7 @@ fn scan_file() -> Text {
 
 fn page_file(black: Str) -> List<u8> {
   var file = List<u8>()
-  netpbm.encode(bitmap_of(drawing, black), piece => file.extend(piece))
+  netpbm.encode(page_of(bitmap_of(drawing, black), 64), piece => file.extend(piece))
   file
 }
 
@@ -212,7 +212,7 @@ fn draw_leaf(edit rng: random.Rng, paper: Int, ink: Int) -> Scan {
 fn lines_when_bare(leaf: Scan, window: Window) -> List<lines.Line> {
   marked =
     marks.mark(leaf, Thresholds { window, strong: 30, faint: 10 }, Tiling.for_width(leaf.width))
-  lines.find(Page.of(strokes.follow(marked, leaf.height), leaf.height))
+  lines.find(strokes.follow(marked, leaf.height))
 }
 
 test "a level leaf has the same lines on any backdrop as it has bare" (seed: u32) with scenarios {
@@ -316,7 +316,8 @@ test "the saved page is of the whole scan, with the backdrop's rim" with scenari
   with_scan(() => {
     _ = lines_printed(40, 30, 255, " --window 7", (x, _) => if x < 10 { 0 } else { 200 })
     var expected = List<u8>()
-    netpbm.encode(bitmap_where(40, 30, (x, _) => 7 <= x < 10), piece => expected.extend(piece))
+    rim = bitmap_where(40, 30, (x, _) => 7 <= x < 10)
+    netpbm.encode(page_of(rim, 64), piece => expected.extend(piece))
     expect read_file_bytes("page") == expected
   })
 }

@@ -1,5 +1,6 @@
 // Reads scans in the binary PGM and PPM formats, and writes pages as binary PBM.
 import ./bitmap { Bitmap }
+import ./page { Page }
 import ./samples { Format, White }
 import ./scan { Scan, Side }
 
@@ -100,12 +101,31 @@ fn read_number<E>(next_byte: fn() -> u8 fails E) -> Side? {
 }
 
 // Passes a PBM file to `add`, a piece at a time. Set pixels are black.
-pub fn encode<E>(page: Bitmap, add: fn([u8]) fails E) {
+pub fn encode<E>(page: Page, add: fn([u8]) fails E) {
   add("P4\n{page.width} {page.height}\n")
 
-  var bytes = List<u8>.filled(page.words_per_row() * 8, 0)
-  for y in 0..page.height {
-    for at, word in page.row(y) { bytes.store_be64(at * 8, word.reverse_bits()) }
-    add(bytes[..page.width.ceil_div(8)])
+  var part = Bitmap.blank(page.width, 0), bytes = List<u8>()
+  for top in 0..page.height by 64 {
+    rows = min(page.height - top, 64)
+    if part.height != rows { part = Bitmap.blank(page.width, rows) }
+    page.copy_to(0, top, edit part)
+    bytes.grow_to(8 * part.words.size, 0)
+    encode_rows(part, edit bytes)
+    add(bytes[..rows * page.width.ceil_div(8)])
+  }
+}
+
+// Whole words are written, so each row overwrites the spare bytes of the one before.
+simd fn encode_rows(part: Bitmap, edit bytes: [u8]) {
+  for y in 0..part.height {
+    words = part.row(y)
+    edit row = bytes[y * part.width.ceil_div(8)..][..8 * words.size]
+    for block in 0..words.size / 8 {
+      var flipped = [u64(0); 8]
+      for k in 0..8 { flipped[k] = words[8 * block + k].reverse_bits() }
+      for k in 0..8 { row.store_be64(64 * block + 8 * k, flipped[k]) }
+    }
+
+    for at in words.size / 8 * 8..words.size { row.store_be64(8 * at, words[at].reverse_bits()) }
   }
 }

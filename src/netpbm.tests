@@ -58,7 +58,7 @@ test "other damage is named" {
 
 fn encoded(page: Bitmap) -> List<u8> {
   var file = List<u8>()
-  encode(page, piece => file.extend(piece))
+  encode(drawings.page_of(page, 64), piece => file.extend(piece))
   file
 }
 

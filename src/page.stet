@@ -1,7 +1,7 @@
 // A black and white page, in strips of rows. Most of a page is blank, so only the words that have
 // ink are stored, and only those are visited.
 import ./bitmap { Bitmap }
-import ./runs { Run }
+import ./flood { Pixels }
 import ./scan { Side }
 
 // A stack is one column of words in this many rows.
@@ -44,25 +44,21 @@ pub simd fn Strip.new(bitmap: Bitmap) -> Strip {
 // The bits of the rows that are above row `y` in its stack.
 inline fn rows_above(y: Size) -> u64 { (u64(1) << (y % stack_rows)) - 1 }
 
-// Clears a run of row `y`, all of whose pixels have to be set.
-pub fn Strip.erase(edit self, y: Size, run: Run) {
-  run.each_word((at, mask) => {
-    stack = y / stack_rows * @stride + at
-    @words[Int(@starts[stack]) + (@inked[stack] & rows_above(y)).count_ones()] &= ~mask
-  })
+// Erases the runs of one word that have a touched pixel, and returns them.
+pub inline fn Strip.erase_runs(edit self, touched: Pixels) -> u64 {
+  y: Size = touched.y
+  stack = y / stack_rows * @stride + touched.at
+  if (@inked[stack] >> (y % stack_rows)) & 1 == 0 { return 0 }
+  edit word = @words[Int(@starts[stack]) + (@inked[stack] & rows_above(y)).count_ones()]
+  if word & touched.bits == 0 { return 0 }
+  erased = flood.runs_with(touched.bits, word)
+  word ^= erased
+  erased
 }
 
 // Every strip but the last has `strip_rows` rows.
 pub data Page { width: Side, height: Size, strip_rows: Side, strips: List<Strip> }
   where strips.size == height.ceil_div(strip_rows)
-
-pub fn Page.of(bitmap: Bitmap, strip_rows: Side) -> Page {
-  strips = bitmap.words.chunks(strip_rows * bitmap.words_per_row()).map(words => {
-    Strip(Bitmap { width: bitmap.width, height: words.size / bitmap.words_per_row(), words })
-  })
-
-  Page { width: bitmap.width, height: bitmap.height, strip_rows, strips }
-}
 
 pub fn Page.words_per_row(self) -> Side { @width.ceil_div(64) }
 

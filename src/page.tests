@@ -1,5 +1,5 @@
 import random
-import ./drawings { bitmap_where }
+import ./drawings { bitmap_where, page_of }
 import ./runs { runs_of }
 
 fn any_bitmap(edit rng: random.Rng) -> Bitmap {
@@ -13,16 +13,19 @@ test "any part of a page has the pixels that were stored, for any strip height" 
   (left, top) = (rng.below(bitmap.width), rng.below(bitmap.height))
   (width, height) = (1 + rng.below(bitmap.width - left), 1 + rng.below(bitmap.height - top))
   var part = bitmap_where(width, height, (_, _) => true)
-  Page.of(bitmap, 1 + rng.below(150)).copy_to(left, top, edit part)
+  page_of(bitmap, 1 + rng.below(150)).copy_to(left, top, edit part)
   expect part == bitmap_where(width, height, (x, y) => drawings.is_set(bitmap, left + x, top + y))
 }
 
 test "a row crosses one stroke for each of its runs, until they're erased" (seed: u32) {
   var rng = random.new(seed)
   bitmap = any_bitmap(edit rng)
-  var page = Page.of(bitmap, bitmap.height)
+  var page = page_of(bitmap, bitmap.height)
   erased = rng.below(bitmap.height)
-  for run in runs_of(bitmap.row(erased)) { page.strips[0].erase(erased, run) }
+  for at, word in bitmap.row(erased) {
+    expect page.strips[0].erase_runs(Pixels { y: erased, at, bits: word & ~(word >> 1) }) == word
+  }
+
   expect page.crossings(0, List<Size>.filled(page.words_per_row(), 0), 0, page.height)
     == List.filled_by(
       page.height,

@@ -38,17 +38,6 @@ pub inline fn Run.each_word(self, visit: fn(Int, u64)) {
   visit(last / 64, mask & (u64.max_value() >> (63 - last % 64)))
 }
 
-// True if any of the run's pixels is set in `row`.
-pub fn Run.meets(self, row: [u64]) -> Bool {
-  var found: u64 = 0
-  @each_word((at, mask) => { found |= row[at] & mask })
-  found != 0
-}
-
-pub fn Run.paint(self, edit row: [u64]) {
-  @each_word((at, mask) => { row[at] |= mask })
-}
-
 // Runs in neighboring rows touch if they share a column or meet at a corner.
 pub spec fn touches(above: [Run], below: [Run], pair: Link) -> Bool {
   above.get(pair.a) is some(a)

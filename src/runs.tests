@@ -1,3 +1,7 @@
+fn Run.paint(self, edit row: [u64]) {
+  @each_word((at, mask) => { row[at] |= mask })
+}
+
 test "a row's runs are in order and apart, and paint that row" (row: List<u64>) {
   runs = runs_of(row)
   for i in 1..runs.size { expect runs[i - 1].end < runs[i].start }
@@ -11,12 +15,12 @@ test "a run goes on through whole words, to the row's end" {
   expect runs_of([1 << 63, u64.max_value(), u64.max_value()]) == [Run { start: 63, end: 192 }]
 }
 
-test "a run meets its own pixels, and no others" {
+test "a run covers its own pixels, and no others" {
   run = Run { start: each(0, 1, 63, 64), end: each(65, 128, 129, 192) }
+  var row = [u64(0); 3]
+  run.paint(edit row)
   for x in 0..192 {
-    var row = [u64(0); 3]
-    row[x / 64] = u64(1) << (x % 64)
-    expect run.meets(row) == (run.start <= x < run.end)
+    expect ((row[x / 64] >> (x % 64)) & 1 == 1) == (run.start <= x < run.end)
   }
 }
 

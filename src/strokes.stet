@@ -2,128 +2,160 @@
 //
 // The page is cut into strips of rows, and a stroke can leave a strip and come back any number of
 // times. So there are three steps, whose work doesn't depend on how the strokes wind:
-// 1. Each strip, in parallel, groups its runs of ink into connected pieces.
+// 1. Each strip, in parallel, keeps the ink that connects to a strong pixel or to a border.
 // 2. The pieces that reach a strip's border are joined across all the seams at once.
-// 3. Each strip, in parallel, paints the pieces that have strong ink or were joined to some.
+// 3. Each strip, in parallel, erases the pieces that weren't joined to strong ink.
 import parallel
 import ./bitmap { Bitmap }
+import ./flood { Flood, Pixels, add_runs }
 import ./groups { Groups, Link }
 import ./marks { Marks }
-import ./runs { Run, each_run, runs_of, touching }
+import ./page { Page, Strip }
+import ./runs { Run, runs_of, touching }
 import ./scan { Side }
 
-// A strip's first or last row, with the number of the border piece that each run is in.
-type Border { runs: List<Run>, pieces: List<Size> }
+// A strip's first or last row, with the number of the piece that each run is in.
+type Border { runs: List<Run>, pieces: List<u32> }
 
-// A strip's runs are numbered in reading order, and are the nodes of its `groups`.
-type Strip {
-  groups: Groups,
-  is_kept: List<Bool>,       // For each run, whether it connects to strong ink within the strip.
-  border_pieces: List<u32>,  // The leading run of each piece that reaches a border.
-  top: Border,
-  bottom: Border,
+// All of a strip's ink that connects to a strong pixel within it counts as this one piece.
+const strong_piece: u32 = 0
+
+// The other pieces are numbered in the order of their first runs, on the top and then the bottom.
+type Borders { top: Border, bottom: Border, piece_count: u32 }
+
+// A strip after the first step.
+pub type Traced { strip: Strip, borders: Borders }
+
+// Leaves the strong marks overwritten.
+pub fn trace(edit marks: Marks) -> Traced {
+  require marks.ink.height > 0
+
+  flood.spread(marks.ink, edit marks.strong.words[..])
+  borders = add_border_pieces(marks.ink, edit marks.strong.words[..])
+  Traced { strip: Strip(marks.strong), borders }
 }
 
-// About two million pixels, or enough rows that the seams are a small part of the work.
-pub fn strip_rows_for(width: Side) -> Side { max((1 << 21) / width, 32) }
+// Floods each piece of ink that's on a border and hasn't been reached, and gives it a number.
+simd fn add_border_pieces(ink: Bitmap, edit reached: [u64]) -> Borders {
+  (last, stride) = (ink.height - 1, ink.words_per_row())
+  (top, bottom) = (runs_of(ink.row(0)), runs_of(ink.row(last)))
 
-// Returns the ink that's connected to a strong pixel, by sides or by corners.
-pub fn follow(marks: Marks, strip_rows: Side) -> Bitmap {
-  height = marks.ink.height
-  strips = parallel.filled_by(height.ceil_div(strip_rows), index => {
-    Strip(marks, index * strip_rows, min((index + 1) * strip_rows, height))
-  })
+  // The piece of the run that starts in each column.
+  var on_top = List.filled(ink.width, strong_piece)
+  var on_bottom = List.filled(ink.width, strong_piece)
+  var flood = Flood { rows: ink.height, stride }, piece_count = strong_piece + 1
+  for (border, runs) in [(0, top[..]), (last, bottom[..])] {
+    for run in runs {
+      start = first_pixel(border, run)
+      if reached[border * stride + start.at] & start.bits != 0 { continue }
+      flood.run(start, (Pixels { y, at, bits }) => {
+        added = add_runs(bits, ink.words[y * stride + at], edit reached[y * stride + at])
+        if y == 0 { number_runs(added, piece_count, edit on_top[64 * at..]) }
+        if y == last { number_runs(added, piece_count, edit on_bottom[64 * at..]) }
+        added
+      })
 
-  first_pieces = number_border_pieces(strips)
-  is_piece_kept = join_strips(strips, first_pieces)
-
-  var page = Bitmap.blank(marks.ink.width, height)
-  strip_words = strip_rows * page.words_per_row()
-  page.words.parallel_chunks(strip_words, (start, edit words) => {
-    index = start / strip_words
-    is_kept = strips[index].kept_runs(is_piece_kept[first_pieces[index]..first_pieces[index + 1]])
-    paint_runs(marks.ink, index * strip_rows, is_kept, edit words)
-  })
-
-  page
-}
-
-fn Strip.new(marks: Marks, top: Size, bottom: Size) -> Strip {
-  require top < bottom <= marks.ink.height
-
-  var is_strong = List<Bool>(), links = List<Link>(), above = List<Run>()
-  for y in top..bottom {
-    row = runs_of(marks.ink.row(y))
-    first = u32(is_strong.size)
-    first_above = first - u32(above.size)
-    for pair in touching(above, row) {
-      links.push(Link { a: first_above + pair.a, b: first + pair.b })
+      piece_count += 1
     }
-
-    strong = marks.strong.row(y)
-    for run in row { is_strong.push(run.meets(strong)) }
-    above = row
   }
 
-  // allow(slow-guard): one pass over the links costs little beside joining them.
-  groups = Groups(u32(is_strong.size), links)
-  var pieces = Map<u32, Size>()
-  top_border = Border(runs_of(marks.ink.row(top)), groups.leaders, edit pieces)
-  last_leaders = groups.leaders.last_items(above.size)
-  bottom_border = Border(above, last_leaders, edit pieces)
-  is_kept = groups.reached_from(is_strong)
-  Strip { groups, is_kept, border_pieces: pieces.keys(), top: top_border, bottom: bottom_border }
+  Borders { top: Border(top, on_top), bottom: Border(bottom, on_bottom), piece_count }
 }
 
-// `leaders` starts with those of these runs. A leader that's new to `pieces` gets the next number.
-fn Border.new(take runs: List<Run>, leaders: [u32], edit pieces: Map<u32, Size>) -> Border {
-  var numbers = List<Size>()
-  for leader in leaders[..runs.size] { numbers.push(pieces.get_or_insert(leader, pieces.size)) }
-  Border { runs, pieces: numbers }
+fn first_pixel(y: Size, run: Run) -> Pixels {
+  Pixels { y, at: run.start / 64, bits: u64(1) << (run.start % 64) }
 }
 
-// Returns the page-wide number of each strip's first border piece, and then how many there are.
-fn number_border_pieces(strips: [Strip]) -> List<Size> {
-  var firsts: List<Size> = [0]
-  for index, strip in strips { firsts.push(firsts[index] + strip.border_pieces.size) }
-  firsts
+fn number_runs(word: u64, piece: u32, edit by_column: [u32]) {
+  var starts = word & ~(word <<% 1)
+  while starts != 0 {
+    by_column[starts.trailing_zeros()] = piece
+    starts &= starts - 1
+  }
 }
 
-// Says for each border piece on the page whether it connects to strong ink, in any strip.
-fn join_strips(strips: [Strip], first_pieces: [Size]) -> List<Bool> {
+fn Border.new(runs: [Run], by_column: [u32]) -> Border {
+  Border { runs, pieces: runs.map(run => by_column[run.start]) }
+}
+
+// Returns the ink that's connected to a strong pixel in any strip, by sides or by corners.
+pub fn join(take traced: List<Traced>, width: Side, height: Size, strip_rows: Side) -> Page {
+  var strips = List<Strip>(), borders = List<Borders>(), first_pieces: List<u32> = [0]
+  for part in take traced {
+    first_pieces.push(first_pieces[strips.size] + part.borders.piece_count)
+    strips.push(take part.strip)
+    borders.push(take part.borders)
+  }
+
+  is_kept = kept_pieces(borders, first_pieces)
+  strips.parallel_each((index, edit strip) => {
+    var flood = Flood {
+      rows: min(strip_rows, height - index * strip_rows),
+      stride: width.ceil_div(64),
+    }
+
+    erase_pieces(edit strip, edit flood, borders[index], is_kept[first_pieces[index]..])
+  })
+
+  Page { width, height, strip_rows, strips }
+}
+
+// Says for each piece on the page whether it connects to strong ink. `first_pieces` has the
+// page-wide number of each strip's first piece, and then how many there are.
+fn kept_pieces(borders: [Borders], first_pieces: [u32]) -> List<Bool> {
   links = parallel
-    .filled_by(max(strips.size - 1, 0), seam => {
-      above = strips[seam].bottom
-      below = strips[seam + 1].top
+    .filled_by(max(borders.size - 1, 0), seam => {
+      above = borders[seam].bottom
+      below = borders[seam + 1].top
       touching(above.runs, below.runs).map(pair => Link {
-        a: u32(first_pieces[seam] + above.pieces[pair.a]),
-        b: u32(first_pieces[seam + 1] + below.pieces[pair.b]),
+        a: first_pieces[seam] + above.pieces[pair.a],
+        b: first_pieces[seam + 1] + below.pieces[pair.b],
       })
     })
     .flatten()
 
-  seeds = strips.flat_map(strip => strip.border_pieces.map(leader => strip.is_kept[leader]))
+  var seeds = List.filled(first_pieces[borders.size], false)
+  for first in first_pieces[..borders.size] { seeds[first + strong_piece] = true }
 
   // allow(slow-guard): one pass over the links costs little beside joining them.
   Groups(u32(seeds.size), links).reached_from(seeds)
 }
 
-// Says for each run whether it's kept, given that answer for each of the strip's border pieces.
-fn Strip.kept_runs(self, is_piece_kept: [Bool]) -> List<Bool> {
-  var seeds = copy @is_kept
-  for piece, leader in @border_pieces { seeds[leader] = is_piece_kept[piece] }
-  @groups.reached_from(seeds)
+// Floods each piece again, since to have stored their pixels would take more time and memory.
+simd fn erase_pieces(edit strip: Strip, edit flood: Flood, borders: Borders, is_kept: [Bool]) {
+  var next_piece = strong_piece + 1
+  for is_top in [true, false] {
+    border = if is_top { borders.top } else { borders.bottom }
+    for index, piece in border.pieces {
+      if piece != next_piece { continue }
+      next_piece += 1
+      if is_kept[piece] { continue }
+      start = first_pixel(if is_top { 0 } else { flood.rows - 1 }, border.runs[index])
+      flood.run(start, touched => strip.erase_runs(touched))
+    }
+  }
 }
 
-// Finds the strip's runs again, since to have stored them would take more memory than all the rest.
-fn paint_runs(ink: Bitmap, top: Size, is_kept: [Bool], edit words: [u64]) {
-  stride = ink.words_per_row()
-  var number = 0
-  for y in 0..words.size / stride {
-    edit row = words.chunk(y, stride)
-    each_run(ink.row(top + y), run => {
-      if is_kept[number] { run.paint(edit row) }
-      number += 1
-    })
-  }
+// About two million pixels, or enough rows that the seams are a small part of the work.
+pub fn strip_rows_for(width: Side) -> Side { max((1 << 15) / width.ceil_div(64), 128).round_up(64) }
+
+// Takes all three steps, for marks that cover a whole page.
+pub fn follow(marks: Marks, strip_rows: Side) -> Page {
+  Bitmap { width, height, .. } = marks.ink
+  strip_words = strip_rows * marks.ink.words_per_row()
+  traced = parallel.filled_by(height.ceil_div(strip_rows), index => {
+    rows = min(strip_rows, height - index * strip_rows)
+    var part = Marks {
+      ink: Bitmap { width, height: rows, words: marks.ink.words.chunk_up_to(index, strip_words) },
+      strong: Bitmap {
+        width,
+        height: rows,
+        words: marks.strong.words.chunk_up_to(index, strip_words),
+      },
+    }
+
+    trace(edit part)
+  })
+
+  join(traced, width, height, strip_rows)
 }

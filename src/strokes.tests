@@ -10,8 +10,12 @@ fn marks_where(width: Int, height: Int, pixel_at: fn(Int, Int) -> Pixel) -> Mark
   }
 }
 
+fn followed(marks: Marks, strip_rows: Int) -> Bitmap {
+  drawings.pixels_of(follow(marks, strip_rows))
+}
+
 // The plain version floods outward from the strong pixels, and knows nothing of runs or strips.
-fn flood(pixels: [Pixel], width: Int, height: Int) -> Bitmap {
+fn plain_flood(pixels: [Pixel], width: Int, height: Int) -> Bitmap {
   var is_kept = pixels.map(pixel => pixel == :strong), waiting = List<Int>()
   for at, pixel in pixels {
     if pixel == :strong { waiting.push(at) }
@@ -35,6 +39,16 @@ fn flood(pixels: [Pixel], width: Int, height: Int) -> Bitmap {
 test "the page is what a flood from the strong pixels reaches, for any strip height" (seed: u32) {
   var rng = random.new(seed)
   width = if rng.below(4) == 0 { 64 * (1 + rng.below(2)) } else { 1 + rng.below(140) }
+  expect_plain_page(edit rng, width)
+}
+
+test "so is a page that's wide enough to be swept with vectors" (seed: u32) {
+  var rng = random.new(seed)
+  width = 64 * (10 + rng.below(10)) - rng.below(2) * rng.below(64)
+  expect_plain_page(edit rng, width)
+}
+
+fn expect_plain_page(edit rng: random.Rng, width: Int) {
   height = 1 + rng.below(24)
 
   // Near 40% ink, the shapes are at their longest and most winding.
@@ -50,9 +64,9 @@ test "the page is what a flood from the strong pixels reaches, for any strip hei
   })
 
   marks = marks_where(width, height, (x, y) => pixels[y * width + x])
-  expected = flood(pixels, width, height)
+  expected = plain_flood(pixels, width, height)
   for strip_rows in [1, 2, 3 + rng.below(8), height] {
-    expect follow(marks, strip_rows) == expected
+    expect followed(marks, strip_rows) == expected
   }
 }
 
@@ -60,8 +74,8 @@ test "every page of three by three pixels matches the flood" {
   for code in 0..3.pow(9) {
     pixels = List.filled_by(9, at => Pixel.all[code / 3.pow(at) % 3])
     marks = marks_where(3, 3, (x, y) => pixels[y * 3 + x])
-    expected = flood(pixels, 3, 3)
-    expect follow(marks, 1) == expected and follow(marks, 2) == expected
+    expected = plain_flood(pixels, 3, 3)
+    expect followed(marks, 1) == expected and followed(marks, 2) == expected
   }
 }
 
@@ -74,7 +88,7 @@ test "a stroke is followed up and down through the same strips, until it breaks"
     #..+...+...o..ooo
     """
   marks = Marks { ink: bitmap_of(drawing, "#+o"), strong: bitmap_of(drawing) }
-  expect follow(marks, each(1..=6)) == bitmap_of(drawing, "#+")
+  expect followed(marks, each(1..=6)) == bitmap_of(drawing, "#+")
 }
 
 test "a hairline is kept across a thousand strips, from a strong pixel at either end" {
@@ -83,11 +97,11 @@ test "a hairline is kept across a thousand strips, from a strong pixel at either
     if x == 1 { :paper } else if x == 0 and y == strong_row { :strong } else { :faint }
   })
 
-  expect follow(marks, 1) == bitmap_where(3, 1000, (x, _) => x == 0)
+  expect followed(marks, 1) == bitmap_where(3, 1000, (x, _) => x == 0)
 }
 
 test "a strong dot of one pixel is kept wherever it is" {
   dot = (each(0, 63, 64, 69), each(0..5))
   marks = marks_where(70, 5, (x, y) => if (x, y) == dot { :strong } else { :paper })
-  expect follow(marks, 2) == marks.strong
+  expect followed(marks, 2) == marks.strong
 }
