@@ -6,7 +6,8 @@
 import ./backdrop { Backdrop }
 import ./bitmap { Bitmap }
 import ./lines { Line }
-import ./marks { Marks, Thresholds, Tiling }
+import ./marks { Marks }
+import ./sauvola { Thresholds }
 import ./scan { Scan, Side }
 import ./strokes
 
@@ -28,7 +29,7 @@ pub fn mark(take scan: Scan, thresholds: Thresholds) -> Leaf? {
   }
 
   around.paint_over(edit scan, thresholds.window / 2)
-  marked = marks.mark(crop(scan, bounds), thresholds, Tiling.for_width(bounds.width))
+  marked = marks.mark(crop(scan, bounds), thresholds)
   ink = without_backdrop(take marked.ink, bounds, around)
   strong = without_backdrop(take marked.strong, bounds, around)
   Leaf { bounds, marks: Marks { ink, strong } }

@@ -5,7 +5,8 @@ import cores
 import io
 import ./leaf { Leaf }
 import ./lines
-import ./marks { Percent, Thresholds, Tiling, Window }
+import ./marks
+import ./sauvola { Percent, Thresholds, Window }
 import ./netpbm
 import ./scan { Scan }
 import ./strokes
@@ -49,7 +50,7 @@ fn open_scan(options: Options) -> io.Reader {
 // its memory is free again for the later steps.
 fn mark_ink(take scan: Scan, options: Options) -> (marks.Marks, Leaf?) {
   thresholds = Thresholds { window: options.window, strong: options.strong, faint: options.faint }
-  marked = marks.mark(scan, thresholds, Tiling.for_width(scan.width))
+  marked = marks.mark(scan, thresholds)
   (marked, leaf.mark(scan, thresholds))
 }
 

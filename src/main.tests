@@ -210,8 +210,7 @@ fn draw_leaf(edit rng: random.Rng, paper: Int, ink: Int) -> Scan {
 
 // The lines on a scan's clean page, with all of that scan taken for leaf.
 fn lines_when_bare(leaf: Scan, window: Window) -> List<lines.Line> {
-  marked =
-    marks.mark(leaf, Thresholds { window, strong: 30, faint: 10 }, Tiling.for_width(leaf.width))
+  marked = marks.mark(leaf, Thresholds { window, strong: 30, faint: 10 })
   lines.find(strokes.follow(marked, leaf.height))
 }
 

@@ -1,135 +1,257 @@
-// Marks strong and faint ink against the local paper, by Sauvola's rule. A pixel is ink if
-//
-//     gray < mean * (1 - k * (1 - deviation / 128))
-//
-// where the mean and the standard deviation are those of a square window around it. So on plain
-// paper it has to be darker than the mean by the fraction k, which is larger for strong ink.
+// Marks strong and faint ink against the local paper, as a scan's rows go by.
 import masks
 import parallel
 import ./bitmap { Bitmap }
+import ./ring { Ring }
+import ./sauvola { Estimator, Thresholds }
 import ./scan { Scan, Side }
-import ./summed_area { Table, Totals }
-
-pub type Window = Int
-  where 3 <= it <= summed_area.max_side and it % 2 == 1, "has to be odd, and from 3 to 1025"
-
-pub type Percent = Int where 0 <= it <= 100
-
-// `strong` and `faint` are the two values of k.
-pub data Thresholds { window: Window, strong: Percent, faint: Percent } where faint <= strong
+import ./summed_area { Columns, last_in_every_lane, next_windows, window_total }
 
 // `ink` has every pixel that's at least faint, and so it has the strong ones too.
 pub data Marks { ink: Bitmap, strong: Bitmap }
   where strong.width == ink.width and strong.height == ink.height
 
-// How the work is cut up, which affects only the speed. The table advances a band of rows at a
-// time, in panels of columns, and a thread marks a batch of that band's rows.
-pub data Tiling { band_rows: Side, batch_rows: Side, panel_width: Side }
-
-pub fn Tiling.for_width(width: Side) -> Tiling {
-  batch_rows = max((1 << 17) / width, 4)
-  Tiling { band_rows: 32 * batch_rows, batch_rows, panel_width: 512 }
+pub fn Marks.blank(width: Side, height: Size) -> Marks {
+  Marks { ink: Bitmap.blank(width, height), strong: Bitmap.blank(width, height) }
 }
 
-pub fn mark(scan: Scan, thresholds: Thresholds, tiling: Tiling) -> Marks {
+// Rows are marked this many at a time.
+pub const batch_rows = 8
+
+// A panel's width in words, which affects only the speed. Its totals should fit the fastest cache.
+pub type PanelWords = Int where 1 <= it <= 64
+
+// Some neighboring columns of the scan. The totals go on for a margin past each side, and are zero
+// off the scan, so that a window there needs no special case.
+type Panel { left: Size, words: PanelWords, columns: Columns }
+
+fn margin_for(thresholds: Thresholds) -> Size { (thresholds.window / 2 + 1).round_up(16) }
+
+// The marks of one row of a panel, as the bytes of its words.
+type PanelRow { ink: [u8; 512] = [0; 512], strong: [u8; 512] = [0; 512] }
+
+// A window stops at the scan's edge, so `per_column` has one over its width for each column.
+type Windows { thresholds: Thresholds, ring: Ring, per_column: List<F32> }
+
+pub type Marker {
+  windows: Windows,
+  panels: List<Panel>,
+  next_row: Size? = none,
+  rows_read: Size = 0,
+}
+
+pub fn Marker.new(
+  width: Side,
+  height: Side,
+  thresholds: Thresholds,
+  panel_words: PanelWords = 48,
+) -> Marker {
   radius = thresholds.window / 2
-  kept_rows = min(tiling.band_rows + thresholds.window, scan.height + 1)
-  var table = Table(scan.width, kept_rows, tiling.panel_width)
+  ring = Ring(width, height, 2 * radius.round_up(batch_rows) + batch_rows + 1)
+  per_column = List.filled_by(width.round_up(64), x => {
+    if x < width { 1.0 / F32(window_span(x, radius, width)) } else { F32(0) }
+  })
 
-  stride = scan.width.ceil_div(64)
-  var ink = List<u64>.filled(stride * scan.height, 0)
-  var strong = List<u64>.filled(stride * scan.height, 0)
-  window_widths =
-    List.filled_by(scan.width, x => { F64(min(x + radius + 1, scan.width) - max(x - radius, 0)) })
-
-  marker = Marker { scan, thresholds, window_widths }
-  batch_words = tiling.batch_rows * stride
-  for top in 0..scan.height by tiling.band_rows {
-    bottom = min(top + tiling.band_rows, scan.height)
-    table.advance_to(scan, min(bottom + radius, scan.height))
-
-    edit band_ink = ink[top * stride..bottom * stride]
-    edit band_strong = strong[top * stride..bottom * stride]
-    parallel.each_index((bottom - top).ceil_div(tiling.batch_rows), batch => {
-      marker.mark_rows(
-        table,
-        top + batch * tiling.batch_rows,
-        edit band_ink.chunk_up_to(batch, batch_words),
-        edit band_strong.chunk_up_to(batch, batch_words),
-      )
+  var panels = List<Panel>()
+  for left in 0..width by 64 * panel_words {
+    panels.push(Panel {
+      left,
+      words: min((width - left).ceil_div(64), panel_words),
+      columns: Columns(0),
     })
   }
 
-  Marks {
-    ink: Bitmap { width: scan.width, height: scan.height, words: ink },
-    strong: Bitmap { width: scan.width, height: scan.height, words: strong },
-  }
+  Marker { windows: Windows { thresholds, ring, per_column }, panels }
 }
 
-// A window stops at the page's edge, so `window_widths` has its width for each column.
-type Marker { scan: read Scan, thresholds: Thresholds, window_widths: List<F64> }
-
-// Fills `ink` and `strong`, which are whole rows of a bitmap, starting at `first_row`.
-fn Marker.mark_rows(self, table: Table, first_row: Size, edit ink: [u64], edit strong: [u64]) {
-  width = @scan.width
-  stride = width.ceil_div(64)
-  radius = @thresholds.window / 2
-
-  // The running totals go on past both edges, so that a window there needs no special case.
-  var running = List<Totals>.filled(width + @thresholds.window, 0)
-  var levels = List<u8>.filled(stride * 64, paper)
-  for row in 0..ink.size / stride {
-    y = first_row + row
-    top = max(y - radius, 0)
-    bottom = min(y + radius + 1, @scan.height)
-    table.totals_between(top, bottom, edit running[radius + 1..radius + 1 + width])
-    whole_width = running[radius + width]
-    running[radius + 1 + width..].fill(whole_width)
-
-    @judge_row(@scan.row(y), running, F64(bottom - top), edit levels[..width])
-    pack_levels(levels, edit ink.chunk(row, stride), edit strong.chunk(row, stride))
-  }
+// How many of a line's `size` pixels are within `radius` of the one at `at`.
+fn window_span(at: Size, radius: Size, size: Side) -> Int {
+  min(at + radius + 1, size) - max(at - radius, 0)
 }
 
-// A pixel's level is the number of thresholds that it passes.
-const paper: u8 = 0
-const strong_ink: u8 = 2
-
-// The rule is multiplied through by 100 * 128 * area * area, which leaves no division to round.
-simd fn Marker.judge_row(
-  self,
-  grays: [u8],
-  running: [Totals],
-  window_height: F64,
-  edit levels: [u8],
+// Fills `marks` for the rows from `top` on. It's quickest if they follow those of the last call.
+// `read_row` has to fill in the grays of the row that it's given.
+pub fn Marker.mark<E>(
+  edit self,
+  top: Size,
+  edit marks: Marks,
+  read_row: fn(Int, edit [u8]) fails E,
 ) {
-  require levels.size == grays.size
+  require top % batch_rows == 0
 
-  before = running[..grays.size]
-  through = running[@thresholds.window..][..grays.size]
-  window_widths = @window_widths[..grays.size]
-  strong = F64(@thresholds.strong)
-  faint = F64(@thresholds.faint)
-  for x in 0..grays.size {
-    totals = through[x] -% before[x]
-    area = window_widths[x] * window_height
-    sum = small_to_float(summed_area.sum_of(totals))
-    spread = (area * small_to_float(summed_area.squares_of(totals)) - sum * sum).sqrt()
-    darkness = (sum - F64(grays[x]) * area) * (12_800.0 * area)
-    one_percent = sum * (128.0 * area - spread)
-    levels[x] = u8(darkness > faint * one_percent) + u8(darkness > strong * one_percent)
+  reach = (@windows.thresholds.window / 2).round_up(batch_rows)
+  is_fresh = @next_row != top
+  if is_fresh { @rows_read = max(top - reach, 0) }
+
+  bottom = top + marks.ink.height
+  for first in top..bottom by batch_rows {
+    while @rows_read < min(first + batch_rows + reach, @windows.ring.height) {
+      read_row(@rows_read, edit @windows.ring.room_for(@rows_read))
+      @rows_read += 1
+    }
+
+    stride = marks.ink.words_per_row()
+    (start, end) =
+      ((first - top) * stride, min(first - top + batch_rows, marks.ink.height) * stride)
+    for edit panel in @panels {
+      if is_fresh and first == top { panel.start_above(top, @windows) }
+      panel.mark(
+        first,
+        @windows,
+        edit marks.ink.words[start..end],
+        edit marks.strong.words[start..end],
+      )
+    }
+  }
+
+  @next_row = bottom
+}
+
+// Sets the totals to those for the row above `y`.
+simd fn Panel.start_above(edit self, y: Size, windows: Windows) {
+  radius = windows.thresholds.window / 2
+  @columns = Columns(64 * @words + 2 * margin_for(windows.thresholds))
+  for near in max(y - 1 - radius, 0)..min(y + radius, windows.ring.height) {
+    @slide(near, -1, windows)
   }
 }
 
-// Converts a number below 2^52 exactly. AVX2 has no instruction for a plain `F64(n)`.
-inline fn small_to_float(n: u64) -> F64 {
-  F64.from_bits(n | 0x4330_0000_0000_0000) - 4_503_599_627_370_496.0
+inline fn Panel.slide(edit self, entering: Int, leaving: Int, windows: Windows) {
+  margin = margin_for(windows.thresholds)
+  (start, end) =
+    (max(@left - margin, 0), min(@left + 64 * @words + margin, windows.per_column.size))
+  @columns.slide(
+    start + margin - @left,
+    windows.ring.row(entering)[start..end],
+    windows.ring.row(leaving)[start..end],
+  )
 }
 
-simd fn pack_levels(levels: [u8], edit ink: [u64], edit strong: [u64]) {
-  for at in 0..ink.size {
-    block = levels.chunk(at, 64)
-    ink[at] = masks.bitmask_x64(k => block[k] != paper)
-    strong[at] = masks.bitmask_x64(k => block[k] == strong_ink)
+// Fills this panel's part of `ink` and `strong`, which are whole rows of a bitmap from `top` on.
+simd fn Panel.mark(edit self, top: Size, windows: Windows, edit ink: [u64], edit strong: [u64]) {
+  (stride, radius) = (windows.ring.width.ceil_div(64), windows.thresholds.window / 2)
+  var marked = PanelRow {}
+  for row in 0..ink.size / stride {
+    y = top + row
+    marked.ink[..8 * @words].fill(255)
+    marked.strong[..].fill(0)
+    @slide(y + radius, y - radius - 1, windows)
+    @settle_doubts(y, windows, edit marked)
+    copy_words(marked.ink, edit ink[row * stride + @left / 64..][..@words])
+    copy_words(marked.strong, edit strong[row * stride + @left / 64..][..@words])
+  }
+}
+
+inline fn copy_words(bytes: [u8], edit words: [u64]) {
+  require 8 * words.size <= bytes.size
+
+  for at in 0..words.size { words[at] = bytes.load_le64(8 * at) }
+}
+
+// Judges each group of 16 pixels in which one may be ink and isn't known to be strong.
+simd fn Panel.settle_doubts(self, y: Size, windows: Windows, edit marked: PanelRow) {
+  side = windows.thresholds.window
+  rows: Size = window_span(y, side / 2, windows.ring.height)
+  shift = summed_area.shift_for(rows * side)
+  estimator = Estimator(windows.thresholds, rows, shift)
+
+  // These start with the window that's one pixel left of the panel.
+  first = margin_for(windows.thresholds) - side / 2 - 1
+  sums = @columns.sums[first..][..64 * @words + side]
+  squares = @columns.squares[first..][..64 * @words + side]
+  grays = windows.ring.row(y)[@left..][..64 * @words]
+  per_column = windows.per_column[@left..][..64 * @words]
+
+  var sum_before = [i32(0); 16], squares_before = [i32(0); 16], next_x = -1, close = [u64(0); 4]
+  for block in 0..@words.ceil_div(16) {
+    var doubts = u64(marked.doubts(2 * block)) | (u64(marked.doubts(2 * block + 1)) << 32)
+    while doubts != 0 {
+      group = 64 * block + doubts.trailing_zeros()
+      doubts &= doubts - 1
+      x = 16 * group
+      if x != next_x {
+        sum_before = window_total(sums, x, side, 0)
+        squares_before = window_total(squares, x, side, shift)
+      }
+
+      group_sums = next_windows(sum_before, sums, x, side, 0)
+      group_squares = next_windows(squares_before, squares, x, side, shift)
+      sum_before = last_in_every_lane(group_sums)
+      squares_before = last_in_every_lane(group_squares)
+      next_x = x + 16
+
+      found = estimator.estimate(grays[x..x + 16], per_column[x..x + 16], group_sums, group_squares)
+      marked.ink.store_le16(2 * group, found.ink)
+      marked.strong.store_le16(2 * group, found.strong)
+      close[block] |= u64(found.is_close) << (group % 64)
+    }
+  }
+
+  for block in 0..4 {
+    while close[block] != 0 {
+      @judge_exactly(y, 64 * block + close[block].trailing_zeros(), windows, edit marked)
+      close[block] &= close[block] - 1
+    }
+  }
+}
+
+// Returns a bit for each of 32 groups.
+inline fn PanelRow.doubts(self, block: Size) -> u32 {
+  require block < 8
+
+  var unsure = [u16(0); 32]
+  for k in 0..32 {
+    unsure[k] = @ink.load_le16(64 * block + 2 * k) ^ @strong.load_le16(64 * block + 2 * k)
+  }
+
+  masks.bitmask_x32(k => unsure[k] != 0)
+}
+
+simd fn Panel.judge_exactly(self, y: Size, group: Size, windows: Windows, edit marked: PanelRow) {
+  (side, left) = (windows.thresholds.window, @left + 16 * group)
+  first = margin_for(windows.thresholds) - side / 2 - 1 + 16 * group
+  sums = @columns.sums[first..][..side + 16]
+  squares = @columns.squares[first..][..side + 16]
+  var sum = 0, square_sum = 0, ink: u16 = 0, strong: u16 = 0
+  for at in 0..side {
+    sum = sum +% Int(sums[at])
+    square_sum = square_sum +% Int(squares[at])
+  }
+
+  rows = window_span(y, side / 2, windows.ring.height)
+  for k, gray in windows.ring.row(y)[left..][..(windows.ring.width - left).clamp(0, 16)] {
+    sum += sums[side + k] - sums[k]
+    square_sum += squares[side + k] - squares[k]
+    area = rows * window_span(left + k, side / 2, windows.ring.width)
+    (is_ink, is_strong) = windows.thresholds.judge(F64(gray), F64(area), F64(sum), F64(square_sum))
+    ink |= u16(is_ink) << k
+    strong |= u16(is_strong) << k
+  }
+
+  marked.ink.store_le16(2 * group, ink)
+  marked.strong.store_le16(2 * group, strong)
+}
+
+// Marks a whole scan, in parallel bands.
+pub fn mark(scan: Scan, thresholds: Thresholds) -> Marks {
+  band_rows = scan.height.ceil_div(16).round_up(batch_rows)
+  bands = parallel.filled_by(scan.height.ceil_div(band_rows), band => {
+    var marks = Marks.blank(scan.width, min(band_rows, scan.height - band * band_rows))
+    var marker = Marker(scan.width, scan.height, thresholds)
+    marker.mark(band * band_rows, edit marks, (y, edit grays) => grays.copy_from(scan.row(y)))
+    marks
+  })
+
+  Marks {
+    ink: Bitmap {
+      width: scan.width,
+      height: scan.height,
+      words: bands.flat_map(band => band.ink.words),
+    },
+    strong: Bitmap {
+      width: scan.width,
+      height: scan.height,
+      words: bands.flat_map(band => band.strong.words),
+    },
   }
 }

@@ -1,5 +1,29 @@
 import random
 import ./drawings { bitmap_where }
+import ./plain/marks as plain_marks
+
+// Marks strips of `strip_rows` rows. Going upward, each has to start afresh.
+fn marked(
+  scan: Scan,
+  thresholds: Thresholds,
+  panel_words: Int = 48,
+  strip_rows: Int = 64,
+  is_upward: Bool = false,
+) -> Marks {
+  var marker = Marker(scan.width, scan.height, thresholds, panel_words)
+  var whole = Marks.blank(scan.width, scan.height)
+  count = scan.height.ceil_div(strip_rows)
+  for index in 0..count {
+    top = strip_rows * if is_upward { count - 1 - index } else { index }
+    var part = Marks.blank(scan.width, min(strip_rows, scan.height - top))
+    marker.mark(top, edit part, (y, edit grays) => grays.copy_from(scan.row(y)))
+    start = top * part.ink.words_per_row()
+    whole.ink.words[start..][..part.ink.words.size].copy_from(part.ink.words)
+    whole.strong.words[start..][..part.ink.words.size].copy_from(part.strong.words)
+  }
+
+  whole
+}
 
 // Sauvola's rule for one pixel, with no table and no rounding. With n pixels in the window, it's
 // 128 n (100 n gray - (100 - k) sum) < k sum sqrt(n squares - sum^2), and both sides get squared.
@@ -33,31 +57,59 @@ test "the marks follow the plain rule, however the work is cut up" (seed: u32) {
   window = 3 + 2 * rng.below(5)
   faint = rng.below(30)
   strong = faint + rng.below(101 - faint)
-  tiling = Tiling {
-    band_rows: 1 + rng.below(9),
-    batch_rows: 1 + rng.below(4),
-    panel_width: 1 + rng.below(70),
-  }
-
-  marks = mark(scan, Thresholds { window, strong, faint }, tiling)
+  marks = marked(scan, Thresholds { window, strong, faint }, 1 + rng.below(3), 8, rng.below(2) == 0)
   expect marks.ink
     == bitmap_where(width, height, (x, y) => is_plainly_ink(scan, x, y, window, faint))
   expect marks.strong
     == bitmap_where(width, height, (x, y) => is_plainly_ink(scan, x, y, window, strong))
 }
 
-test "even paper of any shade has no ink" (gray: u8, window: Window) {
-  marks = mark(
-    scan_of(70, 5, (_, _) => gray),
-    Thresholds { window, strong: 0, faint: 0 },
-    Tiling.for_width(70),
-  )
+test "even paper of any shade has no ink" (gray: u8, window: sauvola.Window) {
+  marks = marked(scan_of(70, 5, (_, _) => gray), Thresholds { window, strong: 0, faint: 0 })
   expect marks.ink == Bitmap.blank(70, 5)
 }
 
 test "ink in bright light is found though it's paler than the paper in shadow" {
   scan = scan_of(200, 9, (x, _) => if x % 20 == 10 { (250 - x) / 2 } else { 250 - x })
-  marks = mark(scan, Thresholds { window: 9, strong: 30, faint: 8 }, Tiling.for_width(200))
+  marks = marked(scan, Thresholds { window: 9, strong: 30, faint: 8 })
   expect marks.strong == bitmap_where(200, 9, (x, _) => x % 20 == 10)
   expect marks.ink == marks.strong
+}
+
+// Grainy paper in uneven light, with blots of any size and shade.
+fn any_scan(edit rng: random.Rng, width: Int, height: Int) -> Scan {
+  (paper, grain, fading) = (rng.below(256), [0, 1, 6, 40][rng.below(4)], rng.below(3))
+  var scan = scan_of(width, height, (x, y) => {
+    (paper - fading * (x + y) / 9 + rng.below(2 * grain + 1) - grain).clamp(0, 255)
+  })
+
+  for _ in 0..rng.below(12) {
+    (left, top, gray) = (rng.below(width), rng.below(height), u8(rng.below(256)))
+    right = min(left + 1 + rng.below(40), width)
+    for y in top..min(top + 1 + rng.below(40), height) {
+      scan.pixels[y * width + left..y * width + right].fill(gray)
+    }
+  }
+
+  scan
+}
+
+test "blotted paper has the plain version's marks" (seed: u32) {
+  var rng = random.new(seed)
+  (width, height) = (1 + rng.below(260), 1 + rng.below(130))
+  scan = any_scan(edit rng, width, height)
+  faint = [0, 10, rng.below(101)][rng.below(3)]
+  window = 3 + 2 * rng.below(if rng.below(5) == 0 { 512 } else { 30 })
+  thresholds = Thresholds { window, strong: faint + rng.below(101 - faint) / 2, faint }
+  expect marked(scan, thresholds, 1 + rng.below(4), 8 + 8 * rng.below(9), rng.below(2) == 0)
+    == plain_marks.mark(scan, thresholds)
+}
+
+test "so does a scan with the widest panels, or windows whose squares overflow 32 bits" {
+  set_time_limit(120s)
+  var rng = random.new(each(1, 2))
+  (width, height, window) = each((4200, 40, 17), (500, 450, 401), (1070, 1050, 1025))
+  scan = any_scan(edit rng, width, height)
+  thresholds = Thresholds { window, strong: 30, faint: 2 }
+  expect marked(scan, thresholds, 64) == plain_marks.mark(scan, thresholds)
 }

@@ -1,120 +1,122 @@
 // Summed-area tables of a scan's gray levels and of their squares.
 //
-// Whole tables would be many times the size of the scan, so two things keep them small. One u64
-// holds an entry of both tables, and only the latest rows are kept, in a ring.
-import ./scan { Scan, Side }
+// A rectangle's totals come from the difference between two of a table's rows, and whole tables
+// would be many times the size of the scan. So only that difference is built. The pass over columns
+// keeps each column's totals between the two rows, and the pass over the row makes running totals
+// of those, wherever they're needed.
 
-// The sum of some gray levels in the low 28 bits, and the sum of their squares above that.
-// A table's entries overflow and wrap. That cancels out when the four corners of a rectangle are
-// combined, as long as the rectangle has at most `max_area` pixels.
-pub type Totals = u64
-
-const sum_bits = 28
 pub const max_side = 1025
-pub const max_area = max_side * max_side
 
-fn pack(sum: u64, squares: u64) -> Totals { sum +% (squares <<% sum_bits) }
+// Sixteen numbers, which the processor works on at once.
+pub type Lanes = [i32; 16]
 
-pub fn sum_of(totals: Totals) -> u64 { totals & ((1 << sum_bits) - 1) }
-
-pub fn squares_of(totals: Totals) -> u64 { totals >> sum_bits }
-
-// Even in the largest and brightest rectangle, neither total spills into the other.
-pub proof fn totals_stay_apart(sum: u64, squares: u64) {
-  require sum <= 255 * max_area, squares <= 255 * 255 * max_area
-  claim sum_of(pack(sum, squares)) == sum and squares_of(pack(sum, squares)) == squares by bits
+// Returns the running totals of `items`, on top of `start`. They wrap.
+pub inline fn running_totals(start: Lanes, items: Lanes) -> Lanes {
+  var totals = add_earlier(add_earlier(add_earlier(add_earlier(items, 1), 2), 4), 8)
+  for k in 0..16 { totals[k] = totals[k] +% start[k] }
+  totals
 }
 
-// Some neighboring columns of the table, stored together so that one thread can own them.
-type Panel {
-  left: Size,
-  newest: List<Totals>,  // A copy of the last row that was added.
-  ring: List<Totals>,
+inline fn add_earlier(items: Lanes, distance: Int) -> Lanes {
+  var sums = [i32(0); 16]
+  for k in 0..16 {
+    sums[k] = if k >= distance { items[k - distance] } else { 0 }
+  }
+
+  for k in 0..16 { sums[k] = sums[k] +% items[k] }
+  sums
 }
 
-// The entry at column x of row y has the totals of the pixels above row y, in columns 0 to x.
-// So row 0 is all zeros, and the last row's number is the scan's height.
-pub type Table {
-  pub readonly width: Side,
-  pub readonly kept_rows: Size where it > 0,
-  pub readonly newest_row: Size = 0,
-  panels: List<Panel>,
+pub inline fn last_in_every_lane(items: Lanes) -> Lanes {
+  var last = [i32(0); 16]
+  for k in 0..16 { last[k] = items[15] }
+  last
 }
 
-pub fn Table.new(width: Side, kept_rows: Size, panel_width: Side) -> Table {
-  require kept_rows > 0
+// The totals of some neighboring columns, in at most `max_side` rows, so that they fit.
+pub data Columns { sums: List<i32>, squares: List<i32> } where sums.size == squares.size
 
-  panels = List.filled_by(width.ceil_div(panel_width), index => {
-    left = index * panel_width
-    columns = min(panel_width, width - left)
-    Panel { left, newest: List.filled(columns, 0), ring: List.filled(columns * kept_rows, 0) }
-  })
-
-  Table { width, kept_rows, panels }
+pub fn Columns.new(count: Size) -> Columns {
+  Columns { sums: List.filled(count, 0), squares: List.filled(count, 0) }
 }
 
-// Adds the rows up to `last_row`, which take the place of the oldest.
-pub fn Table.advance_to(edit self, scan: Scan, last_row: Size) {
-  require scan.width == @width, @newest_row <= last_row <= scan.height
+// Adds one row to the columns from `first` on, and takes another away.
+pub inline fn Columns.slide(edit self, first: Size, entering: [u8], leaving: [u8]) {
+  require leaving.size == entering.size, entering.size % 16 == 0
 
-  first = @newest_row
-  kept_rows = @kept_rows
-  panel_count = @panels.size
+  edit sums = @sums[first..first + entering.size]
+  edit squares = @squares[first..first + entering.size]
+  for block in 0..entering.size / 16 {
+    at = 16 * block
+    var change = [i32(0); 16], both = [i32(0); 16]
+    for k in 0..16 { change[k] = i32(entering[at + k]) - i32(leaving[at + k]) }
+    for k in 0..16 { both[k] = i32(entering[at + k]) + i32(leaving[at + k]) }
+    for k in 0..16 { sums[at + k] = sums[at + k] +% change[k] }
 
-  // The pass over rows finds each row's running total at the left edge of each panel.
-  var carries = List<Totals>.filled((last_row - first) * panel_count, 0)
-  carries.parallel_chunks(panel_count, (start, edit row_carries) => {
-    find_carries(scan.row(first + start / panel_count), @panels, edit row_carries)
-  })
-
-  // With those, the pass over columns can go down each panel without looking at any other.
-  @panels.parallel_each((index, edit panel) => {
-    columns = panel.newest.size
-    for y in first..last_row {
-      carry = carries[(y - first) * panel_count + index]
-      add_row(scan.row(y)[panel.left..panel.left + columns], carry, edit panel.newest)
-      panel.ring.chunk((y + 1) % kept_rows, columns).copy_from(panel.newest)
-    }
-  })
-
-  @newest_row = last_row
-}
-
-simd fn find_carries(row: [u8], panels: [Panel], edit carries: [Totals]) {
-  for index in 1..panels.size {
-    var sum: u64 = 0, squares: u64 = 0
-    for gray in row[panels[index - 1].left..panels[index].left] {
-      sum = sum +% u64(gray)
-      squares = squares +% u64(gray) * u64(gray)
-    }
-
-    carries[index] = carries[index - 1] +% pack(sum, squares)
+    // This is `change * both`, since the high halves of `both` are zero.
+    product = pair_products(halves(change), halves(both))
+    for k in 0..16 { squares[at + k] = squares[at + k] +% product[k] }
   }
 }
 
-const totals_by_gray: List<Totals> = List.filled_by(256, gray => pack(u64(gray), u64(gray * gray)))
-
-fn add_row(grays: [u8], carry: Totals, edit entries: [Totals]) {
-  require entries.size == grays.size
-
-  by_gray = totals_by_gray[..256]
-  var running = carry
-  for x, gray in grays {
-    running = running +% by_gray[gray]
-    entries[x] = entries[x] +% running
-  }
+inline fn halves(items: Lanes) -> [i16; 32] {
+  var parts = [i16(0); 32]
+  for k in 0..32 { parts[k] = i16.wrap(items[k / 2] >> (16 * (k % 2))) }
+  parts
 }
 
-// Sets `out[x]` to the totals of the scan's rows `top..bottom`, in columns 0 to x. The totals of a
-// rectangle in those rows are then the wrapping difference of two items.
-pub simd fn Table.totals_between(self, top: Size, bottom: Size, edit out: [Totals]) {
-  require @newest_row - @kept_rows < top <= bottom <= @newest_row, out.size == @width
-
-  for panel in @panels {
-    columns = panel.newest.size
-    upper = panel.ring.chunk(top % @kept_rows, columns)
-    lower = panel.ring.chunk(bottom % @kept_rows, columns)
-    edit part = out[panel.left..panel.left + columns]
-    for x in 0..columns { part[x] = lower[x] -% upper[x] }
+// Multiplies the items, and adds each two neighboring products. It's one instruction.
+pub inline fn pair_products(a: [i16; 32], b: [i16; 32]) -> Lanes {
+  var sums = [i32(0); 16]
+  for k in 0..16 {
+    sums[k] = i32(a[2 * k]) * i32(b[2 * k]) +% i32(a[2 * k + 1]) * i32(b[2 * k + 1])
   }
+
+  sums
+}
+
+// How many low bits to drop from each column's total.
+pub type Shift = Int where 0 <= it <= 5
+
+// The least shift with which the squares of `area` pixels add up in 31 bits.
+pub fn shift_for(area: Size) -> Shift {
+  require area <= max_side * max_side
+  claim (255 * 255 * area) >> result < 1 << 31
+
+  for shift in 0..5 {
+    if (255 * 255 * area) >> shift < 1 << 31 { return shift }
+  }
+
+  5
+}
+
+// Returns in every lane the total of the `side` columns from `at` on. At least 16 have to follow.
+pub inline fn window_total(columns: [i32], at: Size, side: Size, shift: Shift) -> Lanes {
+  var totals = [i32(0); 16]
+  part = columns[at..at + side + 16]
+  rest = part[side / 16 * 16..][..16]
+  for k in 0..16 { totals[k] = rest[k] >> shift }
+  for k in 0..16 {
+    totals[k] = if i32(k) < i32(side % 16) { totals[k] } else { 0 }
+  }
+
+  for block in 0..side / 16 {
+    for k in 0..16 { totals[k] = totals[k] +% (part[16 * block + k] >> shift) }
+  }
+
+  last_in_every_lane(running_totals([0; 16], totals))
+}
+
+// Returns the totals of the next 16 windows, given that of the one from `at` on in every lane.
+pub inline fn next_windows(
+  before: Lanes,
+  columns: [i32],
+  at: Size,
+  side: Size,
+  shift: Shift,
+) -> Lanes {
+  part = columns[at..at + side + 16]
+  var changes = [i32(0); 16]
+  for k in 0..16 { changes[k] = (part[side + k] >> shift) -% (part[k] >> shift) }
+  running_totals(before, changes)
 }

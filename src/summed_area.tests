@@ -1,43 +1,31 @@
 import random
 
-type Small = Int where 1 <= it <= 12
+type Small = Int where 1 <= it <= 40
 
-test "each rectangle's totals are those of its pixels, however the table is cut up" (
-  width: Small,
-  height: Small,
-  kept_rows: Small,
-  panel_width: Small,
-  seed: u32,
-) {
+test "each rectangle's totals are those of its pixels" (side: Small, rows: Small, seed: u32) {
   var rng = random.new(seed)
-  scan = Scan { width, height, pixels: List.filled_by(width * height, _ => u8(rng.below(256))) }
-  var table = Table(width, kept_rows, panel_width), totals = List<Totals>.filled(width + 1, 0)
-  while table.newest_row < height {
-    bottom = min(table.newest_row + 1 + rng.below(4), height)
-    table.advance_to(scan, bottom)
-    for top in max(bottom - kept_rows + 1, 0)..bottom {
-      table.totals_between(top, bottom, edit totals[1..])
-      left = rng.below(width)
-      var grays = List<Int>()
-      for x in left..width {
-        for y in top..bottom { grays.push(scan.pixels[y * width + x]) }
-        rectangle = totals[x + 1] -% totals[left]
-        expect Int(sum_of(rectangle)) == grays.sum()
-        expect Int(squares_of(rectangle)) == grays.sum(gray => gray * gray)
-      }
+  scan = List.filled_by(rows + 3, _ => List.filled_by(80, _ => u8(rng.below(256))))
+  blank = List<u8>.filled(80, 0)
+  var columns = Columns(80)
+  for y, row in scan {
+    columns.slide(0, row, if y >= rows { scan[y - rows] } else { blank })
+    at = rng.below(20)
+    sums = next_windows(window_total(columns.sums, at, side, 0), columns.sums, at, side, 0)
+    squares = next_windows(window_total(columns.squares, at, side, 0), columns.squares, at, side, 0)
+    for k in 0..16 {
+      grays = scan[..y + 1].last_items(rows)
+        .flat_map(near => near[at + k + 1..][..side].map(gray => Int(gray)))
+      expect sums[k] == grays.sum() and squares[k] == grays.sum(gray => gray * gray)
     }
   }
 }
 
-test "the largest white rectangle is exact, even where the entries have wrapped" {
-  width = max_side + 100
-  scan = Scan { width, height: max_side, pixels: List.filled(width * max_side, 255) }
-  var table = Table(width, max_side + 1, 512), totals = List<Totals>.filled(width, 0)
-  table.advance_to(scan, max_side)
-  table.totals_between(0, max_side, edit totals)
-  expect totals[width - 1] < totals[99]
-
-  rectangle = totals[width - 1] -% totals[99]
-  expect sum_of(rectangle) == 255 * max_area
-  expect squares_of(rectangle) == 255 * 255 * max_area
+test "the largest white rectangle's totals fit" {
+  var columns = Columns(1056)
+  for _ in 0..max_side { columns.slide(0, [u8(255); 1056], [u8(0); 1056]) }
+  shift = shift_for(max_side * max_side)
+  expect columns.squares[0] == 255 * 255 * max_side
+  expect window_total(columns.sums, 0, max_side, 0)[0] == 255 * max_side * max_side
+  expect window_total(columns.squares, 0, max_side, shift)[0]
+    == ((255 * 255 * max_side) >> shift) * max_side
 }
