@@ -5,6 +5,7 @@ import ./bitmap { Bitmap }
 import ./ring { Ring }
 import ./sauvola { Estimator, Thresholds }
 import ./scan { Scan, Side }
+import ./sieve { Sieve }
 import ./summed_area { Columns, last_in_every_lane, next_windows, window_total }
 
 // `ink` has every pixel that's at least faint, and so it has the strong ones too.
@@ -16,7 +17,7 @@ pub fn Marks.blank(width: Side, height: Size) -> Marks {
 }
 
 // Rows are marked this many at a time.
-pub const batch_rows = 8
+pub const batch_rows = sieve.cell_side
 
 // A panel's width in words, which affects only the speed. Its totals should fit the fastest cache.
 pub type PanelWords = Int where 1 <= it <= 64
@@ -31,7 +32,7 @@ fn margin_for(thresholds: Thresholds) -> Size { (thresholds.window / 2 + 1).roun
 type PanelRow { ink: [u8; 512] = [0; 512], strong: [u8; 512] = [0; 512] }
 
 // A window stops at the scan's edge, so `per_column` has one over its width for each column.
-type Windows { thresholds: Thresholds, ring: Ring, per_column: List<F32> }
+type Windows { thresholds: Thresholds, ring: Ring, sieve: Sieve, per_column: List<F32> }
 
 pub type Marker {
   windows: Windows,
@@ -47,7 +48,7 @@ pub fn Marker.new(
   panel_words: PanelWords = 48,
 ) -> Marker {
   radius = thresholds.window / 2
-  ring = Ring(width, height, 2 * radius.round_up(batch_rows) + batch_rows + 1)
+  ring = Ring(width, height, 2 * radius.round_up(batch_rows) + 2 * batch_rows)
   per_column = List.filled_by(width.round_up(64), x => {
     if x < width { 1.0 / F32(window_span(x, radius, width)) } else { F32(0) }
   })
@@ -61,7 +62,10 @@ pub fn Marker.new(
     })
   }
 
-  Marker { windows: Windows { thresholds, ring, per_column }, panels }
+  Marker {
+    windows: Windows { thresholds, ring, sieve: Sieve(width, height, thresholds), per_column },
+    panels,
+  }
 }
 
 // How many of a line's `size` pixels are within `radius` of the one at `at`.
@@ -81,15 +85,19 @@ pub fn Marker.mark<E>(
 
   reach = (@windows.thresholds.window / 2).round_up(batch_rows)
   is_fresh = @next_row != top
-  if is_fresh { @rows_read = max(top - reach, 0) }
+  if is_fresh { @rows_read = max(top - reach - batch_rows, 0) }
 
   bottom = top + marks.ink.height
   for first in top..bottom by batch_rows {
     while @rows_read < min(first + batch_rows + reach, @windows.ring.height) {
       read_row(@rows_read, edit @windows.ring.room_for(@rows_read))
       @rows_read += 1
+      if @rows_read % batch_rows == 0 {
+        @windows.sieve.add_cells(@rows_read - batch_rows, @windows.ring)
+      }
     }
 
+    @windows.sieve.move_to(first)
     stride = marks.ink.words_per_row()
     (start, end) =
       ((first - top) * stride, min(first - top + batch_rows, marks.ink.height) * stride)
@@ -133,8 +141,8 @@ simd fn Panel.mark(edit self, top: Size, windows: Windows, edit ink: [u64], edit
   var marked = PanelRow {}
   for row in 0..ink.size / stride {
     y = top + row
-    marked.ink[..8 * @words].fill(255)
-    marked.strong[..].fill(0)
+    grays = windows.ring.row(y)[@left..][..64 * @words]
+    windows.sieve.sift(@left, grays, edit marked.ink, edit marked.strong)
     @slide(y + radius, y - radius - 1, windows)
     @settle_doubts(y, windows, edit marked)
     copy_words(marked.ink, edit ink[row * stride + @left / 64..][..@words])

@@ -5,7 +5,7 @@ import ./scan { Side }
 pub type Ring {
   pub readonly width: Side,
   pub readonly height: Side,
-  kept_rows: Side,
+  pub readonly kept_rows: Side,
   pixels: List<u8>,  // The last row is always zeros.
 }
 
@@ -22,4 +22,11 @@ pub fn Ring.room_for(self, y: Size) -> edit [u8] {
 // A row that's off the scan is all zeros, so it adds nothing to a total.
 pub fn Ring.row(self, y: Int) -> [u8] {
   @pixels.chunk(if 0 <= y < @height { y % @kept_rows } else { @kept_rows }, @width.round_up(64))
+}
+
+// Some rows of the scan, one after another. They can't go around the ring's end.
+pub fn Ring.rows(self, top: Size, count: Size) -> [u8] {
+  require top % @kept_rows + count <= @kept_rows
+
+  @pixels[top % @kept_rows * @width.round_up(64)..][..count * @width.round_up(64)]
 }

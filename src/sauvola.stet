@@ -23,6 +23,12 @@ pub inline fn Thresholds.judge(self, gray: F64, area: F64, sum: F64, squares: F6
   (darkness > F64(@faint) * one_percent, darkness > F64(@strong) * one_percent)
 }
 
+// The gray that ink is darker than. A variance below zero counts as zero.
+pub inline fn threshold(mean: F32, variance: F32, k: F32) -> F32 {
+  deviation = (if variance > 0.0 { variance } else { 0.0 }).sqrt()
+  mean * deviation.mul_add(k / 128.0, 1.0 - k)
+}
+
 // The marks of 16 pixels. If `is_close`, one is too near a threshold for them to be trusted.
 pub data Estimate { ink: u16, strong: u16, is_close: Bool }
 
