@@ -5,6 +5,7 @@
 // straight in from each of the band's edge pixels, until it meets something lighter than the band.
 import parallel
 import ./scan { Scan, Side }
+import ./source { Source }
 
 // A backdrop is about gray 48 or darker, and this leaves room for its grain.
 const lightest_backdrop: u8 = 64
@@ -24,6 +25,22 @@ const probe_count = 256
 
 // How many pixels the backdrop reaches in from each edge, for each column or row.
 pub data Backdrop { top: List<u32>, bottom: List<u32>, left: List<u32>, right: List<u32> }
+
+// False if every corner is plainly on the leaf, which takes only a few pixels to see.
+pub fn is_possible(scan: Source) -> Bool {
+  if min(scan.width, scan.height) < speck_size { return true }
+  var grays = [u8(0); speck_size], buffer = List<u8>()
+  for depth in 0..speck_size {
+    for y in [depth, scan.height - 1 - depth] {
+      for left in [0, scan.width - speck_size] {
+        scan.read(left, y, edit grays, edit buffer)
+        if grays.any(gray => gray <= lightest_backdrop) { return true }
+      }
+    }
+  }
+
+  false
+}
 
 pub fn find(scan: Scan) -> Backdrop? {
   [top, bottom, left, right] = edges_of(scan)

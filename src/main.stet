@@ -3,12 +3,14 @@
 import cli
 import cores
 import io
+import ./backdrop
+import ./cleaning
 import ./leaf { Leaf }
 import ./lines
-import ./marks
 import ./sauvola { Percent, Thresholds, Window }
 import ./netpbm
-import ./scan { Scan }
+import ./page { Page }
+import ./source { Source }
 import ./strokes
 
 type ThreadCount = Int where it >= 1
@@ -28,30 +30,25 @@ Options is cli.Cli { scan as "SCAN", page as "PAGE", threads as "-j --threads" }
 
 type PageIsScan {}
 
-fn read_scan(options: Options) -> Scan {
-  var reader = open_scan(options)
-  netpbm.decode(() => reader.next())
-}
-
 // Refuses a scan that saving the page would overwrite.
-fn open_scan(options: Options) -> io.Reader {
+fn open_scan(options: Options) -> Source {
   page = options.page.path()
   if options.scan.path() is some(path) {
     if io.is_same_file(path, page) { fail PageIsScan {} }
-    return io.reader(path)
+    return source.from_file(io.open(path))
   }
 
-  file = io.open_stdin() else return io.stdin()
+  file = io.open_stdin() else return source.from_stream(io.stdin())
   if io.stat(page) is some(existing) and existing.is_same_file(file.stat()) { fail PageIsScan {} }
-  file.into_reader()
+  source.from_file(file)
 }
 
-// Marks the whole scan, and then the leaf alone if it lies on a backdrop. Takes the scan, so that
-// its memory is free again for the later steps.
-fn mark_ink(take scan: Scan, options: Options) -> (marks.Marks, Leaf?) {
+// Cleans the whole scan, and then marks the leaf alone if it lies on a backdrop.
+fn read_scan(options: Options) -> (Page, Leaf?) {
+  scan = open_scan(options)
   thresholds = Thresholds { window: options.window, strong: options.strong, faint: options.faint }
-  marked = marks.mark(scan, thresholds)
-  (marked, leaf.mark(scan, thresholds))
+  page = cleaning.clean(scan, thresholds, strokes.strip_rows_for(scan.width))
+  (page, if backdrop.is_possible(scan) { leaf.mark(scan.read_all(), thresholds) } else { none })
 }
 
 fn describe(found: [lines.Line]) -> Text {
@@ -70,7 +67,7 @@ fn main() -> u8 {
   options = cli.read<Options>("ink") catch e { return cli.report(e) }
   if options.threads is some(count) { cores.at_most(count) }
 
-  scan = read_scan(options) catch e {
+  (page, on_backdrop) = read_scan(options) catch e {
     return match e {
       PageIsScan(_) => io.report(2, "ink: the page would overwrite the scan")
       netpbm.Problem(problem) => io.report(1, "ink: {options.scan}: {problem.message}")
@@ -78,8 +75,6 @@ fn main() -> u8 {
     }
   }
 
-  (marked, on_backdrop) = mark_ink(scan, options)
-  page = strokes.follow(marked, strokes.strip_rows_for(marked.ink.width))
   io.save_with(options.page.path(), add => netpbm.encode(page, add)) catch e {
     return io.report(3, "ink: the page wasn't saved: {e}")
   }

@@ -4,6 +4,8 @@ import server/scenarios {
   CommandResult, check_all_or_nothing, read_file_bytes, run_command, write_file,
 }
 import ./drawings { bitmap_of, bitmap_where, page_of }
+import ./marks
+import ./scan { Scan }
 
 // # is strong ink, + is faint ink that connects to it, and o is faint ink that doesn't.
 const drawing = """
@@ -88,6 +90,41 @@ test "a missing or damaged scan leaves no page" with scenarios {
   })
 }
 
+// It's wide enough to be left in its file. Each sample is one ASCII byte, or two that are alike.
+fn wide_scan(kind: Str, white: Int, pixel_bytes: Int) -> Text {
+  row = ("x".repeat(7 * pixel_bytes) + "F".repeat(3 * pixel_bytes)).repeat(30)
+  "{kind} 300 20 #\n{white}\n{row.repeat(20)}"
+}
+
+test "a wide scan gives the same page from a file as from a pipe, in every format" with scenarios {
+  (kind, white, pixel_bytes) =
+    each(("P5", 255, 1), ("P5", 127, 1), ("P5", 40_000, 2), ("P6", 255, 3), ("P6", 65_535, 6))
+  scan = wide_scan(kind, white, pixel_bytes) + each("", " \n")
+  with_scan(() => {
+    write_file("scan", scan)
+    expect run_command("scan page") == CommandResult { stdout: "{heading}7\t0\t293\t20\n" }
+    expect run_command("- piped", input: scan).exit_code == 0
+    expect read_file_bytes("page") == read_file_bytes("piped")
+  })
+}
+
+test "a wide scan's first fault is named, and it leaves no page" with scenarios {
+  whole = wide_scan("P5", 125, 1)
+  (ending, message) = each(
+    ("2", "the picture is cut short"),
+    ("22 x", "there's more data after the picture"),
+    ("2~", "a sample is above the header's maximum"),
+    ("~", "a sample is above the header's maximum"),
+    ("2~x", "a sample is above the header's maximum"),
+  )
+  with_scan(() => {
+    write_file("scan", whole.first_bytes(whole.size - 2) + ending)
+    expect run_command("scan page")
+      == CommandResult { exit_code: 1, stderr: "ink: scan: {message}\n" }
+    expect read_file_bytes("page") is none
+  })
+}
+
 test "the scan is never overwritten" with scenarios {
   with_scan(() => {
     expect run_command("scan ./scan")
@@ -101,7 +138,9 @@ test "a page that can't be saved is reported" with scenarios {
 }
 
 test "whatever fails, the page is the old one or the new one" with scenarios {
+  scan = each(scan_file(), wide_scan("P5", 255, 1))
   with_scan(() => {
+    write_file("scan", scan)
     write_file("page", "old")
     check_all_or_nothing("scan page")
   })

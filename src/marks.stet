@@ -16,6 +16,11 @@ pub fn Marks.blank(width: Side, height: Size) -> Marks {
   Marks { ink: Bitmap.blank(width, height), strong: Bitmap.blank(width, height) }
 }
 
+// Keeps the memory, and whatever is in it, if the height is the same.
+pub fn Marks.resize(edit self, height: Size) {
+  if height != @ink.height { self = Marks.blank(@ink.width, height) }
+}
+
 // Rows are marked this many at a time.
 pub const batch_rows = sieve.cell_side
 

@@ -13,7 +13,7 @@ pub table Problem | message: LogLine {
   extra_data      | "there's more data after the picture"
 }
 
-data Header { format: Format, width: Side, height: Side }
+pub data Header { format: Format, width: Side, height: Side }
 
 // The input that has arrived, of which the bytes before `at` are used up.
 type Input { bytes: List<u8> = [], at: Size = 0 }
@@ -29,16 +29,28 @@ fn Input.fill<E>(edit self, count: Int, next: fn() -> List<u8>? fails E) -> Bool
   true
 }
 
+fn Input.next_byte<E>(edit self, next: fn() -> List<u8>? fails E) -> u8 {
+  if not @fill(1, next) { fail Problem.cut_short }
+  @at += 1
+  @bytes[@at - 1]
+}
+
+// Returns the header of the file whose pieces `next` returns, and its size in bytes.
+pub fn decode_header<E>(next: fn() -> List<u8>? fails E) -> (Header, Size) {
+  var input = Input {}, size: Size = 0
+  header = read_header(() => {
+    size += 1
+    input.next_byte(next)
+  })
+
+  (header, size)
+}
+
 // Decodes the file whose pieces `next` returns, until it returns none. Pixels are turned to gray as
 // they arrive, so the file is never held whole, and a false header can't claim any memory.
 pub fn decode<E>(next: fn() -> List<u8>? fails E) -> Scan {
   var input = Input {}
-  header = read_header(() => {
-    if not input.fill(1, next) { fail Problem.cut_short }
-    input.at += 1
-    input.bytes[input.at - 1]
-  })
-
+  header = read_header(() => input.next_byte(next))
   pixel_bytes = header.format.pixel_bytes()
   pixel_count = header.width * header.height
   var pixels = List<u8>()

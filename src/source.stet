@@ -1,0 +1,84 @@
+// A scan whose pixels can be read in any order, and by several cores at once.
+import io
+import ./netpbm { Header, Problem }
+import ./samples { Format }
+import ./scan { Scan, Side }
+
+// The pixels begin at the byte `start`.
+type ScanFile { file: io.File, start: Size, format: Format }
+
+type Pixels = in_memory(Scan) | in_file(ScanFile)
+
+pub type Source { pub readonly width: Side, pub readonly height: Side, pixels: Pixels }
+
+pub fn Source.of(take scan: Scan) -> Source {
+  (width, height) = (scan.width, scan.height)
+  Source { width, height, pixels: :in_memory(scan) }
+}
+
+// Reads all of a scan that can only be read once.
+pub fn from_stream(take input: io.Reader) -> Source {
+  var reader = input
+  Source.of(netpbm.decode(() => reader.next()))
+}
+
+// Narrower rows aren't worth a call to the system each.
+const min_file_width = 256
+
+// Leaves the pixels in the file, whose samples are then checked as they're read.
+pub fn from_file(take file: io.File) -> Source {
+  if file.stat().kind is not :file { return from_stream(file.into_reader()) }
+  var at: Size = 0
+  (header, start) = netpbm.decode_header(() => file.next_at(edit at))
+
+  // A damaged file is read in order, so that its first fault is the one reported.
+  if header.width < min_file_width or not is_whole(file, header, start) {
+    return from_stream(file.into_reader())
+  }
+
+  Header { format, width, height } = take header
+  Source { width, height, pixels: :in_file(ScanFile { file, start, format }) }
+}
+
+// True if the file has every pixel, and nothing but white space after them.
+fn is_whole(file: io.File, header: Header, start: Size) -> Bool {
+  (pixel_count, pixel_bytes) = (header.width * header.height, header.format.pixel_bytes())
+  if (file.size() - start) / pixel_bytes < pixel_count { return false }
+  var rest = file.reader(at: start + pixel_count * pixel_bytes)
+  while rest.next() is some(piece) {
+    if not piece.all(byte => byte.is_space()) { return false }
+  }
+
+  true
+}
+
+// Fills `grays` from column `left` of row `y` on. `buffer` is the caller's, so it can be reused.
+pub fn Source.read(self, left: Size, y: Size, edit grays: [u8], edit buffer: List<u8>) {
+  require left + grays.size <= @width, y < @height
+
+  match @pixels {
+    :in_memory(scan) => grays.copy_from(scan.row(y)[left..left + grays.size])
+    :in_file(stored) => stored.read(y * @width + left, edit grays, edit buffer)
+  }
+}
+
+fn ScanFile.read(self, first_pixel: Size, edit grays: [u8], edit buffer: List<u8>) {
+  at = @start + first_pixel * @format.pixel_bytes()
+  if @format.is_gray() { return @read_bytes(at, edit grays) }
+
+  size = grays.size * @format.pixel_bytes()
+  buffer.grow_to(size, 0)
+  @read_bytes(at, edit buffer[..size])
+  if not @format.convert(buffer[..size], edit grays) { fail Problem.too_bright }
+}
+
+// A file that has shrunk since it was opened fails as it does in an `io.Reader`.
+fn ScanFile.read_bytes(self, at: Size, edit bytes: [u8]) {
+  if @file.read_at(at, edit bytes) < bytes.size { fail @file.error(:busy) }
+}
+
+pub fn Source.read_all(self) -> Scan {
+  var pixels = List<u8>.filled(@width * @height, 0), buffer = List<u8>()
+  for y in 0..@height { @read(0, y, edit pixels.chunk(y, @width), edit buffer) }
+  Scan { width: @width, height: @height, pixels }
+}
