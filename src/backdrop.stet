@@ -3,25 +3,22 @@
 // Ink and shadows can be just as dark, so a backdrop is known by its shape. It's a solid band that
 // runs a long way along the scan's edge from a corner, and it ends sharply at the leaf. A ray goes
 // straight in from each of the band's edge pixels, until it meets something lighter than the band.
-import parallel
+import cores
 import ./scan { Scan, Side }
 import ./source { Source }
-
-// A backdrop is about gray 48 or darker, and this leaves room for its grain.
-const lightest_backdrop: u8 = 64
+import ./survey { Survey, lightest_backdrop, probe_count, tile_height, tile_width }
+import ./tiles { Tiles }
 
 // Anything that's lighter than a backdrop's own shade by more than this is on the leaf.
 const shade_margin = 12
 
-// A light spot that's smaller than this both ways is grain or lint.
+// A light spot that's smaller than this both ways is grain or lint. The survey relies on its being
+// at least 7.
 const speck_size = 8
 
 // At a leaf's edge, the gray rises by `sharp_rise` within `sharp_width` pixels. A shadow is softer.
 const sharp_rise = 16
 const sharp_width = 4
-
-// A band is judged by about this many rays, so that a scan with no backdrop costs almost nothing.
-const probe_count = 256
 
 // How many pixels the backdrop reaches in from each edge, for each column or row.
 pub data Backdrop { top: List<u32>, bottom: List<u32>, left: List<u32>, right: List<u32> }
@@ -42,15 +39,13 @@ pub fn is_possible(scan: Source) -> Bool {
   false
 }
 
-pub fn find(scan: Scan) -> Backdrop? {
-  [top, bottom, left, right] = edges_of(scan)
-  found = Backdrop {
-    top: View { scan, edge: top }.backdrop_depths(),
-    bottom: View { scan, edge: bottom }.backdrop_depths(),
-    left: View { scan, edge: left }.backdrop_depths(),
-    right: View { scan, edge: right }.backdrop_depths(),
-  }
+pub fn find(scan: Source, survey: Survey) -> Backdrop? {
+  by_edge = cores.map(edges_of(scan.width, scan.height), edge => {
+    var view = View { scan, survey, edge, tiles: Tiles(scan, survey) }
+    view.backdrop_depths()
+  })
 
+  found = Backdrop { top: by_edge[0], bottom: by_edge[1], left: by_edge[2], right: by_edge[3] }
   is_bare = found.depths_by_edge().all(depths => depths.max() == 0)
   if is_bare { none } else { found }
 }
@@ -64,10 +59,11 @@ pub fn Backdrop.covers(self, x: Size, y: Size) -> Bool {
 // image. A window that reaches past the leaf's edge then still sees only paper and writing.
 pub fn Backdrop.paint_over(self, edit scan: Scan, width: Size) {
   depths_by_edge = @depths_by_edge()
-  for index, edge in edges_of(scan) {
+  for index, edge in edges_of(scan.width, scan.height) {
     for ray, depth in depths_by_edge[index] {
       for step in 0..min(width, min(Int(depth), edge.span - depth)) {
-        scan.pixels[edge.index(ray, depth - 1 - step)] = scan.pixels[edge.index(ray, depth + step)]
+        (to, from) = (edge.point(ray, depth - 1 - step), edge.point(ray, depth + step))
+        scan.pixels[to.1 * scan.width + to.0] = scan.pixels[from.1 * scan.width + from.0]
       }
     }
   }
@@ -76,58 +72,80 @@ pub fn Backdrop.paint_over(self, edit scan: Scan, width: Size) {
 fn Backdrop.depths_by_edge(self) -> [[u32]; 4] { [@top[..], @bottom[..], @left[..], @right[..]] }
 
 // One of a scan's edges. It has `rays` pixels, and the scan goes on for `span` pixels behind each.
-data Edge { rays: Side, span: Side, origin: Size, along: Int, inward: Int }
+// The top's and the bottom's rays are upright, and the bottom and the right are the far edges.
+data Edge { rays: Side, span: Side, is_upright: Bool, is_far: Bool }
 
-fn Edge.index(self, ray: Int, depth: Int) -> Size {
+// Returns a pixel's column and row.
+inline fn Edge.point(self, ray: Int, depth: Int) -> (Size, Size) {
   require 0 <= ray < @rays, 0 <= depth < @span
 
-  @origin + ray * @along + depth * @inward
+  inward = if @is_far { @span - 1 - depth } else { depth }
+  if @is_upright { (ray, inward) } else { (inward, ray) }
+}
+
+// The depth at which a ray leaves the tile that it's in at `depth`.
+fn Edge.tile_end(self, depth: Size) -> Size {
+  size = if @is_upright { tile_height } else { tile_width }
+  min(depth + if @is_far { (@span - 1 - depth) % size + 1 } else { size - depth % size }, @span)
 }
 
 // Returns the top, bottom, left and right edges.
-fn edges_of(scan: Scan) -> [Edge; 4] {
-  top = Edge { rays: scan.width, span: scan.height, origin: 0, along: 1, inward: scan.width }
-  left = Edge { rays: scan.height, span: scan.width, origin: 0, along: scan.width, inward: 1 }
-  bottom = Edge { ..top, origin: scan.pixels.size - scan.width, inward: -scan.width }
-  [top, bottom, left, Edge { ..left, origin: scan.width - 1, inward: -1 }]
+fn edges_of(width: Side, height: Side) -> [Edge; 4] {
+  top = Edge { rays: width, span: height, is_upright: true, is_far: false }
+  left = Edge { rays: height, span: width, is_upright: false, is_far: false }
+  [top, Edge { ..top, is_far: true }, left, Edge { ..left, is_far: true }]
 }
 
+// The rays that go through the same tiles. Up to the depth `searched`, only the ranges of depths in
+// `stops` can have any leaf that's lighter than `limit`.
+type Lane { number: Int, limit: u8, searched: Size = 0, stops: List<(Size, Size)> = [] }
+
 // The scan as it's seen from one edge.
-type View { scan: read Scan, edge: Edge }
+type View {
+  scan: read Source,
+  survey: read Survey,
+  edge: Edge,
+  tiles: Tiles,
+  lane: Lane = Lane { number: -1, limit: 0 },
+}
 
-fn View.gray(self, ray: Int, depth: Int) -> u8 { @scan.pixels[@edge.index(ray, depth)] }
+inline fn View.gray(edit self, ray: Int, depth: Int) -> u8 {
+  (x, y) = @edge.point(ray, depth)
+  @tiles.gray(x, y)
+}
 
-fn View.backdrop_depths(self) -> List<u32> {
+fn View.backdrop_depths(edit self) -> List<u32> {
   // The edge is dark from one corner up to `first`, and from `last` to the other.
   rays = @edge.rays
   var first = 0, last = rays
-  while first < rays and not @is_leaf(first, 0, lightest_backdrop) { first += 1 }
-  while last > first and not @is_leaf(last - 1, 0, lightest_backdrop) { last -= 1 }
+  while first < rays and not @starts_on_leaf(first) { first += 1 }
+  while last > first and not @starts_on_leaf(last - 1) { last -= 1 }
 
   var depths = List<u32>.filled(rays, 0)
   for (start, end) in [(0, first), (last, rays)] {
     band = @measure_band(start, end) else continue
-    depths[start..end].parallel_each((index, edit depth) => {
-      depth = u32(@reach(start + index, band))
-    })
-
+    for ray in start..end { depths[ray] = u32(@reach(ray, band)) }
     spare_strokes(edit depths[start..end], @edge.span)
   }
 
   depths
 }
 
+fn View.starts_on_leaf(edit self, ray: Int) -> Bool {
+  @tile_may_have_leaf(ray, 0, lightest_backdrop) and @is_leaf(ray, 0, lightest_backdrop)
+}
+
 // `limit` is a band's lightest gray, and `blur` is how much further it fades into the leaf.
 data Band { limit: u8, blur: Size }
 
 // Returns none if the dark stretch `start..end` of the edge isn't a backdrop.
-fn View.measure_band(self, start: Size, end: Size) -> Band? {
+fn View.measure_band(edit self, start: Size, end: Size) -> Band? {
   if start == end { return none }
   step = (end - start).ceil_div(probe_count)
   probes = List.filled_by((end - start).ceil_div(step), index => start + index * step)
-  limit = try @band_limit(probes)
-  ends = parallel
-    .map(probes, ray => RayEnd { ray, depth: @dark_depth(ray, limit) })
+  limit = try @band_limit(probes, step)
+  ends = probes
+    .map(ray => RayEnd { ray, depth: @dark_depth(ray, limit) })
     .filter(probe => probe.depth < @edge.span)
 
   // It has to border the leaf for longer than a letter at the scan's edge would.
@@ -143,7 +161,7 @@ fn View.measure_band(self, start: Size, end: Size) -> Band? {
   if is_long and is_sharp { Band { limit, blur: @usual_blur(ends) } } else { none }
 }
 
-fn View.reach(self, ray: Int, band: Band) -> Size {
+fn View.reach(edit self, ray: Int, band: Band) -> Size {
   depth = min(@dark_depth(ray, band.limit) + band.blur, @edge.span)
 
   // The leaf's edge may cut through the next pixel, which is then partly backdrop.
@@ -152,16 +170,12 @@ fn View.reach(self, ray: Int, band: Band) -> Size {
 }
 
 // Returns the lightest gray that belongs to a dark band, or none if the band isn't solid.
-fn View.band_limit(self, probes: [Int]) -> u8? {
+fn View.band_limit(edit self, probes: [Int], step: Side) -> u8? {
   if 10 * probes.count(ray => @gray(ray, 0) > lightest_backdrop) > probes.size { return none }
 
   // The band's shade is the gray that nine tenths of it are within, up to where the leaf begins.
-  thickness = try parallel.map(probes, ray => @dark_depth(ray, lightest_backdrop)).min()
-  var counts = [0; 256]
-  for ray in probes {
-    for depth in 0..thickness { counts[@gray(ray, depth)] += 1 }
-  }
-
+  thickness = try probes.map(ray => @dark_depth(ray, lightest_backdrop)).min()
+  counts = @count_grays(probes, step, thickness)
   var within = 0
   for shade in 0..=lightest_backdrop {
     within += counts[shade]
@@ -171,6 +185,33 @@ fn View.band_limit(self, probes: [Int]) -> u8? {
   }
 
   none
+}
+
+// Counts each gray in the first `thickness` pixels of the probes, which are `step` apart.
+fn View.count_grays(self, probes: [Int], step: Side, thickness: Size) -> [Int; 256] {
+  var counts = [0; 256], buffer = List<u8>()
+  nearest = if @edge.is_far { @edge.span - thickness } else { 0 }
+  if not @edge.is_upright {
+    var grays = List<u8>.filled(thickness, 0)
+    for y in probes {
+      @scan.read(nearest, y, edit grays, edit buffer)
+      for gray in grays { counts[gray] += 1 }
+    }
+
+    return counts
+  }
+
+  var row = List<u8>.filled((probes.size - 1) * step + 1, 0)
+  for y in nearest..nearest + thickness {
+    if probes[0] == 0 and @survey.probed(y, step) is some(grays) {
+      for gray in grays[..probes.size] { counts[gray] += 1 }
+    } else {
+      @scan.read(probes[0], y, edit row, edit buffer)
+      for x in 0..row.size by step { counts[row[x]] += 1 }
+    }
+  }
+
+  counts
 }
 
 // Rays run on into a stroke that's as dark as the backdrop and touches it. If the leaf's edge is
@@ -199,7 +240,7 @@ fn spare_strokes(edit depths: [u32], span: Side) {
 // Where a ray meets the leaf.
 data RayEnd { ray: Size, depth: Size }
 
-fn View.is_sharp(self, end: RayEnd, limit: u8) -> Bool {
+fn View.is_sharp(edit self, end: RayEnd, limit: u8) -> Bool {
   // In a shadow, a ray can pass `limit` before it ends, by taking gaps between strokes for specks.
   behind = min(end.depth, speck_size)
   before = max(limit, @lightest_from(end.ray, end.depth - behind, behind))
@@ -208,7 +249,7 @@ fn View.is_sharp(self, end: RayEnd, limit: u8) -> Bool {
 
 // A lens blurs the backdrop into the leaf's edge, and that fringe would be marked as ink. Returns
 // its width. It's the median, so that writing at the edge isn't taken for it.
-fn View.usual_blur(self, ends: [RayEnd]) -> Size {
+fn View.usual_blur(edit self, ends: [RayEnd]) -> Size {
   require not ends.is_empty()
 
   widths = ends.map(end => {
@@ -221,32 +262,66 @@ fn View.usual_blur(self, ends: [RayEnd]) -> Size {
 }
 
 // True if the gray is still rising, and is an eighth darker than the paper just beyond.
-fn View.is_fringe(self, ray: Int, depth: Int) -> Bool {
+fn View.is_fringe(edit self, ray: Int, depth: Int) -> Bool {
   gray = @gray(ray, depth)
   gray < @gray(ray, depth + 1)
     and 8 * Int(gray) < 7 * Int(@lightest_from(ray, depth, 2 * sharp_width))
 }
 
-fn View.lightest_from(self, ray: Int, start: Int, count: Int) -> u8 {
+fn View.lightest_from(edit self, ray: Int, start: Int, count: Int) -> u8 {
   var lightest: u8 = 0
   for depth in start..min(start + count, @edge.span) { lightest = max(lightest, @gray(ray, depth)) }
   lightest
 }
 
 // Returns how far a ray goes before it meets the leaf, which may be all the way across.
-fn View.dark_depth(self, ray: Int, limit: u8) -> Size {
-  var depth = 0
-  while depth < @edge.span and not @is_leaf(ray, depth, limit) { depth += 1 }
-  depth
+fn View.dark_depth(edit self, ray: Int, limit: u8) -> Size {
+  number = if @edge.is_upright { ray / tile_width } else { ray / tile_height }
+  if (@lane.number, @lane.limit) != (number, limit) {
+    @lane = Lane { number, limit }
+    @tiles.trim()
+  }
+
+  var index = 0
+  while index < @lane.stops.size or @add_stop(ray) {
+    (start, end) = @lane.stops[index]
+    for depth in start..end {
+      if @is_leaf(ray, depth, limit) { return depth }
+    }
+
+    index += 1
+  }
+
+  @edge.span
 }
 
-inline fn View.is_leaf(self, ray: Int, depth: Int, limit: u8) -> Bool {
+// Finds the next stop in this ray's lane, or returns false if there are no more.
+fn View.add_stop(edit self, ray: Int) -> Bool {
+  while @lane.searched < @edge.span {
+    start = @lane.searched
+    @lane.searched = @edge.tile_end(start)
+    if @tile_may_have_leaf(ray, start, @lane.limit) {
+      @lane.stops.push((start, @lane.searched))
+      return true
+    }
+  }
+
+  false
+}
+
+fn View.tile_may_have_leaf(edit self, ray: Int, depth: Int, limit: u8) -> Bool {
+  (x, y) = @edge.point(ray, depth)
+  (column, course) = (x / tile_width, y / tile_height)
+  @survey.may_have_light_run(column, course, limit) and @tiles.lightest_in(column, course) > limit
+}
+
+inline fn View.is_leaf(edit self, ray: Int, depth: Int, limit: u8) -> Bool {
   @gray(ray, depth) > limit and not @is_speck(ray, depth, limit)
 }
 
 // Grain that's right beside the leaf makes a long run with it. So a pixel that's barely lighter
 // than `limit` has to be in long runs both ways.
-fn View.is_speck(self, ray: Int, depth: Int, limit: u8) -> Bool {
+fn View.is_speck(edit self, ray: Int, depth: Int, limit: u8) -> Bool {
   is_deep = is_in_long_run(depth, @edge.span, near => @gray(ray, near) > limit)
   is_wide = is_in_long_run(ray, @edge.rays, near => @gray(near, depth) > limit)
   if @gray(ray, depth) < Int(limit) + sharp_rise {
@@ -257,7 +332,7 @@ fn View.is_speck(self, ray: Int, depth: Int, limit: u8) -> Bool {
 }
 
 // True if the pixel `at`, in a line of `size` pixels, is one of `speck_size` like it in a row.
-fn is_in_long_run(at: Int, size: Int, is_alike: fn(Int) -> Bool) -> Bool {
+inline fn is_in_long_run<E>(at: Int, size: Int, is_alike: fn(Int) -> Bool fails E) -> Bool {
   var start = at, end = at + 1
   while end - start < speck_size and end < size and is_alike(end) { end += 1 }
   while end - start < speck_size and start > 0 and is_alike(start - 1) { start -= 1 }

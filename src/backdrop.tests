@@ -1,3 +1,23 @@
+import random
+import ./cleaning
+import ./drawings { any_scene }
+import ./plain/backdrop as plain_backdrop
+import ./sauvola { Thresholds }
+
+fn backdrop_of(scan: Scan) -> Backdrop? {
+  source = Source.of(scan)
+  find(
+    source,
+    try cleaning.clean(source, Thresholds { window: 3, strong: 30, faint: 10 }, 64).survey,
+  )
+}
+
+test "any scene has the plain version's backdrop" (seed: u32) {
+  var rng = random.new(seed)
+  scan = any_scene(edit rng)
+  expect backdrop_of(scan) == plain_backdrop.find(scan)
+}
+
 fn scan_where(width: Int, height: Int, gray_at: fn(Int, Int) -> u8) -> Scan {
   Scan {
     width,
@@ -7,11 +27,13 @@ fn scan_where(width: Int, height: Int, gray_at: fn(Int, Int) -> u8) -> Scan {
 }
 
 // The depths from the top edge of a scan that's 40 by 40.
-fn top_depths(gray_at: fn(Int, Int) -> u8) -> List<u32>? { find(scan_where(40, 40, gray_at))?.top }
+fn top_depths(gray_at: fn(Int, Int) -> u8) -> List<u32>? {
+  backdrop_of(scan_where(40, 40, gray_at))?.top
+}
 
 test "the backdrop reaches from each edge to the leaf, or across the scan" {
   scan = scan_where(30, 20, (x, y) => if 1 <= x < 27 and 2 <= y < 16 { 200 } else { 48 })
-  expect find(scan) == Backdrop {
+  expect backdrop_of(scan) == Backdrop {
     top: List.filled_by(30, x => if 1 <= x < 27 { 2 } else { 20 }),
     bottom: List.filled_by(30, x => if 1 <= x < 27 { 4 } else { 20 }),
     left: List.filled_by(20, y => if 2 <= y < 16 { 1 } else { 30 }),
@@ -85,7 +107,7 @@ test "the backdrop takes in the pixels that the leaf's edge cuts through, howeve
 }
 
 test "a small leaf is found on a wide backdrop" {
-  expect find(scan_where(200, 200, (x, y) => if 90 <= x < 110 and 90 <= y < 110 {
+  expect backdrop_of(scan_where(200, 200, (x, y) => if 90 <= x < 110 and 90 <= y < 110 {
     200
   } else {
     10

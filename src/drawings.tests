@@ -1,7 +1,8 @@
-// Helpers that let tests make and read bitmaps a pixel at a time.
+// Helpers that let tests make and read bitmaps a pixel at a time, and draw scans.
+import random
 import ./bitmap { Bitmap }
 import ./page { Page, Strip }
-import ./scan
+import ./scan { Scan, Side }
 
 pub fn bitmap_where(width: Int, height: Int, is_black: fn(Int, Int) -> Bool) -> Bitmap {
   var bitmap = Bitmap.blank(width, height)
@@ -26,7 +27,7 @@ pub fn is_set(bitmap: Bitmap, x: Int, y: Int) -> Bool {
   (bitmap.row(y)[x / 64] >> (x % 64)) & 1 == 1
 }
 
-pub fn page_of(bitmap: Bitmap, strip_rows: scan.Side) -> Page {
+pub fn page_of(bitmap: Bitmap, strip_rows: Side) -> Page {
   strips = bitmap.words.chunks(strip_rows * bitmap.words_per_row()).map(words => {
     Strip(Bitmap { width: bitmap.width, height: words.size / bitmap.words_per_row(), words })
   })
@@ -38,4 +39,38 @@ pub fn pixels_of(page: Page) -> Bitmap {
   var bitmap = Bitmap.blank(page.width, page.height)
   page.copy_to(0, 0, edit bitmap)
   bitmap
+}
+
+// A written leaf that lies askew on grainy cloth, and may run off any side. There are light and
+// dark specks and blots anywhere.
+pub fn any_scene(edit rng: random.Rng) -> Scan {
+  (width, height) = [(700, 70), (300, 160), (70, 400), (20, 20)][rng.below(4)]
+  (across, down) = (width - rng.below(width / 2 + 10), height - rng.below(height / 2 + 10))
+  margins = List.filled_by(4, side => rng.below([across, down][side % 2] / 3 + 9) - 8)
+  (cloth, grain, paper) = (rng.below(60), [0, 2, 6, 25][rng.below(4)], 70 + rng.below(180))
+  (slope, raggedness) = (rng.below(2) * (rng.below(21) - 10), 1 + rng.below(2) * rng.below(6))
+  bites = List.filled_by(across + down, _ => rng.below(raggedness))
+  var pixels = List.filled_by(across * down, at => {
+    (column, row) = (at % across, at / across)
+    (x, y) =
+      (column + slope * row / 100 + bites[row], row - slope * column / 300 + bites[down + column])
+    is_leaf = margins[0] <= x < across - margins[2] and margins[1] <= y < down - margins[3]
+    shade = if y % 18 < 8 and x % 7 < 2 { 3 } else if y % 18 == 4 or x % 31 == 0 { 7 } else { 10 }
+    u8(
+      (rng.below(2 * grain + 1) - grain + if is_leaf { paper * shade / 10 } else { cloth }).clamp(
+        0,
+        255,
+      )
+    )
+  })
+
+  for _ in 0..rng.below(3) * rng.below(8) {
+    (left, top, gray) = (rng.below(across), rng.below(down), u8(rng.below(16).pow(2)))
+    right = min(left + 1 + rng.below(11), across)
+    for y in top..min(top + 1 + rng.below(11), down) {
+      pixels[y * across + left..y * across + right].fill(gray)
+    }
+  }
+
+  Scan { width: across, height: down, pixels }
 }

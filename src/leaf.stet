@@ -18,8 +18,7 @@ data Bounds { left: Size, top: Size, width: Side, height: Side }
 pub type Leaf { bounds: Bounds, marks: Marks }
 
 // Returns none unless the scan shows a leaf on a backdrop.
-pub fn mark(take scan: Scan, thresholds: Thresholds) -> Leaf? {
-  around = try backdrop.find(scan)
+pub fn mark(take scan: Scan, around: Backdrop, thresholds: Thresholds) -> Leaf? {
   (left, top) = (try around.left.min(), try around.top.min())
   bounds = Bounds {
     left,

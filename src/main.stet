@@ -47,8 +47,11 @@ fn open_scan(options: Options) -> Source {
 fn read_scan(options: Options) -> (Page, Leaf?) {
   scan = open_scan(options)
   thresholds = Thresholds { window: options.window, strong: options.strong, faint: options.faint }
-  page = cleaning.clean(scan, thresholds, strokes.strip_rows_for(scan.width))
-  (page, if backdrop.is_possible(scan) { leaf.mark(scan.read_all(), thresholds) } else { none })
+  cleaning.Cleaned { page, survey } =
+    cleaning.clean(scan, thresholds, strokes.strip_rows_for(scan.width))
+  notes = survey else return (page, none)
+  around = backdrop.find(scan, notes) else return (page, none)
+  (page, leaf.mark(scan.read_all(), around, thresholds))
 }
 
 fn describe(found: [lines.Line]) -> Text {

@@ -79,12 +79,14 @@ fn window_span(at: Size, radius: Size, size: Side) -> Int {
 }
 
 // Fills `marks` for the rows from `top` on. It's quickest if they follow those of the last call.
-// `read_row` has to fill in the grays of the row that it's given.
+// `read_row` has to fill in the grays of the row that it's given. `visit` is given the top row of
+// each batch, while the ring holds that batch.
 pub fn Marker.mark<E>(
   edit self,
   top: Size,
   edit marks: Marks,
   read_row: fn(Int, edit [u8]) fails E,
+  visit: fn(Int, Ring),
 ) {
   require top % batch_rows == 0
 
@@ -102,6 +104,7 @@ pub fn Marker.mark<E>(
       }
     }
 
+    visit(first, @windows.ring)
     @windows.sieve.move_to(first)
     stride = marks.ink.words_per_row()
     (start, end) =
@@ -251,7 +254,12 @@ pub fn mark(scan: Scan, thresholds: Thresholds) -> Marks {
   bands = parallel.filled_by(scan.height.ceil_div(band_rows), band => {
     var marks = Marks.blank(scan.width, min(band_rows, scan.height - band * band_rows))
     var marker = Marker(scan.width, scan.height, thresholds)
-    marker.mark(band * band_rows, edit marks, (y, edit grays) => grays.copy_from(scan.row(y)))
+    marker.mark(
+      band * band_rows,
+      edit marks,
+      (y, edit grays) => grays.copy_from(scan.row(y)),
+      (_, _) => {},
+    )
     marks
   })
 

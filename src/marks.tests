@@ -16,7 +16,7 @@ fn marked(
   for index in 0..count {
     top = strip_rows * if is_upward { count - 1 - index } else { index }
     var part = Marks.blank(scan.width, min(strip_rows, scan.height - top))
-    marker.mark(top, edit part, (y, edit grays) => grays.copy_from(scan.row(y)))
+    marker.mark(top, edit part, (y, edit grays) => grays.copy_from(scan.row(y)), (_, _) => {})
     start = top * part.ink.words_per_row()
     whole.ink.words[start..][..part.ink.words.size].copy_from(part.ink.words)
     whole.strong.words[start..][..part.ink.words.size].copy_from(part.strong.words)
