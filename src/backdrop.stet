@@ -4,7 +4,8 @@
 // runs a long way along the scan's edge from a corner, and it ends sharply at the leaf. A ray goes
 // straight in from each of the band's edge pixels, until it meets something lighter than the band.
 import cores
-import ./scan { Scan, Side }
+import ./patch { Bounds, Patch }
+import ./scan { Side }
 import ./source { Source }
 import ./survey { Survey, lightest_backdrop, probe_count, tile_height, tile_width }
 import ./tiles { Tiles }
@@ -50,23 +51,76 @@ pub fn find(scan: Source, survey: Survey) -> Backdrop? {
   if is_bare { none } else { found }
 }
 
-pub fn Backdrop.covers(self, x: Size, y: Size) -> Bool {
-  (width, height) = (@top.size, @left.size)
-  not (@top[x] <= y < height - @bottom[x] and @left[y] <= x < width - @right[y])
+// Returns a patch that includes `wanted`. There, the `width` pixels of backdrop that are nearest
+// the leaf are painted over with the leaf's mirror image, one edge after another. A window that
+// reaches past the leaf's edge then still sees only paper and writing.
+pub fn Backdrop.painted_over(self, scan: Source, wanted: Bounds, width: Size) -> Patch {
+  (edges, depths) = (edges_of(scan.width, scan.height), @depths_by_edge())
+  var needed = wanted
+  for index, edge in reverse edges { needed = edge.with_originals(needed, depths[index], width) }
+
+  var patch = Patch(scan, needed)
+  for index, edge in edges { edge.mirror(depths[index], width, edit patch) }
+  patch
 }
 
-// Paints over the `width` pixels of backdrop that are nearest the leaf, with the leaf's mirror
-// image. A window that reaches past the leaf's edge then still sees only paper and writing.
-pub fn Backdrop.paint_over(self, edit scan: Scan, width: Size) {
-  depths_by_edge = @depths_by_edge()
-  for index, edge in edges_of(scan.width, scan.height) {
-    for ray, depth in depths_by_edge[index] {
-      for step in 0..min(width, min(Int(depth), edge.span - depth)) {
-        (to, from) = (edge.point(ray, depth - 1 - step), edge.point(ray, depth + step))
-        scan.pixels[to.1 * scan.width + to.0] = scan.pixels[from.1 * scan.width + from.0]
-      }
-    }
+// Extends a rectangle inward, to take in the pixels whose images are in it.
+fn Edge.with_originals(self, bounds: Bounds, depths: [u32], width: Size) -> Bounds {
+  Extent { first_ray, end_ray, near, far } = @extent_of(bounds)
+  var end = far
+  for depth in depths[first_ray..end_ray] {
+    first_image = max(@mirror_start(depth, width), near)
+    if first_image < min(Int(depth), far) { end = max(end, 2 * Int(depth) - first_image) }
   }
+
+  (a, b) = (@point(first_ray, near), @point(end_ray - 1, end - 1))
+  Bounds.between(min(a.0, b.0), min(a.1, b.1), max(a.0, b.0) + 1, max(a.1, b.1) + 1)
+}
+
+// Paints the images whose originals are in the patch too.
+simd fn Edge.mirror(self, depths: [u32], width: Size, edit patch: Patch) {
+  Extent { first_ray, end_ray, near, far } = @extent_of(patch.bounds)
+  var ray = first_ray
+  while ray < end_ray {
+    depth = Int(depths[ray])
+    count = min(depth - max(@mirror_start(depth, width), near), far - depth)
+
+    // Upright rays of the same depth are copied together, a row at a time.
+    var rays = 1
+    while @is_upright and ray + rays < end_ray and depths[ray + rays] == depth { rays += 1 }
+    if count > 0 {
+      (image, original) = (patch.index(@point(ray, depth - 1)), patch.index(@point(ray, depth)))
+      reflect(edit patch.pixels[..], original, original - image, count, rays)
+    }
+
+    ray += rays
+  }
+}
+
+// Copies `count` groups of `size` pixels, which are `inward` apart from `first` on, to the places
+// before `first`, in reverse.
+inline fn reflect(edit pixels: [u8], first: Int, inward: Int, count: Int, size: Int) {
+  var from = first, to = first - inward
+  for _ in 0..count {
+    if size == 1 { pixels[to] = pixels[from] } else { pixels.copy_items(from, to, size) }
+    (from, to) = (from + inward, to - inward)
+  }
+}
+
+// Where the image begins, on a ray that meets the leaf at `depth`.
+fn Edge.mirror_start(self, depth: Int, width: Size) -> Int {
+  depth - min(width, min(depth, @span - depth))
+}
+
+// A rectangle as it's seen from an edge: the depths `near..far` of the rays `first_ray..end_ray`.
+data Extent { first_ray: Int, end_ray: Int, near: Int, far: Int }
+
+fn Edge.extent_of(self, bounds: Bounds) -> Extent {
+  columns = (bounds.left, bounds.right())
+  rows = (bounds.top, bounds.bottom())
+  ((first_ray, end_ray), (start, end)) = if @is_upright { (columns, rows) } else { (rows, columns) }
+  near = if @is_far { @span - end } else { start }
+  Extent { first_ray, end_ray, near, far: near + end - start }
 }
 
 fn Backdrop.depths_by_edge(self) -> [[u32]; 4] { [@top[..], @bottom[..], @left[..], @right[..]] }

@@ -3,13 +3,12 @@ import ./cleaning
 import ./drawings { any_scene }
 import ./plain/backdrop as plain_backdrop
 import ./sauvola { Thresholds }
+import ./scan { Scan }
 
 fn backdrop_of(scan: Scan) -> Backdrop? {
   source = Source.of(scan)
-  find(
-    source,
-    try cleaning.clean(source, Thresholds { window: 3, strong: 30, faint: 10 }, 64).survey,
-  )
+  cleaned = cleaning.clean(source, Thresholds { window: 3, strong: 30, faint: 10 }, 64)
+  find(source, try cleaned.notes?.survey)
 }
 
 test "any scene has the plain version's backdrop" (seed: u32) {

@@ -17,3 +17,16 @@ pub fn Bitmap.row(self, y: Size) -> [u64] {
 
   @words.chunk(y, @words_per_row())
 }
+
+// Overwrites the columns of words from `first` on, with the rows of `other` from `top` on.
+pub fn Bitmap.paste(edit self, first: Size, other: Bitmap, top: Size) {
+  stride = @words_per_row()
+  for y in 0..@height {
+    @words.chunk(y, stride)[first..][..other.words_per_row()].copy_from(other.row(top + y))
+  }
+}
+
+pub fn Bitmap.clear_columns(edit self, first: Size, count: Size) {
+  stride = @words_per_row()
+  for y in 0..@height { @words.chunk(y, stride)[first..][..count].fill(0) }
+}

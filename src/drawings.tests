@@ -1,8 +1,10 @@
 // Helpers that let tests make and read bitmaps a pixel at a time, and draw scans.
 import random
 import ./bitmap { Bitmap }
+import ./marks { Marks }
 import ./page { Page, Strip }
 import ./scan { Scan, Side }
+import ./strokes
 
 pub fn bitmap_where(width: Int, height: Int, is_black: fn(Int, Int) -> Bool) -> Bitmap {
   var bitmap = Bitmap.blank(width, height)
@@ -73,4 +75,25 @@ pub fn any_scene(edit rng: random.Rng) -> Scan {
   }
 
   Scan { width: across, height: down, pixels }
+}
+
+// Returns the ink that the strokes module keeps, given marks that cover a whole page.
+pub fn follow(marks: Marks, strip_rows: Side) -> Bitmap {
+  Bitmap { width, height, .. } = marks.ink
+  strip_words = strip_rows * marks.ink.words_per_row()
+  traced = List.filled_by(height.ceil_div(strip_rows), index => {
+    rows = min(strip_rows, height - index * strip_rows)
+    var part = Marks {
+      ink: Bitmap { width, height: rows, words: marks.ink.words.chunk_up_to(index, strip_words) },
+      strong: Bitmap {
+        width,
+        height: rows,
+        words: marks.strong.words.chunk_up_to(index, strip_words),
+      },
+    }
+
+    strokes.trace(edit part)
+  })
+
+  pixels_of(strokes.join(traced, width, height, strip_rows))
 }

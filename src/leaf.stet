@@ -1,71 +1,85 @@
 // Finds the lines of a leaf that lies on a backdrop.
 //
 // The clean page won't do for that. A backdrop leaves its rim and its grain there as ink, and it
-// darkens the windows near it, so that pale writing is lost. So the leaf is cut out of the scan and
-// marked again, as if it had been scanned bare.
+// darkens the windows near it, so that pale writing is lost. So the leaf gets a page of its own,
+// as if it had been scanned bare.
+import cores
 import ./backdrop { Backdrop }
-import ./bitmap { Bitmap }
+import ./cleaning { Notes }
 import ./lines { Line }
 import ./marks { Marks }
+import ./page { Page }
+import ./patch { Bounds }
+import ./rim { Leaf }
 import ./sauvola { Thresholds }
-import ./scan { Scan, Side }
-import ./strokes
+import ./scan { Side }
+import ./source { Source }
+import ./strokes { Traced }
 
-// A rectangle of the scan.
-data Bounds { left: Size, top: Size, width: Side, height: Side }
+// Returns none unless the scan shows a leaf on a backdrop. The boxes are counted from the scan's
+// top left.
+pub fn find_lines(scan: Source, whole: Page, notes: Notes, thresholds: Thresholds) -> List<Line>? {
+  around = try backdrop.find(scan, notes.survey)
+  bounds = try bounds_within(around)
+  page = clean(Leaf { scan, around, bounds, thresholds }, whole, notes)
+  lines.find(page).map(line => line.moved_by(bounds.left, bounds.top))
+}
 
-// The marks cover the smallest rectangle that holds the leaf, and none is on the backdrop.
-pub type Leaf { bounds: Bounds, marks: Marks }
-
-// Returns none unless the scan shows a leaf on a backdrop.
-pub fn mark(take scan: Scan, around: Backdrop, thresholds: Thresholds) -> Leaf? {
+fn bounds_within(around: Backdrop) -> Bounds? {
   (left, top) = (try around.left.min(), try around.top.min())
-  bounds = Bounds {
+  Bounds {
     left,
     top,
-    width: try Side.of(scan.width - left - try around.right.min()),
-    height: try Side.of(scan.height - top - try around.bottom.min()),
+    width: try Side.of(around.top.size - left - try around.right.min()),
+    height: try Side.of(around.left.size - top - try around.bottom.min()),
+  }
+}
+
+// The rim is marked for this many strips at a time, so that fewer rows are read twice.
+const strips_per_tier = 4
+
+fn clean(leaf: Leaf, whole: Page, notes: Notes) -> Page {
+  tier_rows = strips_per_tier * whole.strip_rows
+  tops = List.filled_by(
+    leaf.bounds.height.ceil_div(tier_rows),
+    tier => leaf.bounds.top + tier * tier_rows,
+  )
+  tiers = cores.map(
+    tops,
+    top => trace_tier(leaf, top, min(top + tier_rows, leaf.bounds.bottom()), whole, notes),
+  )
+
+  var traced = List<Traced>()
+  for tier in take tiers { traced.append(tier) }
+  strokes.join(traced, leaf.bounds.width, leaf.bounds.height, whole.strip_rows)
+}
+
+// Traces the leaf's strips in the rows `top..bottom` of the scan.
+fn trace_tier(leaf: Leaf, top: Size, bottom: Size, whole: Page, notes: Notes) -> List<Traced> {
+  parts = leaf.parts_of_tier(top, bottom, notes.survey).filter(part => part.fate is not :kept)
+  var replacements = List<Marks?>()
+  var traced = List<Traced>()
+  var marks = Marks.blank(leaf.bounds.width, 0)
+  for part in parts {
+    replacements.push(if part.fate is :replaced { leaf.mark(part.bounds) } else { none })
   }
 
-  around.paint_over(edit scan, thresholds.window / 2)
-  marked = marks.mark(crop(scan, bounds), thresholds)
-  ink = without_backdrop(take marked.ink, bounds, around)
-  strong = without_backdrop(take marked.strong, bounds, around)
-  Leaf { bounds, marks: Marks { ink, strong } }
-}
-
-// The boxes are counted from the scan's top left.
-pub fn Leaf.lines(self) -> List<Line> {
-  page = strokes.follow(@marks, strokes.strip_rows_for(@bounds.width))
-  lines.find(page).map(line => line.moved_by(@bounds.left, @bounds.top))
-}
-
-// Works in place, since a second giant scan would double the memory.
-fn crop(take scan: Scan, bounds: Bounds) -> Scan {
-  Scan { width, pixels: whole, .. } = take scan
-  var pixels = whole
-  for y in 0..bounds.height {
-    pixels.copy_items((bounds.top + y) * width + bounds.left, y * bounds.width, bounds.width)
-  }
-
-  pixels.truncate(bounds.width * bounds.height)
-  Scan { width: bounds.width, height: bounds.height, pixels }
-}
-
-// Some backdrop is still within the bounds if the leaf is askew or ragged.
-fn without_backdrop(take marked: Bitmap, bounds: Bounds, around: Backdrop) -> Bitmap {
-  stride = marked.words_per_row()
-  marked.words.parallel_chunks(stride, (start, edit row) => {
-    y = bounds.top + start / stride
-    for at, edit word in row {
-      var unseen = word
-      while unseen != 0 {
-        bit = unseen.trailing_zeros()
-        if around.covers(bounds.left + at * 64 + bit, y) { word ^= u64(1) << bit }
-        unseen &= unseen - 1
+  for y in top..bottom by whole.strip_rows {
+    marks.resize(min(whole.strip_rows, bottom - y))
+    notes.restore_marks(whole, leaf.bounds.left, y, edit marks)
+    for index, part in parts {
+      first = (part.bounds.left - leaf.bounds.left) / 64
+      if replacements[index] is some(fresh) {
+        marks.ink.paste(first, fresh.ink, y - top)
+        marks.strong.paste(first, fresh.strong, y - top)
+      } else {
+        marks.ink.clear_columns(first, part.bounds.width.ceil_div(64))
+        marks.strong.clear_columns(first, part.bounds.width.ceil_div(64))
       }
     }
-  })
 
-  marked
+    traced.push(strokes.trace(edit marks))
+  }
+
+  traced
 }

@@ -3,9 +3,9 @@
 import cli
 import cores
 import io
-import ./backdrop
-import ./cleaning
-import ./leaf { Leaf }
+import tasks
+import ./cleaning { Cleaned }
+import ./leaf
 import ./lines
 import ./sauvola { Percent, Thresholds, Window }
 import ./netpbm
@@ -43,15 +43,39 @@ fn open_scan(options: Options) -> Source {
   source.from_file(file)
 }
 
-// Cleans the whole scan, and then marks the leaf alone if it lies on a backdrop.
-fn read_scan(options: Options) -> (Page, Leaf?) {
+fn Options.thresholds(self) -> Thresholds {
+  Thresholds { window: @window, strong: @strong, faint: @faint }
+}
+
+// Reads and checks every pixel, and cleans the scan as it goes.
+fn read_scan(options: Options) -> (Source, Cleaned) {
   scan = open_scan(options)
-  thresholds = Thresholds { window: options.window, strong: options.strong, faint: options.faint }
-  cleaning.Cleaned { page, survey } =
-    cleaning.clean(scan, thresholds, strokes.strip_rows_for(scan.width))
-  notes = survey else return (page, none)
-  around = backdrop.find(scan, notes) else return (page, none)
-  (page, leaf.mark(scan.read_all(), around, thresholds))
+  cleaned = cleaning.clean(scan, options.thresholds(), strokes.strip_rows_for(scan.width))
+  (scan, cleaned)
+}
+
+// If there may be a backdrop, this reads parts of the scan again.
+fn find_lines(scan: Source, cleaned: Cleaned, thresholds: Thresholds) -> List<lines.Line> {
+  notes = cleaned.notes else return lines.find(cleaned.page)
+  leaf.find_lines(scan, cleaned.page, notes, thresholds) else lines.find(cleaned.page)
+}
+
+type NotSaved { error: io.Error }
+
+fn save(page: Page, options: Options) {
+  io.save_with(options.page.path(), add => netpbm.encode(page, add)) catch error {
+    fail NotSaved { error }
+  }
+}
+
+// The lines are found while the disk is busy with the page.
+fn save_page_and_find_lines(options: Options) -> List<lines.Line> {
+  (scan, cleaned) = read_scan(options)
+  (found, _) = tasks.all(
+    () => find_lines(scan, cleaned, options.thresholds()),
+    () => save(cleaned.page, options),
+  )
+  found
 }
 
 fn describe(found: [lines.Line]) -> Text {
@@ -70,19 +94,15 @@ fn main() -> u8 {
   options = cli.read<Options>("ink") catch e { return cli.report(e) }
   if options.threads is some(count) { cores.at_most(count) }
 
-  (page, on_backdrop) = read_scan(options) catch e {
+  found = save_page_and_find_lines(options) catch e {
     return match e {
       PageIsScan(_) => io.report(2, "ink: the page would overwrite the scan")
       netpbm.Problem(problem) => io.report(1, "ink: {options.scan}: {problem.message}")
       io.Error(error) => io.report(2, "ink: {error}")
+      NotSaved(lost) => io.report(3, "ink: the page wasn't saved: {lost.error}")
     }
   }
 
-  io.save_with(options.page.path(), add => netpbm.encode(page, add)) catch e {
-    return io.report(3, "ink: the page wasn't saved: {e}")
-  }
-
-  found = on_backdrop?.lines() else lines.find(page)
   io.write_stdout(describe(found)) catch e {
     return io.report(3, "ink: the lines weren't printed: {e}")
   }

@@ -4,7 +4,7 @@ import server/scenarios {
   CommandResult, check_all_or_nothing, read_file_bytes, run_command, write_file,
 }
 import ./drawings { bitmap_of, bitmap_where, page_of }
-import ./marks
+import ./plain/marks
 import ./scan { Scan }
 
 // # is strong ink, + is faint ink that connects to it, and o is faint ink that doesn't.
@@ -250,7 +250,7 @@ fn draw_leaf(edit rng: random.Rng, paper: Int, ink: Int) -> Scan {
 // The lines on a scan's clean page, with all of that scan taken for leaf.
 fn lines_when_bare(leaf: Scan, window: Window) -> List<lines.Line> {
   marked = marks.mark(leaf, Thresholds { window, strong: 30, faint: 10 })
-  lines.find(strokes.follow(marked, leaf.height))
+  lines.find(page_of(drawings.follow(marked, leaf.height), leaf.height))
 }
 
 test "a level leaf has the same lines on any backdrop as it has bare" (seed: u32) with scenarios {

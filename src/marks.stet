@@ -1,10 +1,9 @@
 // Marks strong and faint ink against the local paper, as a scan's rows go by.
 import masks
-import parallel
 import ./bitmap { Bitmap }
 import ./ring { Ring }
 import ./sauvola { Estimator, Thresholds }
-import ./scan { Scan, Side }
+import ./scan { Side }
 import ./sieve { Sieve }
 import ./summed_area { Columns, last_in_every_lane, next_windows, window_total }
 
@@ -27,9 +26,11 @@ pub const batch_rows = sieve.cell_side
 // A panel's width in words, which affects only the speed. Its totals should fit the fastest cache.
 pub type PanelWords = Int where 1 <= it <= 64
 
+const usual_panel_words = 48
+
 // Some neighboring columns of the scan. The totals go on for a margin past each side, and are zero
 // off the scan, so that a window there needs no special case.
-type Panel { left: Size, words: PanelWords, columns: Columns }
+type Panel { left: Size, first_word: Size, words: PanelWords, columns: Columns }
 
 fn margin_for(thresholds: Thresholds) -> Size { (thresholds.window / 2 + 1).round_up(16) }
 
@@ -50,7 +51,7 @@ pub fn Marker.new(
   width: Side,
   height: Side,
   thresholds: Thresholds,
-  panel_words: PanelWords = 48,
+  panel_words: PanelWords = usual_panel_words,
 ) -> Marker {
   radius = thresholds.window / 2
   ring = Ring(width, height, 2 * radius.round_up(batch_rows) + 2 * batch_rows)
@@ -58,19 +59,25 @@ pub fn Marker.new(
     if x < width { 1.0 / F32(window_span(x, radius, width)) } else { F32(0) }
   })
 
+  windows = Windows { thresholds, ring, sieve: Sieve(width, height, thresholds), per_column }
+  Marker { windows, panels: panels_for(0, width, panel_words) }
+}
+
+// Makes a new marker leave out all but the columns `left..right`, so that its marks are that wide.
+pub fn Marker.keep_to(edit self, left: Size, right: Size) {
+  require left % 64 == 0, @next_row is none
+
+  @panels = panels_for(left, right, usual_panel_words)
+}
+
+fn panels_for(start: Size, end: Size, most_words: PanelWords) -> List<Panel> {
   var panels = List<Panel>()
-  for left in 0..width by 64 * panel_words {
-    panels.push(Panel {
-      left,
-      words: min((width - left).ceil_div(64), panel_words),
-      columns: Columns(0),
-    })
+  for left in start..end by 64 * most_words {
+    words = min((end - left).ceil_div(64), most_words)
+    panels.push(Panel { left, first_word: (left - start) / 64, words, columns: Columns(0) })
   }
 
-  Marker {
-    windows: Windows { thresholds, ring, sieve: Sieve(width, height, thresholds), per_column },
-    panels,
-  }
+  panels
 }
 
 // How many of a line's `size` pixels are within `radius` of the one at `at`.
@@ -106,17 +113,9 @@ pub fn Marker.mark<E>(
 
     visit(first, @windows.ring)
     @windows.sieve.move_to(first)
-    stride = marks.ink.words_per_row()
-    (start, end) =
-      ((first - top) * stride, min(first - top + batch_rows, marks.ink.height) * stride)
     for edit panel in @panels {
       if is_fresh and first == top { panel.start_above(top, @windows) }
-      panel.mark(
-        first,
-        @windows,
-        edit marks.ink.words[start..end],
-        edit marks.strong.words[start..end],
-      )
+      panel.mark_batch(top, first - top, @windows, edit marks)
     }
   }
 
@@ -143,18 +142,27 @@ inline fn Panel.slide(edit self, entering: Int, leaving: Int, windows: Windows) 
   )
 }
 
-// Fills this panel's part of `ink` and `strong`, which are whole rows of a bitmap from `top` on.
-simd fn Panel.mark(edit self, top: Size, windows: Windows, edit ink: [u64], edit strong: [u64]) {
-  (stride, radius) = (windows.ring.width.ceil_div(64), windows.thresholds.window / 2)
+// Fills this panel's part of a batch of rows in `marks`, whose row 0 is the scan's row `top`.
+simd fn Panel.mark_batch(
+  edit self,
+  top: Size,
+  first_row: Size,
+  windows: Windows,
+  edit marks: Marks,
+) {
+  (stride, radius) = (marks.ink.words_per_row(), windows.thresholds.window / 2)
+  end_row = min(first_row + batch_rows, marks.ink.height)
+  edit ink = marks.ink.words[..]
+  edit strong = marks.strong.words[..]
   var marked = PanelRow {}
-  for row in 0..ink.size / stride {
+  for row in first_row..end_row {
     y = top + row
     grays = windows.ring.row(y)[@left..][..64 * @words]
     windows.sieve.sift(@left, grays, edit marked.ink, edit marked.strong)
     @slide(y + radius, y - radius - 1, windows)
     @settle_doubts(y, windows, edit marked)
-    copy_words(marked.ink, edit ink[row * stride + @left / 64..][..@words])
-    copy_words(marked.strong, edit strong[row * stride + @left / 64..][..@words])
+    copy_words(marked.ink, edit ink[row * stride + @first_word..][..@words])
+    copy_words(marked.strong, edit strong[row * stride + @first_word..][..@words])
   }
 }
 
@@ -246,33 +254,4 @@ simd fn Panel.judge_exactly(self, y: Size, group: Size, windows: Windows, edit m
 
   marked.ink.store_le16(2 * group, ink)
   marked.strong.store_le16(2 * group, strong)
-}
-
-// Marks a whole scan, in parallel bands.
-pub fn mark(scan: Scan, thresholds: Thresholds) -> Marks {
-  band_rows = scan.height.ceil_div(16).round_up(batch_rows)
-  bands = parallel.filled_by(scan.height.ceil_div(band_rows), band => {
-    var marks = Marks.blank(scan.width, min(band_rows, scan.height - band * band_rows))
-    var marker = Marker(scan.width, scan.height, thresholds)
-    marker.mark(
-      band * band_rows,
-      edit marks,
-      (y, edit grays) => grays.copy_from(scan.row(y)),
-      (_, _) => {},
-    )
-    marks
-  })
-
-  Marks {
-    ink: Bitmap {
-      width: scan.width,
-      height: scan.height,
-      words: bands.flat_map(band => band.ink.words),
-    },
-    strong: Bitmap {
-      width: scan.width,
-      height: scan.height,
-      words: bands.flat_map(band => band.strong.words),
-    },
-  }
 }

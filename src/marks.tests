@@ -1,6 +1,7 @@
 import random
 import ./drawings { bitmap_where }
 import ./plain/marks as plain_marks
+import ./scan { Scan }
 
 // Marks strips of `strip_rows` rows. Going upward, each has to start afresh.
 fn marked(

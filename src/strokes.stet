@@ -138,24 +138,3 @@ simd fn erase_pieces(edit strip: Strip, edit flood: Flood, borders: Borders, is_
 
 // About two million pixels, or enough rows that the seams are a small part of the work.
 pub fn strip_rows_for(width: Side) -> Side { max((1 << 15) / width.ceil_div(64), 128).round_up(64) }
-
-// Takes all three steps, for marks that cover a whole page.
-pub fn follow(marks: Marks, strip_rows: Side) -> Page {
-  Bitmap { width, height, .. } = marks.ink
-  strip_words = strip_rows * marks.ink.words_per_row()
-  traced = parallel.filled_by(height.ceil_div(strip_rows), index => {
-    rows = min(strip_rows, height - index * strip_rows)
-    var part = Marks {
-      ink: Bitmap { width, height: rows, words: marks.ink.words.chunk_up_to(index, strip_words) },
-      strong: Bitmap {
-        width,
-        height: rows,
-        words: marks.strong.words.chunk_up_to(index, strip_words),
-      },
-    }
-
-    trace(edit part)
-  })
-
-  join(traced, width, height, strip_rows)
-}

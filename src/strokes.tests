@@ -1,5 +1,5 @@
 import random
-import ./drawings { bitmap_of, bitmap_where }
+import ./drawings { bitmap_of, bitmap_where, follow }
 
 type Pixel = paper | faint | strong
 
@@ -8,10 +8,6 @@ fn marks_where(width: Int, height: Int, pixel_at: fn(Int, Int) -> Pixel) -> Mark
     ink: bitmap_where(width, height, (x, y) => pixel_at(x, y) != :paper),
     strong: bitmap_where(width, height, (x, y) => pixel_at(x, y) == :strong),
   }
-}
-
-fn followed(marks: Marks, strip_rows: Int) -> Bitmap {
-  drawings.pixels_of(follow(marks, strip_rows))
 }
 
 // The plain version floods outward from the strong pixels, and knows nothing of runs or strips.
@@ -66,7 +62,7 @@ fn expect_plain_page(edit rng: random.Rng, width: Int) {
   marks = marks_where(width, height, (x, y) => pixels[y * width + x])
   expected = plain_flood(pixels, width, height)
   for strip_rows in [1, 2, 3 + rng.below(8), height] {
-    expect followed(marks, strip_rows) == expected
+    expect follow(marks, strip_rows) == expected
   }
 }
 
@@ -75,7 +71,7 @@ test "every page of three by three pixels matches the flood" {
     pixels = List.filled_by(9, at => Pixel.all[code / 3.pow(at) % 3])
     marks = marks_where(3, 3, (x, y) => pixels[y * 3 + x])
     expected = plain_flood(pixels, 3, 3)
-    expect followed(marks, 1) == expected and followed(marks, 2) == expected
+    expect follow(marks, 1) == expected and follow(marks, 2) == expected
   }
 }
 
@@ -88,7 +84,7 @@ test "a stroke is followed up and down through the same strips, until it breaks"
     #..+...+...o..ooo
     """
   marks = Marks { ink: bitmap_of(drawing, "#+o"), strong: bitmap_of(drawing) }
-  expect followed(marks, each(1..=6)) == bitmap_of(drawing, "#+")
+  expect follow(marks, each(1..=6)) == bitmap_of(drawing, "#+")
 }
 
 test "a hairline is kept across a thousand strips, from a strong pixel at either end" {
@@ -97,11 +93,11 @@ test "a hairline is kept across a thousand strips, from a strong pixel at either
     if x == 1 { :paper } else if x == 0 and y == strong_row { :strong } else { :faint }
   })
 
-  expect followed(marks, 1) == bitmap_where(3, 1000, (x, _) => x == 0)
+  expect follow(marks, 1) == bitmap_where(3, 1000, (x, _) => x == 0)
 }
 
 test "a strong dot of one pixel is kept wherever it is" {
   dot = (each(0, 63, 64, 69), each(0..5))
   marks = marks_where(70, 5, (x, y) => if (x, y) == dot { :strong } else { :paper })
-  expect followed(marks, 2) == marks.strong
+  expect follow(marks, 2) == marks.strong
 }

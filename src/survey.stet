@@ -23,7 +23,13 @@ const light_tiles = 3
 // A tile's level is at least the gray of its lightest aligned run of four pixels, across or down,
 // where a run is as dark as its darkest pixel. `kept` has the tiles where the dark ground ends, by
 // their columns. If the whole course is dark, `probed` has evenly spaced grays from each row.
-pub type Course { levels: List<u8>, kept: List<(Int, Tile)> = [], probed: List<u8> = [] }
+// `light` is the range of tiles that's between the dark ground on the two sides.
+pub type Course {
+  pub readonly light: (Int, Int) = (0, 0),
+  levels: List<u8>,
+  kept: List<(Int, Tile)> = [],
+  probed: List<u8> = [],
+}
 
 // The ring has to hold the course's rows.
 pub simd fn Course.new(top: Size, ring: Ring) -> Course {
@@ -48,6 +54,7 @@ pub simd fn Course.new(top: Size, ring: Ring) -> Course {
     }
 
     edge = column - light_tiles * inward
+    if inward > 0 { course.light.0 = edge } else { course.light.1 = edge + 1 }
     course.kept.reserve(6 - course.kept.size)
     for near in max(edge - 1, 0)..min(edge + 2, count) {
       course.kept.push((near, tile_of(rows, near)))
@@ -109,4 +116,14 @@ pub fn Survey.probed(self, y: Size, step: Side) -> [u8]? {
   grays = @courses[y / tile_height].probed[..]
   if grays.is_empty() or step != @width.ceil_div(probe_count) { return none }
   grays.chunk(y % tile_height, grays.size / tile_height)
+}
+
+// The range of the scan's columns that's light in all of the rows `top..bottom`.
+pub fn Survey.light_columns(self, top: Size, bottom: Size) -> (Int, Int) {
+  var first = 0, end = Int(@width)
+  for course in @courses[top / tile_height..bottom.ceil_div(tile_height)] {
+    (first, end) = (max(first, course.light.0 * tile_width), min(end, course.light.1 * tile_width))
+  }
+
+  (first, end)
 }
