@@ -2,10 +2,10 @@
 import masks
 import ./bitmap { Bitmap }
 import ./ring { Ring }
-import ./sauvola { Estimator, Thresholds }
+import ./sauvola { Estimator, Shades, Thresholds }
 import ./scan { Side }
 import ./sieve { Sieve }
-import ./summed_area { Columns, last_in_every_lane, next_windows, window_total }
+import ./summed_area { Columns, Lanes, next_windows, window_total }
 
 // `ink` has every pixel that's at least faint, and so it has the strong ones too.
 pub data Marks { ink: Bitmap, strong: Bitmap }
@@ -26,7 +26,7 @@ pub const batch_rows = sieve.cell_side
 // A panel's width in words, which affects only the speed. Its totals should fit the fastest cache.
 pub type PanelWords = Int where 1 <= it <= 64
 
-const usual_panel_words = 48
+const usual_panel_words = 32
 
 // Some neighboring columns of the scan. The totals go on for a margin past each side, and are zero
 // off the scan, so that a window there needs no special case.
@@ -37,12 +37,16 @@ fn margin_for(thresholds: Thresholds) -> Size { (thresholds.window / 2 + 1).roun
 // The marks of one row of a panel, as the bytes of its words.
 type PanelRow { ink: [u8; 512] = [0; 512], strong: [u8; 512] = [0; 512] }
 
+// Room for what's known about each group of a row that's in doubt.
+type Scratch { totals: List<(Lanes, Lanes)>, shades: List<Shades> }
+
 // A window stops at the scan's edge, so `per_column` has one over its width for each column.
 type Windows { thresholds: Thresholds, ring: Ring, sieve: Sieve, per_column: List<F32> }
 
 pub type Marker {
   windows: Windows,
   panels: List<Panel>,
+  scratch: Scratch,
   next_row: Size? = none,
   rows_read: Size = 0,
 }
@@ -60,7 +64,12 @@ pub fn Marker.new(
   })
 
   windows = Windows { thresholds, ring, sieve: Sieve(width, height, thresholds), per_column }
-  Marker { windows, panels: panels_for(0, width, panel_words) }
+  scratch = Scratch {
+    totals: List.filled(256, ([i32(0); 16], [i32(0); 16])),
+    shades: List.filled(256, Shades {}),
+  }
+
+  Marker { windows, panels: panels_for(0, width, panel_words), scratch }
 }
 
 // Makes a new marker leave out all but the columns `left..right`, so that its marks are that wide.
@@ -115,7 +124,7 @@ pub fn Marker.mark<E>(
     @windows.sieve.move_to(first)
     for edit panel in @panels {
       if is_fresh and first == top { panel.start_above(top, @windows) }
-      panel.mark_batch(top, first - top, @windows, edit marks)
+      panel.mark_batch(top, first - top, @windows, edit @scratch, edit marks)
     }
   }
 
@@ -135,10 +144,20 @@ inline fn Panel.slide(edit self, entering: Int, leaving: Int, windows: Windows) 
   margin = margin_for(windows.thresholds)
   (start, end) =
     (max(@left - margin, 0), min(@left + 64 * @words + margin, windows.per_column.size))
+
+  // The ring is too large for a core's cache, so the next row's pixels are fetched meanwhile.
+  next_entering = windows.ring.row(entering + 1)[start..end]
+  next_judged = windows.ring.row(entering + 1 - windows.thresholds.window / 2)[start..end]
+  next_leaving = windows.ring.row(leaving + 1)[start..end]
   @columns.slide(
     start + margin - @left,
     windows.ring.row(entering)[start..end],
     windows.ring.row(leaving)[start..end],
+    at => {
+      next_entering.prefetch(at)
+      next_judged.prefetch(at)
+      next_leaving.prefetch(at)
+    },
   )
 }
 
@@ -148,6 +167,7 @@ simd fn Panel.mark_batch(
   top: Size,
   first_row: Size,
   windows: Windows,
+  edit scratch: Scratch,
   edit marks: Marks,
 ) {
   (stride, radius) = (marks.ink.words_per_row(), windows.thresholds.window / 2)
@@ -160,7 +180,15 @@ simd fn Panel.mark_batch(
     grays = windows.ring.row(y)[@left..][..64 * @words]
     windows.sieve.sift(@left, grays, edit marked.ink, edit marked.strong)
     @slide(y + radius, y - radius - 1, windows)
-    @settle_doubts(y, windows, edit marked)
+    var doubts = [u64(0); 4]
+    for block in 0..@words.ceil_div(16) {
+      doubts[block] = u64(marked.doubts(2 * block)) | (u64(marked.doubts(2 * block + 1)) << 32)
+    }
+
+    if doubts[0] | doubts[1] | doubts[2] | doubts[3] != 0 {
+      @settle(y, doubts, windows, edit scratch, edit marked)
+    }
+
     copy_words(marked.ink, edit ink[row * stride + @first_word..][..@words])
     copy_words(marked.strong, edit strong[row * stride + @first_word..][..@words])
   }
@@ -172,8 +200,31 @@ inline fn copy_words(bytes: [u8], edit words: [u64]) {
   for at in 0..words.size { words[at] = bytes.load_le64(8 * at) }
 }
 
-// Judges each group of 16 pixels in which one may be ink and isn't known to be strong.
-simd fn Panel.settle_doubts(self, y: Size, windows: Windows, edit marked: PanelRow) {
+// A bit for each of a panel's groups of 16 pixels.
+type Groups = [u64; 4]
+
+// Visits each group's place among those that are set, and its number.
+inline fn each_group(groups: Groups, visit: fn(u8, u8)) {
+  var place: u8 = 0
+  for block in 0..4 {
+    var rest = groups[block]
+    while rest != 0 {
+      visit(place, u8(64 * block + rest.trailing_zeros()))
+      (place, rest) = (place +% 1, rest & (rest - 1))
+    }
+  }
+}
+
+// Judges the groups that are in doubt. It takes three short loops, since the processor can overlap
+// many passes of those, and few of one long one.
+simd fn Panel.settle(
+  self,
+  y: Size,
+  doubts: Groups,
+  windows: Windows,
+  edit scratch: Scratch,
+  edit marked: PanelRow,
+) {
   side = windows.thresholds.window
   rows: Size = window_span(y, side / 2, windows.ring.height)
   shift = summed_area.shift_for(rows * side)
@@ -185,41 +236,39 @@ simd fn Panel.settle_doubts(self, y: Size, windows: Windows, edit marked: PanelR
   squares = @columns.squares[first..][..64 * @words + side]
   grays = windows.ring.row(y)[@left..][..64 * @words]
   per_column = windows.per_column[@left..][..64 * @words]
+  edit totals = scratch.totals[..256]
+  edit shades = scratch.shades[..256]
 
-  var sum_before = [i32(0); 16], squares_before = [i32(0); 16], next_x = -1, close = [u64(0); 4]
-  for block in 0..@words.ceil_div(16) {
-    var doubts = u64(marked.doubts(2 * block)) | (u64(marked.doubts(2 * block + 1)) << 32)
-    while doubts != 0 {
-      group = 64 * block + doubts.trailing_zeros()
-      doubts &= doubts - 1
-      x = 16 * group
-      if x != next_x {
-        sum_before = window_total(sums, x, side, 0)
-        squares_before = window_total(squares, x, side, shift)
-      }
-
-      group_sums = next_windows(sum_before, sums, x, side, 0)
-      group_squares = next_windows(squares_before, squares, x, side, shift)
-      sum_before = last_in_every_lane(group_sums)
-      squares_before = last_in_every_lane(group_squares)
-      next_x = x + 16
-
-      found = estimator.estimate(grays[x..x + 16], per_column[x..x + 16], group_sums, group_squares)
-      marked.ink.store_le16(2 * group, found.ink)
-      marked.strong.store_le16(2 * group, found.strong)
-      close[block] |= u64(found.is_close) << (group % 64)
+  var sum = [i32(0); 16], square_sum = [i32(0); 16], next_x = -1
+  each_group(doubts, (place, group) => {
+    x = 16 * Int(group)
+    if x != next_x {
+      sum = window_total(sums, x, side, 0)
+      square_sum = window_total(squares, x, side, shift)
     }
-  }
 
-  for block in 0..4 {
-    while close[block] != 0 {
-      @judge_exactly(y, 64 * block + close[block].trailing_zeros(), windows, edit marked)
-      close[block] &= close[block] - 1
-    }
-  }
+    sum = next_windows(sum, sums, x, side, 0)
+    square_sum = next_windows(square_sum, squares, x, side, shift)
+    totals[place] = (sum, square_sum)
+    next_x = x + 16
+  })
+
+  each_group(doubts, (place, group) => {
+    shades[place] = estimator.shades(per_column.chunk(group, 16), totals[place].0, totals[place].1)
+  })
+
+  var close = [u64(0); 4]
+  each_group(doubts, (place, group) => {
+    found = estimator.estimate(grays.chunk(group, 16), shades[place])
+    marked.ink.store_le16(2 * Int(group), found.ink)
+    marked.strong.store_le16(2 * Int(group), found.strong)
+    if found.is_close { close[group / 64] |= u64(1) << (group % 64) }
+  })
+
+  each_group(close, (_, group) => @judge_exactly(y, group, windows, edit marked))
 }
 
-// Returns a bit for each of 32 groups.
+// Returns a bit for each of 32 groups, if a pixel there may be ink and isn't known to be strong.
 inline fn PanelRow.doubts(self, block: Size) -> u32 {
   require block < 8
 

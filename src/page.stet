@@ -116,14 +116,35 @@ pub simd fn Page.copy_to(self, left: Size, top: Size, edit part: Bitmap) {
   edit words = part.words[..]
   words.fill(0)
   for at in 0..stride {
-    bits = if at == stride - 1 { last_bits } else { u64.max_value() }
-    @each_word(first + at, top, bottom, (y, word) => {
-      words[(y - top) * stride + at] = (word >> offset) & bits
-    })
+    @each_word(first + at, top, bottom, (y, word) => { words[(y - top) * stride + at] = word })
+  }
 
-    if offset == 0 or first + at + 1 == @words_per_row() { continue }
-    @each_word(first + at + 1, top, bottom, (y, word) => {
-      words[(y - top) * stride + at] |= (word <<% (64 - offset)) & bits
-    })
+  if offset > 0 {
+    for y in 0..bottom - top { move_left(edit words.chunk(y, stride), offset) }
+    if first + stride < @words_per_row() {
+      @each_word(first + stride, top, bottom, (y, word) => {
+        words[(y - top + 1) * stride - 1] |= word <<% (64 - offset)
+      })
+    }
+  }
+
+  for y in 0..bottom - top { words[(y + 1) * stride - 1] &= last_bits }
+}
+
+inline fn move_left(edit row: [u64], pixels: Int) {
+  require 0 < pixels < 64
+
+  blocks = (row.size - 1) / 8
+  for block in 0..blocks {
+    var moved = [u64(0); 8]
+    for k in 0..8 {
+      moved[k] = (row[8 * block + k] >> pixels) | (row[8 * block + k + 1] <<% (64 - pixels))
+    }
+
+    for k in 0..8 { row[8 * block + k] = moved[k] }
+  }
+
+  for at in 8 * blocks..row.size {
+    row[at] = (row[at] >> pixels) | ((row.get(at + 1) else 0) <<% (64 - pixels))
   }
 }

@@ -54,25 +54,34 @@ const usual_error: F32 = 0.08 / 128.0
 // Adding this to k covers all the other rounding, which is less than a millionth of the mean.
 const spare_k: F32 = 0.005
 
-// Applies the rule in single precision. `per_column` has one over each window's width.
-pub inline fn Estimator.estimate(
-  self,
-  grays: [u8],
-  per_column: [F32],
-  sums: Lanes,
-  squares: Lanes,
-) -> Estimate {
-  require grays.size == 16, per_column.size == 16
+// The windows of 16 pixels.
+pub data Shades { means: [F32; 16] = [0.0; 16], deviations: [F32; 16] = [0.0; 16] }
+
+// `per_column` has one over each window's width.
+pub inline fn Estimator.shades(self, per_column: [F32], sums: Lanes, squares: Lanes) -> Shades {
+  require per_column.size == 16
+
+  var means = [F32(0); 16], deviations = [F32(0); 16]
+  for k in 0..16 {
+    means[k] = F32(sums[k]) * (per_column[k] * @per_sum)
+    variance = F32(squares[k]).mul_add(per_column[k] * @per_square, -(means[k] * means[k]))
+    deviations[k] = variance.abs().sqrt()
+  }
+
+  Shades { means, deviations }
+}
+
+// Applies the rule in single precision.
+pub inline fn Estimator.estimate(self, grays: [u8], shades: Shades) -> Estimate {
+  require grays.size == 16
 
   var over_faint = [F32(0); 16], over_strong = [F32(0); 16], error = [F32(0); 16]
   for k in 0..16 {
-    mean = F32(sums[k]) * (per_column[k] * @per_sum)
-    variance = F32(squares[k]).mul_add(per_column[k] * @per_square, -(mean * mean))
-    deviation = variance.abs().sqrt()
+    (mean, deviation) = (shades.means[k], shades.deviations[k])
     unit = mean * deviation.mul_add(-1.0 / 128.0, 1.0)
     over_faint[k] = unit.mul_add(@faint, F32(grays[k]) - mean)
     over_strong[k] = unit.mul_add(@strong, F32(grays[k]) - mean)
-    error[k] = mean * if variance > 4.0 { usual_error } else { flat_error }
+    error[k] = mean * if deviation > 2.0 { usual_error } else { flat_error }
   }
 
   close = masks.bitmask_x16(k => over_faint[k].abs() < error[k] * (@faint + spare_k))

@@ -7,7 +7,7 @@ import masks
 import ./ring { Ring }
 import ./sauvola { Thresholds }
 import ./scan { Side }
-import ./summed_area { last_in_every_lane, pair_products, running_totals }
+import ./summed_area { pair_products, running_totals }
 
 pub const cell_side = 8
 const cell_area = cell_side * cell_side
@@ -15,7 +15,19 @@ const cell_area = cell_side * cell_side
 // The tables' entries after one row of cells, and that row's extremes. Entry x has the totals of
 // the cells left of x. Entries wrap, and each cell's squares are divided by its area, rounding
 // down.
-type CellRow { sums: List<i32>, squares: List<i32>, darkest: List<u8>, lightest: List<u8> }
+// `recent` has the extremes of the last few rows together.
+type CellRow { sums: List<i32>, squares: List<i32>, own: Extremes, recent: Extremes }
+
+type Extremes { darkest: List<u8>, lightest: List<u8> }
+
+fn Extremes.new(size: Size) -> Extremes {
+  Extremes { darkest: List.filled(size, 255), lightest: List.filled(size, 0) }
+}
+
+simd fn Extremes.include(edit self, other: Extremes) {
+  choose_each(other.darkest, (a, b) => min(a, b), edit @darkest)
+  choose_each(other.lightest, (a, b) => max(a, b), edit @lightest)
+}
 
 // The rows are kept in a ring. For each cell of the row that's being sifted, any gray from
 // `paper_from` up is paper, and any below `strong_below` is strong ink.
@@ -23,6 +35,7 @@ pub type Sieve {
   thresholds: Thresholds,
   across: Size,
   down: Size,
+  row_size: Size,
   rows: List<CellRow>,
   paper_from: List<u8>,
   strong_below: List<u8>,
@@ -35,6 +48,7 @@ pub fn Sieve.new(width: Side, height: Side, thresholds: Thresholds) -> Sieve {
     thresholds,
     across: width / cell_side,
     down: height / cell_side,
+    row_size: size,
     rows: [],
     paper_from: List.filled(size, 255),
     strong_below: List.filled(size, 0),
@@ -46,8 +60,8 @@ pub fn Sieve.new(width: Side, height: Side, thresholds: Thresholds) -> Sieve {
     sieve.rows = List.filled_by(outer_side + 1, _ => CellRow {
       sums: List.filled(size, 0),
       squares: List.filled(size, 0),
-      darkest: List.filled(size, 0),
-      lightest: List.filled(size, 0),
+      own: Extremes(size),
+      recent: Extremes(0),
     })
   }
 
@@ -65,15 +79,21 @@ pub fn Sieve.add_cells(edit self, top: Size, ring: Ring) {
   if @rows.is_empty() { return }
   (row, count) = (top / cell_side, @rows.size)
   @rows.edit_two(row % count, (row + 1) % count, (above, added) => added.fill(above, top, ring))
+
+  var recent = Extremes(@row_size)
+  for back in 0..@recent_rows() { recent.include(@rows[(row + 1 - back).floor_mod(count)].own) }
+  @rows[(row + 1) % count].recent = recent
 }
+
+fn Sieve.recent_rows(self) -> Side { (2 * @outer_reach() + 1).isqrt() }
 
 simd fn CellRow.fill(edit self, above: CellRow, top: Size, ring: Ring) {
   words = ring.width.ceil_div(64)
   grays = ring.rows(top, cell_side)
   edit sums = @sums[1..]
   edit squares = @squares[1..]
-  edit darkest = @darkest[..8 * words]
-  edit lightest = @lightest[..8 * words]
+  edit darkest = @own.darkest[..8 * words]
+  edit lightest = @own.lightest[..8 * words]
   for word in 0..words {
     var pairs = [i16(0); 32], quad_squares = [i32(0); 16], low = [u8(255); 64], high = [u8(0); 64]
     for y in 0..cell_side {
@@ -124,7 +144,7 @@ inline fn accumulate(above: [i32], edit cells: [i32]) {
   for block in 0..cells.size / 16 {
     var items = [i32(0); 16]
     for k in 0..16 { items[k] = cells[16 * block + k] }
-    totals = running_totals(last_in_every_lane(totals), items)
+    totals = running_totals(totals, items)
     for k in 0..16 { cells[16 * block + k] = totals[k] +% above[16 * block + k] }
   }
 }
@@ -190,7 +210,7 @@ const gray_slack: F32 = 0.01
 simd fn Sieve.find_limits(self, row: Size, edit paper_from: [u8], edit strong_below: [u8]) {
   inner = @squares_around(row, @inner_reach())
   outer = @squares_around(row, @outer_reach())
-  (darkest, lightest) = @extremes_around(row)
+  Extremes { darkest, lightest } = @extremes_around(row)
   area = F32(@thresholds.window * @thresholds.window)
   (per_pixel, rest) = (1.0 / area, area - inner.area)
   (faint, strong) = (F32(@thresholds.faint) / 100.0, F32(@thresholds.strong) / 100.0)
@@ -220,18 +240,16 @@ simd fn Sieve.find_limits(self, row: Size, edit paper_from: [u8], edit strong_be
 }
 
 // The darkest and lightest gray of each outer square.
-simd fn Sieve.extremes_around(self, row: Size) -> (List<u8>, List<u8>) {
-  (reach, size) = (@outer_reach(), @rows[0].darkest.size)
-  var darkest = List<u8>.filled(size, 255), lightest = List<u8>.filled(size, 0)
-  for near in row - reach..=row + reach {
-    cells = @rows[(near + 1) % @rows.size]
-    choose_each(cells.darkest, (a, b) => min(a, b), edit darkest)
-    choose_each(cells.lightest, (a, b) => max(a, b), edit lightest)
+simd fn Sieve.extremes_around(self, row: Size) -> Extremes {
+  (reach, step) = (@outer_reach(), @recent_rows())
+  var found = Extremes(@row_size)
+  for first in row - reach..row + reach + 1 by step {
+    found.include(@rows[min(first + step, row + reach + 1) % @rows.size].recent)
   }
 
-  widen(2 * reach + 1, (a, b) => min(a, b), edit darkest)
-  widen(2 * reach + 1, (a, b) => max(a, b), edit lightest)
-  (darkest, lightest)
+  widen(2 * reach + 1, (a, b) => min(a, b), edit found.darkest)
+  widen(2 * reach + 1, (a, b) => max(a, b), edit found.lightest)
+  found
 }
 
 inline fn choose_each(others: [u8], choose: fn(u8, u8) -> u8, edit grays: [u8]) {

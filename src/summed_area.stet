@@ -10,9 +10,10 @@ pub const max_side = 1025
 // Sixteen numbers, which the processor works on at once.
 pub type Lanes = [i32; 16]
 
-// Returns the running totals of `items`, on top of `start`. They wrap.
-pub inline fn running_totals(start: Lanes, items: Lanes) -> Lanes {
+// Returns the running totals of `items`, which go on from the last of `before`. They wrap.
+pub inline fn running_totals(before: Lanes, items: Lanes) -> Lanes {
   var totals = add_earlier(add_earlier(add_earlier(add_earlier(items, 1), 2), 4), 8)
+  start = last_in_every_lane(before)
   for k in 0..16 { totals[k] = totals[k] +% start[k] }
   totals
 }
@@ -27,7 +28,7 @@ inline fn add_earlier(items: Lanes, distance: Int) -> Lanes {
   sums
 }
 
-pub inline fn last_in_every_lane(items: Lanes) -> Lanes {
+inline fn last_in_every_lane(items: Lanes) -> Lanes {
   var last = [i32(0); 16]
   for k in 0..16 { last[k] = items[15] }
   last
@@ -40,23 +41,42 @@ pub fn Columns.new(count: Size) -> Columns {
   Columns { sums: List.filled(count, 0), squares: List.filled(count, 0) }
 }
 
-// Adds one row to the columns from `first` on, and takes another away.
-pub inline fn Columns.slide(edit self, first: Size, entering: [u8], leaving: [u8]) {
+// Adds one row to the columns from `first` on, and takes another away. `pace` is given every 64th
+// place in the rows, as it's passed.
+pub inline fn Columns.slide(edit self, first: Size, entering: [u8], leaving: [u8], pace: fn(Int)) {
   require leaving.size == entering.size, entering.size % 16 == 0
 
   edit sums = @sums[first..first + entering.size]
   edit squares = @squares[first..first + entering.size]
-  for block in 0..entering.size / 16 {
-    at = 16 * block
-    var change = [i32(0); 16], both = [i32(0); 16]
-    for k in 0..16 { change[k] = i32(entering[at + k]) - i32(leaving[at + k]) }
-    for k in 0..16 { both[k] = i32(entering[at + k]) + i32(leaving[at + k]) }
-    for k in 0..16 { sums[at + k] = sums[at + k] +% change[k] }
-
-    // This is `change * both`, since the high halves of `both` are zero.
-    product = pair_products(halves(change), halves(both))
-    for k in 0..16 { squares[at + k] = squares[at + k] +% product[k] }
+  words = entering.size / 64
+  for word in 0..words {
+    pace(64 * word)
+    slide_lanes(64 * word, entering, leaving, edit sums, edit squares)
+    slide_lanes(64 * word + 16, entering, leaving, edit sums, edit squares)
+    slide_lanes(64 * word + 32, entering, leaving, edit sums, edit squares)
+    slide_lanes(64 * word + 48, entering, leaving, edit sums, edit squares)
   }
+
+  for block in 4 * words..entering.size / 16 {
+    slide_lanes(16 * block, entering, leaving, edit sums, edit squares)
+  }
+}
+
+inline fn slide_lanes(
+  at: Size,
+  entering: [u8],
+  leaving: [u8],
+  edit sums: [i32],
+  edit squares: [i32],
+) {
+  var change = [i32(0); 16], both = [i32(0); 16]
+  for k in 0..16 { change[k] = i32(entering[at + k]) - i32(leaving[at + k]) }
+  for k in 0..16 { both[k] = i32(entering[at + k]) + i32(leaving[at + k]) }
+  for k in 0..16 { sums[at + k] = sums[at + k] +% change[k] }
+
+  // This is `change * both`, since the high halves of `both` are zero.
+  product = pair_products(halves(change), halves(both))
+  for k in 0..16 { squares[at + k] = squares[at + k] +% product[k] }
 }
 
 inline fn halves(items: Lanes) -> [i16; 32] {
@@ -90,7 +110,8 @@ pub fn shift_for(area: Size) -> Shift {
   5
 }
 
-// Returns in every lane the total of the `side` columns from `at` on. At least 16 have to follow.
+// Returns in the last lane the total of the `side` columns from `at` on. At least 16 have to
+// follow.
 pub inline fn window_total(columns: [i32], at: Size, side: Size, shift: Shift) -> Lanes {
   var totals = [i32(0); 16]
   part = columns[at..at + side + 16]
@@ -104,10 +125,10 @@ pub inline fn window_total(columns: [i32], at: Size, side: Size, shift: Shift) -
     for k in 0..16 { totals[k] = totals[k] +% (part[16 * block + k] >> shift) }
   }
 
-  last_in_every_lane(running_totals([0; 16], totals))
+  running_totals([0; 16], totals)
 }
 
-// Returns the totals of the next 16 windows, given that of the one from `at` on in every lane.
+// Returns the totals of the next 16 windows, given that of the one from `at` on in the last lane.
 pub inline fn next_windows(
   before: Lanes,
   columns: [i32],

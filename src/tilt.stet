@@ -50,10 +50,10 @@ pub fn measure_drop(page: Page) -> Int {
 // rows above the page, and enough below it to fill `leveled_rows` at any drop.
 type Slabs { crossings: List<List<u32>>, margin: Size, leveled_rows: Size }
 
-// This many rows are added up in registers.
+// This many rows are added up in registers, and scored for every drop while they're in the cache.
 const rows_at_once = 128
 
-// This many are scored for every drop, while their crossings are in the cache.
+// A thread takes this many at a time.
 const batch_rows = 16 * rows_at_once
 
 fn Slabs.new(page: Page, steepest: Size) -> Slabs {
@@ -70,9 +70,10 @@ fn Slabs.new(page: Page, steepest: Size) -> Slabs {
 
 // For each drop, the sum of the squares of the leveled rows' crossings.
 fn Slabs.sharpness_of(self, drops: [Int]) -> List<i128> {
+  count = @crossings.size
+  starts = drops.map(drop => List.filled_by(count, slab => @margin - shift_at(slab, count, drop)))
   batches = parallel.filled_by(@leveled_rows.ceil_div(batch_rows), batch => {
-    top = batch * batch_rows
-    drops.map(drop => @sharpness_in(top, min(top + batch_rows, @leveled_rows), drop))
+    @sharpness_in(batch * batch_rows, min((batch + 1) * batch_rows, @leveled_rows), starts)
   })
 
   List.filled_by(drops.size, at => {
@@ -82,28 +83,32 @@ fn Slabs.sharpness_of(self, drops: [Int]) -> List<i128> {
   })
 }
 
-simd fn Slabs.sharpness_in(self, top: Size, bottom: Size, drop: Int) -> i128 {
-  var shifted = List<[u32]>(), total = i128(0)
-  for index, slab in @crossings {
-    shifted.push(slab[@margin - shift_at(index, @crossings.size, drop)..])
-  }
-
+// For each drop, `starts` has the place of the first leveled row in each slab.
+simd fn Slabs.sharpness_in(self, top: Size, bottom: Size, starts: [List<Int>]) -> List<i128> {
+  var totals = List.filled(starts.size, i128(0))
   for y in top..bottom by rows_at_once {
-    // A row has fewer crossings than pixels, so these never wrap.
-    var counts = [[u32(0); 16]; 8]
-    for slab in shifted {
-      part = slab[y..y + rows_at_once]
-      for vector in 0..8 {
-        for k in 0..16 {
-          counts[vector][k] = counts[vector][k] +% part[16 * vector + k]
+    for drop, by_slab in starts {
+      // A row has about 2^30 crossings at most, so neither a count nor eight squares can wrap.
+      var counts = [[u32(0); 16]; 8], squares = [u64(0); 16], total = totals[drop]
+      for index, slab in @crossings {
+        part = slab[by_slab[index] + y..][..rows_at_once]
+        for vector in 0..8 {
+          for k in 0..16 {
+            counts[vector][k] = counts[vector][k] +% part[16 * vector + k]
+          }
         }
       }
-    }
 
-    for vector in counts {
-      for count in vector { total += i128(u64(count) * u64(count)) }
+      for vector in 0..8 {
+        for k in 0..16 {
+          squares[k] = squares[k] +% u64(counts[vector][k]) * u64(counts[vector][k])
+        }
+      }
+
+      for square in squares { total += i128(square) }
+      totals[drop] = total
     }
   }
 
-  total
+  totals
 }
