@@ -138,9 +138,10 @@ inline fn Edge.point(self, ray: Int, depth: Int) -> (Size, Size) {
 }
 
 // The depth at which a ray leaves the tile that it's in at `depth`.
-fn Edge.tile_end(self, depth: Size) -> Size {
-  size = if @is_upright { tile_height } else { tile_width }
-  min(depth + if @is_far { (@span - 1 - depth) % size + 1 } else { size - depth % size }, @span)
+inline fn Edge.tile_end(self, depth: Size) -> Size {
+  last = if @is_upright { tile_height - 1 } else { tile_width - 1 }
+  rest = if @is_far { (@span - 1 - depth) & last } else { last - (depth & last) }
+  min(depth + rest + 1, @span)
 }
 
 // Returns the top, bottom, left and right edges.

@@ -16,13 +16,26 @@ import ./scan { Side }
 import ./source { Source }
 import ./strokes { Traced }
 
-// Returns none unless the scan shows a leaf on a backdrop. The boxes are counted from the scan's
-// top left.
-pub fn find_lines(scan: Source, whole: Page, notes: Notes, thresholds: Thresholds) -> List<Line>? {
+// Where a leaf lies on its backdrop.
+pub type Outline { around: Backdrop, bounds: Bounds }
+
+// Returns none unless the scan shows a leaf on a backdrop.
+pub fn find(scan: Source, notes: Notes) -> Outline? {
   around = try backdrop.find(scan, notes.survey)
   bounds = try bounds_within(around)
-  page = clean(Leaf { scan, around, bounds, thresholds }, whole, notes)
-  lines.find(page).map(line => line.moved_by(bounds.left, bounds.top))
+  Outline { around, bounds }
+}
+
+// The boxes are counted from the scan's top left.
+pub fn Outline.lines(
+  self,
+  scan: Source,
+  whole: Page,
+  notes: Notes,
+  thresholds: Thresholds,
+) -> List<Line> {
+  page = clean(Leaf { scan, around: @around, bounds: @bounds, thresholds }, whole, notes)
+  lines.find(page).map(line => line.moved_by(@bounds.left, @bounds.top))
 }
 
 fn bounds_within(around: Backdrop) -> Bounds? {

@@ -54,12 +54,6 @@ fn read_scan(options: Options) -> (Source, Cleaned) {
   (scan, cleaned)
 }
 
-// If there may be a backdrop, this reads parts of the scan again.
-fn find_lines(scan: Source, cleaned: Cleaned, thresholds: Thresholds) -> List<lines.Line> {
-  notes = cleaned.notes else return lines.find(cleaned.page)
-  leaf.find_lines(scan, cleaned.page, notes, thresholds) else lines.find(cleaned.page)
-}
-
 type NotSaved { error: io.Error }
 
 fn save(page: Page, options: Options) {
@@ -70,12 +64,19 @@ fn save(page: Page, options: Options) {
 
 // The lines are found while the disk is busy with the page.
 fn save_page_and_find_lines(options: Options) -> List<lines.Line> {
-  (scan, cleaned) = read_scan(options)
-  (found, _) = tasks.all(
-    () => find_lines(scan, cleaned, options.thresholds()),
-    () => save(cleaned.page, options),
-  )
-  found
+  (scan, Cleaned { page, notes }) = read_scan(options)
+  if notes is some(noted) and leaf.find(scan, noted) is some(outline) {
+    // The pause lets the other cores start on the leaf, before writing takes up this one.
+    return tasks.all(
+      () => outline.lines(scan, page, noted, options.thresholds()),
+      () => {
+        _ = tasks.sleep(200us)
+        save(page, options)
+      },
+    ).0
+  }
+
+  tasks.all(() => lines.find(page), () => save(page, options)).0
 }
 
 fn describe(found: [lines.Line]) -> Text {

@@ -1,5 +1,4 @@
 // Reads scans in the binary PGM and PPM formats, and writes pages as binary PBM.
-import ./bitmap { Bitmap }
 import ./page { Page }
 import ./samples { Format, White }
 import ./scan { Scan, Side }
@@ -116,28 +115,36 @@ fn read_number<E>(next_byte: fn() -> u8 fails E) -> Side? {
 pub fn encode<E>(page: Page, add: fn([u8]) fails E) {
   add("P4\n{page.width} {page.height}\n")
 
-  var part = Bitmap.blank(page.width, 0), bytes = List<u8>()
-  for top in 0..page.height by 64 {
-    rows = min(page.height - top, 64)
-    if part.height != rows { part = Bitmap.blank(page.width, rows) }
-    page.copy_to(0, top, edit part)
-    bytes.grow_to(8 * part.words.size, 0)
-    encode_rows(part, edit bytes)
-    add(bytes[..rows * page.width.ceil_div(8)])
+  row_bytes = page.width.ceil_div(8)
+  job_rows = ((1 << 17) / row_bytes + 1).round_up(64)
+  piece_rows = min(8 * job_rows, page.height)
+  var bytes = List<u8>.filled(piece_rows * row_bytes, 0)
+  for top in 0..page.height by max(piece_rows, 1) {
+    bytes.truncate((page.height - top) * row_bytes)
+    bytes.parallel_chunks(
+      job_rows * row_bytes,
+      (start, edit rows) => encode_rows(page, top + start / row_bytes, edit rows),
+    )
+    add(bytes)
   }
 }
 
-// Whole words are written, so each row overwrites the spare bytes of the one before.
-simd fn encode_rows(part: Bitmap, edit bytes: [u8]) {
-  for y in 0..part.height {
-    words = part.row(y)
-    edit row = bytes[y * part.width.ceil_div(8)..][..8 * words.size]
-    for block in 0..words.size / 8 {
-      var flipped = [u64(0); 8]
-      for k in 0..8 { flipped[k] = words[8 * block + k].reverse_bits() }
-      for k in 0..8 { row.store_be64(64 * block + 8 * k, flipped[k]) }
-    }
-
-    for at in words.size / 8 * 8..words.size { row.store_be64(8 * at, words[at].reverse_bits()) }
+simd fn encode_rows(page: Page, top: Size, edit bytes: [u8]) {
+  row_bytes = page.width.ceil_div(8)
+  (bottom, whole_words) = (top + bytes.size / row_bytes, row_bytes / 8)
+  bytes.fill(0)
+  for at in 0..whole_words {
+    page.each_word(
+      at,
+      top,
+      bottom,
+      (y, word) => bytes.store_be64((y - top) * row_bytes + 8 * at, word.reverse_bits()),
+    )
   }
+
+  if whole_words == page.words_per_row() { return }
+  page.each_word(whole_words, top, bottom, (y, word) => {
+    spare = word.reverse_bits().be_bytes()
+    bytes.chunk(y - top, row_bytes)[8 * whole_words..].copy_from(spare[..row_bytes % 8])
+  })
 }

@@ -1,4 +1,5 @@
 import random
+import ./bitmap { Bitmap }
 import ./drawings { bitmap_of, bitmap_where }
 
 fn decoded(file: [u8], piece_size: Int = 1000) -> Scan {

@@ -74,6 +74,9 @@ pub inline fn Page.each_word(self, at: Size, top: Int, bottom: Int, visit: fn(In
     stack_top = y - (y - strip_top) % stack_rows
     next = min(min(stack_top + stack_rows, strip_top + @strip_rows), end)
 
+    // The next stacks' words follow, and stacks are too short for the processor to notice that.
+    for ahead in [64, 72, 80, 88] { strip.words.prefetch(Int(strip.starts[stack]) + ahead) }
+
     skipped = strip.inked[stack] & rows_above(y - strip_top)
     var rows = (strip.inked[stack] ^ skipped) & (u64.max_value() >> (stack_top + stack_rows - next))
     for word in strip.words[

@@ -97,9 +97,10 @@ pub data Survey { width: Side, courses: List<Course> }
 
 // False if no pixel of the tile is one of eight in a line that are all lighter than `limit`. Such a
 // line has an aligned run of four, in that tile or the next.
-pub fn Survey.may_have_light_run(self, column: Size, course: Size, limit: u8) -> Bool {
-  @courses[course].levels[max(column - 1, 0)..].first_items(min(column + 2, 3))
-      .any(level => level > limit)
+pub inline fn Survey.may_have_light_run(self, column: Size, course: Size, limit: u8) -> Bool {
+  levels = @courses[course].levels[..]
+  max(levels[max(column - 1, 0)], max(levels[column], levels[min(column + 1, levels.size - 1)]))
+      > limit
     or @courses[max(course - 1, 0)].levels[column] > limit
     or @courses[min(course + 1, @courses.size - 1)].levels[column] > limit
 }
