@@ -4,6 +4,7 @@
 // darkens the windows near it, so that pale writing is lost. So the leaf gets a page of its own,
 // as if it had been scanned bare.
 import cores
+import tasks
 import ./backdrop { Backdrop }
 import ./cleaning { Notes }
 import ./lines { Line }
@@ -49,21 +50,22 @@ fn bounds_within(around: Backdrop) -> Bounds? {
 }
 
 // The rim is marked for this many strips at a time, so that fewer rows are read twice.
-const strips_per_tier = 4
+const strips_per_tier = 2
 
 fn clean(leaf: Leaf, whole: Page, notes: Notes) -> Page {
   tier_rows = strips_per_tier * whole.strip_rows
-  tops = List.filled_by(
-    leaf.bounds.height.ceil_div(tier_rows),
-    tier => leaf.bounds.top + tier * tier_rows,
-  )
-  tiers = cores.map(
-    tops,
-    top => trace_tier(leaf, top, min(top + tier_rows, leaf.bounds.bottom()), whole, notes),
-  )
+  count = leaf.bounds.height.ceil_div(tier_rows)
 
+  // The tiers at the top and the bottom have the most rim, so they go first.
+  order = List.filled_by(count, turn => if turn % 2 == 0 { turn / 2 } else { count - 1 - turn / 2 })
+  var tiers = cores.map(order, tier => {
+    top = leaf.bounds.top + tier * tier_rows
+    (tier, trace_tier(leaf, top, min(top + tier_rows, leaf.bounds.bottom()), whole, notes))
+  })
+
+  tiers.sort_by(pair => pair.0)
   var traced = List<Traced>()
-  for tier in take tiers { traced.append(tier) }
+  for pair in take tiers { traced.append(take pair.1) }
   strokes.join(traced, leaf.bounds.width, leaf.bounds.height, whole.strip_rows)
 }
 
@@ -74,6 +76,7 @@ fn trace_tier(leaf: Leaf, top: Size, bottom: Size, whole: Page, notes: Notes) ->
   var traced = List<Traced>()
   var marks = Marks.blank(leaf.bounds.width, 0)
   for part in parts {
+    _ = tasks.yield_now()  // The page may be waiting to be written.
     replacements.push(if part.fate is :replaced { leaf.mark(part.bounds) } else { none })
   }
 

@@ -2,6 +2,7 @@
 // where its lines are.
 import cli
 import cores
+import file_changes
 import io
 import tasks
 import ./cleaning { Cleaned }
@@ -10,6 +11,7 @@ import ./lines
 import ./sauvola { Percent, Thresholds, Window }
 import ./netpbm
 import ./page { Page }
+import ./saving
 import ./source { Source }
 import ./strokes
 
@@ -47,9 +49,13 @@ fn Options.thresholds(self) -> Thresholds {
   Thresholds { window: @window, strong: @strong, faint: @faint }
 }
 
+// Huge pages of memory save a few percent of the time on a scan this large.
+const huge_scan_pixels = 1 << 28
+
 // Reads and checks every pixel, and cleans the scan as it goes.
 fn read_scan(options: Options) -> (Source, Cleaned) {
   scan = open_scan(options)
+  if scan.width * scan.height >= huge_scan_pixels { cores.use_huge_pages() }
   cleaned = cleaning.clean(scan, options.thresholds(), strokes.strip_rows_for(scan.width))
   (scan, cleaned)
 }
@@ -57,9 +63,7 @@ fn read_scan(options: Options) -> (Source, Cleaned) {
 type NotSaved { error: io.Error }
 
 fn save(page: Page, options: Options) {
-  io.save_with(options.page.path(), add => netpbm.encode(page, add)) catch error {
-    fail NotSaved { error }
-  }
+  saving.save(page, options.page.path()) catch error { fail NotSaved { error } }
 }
 
 // The lines are found while the disk is busy with the page.
@@ -91,6 +95,7 @@ fn describe(found: [lines.Line]) -> Text {
 fn main() -> u8 {
   // Nothing is saved unless the whole scan was read.
   claim before io.save_with(_, _, _) { read_scan returned _ }
+  claim before file_changes.save_by_writer(_, _, _) { read_scan returned _ }
 
   options = cli.read<Options>("ink") catch e { return cli.report(e) }
   if options.threads is some(count) { cores.at_most(count) }

@@ -113,20 +113,32 @@ fn read_number<E>(next_byte: fn() -> u8 fails E) -> Side? {
 
 // Passes a PBM file to `add`, a piece at a time. Set pixels are black.
 pub fn encode<E>(page: Page, add: fn([u8]) fails E) {
-  add("P4\n{page.width} {page.height}\n")
-
-  row_bytes = page.width.ceil_div(8)
-  job_rows = ((1 << 17) / row_bytes + 1).round_up(64)
-  piece_rows = min(8 * job_rows, page.height)
-  var bytes = List<u8>.filled(piece_rows * row_bytes, 0)
-  for top in 0..page.height by max(piece_rows, 1) {
-    bytes.truncate((page.height - top) * row_bytes)
-    bytes.parallel_chunks(
-      job_rows * row_bytes,
-      (start, edit rows) => encode_rows(page, top + start / row_bytes, edit rows),
-    )
+  add(page_header(page))
+  var bytes = List<u8>()
+  for top in 0..page.height by piece_rows(page) {
+    encode_piece(page, top, edit bytes)
     add(bytes)
   }
+}
+
+pub fn page_header(page: Page) -> Text { "P4\n{page.width} {page.height}\n" }
+
+const jobs_per_piece = 8
+
+// At least a megabyte of the file.
+pub fn piece_rows(page: Page) -> Side {
+  jobs_per_piece * ((1 << 17) / page.width.ceil_div(8) + 1).round_up(64)
+}
+
+// Replaces `bytes` with the piece that starts at row `top`.
+pub fn encode_piece(page: Page, top: Size, edit bytes: List<u8>) {
+  row_bytes = page.width.ceil_div(8)
+  size = min(piece_rows(page), page.height - top) * row_bytes
+  bytes.grow_to(size, 0)
+  bytes.truncate(size)
+  bytes.parallel_chunks(piece_rows(page) / jobs_per_piece * row_bytes, (start, edit rows) => {
+    encode_rows(page, top + start / row_bytes, edit rows)
+  })
 }
 
 simd fn encode_rows(page: Page, top: Size, edit bytes: [u8]) {

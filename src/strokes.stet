@@ -137,4 +137,4 @@ simd fn erase_pieces(edit strip: Strip, edit flood: Flood, borders: Borders, is_
 }
 
 // About two million pixels, or enough rows that the seams are a small part of the work.
-pub fn strip_rows_for(width: Side) -> Side { max((1 << 15) / width.ceil_div(64), 128).round_up(64) }
+pub fn strip_rows_for(width: Side) -> Side { max((1 << 15) / width.ceil_div(64), 256).round_up(64) }

@@ -20,3 +20,11 @@ ln -s scan link
 expect_refusal scan link
 expect_refusal link scan
 expect_refusal - scan < scan
+
+# The page can be thrown away, and the scan can be a named pipe.
+"$PROGRAM" scan /dev/null > /dev/null
+mkfifo pipe
+cat scan > pipe &
+"$PROGRAM" pipe piped > /dev/null
+wait
+cmp piped expected
