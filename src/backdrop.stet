@@ -13,8 +13,8 @@ import ./tiles { Tiles }
 // Anything that's lighter than a backdrop's own shade by more than this is on the leaf.
 const shade_margin = 12
 
-// A light spot that's smaller than this both ways is grain or lint. The survey relies on its being
-// at least 7.
+// A light spot that's smaller than this both ways is grain or lint. The tiles that rays skip are
+// chosen for this size too.
 const speck_size = 8
 
 // At a leaf's edge, the gray rises by `sharp_rise` within `sharp_width` pixels. A shadow is softer.
@@ -332,10 +332,7 @@ fn View.lightest_from(edit self, ray: Int, start: Int, count: Int) -> u8 {
 // Returns how far a ray goes before it meets the leaf, which may be all the way across.
 fn View.dark_depth(edit self, ray: Int, limit: u8) -> Size {
   number = if @edge.is_upright { ray / tile_width } else { ray / tile_height }
-  if (@lane.number, @lane.limit) != (number, limit) {
-    @lane = Lane { number, limit }
-    @tiles.trim()
-  }
+  if (@lane.number, @lane.limit) != (number, limit) { @lane = Lane { number, limit } }
 
   var index = 0
   while index < @lane.stops.size or @add_stop(ray) {
@@ -367,7 +364,7 @@ fn View.add_stop(edit self, ray: Int) -> Bool {
 fn View.tile_may_have_leaf(edit self, ray: Int, depth: Int, limit: u8) -> Bool {
   (x, y) = @edge.point(ray, depth)
   (column, course) = (x / tile_width, y / tile_height)
-  @survey.may_have_light_run(column, course, limit) and @tiles.lightest_in(column, course) > limit
+  @survey.may_have_light_run(column, course, limit) and @tiles.has_light_run(column, course, limit)
 }
 
 inline fn View.is_leaf(edit self, ray: Int, depth: Int, limit: u8) -> Bool {

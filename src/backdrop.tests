@@ -17,6 +17,17 @@ test "any scene has the plain version's backdrop" (seed: u32) {
   expect backdrop_of(scan) == plain_backdrop.find(scan)
 }
 
+test "a thin scratch on the cloth ends the same rays as in the plain version" (seed: u32) {
+  var rng = random.new(seed)
+  (width, height) = [(1, 7), (1, 8), (7, 1), (8, 1)][rng.below(4)]
+  (left, top) = (55 + rng.below(11), 8 + rng.below(9))
+  scan = scan_where(140, 40, (x, y) => {
+    if y >= 35 or (0 <= x - left < width and 0 <= y - top < height) { 200 } else { 10 }
+  })
+
+  expect backdrop_of(scan) == plain_backdrop.find(scan)
+}
+
 fn scan_where(width: Int, height: Int, gray_at: fn(Int, Int) -> u8) -> Scan {
   Scan {
     width,
