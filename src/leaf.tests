@@ -25,11 +25,14 @@ fn plain_page(scan: Scan, around: Backdrop, bounds: Bounds, thresholds: Threshol
 
 fn on_leaf(marked: Bitmap, around: Backdrop, bounds: Bounds) -> Bitmap {
   bitmap_where(bounds.width, bounds.height, (column, row) => {
-    (x, y) = (bounds.left + column, bounds.top + row)
-    is_set(marked, column, row)
-      and around.top[x] <= y < around.left.size - around.bottom[x]
-      and around.left[y] <= x < around.top.size - around.right[y]
+    is_set(marked, column, row) and not covers(around, bounds.left + column, bounds.top + row)
   })
+}
+
+fn covers(around: Backdrop, x: Int, y: Int) -> Bool {
+  (width, height) = (around.top.size, around.left.size)
+  not (around.top[x] <= y < height - around.bottom[x]
+    and around.left[y] <= x < width - around.right[y])
 }
 
 fn expect_plain_pages(scan: Scan, around: Backdrop, edit rng: random.Rng) {
@@ -63,16 +66,72 @@ fn any_depths(edit rng: random.Rng, rays: Int, span: Int) -> List<u32> {
   depths
 }
 
-test "so are they with a backdrop of any shape" (seed: u32) {
-  var rng = random.new(seed)
-  var scan = any_scene(edit rng)
-  scan.pixels[0] = 0
-  around = Backdrop {
+fn any_backdrop(edit rng: random.Rng, scan: Scan) -> Backdrop {
+  Backdrop {
     top: any_depths(edit rng, scan.width, scan.height),
     bottom: any_depths(edit rng, scan.width, scan.height),
     left: any_depths(edit rng, scan.height, scan.width),
     right: any_depths(edit rng, scan.height, scan.width),
   }
+}
 
+test "so are they with a backdrop of any shape" (seed: u32) {
+  var rng = random.new(seed)
+  var scan = any_scene(edit rng)
+  scan.pixels[0] = 0
+  around = any_backdrop(edit rng, scan)
   expect_plain_pages(scan, around, edit rng)
+}
+
+test "any patch is painted over as the whole scan would be" (seed: u32) {
+  var rng = random.new(seed)
+  pixels = List.filled_by(60 * 50, _ => u8(rng.below(256)))
+  scan = Scan { width: 60, height: 50, pixels }
+  (around, width) = (any_backdrop(edit rng, scan), 1 + rng.below(20))
+  var painted = copy scan
+  plain_backdrop.paint_over(around, edit painted, width)
+  for _ in 0..50 {
+    (left, top) = (rng.below(60), rng.below(50))
+    wanted = Bounds { left, top, width: 1 + rng.below(60 - left), height: 1 + rng.below(50 - top) }
+    patch = around.painted_over(Source.of(scan), wanted, width)
+    for y in top..wanted.bottom() {
+      expect patch.pixels[patch.index((left, y))..][..wanted.width]
+        == painted.row(y)[left..wanted.right()]
+    }
+  }
+}
+
+test "a part keeps its marks exactly when none of its windows reaches the backdrop" {
+  thresholds = Thresholds { window: 21, strong: 30, faint: 10 }
+  var scan = Scan { width: 320, height: 64, pixels: List.filled(320 * 64, 200) }
+  scan.pixels[0] = 0
+  source = Source.of(scan)
+  notes = cleaning.clean(source, thresholds, 64).notes else panic("a dark corner gets notes")
+  var around = Backdrop {
+    top: List.filled(320, 0),
+    bottom: List.filled(320, 0),
+    left: List.filled(64, 0),
+    right: List.filled(64, 0),
+  }
+
+  // The windows of columns 128..192 in rows 24..32 cover columns 118..202 of rows 14..42. One ray
+  // stops in a corner of those, or misses it by a pixel.
+  (beside, short) = each((0, 0), (1, 0), (0, 1))
+  (x, y) = each((118 - beside, 14 - beside), (201 + beside, 41 + beside))
+  match each(0..4) {
+    0 => around.top[x] = u32(15 - short)
+    1 => around.bottom[x] = u32(23 - short)
+    2 => around.left[y] = u32(119 - short)
+    else => around.right[y] = u32(119 - short)
+  }
+
+  parts = Leaf {
+    scan: source,
+    around,
+    bounds: Bounds.between(0, 0, 320, 64),
+    thresholds,
+  }.parts_of_tier(24, 32, notes.survey)
+
+  expect parts.any(part => part.fate is :kept and part.bounds.left <= 128 < part.bounds.right())
+    == (beside + short > 0)
 }

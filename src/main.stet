@@ -8,9 +8,9 @@ import tasks
 import ./cleaning { Cleaned }
 import ./leaf
 import ./lines
-import ./sauvola { Percent, Thresholds, Window }
 import ./netpbm
 import ./page { Page }
+import ./sauvola { Percent, Thresholds, Window }
 import ./saving
 import ./source { Source }
 import ./strokes

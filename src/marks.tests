@@ -114,3 +114,11 @@ test "so does a scan with the widest panels, or windows whose squares overflow 3
   thresholds = Thresholds { window, strong: 30, faint: 2 }
   expect marked(scan, thresholds, 64) == plain_marks.mark(scan, thresholds)
 }
+
+test "on even paper, where the sieve's bounds are tightest, dots of every gray are marked exactly" {
+  paper = each(97, 103, 112, 118)
+  scan =
+    scan_of(32 * 64, 40, (x, y) => if x % 32 == 19 and y == 19 { paper - x / 32 } else { paper })
+  thresholds = Thresholds { window: 17, strong: 30, faint: 10 }
+  expect marked(scan, thresholds) == plain_marks.mark(scan, thresholds)
+}
