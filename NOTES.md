@@ -5,6 +5,7 @@
 - **Do pixels that meet at a corner connect?** Here they do, or a slanting hairline would fall apart.
 - **Is a line on a page of two columns one line or two?** Here it's one, which spans both.
 - **Is a dark stroke that touches the backdrop writing, or a nick in the leaf's edge?** If they're the same shade, the scan can't say. Here it's backdrop, unless it's thin and the edge is straight and level. README.md has the rule.
+- **Do the summed-area tables have to be built in full?** Here they're whole only for cells of 8 by 8 pixels. For single pixels, just the entries that a doubtful pixel needs are worked out. The marks are the same.
 
 ## Rules that must always hold
 1. Faint ink is kept exactly when it connects to strong ink, however many strips it crosses.
@@ -23,6 +24,7 @@
 - A dark speck is a strong mark. So it stays, along with any faint writing that touches it.
 - Color and deeper samples are turned into 256 gray levels first.
 - A file with a second picture, or anything but white space after the first, is refused.
+- A scan's file mustn't change while the command runs, since parts of it are read twice. If a second read fails, the command fails and prints no lines, though it may have saved the whole page.
 - An existing page file is replaced.
 - Lines run across the page, and share one tilt of up to about five degrees. The saved page isn't straightened, so tilted lines' boxes can overlap.
 - A line has to cross two strokes. Its small letters have to be at least 4 pixels tall, and a third as tall as is usual on that page. Other marks stay on the page, but aren't a line of their own.

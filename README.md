@@ -32,25 +32,40 @@ If the leaf lies on a dark backdrop, the lines are found on the leaf alone, as i
 - A backdrop that doesn't fit it is read as part of the leaf, such as a small wedge in one corner, or one that fades in like a shadow. So is a ruler or a label that lies on the backdrop. A leaf that sits in the scan's very corner is missed if it's under a quarter of the scan both ways.
 
 ## How it works
-1. `summed_area` builds running totals of the gray levels and their squares, with a parallel pass over rows and another over columns.
-2. `marks` takes each window's mean and variance from those, and marks strong and faint ink by Sauvola's rule. The two percentages are its k, so they ask for less where the contrast is high.
-3. `strokes` groups the ink in each strip of rows, joins the groups across the seams, and keeps those that have a strong pixel. Nothing is dropped for its size.
-4. `tilt` and `lines` level the writing, and cut it at the gaps between lines.
-5. If `backdrop` finds one, `leaf` cuts the leaf out and repeats those steps on it, to get the lines.
+Each core takes a stretch of the scan's strips, and reads, marks and traces one strip at a time (`cleaning`).
+1. `sieve` builds summed-area tables of cells of 8 by 8 pixels. They put bounds on each window's mean and variance, which settles most pixels as paper or strong ink.
+2. For the rest, `summed_area` builds the difference between two rows of the full tables, with a pass over columns and another over the row. `marks` takes each window's mean and variance from that, and marks strong and faint ink by Sauvola's rule. The two percentages are its k, so they ask for less where the contrast is high. The rule is applied in single precision, and again in double wherever rounding could matter.
+3. `strokes` floods the ink in each strip, joins the pieces across the seams, and keeps those that have a strong pixel. Nothing is dropped for its size.
+4. `tilt` and `lines` level the writing, and cut it at the gaps between lines, while the page is being saved.
+5. If `backdrop` finds one, `leaf` gives the leaf a page of its own, to get the lines. Only its `rim` has to be marked again.
 
-On four cores, a gray scan of a billion pixels of writing takes 2 to 4 seconds and 1.3 GB. The slowest one tried at that size, a checkerboard, takes 12 seconds and 3.4 GB. A backdrop about doubles the time and adds 0.25 GB, and a scan that's nearly all backdrop has taken up to 13 seconds.
+## Speed and memory
+These are for drawn manuscripts of 30,000 by 33,000 pixels, in files that the system has cached, on four cores with AVX-512. They include syncing the page to the disk.
+
+| Scan | Bare | On a backdrop |
+|-|-|-|
+| 8-bit gray | 0.4 s, 85 MB | 0.6 s, 145 MB |
+| 8-bit color | 0.6 s, 95 MB | 0.7 s, 115 MB |
+| 16-bit color | 0.9 s, 90 MB | 1.0 s, 160 MB |
+
+- Time and memory both grow with the amount of ink and grain.
+- A window of 401 takes about as long, and 40 MB more. With only AVX2, it all takes about a fifth longer.
+- A file's pixels are never all in memory, unless the scan is under 256 pixels wide. A pipe's are, at a byte each, so the gray scans then take 1.1 to 1.3 seconds and 1.1 GB.
+- The slowest scan tried is nearly all backdrop, with light specks everywhere. It takes about 5 seconds for each billion pixels.
 
 ## What's proved, and what's tested
 Proved:
-- Given which pieces of ink touch and which are strong, exactly those that connect to a strong one are kept, including every strong one. The same code decides this within a strip and across strips.
-- Given two neighboring rows' runs of ink in order, exactly the pairs that touch are found.
-- The two totals of the largest window fit in one word without mixing.
-- No page is saved unless reading the scan succeeded.
+- Given which pieces of ink touch across the seams and which are strong, exactly those that connect to a strong one are chosen to be kept, including every strong one.
+- Given the runs of ink on each side of a seam in order, exactly the pairs that touch are found.
+- Enough low bits are dropped from a window's squares for their total to fit in 31 bits.
+- No page is saved unless the step that reads and cleans the scan succeeded.
 
 Only tested:
-- Finding the runs, numbering them across strips and painting them. The whole step is compared with a plain flood fill, on random pages and on every page of 3 by 3 pixels. A script follows one winding hairline through a billion pixels.
-- The tables and the marks, against sums taken pixel by pixel in exact arithmetic.
-- That every thread count gives the same output, with counts from 1 to 16. How the work is cut up never depends on the count.
+- Following strokes within a strip, numbering the pieces and erasing those that aren't kept. The whole step is compared with a plain flood fill, on random pages and on every page of 3 by 3 pixels. A script follows one winding hairline through a billion pixels.
+- The tables and the marks, against sums taken pixel by pixel in exact arithmetic. The sieve's bounds and the margins for rounding were worked out by hand.
+- That the fast code gives the same marks, backdrop, leaf and lines as the plain versions in src/plain, on random scans.
+- That every thread count gives the same output, with counts from 1 to 16. The count changes which core gets a strip, and never the strips themselves.
+- That a file and a pipe give the same output, in every format.
 - That damaged scans are refused, that the scan isn't overwritten, and that a crash leaves the old page or the new one.
 - How clean the page is, and where its lines are. Both were tried on drawn manuscripts, and not on real scans. On a heavily speckled page, boxes take in the specks near them, and now and then there is one line too many.
 - Finding the backdrop, and that it changes no line. Drawn leaves on random backdrops are compared with the bare leaf if they're level, and with what was written if they're askew, ragged or blurred. Dim and shadowed pages have to keep their lines. No real photograph was tried.
