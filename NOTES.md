@@ -24,7 +24,7 @@
 - A dark speck is a strong mark. So it stays, along with any faint writing that touches it.
 - Color and deeper samples are turned into 256 gray levels first.
 - A file with a second picture, or anything but white space after the first, is refused.
-- A scan's file mustn't change while the command runs, since parts of it are read twice. If a second read fails, the command fails and prints no lines, though it may have saved the whole page.
+- Parts of a scan's file are read twice, and all reading ends before the page is saved. If a read fails, or the file's size or time of change differs afterward, the command exits with 2 and leaves the old page. A change that keeps both isn't noticed.
 - An existing page file is replaced.
 - Lines run across the page, and share one tilt of up to about five degrees. The saved page isn't straightened, so tilted lines' boxes can overlap.
 - A line has to cross two strokes. Its small letters have to be at least 4 pixels tall, and a third as tall as is usual on that page. Other marks stay on the page, but aren't a line of their own.

@@ -20,7 +20,7 @@ The scan is a binary PGM or PPM file of up to 16 bits a sample, or `-` for stand
 | `--faint N` | 10 | Faint ink is N percent darker. Raise it if a stain's edge clings to the letters. |
 | `-j`, `--threads N` | every core | The most threads to use. |
 
-It exits with 1 for a damaged scan, 2 for a wrong command line or a file that can't be read, and 3 if output was lost.
+It exits with 1 for a damaged scan, 2 for a wrong command line or a file that can't be read or that changes meanwhile, and 3 if output was lost.
 
 ## A dark backdrop
 If the leaf lies on a dark backdrop, the lines are found on the leaf alone, as if it had been scanned bare. Their boxes are still counted from the scan's top left. The saved page is always of the whole scan, so it shows the backdrop's rim and grain, and can lack pale writing right beside it.

@@ -4,7 +4,6 @@
 // darkens the windows near it, so that pale writing is lost. So the leaf gets a page of its own,
 // as if it had been scanned bare.
 import cores
-import tasks
 import ./backdrop { Backdrop }
 import ./cleaning { Notes }
 import ./lines { Line }
@@ -17,26 +16,19 @@ import ./scan { Side }
 import ./source { Source }
 import ./strokes { Traced }
 
-// Where a leaf lies on its backdrop.
-pub type Outline { around: Backdrop, bounds: Bounds }
+// A leaf's own page, and where that lies on the scan.
+pub type CleanLeaf { page: Page, bounds: Bounds }
 
-// Returns none unless the scan shows a leaf on a backdrop.
-pub fn find(scan: Source, notes: Notes) -> Outline? {
+// Returns none unless the scan shows a leaf on a backdrop. It reads parts of the scan again.
+pub fn find(scan: Source, whole: Page, notes: Notes, thresholds: Thresholds) -> CleanLeaf? {
   around = try backdrop.find(scan, notes.survey)
   bounds = try bounds_within(around)
-  Outline { around, bounds }
+  CleanLeaf { page: clean(Leaf { scan, around, bounds, thresholds }, whole, notes), bounds }
 }
 
 // The boxes are counted from the scan's top left.
-pub fn Outline.lines(
-  self,
-  scan: Source,
-  whole: Page,
-  notes: Notes,
-  thresholds: Thresholds,
-) -> List<Line> {
-  page = clean(Leaf { scan, around: @around, bounds: @bounds, thresholds }, whole, notes)
-  lines.find(page).map(line => line.moved_by(@bounds.left, @bounds.top))
+pub fn CleanLeaf.lines(self) -> List<Line> {
+  lines.find(@page).map(line => line.moved_by(@bounds.left, @bounds.top))
 }
 
 fn bounds_within(around: Backdrop) -> Bounds? {
@@ -76,7 +68,6 @@ fn trace_tier(leaf: Leaf, top: Size, bottom: Size, whole: Page, notes: Notes) ->
   var traced = List<Traced>()
   var marks = Marks.blank(leaf.bounds.width, 0)
   for part in parts {
-    _ = tasks.yield_now()  // The page may be waiting to be written.
     replacements.push(if part.fate is :replaced { leaf.mark(part.bounds) } else { none })
   }
 

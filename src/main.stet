@@ -52,12 +52,23 @@ fn Options.thresholds(self) -> Thresholds {
 // Huge pages of memory save a few percent of the time on a scan this large.
 const huge_scan_pixels = 1 << 28
 
+// There's a `leaf` if the scan has a backdrop.
+type Pages { whole: Page, leaf: leaf.CleanLeaf? }
+
 // Reads and checks every pixel, and cleans the scan as it goes.
-fn read_scan(options: Options) -> (Source, Cleaned) {
+fn read_scan(options: Options) -> Pages {
   scan = open_scan(options)
   if scan.width * scan.height >= huge_scan_pixels { cores.use_huge_pages() }
-  cleaned = cleaning.clean(scan, options.thresholds(), strokes.strip_rows_for(scan.width))
-  (scan, cleaned)
+  Cleaned { page, notes } =
+    cleaning.clean(scan, options.thresholds(), strokes.strip_rows_for(scan.width))
+  found = if notes is some(noted) {
+    leaf.find(scan, page, noted, options.thresholds())
+  } else {
+    none
+  }
+
+  scan.close()
+  Pages { whole: page, leaf: found }
 }
 
 type NotSaved { error: io.Error }
@@ -68,19 +79,11 @@ fn save(page: Page, options: Options) {
 
 // The lines are found while the disk is busy with the page.
 fn save_page_and_find_lines(options: Options) -> List<lines.Line> {
-  (scan, Cleaned { page, notes }) = read_scan(options)
-  if notes is some(noted) and leaf.find(scan, noted) is some(outline) {
-    // The pause lets the other cores start on the leaf, before writing takes up this one.
-    return tasks.all(
-      () => outline.lines(scan, page, noted, options.thresholds()),
-      () => {
-        _ = tasks.sleep(200us)
-        save(page, options)
-      },
-    ).0
-  }
-
-  tasks.all(() => lines.find(page), () => save(page, options)).0
+  pages = read_scan(options)
+  tasks.all(
+    () => if pages.leaf is some(found) { found.lines() } else { lines.find(pages.whole) },
+    () => save(pages.whole, options),
+  ).0
 }
 
 fn describe(found: [lines.Line]) -> Text {
@@ -96,6 +99,12 @@ fn main() -> u8 {
   // Nothing is saved unless the whole scan was read.
   claim before io.save_with(_, _, _) { read_scan returned _ }
   claim before file_changes.save_by_writer(_, _, _) { read_scan returned _ }
+
+  // That includes the parts that are read twice, and the check that the file stayed the same.
+  claim read_scan.calls.size <= 1
+  claim never uses Source.read except [read_scan]
+  claim never uses files except [read_scan, saving.save]
+  claim before saving.save(_, _) { Source.close returned _ }
 
   options = cli.read<Options>("ink") catch e { return cli.report(e) }
   if options.threads is some(count) { cores.at_most(count) }

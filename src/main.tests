@@ -1,5 +1,6 @@
 // These tests run the real main on a simulated machine.
 import random
+import sim
 import server/scenarios {
   CommandResult, check_all_or_nothing, read_file_bytes, run_command, write_file,
 }
@@ -143,6 +144,88 @@ test "whatever fails, the page is the old one or the new one" with scenarios {
     write_file("scan", scan)
     write_file("page", "old")
     check_all_or_nothing("scan page")
+  })
+}
+
+// A leaf with one line of stems, which has a backdrop above it.
+fn scan_on_backdrop(width: Int, first_stem: Int) -> List<u8> {
+  grays = List.filled_by(width * 20, at => {
+    (x, y) = (at % width, at / width)
+    u8(if y < 4 { 10 } else if 8 <= y < 16 and x >= first_stem and x % 5 < 2 { 90 } else { 220 })
+  })
+
+  concat(["P5 {width} 20 255\n", grays])
+}
+
+// What the command prints, and what's then in the page's file.
+type Outcome { ran: CommandResult, page: List<u8>? }
+
+fn outcome_of(scan: [u8], run: fn() -> CommandResult) -> Outcome {
+  write_file("scan", scan)
+  write_file("page", "old")
+  Outcome { ran: run(), page: read_file_bytes("page") }
+}
+
+fn Outcome.is_refusal(self) -> Bool {
+  @ran.exit_code != 0 and @ran.stdout == "" and @page == "old".bytes
+}
+
+test "a scan that's rewritten or cut short at any moment is read as one scan, or refused"
+    with scenarios {
+  width = each(100, 300)
+  before = scan_on_backdrop(width, 10)
+  after = each(scan_on_backdrop(width, 50), copy before[..before.size - 10 * width])
+  with_scan(() => {
+    as_before = outcome_of(before, () => run_command("scan page"))
+    as_after = outcome_of(after, () => run_command("scan page"))
+    expect as_before.ran == CommandResult { stdout: "{heading}10\t8\t{width - 13}\t8\n" }
+
+    var operation = 0, was_changed = true, refusals = 0
+    while was_changed {
+      operation += 1
+      outcome = outcome_of(before, () => {
+        (ran, change) = sim.pause_at_file_operation(
+          operation,
+          1m,
+          () => run_command("scan page"),
+          _ => write_file("scan", after),
+        )
+        was_changed = change is not none
+        ran
+      })
+
+      expect outcome == as_before or outcome == as_after or outcome.is_refusal()
+      if outcome.ran.stderr == "ink: \"scan\": it has changed since it was read\n" { refusals += 1 }
+    }
+
+    expect refusals > 0
+  })
+}
+
+test "whichever read of a scan on a backdrop fails, the old page stays" with scenarios {
+  scan = scan_on_backdrop(300, 10)
+  with_scan(() => {
+    undisturbed = outcome_of(scan, () => run_command("scan page"))
+    exit_codes = List.filled_by(250, call => {
+      outcome = outcome_of(scan, () => {
+        scenarios.main_host().edit_disk((edit disk) => { disk.failing_calls = [call] })
+        ran = run_command("scan page")
+        scenarios.main_host().edit_disk((edit disk) => { disk.failing_calls = [] })
+        ran
+      })
+
+      match outcome.ran.exit_code {
+        2 => expect outcome.is_refusal()
+        3 => expect outcome.page == "old".bytes or outcome.page == undisturbed.page
+        else => expect outcome == undisturbed
+      }
+
+      outcome.ran.exit_code
+    })
+
+    // Each of the 20 rows is read at least twice, and every call was tried.
+    expect exit_codes.count(code => code == 2) >= 40
+    expect exit_codes.has(3) and exit_codes.last_items(20).all(code => code == 0)
   })
 }
 

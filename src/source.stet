@@ -4,8 +4,8 @@ import ./netpbm { Header, Problem }
 import ./samples { Format }
 import ./scan { Scan, Side }
 
-// The pixels begin at the byte `start`.
-type ScanFile { file: io.File, start: Size, format: Format }
+// The pixels begin at the byte `start`. `opened` is from before any of the file was read.
+type ScanFile { file: io.File, opened: io.Stat, start: Size, format: Format }
 
 type Pixels = in_memory(Scan) | in_file(ScanFile)
 
@@ -27,17 +27,30 @@ const min_file_width = 256
 
 // Leaves the pixels in the file, whose samples are then checked as they're read.
 pub fn from_file(take file: io.File) -> Source {
-  if file.stat().kind is not :file { return from_stream(file.into_reader()) }
+  opened = file.stat()
+  if opened.kind is not :file { return from_stream(file.into_reader()) }
   var at: Size = 0
   (header, start) = netpbm.decode_header(() => file.next_at(edit at))
 
   // A damaged file is read in order, so that its first fault is the one reported.
   if header.width < min_file_width or not is_whole(file, header, start) {
-    return from_stream(file.into_reader())
+    source = from_stream(file.reader())
+    check_unchanged(file, opened)
+    return source
   }
 
   Header { format, width, height } = take header
-  Source { width, height, pixels: :in_file(ScanFile { file, start, format }) }
+  Source { width, height, pixels: :in_file(ScanFile { file, opened, start, format }) }
+}
+
+// Fails if the file has changed since it was opened, as what was read may then be a mix of two
+// scans.
+pub fn Source.close(take self) {
+  if @pixels is :in_file(stored) { check_unchanged(stored.file, stored.opened) }
+}
+
+fn check_unchanged(file: io.File, opened: io.Stat) {
+  if file.stat() != opened { fail file.error(:changed) }
 }
 
 // True if the file has every pixel, and nothing but white space after them.
