@@ -1,28 +1,74 @@
 // A bitmap's row as runs of set pixels, which are far fewer than the pixels.
+part proofs/runs
+
+import ./bits
 import ./groups { Link }
 
 // The pixels in columns `start..end`.
 pub data Run { start: u32, end: u32 } where start < end
 
-// Visits a row's runs from left to right.
-pub inline fn each_run(row: [u64], visit: fn(Run)) {
-  var start = 0, is_inside = false
-  for at, word in row {
-    var changes = word ^ ((word <<% 1) | u64(is_inside))
-    while changes != 0 {
-      x = at * 64 + changes.trailing_zeros()
-      if is_inside { visit(Run { start: u32(start), end: u32(x) }) } else { start = x }
-      is_inside = not is_inside
-      changes &= changes - 1
-    }
-  }
+pub spec fn Run.has(self, x: Int) -> Bool { @start <= x < @end }
 
-  if is_inside { visit(Run { start: u32(start), end: u32(row.size * 64) }) }
+// True if the pixel in column `x` is set.
+pub spec fn is_set(row: [u64], x: Int) -> Bool {
+  opaque
+  0 <= x < 64 * row.size and has_bit(row[x / 64], x % 64)
+}
+
+// True if the runs have the row's set pixels left of column `end`, and no others.
+pub spec fn are_runs_of(runs: [Run], row: [u64], end: Int) -> Bool {
+  is_in_order(runs)
+    and (every run in runs {
+      run.end <= end and every x in run.start..run.end { is_set(row, x) }
+    })
+    and every x in 0..end {
+      if is_set(row, x) {
+        any run in runs { run.has(x) }
+      }
+    }
 }
 
 pub fn runs_of(row: [u64]) -> List<Run> {
-  var runs = List<Run>()
-  each_run(row, run => runs.push(run))
+  claim are_runs_of(result, row, 64 * row.size)
+
+  var runs = List<Run>(), start = 0, is_inside = false
+  for at, word in row {
+    invariant is_progress(runs, row, start, is_inside, 64 * at)
+
+    var changes = word ^ ((word <<% 1) | u64(is_inside))
+    spec var done = 64 * at
+    proof find_changes(row, at)
+    while changes != 0 {
+      invariant 64 * at <= done <= 64 * at + 64
+      invariant is_progress(runs, row, start, is_inside, done)
+      invariant every k in 0..64 {
+        has_bit(changes, k) == (64 * at + k >= done and is_change(row, 64 * at + k))
+      }
+
+      proof bits.lowest_bit(changes)
+      x = at * 64 + changes.trailing_zeros()
+      prove every near in done..x { not is_change(row, near) } by {
+        prove not has_bit(changes, near - 64 * at)
+      }
+
+      proof stays_alike(row, done, x)
+      if is_inside { runs.push(Run { start: u32(start), end: u32(x) }) } else { start = x }
+      is_inside = not is_inside
+      changes &= changes - 1
+      spec done = x + 1
+    }
+
+    prove every near in done..64 * at + 64 { not is_change(row, near) } by {
+      prove not has_bit(changes, near - 64 * at)
+    }
+
+    proof stays_alike(row, done, 64 * at + 64)
+  }
+
+  if is_inside {
+    runs.push(Run { start: u32(start), end: u32(row.size * 64) })
+  }
+
   runs
 }
 
