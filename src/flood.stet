@@ -1,5 +1,6 @@
 // Floods connected ink, by sides and by corners, a word of pixels at a time.
 import ./bitmap { Bitmap }
+import ./marks { Marks }
 
 // Returns the runs of `ink` that have one of the `seeds`.
 pub inline fn runs_with(seeds: u64, ink: u64) -> u64 {
@@ -21,78 +22,100 @@ inline fn widened(left: u64, word: u64, right: u64) -> u64 {
 // Some pixels in word `at` of row `y`.
 pub data Pixels { y: Int, at: Int, bits: u64 }
 
-// Floods a picture of `rows` by `stride` words. It's kept between floods, to reuse its memory.
-pub data Flood { rows: Size, stride: Size, waiting: List<Pixels> = [] }
+// A picture of `rows` by `stride` words, whose ink is open until a flood takes it.
+pub trait Canvas {
+  rows(self) -> Size
+  stride(self) -> Size
 
-// Floods outward from `start`. `reach` is given pixels that the flood touches. It has to take the
-// runs of that word which have one, unless it already has, and return them.
-pub inline fn Flood.run(edit self, start: Pixels, reach: fn(Pixels) -> u64) {
-  @enter(start, reach)
+  // Takes the open runs of one word that have a touched pixel, and returns them.
+  take_runs(edit self, touched: Pixels) -> u64
+}
+
+// A pixel is taken by making it strong.
+pub Marks is Canvas {
+  inline fn rows(self) -> Size { @ink.height }
+
+  inline fn stride(self) -> Size { @ink.words_per_row() }
+
+  inline fn take_runs(edit self, touched: Pixels) -> u64 {
+    index = touched.y * @ink.words_per_row() + touched.at
+    open = @ink.words[index] & ~@strong.words[index]
+    if touched.bits & open == 0 { return 0 }
+    taken = runs_with(touched.bits, open)
+    @strong.words[index] |= taken
+    taken
+  }
+}
+
+// `on_borders` has what the last flood took from the first and last rows. A Flood is kept between
+// floods, to reuse its memory.
+pub type Flood { waiting: List<Pixels>, pub readonly on_borders: List<Pixels> }
+
+pub fn Flood.new() -> Flood { Flood { waiting: [], on_borders: [] } }
+
+// Takes the open ink that connects to `start`.
+pub inline fn Flood.run<C: Canvas>(edit self, edit canvas: C, start: Pixels) {
+  (rows, stride) = (canvas.rows(), canvas.stride())
+  @waiting.clear()
+  @on_borders.clear()
+  @enter(edit canvas, start)
   while @waiting.pop() is some(Pixels { y, at, bits }) {
     if y > 0 {
-      @enter(Pixels { y: y - 1, at, bits: widened(0, bits, 0) }, reach)
+      @enter(edit canvas, Pixels { y: y - 1, at, bits: widened(0, bits, 0) })
     }
 
-    if y + 1 < @rows {
-      @enter(Pixels { y: y + 1, at, bits: widened(0, bits, 0) }, reach)
+    if y + 1 < rows {
+      @enter(edit canvas, Pixels { y: y + 1, at, bits: widened(0, bits, 0) })
     }
 
     if bits & ((1 << 63) | 1) == 0 { continue }
-    for near in max(y - 1, 0)..min(y + 2, @rows) {
+    for near in max(y - 1, 0)..min(y + 2, rows) {
       if at > 0 {
-        @enter(Pixels { y: near, at: at - 1, bits: bits <<% 63 }, reach)
+        @enter(edit canvas, Pixels { y: near, at: at - 1, bits: bits <<% 63 })
       }
 
-      if at + 1 < @stride {
-        @enter(Pixels { y: near, at: at + 1, bits: bits >> 63 }, reach)
+      if at + 1 < stride {
+        @enter(edit canvas, Pixels { y: near, at: at + 1, bits: bits >> 63 })
       }
     }
   }
 }
 
-inline fn Flood.enter(edit self, touched: Pixels, reach: fn(Pixels) -> u64) {
-  bits = reach(touched)
-  if bits != 0 { @waiting.push(Pixels { ..touched, bits }) }
+inline fn Flood.enter<C: Canvas>(edit self, edit canvas: C, touched: Pixels) {
+  taken = Pixels { ..touched, bits: canvas.take_runs(touched) }
+  if taken.bits == 0 { return }
+  @waiting.push(taken)
+  if taken.y == 0 or taken.y == canvas.rows() - 1 { @on_borders.push(taken) }
 }
 
-// Adds to `reached` the runs of `ink` that have a touched pixel, and returns the pixels it added.
-pub inline fn add_runs(touched: u64, ink: u64, edit reached: u64) -> u64 {
-  if touched & ink & ~reached == 0 { return 0 }
-  added = runs_with(touched, ink & ~reached)
-  reached |= added
-  added
-}
-
-// Adds to `reached` all the ink that connects to it.
-pub simd fn spread(ink: Bitmap, edit reached: [u64]) {
-  require reached.size == ink.words.size
-
+// Makes strong all the ink that connects to a strong pixel.
+pub simd fn spread(edit marks: Marks) {
   // A sweep down and a sweep up reach nearly all of it.
-  (rows, stride) = (ink.height, ink.words_per_row())
-  for y in 1..rows {
-    edge = y * stride
-    sweep(reached[edge - stride..edge], ink.row(y), edit reached[edge..edge + stride])
-  }
-
-  for y in reverse 1..rows {
-    edge = y * stride
-    sweep(reached[edge..edge + stride], ink.row(y - 1), edit reached[edge - stride..edge])
-  }
+  (rows, stride) = (marks.ink.height, marks.ink.words_per_row())
+  for y in 1..rows { sweep_row(edit marks, y - 1, y) }
+  for y in reverse 1..rows { sweep_row(edit marks, y, y - 1) }
 
   // Floods do the rest, so that the work doesn't depend on how the strokes wind.
-  var flood = Flood { rows, stride }
-  for first in 0..reached.size by 8 {
-    var unfinished = unfinished_from(first, stride, ink.words, reached)
+  var flood = Flood()
+  for block in 0..marks.ink.words.size.ceil_div(8) {
+    var unfinished = unfinished_from(8 * block, stride, marks.ink.words, marks.strong.words)
     while unfinished != 0 {
-      index = first + unfinished.trailing_zeros()
+      index = 8 * block + unfinished.trailing_zeros()
       unfinished &= unfinished - 1
-      flood.run(
-        touched_in(index / stride, index % stride, flood, reached),
-        (Pixels { y, at, bits }) => {
-          add_runs(bits, ink.words[y * stride + at], edit reached[y * stride + at])
-        },
-      )
+      start = touched_in(index / stride, index % stride, marks.strong)
+      flood.run(edit marks, start)
     }
+  }
+}
+
+inline fn sweep_row(edit marks: Marks, from: Size, y: Size) {
+  stride = marks.ink.words_per_row()
+  edit reached = marks.strong.words[..]
+  edge = max(from, y) * stride
+  if from < y {
+    sweep(reached[edge - stride..edge], marks.ink.row(y), edit reached[edge..edge + stride])
+  } else {
+    sweep(reached[edge..edge + stride], marks.ink.row(y), edit reached[edge - stride..edge])
   }
 }
 
@@ -145,10 +168,10 @@ inline fn nonzero_words(word_at: fn(Int) -> u64) -> u32 {
 }
 
 // The pixels of one word that are at or beside a pixel that was reached.
-inline fn touched_in(y: Size, at: Size, flood: Flood, reached: [u64]) -> Pixels {
+inline fn touched_in(y: Size, at: Size, reached: Bitmap) -> Pixels {
   var bits: u64 = 0
-  for near in max(y - 1, 0)..min(y + 2, flood.rows) {
-    row = reached.chunk(near, flood.stride)
+  for near in max(y - 1, 0)..min(y + 2, reached.height) {
+    row = reached.row(near)
     bits |= widened(row.get(at - 1) else 0, row[at], row.get(at + 1) else 0)
   }
 

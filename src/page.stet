@@ -1,7 +1,7 @@
 // A black and white page, in strips of rows. Most of a page is blank, so only the words that have
 // ink are stored, and only those are visited.
 import ./bitmap { Bitmap }
-import ./flood { Pixels }
+import ./flood { Canvas, Pixels }
 import ./scan { Side }
 
 // A stack is one column of words in this many rows.
@@ -9,7 +9,7 @@ const stack_rows = 64
 
 // For each stack in reading order, `inked` has a bit for each word that's stored, and `starts` has
 // the place of the first in `words`.
-pub type Strip { stride: Side, inked: List<u64>, starts: List<u32>, words: List<u64> }
+pub type Strip { height: Size, stride: Side, inked: List<u64>, starts: List<u32>, words: List<u64> }
 
 pub simd fn Strip.new(bitmap: Bitmap) -> Strip {
   stride = bitmap.words_per_row()
@@ -38,22 +38,28 @@ pub simd fn Strip.new(bitmap: Bitmap) -> Strip {
     }
   }
 
-  Strip { stride, inked, starts, words }
+  Strip { height: bitmap.height, stride, inked, starts, words }
 }
 
 // The bits of the rows that are above row `y` in its stack.
 inline fn rows_above(y: Size) -> u64 { (u64(1) << (y % stack_rows)) - 1 }
 
-// Erases the runs of one word that have a touched pixel, and returns them.
-pub inline fn Strip.erase_runs(edit self, touched: Pixels) -> u64 {
-  y: Size = touched.y
-  stack = y / stack_rows * @stride + touched.at
-  if (@inked[stack] >> (y % stack_rows)) & 1 == 0 { return 0 }
-  edit word = @words[Int(@starts[stack]) + (@inked[stack] & rows_above(y)).count_ones()]
-  if word & touched.bits == 0 { return 0 }
-  erased = flood.runs_with(touched.bits, word)
-  word ^= erased
-  erased
+// A pixel is taken by erasing it.
+pub Strip is Canvas {
+  inline fn rows(self) -> Size { @height }
+
+  inline fn stride(self) -> Size { @stride }
+
+  inline fn take_runs(edit self, touched: Pixels) -> u64 {
+    y: Size = touched.y
+    stack = y / stack_rows * @stride + touched.at
+    if (@inked[stack] >> (y % stack_rows)) & 1 == 0 { return 0 }
+    edit word = @words[Int(@starts[stack]) + (@inked[stack] & rows_above(y)).count_ones()]
+    if word & touched.bits == 0 { return 0 }
+    erased = flood.runs_with(touched.bits, word)
+    word ^= erased
+    erased
+  }
 }
 
 // Every strip but the last has `strip_rows` rows.

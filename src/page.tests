@@ -23,7 +23,7 @@ test "a row crosses one stroke for each of its runs, until they're erased" (seed
   var page = page_of(bitmap, bitmap.height)
   erased = rng.below(bitmap.height)
   for at, word in bitmap.row(erased) {
-    expect page.strips[0].erase_runs(Pixels { y: erased, at, bits: word & ~(word >> 1) }) == word
+    expect page.strips[0].take_runs(Pixels { y: erased, at, bits: word & ~(word >> 1) }) == word
   }
 
   expect page.crossings(0, List<Size>.filled(page.words_per_row(), 0), 0, page.height)

@@ -6,8 +6,7 @@
 // 2. The pieces that reach a strip's border are joined across all the seams at once.
 // 3. Each strip, in parallel, erases the pieces that weren't joined to strong ink.
 import parallel
-import ./bitmap { Bitmap }
-import ./flood { Flood, Pixels, add_runs }
+import ./flood { Flood, Pixels }
 import ./groups { Groups, Link }
 import ./marks { Marks }
 import ./page { Page, Strip }
@@ -20,8 +19,12 @@ type Border { runs: List<Run>, pieces: List<u32> }
 // All of a strip's ink that connects to a strong pixel within it counts as this one piece.
 const strong_piece: u32 = 0
 
-// The other pieces are numbered in the order of their first runs, on the top and then the bottom.
-type Borders { top: Border, bottom: Border, piece_count: u32 }
+// The other pieces are numbered from 1, and `starts` has a pixel of each.
+type Borders { top: Border, bottom: Border, starts: List<Start> }
+
+data Start { x: u32, y: u32 }
+
+fn Start.pixel(self) -> Pixels { Pixels { y: @y, at: @x / 64, bits: u64(1) << (@x % 64) } }
 
 // A strip after the first step.
 pub type Traced { strip: Strip, borders: Borders }
@@ -30,47 +33,55 @@ pub type Traced { strip: Strip, borders: Borders }
 pub fn trace(edit marks: Marks) -> Traced {
   require marks.ink.height > 0
 
-  flood.spread(marks.ink, edit marks.strong.words[..])
-  borders = add_border_pieces(marks.ink, edit marks.strong.words[..])
+  flood.spread(edit marks)
+  borders = add_border_pieces(edit marks)
   Traced { strip: Strip(marks.strong), borders }
 }
 
+// `on_top` and `on_bottom` have the piece of the run that starts in each column.
+type Numbering { starts: List<Start>, on_top: List<u32>, on_bottom: List<u32> }
+
 // Floods each piece of ink that's on a border and hasn't been reached, and gives it a number.
-simd fn add_border_pieces(ink: Bitmap, edit reached: [u64]) -> Borders {
-  (last, stride) = (ink.height - 1, ink.words_per_row())
-  (top, bottom) = (runs_of(ink.row(0)), runs_of(ink.row(last)))
-
-  // The piece of the run that starts in each column.
-  var on_top = List.filled(ink.width, strong_piece)
-  var on_bottom = List.filled(ink.width, strong_piece)
-  var flood = Flood { rows: ink.height, stride }, piece_count = strong_piece + 1
-  for (border, runs) in [(0, top[..]), (last, bottom[..])] {
-    for run in runs {
-      start = first_pixel(border, run)
-      if reached[border * stride + start.at] & start.bits != 0 { continue }
-      flood.run(start, (Pixels { y, at, bits }) => {
-        added = add_runs(bits, ink.words[y * stride + at], edit reached[y * stride + at])
-        if y == 0 { number_runs(added, piece_count, edit on_top[64 * at..]) }
-        if y == last { number_runs(added, piece_count, edit on_bottom[64 * at..]) }
-        added
-      })
-
-      piece_count += 1
-    }
+fn add_border_pieces(edit marks: Marks) -> Borders {
+  last = marks.ink.height - 1
+  (top, bottom) = (runs_in(marks, 0), runs_in(marks, last))
+  blank = List.filled(64 * marks.ink.words_per_row(), strong_piece)
+  var numbering = Numbering { starts: [], on_top: blank, on_bottom: blank }
+  numbering.add_pieces(edit marks, 0, top)
+  numbering.add_pieces(edit marks, last, bottom)
+  Borders {
+    top: Border(top, numbering.on_top),
+    bottom: Border(bottom, numbering.on_bottom),
+    starts: take numbering.starts,
   }
-
-  Borders { top: Border(top, on_top), bottom: Border(bottom, on_bottom), piece_count }
 }
 
-fn first_pixel(y: Size, run: Run) -> Pixels {
-  Pixels { y, at: run.start / 64, bits: u64(1) << (run.start % 64) }
+fn runs_in(marks: Marks, y: Size) -> List<Run> {
+  (ink, strong) = (marks.ink.row(y), marks.strong.row(y))
+  runs_of(List.filled_by(ink.size, at => ink[at] | strong[at]))
 }
 
-fn number_runs(word: u64, piece: u32, edit by_column: [u32]) {
-  var starts = word & ~(word <<% 1)
-  while starts != 0 {
-    by_column[starts.trailing_zeros()] = piece
-    starts &= starts - 1
+simd fn Numbering.add_pieces(edit self, edit marks: Marks, y: Size, runs: [Run]) {
+  var flood = Flood()
+  for run in runs {
+    start = Start { x: run.start, y: u32(y) }
+    if marks.strong.has(run.start, y) { continue }
+    flood.run(edit marks, start.pixel())
+    @starts.push(start)
+    number_runs(flood.on_borders, 0, u32(@starts.size), edit @on_top)
+    number_runs(flood.on_borders, marks.ink.height - 1, u32(@starts.size), edit @on_bottom)
+  }
+}
+
+// Notes `piece` at the start of each run that was taken from row `y`.
+inline fn number_runs(taken: [Pixels], y: Int, piece: u32, edit by_column: [u32]) {
+  for pixels in taken {
+    if pixels.y != y { continue }
+    var starts = pixels.bits & ~(pixels.bits <<% 1)
+    while starts != 0 {
+      by_column[64 * pixels.at + starts.trailing_zeros()] = piece
+      starts &= starts - 1
+    }
   }
 }
 
@@ -82,19 +93,14 @@ fn Border.new(runs: [Run], by_column: [u32]) -> Border {
 pub fn join(take traced: List<Traced>, width: Side, height: Size, strip_rows: Side) -> Page {
   var strips = List<Strip>(), borders = List<Borders>(), first_pieces: List<u32> = [0]
   for part in take traced {
-    first_pieces.push(first_pieces[strips.size] + part.borders.piece_count)
+    first_pieces.push(first_pieces[strips.size] + u32(part.borders.starts.size) + 1)
     strips.push(take part.strip)
     borders.push(take part.borders)
   }
 
   is_kept = kept_pieces(borders, first_pieces)
   strips.parallel_each((index, edit strip) => {
-    var flood = Flood {
-      rows: min(strip_rows, height - index * strip_rows),
-      stride: width.ceil_div(64),
-    }
-
-    erase_pieces(edit strip, edit flood, borders[index], is_kept[first_pieces[index]..])
+    erase_pieces(edit strip, borders[index].starts, is_kept[first_pieces[index]..])
   })
 
   Page { width, height, strip_rows, strips }
@@ -122,17 +128,10 @@ fn kept_pieces(borders: [Borders], first_pieces: [u32]) -> List<Bool> {
 }
 
 // Floods each piece again, since to have stored their pixels would take more time and memory.
-simd fn erase_pieces(edit strip: Strip, edit flood: Flood, borders: Borders, is_kept: [Bool]) {
-  var next_piece = strong_piece + 1
-  for is_top in [true, false] {
-    border = if is_top { borders.top } else { borders.bottom }
-    for index, piece in border.pieces {
-      if piece != next_piece { continue }
-      next_piece += 1
-      if is_kept[piece] { continue }
-      start = first_pixel(if is_top { 0 } else { flood.rows - 1 }, border.runs[index])
-      flood.run(start, touched => strip.erase_runs(touched))
-    }
+simd fn erase_pieces(edit strip: Strip, starts: [Start], is_kept: [Bool]) {
+  var flood = Flood()
+  for index, start in starts {
+    if not is_kept[index + 1] { flood.run(edit strip, start.pixel()) }
   }
 }
 

@@ -1,5 +1,6 @@
 import random
 import ./drawings { bitmap_of, bitmap_where, follow }
+import ./bitmap { Bitmap }
 
 type Pixel = paper | faint | strong
 
