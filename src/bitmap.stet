@@ -1,4 +1,5 @@
 // A picture with one bit for each pixel.
+import ./picture { Picture, Point, picture_where }
 import ./scan { Side }
 
 // Each row takes a whole number of words, and a word's lowest bit is its leftmost pixel. The bits
@@ -31,4 +32,42 @@ pub fn Bitmap.paste(edit self, first: Size, other: Bitmap, top: Size) {
 pub fn Bitmap.clear_columns(edit self, first: Size, count: Size) {
   stride = @words_per_row()
   for y in 0..@height { @words.chunk(y, stride)[first..][..count].fill(0) }
+}
+
+// Word `at` of row `y`, which is blank if it's off the bitmap.
+pub spec fn Bitmap.word(self, y: Int, at: Int) -> u64 {
+  opaque
+
+  claim result == 0 or (0 <= y < @height and 0 <= at < @words_per_row())
+
+  stride = @words_per_row()
+  if 0 <= y < @height and 0 <= at < stride { @words[y * stride + at] } else { 0 }
+}
+
+pub spec fn Bitmap.picture(self) -> Picture {
+  opaque
+
+  claim every p: Point {
+    result.has(p) == (p.x >= 0 and has_bit(@word(p.y, p.x / 64), p.x % 64))
+  }
+
+  claim every p: Point {
+    if result.has(p) { 0 <= p.x < 64 * @words_per_row() and 0 <= p.y < @height }
+  }
+
+  picture_where(64 * @words_per_row(), @height, p => has_bit(@word(p.y, p.x / 64), p.x % 64))
+}
+
+pub proof fn one_word_changed(before: Bitmap, after: Bitmap, y: Int, at: Int) {
+  spec index = y * before.words_per_row() + at
+
+  require after.width == before.width, after.height == before.height
+  require 0 <= y < before.height, 0 <= at < before.words_per_row()
+  require every i in 0..before.words.size { i == index or after.words[i] == before.words[i] }
+
+  claim every row: Int {
+    every column: Int {
+      (row == y and column == at) or after.word(row, column) == before.word(row, column)
+    }
+  }
 }

@@ -1,6 +1,7 @@
 // Marks strong and faint ink against the local paper, as a scan's rows go by.
 import masks
 import ./bitmap { Bitmap }
+import ./picture { Picture }
 import ./ring { Ring }
 import ./sauvola { Estimator, Shades, Thresholds }
 import ./scan { Side }
@@ -10,6 +11,8 @@ import ./summed_area { Columns, Lanes, next_windows, window_total }
 // `ink` has every pixel that's at least faint, and so it has the strong ones too.
 pub data Marks { ink: Bitmap, strong: Bitmap }
   where strong.width == ink.width and strong.height == ink.height
+
+pub spec fn Marks.all_ink(self) -> Picture { @ink.picture().union(@strong.picture()) }
 
 pub fn Marks.blank(width: Side, height: Size) -> Marks {
   Marks { ink: Bitmap.blank(width, height), strong: Bitmap.blank(width, height) }

@@ -1,7 +1,11 @@
 // A black and white page, in strips of rows. Most of a page is blank, so only the words that have
 // ink are stored, and only those are visited.
+part proofs/page
+
 import ./bitmap { Bitmap }
+import ./bits { rank }
 import ./flood { Canvas, Pixels }
+import ./picture { Picture, Point, picture_where }
 import ./scan { Side }
 
 // A stack is one column of words in this many rows.
@@ -10,35 +14,133 @@ const stack_rows = 64
 // For each stack in reading order, `inked` has a bit for each word that's stored, and `starts` has
 // the place of the first in `words`.
 pub type Strip { height: Size, stride: Side, inked: List<u64>, starts: List<u32>, words: List<u64> }
+  claim @inked.size == @height.ceil_div(stack_rows) * @stride and @starts.size == @inked.size
+  claim are_apart(@inked, @starts, @inked.size, @words.size)
+
+pub spec fn Strip.picture(self) -> Picture {
+  opaque
+
+  claim every p: Point {
+    result.has(p) == (p.x >= 0 and has_bit(@word(p.y, p.x / 64), p.x % 64))
+  }
+
+  claim every p: Point {
+    if result.has(p) { 0 <= p.x < 64 * @stride and 0 <= p.y < @height }
+  }
+
+  picture_where(64 * @stride, @height, p => has_bit(@word(p.y, p.x / 64), p.x % 64))
+}
 
 pub simd fn Strip.new(bitmap: Bitmap) -> Strip {
+  claim result.picture().matches(bitmap.picture())
+  claim result.size() == (bitmap.height, bitmap.words_per_row())
+
+  stride = bitmap.words_per_row()
+  inked = inked_words(bitmap)
+  var starts = List<u32>.filled(inked.size, 0), count = 0
+  var words = List<u64>.filled(inked.sum(rows => rows.count_ones()), 0)
+  for tier in 0..bitmap.height.ceil_div(stack_rows) {
+    invariant starts.size == inked.size and 0 <= count <= words.size
+    invariant are_stored(bitmap, inked, starts, words, tier * stride, count)
+
+    for at in 0..stride {
+      invariant starts.size == inked.size and 0 <= count <= words.size
+      invariant are_stored(bitmap, inked, starts, words, tier * stride + at, count)
+
+      stack = tier * stride + at
+      prove stack / stride == tier and stack % stride == at
+      proof bits.rank_grows(inked[stack])
+      proof bits.rank_at_ends(inked[stack])
+      starts[stack] = u32(count)
+      count = store_stack(bitmap, tier, at, inked[stack], count, edit words)
+    }
+  }
+
+  strip = Strip { height: bitmap.height, stride, inked, starts, words }
+  proof has_every_word(strip, bitmap, count)
+  strip
+}
+
+inline fn inked_words(bitmap: Bitmap) -> List<u64> {
+  claim result.size == bitmap.height.ceil_div(stack_rows) * bitmap.words_per_row()
+  claim are_noted(bitmap, result, bitmap.height)
+
   stride = bitmap.words_per_row()
   var inked = List<u64>.filled(bitmap.height.ceil_div(stack_rows) * stride, 0)
   for y in 0..bitmap.height {
-    edit stacks = inked.chunk(y / stack_rows, stride)
-    row = bitmap.row(y)[..stride]
-    bit = u64(1) << (y % stack_rows)
-    for at in 0..stride {
-      stacks[at] |= if row[at] != 0 { bit } else { 0 }
+    invariant inked.size == bitmap.height.ceil_div(stack_rows) * stride
+      and are_noted(bitmap, inked, y)
+
+    spec before = inked
+    note_row(bitmap.row(y)[..stride], y, edit inked.chunk(y / stack_rows, stride))
+    proof one_row_noted(bitmap, before, inked, y)
+  }
+
+  inked
+}
+
+inline fn note_row(row: [u64], y: Size, edit stacks: [u64]) {
+  require stacks.size == row.size
+  claim every at in 0..row.size { stacks[at] == noted((old stacks)[at], row[at], y) }
+
+  bit = u64(1) << (y % stack_rows)
+  for at in 0..row.size {
+    stacks[at] |= if row[at] != 0 { bit } else { 0 }
+  }
+}
+
+// Copies the `inked` rows of a stack to the `words` from `start` on, and returns where they end.
+inline fn store_stack(
+  bitmap: Bitmap,
+  tier: Size,
+  at: Size,
+  inked: u64,
+  start: Size,
+  edit words: [u64],
+) -> Size {
+  require at < bitmap.words_per_row(), start <= words.size
+  claim result == start + inked.count_ones() and result <= words.size
+  claim every i in 0..start { words[i] == (old words)[i] }
+  claim every row in 0..64 {
+    if has_bit(inked, row) {
+      holds(words, start + rank(inked, row), bitmap.word(tier * stack_rows + row, at))
     }
   }
 
-  var starts = List<u32>.filled(inked.size, 0), count = 0
-  var words = List<u64>.filled(inked.sum(rows => rows.count_ones()), 0)
-  for tier in 0..inked.size / stride {
-    source = bitmap.words[tier * stack_rows * stride..]
-    for at in 0..stride {
-      starts[tier * stride + at] = u32(count)
-      var rows = inked[tier * stride + at]
-      while rows != 0 {
-        words[count] = source[rows.trailing_zeros() * stride + at]
-        count += 1
-        rows &= rows - 1
+  stride = bitmap.words_per_row()
+  source = bitmap.words[tier * stack_rows * stride..]
+  var rows = inked, count = start
+  spec var done = 0
+  proof bits.rank_at_ends(inked)
+  while rows != 0 {
+    invariant 0 <= done <= 64
+      and count == start + rank(inked, done)
+      and start <= count <= words.size
+    invariant every row in 0..64 { has_bit(rows, row) == (row >= done and has_bit(inked, row)) }
+    invariant every i in 0..start { words[i] == (old words)[i] }
+    invariant every row in 0..done {
+      if has_bit(inked, row) {
+        holds(words, start + rank(inked, row), bitmap.word(tier * stack_rows + row, at))
       }
     }
+
+    spec next = rows.trailing_zeros()
+    proof bits.lowest_bit(rows)
+    proof bits.rank_skips(inked, done, next)
+    proof bits.rank_grows(inked)
+    proof bits.rank_step(inked, next)
+    words[count] = source[rows.trailing_zeros() * stride + at]
+    prove words[count] == bitmap.word(tier * stack_rows + next, at) by {
+      unfold bitmap.word(tier * stack_rows + next, at)
+    }
+
+    count += 1
+    rows &= rows - 1
+    spec done = next + 1
   }
 
-  Strip { height: bitmap.height, stride, inked, starts, words }
+  proof bits.rank_skips(inked, done, 64)
+  count
 }
 
 // The bits of the rows that are above row `y` in its stack.
@@ -46,18 +148,31 @@ inline fn rows_above(y: Size) -> u64 { (u64(1) << (y % stack_rows)) - 1 }
 
 // A pixel is taken by erasing it.
 pub Strip is Canvas {
+  spec fn open(self) -> Picture { @picture() }
+
+  spec fn background(self) -> Picture { Picture {} }
+
+  spec fn size(self) -> (Int, Int) { (@height, @stride) }
+
   inline fn rows(self) -> Size { @height }
 
   inline fn stride(self) -> Size { @stride }
 
   inline fn take_runs(edit self, touched: Pixels) -> u64 {
+    spec before = self
     y: Size = touched.y
     stack = y / stack_rows * @stride + touched.at
-    if (@inked[stack] >> (y % stack_rows)) & 1 == 0 { return 0 }
-    edit word = @words[Int(@starts[stack]) + (@inked[stack] & rows_above(y)).count_ones()]
-    if word & touched.bits == 0 { return 0 }
-    erased = flood.runs_with(touched.bits, word)
-    word ^= erased
+    var erased: u64 = 0
+    if (@inked[stack] >> (y % stack_rows)) & 1 == 1 {
+      slot = Int(@starts[stack]) + (@inked[stack] & rows_above(y)).count_ones()
+      if @words[slot] & touched.bits != 0 {
+        erased = flood.runs_with(touched.bits, @words[slot])
+        @words[slot] ^= erased
+      }
+    }
+
+    proof flood.no_runs(touched.bits, before.word(y, touched.at))
+    proof erases_runs(before, self, touched, erased)
     erased
   }
 }
