@@ -13,6 +13,13 @@ pub proof fn lowest_bit(word: u64) {
   }
 }
 
+pub proof fn lowest_bit32(word: u32) {
+  require word != 0
+  claim every k in 0..32 {
+    has_bit32(word & (word - 1), k) == (has_bit32(word, k) and k != word.trailing_zeros())
+  }
+}
+
 // How many of a word's bits are set below bit `k`.
 pub spec fn rank(word: u64, k: Int) -> Int {
   opaque

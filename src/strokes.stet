@@ -12,6 +12,7 @@ import ./marks { Marks }
 import ./page { Page, Strip }
 import ./runs { Run, runs_of, touching }
 import ./scan { Side }
+import ./spreading
 
 // A strip's first or last row, with the number of the piece that each run is in.
 type Border { runs: List<Run>, pieces: List<u32> }
@@ -33,7 +34,7 @@ pub type Traced { strip: Strip, borders: Borders }
 pub fn trace(edit marks: Marks) -> Traced {
   require marks.ink.height > 0
 
-  flood.spread(edit marks)
+  spreading.spread(edit marks)
   borders = add_border_pieces(edit marks)
   Traced { strip: Strip(marks.strong), borders }
 }

@@ -92,6 +92,24 @@ pub proof fn runs_are_whole(seeds: u64, ink: u64, j: Int, k: Int) {
   bit_of_runs(seeds, ink, k)
 }
 
+// `word` has some of the `ink`, at the touched place.
+pub proof fn runs_lead(ink: Picture, touched: Pixels, word: u64, p: Point) {
+  require every q: Point {
+    if Pixels { ..touched, bits: word }.has(q) { ink.has(q) }
+  }
+
+  require Pixels { ..touched, bits: runs_with(touched.bits, word) }.has(p)
+  claim ink.leads(touched.picture(), p)
+
+  prove every k in 0..64 {
+    has_bit(word, k) == Pixels { ..touched, bits: word }.has(point_in(touched, k))
+  }
+
+  unfold Pixels { ..touched, bits: runs_with(touched.bits, word) }.has(p)
+  run_leads(ink, touched, word, p.x % 64)
+  prove p == point_in(touched, p.x % 64)
+}
+
 pub proof fn no_runs(seeds: u64, ink: u64) {
   claim if seeds & ink == 0 { runs_with(seeds, ink) == 0 } by { prove go_right(seeds, ink) == 0 }
 }
@@ -114,10 +132,6 @@ pub proof fn runs_are_taken(before: Picture, after: Picture, touched: Pixels, wo
 
   claim takes_runs(before, after, touched, taken)
 
-  prove is_within(before, touched, word) by {
-    prove every k in 0..64 { has_bit(word, k) == open.has(point_in(touched, k)) }
-  }
-
   prove every p: Point {
     if touched.has(p) { not after.has(p) }
   } by {
@@ -130,9 +144,7 @@ pub proof fn runs_are_taken(before: Picture, after: Picture, touched: Pixels, wo
   prove every p: Point {
     if taken.has(p) { before.leads(touched.picture(), p) }
   } by {
-    unfold taken.has(p)
-    run_leads(before, touched, word, p.x % 64)
-    prove p == point_in(touched, p.x % 64)
+    runs_lead(before, touched, word, p)
   }
 
   prove every p: Point {
@@ -237,7 +249,7 @@ proof fn one_more(list: [Pixels], last: Pixels) {
   }
 }
 
-proof fn bit_of_widened(left: u64, word: u64, right: u64, k: Int) {
+pub proof fn bit_of_widened(left: u64, word: u64, right: u64, k: Int) {
   require 0 <= k < 64
   claim has_bit(widened(left, word, right), k)
     == (has_bit(word, k - 1)
