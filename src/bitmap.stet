@@ -19,7 +19,13 @@ pub fn Bitmap.row(self, y: Size) -> [u64] {
   @words.chunk(y, @words_per_row())
 }
 
-pub inline fn Bitmap.has(self, x: Size, y: Size) -> Bool { (@row(y)[x / 64] >> (x % 64)) & 1 == 1 }
+pub inline fn Bitmap.has(self, x: Size, y: Size) -> Bool {
+  claim result == @picture().has(Point { x, y })
+
+  word = @row(y)[x / 64]
+  prove word == @word(y, x / 64)
+  (word >> (x % 64)) & 1 == 1
+}
 
 // Overwrites the columns of words from `first` on, with the rows of `other` from `top` on.
 pub fn Bitmap.paste(edit self, first: Size, other: Bitmap, top: Size) {

@@ -20,6 +20,10 @@ pub proof fn lowest_bit32(word: u32) {
   }
 }
 
+pub proof fn first_of_run(word: u64, k: Int) {
+  claim has_bit(word & ~(word <<% 1), k) == (has_bit(word, k) and not has_bit(word, k - 1))
+}
+
 // How many of a word's bits are set below bit `k`.
 pub spec fn rank(word: u64, k: Int) -> Int {
   opaque

@@ -5,11 +5,15 @@
 // 1. Each strip, in parallel, keeps the ink that connects to a strong pixel or to a border.
 // 2. The pieces that reach a strip's border are joined across all the seams at once.
 // 3. Each strip, in parallel, erases the pieces that weren't joined to strong ink.
+part proofs/tracing
+
 import parallel
-import ./flood { Flood, Pixels }
+import ./bits
+import ./flood { Canvas, Flood, Pixels, any_has }
 import ./groups { Groups, Link }
 import ./marks { Marks }
 import ./page { Page, Strip }
+import ./picture { Picture, Point, are_neighbors }
 import ./runs { Run, runs_of, touching }
 import ./scan { Side }
 import ./spreading
@@ -27,66 +31,171 @@ data Start { x: u32, y: u32 }
 
 fn Start.pixel(self) -> Pixels { Pixels { y: @y, at: @x / 64, bits: u64(1) << (@x % 64) } }
 
-// A strip after the first step.
-pub type Traced { strip: Strip, borders: Borders }
+// A strip after the first step. `ink` and `strong` are the marks that it was traced from.
+pub type Traced {
+  strip: Strip,
+  borders: Borders,
+  pub readonly ink: ProofOnly<Picture>,
+  pub readonly strong: ProofOnly<Picture>,
+}
+  claim is_traced(@strip, @borders, Pieces { ink: @ink, strong: @strong, starts: @borders.starts })
 
 // Leaves the strong marks overwritten.
 pub fn trace(edit marks: Marks) -> Traced {
   require marks.ink.height > 0
+  claim result.ink == (old marks).all_ink() and result.strong == (old marks).strong.picture()
 
+  spec pieces = Pieces { ink: marks.all_ink(), strong: marks.strong.picture(), starts: [] }
   spreading.spread(edit marks)
-  borders = add_border_pieces(edit marks)
-  Traced { strip: Strip(marks.strong), borders }
+  proof strong_piece_is_first(pieces, marks)
+  borders = add_border_pieces(edit marks, proof_only(pieces))
+  strip = Strip(marks.strong)
+  proof same_pixels(pieces.with_starts(borders.starts), marks.strong.picture(), strip.picture())
+  prove every p: Point {
+    if pieces.ink.has(p) { 0 <= p.y < strip.size().0 }
+  }
+
+  prove is_traced(strip, borders, pieces.with_starts(borders.starts))
+  Traced { strip, borders, ink: proof_only(pieces.ink), strong: proof_only(pieces.strong) }
 }
 
 // `on_top` and `on_bottom` have the piece of the run that starts in each column.
 type Numbering { starts: List<Start>, on_top: List<u32>, on_bottom: List<u32> }
 
 // Floods each piece of ink that's on a border and hasn't been reached, and gives it a number.
-fn add_border_pieces(edit marks: Marks) -> Borders {
+fn add_border_pieces(edit marks: Marks, first: ProofOnly<Pieces>) -> Borders {
+  require marks.ink.height > 0
+  proved require first.starts == [] and are_flooded(first, marks)
+  claim marks.size() == (old marks).size()
+  claim are_flooded(first.with_starts(result.starts), marks)
+  claim is_border(result.top, first.with_starts(result.starts), 0)
+  claim is_border(result.bottom, first.with_starts(result.starts), marks.ink.height - 1)
+
   last = marks.ink.height - 1
   (top, bottom) = (runs_in(marks, 0), runs_in(marks, last))
   blank = List.filled(64 * marks.ink.words_per_row(), strong_piece)
   var numbering = Numbering { starts: [], on_top: blank, on_bottom: blank }
-  numbering.add_pieces(edit marks, 0, top)
-  numbering.add_pieces(edit marks, last, bottom)
-  Borders {
-    top: Border(top, numbering.on_top),
-    bottom: Border(bottom, numbering.on_bottom),
-    starts: take numbering.starts,
-  }
+  numbering.add_pieces(edit marks, 0, top, first)
+  numbering.add_pieces(edit marks, last, bottom, first)
+  spec pieces = first.with_starts(numbering.starts)
+  (above, below) = (Border(top, numbering.on_top), Border(bottom, numbering.on_bottom))
+  proof runs_are_in_pieces(above, numbering.on_top, pieces, marks.strong.picture(), 0)
+  proof runs_are_in_pieces(below, numbering.on_bottom, pieces, marks.strong.picture(), last)
+  Borders { top: above, bottom: below, starts: take numbering.starts }
 }
 
 fn runs_in(marks: Marks, y: Size) -> List<Run> {
+  require y < marks.ink.height
+  claim are_runs_in(result, marks.all_ink(), y)
+
   (ink, strong) = (marks.ink.row(y), marks.strong.row(y))
-  runs_of(List.filled_by(ink.size, at => ink[at] | strong[at]))
+  row = List.filled_by(ink.size, at => ink[at] | strong[at])
+  found = runs_of(row)
+  proof row_has_the_ink(row, marks, y)
+  proof runs_of_the_ink(found, row, marks.all_ink(), y)
+  found
 }
 
-simd fn Numbering.add_pieces(edit self, edit marks: Marks, y: Size, runs: [Run]) {
+simd fn Numbering.add_pieces(
+  edit self,
+  edit marks: Marks,
+  y: Size,
+  runs: [Run],
+  first: ProofOnly<Pieces>,
+) {
+  proved require are_runs_in(runs, first.ink, y) and is_numbered(self, first, marks)
+  claim is_numbered(self, first, marks) and marks.size() == (old marks).size()
+  claim marks.strong.picture().includes((old marks).strong.picture())
+  claim every run in runs { marks.strong.picture().has(Point { x: run.start, y }) }
+
   var flood = Flood()
-  for run in runs {
-    start = Start { x: run.start, y: u32(y) }
-    if marks.strong.has(run.start, y) { continue }
-    flood.run(edit marks, start.pixel())
-    @starts.push(start)
-    number_runs(flood.on_borders, 0, u32(@starts.size), edit @on_top)
-    number_runs(flood.on_borders, marks.ink.height - 1, u32(@starts.size), edit @on_bottom)
-  }
-}
+  for index, run in runs {
+    invariant is_numbered(self, first, marks) and marks.size() == (old marks).size()
+    invariant marks.strong.picture().includes((old marks).strong.picture())
+    invariant every k in 0..index { marks.strong.picture().has(Point { x: runs[k].start, y }) }
 
-// Notes `piece` at the start of each run that was taken from row `y`.
-inline fn number_runs(taken: [Pixels], y: Int, piece: u32, edit by_column: [u32]) {
-  for pixels in taken {
-    if pixels.y != y { continue }
-    var starts = pixels.bits & ~(pixels.bits <<% 1)
-    while starts != 0 {
-      by_column[64 * pixels.at + starts.trailing_zeros()] = piece
-      starts &= starts - 1
+    prove first.ink.has(Point { x: run.start, y })
+    if not marks.strong.has(run.start, y) {
+      @add_piece(edit marks, edit flood, Start { x: run.start, y: u32(y) }, first)
     }
   }
 }
 
+inline fn Numbering.add_piece(
+  edit self,
+  edit marks: Marks,
+  edit flood: Flood,
+  start: Start,
+  first: ProofOnly<Pieces>,
+) {
+  proved require is_numbered(self, first, marks) and marks.open().has(start.point())
+  claim is_numbered(self, first, marks) and marks.size() == (old marks).size()
+  claim marks.strong.picture().includes((old marks).strong.picture())
+  claim marks.strong.picture().has(start.point())
+
+  spec (before, last) = (first.with_starts(@starts), marks.ink.height - 1)
+  flood.run(edit marks, start.pixel())
+  @starts.push(start)
+  number_runs(flood.on_borders, 0, u32(@starts.size), edit @on_top)
+  number_runs(flood.on_borders, marks.ink.height - 1, u32(@starts.size), edit @on_bottom)
+  proof one_more_piece(before, start, old marks, marks)
+  proof one_more_noted(before, start, old marks, marks, flood.on_borders, 0, old @on_top, @on_top)
+  proof one_more_noted(
+    before,
+    start,
+    old marks,
+    marks,
+    flood.on_borders,
+    last,
+    old @on_bottom,
+    @on_bottom,
+  )
+}
+
+// Notes `piece` at the start of each run that was taken from row `y`.
+inline fn number_runs(taken: [Pixels], y: Int, piece: u32, edit by_column: [u32]) {
+  claim numbers_runs(taken, y, piece, old by_column, by_column)
+
+  for index, pixels in taken {
+    invariant numbers_runs(taken[..index], y, piece, old by_column, by_column)
+
+    spec before = by_column
+    if pixels.y == y { number_word(pixels, piece, edit by_column) }
+    proof one_more_word(taken, index, y, piece, old by_column, before, by_column)
+  }
+}
+
+inline fn number_word(pixels: Pixels, piece: u32, edit by_column: [u32]) {
+  spec firsts = pixels.bits & ~(pixels.bits <<% 1)
+  claim every x in 0..by_column.size {
+    by_column[x] == if has_bit(firsts, x - 64 * pixels.at) { piece } else { (old by_column)[x] }
+  }
+
+  var starts = pixels.bits & ~(pixels.bits <<% 1)
+  while starts != 0 {
+    invariant every k in 0..64 {
+      if has_bit(starts, k) { has_bit(firsts, k) }
+    }
+
+    invariant every x in 0..by_column.size {
+      by_column[x]
+        == if has_bit(firsts, x - 64 * pixels.at) and not has_bit(starts, x - 64 * pixels.at) {
+          piece
+        } else {
+          (old by_column)[x]
+        }
+    }
+
+    proof bits.lowest_bit(starts)
+    by_column[64 * pixels.at + starts.trailing_zeros()] = piece
+    starts &= starts - 1
+  }
+}
+
 fn Border.new(runs: [Run], by_column: [u32]) -> Border {
+  claim result.runs == runs and result.pieces.size == runs.size
+  claim every k, run in runs { by_column.get(run.start) == result.pieces[k] }
+
   Border { runs, pieces: runs.map(run => by_column[run.start]) }
 }
 

@@ -240,7 +240,7 @@ proof fn blank_has_none(pixels: Pixels) {
   }
 }
 
-proof fn one_more(list: [Pixels], last: Pixels) {
+pub proof fn one_more(list: [Pixels], last: Pixels) {
   claim every p: Point {
     any_has(list + [last], p) == (any_has(list, p) or last.has(p))
   } by {
