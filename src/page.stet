@@ -181,6 +181,10 @@ pub Strip is Canvas {
 pub data Page { width: Side, height: Size, strip_rows: Side, strips: List<Strip> }
   where strips.size == height.ceil_div(strip_rows)
 
+pub spec fn Page.picture(self) -> Picture {
+  picture.stacked(@strips.map(strip => strip.picture()), @strip_rows)
+}
+
 pub fn Page.words_per_row(self) -> Side { @width.ceil_div(64) }
 
 // Visits the row and the pixels of each stored word in column `at` of rows `top..bottom`, which may

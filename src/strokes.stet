@@ -5,7 +5,7 @@
 // 1. Each strip, in parallel, keeps the ink that connects to a strong pixel or to a border.
 // 2. The pieces that reach a strip's border are joined across all the seams at once.
 // 3. Each strip, in parallel, erases the pieces that weren't joined to strong ink.
-part proofs/tracing
+part proofs/tracing, proofs/joining
 
 import parallel
 import ./bits
@@ -199,10 +199,38 @@ fn Border.new(runs: [Run], by_column: [u32]) -> Border {
   Border { runs, pieces: runs.map(run => by_column[run.start]) }
 }
 
+// The marks of the whole page that some strips were traced from.
+pub spec fn all_ink(traced: [Traced], strip_rows: Int) -> Picture {
+  picture.stacked(traced.map(part => part.ink), strip_rows)
+}
+
+pub spec fn all_strong(traced: [Traced], strip_rows: Int) -> Picture {
+  picture.stacked(traced.map(part => part.strong), strip_rows)
+}
+
 // Returns the ink that's connected to a strong pixel in any strip, by sides or by corners.
 pub fn join(take traced: List<Traced>, width: Side, height: Size, strip_rows: Side) -> Page {
+  spec ink = all_ink(old traced, strip_rows)
+  spec strong = all_strong(old traced, strip_rows)
+  require every part in traced { part.strip.rows() <= strip_rows }
+  require every i in 0..traced.size - 1 { traced[i].strip.rows() == strip_rows }
+
+  // Faint ink is kept exactly when it connects to strong ink, however many strips it crosses.
+  claim every p: Point { result.picture().has(p) == ink.leads(strong, p) }
+
+  // No strong mark is lost, no stroke is cut short, and no paper turns black.
+  claim result.picture().includes(strong)
+  claim ink.is_uncut_by(result.picture())
+  claim ink.includes(result.picture())
+
+  spec parts = traced
   var strips = List<Strip>(), borders = List<Borders>(), first_pieces: List<u32> = [0]
-  for part in take traced {
+  for done, part in take traced {
+    invariant strips.size == done and borders.size == done and are_counted(first_pieces, borders)
+    invariant every i in 0..done {
+      strips[i] == parts[i].strip and borders[i] == parts[i].borders
+    }
+
     first_pieces.push(first_pieces[strips.size] + u32(part.borders.starts.size) + 1)
     strips.push(take part.strip)
     borders.push(take part.borders)
@@ -210,38 +238,105 @@ pub fn join(take traced: List<Traced>, width: Side, height: Size, strip_rows: Si
 
   is_kept = kept_pieces(borders, first_pieces)
   strips.parallel_each((index, edit strip) => {
-    erase_pieces(edit strip, borders[index].starts, is_kept[first_pieces[index]..])
+    invariant strips.size == parts.size
+    invariant every i in 0..index {
+      keeps(strips[i].picture(), parts[i].pieces(), is_kept, first_pieces[i])
+    }
+
+    invariant every i in index..parts.size { strips[i] == parts[i].strip }
+
+    erase_pieces(edit strip, borders[index].starts, is_kept, first_pieces[index])
   })
 
+  spec joined = Joined {
+    parts,
+    strip_rows,
+    borders,
+    first_pieces,
+    is_kept,
+    kept: strips.map(strip => strip.picture()),
+  }
+
+  proof page_is_right(joined)
   Page { width, height, strip_rows, strips }
 }
 
 // Says for each piece on the page whether it connects to strong ink. `first_pieces` has the
 // page-wide number of each strip's first piece, and then how many there are.
 fn kept_pieces(borders: [Borders], first_pieces: [u32]) -> List<Bool> {
-  links = parallel
-    .filled_by(max(borders.size - 1, 0), seam => {
-      above = borders[seam].bottom
-      below = borders[seam + 1].top
-      touching(above.runs, below.runs).map(pair => Link {
-        a: first_pieces[seam] + above.pieces[pair.a],
-        b: first_pieces[seam + 1] + below.pieces[pair.b],
-      })
-    })
-    .flatten()
+  proved require are_counted(first_pieces, borders)
+  claim is_least_choice(result, borders, first_pieces)
 
-  var seeds = List.filled(first_pieces[borders.size], false)
-  for first in first_pieces[..borders.size] { seeds[first + strong_piece] = true }
+  by_seam =
+    parallel.filled_by(max(borders.size - 1, 0), seam => links_at(seam, borders, first_pieces))
+  links = by_seam.flatten()
+  seeds = strong_pieces(first_pieces)
 
   // allow(slow-guard): one pass over the links costs little beside joining them.
-  Groups(u32(seeds.size), links).reached_from(seeds)
+  is_kept = Groups(u32(seeds.size), links).reached_from(seeds)
+  proof choice_is_least(is_kept, seeds, by_seam, borders, first_pieces)
+  is_kept
+}
+
+fn links_at(seam: Size, borders: [Borders], first_pieces: [u32]) -> List<Link> {
+  proved require are_counted(first_pieces, borders)
+  claim are_links_at(result, seam, borders, first_pieces)
+
+  above = borders[seam].bottom
+  below = borders[seam + 1].top
+  touching(above.runs, below.runs).map(pair => Link {
+    a: first_pieces[seam] + above.pieces[pair.a],
+    b: first_pieces[seam + 1] + below.pieces[pair.b],
+  })
+}
+
+fn strong_pieces(first_pieces: [u32]) -> List<Bool> {
+  require first_pieces.size > 0
+  claim are_strong_pieces(result, first_pieces)
+
+  count = first_pieces.size - 1
+  var seeds = List.filled(first_pieces[count], false)
+  for strip in 0..count {
+    invariant seeds.size == first_pieces[count]
+    invariant every i in 0..strip { is_flagged(seeds, first_pieces[i]) }
+    invariant every node in 0..seeds.size {
+      if seeds[node] {
+        any i in 0..strip { first_pieces[i] == node }
+      }
+    }
+
+    seeds[first_pieces[strip] + strong_piece] = true
+  }
+
+  seeds
 }
 
 // Floods each piece again, since to have stored their pixels would take more time and memory.
-simd fn erase_pieces(edit strip: Strip, starts: [Start], is_kept: [Bool]) {
+simd fn erase_pieces(edit strip: Strip, starts: [Start], is_kept: [Bool], first: u32) {
+  spec whole = (old strip).picture()
+  claim every pieces: Pieces {
+    if pieces.starts == starts and pieces.make_up(whole) {
+      keeps(strip.picture(), pieces, is_kept, first)
+    }
+  }
+
   var flood = Flood()
   for index, start in starts {
-    if not is_kept[index + 1] { flood.run(edit strip, start.pixel()) }
+    invariant every pieces: Pieces {
+      if pieces.starts == starts and pieces.make_up(whole) {
+        is_erased_up_to(index, strip.picture(), whole, pieces, is_kept, first)
+      }
+    }
+
+    spec before = strip.picture()
+    if not is_kept[Int(first) + index + 1] { flood.run(edit strip, start.pixel()) }
+    prove every pieces: Pieces {
+      if pieces.starts == starts and pieces.make_up(whole) {
+        is_erased_up_to(index + 1, strip.picture(), whole, pieces, is_kept, first)
+      }
+    } by {
+      one_more_erased(index, before, strip.picture(), whole, pieces, is_kept, first)
+    }
   }
 }
 
