@@ -30,3 +30,19 @@ test "the results are in order, though some workers are slower" {
 
   expect squares == List.filled_by(30, job => job * job)
 }
+
+test "workers that take turns in any order do each job once" (count: u8) {
+  simulate(only: [], () => {
+    jobs = map(
+      count % 24,
+      1,
+      () => 0,
+      (edit _state, job) => {
+        _ = tasks.sleep(Duration.from_ms(job * count % 7))
+        job
+      },
+    )
+
+    expect jobs == List.filled_by(count % 24, job => job)
+  })
+}
