@@ -14,6 +14,14 @@ import ./survey { Course, Survey }
 // What a core keeps from one strip to the next.
 type Worker { marker: Marker, marks: Marks, faint: Bitmap, buffer: List<u8> = [] }
 
+fn Worker.new(width: Side, height: Side, thresholds: Thresholds) -> Worker {
+  Worker {
+    marker: Marker(width, height, thresholds),
+    marks: Marks.blank(width, 0),
+    faint: Bitmap.blank(width, 0),
+  }
+}
+
 // There are notes only if the scan may have a backdrop.
 pub data Cleaned { page: Page, notes: Notes? }
 
@@ -42,15 +50,8 @@ pub fn clean(source: Source, thresholds: Thresholds, strip_rows: Side) -> Cleane
   strips = shares.map(
     height.ceil_div(strip_rows),
     thresholds.window / (2 * strip_rows),
-    () => Worker {
-      marker: Marker(width, height, thresholds),
-      marks: Marks.blank(width, 0),
-      faint: Bitmap.blank(width, 0),
-    },
-    (edit worker, strip) => {
-      worker.marks.resize(min(strip_rows, height - strip * strip_rows))
-      worker.clean_strip(source, strip * strip_rows, takes_notes)
-    },
+    () => Worker(width, height, thresholds),
+    (edit worker, strip) => worker.clean_strip(source, strip * strip_rows, strip_rows, takes_notes),
   )
 
   var traced = List<Traced>(), courses = List<Course>(), faint = List<Strip>()
@@ -72,7 +73,14 @@ pub fn clean(source: Source, thresholds: Thresholds, strip_rows: Side) -> Cleane
 
 type CleanStrip { traced: Traced, courses: List<Course>, faint: Strip? }
 
-fn Worker.clean_strip(edit self, source: Source, top: Size, takes_notes: Bool) -> CleanStrip {
+fn Worker.clean_strip(
+  edit self,
+  source: Source,
+  top: Size,
+  most_rows: Side,
+  takes_notes: Bool,
+) -> CleanStrip {
+  @marks.resize(min(most_rows, source.height - top))
   var courses = List<Course>()
   @marker.mark(
     top,

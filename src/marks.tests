@@ -17,7 +17,7 @@ fn marked(
   for index in 0..count {
     top = strip_rows * if is_upward { count - 1 - index } else { index }
     var part = Marks.blank(scan.width, min(strip_rows, scan.height - top))
-    marker.mark(top, edit part, (y, edit grays) => grays.copy_from(scan.row(y)), (_, _) => {})
+    marker.mark_rows(scan, top, edit part)
     start = top * part.ink.words_per_row()
     whole.ink.words[start..][..part.ink.words.size].copy_from(part.ink.words)
     whole.strong.words[start..][..part.ink.words.size].copy_from(part.strong.words)
@@ -121,4 +121,55 @@ test "on even paper, where the sieve's bounds are tightest, dots of every gray a
     scan_of(32 * 64, 40, (x, y) => if x % 32 == 19 and y == 19 { paper - x / 32 } else { paper })
   thresholds = Thresholds { window: 17, strong: 30, faint: 10 }
   expect marked(scan, thresholds) == plain_marks.mark(scan, thresholds)
+}
+
+// Fills `marks` from row `top` of the scan on.
+fn Marker.mark_rows(edit self, scan: Scan, top: Size, edit marks: Marks) {
+  @mark(top, edit marks, (y, edit grays) => grays.copy_from(scan.row(y)), (_, _) => {})
+}
+
+fn rows_of(bitmap: Bitmap, top: Size, count: Size) -> [u64] {
+  bitmap.words[top * bitmap.words_per_row()..][..count * bitmap.words_per_row()]
+}
+
+test "nothing that a marker has left from another scan changes a strip's marks" (seed: u32) {
+  var rng = random.new(seed)
+  (width, height) = (1 + rng.below(200), 9 + rng.below(120))
+  (scan, other) = (any_scan(edit rng, width, height), any_scan(edit rng, width, height))
+  thresholds = Thresholds { window: 3 + 2 * rng.below(30), strong: 30, faint: 10 }
+  expected = plain_marks.mark(scan, thresholds)
+  var marker = Marker(width, height, thresholds, 1 + rng.below(3))
+  for _ in 0..4 {
+    // Every table then holds the wrong numbers, and every old mark is set.
+    var leftover = Marks.blank(width, height)
+    marker.mark_rows(other, 0, edit leftover)
+    top = 8 * rng.below(height.ceil_div(8))
+    rows = min(8 + 8 * rng.below(4), height - top)
+    black = bitmap_where(width, rows, (_, _) => true)
+    var marks = Marks { ink: black, strong: black }
+    marker.mark_rows(scan, top, edit marks)
+    expect marks.ink.words == rows_of(expected.ink, top, rows)
+    expect marks.strong.words == rows_of(expected.strong, top, rows)
+  }
+}
+
+test "a pixel's marks stay the same, whatever is painted outside its window" (seed: u32) {
+  var rng = random.new(seed)
+  (width, height, radius) = (1 + rng.below(200), 1 + rng.below(100), 1 + rng.below(20))
+  (scan, stains) = (any_scan(edit rng, width, height), any_scan(edit rng, width, height))
+  (left, top) = (rng.below(width), rng.below(height))
+  (right, bottom) = (min(left + 1 + rng.below(20), width), min(top + 1 + rng.below(20), height))
+  stained = scan_of(width, height, (x, y) => {
+    is_seen = left - radius <= x < right + radius and top - radius <= y < bottom + radius
+    if is_seen { scan.row(y)[x] } else { stains.row(y)[x] }
+  })
+
+  thresholds = Thresholds { window: 2 * radius + 1, strong: 1 + rng.below(30), faint: 1 }
+  (before, after) = (marked(scan, thresholds), marked(stained, thresholds))
+  for y in top..bottom {
+    for x in left..right {
+      expect (after.ink.has(x, y), after.strong.has(x, y))
+        == (before.ink.has(x, y), before.strong.has(x, y))
+    }
+  }
 }

@@ -43,6 +43,7 @@ test "workers that take turns in any order do each job once" (count: u8) {
       },
     )
 
+    expect cores.count() > 1
     expect jobs == List.filled_by(count % 24, job => job)
   })
 }
