@@ -41,7 +41,7 @@ fn margin_for(thresholds: Thresholds) -> Size { (thresholds.window / 2 + 1).roun
 type PanelRow { ink: [u8; 512] = [0; 512], strong: [u8; 512] = [0; 512] }
 
 // Room for what's known about each group of a row that's in doubt.
-type Scratch { totals: List<(Lanes, Lanes)>, shades: List<Shades> }
+type Scratch { totals: List<(Lanes, Lanes)>, shades: List<Shades>, close: List<u16> }
 
 // A window stops at the scan's edge, so `per_column` has one over its width for each column.
 type Windows { thresholds: Thresholds, ring: Ring, sieve: Sieve, per_column: List<F32> }
@@ -70,6 +70,7 @@ pub fn Marker.new(
   scratch = Scratch {
     totals: List.filled(256, ([i32(0); 16], [i32(0); 16])),
     shades: List.filled(256, Shades {}),
+    close: List.filled(256, 0),
   }
 
   Marker { windows, panels: panels_for(0, width, panel_words), scratch }
@@ -241,6 +242,7 @@ simd fn Panel.settle(
   per_column = windows.per_column[@left..][..64 * @words]
   edit totals = scratch.totals[..256]
   edit shades = scratch.shades[..256]
+  edit close_pixels = scratch.close[..256]
 
   var sum = [i32(0); 16], square_sum = [i32(0); 16], next_x = -1
   each_group(doubts, (place, group) => {
@@ -265,10 +267,16 @@ simd fn Panel.settle(
     found = estimator.estimate(grays.chunk(group, 16), shades[place])
     marked.ink.store_le16(2 * Int(group), found.ink)
     marked.strong.store_le16(2 * Int(group), found.strong)
-    if found.is_close { close[group / 64] |= u64(1) << (group % 64) }
+    if found.close != 0 {
+      close[group / 64] |= u64(1) << (group % 64)
+      close_pixels[group] = found.close
+    }
   })
 
-  each_group(close, (_, group) => @judge_exactly(y, group, windows, edit marked))
+  each_group(
+    close,
+    (_, group) => @judge_exactly(y, group, close_pixels[group], windows, edit marked),
+  )
 }
 
 // Returns a bit for each of 32 groups, if a pixel there may be ink and isn't known to be strong.
@@ -283,12 +291,22 @@ inline fn PanelRow.doubts(self, block: Size) -> u32 {
   masks.bitmask_x32(k => unsure[k] != 0)
 }
 
-simd fn Panel.judge_exactly(self, y: Size, group: Size, windows: Windows, edit marked: PanelRow) {
+// Marks again those of a group's pixels that are `close`.
+simd fn Panel.judge_exactly(
+  self,
+  y: Size,
+  group: Size,
+  close: u16,
+  windows: Windows,
+  edit marked: PanelRow,
+) {
   (side, left) = (windows.thresholds.window, @left + 16 * group)
   first = margin_for(windows.thresholds) - side / 2 - 1 + 16 * group
   sums = @columns.sums[first..][..side + 16]
   squares = @columns.squares[first..][..side + 16]
-  var sum = 0, square_sum = 0, ink: u16 = 0, strong: u16 = 0
+  var sum = 0, square_sum = 0
+  var ink = marked.ink.load_le16(2 * group) & ~close
+  var strong = marked.strong.load_le16(2 * group) & ~close
   for at in 0..side {
     sum = sum +% Int(sums[at])
     square_sum = square_sum +% Int(squares[at])
@@ -298,8 +316,9 @@ simd fn Panel.judge_exactly(self, y: Size, group: Size, windows: Windows, edit m
   for k, gray in windows.ring.row(y)[left..][..(windows.ring.width - left).clamp(0, 16)] {
     sum += sums[side + k] - sums[k]
     square_sum += squares[side + k] - squares[k]
+    if (close >> k) & 1 == 0 { continue }
     area = rows * window_span(left + k, side / 2, windows.ring.width)
-    (is_ink, is_strong) = windows.thresholds.judge(F64(gray), F64(area), F64(sum), F64(square_sum))
+    (is_ink, is_strong) = windows.thresholds.judge(gray, area, sum, square_sum)
     ink |= u16(is_ink) << k
     strong |= u16(is_strong) << k
   }
