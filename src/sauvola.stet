@@ -34,12 +34,6 @@ inline fn is_ink(gray: u8, percent: Percent, area: Int, sum: Int, spread: Int) -
   excess < 0 or excess * excess < factor * factor * i128(spread)
 }
 
-// The gray that ink is darker than. A variance below zero counts as zero.
-pub inline fn threshold(mean: F32, variance: F32, k: F32) -> F32 {
-  deviation = (if variance > 0.0 { variance } else { 0.0 }).sqrt()
-  mean * deviation.mul_add(k / 128.0, 1.0 - k)
-}
-
 // The marks of 16 pixels. Those in `close` are too near a threshold to be trusted.
 pub data Estimate { ink: u16, strong: u16, close: u16 }
 

@@ -4,10 +4,11 @@
 // a cell's pixels contain one square of cells, and lie within another. The totals of those squares,
 // and the outer one's darkest and lightest gray, put bounds on each window's mean and variance.
 import masks
+import ./limits { Limiter, Sizes, SquareTotals }
 import ./ring { Ring }
 import ./sauvola { Thresholds }
 import ./scan { Side }
-import ./summed_area { pair_products, running_totals }
+import ./summed_area { Lanes, pair_products, running_totals }
 
 pub const cell_side = 8
 const cell_area = cell_side * cell_side
@@ -69,9 +70,19 @@ pub fn Sieve.new(width: Side, height: Side, thresholds: Thresholds) -> Sieve {
 }
 
 // How many cells each square reaches past its middle one.
-fn Sieve.outer_reach(self) -> Size { (@thresholds.window / 2).ceil_div(cell_side) }
+fn Sieve.outer_reach(self) -> Size {
+  // The window of every pixel in the middle cell lies within the square.
+  claim @thresholds.window / 2 <= cell_side * result
 
-fn Sieve.inner_reach(self) -> Size { (@thresholds.window / 2 + 1) / cell_side - 1 }
+  (@thresholds.window / 2).ceil_div(cell_side)
+}
+
+fn Sieve.inner_reach(self) -> Size {
+  // It lies within the window of every pixel in the middle cell.
+  claim cell_side * result + cell_side - 1 <= @thresholds.window / 2
+
+  (@thresholds.window / 2 + 1) / cell_side - 1
+}
 
 // Adds the cells whose top row is `top`. The first row can follow any other, since only the
 // differences between rows are used.
@@ -150,7 +161,7 @@ inline fn accumulate(above: [i32], edit cells: [i32]) {
 }
 
 // The squares of cells that lie between two rows of the tables.
-type Squares { above: read CellRow, below: read CellRow, first: Size, side: Size, area: F32 }
+type Squares { above: read CellRow, below: read CellRow, first: Size, side: Size }
 
 // Square 0 is around the first cell whose outer square is all on the scan.
 fn Sieve.squares_around(self, row: Size, reach: Size) -> Squares {
@@ -160,28 +171,24 @@ fn Sieve.squares_around(self, row: Size, reach: Size) -> Squares {
     below: @rows[(row + reach + 1) % @rows.size],
     first: @outer_reach() - reach,
     side,
-    area: F32(side * side * cell_area),
   }
 }
 
-// Returns the sums of 16 squares, and the sums of their squared differences from their own means.
-// The second is too low by at most the area.
-inline fn Squares.measure(self, at: Size) -> ([F32; 16], [F32; 16]) {
-  sums = @totals(@above.sums, @below.sums, at)
-  var spreads = @totals(@above.squares, @below.squares, at)
-  per_pixel = 1.0 / @area
-  for k in 0..16 {
-    spreads[k] = spreads[k] * F32(cell_area) - sums[k] * sums[k] * per_pixel
-  }
+fn Squares.area(self) -> Size { @side * @side * cell_area }
 
-  (sums, spreads)
+// The totals of the 16 squares from `at` on.
+inline fn Squares.measure(self, at: Size) -> SquareTotals {
+  SquareTotals {
+    sums: @totals(@above.sums, @below.sums, at),
+    squares: @totals(@above.squares, @below.squares, at),
+  }
 }
 
-inline fn Squares.totals(self, above: [i32], below: [i32], at: Size) -> [F32; 16] {
+inline fn Squares.totals(self, above: [i32], below: [i32], at: Size) -> Lanes {
   (upper, lower) = (above[@first + at..][..@side + 16], below[@first + at..][..@side + 16])
-  var totals = [F32(0); 16]
+  var totals = [i32(0); 16]
   for k in 0..16 {
-    totals[k] = F32(lower[@side + k] -% lower[k] -% upper[@side + k] +% upper[k])
+    totals[k] = lower[@side + k] -% lower[k] -% upper[@side + k] +% upper[k]
   }
 
   totals
@@ -203,39 +210,21 @@ pub fn Sieve.move_to(edit self, top: Size) {
   (@paper_from, @strong_below) = (paper_from, strong_below)
 }
 
-// These are far more than rounding can move a variance or a gray.
-const variance_slack: F32 = 0.5
-const gray_slack: F32 = 0.01
-
 simd fn Sieve.find_limits(self, row: Size, edit paper_from: [u8], edit strong_below: [u8]) {
   inner = @squares_around(row, @inner_reach())
   outer = @squares_around(row, @outer_reach())
   Extremes { darkest, lightest } = @extremes_around(row)
-  area = F32(@thresholds.window * @thresholds.window)
-  (per_pixel, rest) = (1.0 / area, area - inner.area)
-  (faint, strong) = (F32(@thresholds.faint) / 100.0, F32(@thresholds.strong) / 100.0)
+  limiter =
+    Limiter(Sizes { thresholds: @thresholds, inner_area: inner.area(), outer_area: outer.area() })
   for at in 0..@across - outer.side + 1 by 16 {
-    // Adding pixels to a set never lessens their squared differences from their mean.
-    (sums, least_spreads) = inner.measure(at)
-    (_, most_spreads) = outer.measure(at)
-    (low, high) = (darkest[at..at + 16], lightest[at..at + 16])
-    var paper = [F32(0); 16], ink = [F32(0); 16]
-    for k in 0..16 {
-      most_mean = F32(high[k]).mul_add(rest, sums[k]) * per_pixel
-      least_mean = F32(low[k]).mul_add(rest, sums[k]) * per_pixel
-      most_variance = (most_spreads[k] + outer.area).mul_add(per_pixel, variance_slack)
-      least_variance = least_spreads[k].mul_add(per_pixel, -variance_slack)
-      paper[k] = sauvola.threshold(most_mean, most_variance, faint) + (1.0 + gray_slack)
-      ink[k] = sauvola.threshold(least_mean, least_variance, strong) + (1.0 - gray_slack)
-    }
-
-    edit paper_limits = paper_from[at..at + 16]
-    edit strong_limits = strong_below[at..at + 16]
-    for k in 0..16 {
-      paper_limits[k] = min(u8(paper[k].to_int_clamped(0, 255)), high[k])
-    }
-
-    for k in 0..16 { strong_limits[k] = u8(ink[k].to_int_clamped(0, 255)) }
+    limiter.find(
+      inner.measure(at),
+      outer.measure(at),
+      darkest[at..at + 16],
+      lightest[at..at + 16],
+      edit paper_from[at..at + 16],
+      edit strong_below[at..at + 16],
+    )
   }
 }
 

@@ -18,3 +18,12 @@ test "away from the edges, grainy paper and a black stroke are settled" {
   sieve.sift(64, ring.row(64)[64..192], edit ink, edit strong)
   expect ink == strong and ink.load_le64(0) == 1 << 36 and ink.load_le64(8) == 0
 }
+
+test "the squares of every window that's sifted are of sizes that the limits were proved for" {
+  for window in 2 * cell_side - 1..=summed_area.max_side by 2 {
+    sieve = Sieve(1, 1, Thresholds { window, strong: 30, faint: 10 })
+    inner_area = (2 * sieve.inner_reach() + 1).pow(2) * cell_area
+    outer_area = (2 * sieve.outer_reach() + 1).pow(2) * cell_area
+    expect Sizes { thresholds: sieve.thresholds, inner_area, outer_area }.are_nested()
+  }
+}
