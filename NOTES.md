@@ -4,7 +4,7 @@
 - **Which file formats?** SPEC.md names none. The command reads binary PGM and PPM and writes PBM, which any imaging tool converts. Should it read TIFF or JPEG 2000 itself?
 - **Do pixels that meet at a corner connect?** Here they do, or a slanting hairline would fall apart.
 - **Is a line on a page of two columns one line or two?** Here it's one, which spans both.
-- **Is a dark stroke that touches the backdrop writing, or a nick in the leaf's edge?** If they're the same shade, the scan can't say. Here it's backdrop, unless it's thin and the edge is straight and level. README.md has the rule.
+- **Is a dark stroke that touches the backdrop writing, or a nick in the leaf's edge?** If they're the same shade, the scan can't say. Here it's backdrop, unless it's thin and the edge is straight and level. README.md has the rule. So rule 7 can fail for a leaf that's cropped through writing of the backdrop's own shade.
 - **Do the summed-area tables have to be built in full?** Here they're whole only for cells of 8 by 8 pixels. For single pixels, just the entries that a doubtful pixel needs are worked out. The marks are the same.
 
 ## Rules that must always hold

@@ -28,7 +28,9 @@ If the leaf lies on a dark backdrop, the lines are found on the leaf alone, as i
 **The rule.** A backdrop is a solid band of gray 64 or darker that runs along the scan's edge from a corner, and ends sharply at the leaf. It fills that edge, or borders the leaf for a quarter of the scan's longer side. It reaches straight in until it meets something lighter than itself, other than a speck of under 8 pixels.
 
 **Its limit.** The rule goes by shape and shade alone.
-- Ink or a stain that fits it is taken for backdrop, such as a black rule along a whole edge. So is a stroke that touches a backdrop and is about as dark, as far as it runs straight in, though thin strokes at a straight, level edge are spared. A sliver of ink that lies along the backdrop, one pixel thick, counts as the leaf's edge.
+- Ink or a stain that fits it is taken for backdrop, such as a black rule along a whole edge. So is a stroke that touches a backdrop and is about as dark, as far as it runs straight in, though thin strokes at a straight, level edge are spared.
+- A sliver of ink that lies along a level edge, one pixel thick, is spared too. But it counts as the leaf's edge if it's as dark as the backdrop, runs into the leaf's corner, or is on an edge that has slivers along a third of it.
+- So a leaf that's cropped through its writing can have other boxes on a backdrop than bare, usually by a pixel or a letter. Of 4,000 such drawn leaves, 270 did, and 6 of those had a line more or less.
 - A backdrop that doesn't fit it is read as part of the leaf, such as a small wedge in one corner, or one that fades in like a shadow. So is a ruler or a label that lies on the backdrop. A leaf that sits in the scan's very corner is missed if it's under a quarter of the scan both ways.
 
 ## How it works

@@ -179,8 +179,9 @@ fn View.backdrop_depths(edit self) -> List<u32> {
   var depths = List<u32>.filled(rays, 0)
   for (start, end) in [(0, first), (last, rays)] {
     band = @measure_band(start, end) else continue
-    for ray in start..end { depths[ray] = u32(@reach(ray, band)) }
-    spare_strokes(edit depths[start..end], @edge.span)
+    var reaches = List<Reach>()
+    for ray in start..end { reaches.push(@reach(ray, band)) }
+    depths[start..end].copy_from(spare_strokes(reaches, @edge.span))
   }
 
   depths
@@ -216,12 +217,15 @@ fn View.measure_band(edit self, start: Size, end: Size) -> Band? {
   if is_long and is_sharp { Band { limit, blur: @usual_blur(ends) } } else { none }
 }
 
-fn View.reach(edit self, ray: Int, band: Band) -> Size {
+// If `is_cut`, the last pixel is lighter than the backdrop, and was only taken for part of it.
+data Reach { depth: u32, is_cut: Bool }
+
+fn View.reach(edit self, ray: Int, band: Band) -> Reach {
   depth = min(@dark_depth(ray, band.limit) + band.blur, @edge.span)
 
   // The leaf's edge may cut through the next pixel, which is then partly backdrop.
   is_cut = depth + 1 < @edge.span and Int(@gray(ray, depth)) + sharp_rise <= @gray(ray, depth + 1)
-  if is_cut { depth + 1 } else { depth }
+  Reach { depth: u32(depth + Int(is_cut)), is_cut }
 }
 
 // Returns the lightest gray that belongs to a dark band, or none if the band isn't solid.
@@ -271,24 +275,44 @@ fn View.count_grays(self, probes: [Int], step: Side, thickness: Size) -> [Int; 2
 
 // Rays run on into a stroke that's as dark as the backdrop and touches it. If the leaf's edge is
 // plainly level, this stops them at that edge.
-fn spare_strokes(edit depths: [u32], span: Side) {
+fn spare_strokes(reaches: [Reach], span: Side) -> List<u32> {
+  var depths = reaches.map(reach => reach.depth)
   ends = depths.filter(depth => depth < span)
-  level = ends.min() else return
+  level = ends.min() else return depths
 
-  // An edge that's askew or ragged deepens a pixel at a time, and a notch is thicker than a stroke.
+  // An edge that's askew or ragged deepens a pixel at a time.
   at_level = ends.count(depth => depth == level)
   is_level = 3 * at_level >= ends.size and at_level > 2 * ends.count(depth => depth == level + 1)
-  has_notch = any at in speck_size..=ends.size {
-    ends[at - speck_size..at].all(depth => depth >= level + speck_size)
+  if not is_level { return depths }
+
+  var start = 0
+  while start < depths.size {
+    var end = start
+    while end < depths.size and level < depths[end] < span { end += 1 }
+    is_inside = start > 0 and depths[start - 1] == level and depths.get(end) == level
+    is_sliver = is_inside and reaches[start..end].any(reach => reach.is_cut)
+    spare_in_dent(edit depths[start..end], level, is_sliver)
+    start = end + 1
   }
 
-  if not is_level or has_notch { return }
+  depths
+}
 
-  // A long step of one pixel is the leaf lying very slightly askew.
-  is_step = depths.map(depth => depth == level + 1)
+// A dent is some neighboring rays that go deeper than the level.
+fn spare_in_dent(edit depths: [u32], level: u32, is_sliver: Bool) {
+  // A notch is thicker than a stroke.
+  is_notch = any at in speck_size..=depths.size {
+    depths[at - speck_size..at].all(depth => depth >= level + speck_size)
+  }
+
+  if is_notch { return }
+
+  // A long step of one pixel is the leaf lying very slightly askew, unless it's a sliver of ink.
+  is_step = depths.map(depth => depth == level + 1 and not is_sliver)
   for at, edit depth in depths {
-    is_askew = is_step[at] and is_in_long_run(at, is_step.size, near => is_step[near])
-    if depth < span and not is_askew { depth = level }
+    if not (is_step[at] and is_in_long_run(at, is_step.size, near => is_step[near])) {
+      depth = level
+    }
   }
 }
 

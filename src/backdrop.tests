@@ -128,3 +128,21 @@ test "at a level edge, the tip of a stroke that was trimmed off is on the leaf" 
   expect top_depths((x, y) => if y < 5 { 10 } else if y == 5 and 20 <= x < 24 { 50 } else { 200 })
     == List<u32>.filled(40, 5)
 }
+
+test "at a level edge, a sliver of ink that lies along the backdrop is on the leaf" {
+  expect top_depths((x, y) => if y < 5 { 10 } else if y == 5 and 10 <= x < 21 { 50 } else { 200 })
+    == List<u32>.filled(40, 5)
+}
+
+test "a long step of the backdrop's own shade isn't" {
+  expect top_depths((x, y) => if y < 5 or (y == 5 and 10 <= x < 21) { 10 } else { 200 })
+    == List.filled_by(40, x => if 10 <= x < 21 { u32(6) } else { 5 })
+}
+
+test "a notch or a blot in one place doesn't lose the strokes elsewhere on that edge" {
+  expect top_depths((x, y) => if y < 5 or (y < 15 and (5 <= x < 8 or 20 <= x < 28)) {
+    10
+  } else {
+    200
+  }) == List.filled_by(40, x => if 20 <= x < 28 { u32(15) } else { 5 })
+}
