@@ -1,7 +1,10 @@
 // Reads single pixels of a scan, when most are near the one before.
+part proofs/tiles
+
 import masks
+import ./picture { Picture, Point }
 import ./source { Source }
-import ./survey { Survey, Tile, tile_height, tile_width }
+import ./survey { LightRun, Survey, Tile, tile_height, tile_width }
 
 // Tiles that the survey didn't keep are read a few at a time, side by side. If that has to be done
 // very often, as on a speckled backdrop, they're read many at a time.
@@ -30,41 +33,121 @@ pub inline fn Tiles.gray(edit self, x: Size, y: Size) -> u8 {
 // True if a pixel of the tile is one of eight in a line that are all lighter than `limit`.
 pub fn Tiles.has_light_run(edit self, column: Size, course: Size, limit: u8) -> Bool {
   own = @lighter_than(limit, column, course)
-  if own.all(row => row == 0) { return false }
+  if is_blank(own) { return false }
   if own.any(row => has_eight_in_a_row(row)) { return true }
 
-  // A run that goes down has some rows of this tile, and the other rows of the one above or below.
-  (above, below) =
-    (@lighter_than(limit, column, course - 1), @lighter_than(limit, column, course + 1))
-  for first in 0..tile_height {
-    var upper = u64.max_value(), lower = u64.max_value()
-    for y in 0..tile_height {
-      upper &= if y > first { above[y] } else { own[y] }
-      lower &= if y >= first { own[y] } else { below[y] }
-    }
+  Neighborhood {
+    own,
+    above: @lighter_than(limit, column, course - 1),
+    below: @lighter_than(limit, column, course + 1),
+    left: @lighter_than(limit, column - 1, course),
+    right: @lighter_than(limit, column + 1, course),
+  }.has_light_run()
+}
 
-    if upper | lower != 0 { return true }
-  }
+// The light pixels of a tile, with a word for each row.
+type Rows = [u64; 8]
 
-  (left, right) =
-    (@lighter_than(limit, column - 1, course), @lighter_than(limit, column + 1, course))
-  any y in 0..tile_height {
-    crosses_in_a_run(left[y], own[y]) or crosses_in_a_run(own[y], right[y])
+// True if these are the `light` pixels of that tile.
+spec fn are_rows_of(rows: Rows, light: Picture, column: Int, course: Int) -> Bool {
+  every p: Point {
+    (x, y) = (p.x - tile_width * column, p.y - tile_height * course)
+    if light.has(p) and 0 <= x < tile_width and 0 <= y < tile_height { has_bit(rows[y], x) }
   }
 }
 
+// A run in some light pixels, which meets the tile in this column and course.
+spec data Sighting { light: Picture, run: LightRun, column: Int, course: Int }
+
+spec fn Sighting.is_in(self, own: Rows) -> Bool {
+  @run.is_in(@light)
+    and @run.meets_tile(@column, @course)
+    and are_rows_of(own, @light, @column, @course)
+}
+
+fn is_blank(own: Rows) -> Bool {
+  claim every seen: Sighting {
+    if seen.is_in(own) { not result }
+  } by {
+    run_has_a_pixel(seen, own)
+  }
+
+  own.all(row => row == 0)
+}
+
+// A tile and the four that share a side with it.
+type Neighborhood { own: Rows, above: Rows, below: Rows, left: Rows, right: Rows }
+
+spec fn Neighborhood.shows(self, seen: Sighting) -> Bool {
+  seen.is_in(@own)
+    and are_rows_of(@above, seen.light, seen.column, seen.course - 1)
+    and are_rows_of(@below, seen.light, seen.column, seen.course + 1)
+    and are_rows_of(@left, seen.light, seen.column - 1, seen.course)
+    and are_rows_of(@right, seen.light, seen.column + 1, seen.course)
+}
+
+fn Neighborhood.has_light_run(self) -> Bool {
+  // No tile that has a pixel of such a line is skipped.
+  claim every seen: Sighting {
+    if @shows(seen) { result }
+  } by {
+    run_is_found(self, seen)
+  }
+
+  (any first in 0..tile_height { @runs_down_from(first) != 0 })
+    or any y in 0..tile_height { @has_run_across(y) }
+}
+
+// The columns that are light from a row of the tile above, or from row `first` to the tile below.
+fn Neighborhood.runs_down_from(self, first: Size) -> u64 {
+  claim every x in 0..64 {
+    if (every y in 0..tile_height {
+      has_bit(if y > first { @above[y] } else { @own[y] }, x)
+    })
+        or every y in 0..tile_height {
+          has_bit(if y >= first { @own[y] } else { @below[y] }, x)
+        } {
+      has_bit(result, x)
+    }
+  }
+
+  var upper = u64.max_value(), lower = u64.max_value()
+  for y in 0..tile_height {
+    upper &= if y > first { @above[y] } else { @own[y] }
+    lower &= if y >= first { @own[y] } else { @below[y] }
+  }
+
+  upper | lower
+}
+
+fn Neighborhood.has_run_across(self, y: Size) -> Bool {
+  require y < tile_height
+
+  has_eight_in_a_row(@own[y])
+    or crosses_in_a_run(@left[y], @own[y])
+    or crosses_in_a_run(@own[y], @right[y])
+}
+
 fn has_eight_in_a_row(bits: u64) -> Bool {
+  claim every start in 0..57 {
+    if every k in 0..8 { has_bit(bits, start + k) } { result }
+  }
+
   twos = bits & (bits >> 1)
   fours = twos & (twos >> 2)
   fours & (fours >> 4) != 0
 }
 
 fn crosses_in_a_run(left: u64, right: u64) -> Bool {
+  claim every start in 57..64 {
+    if every k in 0..8 { has_bit(left, start + k) or has_bit(right, start + k - 64) } { result }
+  }
+
   has_eight_in_a_row((left >> 57) | ((right & 127) << 7))
 }
 
 // Returns a word for each of a tile's rows. A tile that's off the scan has no light pixels.
-simd fn Tiles.lighter_than(edit self, limit: u8, column: Int, course: Int) -> [u64; 8] {
+simd fn Tiles.lighter_than(edit self, limit: u8, column: Int, course: Int) -> Rows {
   var rows = [u64(0); 8]
   if 0 <= column * tile_width < @source.width and 0 <= course * tile_height < @source.height {
     @move_to(column, course)
