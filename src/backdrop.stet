@@ -5,6 +5,7 @@
 // straight in from each of the band's edge pixels, until it meets something lighter than the band.
 import cores
 import ./patch { Bounds, Patch }
+import ./picture { Point }
 import ./scan { Side }
 import ./source { Source }
 import ./survey { Survey, lightest_backdrop, probe_count, tile_height, tile_width }
@@ -23,6 +24,14 @@ const sharp_width = 4
 
 // How many pixels the backdrop reaches in from each edge, for each column or row.
 pub data Backdrop { top: List<u32>, bottom: List<u32>, left: List<u32>, right: List<u32> }
+  where top.size == bottom.size, left.size == right.size
+
+pub spec fn Backdrop.covers(self, p: Point) -> Bool {
+  (width, height) = (@top.size, @left.size)
+  0 <= p.x < width
+    and 0 <= p.y < height
+    and not (@top[p.x] <= p.y < height - @bottom[p.x] and @left[p.y] <= p.x < width - @right[p.y])
+}
 
 // False if every corner is plainly on the leaf, which takes only a few pixels to see.
 pub fn is_possible(scan: Source) -> Bool {

@@ -40,6 +40,22 @@ pub fn Bitmap.clear_columns(edit self, first: Size, count: Size) {
   for y in 0..@height { @words.chunk(y, stride)[first..][..count].fill(0) }
 }
 
+// Clears the pixels of word `at` of row `y` that aren't in `mask`.
+pub inline fn Bitmap.keep_only(edit self, y: Size, at: Size, mask: u64) {
+  require y < @height, at < @words_per_row()
+
+  claim @width == old @width and @height == old @height
+  claim every p: Point {
+    @picture().has(p)
+      == ((old self).picture().has(p) and (p.y != y or p.x / 64 != at or has_bit(mask, p.x % 64)))
+  }
+
+  spec before = self
+  @words[y * @words_per_row() + at] &= mask
+  proof one_word_changed(before, self, y, at)
+  prove @word(y, at) == before.word(y, at) & mask
+}
+
 // Word `at` of row `y`, which is blank if it's off the bitmap.
 pub spec fn Bitmap.word(self, y: Int, at: Int) -> u64 {
   opaque

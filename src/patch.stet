@@ -1,4 +1,5 @@
 // A rectangle of a scan, in memory.
+import ./picture { Point }
 import ./scan { Side }
 import ./source { Source }
 
@@ -13,6 +14,11 @@ pub fn Bounds.between(left: Int, top: Int, right: Int, bottom: Int) -> Bounds {
 pub fn Bounds.right(self) -> Size { @left + @width }
 
 pub fn Bounds.bottom(self) -> Size { @top + @height }
+
+// True if the pixel is inside, or no more than `margin` outside.
+pub spec fn Bounds.reaches(self, p: Point, margin: Int) -> Bool {
+  @left - margin <= p.x < @right() + margin and @top - margin <= p.y < @bottom() + margin
+}
 
 // Adds a margin on every side, as far as `limit` allows.
 pub fn Bounds.grown(self, margin: Size, limit: Bounds) -> Bounds {

@@ -6,12 +6,14 @@ import masks
 import ./backdrop { Backdrop }
 import ./marks { Marker, Marks }
 import ./patch { Bounds }
+import ./picture { Point }
 import ./sauvola { Thresholds }
 import ./source { Source }
 import ./survey { Survey }
 
 // A leaf lies within `bounds`, which is the smallest rectangle that holds it.
 pub data Leaf { scan: read Source, around: read Backdrop, bounds: Bounds, thresholds: Thresholds }
+  where bounds.right() <= around.top.size, bounds.bottom() <= around.left.size
 
 // What becomes of the whole scan's marks in a part of those bounds.
 pub type Fate = kept | cleared | replaced
@@ -24,7 +26,12 @@ const widest_part = 2048
 
 // Cuts the rows `top..bottom` of the scan into parts, from left to right.
 pub fn Leaf.parts_of_tier(self, top: Size, bottom: Size, survey: Survey) -> List<Part> {
-  (width, height, radius) = (@scan.width, @scan.height, @thresholds.window / 2)
+  require top < bottom <= @bounds.bottom()
+
+  claim fill_the_tier(result, @bounds.left, @bounds.right(), top, bottom)
+  claim every part in result { part.is_sound(@around, @thresholds.window / 2) }
+
+  (width, height, radius) = (@around.top.size, @around.left.size, @thresholds.window / 2)
   (above, below) = (max(top - radius, 0), min(bottom + radius, height))
   (first_seen, last_seen) =
     (least(@around.left[top..bottom]), width - least(@around.right[top..bottom]))
@@ -34,6 +41,9 @@ pub fn Leaf.parts_of_tier(self, top: Size, bottom: Size, survey: Survey) -> List
 
   var parts = List<Part>()
   for left in @bounds.left..@bounds.right() by 64 {
+    invariant fill_the_tier(parts, @bounds.left, min(left, @bounds.right()), top, bottom)
+    invariant every part in parts { part.is_sound(@around, radius) }
+
     right = min(left + 64, @bounds.right())
     (before, after) = (max(left - radius, 0), min(right + radius, width))
     is_covered = right <= first_seen
@@ -57,13 +67,37 @@ pub fn Leaf.parts_of_tier(self, top: Size, bottom: Size, survey: Survey) -> List
   parts
 }
 
+// The parts leave no gap, and don't overlap.
+spec fn fill_the_tier(parts: [Part], left: Int, right: Int, top: Int, bottom: Int) -> Bool {
+  (if parts.last() is some(last) { last.bounds.right() } else { left }) == right
+    and every index in 0..parts.size {
+      bounds = parts[index].bounds
+      bounds.left == (if index > 0 { parts[index - 1].bounds.right() } else { left })
+        and (bounds.left - left) % 64 == 0
+        and bounds.top == top
+        and bounds.bottom() == bottom
+    }
+}
+
+// Marks are wiped only from the backdrop, and kept only if their windows saw none of it.
+spec fn Part.is_sound(self, around: Backdrop, radius: Int) -> Bool {
+  every p: Point {
+    (@fate is not :cleared or not @bounds.reaches(p, 0) or around.covers(p))
+      and (@fate is not :kept or not @bounds.reaches(p, radius) or not around.covers(p))
+  }
+}
+
 simd fn least(depths: [u32]) -> Int {
+  claim every depth in depths { result <= depth }
+
   var found = u32.max_value()
   for depth in depths { found = min(found, depth) }
   found
 }
 
 simd fn most(depths: [u32]) -> Int {
+  claim every depth in depths { result >= depth }
+
   var found: u32 = 0
   for depth in depths { found = max(found, depth) }
   found
@@ -71,6 +105,14 @@ simd fn most(depths: [u32]) -> Int {
 
 // None of the marks is on the backdrop.
 pub fn Leaf.mark(self, part: Bounds) -> Marks {
+  claim if succeeds {
+    every p: Point {
+      if result.all_ink().has(p) {
+        not @around.covers(Point { x: part.left + p.x, y: part.top + p.y })
+      }
+    }
+  }
+
   radius = @thresholds.window / 2
   seen = part.grown(radius.round_up(marks.batch_rows), @bounds)
   patch = @around.painted_over(@scan, seen, radius)
@@ -90,32 +132,76 @@ pub fn Leaf.mark(self, part: Bounds) -> Marks {
     (_, _) => {},
   )
 
-  clear_backdrop(@around, part, edit marked.ink.words[..], edit marked.strong.words[..])
+  clear_backdrop(@around, part, edit marked)
   marked
 }
 
 // Some backdrop is still within the leaf's bounds if it's askew or ragged.
-simd fn clear_backdrop(around: Backdrop, part: Bounds, edit ink: [u64], edit strong: [u64]) {
+simd fn clear_backdrop(around: Backdrop, part: Bounds, edit marked: Marks) {
+  require marked.ink.width == part.width, marked.ink.height == part.height
+
+  claim is_cleared(around, part, old marked, marked, part.width.ceil_div(64), 0)
+
+  spec before = marked
   (width, height, stride) = (around.top.size, around.left.size, part.width.ceil_div(64))
   for at in 0..stride {
+    invariant is_cleared(around, part, before, marked, at, 0)
+
     left = part.left + 64 * at
+    count = min(part.right() - left, 64)
     var first_rows = [u32(0); 64], end_rows = [u32(0); 64]
-    for k in 0..min(part.right() - left, 64) {
+    for k in 0..count {
+      invariant every j in 0..64 {
+        if j < k {
+          left + j < width
+            and first_rows[j] == around.top[left + j]
+            and end_rows[j] == height - around.bottom[left + j]
+        } else {
+          end_rows[j] == 0
+        }
+      }
+
       (first_rows[k], end_rows[k]) = (around.top[left + k], u32(height - around.bottom[left + k]))
     }
 
     for row in 0..part.height {
+      invariant is_cleared(around, part, before, marked, at, row)
+
       y = u32(part.top + row)
       on_leaf = masks.bitmask_x64(k => (first_rows[k] <= y) & (y < end_rows[k]))
         & ~pixels_before(around.left[y] - left)
         & pixels_before(width - around.right[y] - left)
-      ink[row * stride + at] &= on_leaf
-      strong[row * stride + at] &= on_leaf
+      prove every k in 0..64 {
+        has_bit(on_leaf, k) == (k < count and not around.covers(Point { x: left + k, y }))
+      }
+
+      marked.ink.keep_only(row, at, on_leaf)
+      marked.strong.keep_only(row, at, on_leaf)
     }
+  }
+}
+
+// Up to row `row` of the column of words `at`, just the marks that are on the leaf are left.
+spec fn is_cleared(
+  around: Backdrop,
+  part: Bounds,
+  before: Marks,
+  after: Marks,
+  at: Int,
+  row: Int,
+) -> Bool {
+  after.ink.width == part.width and after.ink.height == part.height and every p: Point {
+    is_done = p.x / 64 < at or (p.x / 64 == at and p.y < row)
+    stays = not is_done
+      or (p.x < part.width and not around.covers(Point { x: part.left + p.x, y: part.top + p.y }))
+    after.ink.picture().has(p) == (before.ink.picture().has(p) and stays)
+      and after.strong.picture().has(p) == (before.strong.picture().has(p) and stays)
   }
 }
 
 // The pixels of a word that are left of column `x`, which may be outside it.
 inline fn pixels_before(x: Int) -> u64 {
+  claim every k in 0..64 { has_bit(result, k) == (k < x) }
+
   if x >= 64 { u64.max_value() } else { (u64(1) << max(x, 0)) - 1 }
 }
