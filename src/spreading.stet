@@ -89,13 +89,14 @@ inline fn sweep(beside: [u64], ink: [u64], edit reached: [u64]) {
     invariant every i in 8 * block + 1..reached.size { reached[i] == (old reached)[i] }
 
     at = 8 * block + 1
-    var touched = [u64(0); 8], open = [u64(0); 8]
+    var touched = [u64(0); 8], open = [u64(0); 8], met = [u64(0); 8]
     for k in 0..8 {
       touched[k] = widened(beside[at + k - 1], beside[at + k], beside[at + k + 1])
     }
 
     for k in 0..8 { open[k] = ink[at + k] & ~reached[at + k] }
-    if nonzero_words(k => touched[k] & open[k]) == 0 { continue }
+    for k in 0..8 { met[k] = touched[k] & open[k] }
+    if nonzero_words(met) == 0 { continue }
     for k in 0..8 { reached[at + k] |= runs_with(touched[k], open[k]) }
   }
 }
@@ -114,22 +115,24 @@ inline fn unfinished_from(first: Size, stride: Size, ink: [u64], reached: [u64])
   level = reached[first - 1..][..10]
   below = reached[first + stride - 1..][..10]
   open = ink[first..][..8]
-  nonzero_words(
-    k => open[k]
+  var met = [u64(0); 8]
+  for k in 0..8 {
+    met[k] = open[k]
       & ~level[k + 1]
       & widened(
         above[k] | level[k] | below[k],
         above[k + 1] | level[k + 1] | below[k + 1],
         above[k + 2] | level[k + 2] | below[k + 2],
       )
-  )
+  }
+
+  nonzero_words(met)
 }
 
-inline fn nonzero_words(word_at: fn(Int) -> u64) -> u32 {
-  claim every k in 0..8 { has_bit32(result, k) == (word_at(k) != 0) }
+inline fn nonzero_words(words: [u64; 8]) -> u32 {
+  claim every k in 0..8 { has_bit32(result, k) == (words[k] != 0) }
 
-  var words = [u64(0); 8], found: u32 = 0
-  for k in 0..8 { words[k] = word_at(k) }
+  var found: u32 = 0
   for k in 0..8 {
     found |= if words[k] != 0 { u32(1) << k } else { 0 }
   }
