@@ -31,7 +31,7 @@ pub spec fn are_totals_of(square: Totals, area: Int, sum: i32, squares: i32) -> 
     and 0 <= square.squares - square_unit * squares <= area
 }
 
-// True if lane `k` is given this nest's totals, and bounds on its grays.
+// True if one lane is given this nest's totals, and bounds on its grays.
 pub spec fn Sizes.describe(
   self,
   nest: Nest,
