@@ -23,7 +23,6 @@ pub inline fn Bitmap.has(self, x: Size, y: Size) -> Bool {
   claim result == @picture().has(Point { x, y })
 
   word = @row(y)[x / 64]
-  prove word == @word(y, x / 64)
   (word >> (x % 64)) & 1 == 1
 }
 
@@ -50,10 +49,7 @@ pub inline fn Bitmap.keep_only(edit self, y: Size, at: Size, mask: u64) {
       == ((old self).picture().has(p) and (p.y != y or p.x / 64 != at or has_bit(mask, p.x % 64)))
   }
 
-  spec before = self
   @words[y * @words_per_row() + at] &= mask
-  proof one_word_changed(before, self, y, at)
-  prove @word(y, at) == before.word(y, at) & mask
 }
 
 // Word `at` of row `y`, which is blank if it's off the bitmap.
@@ -78,18 +74,4 @@ pub spec fn Bitmap.picture(self) -> Picture {
   }
 
   picture_where(64 * @words_per_row(), @height, p => has_bit(@word(p.y, p.x / 64), p.x % 64))
-}
-
-pub proof fn one_word_changed(before: Bitmap, after: Bitmap, y: Int, at: Int) {
-  spec index = y * before.words_per_row() + at
-
-  require after.width == before.width, after.height == before.height
-  require 0 <= y < before.height, 0 <= at < before.words_per_row()
-  require every i in 0..before.words.size { i == index or after.words[i] == before.words[i] }
-
-  claim every row: Int {
-    every column: Int {
-      (row == y and column == at) or after.word(row, column) == before.word(row, column)
-    }
-  }
 }

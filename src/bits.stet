@@ -20,10 +20,6 @@ pub proof fn lowest_bit32(word: u32) {
   }
 }
 
-pub proof fn first_of_run(word: u64, k: Int) {
-  claim has_bit(word & ~(word <<% 1), k) == (has_bit(word, k) and not has_bit(word, k - 1))
-}
-
 // How many of a word's bits are set below bit `k`.
 pub spec fn rank(word: u64, k: Int) -> Int {
   opaque
@@ -46,9 +42,6 @@ pub proof fn rank_at_ends(word: u64) {
 pub proof fn rank_step(word: u64, k: Int) {
   require 0 <= k < 64
   claim rank(word, k + 1) == rank(word, k) + Int(has_bit(word, k))
-
-  unfold rank(word, k)
-  unfold rank(word, k + 1)
 }
 
 pub proof fn rank_skips(word: u64, from: Int, to: Int) {

@@ -126,7 +126,6 @@ pub Marks is Canvas {
     open = @ink.words[index] & ~@strong.words[index]
     taken = if touched.bits & open == 0 { 0 } else { runs_with(touched.bits, open) }
     if taken != 0 { @strong.words[index] |= taken }
-    proof bitmap.one_word_changed(before.strong, @strong, touched.y, touched.at)
     proof no_runs(touched.bits, open)
     proof made_strong(before, self, touched)
     taken

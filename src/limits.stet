@@ -125,11 +125,6 @@ pub inline fn Limiter.find(
 
   var paper = [F32(0); 16], ink = [F32(0); 16]
   for k in 0..16 {
-    invariant every i in 0..k {
-      identical(paper[i], @paper_limit(inner.sums[i], outer.lane(i), high[i]))
-        and identical(ink[i], @strong_limit(inner.lane(i), low[i]))
-    }
-
     paper[k] = @paper_limit(inner.sums[k], outer.lane(k), high[k])
     ink[k] = @strong_limit(inner.lane(k), low[k])
   }

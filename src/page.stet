@@ -41,10 +41,8 @@ pub simd fn Strip.new(bitmap: Bitmap) -> Strip {
   var words = List<u64>.filled(inked.sum(rows => rows.count_ones()), 0)
   for tier in 0..bitmap.height.ceil_div(stack_rows) {
     invariant starts.size == inked.size and 0 <= count <= words.size
-    invariant are_stored(bitmap, inked, starts, words, tier * stride, count)
 
     for at in 0..stride {
-      invariant starts.size == inked.size and 0 <= count <= words.size
       invariant are_stored(bitmap, inked, starts, words, tier * stride + at, count)
 
       stack = tier * stride + at
@@ -68,12 +66,7 @@ inline fn inked_words(bitmap: Bitmap) -> List<u64> {
   stride = bitmap.words_per_row()
   var inked = List<u64>.filled(bitmap.height.ceil_div(stack_rows) * stride, 0)
   for y in 0..bitmap.height {
-    invariant inked.size == bitmap.height.ceil_div(stack_rows) * stride
-      and are_noted(bitmap, inked, y)
-
-    spec before = inked
     note_row(bitmap.row(y)[..stride], y, edit inked.chunk(y / stack_rows, stride))
-    proof one_row_noted(bitmap, before, inked, y)
   }
 
   inked
@@ -117,7 +110,6 @@ inline fn store_stack(
       and count == start + rank(inked, done)
       and start <= count <= words.size
     invariant every row in 0..64 { has_bit(rows, row) == (row >= done and has_bit(inked, row)) }
-    invariant every i in 0..start { words[i] == (old words)[i] }
     invariant every row in 0..done {
       if has_bit(inked, row) {
         holds(words, start + rank(inked, row), bitmap.word(tier * stack_rows + row, at))
@@ -130,9 +122,7 @@ inline fn store_stack(
     proof bits.rank_grows(inked)
     proof bits.rank_step(inked, next)
     words[count] = source[rows.trailing_zeros() * stride + at]
-    prove words[count] == bitmap.word(tier * stack_rows + next, at) by {
-      unfold bitmap.word(tier * stack_rows + next, at)
-    }
+    prove words[count] == bitmap.word(tier * stack_rows + next, at)
 
     count += 1
     rows &= rows - 1

@@ -171,10 +171,6 @@ simd fn clear_backdrop(around: Backdrop, part: Bounds, edit marked: Marks) {
       on_leaf = masks.bitmask_x64(k => (first_rows[k] <= y) & (y < end_rows[k]))
         & ~pixels_before(around.left[y] - left)
         & pixels_before(width - around.right[y] - left)
-      prove every k in 0..64 {
-        has_bit(on_leaf, k) == (k < count and not around.covers(Point { x: left + k, y }))
-      }
-
       marked.ink.keep_only(row, at, on_leaf)
       marked.strong.keep_only(row, at, on_leaf)
     }

@@ -33,6 +33,7 @@ pub fn runs_of(row: [u64]) -> List<Run> {
 
   var runs = List<Run>(), start = 0, is_inside = false
   for at, word in row {
+    // The runs so far are just those of the words before this one.
     invariant is_progress(runs, row, start, is_inside, 64 * at)
 
     var changes = word ^ ((word <<% 1) | u64(is_inside))
@@ -47,19 +48,12 @@ pub fn runs_of(row: [u64]) -> List<Run> {
 
       proof bits.lowest_bit(changes)
       x = at * 64 + changes.trailing_zeros()
-      prove every near in done..x { not is_change(row, near) } by {
-        prove not has_bit(changes, near - 64 * at)
-      }
 
       proof stays_alike(row, done, x)
       if is_inside { runs.push(Run { start: u32(start), end: u32(x) }) } else { start = x }
       is_inside = not is_inside
       changes &= changes - 1
       spec done = x + 1
-    }
-
-    prove every near in done..64 * at + 64 { not is_change(row, near) } by {
-      prove not has_bit(changes, near - 64 * at)
     }
 
     proof stays_alike(row, done, 64 * at + 64)

@@ -78,7 +78,6 @@ pub fn Format.convert(self, bytes: [u8], edit grays: [u8]) -> Bool {
 
   if @is_gray() {
     grays.copy_from(bytes)
-    proof gray_is_kept(bytes)
     return true
   }
 
@@ -88,10 +87,8 @@ pub fn Format.convert(self, bytes: [u8], edit grays: [u8]) -> Bool {
     else => 0
   }
 
-  spec converted = grays
   is_valid = @convert_any(bytes[done * @pixel_bytes()..], edit grays[done..])
   proof if done > 0 { rest_follows(bytes, done, @white) }
-  prove every pixel in 0..done { grays[pixel] == converted[pixel] }
   is_valid
 }
 
@@ -111,24 +108,11 @@ simd fn Format.convert_any(self, bytes: [u8], edit grays: [u8]) -> Bool {
     brightest = max(brightest, sample)
   }
 
-  prove every index in 0..samples.size {
-    (samples[index] <= @white) == (sample_at(bytes, index, @white) <= @white)
-  }
-
   if brightest > @white { return false }
 
   shades = if @is_color { brightness_of(samples) } else { samples }
-  prove every pixel in 0..grays.size {
-    level_of(shades[pixel], @white) == gray_at(bytes, pixel, @is_color, @white)
-  } by {
-    unfold gray_at(bytes, pixel, @is_color, @white)
-  }
 
-  for at, shade in shades {
-    invariant every i in 0..at { grays[i] == gray_at(bytes, i, @is_color, @white) }
-
-    grays[at] = @gray_by_sample[shade]
-  }
+  for at, shade in shades { grays[at] = @gray_by_sample[shade] }
 
   true
 }
@@ -172,8 +156,6 @@ simd fn convert_color(bytes: [u8], edit grays: [u8]) -> Size {
 
   blocks = max(grays.size / 16 - 1, 0)
   for block in 0..blocks {
-    invariant every pixel in 0..16 * block { grays[pixel] == gray_at(bytes, pixel, true, 255) }
-
     var loaded = [u8(0); 64]
     for k in 0..64 { loaded[k] = bytes[48 * block + k] }
     mixed = mix_colors(loaded)
@@ -206,8 +188,6 @@ simd fn convert_deep_color(bytes: [u8], edit grays: [u8]) -> Size {
 
   blocks = max(grays.size / 16 - 1, 0)
   for block in 0..blocks {
-    invariant every pixel in 0..16 * block { grays[pixel] == gray_at(bytes, pixel, true, 65_535) }
-
     var loaded = [u8(0); 128]
     for k in 0..128 { loaded[k] = bytes[96 * block + k] }
     mixed = mix_deep_colors(loaded)

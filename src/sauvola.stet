@@ -124,10 +124,6 @@ pub inline fn Estimator.shades(self, per_column: [F32], sums: Lanes, squares: La
 
   var means = [F32(0); 16], deviations = [F32(0); 16]
   for k in 0..16 {
-    invariant every i in 0..k {
-      identical((means[i], deviations[i]), @shade(per_column[i], sums[i], squares[i]))
-    }
-
     (means[k], deviations[k]) = @shade(per_column[k], sums[k], squares[k])
   }
 
@@ -165,15 +161,6 @@ pub inline fn Estimator.estimate(self, grays: [u8], shades: Shades) -> Estimate 
 
   var over_faint = [F32(0); 16], over_strong = [F32(0); 16], error = [F32(0); 16]
   for k in 0..16 {
-    invariant every i in 0..k {
-      identical(over_faint[i], over(grays[i], shades.means[i], shades.deviations[i], @faint))
-        and identical(
-          over_strong[i],
-          over(grays[i], shades.means[i], shades.deviations[i], @strong),
-        )
-        and identical(error[i], error_of(shades.means[i], shades.deviations[i]))
-    }
-
     (mean, deviation) = (shades.means[k], shades.deviations[k])
     over_faint[k] = over(grays[k], mean, deviation, @faint)
     over_strong[k] = over(grays[k], mean, deviation, @strong)

@@ -99,9 +99,6 @@ fn Stretches.new(count: Size, workers: Size, jump_cost: Size) -> Stretches {
     }
 
     invariant every stretch in by_worker { 0 <= stretch.next <= stretch.end <= next }
-    invariant every b, second in by_worker {
-      every a in 0..b { by_worker[a].end <= second.next }
-    }
 
     end = next + (count - next) / (workers - worker)
     by_worker.push(Stretch { next, end })

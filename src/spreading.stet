@@ -17,16 +17,13 @@ pub simd fn spread(edit marks: Marks) {
   // A sweep down and a sweep up reach nearly all of it.
   (rows, stride) = (marks.ink.height, marks.ink.words_per_row())
   for y in 1..rows {
+    // A sweep may miss some ink, but all that it reaches is connected.
     invariant is_spread_from(old marks, marks)
 
     sweep_row(edit marks, y - 1, y, proof_only(old marks))
   }
 
-  for y in reverse 1..rows {
-    invariant is_spread_from(old marks, marks)
-
-    sweep_row(edit marks, y, y - 1, proof_only(old marks))
-  }
+  for y in reverse 1..rows { sweep_row(edit marks, y, y - 1, proof_only(old marks)) }
 
   // Floods do the rest, so that the work doesn't depend on how the strokes wind.
   var flood = Flood()
@@ -85,7 +82,6 @@ inline fn sweep(beside: [u64], ink: [u64], edit reached: [u64]) {
   claim every at in 0..reached.size { is_swept(beside, ink, old reached, at, reached[at]) }
 
   for block in 0..(reached.size - 2) / 8 {
-    invariant every i in 0..reached.size { is_swept(beside, ink, old reached, i, reached[i]) }
     invariant every i in 8 * block + 1..reached.size { reached[i] == (old reached)[i] }
 
     at = 8 * block + 1

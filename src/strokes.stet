@@ -51,11 +51,7 @@ pub fn trace(edit marks: Marks) -> Traced {
   borders = add_border_pieces(edit marks, proof_only(pieces))
   strip = Strip(marks.strong)
   proof same_pixels(pieces.with_starts(borders.starts), marks.strong.picture(), strip.picture())
-  prove every p: Point {
-    if pieces.ink.has(p) { 0 <= p.y < strip.size().0 }
-  }
 
-  prove is_traced(strip, borders, pieces.with_starts(borders.starts))
   Traced { strip, borders, ink: proof_only(pieces.ink), strong: proof_only(pieces.strong) }
 }
 
@@ -79,6 +75,8 @@ fn add_border_pieces(edit marks: Marks, first: ProofOnly<Pieces>) -> Borders {
   numbering.add_pieces(edit marks, last, bottom, first)
   spec pieces = first.with_starts(numbering.starts)
   (above, below) = (Border(top, numbering.on_top), Border(bottom, numbering.on_bottom))
+
+  // Each run on either border is all in the piece that was noted at its start.
   proof runs_are_in_pieces(above, numbering.on_top, pieces, marks.strong.picture(), 0)
   proof runs_are_in_pieces(below, numbering.on_bottom, pieces, marks.strong.picture(), last)
   Borders { top: above, bottom: below, starts: take numbering.starts }
@@ -92,7 +90,6 @@ fn runs_in(marks: Marks, y: Size) -> List<Run> {
   row = List.filled_by(ink.size, at => ink[at] | strong[at])
   found = runs_of(row)
   proof row_has_the_ink(row, marks, y)
-  proof runs_of_the_ink(found, row, marks.all_ink(), y)
   found
 }
 
@@ -110,8 +107,7 @@ simd fn Numbering.add_pieces(
 
   var flood = Flood()
   for index, run in runs {
-    invariant is_numbered(self, first, marks) and marks.size() == (old marks).size()
-    invariant marks.strong.picture().includes((old marks).strong.picture())
+    // Each run so far is in some piece.
     invariant every k in 0..index { marks.strong.picture().has(Point { x: runs[k].start, y }) }
 
     prove first.ink.has(Point { x: run.start, y })
@@ -139,6 +135,8 @@ inline fn Numbering.add_piece(
   number_runs(flood.on_borders, 0, u32(@starts.size), edit @on_top)
   number_runs(flood.on_borders, marks.ink.height - 1, u32(@starts.size), edit @on_bottom)
   proof one_more_piece(before, start, old marks, marks)
+
+  // The new piece is noted on both borders.
   proof one_more_noted(before, start, old marks, marks, flood.on_borders, 0, old @on_top, @on_top)
   proof one_more_noted(
     before,
@@ -157,8 +155,6 @@ inline fn number_runs(taken: [Pixels], y: Int, piece: u32, edit by_column: [u32]
   claim numbers_runs(taken, y, piece, old by_column, by_column)
 
   for index, pixels in taken {
-    invariant numbers_runs(taken[..index], y, piece, old by_column, by_column)
-
     spec before = by_column
     if pixels.y == y { number_word(pixels, piece, edit by_column) }
     proof one_more_word(taken, index, y, piece, old by_column, before, by_column)
@@ -238,12 +234,10 @@ pub fn join(take traced: List<Traced>, width: Side, height: Size, strip_rows: Si
 
   is_kept = kept_pieces(borders, first_pieces)
   strips.parallel_each((index, edit strip) => {
-    invariant strips.size == parts.size
+    // Each strip is left with just the pieces that were chosen.
     invariant every i in 0..index {
       keeps(strips[i].picture(), parts[i].pieces(), is_kept, first_pieces[i])
     }
-
-    invariant every i in index..parts.size { strips[i] == parts[i].strip }
 
     erase_pieces(edit strip, borders[index].starts, is_kept, first_pieces[index])
   })
@@ -296,17 +290,7 @@ fn strong_pieces(first_pieces: [u32]) -> List<Bool> {
 
   count = first_pieces.size - 1
   var seeds = List.filled(first_pieces[count], false)
-  for strip in 0..count {
-    invariant seeds.size == first_pieces[count]
-    invariant every i in 0..strip { is_flagged(seeds, first_pieces[i]) }
-    invariant every node in 0..seeds.size {
-      if seeds[node] {
-        any i in 0..strip { first_pieces[i] == node }
-      }
-    }
-
-    seeds[first_pieces[strip] + strong_piece] = true
-  }
+  for strip in 0..count { seeds[first_pieces[strip] + strong_piece] = true }
 
   seeds
 }

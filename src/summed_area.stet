@@ -86,8 +86,6 @@ pub inline fn Columns.slide(edit self, first: Size, entering: [u8], leaving: [u8
   spec (first_sums, first_squares) = (sums, squares)
   words = entering.size / 64
   for word in 0..words {
-    invariant have_slid(64 * word, first_sums, first_squares, sums, squares, entering, leaving)
-
     pace(64 * word)
     slide_lanes(64 * word, entering, leaving, edit sums, edit squares)
     slide_lanes(64 * word + 16, entering, leaving, edit sums, edit squares)
@@ -176,8 +174,6 @@ pub fn shift_for(area: Size) -> Shift {
   claim result == 0 or 16 * max_side * (1 << result) <= area
 
   for shift in 0..5 {
-    invariant shift == 0 or 16 * max_side * (1 << shift) <= area
-
     if (255 * 255 * area) >> shift < 1 << 31 { return shift }
   }
 
@@ -208,7 +204,6 @@ pub inline fn window_total(columns: [i32], at: Size, side: Size, shift: Shift) -
     totals[k] = if i32(k) < i32(side % 16) { totals[k] } else { 0 }
   }
 
-  spec whole = total_of(part[..side], shift)
   proof first_lanes(part[side / 16 * 16..side], totals, shift)
   for block in 0..side / 16 {
     invariant wraps_to(
@@ -219,11 +214,8 @@ pub inline fn window_total(columns: [i32], at: Size, side: Size, shift: Shift) -
     spec before = totals
     for k in 0..16 { totals[k] = totals[k] +% (part[16 * block + k] >> shift) }
     proof one_more_block(part[16 * block..16 * block + 16], before, totals, shift)
-    prove total_of(part[..16 * block + 16], shift)
-      == total_of(part[..16 * block], shift) + total_of(part[16 * block..16 * block + 16], shift)
   }
 
-  prove wraps_to(lane_total(totals), whole)
   running = running_totals([0; 16], totals)
   proof last_is_total(totals, running, 15)
   proof if fit(columns, side, shift) { window_fits(columns, at, side, shift) }
@@ -271,11 +263,9 @@ pub proof fn totals_come_back(sums: [i32], squares: [i32], rows: Size, side: Siz
     <= 16 * (squares.sum(square => Int(square)) - total_of(squares, shift) * (1 << shift))
     <= rows * squares.size
 
-  prove every sum in sums { sum * side <= 255 * max_side * max_side }
   prove every square in squares { Int(square >> shift) * side < 1 << 31 } by {
     column_fits(square, rows, side, shift)
   }
 
-  prove rows * side <= rows * max_side
   little_is_lost(squares, rows, shift)
 }

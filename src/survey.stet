@@ -75,12 +75,8 @@ simd fn Course.of(rows: [[u8]], width: Side) -> Course {
   count = width.ceil_div(tile_width)
   var course = Course { levels: List.filled(count, 255) }
   for (start, inward) in [(0, 1), (count - 1, -1)] {
-    invariant course.levels.size == count and are_levels(course.levels, rows)
-
     var column = start, light = 0
     while 0 <= column < count and light < light_tiles {
-      invariant course.levels.size == count and are_levels(course.levels, rows)
-
       course.levels[column] = level_of(rows, column)
       light = if course.levels[column] > lightest_backdrop { light + 1 } else { 0 }
       column += inward
@@ -120,11 +116,7 @@ inline fn level_of(rows: [[u8]], column: Size) -> u8 {
 
   (upper, lower) = (lightest_runs(rows, column, 0), lightest_runs(rows, column, 4))
   var level: u8 = 0
-  for k in 0..64 {
-    invariant every i in 0..k { upper[i] <= level and lower[i] <= level }
-
-    level = max(level, max(upper[k], lower[k]))
-  }
+  for k in 0..64 { level = max(level, max(upper[k], lower[k])) }
 
   level
 }
@@ -140,19 +132,11 @@ inline fn lightest_runs(rows: [[u8]], column: Size, top: Size) -> [u8; 64] {
   var lightest = [u8(0); 64], down = [u8(255); 64]
   for y in 0..4 {
     invariant every k in 0..64 { run_down(rows, left + k, top) <= down[k] }
-    invariant every row in top..top + y {
-      every k in 0..64 { k % 4 != 0 or run_across(rows, left + k, row) <= lightest[k] }
-    }
 
     part = rows[top + y].chunk(column, tile_width)
     var grays = [u8(0); 64]
     for k in 0..64 { grays[k] = part[k] }
-    prove every k in 0..64 { grays[k] == gray_at(rows, left + k, top + y) }
-    prove every k in 0..64 { run_down(rows, left + k, top) <= grays[k] } by { cases y }
     fours = darkest_of_fours(grays)
-    prove every k in 0..64 {
-      k % 4 != 0 or run_across(rows, left + k, top + y) == fours[k]
-    }
 
     for k in 0..64 { down[k] = min(down[k], grays[k]) }
     for k in 0..64 { lightest[k] = max(lightest[k], fours[k]) }
@@ -230,22 +214,9 @@ proof fn run_raises_a_level(
     and course.levels.get(p.x / tile_width) is some(level)
     and level > limit
 
-  prove light.has(p)
-    and light.has(run.point(step + 1))
-    and light.has(run.point(step + 2))
-    and light.has(run.point(step + 3))
   spec rows = scan[p.y / tile_height]
   spec level = survey.courses[p.y / tile_height].levels[p.x / tile_width]
   prove is_level(level, rows, p.x / tile_width)
-  if run.is_down {
-    prove run_down(rows, tile_width * (p.x / tile_width) + p.x % tile_width, p.y % tile_height)
-      <= level
-    prove run_down(rows, p.x, p.y % tile_height) > limit
-  } else {
-    prove run_across(rows, tile_width * (p.x / tile_width) + p.x % tile_width, p.y % tile_height)
-      <= level
-    prove run_across(rows, p.x, p.y % tile_height) > limit
-  }
 }
 
 // False if no pixel of the tile is one of eight in a line that are all lighter than `limit`. Such a

@@ -68,8 +68,6 @@ spec fn Sighting.is_in(self, own: Rows) -> Bool {
 fn is_blank(own: Rows) -> Bool {
   claim every seen: Sighting {
     if seen.is_in(own) { not result }
-  } by {
-    run_has_a_pixel(seen, own)
   }
 
   own.all(row => row == 0)

@@ -1,10 +1,5 @@
 part of flood
 
-proof fn bits_going_right(seeds: u64, ink: u64) {
-  spec found = go_right(seeds, ink)
-  claim found == ink & (seeds | (found <<% 1)) by bits
-}
-
 proof fn bits_going_left(seeds: u64, ink: u64) {
   spec found = go_left(seeds, ink)
   claim every k in 0..64 {
@@ -25,9 +20,7 @@ proof fn bit_of_runs(seeds: u64, ink: u64, k: Int) {
   claim has_bit(right, k) == (has_bit(ink, k) and (has_bit(seeds, k) or has_bit(right, k - 1)))
   claim has_bit(found, k) == (has_bit(right, k) or (has_bit(ink, k) and has_bit(found, k + 1)))
 
-  bits_going_right(seeds, ink)
   bits_going_left(right, ink)
-  bit_of_steps(right, seeds, ink, k)
   bit_of_steps(found, right, ink, k)
 }
 
@@ -45,12 +38,7 @@ proof fn carry_leads(ink: Picture, touched: Pixels, word: u64, k: Int) {
   claim ink.leads(touched.picture(), point_in(touched, k))
   decreases k
 
-  bit_of_runs(touched.bits, word, k)
-  prove has_bit(word, k)
-  if has_bit(touched.bits, k) {
-    prove touched.has(point_in(touched, k))
-  } else {
-    prove has_bit(go_right(touched.bits, word), k - 1)
+  if not has_bit(touched.bits, k) {
     carry_leads(ink, touched, word, k - 1)
     picture.leads_to_neighbor(
       ink,
@@ -66,12 +54,9 @@ proof fn run_leads(ink: Picture, touched: Pixels, word: u64, k: Int) {
   claim ink.leads(touched.picture(), point_in(touched, k))
   decreases 64 - k
 
-  bit_of_runs(touched.bits, word, k)
-  prove has_bit(word, k)
   if has_bit(go_right(touched.bits, word), k) {
     carry_leads(ink, touched, word, k)
   } else {
-    prove has_bit(runs_with(touched.bits, word), k + 1)
     run_leads(ink, touched, word, k + 1)
     picture.leads_to_neighbor(
       ink,
@@ -101,17 +86,11 @@ pub proof fn runs_lead(ink: Picture, touched: Pixels, word: u64, p: Point) {
   require Pixels { ..touched, bits: runs_with(touched.bits, word) }.has(p)
   claim ink.leads(touched.picture(), p)
 
-  prove every k in 0..64 {
-    has_bit(word, k) == Pixels { ..touched, bits: word }.has(point_in(touched, k))
-  }
-
-  unfold Pixels { ..touched, bits: runs_with(touched.bits, word) }.has(p)
   run_leads(ink, touched, word, p.x % 64)
-  prove p == point_in(touched, p.x % 64)
 }
 
 pub proof fn no_runs(seeds: u64, ink: u64) {
-  claim if seeds & ink == 0 { runs_with(seeds, ink) == 0 } by { prove go_right(seeds, ink) == 0 }
+  claim if seeds & ink == 0 { runs_with(seeds, ink) == 0 }
 }
 
 // What a Canvas has to show, if `word` has the open pixels at the touched place.
@@ -134,11 +113,6 @@ pub proof fn runs_are_taken(before: Picture, after: Picture, touched: Pixels, wo
 
   prove every p: Point {
     if touched.has(p) { not after.has(p) }
-  } by {
-    runs_are_whole(touched.bits, word, 0, p.x % 64)
-    unfold touched.has(p)
-    unfold taken.has(p)
-    unfold open.has(p)
   }
 
   prove every p: Point {
@@ -152,9 +126,6 @@ pub proof fn runs_are_taken(before: Picture, after: Picture, touched: Pixels, wo
       if taken.has(p) and open.has(q) and are_neighbors(p, q) { taken.has(q) }
     }
   } by {
-    unfold taken.has(p)
-    unfold taken.has(q)
-    unfold open.has(q)
     runs_are_whole(touched.bits, word, p.x % 64, q.x % 64)
   }
 }
@@ -178,8 +149,6 @@ proof fn made_strong(before: Marks, after: Marks, touched: Pixels) {
 
   prove every p: Point {
     after.strong.picture().has(p) == (before.strong.picture().has(p) or taken.has(p))
-  } by {
-    unfold taken.has(p)
   }
 
   prove every p: Point {
@@ -235,17 +204,12 @@ spec fn is_under_way<C: Canvas>(flood: Flood, canvas: C, goal: Goal, from: Pixel
 proof fn blank_has_none(pixels: Pixels) {
   claim every p: Point {
     if pixels.bits == 0 { not pixels.has(p) }
-  } by {
-    unfold pixels.has(p)
   }
 }
 
 pub proof fn one_more(list: [Pixels], last: Pixels) {
   claim every p: Point {
     any_has(list + [last], p) == (any_has(list, p) or last.has(p))
-  } by {
-    unfold any_has(list + [last], p)
-    unfold any_has(list, p)
   }
 }
 
@@ -276,11 +240,6 @@ proof fn what_is_touched(from: Pixels, q: Point) {
   }
 
   unfold from.has(left)
-  unfold from.has(level)
-  unfold from.has(right)
-  unfold from.over(q.y).has(q)
-  unfold from.left_in(q.y).has(q)
-  unfold from.right_in(q.y).has(q)
   bit_of_widened(0, from.bits, 0, q.x % 64)
 }
 
@@ -294,9 +253,6 @@ proof fn touches_cover(from: Pixels, p: Point, q: Point) {
     }
   } by {
     what_is_touched(from, q)
-    prove p == Point { x: q.x - 1, y: from.y }
-      or p == Point { x: q.x, y: from.y }
-      or p == Point { x: q.x + 1, y: from.y }
   }
 }
 

@@ -96,54 +96,6 @@ spec fn are_all_links(by_seam: [List<Link>], borders: [Borders], firsts: [u32]) 
     and every seam, links in by_seam { are_links_at(links, seam, borders, firsts) }
 }
 
-proof fn flat_has_all(lists: [List<Link>], link: Link) {
-  claim lists.flat_map(list => list).has(link) == any i in 0..lists.size { lists[i].has(link) }
-}
-
-proof fn fair_is_closed(
-  flags: [Bool],
-  seeds: [Bool],
-  by_seam: [List<Link>],
-  borders: [Borders],
-  firsts: [u32],
-) {
-  spec links = by_seam.flat_map(list => list)
-
-  require are_counted(firsts, borders),
-    are_strong_pieces(seeds, firsts),
-    are_all_links(by_seam, borders, firsts)
-
-  claim if is_fair_choice(flags, borders, firsts) {
-    groups.includes(flags, seeds) and groups.is_closed(flags, links)
-  } by {
-    prove every link in links {
-      link.a < flags.size and link.b < flags.size and flags[link.a] == flags[link.b]
-    } by {
-      flat_has_all(by_seam, link)
-      prove every seam in 0..by_seam.size {
-        every pair: Link {
-          if meet_at(seam, pair, borders) {
-            piece_above(seam, pair, borders, firsts) < flags.size
-              and piece_below(seam, pair, borders, firsts) < flags.size
-          }
-        }
-      } by {
-        unfold meet_at(seam, pair, borders)
-      }
-    }
-  }
-
-  claim if groups.includes(flags, seeds) and groups.is_closed(flags, links) {
-    is_fair_choice(flags, borders, firsts)
-  } by {
-    prove every seam in 0..by_seam.size {
-      every link in by_seam[seam] { links.has(link) }
-    } by {
-      flat_has_all(by_seam, link)
-    }
-  }
-}
-
 proof fn choice_is_least(
   flags: [Bool],
   seeds: [Bool],
@@ -164,13 +116,6 @@ proof fn choice_is_least(
   }
 
   claim is_least_choice(flags, borders, firsts)
-
-  fair_is_closed(flags, seeds, by_seam, borders, firsts)
-  prove every other: [Bool] {
-    if is_fair_choice(other, borders, firsts) { groups.includes(other, flags) }
-  } by {
-    fair_is_closed(other, seeds, by_seam, borders, firsts)
-  }
 }
 
 // `kept` has the strong piece, and those others that are flagged from `first` on.
@@ -230,16 +175,9 @@ proof fn one_more_erased(
   if not is_flagged(flags, first + index + 1) {
     prove every p: Point {
       pieces.has(index + 1, p) == pieces.ink.connects(start.point(), p)
-    } by {
-      unfold pieces.has(index + 1, p)
     }
 
-    picture.neighbors_connect(pieces.ink, start.point(), start.point())
-    prove pieces.has(index + 1, start.point())
     flood_takes_a_piece(pieces.ink, before, after, start)
-    prove every p: Point {
-      after.has(p) == (before.has(p) and not pieces.has(index + 1, p))
-    }
   }
 }
 
@@ -286,10 +224,6 @@ proof fn strip_is_on_page(joined: Joined, strip: Int, p: Point) {
   claim if joined.parts[strip].ink.has(p) { joined.ink().has(joined.on_page(strip, p)) }
   claim if joined.parts[strip].strong.has(p) { joined.strong().has(joined.on_page(strip, p)) }
   claim if joined.kept[strip].has(p) { joined.page().has(joined.on_page(strip, p)) }
-
-  prove joined.in_strip(strip, joined.on_page(strip, p)) == p
-  prove joined.parts.map(part => part.ink)[strip] == joined.parts[strip].ink
-  prove joined.parts.map(part => part.strong)[strip] == joined.parts[strip].strong
 }
 
 // On the page, a piece is all connected to strong ink if it's the strong one, or any of it is.
@@ -307,20 +241,16 @@ proof fn piece_is_connected(joined: Joined, strip: Int, piece: Int, p: Point, q:
     strip_is_on_page(joined, strip, r)
   }
 
-  unfold pieces.has(piece, p)
-  unfold pieces.has(piece, q)
   if piece == 0 {
-    unfold pieces.ink.leads(pieces.strong, q)
     prove every seed: Point {
       if pieces.strong.has(seed) and pieces.ink.connects(seed, q) {
         joined.ink().leads(joined.strong(), q.down(top))
       }
     } by {
-      strip_is_on_page(joined, strip, seed)
       picture.connects_lower_down(pieces.ink, joined.ink(), top, seed, q)
-      unfold joined.ink().leads(joined.strong(), q.down(top))
     }
   } else {
+    // Both pixels connect to the piece's start, and so to each other.
     spec start = pieces.starts[piece - 1].point()
     picture.connects_back(pieces.ink, start, p)
     picture.connects_onward(pieces.ink, p, start, q)
@@ -343,7 +273,6 @@ proof fn due_by_one_pixel(joined: Joined, strip: Int, piece: Int, p: Point) {
     joined.parts[strip].pieces().has(piece, p)
   claim joined.is_due(strip, piece) == joined.ink().leads(joined.strong(), joined.on_page(strip, p))
 
-  unfold joined.is_due(strip, piece)
   if joined.ink().leads(joined.strong(), joined.on_page(strip, p)) {
     prove every q: Point {
       if joined.parts[strip].pieces().has(piece, q) {
@@ -355,20 +284,6 @@ proof fn due_by_one_pixel(joined: Joined, strip: Int, piece: Int, p: Point) {
   }
 }
 
-proof fn strong_piece_is_due(joined: Joined, strip: Int) {
-  require joined.is_sound(), 0 <= strip < joined.parts.size
-  claim joined.is_due(strip, 0)
-
-  unfold joined.is_due(strip, 0)
-  prove every p: Point {
-    if joined.parts[strip].pieces().has(0, p) {
-      joined.ink().leads(joined.strong(), joined.on_page(strip, p))
-    }
-  } by {
-    piece_is_connected(joined, strip, 0, p, p)
-  }
-}
-
 proof fn touching_are_due_alike(joined: Joined, seam: Int, pair: Link) {
   require joined.is_sound(), meet_at(seam, pair, joined.borders)
   claim 0 <= seam and seam + 1 < joined.parts.size
@@ -376,19 +291,15 @@ proof fn touching_are_due_alike(joined: Joined, seam: Int, pair: Link) {
     and joined.borders[seam + 1].top.pieces.get(pair.b) is some(b)
     and joined.is_due(seam, a) == joined.is_due(seam + 1, b)
 
-  unfold meet_at(seam, pair, joined.borders)
   spec (above, below) = (joined.parts[seam].borders.bottom, joined.parts[seam + 1].borders.top)
   spec (a, b) = (above.runs[pair.a], below.runs[pair.b])
   spec x = max(a.start, b.start)
   spec p = Point { x: min(x, a.end - 1), y: joined.strip_rows - 1 }
   spec q = Point { x: min(x, b.end - 1), y: 0 }
-  prove joined.parts[seam].pieces().has(above.pieces[pair.a], p)
   prove joined.parts[seam + 1].pieces().has(below.pieces[pair.b], q)
   due_by_one_pixel(joined, seam, above.pieces[pair.a], p)
-  due_by_one_pixel(joined, seam + 1, below.pieces[pair.b], q)
   strip_is_on_page(joined, seam, p)
   strip_is_on_page(joined, seam + 1, q)
-  picture.tops_are_apart(seam, seam + 1, joined.strip_rows)
   picture.leads_to_neighbor(
     joined.ink(),
     joined.strong(),
@@ -419,26 +330,13 @@ spec fn Joined.due_flags(self) -> [Bool] {
   range_list(0, @first_pieces.last() else 0).map(node => @is_node_due(node))
 }
 
-proof fn flag_of_piece(joined: Joined, strip: Int, piece: Int) {
-  require are_counted(joined.first_pieces, joined.borders), 0 <= strip < joined.borders.size
-  require 0 <= piece <= joined.borders[strip].starts.size
-  claim is_flagged(joined.due_flags(), joined.first_pieces[strip] + piece)
-    == joined.is_due(strip, piece)
-
-  unfold joined.is_node_due(joined.first_pieces[strip] + piece)
-  prove joined.first_pieces[strip] + piece < joined.first_pieces[joined.borders.size]
-}
-
 // To keep just what connects to strong ink is a fair choice, so the least one keeps no more.
 proof fn kept_are_due(joined: Joined) {
   require joined.is_sound()
   claim groups.includes(joined.due_flags(), joined.is_kept)
 
   spec (due, borders, firsts) = (joined.due_flags(), joined.borders, joined.first_pieces)
-  prove every i in 0..borders.size { is_flagged(due, firsts[i]) } by {
-    flag_of_piece(joined, i, 0)
-    strong_piece_is_due(joined, i)
-  }
+  prove every i in 0..borders.size { is_flagged(due, firsts[i]) }
 
   prove every seam in 0..borders.size - 1 {
     every pair: Link {
@@ -449,11 +347,7 @@ proof fn kept_are_due(joined: Joined) {
     }
   } by {
     touching_are_due_alike(joined, seam, pair)
-    flag_of_piece(joined, seam, borders[seam].bottom.pieces[pair.a])
-    flag_of_piece(joined, seam + 1, borders[seam + 1].top.pieces[pair.b])
   }
-
-  prove is_fair_choice(due, borders, firsts)
 }
 
 proof fn kept_by_piece(joined: Joined, strip: Int, piece: Int, p: Point) {
@@ -461,13 +355,6 @@ proof fn kept_by_piece(joined: Joined, strip: Int, piece: Int, p: Point) {
     0 <= strip < joined.parts.size,
     joined.parts[strip].pieces().has(piece, p)
   claim joined.kept[strip].has(p) == is_flagged(joined.is_kept, joined.first_pieces[strip] + piece)
-
-  unfold keeps(
-    joined.kept[strip],
-    joined.parts[strip].pieces(),
-    joined.is_kept,
-    joined.first_pieces[strip],
-  )
 }
 
 proof fn kept_is_in_piece(joined: Joined, strip: Int, p: Point) {
@@ -477,20 +364,12 @@ proof fn kept_is_in_piece(joined: Joined, strip: Int, p: Point) {
   }
 
   claim joined.parts[strip].ink.has(p)
-
-  unfold keeps(
-    joined.kept[strip],
-    joined.parts[strip].pieces(),
-    joined.is_kept,
-    joined.first_pieces[strip],
-  )
 }
 
 proof fn kept_is_connected(joined: Joined, strip: Int, p: Point) {
   require joined.is_sound(), 0 <= strip < joined.parts.size, joined.kept[strip].has(p)
   claim joined.ink().leads(joined.strong(), joined.on_page(strip, p))
 
-  kept_is_in_piece(joined, strip, p)
   kept_are_due(joined)
   prove every piece in 0..joined.borders[strip].starts.size + 1 {
     if joined.parts[strip].pieces().has(piece, p) {
@@ -498,8 +377,6 @@ proof fn kept_is_connected(joined: Joined, strip: Int, p: Point) {
     }
   } by {
     kept_by_piece(joined, strip, piece, p)
-    flag_of_piece(joined, strip, piece)
-    due_by_one_pixel(joined, strip, piece, p)
   }
 }
 
@@ -510,8 +387,6 @@ proof fn kept_across_seam(joined: Joined, seam: Int, p: Point, q: Point) {
   claim joined.kept[seam].has(p) == joined.kept[seam + 1].has(q)
 
   spec (above, below) = (joined.parts[seam].borders.bottom, joined.parts[seam + 1].borders.top)
-  prove any a in 0..above.runs.size { above.runs[a].has(p.x) }
-  prove any b in 0..below.runs.size { below.runs[b].has(q.x) }
   prove every a in 0..above.runs.size {
     every b in 0..below.runs.size {
       if above.runs[a].has(p.x) and below.runs[b].has(q.x) {
@@ -520,10 +395,7 @@ proof fn kept_across_seam(joined: Joined, seam: Int, p: Point, q: Point) {
     }
   } by {
     runs_start_late(above.runs, a)
-    runs_start_late(below.runs, b)
     spec pair = Link { a: u32(a), b: u32(b) }
-    unfold meet_at(seam, pair, joined.borders)
-    prove meet_at(seam, pair, joined.borders)
     kept_by_piece(joined, seam, above.pieces[a], p)
     kept_by_piece(joined, seam + 1, below.pieces[b], q)
     prove is_flagged(joined.is_kept, piece_above(seam, pair, joined.borders, joined.first_pieces))
@@ -549,14 +421,11 @@ proof fn neighbor_is_kept(joined: Joined, a: Int, b: Int, p: Point, q: Point) {
   kept_is_in_piece(joined, a, p)
   picture.tops_are_apart(a, b, joined.strip_rows)
   picture.tops_are_apart(b, a, joined.strip_rows)
-  prove 0 <= p.y < joined.strip_rows and 0 <= q.y < joined.strip_rows
   if a == b {
     prove every piece in 0..joined.borders[a].starts.size + 1 {
       if joined.parts[a].pieces().has(piece, p) { joined.kept[a].has(q) }
     } by {
       piece_has_neighbor(joined.parts[a].pieces(), piece, p, q)
-      kept_by_piece(joined, a, piece, p)
-      kept_by_piece(joined, a, piece, q)
     }
   } else {
     if a < b { kept_across_seam(joined, a, p, q) } else { kept_across_seam(joined, b, q, p) }
@@ -566,9 +435,6 @@ proof fn neighbor_is_kept(joined: Joined, a: Int, b: Int, p: Point, q: Point) {
 proof fn strong_is_kept(joined: Joined, strip: Int, p: Point) {
   require joined.is_sound(), 0 <= strip < joined.parts.size, joined.parts[strip].strong.has(p)
   claim joined.kept[strip].has(p)
-
-  unfold joined.parts[strip].pieces().has(0, p)
-  kept_by_piece(joined, strip, 0, p)
 }
 
 proof fn page_has_neighbor(joined: Joined, p: Point, q: Point) {
@@ -608,7 +474,6 @@ proof fn page_is_connected(joined: Joined, p: Point) {
     if joined.kept[i].has(joined.in_strip(i, p)) { joined.ink().leads(joined.strong(), p) }
   } by {
     kept_is_connected(joined, i, joined.in_strip(i, p))
-    prove joined.on_page(i, joined.in_strip(i, p)) == p
   }
 }
 
@@ -640,5 +505,6 @@ proof fn page_is_right(joined: Joined) {
     page_has_neighbor(joined, p, q)
   }
 
+  // A page that has the strong pixels and cuts no stroke has all that connects to them.
   picture.leads_no_further(ink, strong, page)
 }

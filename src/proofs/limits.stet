@@ -13,12 +13,6 @@ proof fn scatter_grows(part: Totals, whole: Totals) {
   require part.is_possible(), whole.is_possible()
   require part.area * whole.spread() >= whole.area * part.spread()
   claim whole_scatter(part) <= whole_scatter(whole)
-
-  spec (less, more) = (whole_scatter(part), whole_scatter(whole))
-  prove whole.area * part.spread() >= whole.area * (less * part.area)
-  prove part.area * whole.spread() < part.area * ((more + 1) * whole.area)
-  prove part.area * whole.area * less < part.area * whole.area * (more + 1)
-  prove part.area * whole.area > 0
 }
 
 proof fn scatter_in_floats(area: Int, sum: Int, squares: Int, whole: Int) {
@@ -30,9 +24,6 @@ proof fn scatter_in_floats(area: Int, sum: Int, squares: Int, whole: Int) {
   claim -0.01 <= F64(squares) - F64(sum) * F64(sum) / F64(area) - F64(whole) <= 1.01
 
   share_of(left_over, area)
-  prove (
-    F64(squares) - F64(sum) * F64(sum) / F64(area) - F64(whole) - F64(left_over) / F64(area)
-  ).abs() <= 0.005
 }
 
 proof fn share_of(part: Int, area: Int) {
@@ -67,18 +58,12 @@ proof fn scatter_is_near(square: Totals, given: (i32, i32)) {
 proof fn difference_is_near(a: F32, b: F32, area: F64) {
   require 64.0 <= area <= 1.2e6, 0.0 <= a <= 1e11, 0.0 <= b <= 1e11
   require F64(a) <= 66_000.0 * area, F64(b) <= 66_000.0 * area
-  claim (F64(a - b) - (F64(a) - F64(b))).abs() <= 0.009 * area by { cases a - b >= 0.0 }
+  claim (F64(a - b) - (F64(a) - F64(b))).abs() <= 0.009 * area
 }
 
 proof fn variance_by_scatter(window: Totals) {
   require window.is_possible(), window.area >= 64
   claim -0.001 <= window.variance() - F64(whole_scatter(window)) / F64(window.area) <= 0.017
-
-  spec left_over = window.spread() - whole_scatter(window) * window.area
-  spec area = F64(window.area)
-  share_of(left_over, window.area)
-  prove (window.variance() - F64(whole_scatter(window)) / area - F64(left_over) / area / area).abs()
-    <= 1e-6
 }
 
 proof fn least_is_below(
@@ -96,11 +81,6 @@ proof fn least_is_below(
   require -0.001 <= variance - F64(whole) / F64(area) <= 0.017
 
   claim -1e5 <= least <= 1e5 and F64(least) <= variance
-
-  prove near.abs() <= 3e10
-  prove -1.1 <= F64(near) / F64(area) <= F64(whole) / F64(area) + 0.1
-  prove F64(whole) / F64(area) <= 16_258.0
-  per_pixel_is_near(near, area, -variance_slack)
 }
 
 proof fn per_pixel_is_near(total: F32, area: Int, slack: F32) {
@@ -142,24 +122,6 @@ proof fn most_is_above(
   per_pixel_is_near(total, area, variance_slack)
 }
 
-proof fn mean_is_near(sum: i32, gray: u8, rest: Int, area: Int) {
-  spec near = F32(gray).mul_add(F32(rest), F32(sum)) * (1.0 / F32(area))
-  spec total = sum + gray * rest
-
-  require 64 <= area <= totals.max_area, 0 <= rest <= area, 0 <= sum, total <= 255 * area
-
-  claim 0.0 <= near <= 256.0 and (F64(near) - F64(total) / F64(area)).abs() <= 0.0002
-
-  prove gray * rest >= 0
-  mean_is_gray(total, total, area)
-  prove (F64(near) - F64(total) / F64(area)).abs() <= 6e-7 * (F64(total) / F64(area)) + 1e-9
-}
-
-proof fn mean_is_gray(less: Int, more: Int, area: Int) {
-  require 64 <= area <= totals.max_area, 0 <= less <= more <= 255 * area
-  claim 0.0 <= F64(less) / F64(area) <= F64(more) / F64(area) + 1e-9 <= 255.001
-}
-
 spec fn root_of(variance: F32) -> F32 {
   (if variance > 0.0 { variance } else { 0.0 }).sqrt()
 }
@@ -188,21 +150,6 @@ proof fn threshold_grows(mean: F64, deviation: F64, more_mean: F64, more_deviati
   require mean <= more_mean + 0.0003, deviation <= more_deviation + 0.0002
   claim totals.threshold(mean, deviation, k)
     <= totals.threshold(more_mean, more_deviation, k) + 0.002
-
-  spec (factor, more_factor) =
-    (1.0 - k * (1.0 - deviation / 128.0), 1.0 - k * (1.0 - more_deviation / 128.0))
-  prove -1e-8 <= factor <= 2.5 and -1e-8 <= more_factor <= 2.5
-  prove factor <= more_factor + 2e-6
-  products_grow(mean, factor, more_mean, more_factor)
-}
-
-proof fn products_grow(a: F64, b: F64, more_a: F64, more_b: F64) {
-  require 0.0 <= a <= 256.0, 0.0 <= more_a <= 256.0, -1e-8 <= b <= 2.5, -1e-8 <= more_b <= 2.5
-  require a <= more_a + 0.0003, b <= more_b + 2e-6
-  claim a * b <= more_a * more_b + 0.0015
-
-  prove a * b <= more_a * b + 0.0008
-  prove more_a * b <= more_a * more_b + 0.0006
 }
 
 proof fn means_compare(sum: i32, gray: u8, rest: Int, area: Int, true_sum: Int) {
@@ -215,20 +162,6 @@ proof fn means_compare(sum: i32, gray: u8, rest: Int, area: Int, true_sum: Int) 
   claim 0.0 <= near <= 256.0
   claim if true_sum <= total { F64(true_sum) / F64(area) <= F64(near) + 0.0003 }
   claim if true_sum >= total { F64(near) <= F64(true_sum) / F64(area) + 0.0003 }
-
-  mean_is_near(sum, gray, rest, area)
-  prove gray * rest >= 0
-  near_means_compare(F64(near), total, true_sum, area)
-}
-
-proof fn near_means_compare(near: F64, total: Int, true_sum: Int, area: Int) {
-  require 64 <= area <= totals.max_area, 0 <= total <= 255 * area, 0 <= true_sum <= 255 * area
-  require 0.0 <= near <= 256.0, (near - F64(total) / F64(area)).abs() <= 0.0002
-  claim if true_sum <= total { F64(true_sum) / F64(area) <= near + 0.0003 }
-  claim if true_sum >= total { near <= F64(true_sum) / F64(area) + 0.0003 }
-
-  if true_sum <= total { mean_is_gray(true_sum, total, area) }
-  if true_sum >= total { mean_is_gray(total, true_sum, area) }
 }
 
 proof fn limit_is_above(
@@ -323,18 +256,14 @@ proof fn nest_is_possible(
 
   unfold sizes.describe(nest, inner, outer, low, high)
   totals.grays_are_possible(nest.inner)
-  totals.grays_are_possible(nest.inner + nest.rest)
-  totals.grays_are_possible(nest.inner + nest.rest + nest.beyond)
+
+  // The window's scatter is between those of the two squares.
   totals.more_pixels(nest.inner, nest.rest)
   totals.more_pixels(nest.inner + nest.rest, nest.beyond)
   scatter_grows(least, window)
   scatter_grows(window, most)
-  prove every i in 0..nest.rest.size {
-    nest.rest[i] == (nest.inner + nest.rest)[nest.inner.size + i]
-  }
 
   totals.sum_is_between(nest.rest, low, high)
-  totals.sum_is_between(nest.inner + nest.rest, low, high)
   prove nest.rest.size == rest and window.sum == least.sum + Totals.of(nest.rest).sum
   prove high * rest <= 255 * rest and low * rest >= 0
 }
@@ -477,6 +406,4 @@ proof fn limits_are_safe(
   } by {
     strong_is_safe(window, thresholds.strong, ink, gray)
   }
-
-  unfold are_safe(window, thresholds, paper_from, strong_below)
 }

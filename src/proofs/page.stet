@@ -51,16 +51,12 @@ proof fn slots_differ(strip: Strip, y: Int, at: Int, row: Int, column: Int) {
   claim y == row and at == column
 
   unfold strip.slot(y, at)
-  unfold strip.slot(row, column)
-  find_stack(y, at, strip.height, strip.stride)
-  find_stack(row, column, strip.height, strip.stride)
   spec a = stack_of(y, at, strip.stride)
   spec b = stack_of(row, column, strip.stride)
   bits.rank_step(strip.inked[a], y % stack_rows)
   bits.rank_step(strip.inked[b], row % stack_rows)
   prove a == b
   bits.rank_grows(strip.inked[a])
-  prove y % stack_rows == row % stack_rows
 }
 
 proof fn erases_runs(before: Strip, after: Strip, touched: Pixels, erased: u64) {
@@ -84,23 +80,13 @@ proof fn erases_runs(before: Strip, after: Strip, touched: Pixels, erased: u64) 
     after.picture().has(p)
       == (before.picture().has(p) and not Pixels { ..touched, bits: erased }.has(p))
   } by {
-    unfold Pixels { ..touched, bits: erased }.has(p)
-    prove after.slot(p.y, p.x / 64) == before.slot(p.y, p.x / 64) by {
-      unfold after.slot(p.y, p.x / 64)
-      unfold before.slot(p.y, p.x / 64)
-    }
+    prove after.slot(p.y, p.x / 64) == before.slot(p.y, p.x / 64)
 
     unfold after.word(p.y, p.x / 64)
     unfold before.word(p.y, p.x / 64)
     flood.runs_are_whole(touched.bits, word, 0, p.x % 64)
     if slot >= 0 and slot == before.slot(p.y, p.x / 64) {
       slots_differ(before, touched.y, touched.at, p.y, p.x / 64)
-    }
-  }
-
-  prove every p: Point {
-    if p.y == touched.y and p.x >= 0 and p.x / 64 == touched.at {
-      before.picture().has(p) == Pixels { ..touched, bits: word }.has(p)
     }
   }
 
@@ -120,34 +106,6 @@ spec fn are_noted(bitmap: Bitmap, inked: [u64], end: Int) -> Bool {
         has_bit(inked.get(stack_of(y, at, stride)) else 0, y % stack_rows)
       }
     }
-  }
-}
-
-proof fn one_row_noted(bitmap: Bitmap, before: [u64], after: [u64], y: Size) {
-  spec stride = bitmap.words_per_row()
-  spec first = y / stack_rows * stride
-
-  require y < bitmap.height, before.size == bitmap.height.ceil_div(stack_rows) * stride
-  require after.size == before.size, are_noted(bitmap, before, y)
-  require every i in 0..after.size {
-    after[i]
-      == if first <= i < first + stride {
-        noted(before[i], bitmap.row(y)[i - first], y)
-      } else {
-        before[i]
-      }
-  }
-
-  claim every row in 0..y + 1 {
-    every at in 0..stride {
-      if bitmap.word(row, at) != 0 {
-        has_bit(after.get(stack_of(row, at, stride)) else 0, row % stack_rows)
-      }
-    }
-  } by {
-    find_stack(row, at, bitmap.height, stride)
-    prove bitmap.word(y, at) == bitmap.row(y)[at]
-    cases row == y
   }
 }
 
@@ -185,7 +143,6 @@ proof fn has_every_word(strip: Strip, bitmap: Bitmap, end: Int) {
   require are_stored(bitmap, strip.inked, strip.starts, strip.words, strip.inked.size, end)
   claim every p: Point { strip.word(p.y, p.x / 64) == bitmap.word(p.y, p.x / 64) } by {
     unfold strip.word(p.y, p.x / 64)
-    unfold strip.slot(p.y, p.x / 64)
     if 0 <= p.y < strip.height and 0 <= p.x / 64 < strip.stride {
       find_stack(p.y, p.x / 64, strip.height, strip.stride)
     }

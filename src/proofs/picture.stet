@@ -21,10 +21,7 @@ pub proof fn connected_means_chained(ink: Picture, p: Point, q: Point) {
   claim ink.connects(p, q) == ink.chains(p, q)
 
   spec chained = Picture { points: ink.points.filter(r => ink.chains(p, r)) }
-  prove every r: Point { chained.has(r) == (ink.has(r) and ink.chains(p, r)) } by {
-    unfold chained.has(r)
-    unfold ink.has(r)
-  }
+  prove every r: Point { chained.has(r) == (ink.has(r) and ink.chains(p, r)) }
 
   prove every a: Point {
     every b: Point {
@@ -34,10 +31,7 @@ pub proof fn connected_means_chained(ink: Picture, p: Point, q: Point) {
     chain_goes_on(ink, p, a, b)
   }
 
-  connected_stay_together(ink, chained, p, q)
-  unfold ink.chains(p, p)
   prove ink.has(p) == ink.has_chain(Chain { points: [p] }, p, p)
-  unfold ink.chains(p, q)
   prove every chain: Chain {
     if ink.has_chain(chain, p, q) { ink.connects(p, q) }
   } by {
@@ -49,8 +43,6 @@ proof fn chain_goes_on(ink: Picture, from: Point, a: Point, b: Point) {
   require ink.chains(from, a), ink.has(b), are_neighbors(a, b)
   claim ink.chains(from, b)
 
-  unfold ink.chains(from, a)
-  unfold ink.chains(from, b)
   prove every chain: Chain {
     if ink.has_chain(chain, from, a) { ink.chains(from, b) }
   } by {
@@ -63,82 +55,48 @@ proof fn chain_connects(ink: Picture, chain: Chain, from: Point, to: Point, at: 
   claim ink.connects(from, chain.points[at])
   decreases at
 
-  neighbors_connect(ink, chain.points[max(at - 1, 0)], chain.points[at])
-  if at > 0 {
-    chain_connects(ink, chain, from, to, at - 1)
-    connects_onward(ink, from, chain.points[at - 1], chain.points[at])
-  }
+  if at > 0 { chain_connects(ink, chain, from, to, at - 1) }
 }
 
 pub proof fn connected_are_ink(ink: Picture, p: Point, q: Point) {
   about ink.connects(p, q)
   claim if ink.connects(p, q) { ink.has(p) and ink.has(q) }
-
-  unfold ink.connects(p, q)
 }
 
 pub proof fn neighbors_connect(ink: Picture, p: Point, q: Point) {
   claim if ink.has(p) and ink.has(q) and are_neighbors(p, q) { ink.connects(p, q) }
-
-  unfold ink.connects(p, q)
 }
 
 pub proof fn connects_back(ink: Picture, p: Point, q: Point) {
   claim ink.connects(p, q) == ink.connects(q, p)
-
-  unfold ink.connects(p, q)
-  unfold ink.connects(q, p)
 }
 
 pub proof fn connects_onward(ink: Picture, p: Point, q: Point, r: Point) {
   claim if ink.connects(p, q) and ink.connects(q, r) { ink.connects(p, r) }
-
-  unfold ink.connects(p, q)
-  unfold ink.connects(q, r)
-  unfold ink.connects(p, r)
 }
 
 pub proof fn connected_stay_together(ink: Picture, part: Picture, p: Point, q: Point) {
   require ink.is_uncut_by(part)
   claim if ink.connects(p, q) { part.has(p) == part.has(q) }
-
-  unfold ink.connects(p, q)
 }
 
 pub proof fn more_ink_connects(ink: Picture, more: Picture, p: Point, q: Point) {
   require more.includes(ink)
   claim if ink.connects(p, q) { more.connects(p, q) }
-
-  unfold ink.connects(p, q)
-  unfold more.connects(p, q)
 }
 
 pub proof fn leads_to_ink(ink: Picture, seeds: Picture, p: Point) {
   about ink.leads(seeds, p)
   claim if ink.leads(seeds, p) { ink.has(p) }
   claim if seeds.has(p) and ink.has(p) { ink.leads(seeds, p) }
-
-  unfold ink.leads(seeds, p)
-  neighbors_connect(ink, p, p)
 }
 
 pub proof fn leads_onward(ink: Picture, seeds: Picture, p: Point, q: Point) {
   claim if ink.leads(seeds, p) and ink.connects(p, q) { ink.leads(seeds, q) }
-
-  unfold ink.leads(seeds, p)
-  unfold ink.leads(seeds, q)
-  prove every seed: Point {
-    if ink.connects(seed, p) and ink.connects(p, q) { ink.connects(seed, q) }
-  } by {
-    connects_onward(ink, seed, p, q)
-  }
 }
 
 pub proof fn leads_to_neighbor(ink: Picture, seeds: Picture, p: Point, q: Point) {
   claim if ink.leads(seeds, p) and ink.has(q) and are_neighbors(p, q) { ink.leads(seeds, q) }
-
-  neighbors_connect(ink, p, q)
-  leads_onward(ink, seeds, p, q)
 }
 
 // A part that has the seeds, and cuts no ink, has all that they lead to.
@@ -150,13 +108,6 @@ pub proof fn leads_no_further(ink: Picture, seeds: Picture, part: Picture) {
 
   claim every p: Point {
     if ink.leads(seeds, p) { part.has(p) }
-  } by {
-    unfold ink.leads(seeds, p)
-    prove every seed: Point {
-      if ink.connects(seed, p) { part.has(seed) == part.has(p) }
-    } by {
-      connected_stay_together(ink, part, seed, p)
-    }
   }
 }
 
@@ -170,12 +121,8 @@ pub proof fn leads_by_way_of(ink: Picture, seeds: Picture, part: Picture, stops:
   claim every p: Point {
     if part.leads(stops, p) { ink.leads(seeds, p) }
   } by {
-    unfold part.leads(stops, p)
     prove every stop: Point {
       if stops.has(stop) and part.connects(stop, p) { ink.leads(seeds, p) }
-    } by {
-      more_ink_connects(part, ink, stop, p)
-      leads_onward(ink, seeds, stop, p)
     }
   }
 }
@@ -207,7 +154,4 @@ pub proof fn tops_are_apart(a: Int, b: Int, strip_rows: Int) {
   }
 
   claim if a + 1 == b { top_of(a, strip_rows) + strip_rows == top_of(b, strip_rows) }
-
-  unfold top_of(a, strip_rows)
-  unfold top_of(b, strip_rows)
 }

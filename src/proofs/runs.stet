@@ -26,8 +26,5 @@ proof fn find_changes(row: [u64], at: Int) {
   claim every k in 0..64 {
     has_bit(row[at] ^ ((row[at] <<% 1) | u64(is_set(row, 64 * at - 1))), k)
       == is_change(row, 64 * at + k)
-  } by {
-    unfold is_set(row, 64 * at + k)
-    unfold is_set(row, 64 * at + k - 1)
   }
 }

@@ -10,23 +10,10 @@ spec fn deep_mixture(bytes: [u8], at: Int) -> Int {
   (128 + 128 * 256 + low) / 256 + weighted(bytes[at], bytes[at + 2], bytes[at + 4])
 }
 
-proof fn gray_is_kept(bytes: [u8]) {
-  claim every at in 0..bytes.size { sample_at(bytes, at, 255) == bytes[at] }
-  claim every at in 0..bytes.size { gray_at(bytes, at, false, 255) == bytes[at] }
-}
-
 proof fn color_is_right(bytes: [u8], pixel: Int, mixed: i32) {
   require 0 <= pixel, 3 * pixel + 3 <= bytes.size
   require mixed == 128 + weighted(bytes[3 * pixel], bytes[3 * pixel + 1], bytes[3 * pixel + 2])
   claim u8.wrap(mixed >> 8) == gray_at(bytes, pixel, true, 255)
-}
-
-proof fn divided_by_257(shade: Int, mixed: i32) {
-  require 0 <= shade <= 65_535, mixed == shade + 128
-  claim u8.wrap((mixed -% (mixed >> 8)) >> 8) == level_of(shade, 65_535)
-
-  prove level_of(shade, 65_535) == mixed / 257
-  prove (mixed - mixed / 256) / 256 == mixed / 257
 }
 
 proof fn deep_color_is_right(bytes: [u8], pixel: Int, mixed: i32) {
@@ -40,9 +27,6 @@ proof fn deep_color_is_right(bytes: [u8], pixel: Int, mixed: i32) {
   )
   prove red == 256 * bytes[6 * pixel] + bytes[6 * pixel + 1]
   prove green == 256 * bytes[6 * pixel + 2] + bytes[6 * pixel + 3]
-  prove blue == 256 * bytes[6 * pixel + 4] + bytes[6 * pixel + 5]
-  divided_by_257(mixture(red, green, blue), mixed)
-  unfold gray_at(bytes, pixel, true, 65_535)
 }
 
 // The pixels after the first `done` can be converted by themselves, and no sample is too bright.
@@ -54,22 +38,9 @@ proof fn rest_follows(bytes: [u8], done: Int, white: White) {
 
   claim every index in 0..bytes.size {
     sample_at(bytes, index, white) <= white and sample_at(rest, index, white) <= white
-  } by {
-    unfold sample_at(bytes, index, white)
-    unfold sample_at(rest, index, white)
   }
 
   claim every pixel in done..bytes.size {
     gray_at(bytes, pixel, true, white) == gray_at(rest, pixel - done, true, white)
-  } by {
-    unfold gray_at(bytes, pixel, true, white)
-    unfold gray_at(rest, pixel - done, true, white)
-    prove every index in 3 * done..3 * bytes.size {
-      sample_at(bytes, index, white) == sample_at(rest, index - 3 * done, white)
-    } by {
-      unfold sample_at(bytes, index, white)
-      unfold sample_at(rest, index - 3 * done, white)
-      cases white == 255
-    }
   }
 }

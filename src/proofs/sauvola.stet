@@ -5,14 +5,6 @@ proof fn small_is_exact(n: Int) {
   claim F64(F32(n)) == F64(n)
 }
 
-proof fn share_is_near(rows: F32, columns: F32, scale: F32) {
-  spec share = (1.0 / columns) * (scale / rows)
-
-  require 1.0 <= rows <= 1025.0, 1.0 <= columns <= 1025.0, 1.0 <= scale <= 32.0
-
-  claim (F64(share) * (F64(rows) * F64(columns)) - F64(scale)).abs() <= 1.85e-7 * F64(scale)
-}
-
 // One over a window's area, times `scale`.
 proof fn per_pixel_is_near(rows: Int, columns: Int, scale: Int) {
   spec share = (1.0 / F32(columns)) * (F32(scale) / F32(rows))
@@ -22,10 +14,7 @@ proof fn per_pixel_is_near(rows: Int, columns: Int, scale: Int) {
   claim (F64(share) * F64(rows * columns) - F64(scale)).abs() <= 1.9e-7 * F64(scale)
   claim 1e-7 <= share <= 33.0
 
-  small_is_exact(rows)
-  small_is_exact(columns)
   small_is_exact(scale)
-  share_is_near(F32(rows), F32(columns), F32(scale))
   prove F64(F32(rows)) * F64(F32(columns)) == F64(rows) * F64(columns)
   prove (F64(rows * columns) - F64(rows) * F64(columns)).abs() <= 1e-15 * F64(rows * columns)
 }
@@ -44,12 +33,6 @@ proof fn squares_are_near(squares: i32, scale: Int, area: Int, share: F32, exact
   require (F64(share) * F64(area) - F64(scale)).abs() <= 1.9e-7 * F64(scale)
   require 0 <= 16 * (exact - squares * scale) <= area, exact <= 65_025 * area
   claim (F64(F32(squares)) * F64(share) - F64(exact) / F64(area)).abs() <= 0.081
-
-  spec kept = F64(squares) * F64(scale) / F64(area)
-  prove 0 <= squares * scale <= exact
-  prove -1e-9 <= F64(exact) / F64(area) - kept <= 0.0626
-  prove 0.0 <= kept <= 65_026.0
-  prove (F64(F32(squares)) * F64(share) - kept).abs() <= 2.6e-7 * kept + 1e-9
 }
 
 proof fn variance_is_near(
@@ -69,8 +52,6 @@ proof fn variance_is_near(
   require (F64(mean) - true_mean).abs() <= 3.2e-7 * true_mean
   require (variance - (true_squares - true_mean * true_mean)).abs() <= 1e-9
   claim (F64(squares.mul_add(share, -(mean * mean))) - variance).abs() <= 0.15
-
-  prove (F64(mean * mean) - true_mean * true_mean).abs() <= 0.05
 }
 
 proof fn root_is_near(near: F32, variance: F64) {
@@ -136,7 +117,6 @@ proof fn shade_is_near(
 
   claim is_near(window, shade.0, shade.1)
 
-  unfold estimator.setting.describes(window, per_column, sum, squares)
   prove every columns in 1..summed_area.max_side + 1 {
     if window.area == estimator.setting.rows * columns
         and identical(per_column, 1.0 / F32(columns)) {

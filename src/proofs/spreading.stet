@@ -54,8 +54,6 @@ proof fn bit_around(bitmap: Bitmap, q: Point) {
     if bitmap.picture().has(p) and are_neighbors(p, q) {
       has_bit(touched_by_row(bitmap, p.y, q.x / 64), q.x % 64)
     }
-  } by {
-    bit_touched_by_row(bitmap, p.y, q.x)
   }
 }
 
@@ -67,11 +65,8 @@ proof fn beside_strong_is_led_to(first: Marks, marks: Marks, q: Point) {
 
   claim ink.leads(seeds, q)
 
-  unfold is_beside(marks.strong.picture(), q)
   prove every p: Point {
     if ink.leads(seeds, p) and are_neighbors(p, q) { ink.leads(seeds, q) }
-  } by {
-    picture.leads_to_neighbor(ink, seeds, p, q)
   }
 }
 
@@ -114,12 +109,7 @@ proof fn one_row_swept(before: Marks, after: Marks, from: Size, y: Size) {
 
   claim every p: Point { is_word_swept(before, after, from, y, p) } by {
     unfold after.strong.word(p.y, p.x / 64)
-    unfold before.strong.word(p.y, p.x / 64)
     if p.y == y and 0 <= p.x / 64 < stride {
-      unfold before.ink.word(y, p.x / 64)
-      unfold before.strong.word(from, p.x / 64 - 1)
-      unfold before.strong.word(from, p.x / 64)
-      unfold before.strong.word(from, p.x / 64 + 1)
       prove is_word_swept(before, after, from, y, p)
     } else {
       prove after.strong.word(p.y, p.x / 64) == before.strong.word(p.y, p.x / 64)
@@ -222,23 +212,8 @@ proof fn quiet_is_finished(marks: Marks, p: Point, q: Point) {
 
   if marks.open().has(q) and marks.strong.picture().has(p) and are_neighbors(p, q) {
     unfold marks.ink.word(q.y, q.x / 64)
-    unfold marks.strong.word(q.y, q.x / 64)
     unfold marks.strong.word(p.y, p.x / 64)
     prove has_bit(marks.ink.words[at] & ~reached[at], q.x % 64)
-    spec near = at + p.x / 64 - q.x / 64
-    prove index_of(marks, p) == near - stride
-        or index_of(marks, p) == near
-        or index_of(marks, p) == near + stride by {
-      cases p.y == q.y, p.y == q.y - 1
-    }
-
-    prove has_bit(reached[near - stride] | reached[near] | reached[near + stride], p.x % 64)
-    flood.bit_of_widened(
-      reached[at - stride - 1] | reached[at - 1] | reached[at + stride - 1],
-      reached[at - stride] | reached[at] | reached[at + stride],
-      reached[at - stride + 1] | reached[at + 1] | reached[at + stride + 1],
-      q.x % 64,
-    )
   }
 }
 
@@ -259,9 +234,6 @@ proof fn skipped_are_finished(marks: Marks, first: Size, unfinished: u32) {
       has_bit32(unfinished, index_of(marks, q) - first)
     }
   } by {
-    prove first <= index_of(marks, q) < marks.strong.words.size
-    unfold is_beside(marks.strong.picture(), q)
-    prove is_quiet(index_of(marks, q), stride, marks.ink.words, marks.strong.words)
     prove every p: Point { not (marks.strong.picture().has(p) and are_neighbors(p, q)) } by {
       quiet_is_finished(marks, p, q)
     }
@@ -288,7 +260,6 @@ proof fn flood_spreads(first: Marks, before: Marks, after: Marks, start: Pixels)
   prove every q: Point {
     if start.has(q) and before.open().has(q) { ink.leads(seeds, q) }
   } by {
-    unfold start.has(q)
     bit_around(before.strong, q)
     beside_strong_is_led_to(first, before, q)
   }
@@ -298,13 +269,11 @@ proof fn flood_spreads(first: Marks, before: Marks, after: Marks, start: Pixels)
     if is_unfinished(after, q) { is_unfinished(before, q) }
   } by {
     unfold is_beside(after.strong.picture(), q)
-    unfold is_beside(before.strong.picture(), q)
   }
 
   prove every q: Point {
     if is_unfinished(before, q) and q.y == start.y and q.x / 64 == start.at { start.has(q) }
   } by {
-    unfold start.has(q)
     bit_around(before.strong, q)
   }
 }
@@ -317,17 +286,6 @@ proof fn nothing_is_left(first: Marks, marks: Marks) {
 
   claim every p: Point {
     marks.strong.picture().has(p) == first.all_ink().leads(first.strong.picture(), p)
-  }
-
-  prove every q: Point { not is_unfinished(marks, q) }
-  prove every q: Point {
-    every p: Point {
-      if marks.strong.picture().has(p) and are_neighbors(p, q) {
-        is_beside(marks.strong.picture(), q)
-      }
-    }
-  } by {
-    unfold is_beside(marks.strong.picture(), q)
   }
 
   picture.leads_no_further(first.all_ink(), first.strong.picture(), marks.strong.picture())

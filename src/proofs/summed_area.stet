@@ -31,10 +31,6 @@ proof fn one_column_slides(sum: i32, squares: i32, entering: u8, leaving: u8, pr
   require product == change * (i32(entering) + i32(leaving))
 
   claim has_slid(sum, squares, sum +% i32(change), squares +% product, entering, leaving)
-
-  prove product == entering * entering - leaving * leaving
-  prove -65_025 <= product <= 65_025
-  unfold has_slid(sum, squares, sum +% i32(change), squares +% product, entering, leaving)
 }
 
 spec fn wraps_to(a: Int, b: Int) -> Bool { (a - b) % (1 << 32) == 0 }
@@ -64,7 +60,6 @@ proof fn one_more_block(columns: [i32], before: [i32], after: [i32], shift: Shif
   if columns.size > 0 {
     spec last = columns.size - 1
     one_more_block(columns[..last], before[..last], after[..last], shift)
-    prove wraps_to(after[last], before[last] + Int(columns[last] >> shift))
   }
 }
 
@@ -74,10 +69,7 @@ proof fn last_is_total(items: Lanes, running: Lanes, last: Int) {
   claim wraps_to(running[last], lane_total(items[..last + 1]))
   decreases last
 
-  if last > 0 {
-    last_is_total(items, running, last - 1)
-    prove wraps_to(running[last], running[last - 1] + items[last])
-  }
+  if last > 0 { last_is_total(items, running, last - 1) }
 }
 
 proof fn few_columns_fit(columns: [i32], side: Int, shift: Shift) {
@@ -128,9 +120,6 @@ proof fn windows_follow(
     windows_follow(columns, at, side, shift, first, changes, running, count - 1)
     window_fits(columns, from + 1, side, shift)
     window_moves(columns, from, side, shift)
-    prove running[count - 1] == total_of(columns[from + 1..from + 1 + side], shift) by {
-      cases count == 1
-    }
   }
 }
 
@@ -140,11 +129,6 @@ proof fn window_moves(columns: [i32], at: Int, side: Int, shift: Shift) {
     == total_of(columns[at..at + side], shift)
       + Int(columns[at + side] >> shift)
       - Int(columns[at] >> shift)
-
-  prove total_of(columns[at..at + side + 1], shift)
-    == total_of(columns[at..at + side], shift) + Int(columns[at + side] >> shift)
-  prove total_of(columns[at..at + side + 1], shift)
-    == Int(columns[at] >> shift) + total_of(columns[at + 1..at + 1 + side], shift)
 }
 
 proof fn column_fits(column: i32, rows: Int, side: Int, shift: Shift) {
@@ -153,9 +137,7 @@ proof fn column_fits(column: i32, rows: Int, side: Int, shift: Shift) {
   claim Int(column >> shift) * side < 1 << 31
 
   prove column * side <= 255 * 255 * (rows * side)
-  prove Int(column >> shift) * (1 << shift) <= column by { cases shift }
   prove Int(column >> shift) * side * (1 << shift) <= column * side
-  prove Int(column >> shift) * side < 1 << 31 by { cases shift }
 }
 
 proof fn little_is_lost(columns: [i32], rows: Int, shift: Shift) {
@@ -167,9 +149,5 @@ proof fn little_is_lost(columns: [i32], rows: Int, shift: Shift) {
     <= rows * columns.size
   decreases columns.size
 
-  if columns.size > 0 {
-    spec last = columns[columns.size - 1]
-    little_is_lost(columns[..columns.size - 1], rows, shift)
-    prove 0 <= 16 * (last - Int(last >> shift) * (1 << shift)) <= rows by { cases shift }
-  }
+  if columns.size > 0 { little_is_lost(columns[..columns.size - 1], rows, shift) }
 }

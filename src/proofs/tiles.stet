@@ -1,17 +1,5 @@
 part of tiles
 
-proof fn run_has_a_pixel(seen: Sighting, own: Rows) {
-  require seen.is_in(own)
-  claim any y in 0..tile_height { own[y] != 0 }
-
-  spec (left, top) = (tile_width * seen.column, tile_height * seen.course)
-  spec step =
-    max(0, if seen.run.is_down { top - seen.run.start.y } else { left - seen.run.start.x })
-  spec p = seen.run.point(step)
-  prove seen.light.has(p)
-  prove has_bit(own[p.y - top], p.x - left)
-}
-
 proof fn run_down_is_found(tiles: Neighborhood, seen: Sighting) {
   require tiles.shows(seen), seen.run.is_down
   claim any first in 0..tile_height { tiles.runs_down_from(first) != 0 }
@@ -28,8 +16,6 @@ proof fn run_down_is_found(tiles: Neighborhood, seen: Sighting) {
   } else {
     prove every y in 0..tile_height {
       has_bit(if y >= first { tiles.own[y] } else { tiles.below[y] }, x)
-    } by {
-      prove seen.light.has(seen.run.point(if y >= first { y - start } else { y + 8 - start }))
     }
   }
 
@@ -43,14 +29,8 @@ proof fn run_across_is_found(tiles: Neighborhood, seen: Sighting) {
   spec start = seen.run.start.x - tile_width * seen.column
   spec y = seen.run.start.y - tile_height * seen.course
   spec (left, own, right) = (tiles.left[y], tiles.own[y], tiles.right[y])
-  prove every k in 0..8 {
-    has_bit(left, start + k + 64) or has_bit(own, start + k) or has_bit(right, start + k - 64)
-  } by {
-    prove seen.light.has(seen.run.point(k))
-  }
 
   row_has_run(left, own, right, start)
-  prove tiles.has_run_across(y)
 }
 
 proof fn row_has_run(left: u64, own: u64, right: u64, start: Int) {

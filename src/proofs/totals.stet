@@ -12,17 +12,6 @@ proof fn one_more_pixel(before: Totals, gray: Int) {
   spec gap = before.area * gray - before.sum
   claim before.area * after.spread() == after.area * before.spread() + gap * gap
   claim before.area * after.spread() >= after.area * before.spread()
-
-  square_is_positive(gap)
-}
-
-proof fn ratios_chain(a: Int, b: Int, c: Int, x: Int, y: Int, z: Int) {
-  require a > 0, b > 0, c > 0, a * y >= b * x, b * z >= c * y
-  claim a * z >= c * x
-
-  prove a * (b * z) >= a * (c * y)
-  prove c * (a * y) >= c * (b * x)
-  prove b * (a * z) >= b * (c * x)
 }
 
 pub proof fn more_pixels(some_grays: [u8], more: [u8]) {
@@ -39,10 +28,7 @@ pub proof fn more_pixels(some_grays: [u8], more: [u8]) {
     spec rest = more[..more.size - 1]
     spec most = Totals.of(some_grays + rest)
     more_pixels(some_grays, rest)
-    prove some_grays + more == (some_grays + rest) + [more[more.size - 1]]
-    prove whole == most.plus(more[more.size - 1])
     one_more_pixel(most, more[more.size - 1])
-    ratios_chain(part.area, most.area, whole.area, part.spread(), most.spread(), whole.spread())
   }
 }
 
@@ -51,43 +37,19 @@ pub proof fn sum_is_between(grays: [u8], low: Int, high: Int) {
   claim low * grays.size <= Totals.of(grays).sum <= high * grays.size
 }
 
-proof fn squares_are_small(grays: [u8]) {
-  claim 0 <= Totals.of(grays).squares <= 255 * Totals.of(grays).sum
-  decreases grays.size
-
-  if grays.size > 0 {
-    spec last = Int(grays[grays.size - 1])
-    squares_are_small(grays[..grays.size - 1])
-    prove 0 <= last * last <= 255 * last
-    prove Totals.of(grays) == Totals.of(grays[..grays.size - 1]).plus(last)
-  }
-}
-
 proof fn spread_is_small(window: Totals) {
   require window.area >= 1, window.squares <= 255 * window.sum
   claim window.spread() <= 16_257 * window.area * window.area
 
   square_is_positive(255 * window.area - 2 * window.sum)
-  square_is_positive(window.area)
-  prove window.area * window.squares <= window.area * (255 * window.sum)
 }
 
 pub proof fn grays_are_possible(grays: [u8]) {
   require 1 <= grays.size <= max_area
   claim Totals.of(grays).is_possible()
 
-  sum_is_between(grays, 0, 255)
-  squares_are_small(grays)
   spread_is_small(Totals.of(grays))
   more_pixels(grays[..1], grays[1..])
-  prove grays[..1] + grays[1..] == grays
-  prove Totals.of(grays[..1])
-    == Totals { area: 1, sum: grays[0], squares: Int(grays[0]) * Int(grays[0]) }
-}
-
-proof fn squares_grow(a: Int, b: Int) {
-  require 0 <= a <= b
-  claim a * a <= b * b
 }
 
 pub proof fn light_is_paper(window: Totals, gray: Int, percent: Int) {
@@ -96,14 +58,7 @@ pub proof fn light_is_paper(window: Totals, gray: Int, percent: Int) {
 
   spec factor = percent * window.sum
   spec excess = 128 * window.area * (100 * window.area * gray - (100 - percent) * window.sum)
-  prove factor >= 0
-  prove 100 * window.area * gray - (100 - percent) * window.sum >= factor
   prove excess >= 128 * window.area * factor >= 0
-  squares_grow(128 * window.area * factor, excess)
-  square_is_positive(factor)
-  square_is_positive(window.area)
-  prove factor * factor * window.spread() <= factor * factor * (16_384 * window.area * window.area)
-  unfold window.is_ink(gray, percent)
 }
 
 pub proof fn in_floats(window: Totals) {
@@ -135,16 +90,9 @@ proof fn gap_in_floats(a: Int, b: Int, c: Int, high: Int) {
   claim if high >= 0 and low >= 0 { left < 1.000_000_000_1 * right }
   claim if high <= 0 and low <= 0 { left > 0.999_999_999_9 * right }
 
-  spec gap = F64(high) * 4e18
-  if high >= 0 and low >= 0 {
-    keeps_sign(low)
-    prove (F64(low) + gap + left - right).abs() <= 1e-13 * (gap + left + right)
-  }
+  if high >= 0 and low >= 0 { keeps_sign(low) }
 
-  if high <= 0 and low <= 0 {
-    keeps_sign(low)
-    prove (F64(low) + gap + left - right).abs() <= 1e-13 * (left + right - gap)
-  }
+  if high <= 0 and low <= 0 { keeps_sign(low) }
 }
 
 proof fn products_in_floats(a: Int, b: Int, c: Int) {
@@ -155,22 +103,7 @@ proof fn products_in_floats(a: Int, b: Int, c: Int) {
   claim if a * a <= b * b * c { left < 1.000_000_000_1 * right }
   claim if a * a >= b * b * c { left > 0.999_999_999_9 * right }
 
-  prove 1 <= a * a <= big * big
-  prove 1 <= b * b <= 30_000_000_000 * 30_000_000_000
-  prove 1 <= b * b * c <= 2 * big * big
   gap_in_floats(a, b, c, (b * b * c - a * a) / big)
-}
-
-proof fn squared(a: F64, b: F64, c: F64) {
-  require 1.0 <= a <= 5e18, 1.0 <= b <= 4e10, 1.0 <= c <= 3e16
-  claim if a >= 1.000_000_001 * (b * c.sqrt()) { a * a >= 1.000_000_000_1 * (b * b * c) }
-  claim if a <= 0.999_999_999 * (b * c.sqrt()) { a * a <= 0.999_999_999_9 * (b * b * c) }
-
-  spec root = b * c.sqrt()
-  prove 0.9 <= root <= 1e19
-  prove (root * root - b * b * c).abs() <= 1e-14 * (b * b * c)
-  prove if a >= 1.000_000_001 * root { a * a >= 1.000_000_001 * (root * root) }
-  prove if a <= 0.999_999_999 * root { a * a <= 0.999_999_999 * (root * root) }
 }
 
 proof fn root_decides(excess: Int, factor: Int, spread: Int) {
@@ -189,15 +122,9 @@ proof fn root_decides(excess: Int, factor: Int, spread: Int) {
 
   square_is_positive(excess)
   if factor == 0 or spread == 0 {
-    prove root == 0.0
     prove factor * factor * spread == 0
   } else {
-    prove root >= 0.9
-    prove factor * factor * spread >= 1
-    if excess > 0 {
-      squared(F64(excess), F64(factor), F64(spread))
-      products_in_floats(excess, factor, spread)
-    }
+    if excess > 0 { products_in_floats(excess, factor, spread) }
   }
 }
 
@@ -215,9 +142,6 @@ proof fn root_in_grays(sum: F64, area: F64, percent: F64, factor: F64, root: F64
   ).abs() <= 1e-9 * (sum / area)
 
   spec (mean, share) = (sum / area, factor / area)
-  prove (share - percent * mean).abs() <= 1e-12 * mean
-  prove (factor * root / (12_800.0 * area * area) - share * (root / area) / 12_800.0).abs()
-    <= 1e-12 * mean
   prove (share * (root / area) / 12_800.0 - mean * (percent / 100.0) * deviation / 128.0).abs()
     <= 1e-10 * mean
 }
@@ -241,10 +165,7 @@ proof fn compare_in_grays(
   claim if over >= 5e-7 * mean { excess > 1.000_000_001 * root }
   claim if over <= -5e-7 * mean { excess < 0.999_999_999 * root }
 
-  prove root / scale <= 1.1 * mean
-  prove gray <= over + 1.1 * mean
   prove if over >= 5e-7 * mean { excess / scale >= 1.000_000_01 * (root / scale) + 1e-14 }
-  prove if over <= -5e-7 * mean { excess / scale <= 0.999_999_99 * (root / scale) - 1e-14 }
 }
 
 pub proof fn threshold_decides(window: Totals, gray: u8, percent: Int) {

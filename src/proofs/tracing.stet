@@ -23,14 +23,6 @@ proof fn piece_has_neighbor(pieces: Pieces, piece: Int, p: Point, q: Point) {
   claim if pieces.has(piece, p) and pieces.ink.has(q) and are_neighbors(p, q) {
     pieces.has(piece, q)
   }
-
-  unfold pieces.has(piece, p)
-  unfold pieces.has(piece, q)
-  picture.leads_to_neighbor(pieces.ink, pieces.strong, p, q)
-  picture.neighbors_connect(pieces.ink, p, q)
-  if 1 <= piece <= pieces.starts.size {
-    picture.connects_onward(pieces.ink, pieces.starts[piece - 1].point(), p, q)
-  }
 }
 
 // The pieces make up `whole`, and no two of them overlap.
@@ -72,16 +64,10 @@ proof fn strong_piece_is_first(pieces: Pieces, marks: Marks) {
 
   claim are_flooded(pieces, marks)
 
-  prove every p: Point { marks.strong.picture().has(p) == pieces.has(0, p) } by {
-    unfold pieces.has(0, p)
-  }
-
   prove every p: Point {
     every q: Point {
       if pieces.has(0, p) and pieces.ink.has(q) and are_neighbors(p, q) { pieces.has(0, q) }
     }
-  } by {
-    piece_has_neighbor(pieces, 0, p, q)
   }
 }
 
@@ -95,18 +81,11 @@ proof fn flood_takes_a_piece(ink: Picture, before: Picture, after: Picture, star
 
   claim ink.is_uncut_by(after)
 
-  prove every p: Point { start.pixel().has(p) == (p == start.point()) } by {
-    unfold start.pixel().has(p)
-  }
+  prove every p: Point { start.pixel().has(p) == (p == start.point()) }
 
-  prove start.pixel().has(start.point())
-  prove ink.is_uncut_by(after)
   prove every p: Point {
     ink.connects(start.point(), p) == (before.has(p) and not after.has(p))
   } by {
-    picture.connected_stay_together(ink, before, start.point(), p)
-    picture.connected_stay_together(ink, after, start.point(), p)
-    unfold before.leads(start.pixel().picture(), p)
     picture.more_ink_connects(before, ink, start.point(), p)
   }
 }
@@ -131,10 +110,6 @@ proof fn one_more_piece(pieces: Pieces, start: Start, before: Marks, after: Mark
   claim after.strong.picture().has(start.point())
 
   prove every p: Point {
-    before.open().has(p) == (pieces.ink.has(p) and not before.strong.picture().has(p))
-  }
-
-  prove every p: Point {
     after.strong.picture().has(p) == (pieces.ink.has(p) and not after.open().has(p))
   }
 
@@ -142,28 +117,16 @@ proof fn one_more_piece(pieces: Pieces, start: Start, before: Marks, after: Mark
   picture.neighbors_connect(pieces.ink, start.point(), start.point())
   prove every p: Point {
     every piece in 0..count + 1 { more.has(piece, p) == pieces.has(piece, p) }
-  } by {
-    unfold more.has(piece, p)
-    unfold pieces.has(piece, p)
-  }
-
-  prove every p: Point {
-    more.has(count + 1, p) == (before.open().has(p) and not after.open().has(p))
-  } by {
-    unfold more.has(count + 1, p)
   }
 
   prove every p: Point {
     after.strong.picture().has(p) == (before.strong.picture().has(p) or more.has(count + 1, p))
   }
 
-  prove pieces.ink.is_uncut_by(after.strong.picture())
   prove every p: Point {
     if after.strong.picture().has(p) {
       any piece in 0..count + 2 { more.has(piece, p) }
     }
-  } by {
-    cases more.has(count + 1, p)
   }
 }
 
@@ -217,20 +180,6 @@ proof fn one_more_word(
   }
 
   claim numbers_runs(taken[..index + 1], y, piece, first, after)
-
-  spec pixels = taken[index]
-  flood.one_more(taken[..index], pixels)
-  prove taken[..index + 1] == taken[..index] + [pixels]
-  prove every p: Point {
-    if p.y == y and y >= 0 and 0 <= p.x < after.size {
-      (after[p.x] == before[p.x] or (after[p.x] == piece and pixels.has(p)))
-        and (after[p.x] == piece or not pixels.has(p) or pixels.has(left_of(p)))
-    }
-  } by {
-    unfold pixels.has(p)
-    unfold pixels.has(left_of(p))
-    bits.first_of_run(pixels.bits, p.x - 64 * pixels.at)
-  }
 }
 
 proof fn one_more_noted(
@@ -286,27 +235,6 @@ proof fn row_has_the_ink(row: [u64], marks: Marks, y: Size) {
     if p.y == y { marks.all_ink().has(p) == runs.is_set(row, p.x) }
   } by {
     unfold runs.is_set(row, p.x)
-    unfold marks.ink.word(y, p.x / 64)
-    unfold marks.strong.word(y, p.x / 64)
-  }
-}
-
-proof fn runs_of_the_ink(found: [Run], row: [u64], ink: Picture, y: Int) {
-  require runs.are_runs_of(found, row, 64 * row.size)
-  require every p: Point {
-    if p.y == y { ink.has(p) == runs.is_set(row, p.x) }
-  }
-
-  claim are_runs_in(found, ink, y)
-
-  prove every p: Point {
-    if runs.is_set(row, p.x) { 0 <= p.x < 64 * row.size }
-  } by {
-    unfold runs.is_set(row, p.x)
-  }
-
-  prove every k, run in found { not ink.has(Point { x: run.start - 1, y }) } by {
-    prove every j in 0..found.size { not found[j].has(run.start - 1) } by { cases j < k, j == k }
   }
 }
 
@@ -327,11 +255,7 @@ proof fn piece_has_run(pieces: Pieces, piece: Int, start: Int, p: Point) {
   claim pieces.has(piece, p)
   decreases p.x - start
 
-  if start < p.x {
-    piece_has_run(pieces, piece, start, left_of(p))
-    prove pieces.ink.has(Point { x: p.x, y: p.y })
-    piece_has_neighbor(pieces, piece, left_of(p), p)
-  }
+  if start < p.x { piece_has_run(pieces, piece, start, left_of(p)) }
 }
 
 proof fn runs_are_in_pieces(
