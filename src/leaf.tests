@@ -83,6 +83,39 @@ test "so are they with a backdrop of any shape" (seed: u32) {
   expect_plain_pages(scan, around, edit rng)
 }
 
+// Its first pixel is black, so that it gets notes.
+fn scan_where(width: Int, height: Int, gray_at: fn(Int, Int) -> u8) -> Scan {
+  var pixels = List.filled_by(width * height, at => gray_at(at % width, at / width))
+  pixels[0] = 0
+  Scan { width, height, pixels }
+}
+
+fn no_backdrop(scan: Scan) -> Backdrop {
+  (by_column, by_row) = (List<u32>.filled(scan.width, 0), List<u32>.filled(scan.height, 0))
+  Backdrop { top: by_column, bottom: by_column, left: by_row, right: by_row }
+}
+
+test "no mark is left where the backdrop takes a wide bite out of the leaf" {
+  var rng = random.new(each(0..4))
+  scan = scan_where(320, 64, (x, y) => if x % 9 == 4 and y % 7 == 3 { 20 } else { 200 })
+  var around = no_backdrop(scan)
+  around.top[50..270].fill(40)
+  expect_plain_pages(scan, around, edit rng)
+}
+
+test "a faint stroke on a dark margin is lost with the strong dot that the backdrop covers" {
+  var rng = random.new(each(0..4))
+  is_flipped = each(false, true)
+  scan = scan_where(640, 32, (column, y) => {
+    x = if is_flipped { 639 - column } else { column }
+    if x >= 384 { 200 } else if y != 12 or x > 300 { 60 } else if x == 4 { 0 } else { 48 }
+  })
+
+  var around = no_backdrop(scan)
+  if is_flipped { around.right.fill(8) } else { around.left.fill(8) }
+  expect_plain_pages(scan, around, edit rng)
+}
+
 test "any patch is painted over as the whole scan would be" (seed: u32) {
   var rng = random.new(seed)
   pixels = List.filled_by(60 * 50, _ => u8(rng.below(256)))
@@ -103,16 +136,10 @@ test "any patch is painted over as the whole scan would be" (seed: u32) {
 
 test "a part keeps its marks exactly when none of its windows reaches the backdrop" {
   thresholds = Thresholds { window: 21, strong: 30, faint: 10 }
-  var scan = Scan { width: 320, height: 64, pixels: List.filled(320 * 64, 200) }
-  scan.pixels[0] = 0
+  scan = scan_where(320, 64, (_, _) => 200)
   source = Source.of(scan)
   notes = cleaning.clean(source, thresholds, 64).notes else panic("a dark corner gets notes")
-  var around = Backdrop {
-    top: List.filled(320, 0),
-    bottom: List.filled(320, 0),
-    left: List.filled(64, 0),
-    right: List.filled(64, 0),
-  }
+  var around = no_backdrop(scan)
 
   // The windows of columns 128..192 in rows 24..32 cover columns 118..202 of rows 14..42. One ray
   // stops in a corner of those, or misses it by a pixel.
