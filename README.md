@@ -35,11 +35,11 @@ If the leaf lies on a dark backdrop, the lines are found on the leaf alone, as i
 
 ## How it works
 Each core takes a stretch of the scan's strips, and reads, marks and traces one strip at a time (`cleaning`).
-1. `sieve` builds summed-area tables of cells of 8 by 8 pixels. They put bounds on each window's mean and variance, which settles most pixels as paper or strong ink.
-2. For the rest, `summed_area` builds the difference between two rows of the full tables, with a pass over columns and another over the row. `marks` takes each window's mean and variance from that, and marks strong and faint ink by Sauvola's rule. The two percentages are its k, so they ask for less where the contrast is high. The rule is applied in single precision, and again in double wherever rounding could matter.
+1. `sieve` builds summed-area tables of cells of 8 by 8 pixels. From those, `limits` puts bounds on each window's mean and variance, which settles most pixels as paper or strong ink.
+2. For the rest, `summed_area` builds the difference between two rows of the full tables, with a pass over columns and another over the row. `marks` takes each window's mean and variance from that, and marks strong and faint ink by Sauvola's rule. The two percentages are its k, so they ask for less where the contrast is high. The rule is applied in single precision, and again in whole numbers wherever rounding could matter.
 3. `strokes` floods the ink in each strip, joins the pieces across the seams, and keeps those that have a strong pixel. Nothing is dropped for its size.
-4. `tilt` and `lines` level the writing, and cut it at the gaps between lines, while the page is being saved.
-5. If `backdrop` finds one, `leaf` gives the leaf a page of its own, to get the lines. Only its `rim` has to be marked again.
+4. If `backdrop` finds one, `leaf` gives the leaf a page of its own, to get the lines. Only its `rim` has to be marked again. That's the last of the reading.
+5. `tilt` and `lines` level the writing, and cut it at the gaps between lines, while the page is being saved.
 
 ## Speed and memory
 These are for drawn manuscripts of 30,000 by 33,000 pixels, in files that the system has cached, on four cores with AVX-512. They include syncing the page to the disk.
@@ -56,20 +56,47 @@ These are for drawn manuscripts of 30,000 by 33,000 pixels, in files that the sy
 - The slowest scan tried is nearly all backdrop, with light specks everywhere. It takes about 5 seconds for each billion pixels.
 
 ## What's proved, and what's tested
-Proved:
-- Given which pieces of ink touch across the seams and which are strong, exactly those that connect to a strong one are chosen to be kept, including every strong one.
-- Given the runs of ink on each side of a seam in order, exactly the pairs that touch are found.
-- Enough low bits are dropped from a window's squares for their total to fit in 31 bits.
-- No page is saved unless the step that reads and cleans the scan succeeded.
+The proofs are about the fast code itself, and most of their steps are in src/proofs. They say what a step gives if it finishes. That it finishes, without a failed check, is only tested.
 
-Only tested:
-- Following strokes within a strip, numbering the pieces and erasing those that aren't kept. The whole step is compared with a plain flood fill, on random pages and on every page of 3 by 3 pixels. A script follows one winding hairline through a billion pixels.
-- The tables and the marks, against sums taken pixel by pixel in exact arithmetic. The sieve's bounds and the margins for rounding were worked out by hand.
-- That the fast code gives the same marks, backdrop, leaf and lines as the plain versions in src/plain, on random scans.
-- That every thread count gives the same output, with counts from 1 to 16. The count changes which core gets a strip, and never the strips themselves.
-- That a file and a pipe give the same output, in every format.
-- That damaged scans are refused, that the scan isn't overwritten, and that a crash leaves the old page or the new one.
-- How clean the page is, and where its lines are. Both were tried on drawn manuscripts, and not on real scans. On a heavily speckled page, boxes take in the specks near them, and now and then there is one line too many.
-- Finding the backdrop, and that it changes no line. Drawn leaves on random backdrops are compared with the bare leaf if they're level, and with what was written if they're askew, ragged or blurred. Dim and shadowed pages have to keep their lines. No real photograph was tried.
+### Following strokes
+**Proved.** Given each strip's marks, the page has exactly the ink that connects to a strong pixel, by sides or corners and across any number of strips. So no strong mark is lost, no stroke is cut short, and no paper turns black. That covers the sweeps and floods within a strip, its runs and pieces, the seams, the erasing, and how a strip is stored.
 
-The indexes and sums that the compiler can't prove safe are checked at run time.
+**Only tested.** Handing over the strips' marks in order, and turning the page into a PBM file. The whole step is also compared with a plain flood fill, on random pages and on every page of 3 by 3 pixels. A script follows one winding hairline through a billion pixels.
+
+### The marks
+Each piece of arithmetic is proved by itself, against Sauvola's rule in whole numbers. No proof joins them from the scan to the marks.
+
+**Proved.**
+- Every way of turning a row of samples into grays, with vectors or without, gives the grays of one plain formula. The row is refused exactly when a sample is above white.
+- Moving a window down keeps its columns' totals exact. From those, its sum comes back exactly, and its squares to within a sixteenth for each pixel. Neither overflows.
+- Given those totals, single precision either marks a pixel as the rule does, or says that it's too close to call. The code for the close ones applies the rule exactly to the totals that it's given.
+- Given the totals and extremes of a square of cells inside a window and of one around it, the sieve's limits settle no pixel wrongly.
+
+**Only tested.** That each of those is given the right pixels, columns and cells, and that its answer goes to the right pixel. So it's only tested that nothing outside a window changes a mark. The marks and the sieve's tables are compared with sums taken pixel by pixel. That the sieve settles most pixels is only tested too.
+
+### Threads
+**Proved.** In whatever order the workers ask, no strip is given out twice, and none drops out of those that are left to give.
+
+**Checked on every run.** That each strip came back exactly once.
+
+**Only tested.** That nothing a worker has left from earlier strips changes the next one, and that the output is the same with six thread counts from 1 to 16. The count changes which core gets a strip, and never the strips themselves.
+
+### Reading and saving
+**Proved.** No page is saved until the step that reads the scan has succeeded, and the check that its file stayed the same has passed. No pixel is read outside that step, so it includes the second reading of a leaf.
+
+**Only tested.**
+- That damaged scans are refused, and that a file and a pipe give the same output in every format.
+- That the check notices a file that's rewritten or cut short at any moment. It goes by the file's size and time of change.
+- That the scan isn't overwritten, and that a crash or a failed call leaves the old page or the new one.
+
+### The backdrop and the lines
+**Proved.**
+- The two checks that let a ray skip a tile never pass over a pixel that's one of eight light ones in a line, given the pixels of that tile and its neighbors.
+- Given where the backdrop is, a part of the leaf keeps the whole scan's marks only if none of its windows reaches the backdrop. A part is wiped only if it's all backdrop. The parts leave no gap, and one that's marked again has no mark on the backdrop.
+
+**Only tested.**
+- Fetching the tiles, following the rays, painting over the backdrop, and putting the leaf's marks together. The backdrop, leaf and lines are compared with the plain versions in src/plain, on random scans.
+- That a backdrop changes no line, within the limits above. Drawn leaves on random backdrops are compared with the bare leaf if they're level, and with what was written if they're askew, ragged or blurred. test/cropped.py does that for leaves that are cropped through their writing. Dim and shadowed pages have to keep their lines.
+- How clean the page is, and where its lines are. On a heavily speckled page, boxes take in the specks near them, and now and then there is one line too many.
+
+All of it was tried on drawn manuscripts, and not on real scans or photographs. The indexes, sums and sizes that the compiler can't prove right are checked at run time.
