@@ -105,6 +105,17 @@ test "scattered specks aren't a line" {
   expect lines_on(bitmap_where(60, 20, (x, y) => 5 <= y < 11 and x % 30 == 5 * (y - 5))) == []
 }
 
+test "a hatched picture doesn't hide the writing below it" {
+  page = bitmap_where(200, 140, (x, y) => if y < 90 {
+    (x + y) % 6 == 0
+  } else {
+    x % 4 == 0 and y % 20 < 10
+  })
+
+  expect lines_on(page).last_items(2)
+    == [100, 120].map(top => Line { left: 0, top, right: 197, bottom: top + 10 })
+}
+
 fn expect_plain_lines(edit rng: random.Rng, width: Int, height: Int) {
   (drop, pitch, specks) = (rng.below(61) - 30, 8 + rng.below(30), rng.below(3) * rng.below(20))
   (spacing, thickness) = (3 + rng.below(20), 1 + rng.below(6))
