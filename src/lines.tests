@@ -116,6 +116,58 @@ test "a hatched picture doesn't hide the writing below it" {
     == [100, 120].map(top => Line { left: 0, top, right: 197, bottom: top + 10 })
 }
 
+// Level lines of stems, with a wide margin all around. The first two lines are full, and any other
+// may be one short word.
+type Passage { lines: List<Line>, letter_height: Int, spacing: Int, width: Int, height: Int }
+
+const margin = 90
+
+fn Passage.new(edit rng: random.Rng) -> Passage {
+  (letter_height, spacing) = (8 + rng.below(7), 4 + rng.below(3))
+  pitch = 2 * letter_height + 4 + rng.below(10)
+  lines = List.filled_by(2 + rng.below(4), number => {
+    stems = if number < 2 or rng.below(2) == 0 { 50 } else { 5 + rng.below(10) }
+    top = margin + number * pitch
+    Line {
+      left: margin,
+      top,
+      right: margin + (stems - 1) * spacing + 2,
+      bottom: top + letter_height,
+    }
+  })
+
+  (width, height) = (2 * margin + 50 * spacing, 2 * margin + lines.size * pitch)
+  Passage { lines, letter_height, spacing, width, height }
+}
+
+fn Passage.has_ink(self, x: Int, y: Int) -> Bool {
+  @lines.any(line => line.left <= x < line.right and line.top <= y < line.bottom)
+    and (x - margin) % @spacing < 2
+}
+
+// The lines that are found once some other marks are added.
+fn Passage.lines_with(self, is_marked: fn(Int, Int) -> Bool) -> List<Line> {
+  lines_on(bitmap_where(@width, @height, (x, y) => @has_ink(x, y) or is_marked(x, y)))
+}
+
+test "no picture above the writing changes its lines" (seed: u32) {
+  var rng = random.new(seed)
+  passage = Passage(edit rng)
+  (height, step, kind) = (45 + rng.below(40), 3 + rng.below(20), rng.below(5))
+  width = height / 2 + rng.below(3 * height)
+  found = passage.lines_with(
+    (x, y) => x < width and y < height and match kind {
+      0 => x % step < 2
+      1 => (x + y) % step < 2
+      2 => ((x - width / 2).pow(2) + (y - height / 2).pow(2)).isqrt() % step < 2
+      3 => rng.below(step) == 0
+      else => true
+    }
+  )
+
+  expect found.filter(line => line.bottom > height) == passage.lines
+}
+
 fn expect_plain_lines(edit rng: random.Rng, width: Int, height: Int) {
   (drop, pitch, specks) = (rng.below(61) - 30, 8 + rng.below(30), rng.below(3) * rng.below(20))
   (spacing, thickness) = (3 + rng.below(20), 1 + rng.below(6))
