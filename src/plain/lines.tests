@@ -22,8 +22,9 @@ fn Rows.height(self) -> Size { @bottom - @top }
 
 fn Rows.gap_to(self, other: Rows) -> Int { max(other.top - @bottom, @top - other.bottom) }
 
-// The rows between two valleys. In a line of text, the body is as tall as the small letters.
-data Band { rows: Rows, body: Rows, peak: Int, crossings: Int }
+// The rows between two valleys. In a line of text, the body is as tall as the small letters, and
+// `writing` has each stretch of its columns that has words.
+data Band { rows: Rows, body: Rows, peak: Int, crossings: Int, writing: List<Run> = [] }
 
 // A valley has at most a third as many crossings as the peaks on both sides.
 const valley_ratio = 3
@@ -31,12 +32,18 @@ const valley_ratio = 3
 // Writing can't be read at less than this height in pixels.
 const min_body_height = 4
 
+// Even narrow letters have fewer strokes than this, in a stretch that's as wide as they're tall.
+const densest_writing = 8
+
 // Returns the box around each line's ink, from the top line down.
 pub fn find(page: Bitmap) -> List<Line> {
   leveled = tilt.level(page)
   crossings = List.filled_by(leveled.bitmap.height, y => Int(runs_of(leveled.bitmap.row(y)).size))
-  bands = text_bands(cut_at_valleys(crossings))
-  bands.map(band => box_of(leveled, band)).filter_map(line => line)
+  bands = cut_at_valleys(crossings).map(band => {
+    Band { ..band, writing: writing_in(leveled.bitmap, band.body) }
+  })
+
+  text_bands(bands).map(band => box_of(leveled, band)).filter_map(line => line)
 }
 
 fn cut_at_valleys(crossings: [Int]) -> List<Band> {
@@ -69,9 +76,9 @@ fn Band.new(crossings: [Int], rows: Rows, peak: Int) -> Band {
 }
 
 // Keeps the bands that could be lines. The others hold dots, accents, rules or specks, and each
-// joins the nearer line if it's within that line's reach.
+// joins the nearer line if it's within that line's reach, and isn't as tall as a picture.
 fn text_bands(bands: [Band]) -> List<Band> {
-  usual = usual_body_height(bands) else return []
+  usual = usual_body_height(bands) else min_body_height
   var kept = List<Band>(), others = List<Band>()
   for index, band in bands {
     is_fringe =
@@ -84,7 +91,8 @@ fn text_bands(bands: [Band]) -> List<Band> {
     edit neighbors = kept[max(below - 1, 0)..min(below + 1, kept.size)]
     nearer = neighbors.find_min_by(band => band.body.gap_to(small.body)) else continue
     edit line = neighbors[nearer]
-    if line.body.gap_to(small.body) < line.body.height() {
+    is_mark = small.body.height() <= 3 * line.body.height()
+    if is_mark and line.body.gap_to(small.body) < line.body.height() {
       line.rows = Rows {
         top: min(line.rows.top, small.rows.top),
         bottom: max(line.rows.bottom, small.rows.bottom),
@@ -105,13 +113,25 @@ fn Band.is_fringe_of(self, other: Band) -> Bool {
   3 * @crossings <= other.crossings
     and 2 * @body.gap_to(other.body) < other.body.height()
     and @peak < other.peak
+    and other.is_lettering()
 }
 
-// The median, with each band weighed by its crossings so that many specks can't outvote the text.
+// False for a picture or a patch of grain, and for a band that has no writing at all.
+fn Band.is_lettering(self) -> Bool {
+  @body.height() >= min_body_height
+    and @crossings <= densest_writing * @writing.sum(words => Int(words.end - words.start))
+}
+
+// How many strokes of letters it has side by side.
+fn Band.strokes(self) -> Int {
+  if @is_lettering() { @crossings / @body.height() } else { 0 }
+}
+
+// The median of all the strokes, so that neither many specks nor one tall thing outvotes the text.
 fn usual_body_height(bands: [Band]) -> Size? {
-  var remaining = bands.sum(band => band.crossings) / 2
+  var remaining = bands.sum(band => band.strokes()) / 2
   for band in bands.sorted_by(band => band.body.height()) {
-    remaining -= band.crossings
+    remaining -= band.strokes()
     if remaining < 0 { return band.body.height() }
   }
 
@@ -120,7 +140,7 @@ fn usual_body_height(bands: [Band]) -> Size? {
 
 // Returns the box around a band's writing on the original page, or none if it has only specks.
 fn box_of(leveled: Leveled, band: Band) -> Line? {
-  columns = try written_columns(leveled.bitmap, band.body)
+  columns = try band.written_columns(leveled.bitmap.width)
 
   // Ascenders and descenders go no further than this, though the band may take in a whole margin.
   reach = 2 * band.body.height()
@@ -148,28 +168,32 @@ fn box_of(leveled: Leveled, band: Band) -> Line? {
 }
 
 // Returns the columns from the first word to the last, and a little more for strokes that overhang.
-fn written_columns(page: Bitmap, body: Rows) -> Run? {
+fn Band.written_columns(self, page_width: Int) -> Run? {
+  (first, last) = (try @writing.first(), try @writing.last())
+  Run {
+    start: u32(max(first.start - @body.height(), 0)),
+    end: u32(min(last.end + @body.height(), page_width)),
+  }
+}
+
+// Groups the inked columns into clusters, and returns those that are writing.
+fn writing_in(page: Bitmap, body: Rows) -> List<Run> {
   var has_ink = List<u64>.filled(page.words_per_row(), 0)
   for y in body.top..body.bottom {
     for at, word in page.row(y) { has_ink[at] |= word }
   }
 
   runs = runs_of(has_ink)
-  var left: Int? = none, right = 0, first = 0, inked_columns = 0
+  var writing = List<Run>(), first = 0, inked_columns = 0
   for index, run in runs {
     inked_columns += run.end - run.start
     if runs.get(index + 1) is some(next) and next.start - run.end <= 2 * body.height() { continue }
     cluster = Run { start: runs[first].start, end: run.end }
-    if is_writing(page, body, cluster, inked_columns) {
-      left = left else cluster.start
-      right = cluster.end
-    }
-
+    if is_writing(page, body, cluster, inked_columns) { writing.push(cluster) }
     (first, inked_columns) = (index + 1, 0)
   }
 
-  start = max((try left) - body.height(), 0)
-  Run { start: u32(start), end: u32(min(right + body.height(), page.width)) }
+  writing
 }
 
 // A ruled margin is much narrower than a letter. Specks have less ink than two stems, or cover less
