@@ -116,6 +116,17 @@ test "a hatched picture doesn't hide the writing below it" {
     == [100, 120].map(top => Line { left: 0, top, right: 197, bottom: top + 10 })
 }
 
+test "a line isn't lost if the ruling under it has a frayed edge" {
+  page = bitmap_where(200, 60, (x, y) => match y % 30 {
+    10..=19 => x < 40 and x % 4 == 0
+    20 => y < 30 and x % 2 == 0
+    21 => true
+    else => false
+  })
+
+  expect lines_on(page).map(line => (line.top, line.bottom)) == [(10, 22), (40, 52)]
+}
+
 // Level lines of stems, with a wide margin all around. The first two lines are full, and any other
 // may be one short word.
 type Passage { lines: List<Line>, letter_height: Int, spacing: Int, width: Int, height: Int }
