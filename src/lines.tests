@@ -179,6 +179,38 @@ test "no picture above the writing changes its lines" (seed: u32) {
   expect found.filter(line => line.bottom > height) == passage.lines
 }
 
+// Each line that was written has a box around it, which reaches no other, and there are no more.
+fn Passage.expect_a_box_each(self, found: [Line]) {
+  expect found.size == @lines.size
+  for number, line in found {
+    expect line.joined_with(@lines[number]) == line
+    expect @lines.count(other => other.top < line.bottom and line.top < other.bottom) == 1
+  }
+}
+
+test "no ruling above or below the letters loses a line, however it's frayed" (seed: u32) {
+  var rng = random.new(seed)
+  passage = Passage(edit rng)
+  thickness = 1 + rng.below(2)
+  offset = [-thickness - 1, passage.letter_height + 1][rng.below(2)]
+  frays = passage.lines.map(_ => (rng.below(100), rng.below(100)))
+  passage.expect_a_box_each(passage.lines_with((x, y) => {
+    number =
+      passage.lines.find_where(line => -1 <= y - line.top - offset <= thickness) else return false
+
+    row = y - passage.lines[number].top - offset
+    percent = if row < 0 {
+      frays[number].0
+    } else if row < thickness {
+      100
+    } else {
+      frays[number].1
+    }
+
+    x >= margin / 2 and rng.below(100) < percent
+  }))
+}
+
 fn expect_plain_lines(edit rng: random.Rng, width: Int, height: Int) {
   (drop, pitch, specks) = (rng.below(61) - 30, 8 + rng.below(30), rng.below(3) * rng.below(20))
   (spacing, thickness) = (3 + rng.below(20), 1 + rng.below(6))
