@@ -29,6 +29,8 @@
 - Lines run across the page, and share one tilt of up to about five degrees. The saved page isn't straightened, so tilted lines' boxes can overlap.
 - A line has to cross two strokes. Its small letters have to be at least 4 pixels tall, and a third as tall as is usual on that page, counting by strokes. Other marks stay on the page, but aren't a line of their own.
 - A picture, a seal or a patch of grain that has rows to itself doesn't change the lines above and below it. It can get a box of its own.
+- Ruling is no line by itself, but a box takes in the ruling that its letters stand on.
+- Ruling is no line by itself, but a box takes in the ruling that its letters stand on.
 - Dots and accents are in the box of the nearer line.
 - A blank leaf on a backdrop prints only the heading.
 - On a leaf that lies askew, a line's box can overlap the backdrop, since boxes are upright.

@@ -29,6 +29,10 @@ data Rows { top: Size, bottom: Size } where top < bottom
 
 fn Rows.height(self) -> Size { @bottom - @top }
 
+fn Rows.middle_third(self) -> Rows {
+  Rows { top: @top + @height() / 3, bottom: @bottom - @height() / 3 }
+}
+
 fn Rows.gap_to(self, other: Rows) -> Int { max(other.top - @bottom, @top - other.bottom) }
 
 // The rows between two valleys. In a line of text, the body is as tall as the small letters, and
@@ -64,12 +68,25 @@ pub fn find(page: Page) -> List<Line> {
     page.crossings(0, leveled.shifts, batch * batch_rows, min((batch + 1) * batch_rows, height))
   })
 
-  crossings = batches.flat_map(counts => counts.map(count => Int(count)))
+  crossings = without_frays(batches.flat_map(counts => counts.map(count => Int(count))))
   bands = parallel.map(cut_at_valleys(crossings), band => {
-    Band { ..band, writing: writing_in(leveled, band.body) }
+    Band { ..band, writing: writing_in(leveled, band) }
   })
 
   parallel.map(text_bands(bands), band => box_of(leveled, band)).filter_map(line => line)
+}
+
+// The grain frays a level edge, so that one row of a rule or a bar can cross more strokes than the
+// letters do. So a count stands only as far as it's held for a body's height. Two strokes always
+// stand, so that no thin mark goes unseen.
+fn without_frays(crossings: [Int]) -> List<Int> {
+  var held = crossings.map(count => min(count, 2))
+  for bottom in min_body_height..=crossings.size {
+    lowest = crossings[bottom - min_body_height..bottom].min() else panic("a body has rows")
+    for edit count in held[bottom - min_body_height..bottom] { count = max(count, lowest) }
+  }
+
+  held
 }
 
 fn cut_at_valleys(crossings: [Int]) -> List<Band> {
@@ -130,7 +147,9 @@ fn text_bands(bands: [Band]) -> List<Band> {
 }
 
 fn Band.could_be_line(self, usual_height: Size) -> Bool {
-  @peak >= 2 and @body.height() >= max(usual_height / 3, min_body_height)
+  @peak >= 2
+    and @body.height() >= max(usual_height / 3, min_body_height)
+    and not @writing.is_empty()
 }
 
 // Dots and ascenders can be as tall as small writing, but they sit right against a much fuller
@@ -207,32 +226,39 @@ fn Band.written_columns(self, page_width: Int) -> Run? {
   }
 }
 
-// Groups the inked columns into clusters, and returns those that are writing.
-simd fn writing_in(leveled: Leveled, body: Rows) -> List<Run> {
+// Ruling along the edge of a body can join a short word to a cluster that doesn't pass for writing.
+fn writing_in(leveled: Leveled, band: Band) -> List<Run> {
+  writing = writing_across(leveled, band, band.body)
+  if writing.is_empty() { writing_across(leveled, band, band.body.middle_third()) } else { writing }
+}
+
+// Groups the columns that have ink in these rows into clusters, and returns those that are writing.
+simd fn writing_across(leveled: Leveled, band: Band, rows: Rows) -> List<Run> {
   var has_ink = List<u64>.filled(leveled.shifts.size, 0)
   for at, edit column in has_ink {
-    leveled.each_word(at, body, (_, word) => { column |= word })
+    leveled.each_word(at, rows, (_, word) => { column |= word })
   }
 
-  runs = runs_of(has_ink)
-  var writing = List<Run>(), first = 0, inked_columns = 0
+  (runs, height) = (runs_of(has_ink), band.body.height())
+  var writing = List<Run>(), first = 0, inked_columns = 0, all_ink = 0
   for index, run in runs {
     inked_columns += run.end - run.start
-    if runs.get(index + 1) is some(next) and next.start - run.end <= 2 * body.height() { continue }
+    if runs.get(index + 1) is some(next) and next.start - run.end <= 2 * height { continue }
     cluster = Run { start: runs[first].start, end: run.end }
-    if is_writing(leveled, body, cluster, inked_columns) { writing.push(cluster) }
-    (first, inked_columns) = (index + 1, 0)
+    ink = count_ink(leveled, band.body, cluster)
+    if is_writing(cluster, height, ink, inked_columns) { writing.push(cluster) }
+    (first, inked_columns, all_ink) = (index + 1, 0, all_ink + ink)
   }
 
-  writing
+  // Level ruling that wavers can fill a body, but its strokes are far longer than that is tall.
+  if all_ink > 2 * height * band.crossings { [] } else { writing }
 }
 
 // A ruled margin is much narrower than a letter. Specks have less ink than two stems, or cover less
 // than a twentieth of the area that they're spread over.
-fn is_writing(leveled: Leveled, body: Rows, cluster: Run, inked_columns: Int) -> Bool {
-  ink = count_ink(leveled, body, cluster)
-  area = body.height() * Int(cluster.end - cluster.start)
-  2 * inked_columns >= body.height() and ink >= 2 * body.height() and ink >= area / 20
+fn is_writing(cluster: Run, height: Size, ink: Int, inked_columns: Int) -> Bool {
+  area = height * Int(cluster.end - cluster.start)
+  2 * inked_columns >= height and ink >= 2 * height and ink >= area / 20
 }
 
 simd fn count_ink(leveled: Leveled, rows: Rows, columns: Run) -> Int {

@@ -20,6 +20,10 @@ data Rows { top: Size, bottom: Size } where top < bottom
 
 fn Rows.height(self) -> Size { @bottom - @top }
 
+fn Rows.middle_third(self) -> Rows {
+  Rows { top: @top + @height() / 3, bottom: @bottom - @height() / 3 }
+}
+
 fn Rows.gap_to(self, other: Rows) -> Int { max(other.top - @bottom, @top - other.bottom) }
 
 // The rows between two valleys. In a line of text, the body is as tall as the small letters, and
@@ -38,12 +42,22 @@ const densest_writing = 8
 // Returns the box around each line's ink, from the top line down.
 pub fn find(page: Bitmap) -> List<Line> {
   leveled = tilt.level(page)
-  crossings = List.filled_by(leveled.bitmap.height, y => Int(runs_of(leveled.bitmap.row(y)).size))
-  bands = cut_at_valleys(crossings).map(band => {
-    Band { ..band, writing: writing_in(leveled.bitmap, band.body) }
-  })
+  counted = List.filled_by(leveled.bitmap.height, y => Int(runs_of(leveled.bitmap.row(y)).size))
+  crossings = List.filled_by(counted.size, y => unfrayed(counted, y))
+  bands = cut_at_valleys(crossings)
+    .map(band => { Band { ..band, writing: writing_in(leveled.bitmap, band) } })
 
   text_bands(bands).map(band => box_of(leveled, band)).filter_map(line => line)
+}
+
+// The most strokes that all the rows of some body with row `y` cross, or up to two of its own.
+fn unfrayed(counted: [Int], y: Int) -> Int {
+  var most = min(counted[y], 2)
+  for top in max(y + 1 - min_body_height, 0)..=min(y, counted.size - min_body_height) {
+    most = max(most, counted[top..top + min_body_height].sorted()[0])
+  }
+
+  most
 }
 
 fn cut_at_valleys(crossings: [Int]) -> List<Band> {
@@ -104,7 +118,9 @@ fn text_bands(bands: [Band]) -> List<Band> {
 }
 
 fn Band.could_be_line(self, usual_height: Size) -> Bool {
-  @peak >= 2 and @body.height() >= max(usual_height / 3, min_body_height)
+  @peak >= 2
+    and @body.height() >= max(usual_height / 3, min_body_height)
+    and not @writing.is_empty()
 }
 
 // Dots and ascenders can be as tall as small writing, but they sit right against a much fuller
@@ -176,32 +192,39 @@ fn Band.written_columns(self, page_width: Int) -> Run? {
   }
 }
 
-// Groups the inked columns into clusters, and returns those that are writing.
-fn writing_in(page: Bitmap, body: Rows) -> List<Run> {
+// Ruling along the edge of a body can join a short word to a cluster that doesn't pass for writing.
+fn writing_in(page: Bitmap, band: Band) -> List<Run> {
+  writing = writing_across(page, band, band.body)
+  if writing.is_empty() { writing_across(page, band, band.body.middle_third()) } else { writing }
+}
+
+// Groups the columns that have ink in these rows into clusters, and returns those that are writing.
+fn writing_across(page: Bitmap, band: Band, rows: Rows) -> List<Run> {
   var has_ink = List<u64>.filled(page.words_per_row(), 0)
-  for y in body.top..body.bottom {
+  for y in rows.top..rows.bottom {
     for at, word in page.row(y) { has_ink[at] |= word }
   }
 
-  runs = runs_of(has_ink)
-  var writing = List<Run>(), first = 0, inked_columns = 0
+  (runs, height) = (runs_of(has_ink), band.body.height())
+  var writing = List<Run>(), first = 0, inked_columns = 0, all_ink = 0
   for index, run in runs {
     inked_columns += run.end - run.start
-    if runs.get(index + 1) is some(next) and next.start - run.end <= 2 * body.height() { continue }
+    if runs.get(index + 1) is some(next) and next.start - run.end <= 2 * height { continue }
     cluster = Run { start: runs[first].start, end: run.end }
-    if is_writing(page, body, cluster, inked_columns) { writing.push(cluster) }
-    (first, inked_columns) = (index + 1, 0)
+    ink = count_ink(page, band.body, cluster)
+    if is_writing(cluster, height, ink, inked_columns) { writing.push(cluster) }
+    (first, inked_columns, all_ink) = (index + 1, 0, all_ink + ink)
   }
 
-  writing
+  // Level ruling that wavers can fill a body, but its strokes are far longer than that is tall.
+  if all_ink > 2 * height * band.crossings { [] } else { writing }
 }
 
 // A ruled margin is much narrower than a letter. Specks have less ink than two stems, or cover less
 // than a twentieth of the area that they're spread over.
-fn is_writing(page: Bitmap, body: Rows, cluster: Run, inked_columns: Int) -> Bool {
-  ink = count_ink(page, body, cluster)
-  area = body.height() * Int(cluster.end - cluster.start)
-  2 * inked_columns >= body.height() and ink >= 2 * body.height() and ink >= area / 20
+fn is_writing(cluster: Run, height: Size, ink: Int, inked_columns: Int) -> Bool {
+  area = height * Int(cluster.end - cluster.start)
+  2 * inked_columns >= height and ink >= 2 * height and ink >= area / 20
 }
 
 fn count_ink(page: Bitmap, rows: Rows, columns: Run) -> Int {
