@@ -127,6 +127,15 @@ test "a line isn't lost if the ruling under it has a frayed edge" {
   expect lines_on(page).map(line => (line.top, line.bottom)) == [(10, 22), (40, 52)]
 }
 
+test "a paragraph's short last line isn't lost between double ruled margins" {
+  page = bitmap_where(240, 100, (x, y) => {
+    right = if y < 60 { 200 } else { 64 }
+    x is 2 | 6 | 232 | 236 or (40 <= x < right and x % 4 == 0 and y < 90 and 10 <= y % 30 < 20)
+  })
+
+  expect lines_on(page).map(line => (line.left, line.right)) == [(40, 197), (40, 197), (40, 61)]
+}
+
 // Level lines of stems, with a wide margin all around. The first two lines are full, and any other
 // may be one short word.
 type Passage { lines: List<Line>, letter_height: Int, spacing: Int, width: Int, height: Int }
