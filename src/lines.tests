@@ -220,6 +220,18 @@ test "no ruling above or below the letters loses a line, however it's frayed" (s
   }))
 }
 
+test "no upright rules beside the writing lose a line" (seed: u32) {
+  var rng = random.new(seed)
+  passage = Passage(edit rng)
+  (top, bottom) = (rng.below(margin - 4), passage.height - rng.below(margin))
+  columns = List.filled_by(1 + rng.below(10), _ => {
+    inward = rng.below(margin / 2)
+    if rng.below(2) == 0 { inward } else { passage.width - 1 - inward }
+  })
+
+  passage.expect_a_box_each(passage.lines_with((x, y) => top <= y < bottom and columns.has(x)))
+}
+
 fn expect_plain_lines(edit rng: random.Rng, width: Int, height: Int) {
   (drop, pitch, specks) = (rng.below(61) - 30, 8 + rng.below(30), rng.below(3) * rng.below(20))
   (spacing, thickness) = (3 + rng.below(20), 1 + rng.below(6))
