@@ -68,7 +68,8 @@ pub fn find(page: Page) -> List<Line> {
     page.crossings(0, leveled.shifts, batch * batch_rows, min((batch + 1) * batch_rows, height))
   })
 
-  crossings = without_frays(batches.flat_map(counts => counts.map(count => Int(count))))
+  counted = batches.flat_map(counts => counts.map(count => Int(count)))
+  crossings = without_upright_rules(without_frays(counted))
   bands = parallel.map(cut_at_valleys(crossings), band => {
     Band { ..band, writing: writing_in(leveled, band) }
   })
@@ -87,6 +88,24 @@ fn without_frays(crossings: [Int]) -> List<Int> {
   }
 
   held
+}
+
+// Every row crosses the ruled margins, and a short line doesn't rise far enough above those. They
+// show as a flat floor between two bands, and go on both ways for as long as the count allows.
+fn without_upright_rules(crossings: [Int]) -> List<Int> {
+  bands = cut_at_valleys(crossings)
+  var rules = List.filled(crossings.size, 0)
+  for index in 1..bands.size {
+    top = bands[index - 1].body.bottom
+    gap = crossings[top..bands[index].body.top]
+    lowest = gap.find_min_by(count => count) else continue
+    is_flat = gap.count(count => count == gap[lowest]) >= max(gap.size / 8, min_body_height)
+    if is_flat { rules[top + lowest] = gap[lowest] }
+  }
+
+  for y in 1..rules.size { rules[y] = max(rules[y], min(rules[y - 1], crossings[y])) }
+  for y in reverse 0..rules.size - 1 { rules[y] = max(rules[y], min(rules[y + 1], crossings[y])) }
+  List.filled_by(rules.size, y => crossings[y] - rules[y])
 }
 
 fn cut_at_valleys(crossings: [Int]) -> List<Band> {

@@ -43,7 +43,9 @@ const densest_writing = 8
 pub fn find(page: Bitmap) -> List<Line> {
   leveled = tilt.level(page)
   counted = List.filled_by(leveled.bitmap.height, y => Int(runs_of(leveled.bitmap.row(y)).size))
-  crossings = List.filled_by(counted.size, y => unfrayed(counted, y))
+  held = List.filled_by(counted.size, y => unfrayed(counted, y))
+  floors = flat_floors(held)
+  crossings = List.filled_by(held.size, y => held[y] - rules_at(held, floors, y))
   bands = cut_at_valleys(crossings)
     .map(band => { Band { ..band, writing: writing_in(leveled.bitmap, band) } })
 
@@ -58,6 +60,25 @@ fn unfrayed(counted: [Int], y: Int) -> Int {
   }
 
   most
+}
+
+// A row of each flat floor between two bands.
+fn flat_floors(crossings: [Int]) -> List<Int> {
+  bands = cut_at_valleys(crossings)
+  var floors = List<Int>()
+  for index in 1..bands.size {
+    (top, bottom) = (bands[index - 1].body.bottom, bands[index].body.top)
+    rows = List.filled_by(bottom - top, row => top + row)
+    lowest = rows.filter(y => rows.all(other => crossings[y] <= crossings[other]))
+    if lowest.size >= max(rows.size / 8, min_body_height) { floors.push(lowest[0]) }
+  }
+
+  floors
+}
+
+// The most strokes that every row crosses, from some floor to row `y`.
+fn rules_at(crossings: [Int], floors: [Int], y: Int) -> Int {
+  floors.filter_map(floor => crossings[min(floor, y)..max(floor, y) + 1].min()).max() else 0
 }
 
 fn cut_at_valleys(crossings: [Int]) -> List<Band> {
