@@ -136,6 +136,14 @@ test "a paragraph's short last line isn't lost between double ruled margins" {
   expect lines_on(page).map(line => (line.left, line.right)) == [(40, 197), (40, 197), (40, 61)]
 }
 
+test "a speck isn't a line just because another is level with it" {
+  page = bitmap_where(200, 60, (x, y) => {
+    (10 <= y < 20 and x % 4 == 0) or (40 <= y < 44 and (20 <= x < 24 or x == 180))
+  })
+
+  expect lines_on(page) == [Line { left: 0, top: 10, right: 197, bottom: 20 }]
+}
+
 // Level lines of stems, with a wide margin all around. The first two lines are full, and any other
 // may be one short word.
 type Passage { lines: List<Line>, letter_height: Int, spacing: Int, width: Int, height: Int }
