@@ -168,9 +168,10 @@ fn Passage.new(edit rng: random.Rng) -> Passage {
   Passage { lines, letter_height, spacing, width, height }
 }
 
+fn Line.has(self, x: Int, y: Int) -> Bool { @left <= x < @right and @top <= y < @bottom }
+
 fn Passage.has_ink(self, x: Int, y: Int) -> Bool {
-  @lines.any(line => line.left <= x < line.right and line.top <= y < line.bottom)
-    and (x - margin) % @spacing < 2
+  @lines.any(line => line.has(x, y)) and (x - margin) % @spacing < 2
 }
 
 // The lines that are found once some other marks are added.
@@ -238,6 +239,17 @@ test "no upright rules beside the writing lose a line" (seed: u32) {
   })
 
   passage.expect_a_box_each(passage.lines_with((x, y) => top <= y < bottom and columns.has(x)))
+}
+
+test "no specks that lie well apart make a line" (seed: u32) {
+  var rng = random.new(seed)
+  passage = Passage(edit rng)
+  specks = List.filled_by(passage.width / 70, place => {
+    (left, top) = (70 * place + rng.below(10), 20 + rng.below(10))
+    Line { left, top, right: left + 1 + rng.below(9), bottom: top + 1 + rng.below(9) }
+  })
+
+  expect passage.lines_with((x, y) => specks.any(speck => speck.has(x, y))) == passage.lines
 }
 
 fn expect_plain_lines(edit rng: random.Rng, width: Int, height: Int) {
