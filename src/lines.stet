@@ -270,7 +270,9 @@ simd fn writing_across(leveled: Leveled, band: Band, rows: Rows) -> List<Run> {
   }
 
   // Level ruling that wavers can fill a body, but its strokes are far longer than that is tall.
-  if all_ink > 2 * height * band.crossings { [] } else { writing }
+  is_ruling = all_ink > 2 * height * band.crossings
+  has_letters = writing.any(cluster => crosses_two_strokes(leveled, band.body, cluster))
+  if has_letters and not is_ruling { writing } else { [] }
 }
 
 // A ruled margin is much narrower than a letter. Specks have less ink than two stems, or cover less
@@ -278,6 +280,25 @@ simd fn writing_across(leveled: Leveled, band: Band, rows: Rows) -> List<Run> {
 fn is_writing(cluster: Run, height: Size, ink: Int, inked_columns: Int) -> Bool {
   area = height * Int(cluster.end - cluster.start)
   2 * inked_columns >= height and ink >= 2 * height and ink >= area / 20
+}
+
+// True if any one of the rows does, within these columns.
+fn crosses_two_strokes(leveled: Leveled, rows: Rows, columns: Run) -> Bool {
+  // For each row, where its first stroke has got to.
+  var ends = List<Int?>.filled(rows.height(), none), is_found = false
+  columns.each_word((at, mask) => {
+    if is_found { return }
+    leveled.each_word(at, rows, (y, word) => {
+      ink = word & mask
+      if ink == 0 { return }
+      edit end = ends[y + leveled.shifts[at] - rows.top]
+      (start, width) = (64 * at + ink.trailing_zeros(), ink.bit_width() - ink.trailing_zeros())
+      if ink.count_ones() < width or (end else start) != start { is_found = true }
+      end = start + width
+    })
+  })
+
+  is_found
 }
 
 simd fn count_ink(leveled: Leveled, rows: Rows, columns: Run) -> Int {

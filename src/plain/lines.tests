@@ -238,7 +238,9 @@ fn writing_across(page: Bitmap, band: Band, rows: Rows) -> List<Run> {
   }
 
   // Level ruling that wavers can fill a body, but its strokes are far longer than that is tall.
-  if all_ink > 2 * height * band.crossings { [] } else { writing }
+  is_ruling = all_ink > 2 * height * band.crossings
+  has_letters = writing.any(cluster => crosses_two_strokes(page, band.body, cluster))
+  if has_letters and not is_ruling { writing } else { [] }
 }
 
 // A ruled margin is much narrower than a letter. Specks have less ink than two stems, or cover less
@@ -246,6 +248,12 @@ fn writing_across(page: Bitmap, band: Band, rows: Rows) -> List<Run> {
 fn is_writing(cluster: Run, height: Size, ink: Int, inked_columns: Int) -> Bool {
   area = height * Int(cluster.end - cluster.start)
   2 * inked_columns >= height and ink >= 2 * height and ink >= area / 20
+}
+
+fn crosses_two_strokes(page: Bitmap, rows: Rows, columns: Run) -> Bool {
+  any y in rows.top..rows.bottom {
+    runs_of(page.row(y)).count(run => run.start < columns.end and columns.start < run.end) >= 2
+  }
 }
 
 fn count_ink(page: Bitmap, rows: Rows, columns: Run) -> Int {
