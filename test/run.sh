@@ -20,6 +20,7 @@ ln -s scan link
 expect_refusal scan link
 expect_refusal link scan
 expect_refusal - scan < scan
+cat scan | expect_refusal - scan
 
 # The page can be thrown away, and the scan can be a named pipe.
 "$PROGRAM" scan /dev/null > /dev/null
