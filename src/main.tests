@@ -134,6 +134,27 @@ test "the scan is never overwritten" with scenarios {
   })
 }
 
+test "nor is any other file that holds a scan, however the scan comes in" with scenarios {
+  (kind, white, pixel_bytes) = each(("P5", 255, 1), ("P5", 40_000, 2), ("P6", 255, 3))
+  other = wide_scan(kind, white, pixel_bytes)
+  (from, piped) = each(("-", other), ("-", scan_file()), ("scan", ""))
+  with_scan(() => {
+    write_file("other", other)
+    expect run_command("{from} other", input: piped)
+      == CommandResult { exit_code: 2, stderr: "ink: the page would overwrite the scan in other\n" }
+    expect read_file_bytes("other") == other.bytes
+  })
+}
+
+test "a file that holds no scan is replaced" with scenarios {
+  contents = each("", "P", "P4\n1 1\n ", "P50 notes")
+  with_scan(() => {
+    write_file("page", contents)
+    expect run_command("scan page").exit_code == 0
+    expect read_file_bytes("page") == page_file("#+")
+  })
+}
+
 test "a page that can't be saved is reported" with scenarios {
   with_scan(() => { expect run_command("scan missing/page").exit_code == 3 })
 }
