@@ -25,7 +25,7 @@
 - Color and deeper samples are turned into 256 gray levels first.
 - A file with a second picture, or anything but white space after the first, is refused.
 - Parts of a scan's file are read twice, and all reading ends before the page is saved. If a read fails, or the file's size or time of change differs afterward, the command exits with 2 and leaves the old page. A change that keeps both isn't noticed.
-- An existing page file is replaced.
+- An existing page file is replaced, unless it holds a PGM or PPM scan, or can't be read to find out. A scan in another format isn't recognized.
 - Lines run across the page, and share one tilt of up to about five degrees. The saved page isn't straightened, so tilted lines' boxes can overlap.
 - A line has to cross two strokes that are near each other, and together at least half as wide as they're tall. Its small letters have to be at least 4 pixels tall, and a third as tall as is usual on that page, counting by strokes. Other marks stay on the page, but aren't a line of their own.
 - A picture, a seal or a patch of grain that has rows to itself doesn't change the lines above and below it. It can get a box of its own.

@@ -74,7 +74,7 @@ fn read_scan(options: Options) -> Pages {
 type NotSaved { error: io.Error }
 
 fn save(page: Page, options: Options) {
-  saving.save(page, options.page.path()) catch error { fail NotSaved { error } }
+  saving.save(page, options.page.path()) catch io.Error(error) { fail NotSaved { error } }
 }
 
 // The lines are found while the disk is busy with the page.
@@ -112,6 +112,8 @@ fn main() -> u8 {
   found = save_page_and_find_lines(options) catch e {
     return match e {
       PageIsScan(_) => io.report(2, "ink: the page would overwrite the scan")
+      saving.HoldsScan(_) =>
+        io.report(2, "ink: the page would overwrite the scan in {options.page}")
       netpbm.Problem(problem) => io.report(1, "ink: {options.scan}: {problem.message}")
       io.Error(error) => io.report(2, "ink: {error}")
       NotSaved(lost) => io.report(3, "ink: the page wasn't saved: {lost.error}")

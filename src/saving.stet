@@ -5,11 +5,19 @@ import parallel
 import ./netpbm
 import ./page { Page }
 
+pub type HoldsScan {}
+
 pub fn save(page: Page, path: Path) {
+  // No file is replaced until it's been found to hold no scan.
+  claim before file_changes.save_by_writer(saved, _, _) { holds_scan(saved) returned false }
+
   // A Writer can't go to /dev/null.
   if io.stat(path) is some(existing) and existing.kind is not :file {
     return io.save_with(path, add => netpbm.encode(page, add))
   }
+
+  // A pipe can't say which file its scan came from, so none is overwritten.
+  if holds_scan(path) { fail HoldsScan {} }
 
   // Only one core can write, so the others encode the next piece meanwhile.
   file_changes.save_by_writer(path, out => {
@@ -24,4 +32,11 @@ pub fn save(page: Page, path: Path) {
 
     out.add(ready)
   })
+}
+
+fn holds_scan(path: Path) -> Bool {
+  file = io.open(path) catch io.Error { reason: :missing, .. } { return false }
+  var at: Size = 0
+  _ = netpbm.decode_header(() => file.next_at(edit at)) catch netpbm.Problem(_) { return false }
+  true
 }
