@@ -68,9 +68,8 @@ pub fn find(page: Page) -> List<Line> {
     page.crossings(0, leveled.shifts, batch * batch_rows, min((batch + 1) * batch_rows, height))
   })
 
-  counted = batches.flat_map(counts => counts.map(count => Int(count)))
-  crossings = without_upright_rules(without_frays(counted))
-  bands = parallel.map(cut_at_valleys(crossings), band => {
+  crossings = without_frays(batches.flat_map(counts => counts.map(count => Int(count))))
+  bands = parallel.map(cut_at_valleys(without_upright_rules(crossings), crossings), band => {
     Band { ..band, writing: writing_in(leveled, band) }
   })
 
@@ -93,7 +92,7 @@ fn without_frays(crossings: [Int]) -> List<Int> {
 // Every row crosses the ruled margins, and a short line doesn't rise far enough above those. They
 // show as a flat floor between two bands, and go on both ways for as long as the count allows.
 fn without_upright_rules(crossings: [Int]) -> List<Int> {
-  bands = cut_at_valleys(crossings)
+  bands = cut_at_valleys(crossings, crossings)
   var rules = List.filled(crossings.size, 0)
   for index in 1..bands.size {
     top = bands[index - 1].body.bottom
@@ -108,12 +107,14 @@ fn without_upright_rules(crossings: [Int]) -> List<Int> {
   List.filled_by(rules.size, y => crossings[y] - rules[y])
 }
 
-fn cut_at_valleys(crossings: [Int]) -> List<Band> {
-  // The valley is the lowest ground since the peak. If it's flat, the cut goes in its middle.
+// Valleys are found without the rules, but they're cut where `all` the strokes are fewest, since a
+// long descender can pass for a rule.
+fn cut_at_valleys(crossings: [Int], all: [Int]) -> List<Band> {
+  // The valley is the lowest ground since the peak.
   var bands = List<Band>(), top = 0, peak = 0, valley = 0, valley_start = 0, valley_end = 0
   for y, count in crossings {
     if peak > 0 and count > valley and min(peak, count) >= valley_ratio * valley {
-      cut = (valley_start + valley_end) / 2
+      cut = valley_start + middle_of_lowest(all[valley_start..valley_end])
       bands.push(Band(crossings, Rows { top, bottom: cut }, peak))
       (top, peak) = (cut, 0)
     }
@@ -128,6 +129,12 @@ fn cut_at_valleys(crossings: [Int]) -> List<Band> {
   }
 
   bands
+}
+
+fn middle_of_lowest(counts: [Int]) -> Size {
+  first = counts.find_min_by(count => count) else panic("a valley has a row")
+  last = counts.find_last_where(count => count == counts[first]) else panic("the first matches")
+  (first + last + 1) / 2
 }
 
 fn Band.new(crossings: [Int], rows: Rows, peak: Int) -> Band {

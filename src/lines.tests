@@ -136,6 +136,14 @@ test "a paragraph's short last line isn't lost between double ruled margins" {
   expect lines_on(page).map(line => (line.left, line.right)) == [(40, 197), (40, 197), (40, 61)]
 }
 
+test "a descender stays with its line, though a stem above looked like a ruled margin" {
+  page = bitmap_where(60, 60, (x, y) => {
+    (x == 8 and y < 42) or (x % 4 == 0 and (y < 10 or 20 <= y < 30 or 44 <= y < 54))
+  })
+
+  expect lines_on(page).map(line => (line.top, line.bottom)) == [(0, 15), (15, 42), (44, 54)]
+}
+
 test "a speck isn't a line just because another is level with it" {
   page = bitmap_where(200, 60, (x, y) => {
     (10 <= y < 20 and x % 4 == 0) or (40 <= y < 44 and (20 <= x < 24 or x == 180))

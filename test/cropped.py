@@ -9,7 +9,7 @@ import manuscript
 from manuscript import HEIGHT, WIDTH, Manuscript
 
 # These leaves have a box that's off by up to a letter, at one of README.md's limits.
-AS_DARK_AS_THE_CLOTH = {48, 72, 75, 185, 211, 214}
+AS_DARK_AS_THE_CLOTH = {48, 72, 75, 185, 214}
 SLIVER_AT_A_CORNER = {20, 60, 145}
 
 page = Manuscript().rows()

@@ -46,7 +46,7 @@ pub fn find(page: Bitmap) -> List<Line> {
   held = List.filled_by(counted.size, y => unfrayed(counted, y))
   floors = flat_floors(held)
   crossings = List.filled_by(held.size, y => held[y] - rules_at(held, floors, y))
-  bands = cut_at_valleys(crossings)
+  bands = cut_at_valleys(crossings, held)
     .map(band => { Band { ..band, writing: writing_in(leveled.bitmap, band) } })
 
   text_bands(bands).map(band => box_of(leveled, band)).filter_map(line => line)
@@ -64,7 +64,7 @@ fn unfrayed(counted: [Int], y: Int) -> Int {
 
 // A row of each flat floor between two bands.
 fn flat_floors(crossings: [Int]) -> List<Int> {
-  bands = cut_at_valleys(crossings)
+  bands = cut_at_valleys(crossings, crossings)
   var floors = List<Int>()
   for index in 1..bands.size {
     (top, bottom) = (bands[index - 1].body.bottom, bands[index].body.top)
@@ -81,12 +81,14 @@ fn rules_at(crossings: [Int], floors: [Int], y: Int) -> Int {
   floors.filter_map(floor => crossings[min(floor, y)..max(floor, y) + 1].min()).max() else 0
 }
 
-fn cut_at_valleys(crossings: [Int]) -> List<Band> {
-  // The valley is the lowest ground since the peak. If it's flat, the cut goes in its middle.
+// Valleys are found without the rules, but they're cut where `all` the strokes are fewest, since a
+// long descender can pass for a rule.
+fn cut_at_valleys(crossings: [Int], all: [Int]) -> List<Band> {
+  // The valley is the lowest ground since the peak.
   var bands = List<Band>(), top = 0, peak = 0, valley = 0, valley_start = 0, valley_end = 0
   for y, count in crossings {
     if peak > 0 and count > valley and min(peak, count) >= valley_ratio * valley {
-      cut = (valley_start + valley_end) / 2
+      cut = valley_start + middle_of_lowest(all[valley_start..valley_end])
       bands.push(Band(crossings, Rows { top, bottom: cut }, peak))
       (top, peak) = (cut, 0)
     }
@@ -101,6 +103,11 @@ fn cut_at_valleys(crossings: [Int]) -> List<Band> {
   }
 
   bands
+}
+
+fn middle_of_lowest(counts: [Int]) -> Size {
+  lowest = List.filled_by(counts.size, y => y).filter(y => counts[y] == counts.min())
+  (lowest[0] + lowest[lowest.size - 1] + 1) / 2
 }
 
 fn Band.new(crossings: [Int], rows: Rows, peak: Int) -> Band {
