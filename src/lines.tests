@@ -144,6 +144,11 @@ test "a descender stays with its line, though a stem above looked like a ruled m
   expect lines_on(page).map(line => (line.top, line.bottom)) == [(0, 15), (15, 42), (44, 54)]
 }
 
+test "the descenders of a line that was cropped off don't join the next line" {
+  page = bitmap_where(200, 40, (x, y) => (y < 8 and x % 50 == 0) or (16 <= y < 28 and x % 4 == 0))
+  expect lines_on(page) == [Line { left: 0, top: 16, right: 197, bottom: 28 }]
+}
+
 test "a speck isn't a line just because another is level with it" {
   page = bitmap_where(200, 60, (x, y) => {
     (10 <= y < 20 and x % 4 == 0) or (40 <= y < 44 and (20 <= x < 24 or x == 180))

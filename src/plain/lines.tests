@@ -146,9 +146,7 @@ fn text_bands(bands: [Band]) -> List<Band> {
 }
 
 fn Band.could_be_line(self, usual_height: Size) -> Bool {
-  @peak >= 2
-    and @body.height() >= max(usual_height / 3, min_body_height)
-    and not @writing.is_empty()
+  @peak >= 2 and @body.height() >= max(usual_height / 3, min_body_height)
 }
 
 // Dots and ascenders can be as tall as small writing, but they sit right against a much fuller
