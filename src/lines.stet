@@ -35,9 +35,11 @@ fn Rows.middle_third(self) -> Rows {
 
 fn Rows.gap_to(self, other: Rows) -> Int { max(other.top - @bottom, @top - other.bottom) }
 
-// The rows between two valleys. In a line of text, the body is as tall as the small letters, and
-// `writing` has each stretch of its columns that has words.
-data Band { rows: Rows, body: Rows, peak: Int, crossings: Int, writing: List<Run> = [] }
+// Each stretch of a body's columns that has words, and how many of the body's pixels are ink.
+data Writing { stretches: List<Run> = [], ink: Int = 0 }
+
+// The rows between two valleys. In a line of text, the body is as tall as the small letters.
+data Band { rows: Rows, body: Rows, peak: Int, crossings: Int, writing: Writing = Writing {} }
 
 // A valley has at most a third as many crossings as the peaks on both sides.
 const valley_ratio = 3
@@ -70,7 +72,7 @@ pub fn find(page: Page) -> List<Line> {
 
   crossings = without_frays(batches.flat_map(counts => counts.map(count => Int(count))))
   bands = parallel.map(cut_at_valleys(without_upright_rules(crossings), crossings), band => {
-    Band { ..band, writing: writing_in(leveled, band) }
+    Band { ..band, writing: writing_in(leveled, band.body) }
   })
 
   parallel.map(text_bands(bands), band => box_of(leveled, band)).filter_map(line => line)
@@ -147,7 +149,7 @@ fn Band.new(crossings: [Int], rows: Rows, peak: Int) -> Band {
 // Keeps the bands that could be lines. The others hold dots, accents, rules or specks, and each
 // joins the nearer line if it's within that line's reach, and isn't as tall as a picture.
 fn text_bands(bands: [Band]) -> List<Band> {
-  usual = usual_body_height(bands) else min_body_height
+  usual = usual_body_height(bands)
   var kept = List<Band>(), others = List<Band>()
   for index, band in bands {
     is_fringe =
@@ -172,9 +174,18 @@ fn text_bands(bands: [Band]) -> List<Band> {
   kept
 }
 
-fn Band.could_be_line(self, usual_height: Size) -> Bool {
-  @peak >= 2 and @body.height() >= max(usual_height / 3, min_body_height)
+// There's no usual height if the page has no lettering.
+fn Band.could_be_line(self, usual_height: Size?) -> Bool {
+  is_tall = match usual_height {
+    some(usual) => @body.height() >= if @is_mostly_ruling() { 2 * usual / 3 } else { usual / 3 }
+    none => not @is_mostly_ruling()
+  }
+
+  @peak >= 2 and @body.height() >= min_body_height and is_tall
 }
+
+// A level rule that wavers can be as tall as small writing, but its strokes are far longer.
+fn Band.is_mostly_ruling(self) -> Bool { @writing.ink > 2 * @body.height() * @crossings }
 
 // Dots and ascenders can be as tall as small writing, but they sit right against a much fuller
 // band.
@@ -185,10 +196,12 @@ fn Band.is_fringe_of(self, other: Band) -> Bool {
     and other.is_lettering()
 }
 
-// False for a picture or a patch of grain, and for a band that has no writing at all.
+// False for a picture, a patch of grain or a rule, and for a band that has no writing at all.
 fn Band.is_lettering(self) -> Bool {
+  width = @writing.stretches.sum(words => Int(words.end - words.start))
   @body.height() >= min_body_height
-    and @crossings <= densest_writing * @writing.sum(words => Int(words.end - words.start))
+    and @crossings <= densest_writing * width
+    and not @is_mostly_ruling()
 }
 
 // How many strokes of letters it has side by side.
@@ -243,7 +256,7 @@ simd fn box_of(leveled: Leveled, band: Band) -> Line? {
 
 // Returns the columns from the first word to the last, and a little more for strokes that overhang.
 fn Band.written_columns(self, page_width: Int) -> Run? {
-  (first, last) = (try @writing.first(), try @writing.last())
+  (first, last) = (try @writing.stretches.first(), try @writing.stretches.last())
   Run {
     start: u32(max(first.start - @body.height(), 0)),
     end: u32(min(last.end + @body.height(), page_width)),
@@ -251,33 +264,35 @@ fn Band.written_columns(self, page_width: Int) -> Run? {
 }
 
 // Ruling along the edge of a body can join a short word to a cluster that doesn't pass for writing.
-fn writing_in(leveled: Leveled, band: Band) -> List<Run> {
-  writing = writing_across(leveled, band, band.body)
-  if writing.is_empty() { writing_across(leveled, band, band.body.middle_third()) } else { writing }
+fn writing_in(leveled: Leveled, body: Rows) -> Writing {
+  writing = writing_across(leveled, body, body)
+  if writing.stretches.is_empty() {
+    writing_across(leveled, body, body.middle_third())
+  } else {
+    writing
+  }
 }
 
 // Groups the columns that have ink in these rows into clusters, and returns those that are writing.
-simd fn writing_across(leveled: Leveled, band: Band, rows: Rows) -> List<Run> {
+simd fn writing_across(leveled: Leveled, body: Rows, rows: Rows) -> Writing {
   var has_ink = List<u64>.filled(leveled.shifts.size, 0)
   for at, edit column in has_ink {
     leveled.each_word(at, rows, (_, word) => { column |= word })
   }
 
-  (runs, height) = (runs_of(has_ink), band.body.height())
-  var writing = List<Run>(), first = 0, inked_columns = 0, all_ink = 0
+  (runs, height) = (runs_of(has_ink), body.height())
+  var stretches = List<Run>(), first = 0, inked_columns = 0, all_ink = 0
   for index, run in runs {
     inked_columns += run.end - run.start
     if runs.get(index + 1) is some(next) and next.start - run.end <= 2 * height { continue }
     cluster = Run { start: runs[first].start, end: run.end }
-    ink = count_ink(leveled, band.body, cluster)
-    if is_writing(cluster, height, ink, inked_columns) { writing.push(cluster) }
+    ink = count_ink(leveled, body, cluster)
+    if is_writing(cluster, height, ink, inked_columns) { stretches.push(cluster) }
     (first, inked_columns, all_ink) = (index + 1, 0, all_ink + ink)
   }
 
-  // Level ruling that wavers can fill a body, but its strokes are far longer than that is tall.
-  is_ruling = all_ink > 2 * height * band.crossings
-  has_letters = writing.any(cluster => crosses_two_strokes(leveled, band.body, cluster))
-  if has_letters and not is_ruling { writing } else { [] }
+  has_letters = stretches.any(cluster => crosses_two_strokes(leveled, body, cluster))
+  Writing { stretches: if has_letters { stretches } else { [] }, ink: all_ink }
 }
 
 // A ruled margin is much narrower than a letter. Specks have less ink than two stems, or cover less

@@ -149,6 +149,14 @@ test "the descenders of a line that was cropped off don't join the next line" {
   expect lines_on(page) == [Line { left: 0, top: 16, right: 197, bottom: 28 }]
 }
 
+test "a bar that fills out a short line doesn't make it ruling" {
+  page = bitmap_where(400, 50, (x, y) => {
+    10 <= y % 25 < 20 and if y < 25 or x < 20 { x % 4 == 0 } else { true }
+  })
+
+  expect lines_on(page).map(line => (line.top, line.bottom)) == [(10, 20), (35, 45)]
+}
+
 test "a speck isn't a line just because another is level with it" {
   page = bitmap_where(200, 60, (x, y) => {
     (10 <= y < 20 and x % 4 == 0) or (40 <= y < 44 and (20 <= x < 24 or x == 180))
