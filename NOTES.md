@@ -5,6 +5,9 @@
 - **Do pixels that meet at a corner connect?** Here they do, or a slanting hairline would fall apart.
 - **Is a line on a page of two columns one line or two?** Here it's one, which spans both.
 - **Is a dark stroke that touches the backdrop writing, or a nick in the leaf's edge?** If they're the same shade, the scan can't say. Here it's backdrop, unless it's thin and the edge is straight and level. README.md has the rule. So rule 7 can fail for a leaf that's cropped through writing of the backdrop's own shade.
+- **Will scans have a ruler, a color chart or a gray backdrop?** Here those are read as part of the leaf. With a ruler beside the writing, or a backdrop of gray 70 or 100, not one box of 14 was right. The alternatives are to take only the largest light shape for the leaf, which would drop a loose fragment, or an option that says where the leaf is.
+- **Should pictures and borders be told from writing?** Here they can get boxes, and a struck line gets two. README.md lists the cases. Telling them apart would take a layout by regions, and not by rows.
+- **Should a scan be refused if only its status changes while it's read?** Here it isn't, so a rewrite that puts back the size and the time goes unnoticed. Comparing the status time would catch that, but would also refuse a scan that's only renamed or linked meanwhile.
 - **Do the summed-area tables have to be built in full?** Here they're whole only for cells of 8 by 8 pixels. For single pixels, just the entries that a doubtful pixel needs are worked out. The marks are the same.
 
 ## Rules that must always hold

@@ -20,7 +20,13 @@ The scan is a binary PGM or PPM file of up to 16 bits a sample, or `-` for stand
 | `--faint N` | 10 | Faint ink is N percent darker. Raise it if a stain's edge clings to the letters. |
 | `-j`, `--threads N` | every core | The most threads to use. |
 
-It exits with 1 for a damaged scan, 2 for a wrong command line or a file that can't be read or that changes meanwhile, and 3 if output was lost.
+It exits with 1 for a damaged scan, 2 for a wrong command line or a file that can't be read or that changes meanwhile, and 3 if output was lost. It's a wrong command line if the page's file already holds a PGM or PPM scan.
+
+## Where the lines go wrong
+Lines are found from how many strokes each row crosses, across the whole page. That can go wrong without a warning, though it never changes the saved page.
+- **Missing.** A line of one short word can be lost if it's tight against its neighbor, or on ruling that's tilted. So can one letter by itself, or a numeral of thin stems such as II. A strip of ornament can pass for large lettering, and hide a few small lines. Lines whose letters interlock can share a box, as can those beside a picture that isn't tilted as they are.
+- **Too many.** A picture, a patch of grain or a clump of specks can get a box. An ornamental border gets many. A line that's struck through usually gets two.
+- **Too large.** A box takes in the specks, ruling, border or large initial that are beside its letters.
 
 ## A dark backdrop
 If the leaf lies on a dark backdrop, the lines are found on the leaf alone, as if it had been scanned bare. Their boxes are still counted from the scan's top left. The saved page is always of the whole scan, so it shows the backdrop's rim and grain, and can lack pale writing right beside it.
@@ -30,8 +36,8 @@ If the leaf lies on a dark backdrop, the lines are found on the leaf alone, as i
 **Its limit.** The rule goes by shape and shade alone.
 - Ink or a stain that fits it is taken for backdrop, such as a black rule along a whole edge. So is a stroke that touches a backdrop and is about as dark, as far as it runs straight in, though thin strokes at a straight, level edge are spared.
 - A sliver of ink that lies along a level edge, one pixel thick, is spared too. But it counts as the leaf's edge if it's as dark as the backdrop, runs into the leaf's corner, or is on an edge that has slivers along a third of it.
-- So a leaf that's cropped through its writing can have other boxes on a backdrop than bare, usually by a pixel or a letter. Of 4,000 such drawn leaves, 270 did, and 6 of those had a line more or less.
-- A backdrop that doesn't fit it is read as part of the leaf, such as a small wedge in one corner, or one that fades in like a shadow. So is a ruler or a label that lies on the backdrop. A leaf that sits in the scan's very corner is missed if it's under a quarter of the scan both ways.
+- So a leaf that's cropped through its writing can have other boxes on a backdrop than bare, usually by a pixel or a letter. Of 4,000 such drawn leaves, 265 did, and 5 of those had a line more or less.
+- A backdrop that doesn't fit it is read as part of the leaf, such as a small wedge in one corner, or one that fades in like a shadow. So is a backdrop that's lighter than gray 64, and one that shows through a hole. So is a ruler, a label or lint of 8 pixels or more that lies on the backdrop. A ruler or a gray backdrop beside the writing stretches every line's box. A leaf that sits in the scan's very corner is missed if it's under a quarter of the scan both ways.
 
 ## How it works
 Each core takes a stretch of the scan's strips, and reads, marks and traces one strip at a time (`cleaning`).
@@ -53,7 +59,7 @@ These are for drawn manuscripts of 30,000 by 33,000 pixels, in files that the sy
 - Time and memory both grow with the amount of ink and grain.
 - A window of 401 takes about as long, and 40 MB more. With only AVX2, it all takes about a fifth longer.
 - A file's pixels are never all in memory, unless the scan is under 256 pixels wide. A pipe's are, at a byte each, so the gray scans then take 1.1 to 1.3 seconds and 1.1 GB.
-- The slowest scan tried is nearly all backdrop, with light specks everywhere. It takes about 5 seconds for each billion pixels.
+- The slowest scan of an ordinary shape is nearly all backdrop, with light specks everywhere. It takes about 5 seconds for each billion pixels. A very long, narrow scan on a backdrop is slower still, at 6 seconds for each million rows.
 
 ## What's proved, and what's tested
 The proofs are about the fast code itself, and most of their steps are in src/proofs. They say what a step gives if it finishes. That it finishes, without a failed check, is only tested.
@@ -82,12 +88,12 @@ Each piece of arithmetic is proved by itself, against Sauvola's rule in whole nu
 **Only tested.** That nothing a worker has left from earlier strips changes the next one, and that the output is the same with six thread counts from 1 to 16. The count changes which core gets a strip, and never the strips themselves.
 
 ### Reading and saving
-**Proved.** No page is saved until the step that reads the scan has succeeded, and the check that its file stayed the same has passed. No pixel is read outside that step, so it includes the second reading of a leaf.
+**Proved.** No page is saved until the step that reads the scan has succeeded, and the check that its file stayed the same has passed. No pixel is read outside that step, so it includes the second reading of a leaf. The step that replaces a file waits for the check that it holds no scan.
 
 **Only tested.**
 - That damaged scans are refused, and that a file and a pipe give the same output in every format.
 - That the check notices a file that's rewritten or cut short at any moment. It goes by the file's size and time of change.
-- That the scan isn't overwritten, and that a crash or a failed call leaves the old page or the new one.
+- That a scan is recognized and so isn't overwritten, and that a crash or a failed call leaves the old page or the new one.
 
 ### The backdrop and the lines
 **Proved.**
@@ -97,6 +103,6 @@ Each piece of arithmetic is proved by itself, against Sauvola's rule in whole nu
 **Only tested.**
 - Fetching the tiles, following the rays, painting over the backdrop, and putting the leaf's marks together. The backdrop, leaf and lines are compared with the plain versions in src/plain, on random scans.
 - That a backdrop changes no line, within the limits above. Drawn leaves on random backdrops are compared with the bare leaf if they're level, and with what was written if they're askew, ragged or blurred. test/cropped.py does that for leaves that are cropped through their writing. Dim and shadowed pages have to keep their lines.
-- How clean the page is, and where its lines are. On a heavily speckled page, boxes take in the specks near them, and now and then there is one line too many.
+- How clean the page is, and where its lines are. Known lines are drawn with random pictures, ruling and specks, and each has to be found.
 
 All of it was tried on drawn manuscripts, and not on real scans or photographs. The indexes, sums and sizes that the compiler can't prove right are checked at run time.
