@@ -31,9 +31,8 @@
 - An existing page file is replaced, unless it holds a PGM or PPM scan, or can't be read to find out. A scan in another format isn't recognized.
 - Lines run across the page, and share one tilt of up to about five degrees. The saved page isn't straightened, so tilted lines' boxes can overlap.
 - A line has to cross two strokes that are near each other, and together at least half as wide as they're tall. Its small letters have to be at least 4 pixels tall, and a third as tall as is usual on that page, counting by strokes. Other marks stay on the page, but aren't a line of their own.
-- A picture, a seal or a patch of grain that has rows to itself doesn't change the lines above and below it. It can get a box of its own.
-- Ruling is no line by itself, but a box takes in the ruling that its letters stand on.
-- Ruling is no line by itself, but a box takes in the ruling that its letters stand on.
+- A picture, a seal or a patch of grain doesn't count toward the usual height, if it's much denser than letters are.
+- Ruling is no line by itself.
 - Dots and accents are in the box of the nearer line.
 - A blank leaf on a backdrop prints only the heading.
 - On a leaf that lies askew, a line's box can overlap the backdrop, since boxes are upright.
