@@ -146,6 +146,16 @@ test "nor is any other file that holds a scan, however the scan comes in" with s
   })
 }
 
+test "nor is a master in another format, whose conversion is piped in" with scenarios {
+  master = "II*\0\u{8}\0\0\0 the only copy"
+  with_scan(() => {
+    write_file("master.tif", master)
+    ran = run_command("- master.tif", input: scan_file())
+    expect read_file_bytes("master.tif") == master.bytes
+    expect ran.exit_code == 2 and ran.stdout == "" and ran.stderr.contains("master.tif")
+  })
+}
+
 test "a file that holds no scan is replaced" with scenarios {
   contents = each("", "P", "P4\n1 1\n ", "P50 notes")
   with_scan(() => {
