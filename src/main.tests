@@ -156,6 +156,36 @@ test "nor is a master in another format, whose conversion is piped in" with scen
   })
 }
 
+// It's "P4" and a line feed, with a few of its bytes changed, and then it's cut short or goes on.
+fn draw_near_page(edit rng: random.Rng) -> List<u8> {
+  likely = " \t\n\u{b}\u{c}\r#Pp1456".bytes
+  var contents = copy "P4\n".bytes
+  for _ in 0..rng.below(3) {
+    byte = if rng.below(3) == 0 { u8(rng.below(256)) } else { likely[rng.below(likely.size)] }
+    contents[rng.below(3)] = byte
+  }
+
+  contents.extend(List.filled_by(20, _ => u8(rng.below(256))))
+  contents.truncate([0, 1, 2, 3, 23, 23, 23][rng.below(7)])
+  contents
+}
+
+test "a file is replaced exactly when it's empty or an earlier page" (seed: u32) with scenarios {
+  var rng = random.new(seed)
+  contents = draw_near_page(edit rng)
+  is_page = ["P4 ", "P4\t", "P4\n", "P4\u{c}", "P4\r"].any(start => contents.starts_with(start))
+  with_scan(() => {
+    write_file("target", contents)
+    ran = run_command("{["scan", "-"][rng.below(2)]} target", input: scan_file())
+    if contents.is_empty() or is_page {
+      expect ran.exit_code == 0 and read_file_bytes("target") == page_file("#+")
+    } else {
+      expect read_file_bytes("target") == contents
+      expect ran.exit_code == 2 and ran.stdout == "" and ran.stderr.contains("target")
+    }
+  })
+}
+
 test "a file that holds no scan is replaced" with scenarios {
   contents = each("", "P", "P4\n1 1\n ", "P50 notes")
   with_scan(() => {
