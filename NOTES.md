@@ -9,7 +9,7 @@ None.
 3. Every thread count gives the same pixels, and the same lines.
 4. A pixel is judged only against the paper around it, so a stain or a shadow elsewhere can't change its mark.
 5. A damaged scan is refused, and never turned into part of a page.
-6. The scan is never overwritten, and a page is saved whole or not at all.
+6. No file that holds anything but an earlier page is ever replaced, so the scan never is. A page is saved whole or not at all.
 7. What the leaf lies on makes no line, and is no part of any line's writing. It doesn't join, split or hide lines. That's within README.md's rule for a backdrop, and its limit.
 8. Looking for a backdrop never changes the saved page, or the lines of a scan that has none. Writing that runs off a tightly cropped scan is still writing.
 9. With `--leaf`, the lines are exactly those of a scan that's cut to that rectangle. Nothing outside it changes a line, and giving it never changes the saved page.
@@ -22,7 +22,7 @@ None.
 - Color and deeper samples are turned into 256 gray levels first.
 - A file with a second picture, or anything but white space after the first, is refused.
 - Parts of a scan's file are read twice, and all reading ends before the page is saved. If a read fails, or the file's size or time of change differs afterward, the command exits with 2 and leaves the old page. A change that keeps both isn't noticed.
-- An existing page file is replaced, unless it holds a PGM or PPM scan, or can't be read to find out. A scan in another format isn't recognized.
+- The white space after an earlier page's `P4` is a space, a tab, a line feed, a carriage return or a form feed. A page's file that can't be read to find out is left alone, and the command exits with 3.
 - The numbers in `--leaf` are digits alone, with no sign or spaces. If the scan is damaged and the rectangle is outside it too, the damage is what's reported.
 - Lines run across the page, even if it has two columns, and share one tilt of up to about five degrees. The saved page isn't straightened, so tilted lines' boxes can overlap.
 - A line has to cross two strokes that are near each other, and together at least half as wide as they're tall. Its small letters have to be at least 4 pixels tall, and a third as tall as is usual on that page, counting by strokes. Other marks stay on the page, but aren't a line of their own.

@@ -20,7 +20,9 @@ The scan is a binary PGM or PPM file of up to 16 bits a sample, or `-` for stand
 | `--faint N` | 10 | Faint ink is N percent darker. Raise it if a stain's edge clings to the letters. |
 | `-j`, `--threads N` | every core | The most threads to use. |
 
-It exits with 1 for a damaged scan, 2 for a wrong command line or a file that can't be read or that changes meanwhile, and 3 if output was lost. It's a wrong command line if the page's file already holds a PGM or PPM scan.
+It exits with 1 for a damaged scan, 2 for a wrong command line or a file that can't be read or that changes meanwhile, and 3 if output was lost.
+
+An existing file is replaced only if it's empty, or is an earlier page, which begins with `P4` and white space. Any other is left untouched: the command prints no lines, names the file, and exits with 2. The file is checked just before the page is written, so don't let another program write to that name meanwhile.
 
 ## Where the lines go wrong
 Lines are found from how many strokes each row crosses, across the whole page. That can go wrong without a warning, though it never changes the saved page.
@@ -88,12 +90,12 @@ Each piece of arithmetic is proved by itself, against Sauvola's rule in whole nu
 **Only tested.** That nothing a worker has left from earlier strips changes the next one, and that the output is the same with six thread counts from 1 to 16. The count changes which core gets a strip, and never the strips themselves.
 
 ### Reading and saving
-**Proved.** No page is saved until the step that reads the scan has succeeded, and the check that its file stayed the same has passed. No pixel is read outside that step, so it includes the second reading of a leaf. The step that replaces a file waits for the check that it holds no scan.
+**Proved.** No page is saved until the step that reads the scan has succeeded, and the check that its file stayed the same has passed. No pixel is read outside that step, so it includes the second reading of a leaf. The step that replaces a file waits for a check of that file. Once the file is open, the check passes exactly when it's empty or begins with `P4` and white space.
 
 **Only tested.**
 - That damaged scans are refused, and that a file and a pipe give the same output in every format.
 - That the check notices a file that's rewritten or cut short at any moment. It goes by the file's size and time of change.
-- That a scan is recognized and so isn't overwritten, and that a crash or a failed call leaves the old page or the new one.
+- That the check opens the right file, that only a missing one skips it, and that a crash or a failed call leaves the old page or the new one.
 
 ### The backdrop and the lines
 **Proved.**

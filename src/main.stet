@@ -111,9 +111,9 @@ fn main() -> u8 {
 
   found = save_page_and_find_lines(options) catch e {
     return match e {
-      PageIsScan(_) => io.report(2, "ink: the page would overwrite the scan")
-      saving.HoldsScan(_) =>
-        io.report(2, "ink: the page would overwrite the scan in {options.page}")
+      PageIsScan(_) => io.report(2, "ink: the page would overwrite the scan in {options.page}")
+      saving.NotAPage(_) =>
+        io.report(2, "ink: the page would overwrite {options.page}, which isn't an earlier page")
       netpbm.Problem(problem) => io.report(1, "ink: {options.scan}: {problem.message}")
       io.Error(error) => io.report(2, "ink: {error}")
       NotSaved(lost) => io.report(3, "ink: the page wasn't saved: {lost.error}")

@@ -41,6 +41,8 @@ fn page_file(black: Str) -> List<u8> {
   file
 }
 
+const old_page = "P4\n1 1\n "
+
 fn with_scan(scene: fn()) {
   scenarios.run(main, autostart: false, () => {
     write_file("scan", scan_file())
@@ -128,8 +130,11 @@ test "a wide scan's first fault is named, and it leaves no page" with scenarios 
 
 test "the scan is never overwritten" with scenarios {
   with_scan(() => {
-    expect run_command("scan ./scan")
-      == CommandResult { exit_code: 2, stderr: "ink: the page would overwrite the scan\n" }
+    expect run_command("scan ./scan") == CommandResult {
+      exit_code: 2,
+      stderr: "ink: the page would overwrite the scan in ./scan\n",
+    }
+
     expect read_file_bytes("scan") == scan_file().into_bytes()
   })
 }
@@ -140,8 +145,11 @@ test "nor is any other file that holds a scan, however the scan comes in" with s
   (from, piped) = each(("-", other), ("-", scan_file()), ("scan", ""))
   with_scan(() => {
     write_file("other", other)
-    expect run_command("{from} other", input: piped)
-      == CommandResult { exit_code: 2, stderr: "ink: the page would overwrite the scan in other\n" }
+    expect run_command("{from} other", input: piped) == CommandResult {
+      exit_code: 2,
+      stderr: "ink: the page would overwrite other, which isn't an earlier page\n",
+    }
+
     expect read_file_bytes("other") == other.bytes
   })
 }
@@ -186,8 +194,17 @@ test "a file is replaced exactly when it's empty or an earlier page" (seed: u32)
   })
 }
 
-test "a file that holds no scan is replaced" with scenarios {
-  contents = each("", "P", "P4\n1 1\n ", "P50 notes")
+test "nor is a file that only begins somewhat as a page does" with scenarios {
+  contents = each("P", "P4", "P50 notes", "P45 notes", "P4# notes", " P4\n", "P1\n1 1\n0", "\n")
+  with_scan(() => {
+    write_file("page", contents)
+    expect run_command("scan page").exit_code == 2
+    expect read_file_bytes("page") == contents.bytes
+  })
+}
+
+test "an empty file or an earlier page is replaced" with scenarios {
+  contents = each("", "P4\n1 1\n ", "P4\n1 1\n\0", "P4 ")
   with_scan(() => {
     write_file("page", contents)
     expect run_command("scan page").exit_code == 0
@@ -203,7 +220,7 @@ test "whatever fails, the page is the old one or the new one" with scenarios {
   scan = each(scan_file(), wide_scan("P5", 255, 1))
   with_scan(() => {
     write_file("scan", scan)
-    write_file("page", "old")
+    write_file("page", old_page)
     check_all_or_nothing("scan page")
   })
 }
@@ -223,12 +240,12 @@ type Outcome { ran: CommandResult, page: List<u8>? }
 
 fn outcome_of(scan: [u8], run: fn() -> CommandResult) -> Outcome {
   write_file("scan", scan)
-  write_file("page", "old")
+  write_file("page", old_page)
   Outcome { ran: run(), page: read_file_bytes("page") }
 }
 
 fn Outcome.is_refusal(self) -> Bool {
-  @ran.exit_code != 0 and @ran.stdout == "" and @page == "old".bytes
+  @ran.exit_code != 0 and @ran.stdout == "" and @page == old_page.bytes
 }
 
 test "a scan that's rewritten or cut short at any moment is read as one scan, or refused"
@@ -277,7 +294,7 @@ test "whichever read of a scan on a backdrop fails, the old page stays" with sce
 
       match outcome.ran.exit_code {
         2 => expect outcome.is_refusal()
-        3 => expect outcome.page == "old".bytes or outcome.page == undisturbed.page
+        3 => expect outcome.page == old_page.bytes or outcome.page == undisturbed.page
         else => expect outcome == undisturbed
       }
 

@@ -5,19 +5,19 @@ import parallel
 import ./netpbm
 import ./page { Page }
 
-pub type HoldsScan {}
+pub type NotAPage {}
 
 pub fn save(page: Page, path: Path) {
-  // No file is replaced until it's been found to hold no scan.
-  claim before file_changes.save_by_writer(saved, _, _) { holds_scan(saved) returned false }
+  // No file is replaced until it's been found to be empty or an earlier page.
+  claim before file_changes.save_by_writer(saved, _, _) { may_replace(saved) returned true }
 
   // A Writer can't go to /dev/null.
   if io.stat(path) is some(existing) and existing.kind is not :file {
     return io.save_with(path, add => netpbm.encode(page, add))
   }
 
-  // A pipe can't say which file its scan came from, so none is overwritten.
-  if holds_scan(path) { fail HoldsScan {} }
+  // A pipe can't say which file its scan came from, and a master may be in any format.
+  if not may_replace(path) { fail NotAPage {} }
 
   // Only one core can write, so the others encode the next piece meanwhile.
   file_changes.save_by_writer(path, out => {
@@ -34,9 +34,25 @@ pub fn save(page: Page, path: Path) {
   })
 }
 
-fn holds_scan(path: Path) -> Bool {
-  file = io.open(path) catch io.Error { reason: :missing, .. } { return false }
-  var at: Size = 0
-  _ = netpbm.decode_header(() => file.next_at(edit at)) catch netpbm.Problem(_) { return false }
-  true
+fn may_replace(path: Path) -> Bool {
+  file = io.open(path) catch io.Error { reason: :missing, .. } { return true }
+  is_empty_or_page(file)
+}
+
+fn is_empty_or_page(file: io.File) -> Bool {
+  claim never uses files except [files.read]
+  claim every contents: List<u8> {
+    if succeeds and io.holds(file.name, contents) {
+      result
+        == (contents.is_empty()
+          or (contents.size >= 3
+            and contents[0] == 'P'
+            and contents[1] == '4'
+            and contents[2].is_space()))
+    }
+  }
+
+  var start = [u8(0); 3]
+  count = file.read_at(0, edit start)
+  count == 0 or (count == 3 and start[0] == 'P' and start[1] == '4' and start[2].is_space())
 }
