@@ -520,3 +520,41 @@ test "the saved page is of the whole scan, with the backdrop's rim" with scenari
     expect read_file_bytes("page") == expected
   })
 }
+
+// A line of square letters from column 12, which are 8 pixels wide and 12 tall.
+fn is_letter(x: Int, y: Int, top: Int, count: Int) -> Bool {
+  (across, down) = ((x - 12) % 12, y - top)
+  is_inside = 12 <= x < 12 + 12 * count and across < 8 and 0 <= down < 12
+  is_inside and not (2 <= across < 6 and 2 <= down < 10)
+}
+
+// It fills 110 by 92 pixels, out of 126. Its second line may be struck through.
+fn draft(x: Int, y: Int, is_struck: Bool = false) -> Int {
+  is_written = is_letter(x, y, 14, 7) or is_letter(x, y, 40, 6) or is_letter(x, y, 66, 3)
+  if is_written or (is_struck and 12 <= x < 80 and 45 <= y < 47) { 20 } else { 110 }
+}
+
+fn draft_boxes(left: Int, top: Int) -> Text {
+  boxes =
+    [(14, 80), (40, 68), (66, 32)].map(((y, width)) => "{left + 12}\t{top + y}\t{width}\t12\n")
+  heading + boxes.join("")
+}
+
+test "a struck line is one line" with scenarios {
+  with_scan(() => {
+    write_file("page", old_page)
+    expect lines_printed(110, 92, 126, "", (x, y) => draft(x, y, is_struck: true))
+      == draft_boxes(0, 0)
+  })
+}
+
+test "two lines with a rule between them are two" with scenarios {
+  with_scan(() => {
+    printed = lines_printed(110, 56, 126, "", (x, y) => {
+      is_rule = 12 <= x < 92 and 26 <= y < 28
+      if is_rule or is_letter(x, y, 12, 7) or is_letter(x, y, 32, 7) { 20 } else { 110 }
+    })
+
+    expect printed == "{heading}12\t12\t80\t16\n12\t32\t80\t12\n"
+  })
+}
