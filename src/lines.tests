@@ -273,6 +273,60 @@ test "no specks that lie well apart make a line" (seed: u32) {
   expect passage.lines_with((x, y) => specks.any(speck => speck.has(x, y))) == passage.lines
 }
 
+// A level stroke that moves down by up to `waver` rows and back, a row for every `step` columns.
+type Stroke { top: Int, thickness: Int, waver: Int, step: Int }
+
+fn Stroke.has(self, x: Int, y: Int) -> Bool {
+  drop = (x / @step % (2 * @waver + 1) - @waver).abs()
+  0 <= y - @top - drop < @thickness
+}
+
+// It keeps to the rows `top..bottom`.
+fn Stroke.within(edit rng: random.Rng, top: Int, bottom: Int) -> Stroke {
+  thickness = 1 + rng.below(bottom - top)
+  waver = rng.below(min(bottom - top - thickness, 2) + 1)
+  spare = bottom - top - thickness - waver
+  Stroke { top: top + rng.below(spare + 1), thickness, waver, step: 3 + rng.below(40) }
+}
+
+// The same as `lines_with`, on a page whose right edge is `drop` rows lower than its left.
+fn Passage.tilted_lines_with(self, drop: Int, is_marked: fn(Int, Int) -> Bool) -> List<Line> {
+  lines_on(bitmap_where(@width, @height, (x, row) => {
+    y = row - drop * x / @width
+    @has_ink(x, y) or is_marked(x, y)
+  }))
+}
+
+test "striking any of the lines through changes no box" (seed: u32) {
+  var rng = random.new(seed)
+  passage = Passage(edit rng)
+  drop = rng.below(2) * (rng.below(41) - 20)
+  struck = passage.lines.filter(_ => rng.below(2) == 0)
+  strokes = struck.map(line => Stroke.within(edit rng, line.top + 3, line.bottom - 3))
+  found = passage.tilted_lines_with(drop, (x, y) => {
+    struck.find_where(line => line.has(x, y)) is some(number) and strokes[number].has(x, y)
+  })
+
+  expect found == passage.tilted_lines_with(drop, (_, _) => false)
+}
+
+test "no rule joins two lines, though it touches one and some stems of the other" (seed: u32) {
+  var rng = random.new(seed)
+  var passage = Passage(edit rng)
+  passage.lines.truncate(2 + rng.below(2))
+  (above, below) = (passage.lines[0].bottom, passage.lines[1].top)
+  spared = rng.below(2)
+  rule = Stroke.within(edit rng, above + spared, below - 1 + spared)
+  stems_apart = (8 + rng.below(8)) * passage.spacing
+  found = passage.lines_with((x, y) => {
+    is_stem = above <= y < below and (x - margin) % stems_apart < 2
+    margin <= x < passage.lines[0].right and (is_stem or rule.has(x, y))
+  })
+
+  expect found.size == passage.lines.size
+  for number, line in found { expect line.joined_with(passage.lines[number]) == line }
+}
+
 fn expect_plain_lines(edit rng: random.Rng, width: Int, height: Int) {
   (drop, pitch, specks) = (rng.below(61) - 30, 8 + rng.below(30), rng.below(3) * rng.below(20))
   (spacing, thickness) = (3 + rng.below(20), 1 + rng.below(6))
