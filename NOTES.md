@@ -13,6 +13,7 @@ None.
 7. What the leaf lies on makes no line, and is no part of any line's writing. It doesn't join, split or hide lines. That's within README.md's rule for a backdrop, and its limit.
 8. Looking for a backdrop never changes the saved page, or the lines of a scan that has none. Writing that runs off a tightly cropped scan is still writing.
 9. With `--leaf`, the lines are exactly those of a scan that's cut to that rectangle. Nothing outside it changes a line, and giving it never changes the saved page.
+10. A line that's struck through once is one line, and two lines with a rule between them are two. Looking for struck lines changes no box on a page that has none. README.md has the rule that tells them apart, and its limit.
 
 ## Other rules
 - A window stops at the page's edge, and uses only the pixels that are there.

@@ -27,8 +27,19 @@ An existing file is replaced only if it's empty, or is an earlier page, which be
 ## Where the lines go wrong
 Lines are found from how many strokes each row crosses, across the whole page. That can go wrong without a warning, though it never changes the saved page.
 - **Missing.** A line of one short word can be lost if it's tight against its neighbor, or on ruling that's tilted. So can one letter by itself, or a numeral of thin stems such as II. A strip of ornament can pass for large lettering, and hide a few small lines. Lines whose letters interlock can share a box, as can those beside a picture that isn't tilted as they are.
-- **Too many.** A picture, a patch of grain or a clump of specks can get a box. An ornamental border gets many. A line that's struck through usually gets two.
+- **Too many.** A picture, a patch of grain or a clump of specks can get a box. An ornamental border gets many.
 - **Too large.** A box takes in the specks, ruling, border or large initial that are beside its letters.
+
+## Struck lines
+A line that's struck through once gets one box. Two lines with a rule between them get two.
+
+**The rule.** A long stroke is a strike if most of the letters' strokes on each side run through it to the other, and the two parts together are from half to twice as tall as the page's usual small letters.
+
+**Its limit.** Two lines that both touch a rule look just like one struck line of twice the height.
+- So a struck heading of over twice the usual height still gets two boxes. And two lines whose letters mostly touch a rule from both sides get one, unless most of the page's writing is in other lines of their size.
+- A grid of just two rows can pass for a struck line too, as can thick ruling that's deeply frayed, or a patch of dense grain.
+- A strike has to leave a third of the small letters' height showing, which is at least 6 rows, with 2 on each side. A line that's struck twice can still be split, as can one short word, above all on ruling.
+- Of 1,000 drawn pages of real type, with 4,254 struck lines, 10 had a line too many or too few. With ruling, 96 of 946 did. Without the strikes, looking for them changed one ruled page, where a rule ran through a short word's tall letters.
 
 ## A dark backdrop
 If the leaf lies on a dark backdrop, the lines are found on the leaf alone, as if it had been scanned bare. Their boxes are still counted from the scan's top left. The saved page is always of the whole scan, so it shows the backdrop's rim and grain, and can lack pale writing right beside it.
@@ -47,7 +58,7 @@ Each core takes a stretch of the scan's strips, and reads, marks and traces one 
 2. For the rest, `summed_area` builds the difference between two rows of the full tables, with a pass over columns and another over the row. `marks` takes each window's mean and variance from that, and marks strong and faint ink by Sauvola's rule. The two percentages are its k, so they ask for less where the contrast is high. The rule is applied in single precision, and again in whole numbers wherever rounding could matter.
 3. `strokes` floods the ink in each strip, joins the pieces across the seams, and keeps those that have a strong pixel. Nothing is dropped for its size.
 4. If `backdrop` finds one, `leaf` gives the leaf a page of its own, to get the lines. Only its `rim` has to be marked again. That's the last of the reading.
-5. `tilt` and `lines` level the writing, and cut it at the gaps between lines, while the page is being saved.
+5. `tilt` and `lines` level the writing, and cut it at the gaps between lines, other than those that `strikes` finds to be struck letters. That's done while the page is being saved.
 
 ## Speed and memory
 These are for drawn manuscripts of 30,000 by 33,000 pixels, in files that the system has cached, on four cores with AVX-512. They include syncing the page to the disk.
@@ -106,5 +117,6 @@ Each piece of arithmetic is proved by itself, against Sauvola's rule in whole nu
 - Fetching the tiles, following the rays, painting over the backdrop, and putting the leaf's marks together. The backdrop, leaf and lines are compared with the plain versions in src/plain, on random scans.
 - That a backdrop changes no line, within the limits above. Drawn leaves on random backdrops are compared with the bare leaf if they're level, and with what was written if they're askew, ragged or blurred. test/cropped.py does that for leaves that are cropped through their writing. Dim and shadowed pages have to keep their lines.
 - How clean the page is, and where its lines are. Known lines are drawn with random pictures, ruling and specks, and each has to be found.
+- That a struck line is one line, and a rule joins no two. Known lines are drawn with random strikes, which mustn't change a box. Ruled pages are compared with a plain version that doesn't look for strikes.
 
 All of it was tried on drawn manuscripts, and not on real scans or photographs. The indexes, sums and sizes that the compiler can't prove right are checked at run time.

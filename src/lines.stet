@@ -2,7 +2,10 @@
 //
 // A row through the middle of a line crosses many strokes, and a row between lines crosses few. So
 // the page is cut into bands at the valleys of that count. Strokes are counted and not pixels, so
-// that a blot or a black margin weighs no more than a letter's stem.
+// that a blot or a black margin weighs no more than a letter's stem. The valley that a
+// struck line has along its middle is filled in first.
+part strikes
+
 import parallel
 import ./page { Page }
 import ./runs { Run, runs_of }
@@ -70,22 +73,33 @@ pub fn find(page: Page) -> List<Line> {
     page.crossings(0, leveled.shifts, batch * batch_rows, min((batch + 1) * batch_rows, height))
   })
 
-  crossings = without_frays(batches.flat_map(counts => counts.map(count => Int(count))))
-  bands = parallel.map(cut_at_valleys(without_upright_rules(crossings), crossings), band => {
-    Band { ..band, writing: writing_in(leveled, band.body) }
-  })
+  counted = batches.flat_map(counts => counts.map(count => Int(count)))
+  strikes = find_strikes(leveled, counted)
+  var bands = bands_of(leveled, unstruck(counted, strikes))
+
+  // The usual height is only known once the struck lines are whole.
+  usual = usual_body_height(bands)
+  fitting = strikes.filter(strike => strike.halves_a_line(usual))
+  if fitting != strikes { bands = bands_of(leveled, unstruck(counted, fitting)) }
 
   parallel.map(text_bands(bands), band => box_of(leveled, band)).filter_map(line => line)
 }
 
+fn bands_of(leveled: Leveled, counted: [Int]) -> List<Band> {
+  crossings = without_frays(counted, min_body_height)
+  parallel.map(cut_at_valleys(without_upright_rules(crossings), crossings), band => {
+    Band { ..band, writing: writing_in(leveled, band.body) }
+  })
+}
+
 // The grain frays a level edge, so that one row of a rule or a bar can cross more strokes than the
-// letters do. So a count stands only as far as it's held for a body's height. Two strokes always
+// letters do. So a count stands only as far as it's held for `rows` rows. Two strokes always
 // stand, so that no thin mark goes unseen.
-fn without_frays(crossings: [Int]) -> List<Int> {
+fn without_frays(crossings: [Int], rows: Size) -> List<Int> {
   var held = crossings.map(count => min(count, 2))
-  for bottom in min_body_height..=crossings.size {
-    lowest = crossings[bottom - min_body_height..bottom].min() else panic("a body has rows")
-    for edit count in held[bottom - min_body_height..bottom] { count = max(count, lowest) }
+  for bottom in rows..=crossings.size {
+    lowest = crossings[bottom - rows..bottom].min() else panic("there are some rows")
+    for edit count in held[bottom - rows..bottom] { count = max(count, lowest) }
   }
 
   held

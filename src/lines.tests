@@ -327,20 +327,91 @@ test "no rule joins two lines, though it touches one and some stems of the other
   for number, line in found { expect line.joined_with(passage.lines[number]) == line }
 }
 
-fn expect_plain_lines(edit rng: random.Rng, width: Int, height: Int) {
-  (drop, pitch, specks) = (rng.below(61) - 30, 8 + rng.below(30), rng.below(3) * rng.below(20))
-  (spacing, thickness) = (3 + rng.below(20), 1 + rng.below(6))
-  bitmap = bitmap_where(width, height, (x, y) => {
-    is_written = (y + 30 + drop * x / width) % pitch < pitch / 2 and x % spacing < thickness
-    is_written != (rng.below(1000) < specks)
-  })
-
-  expect find(page_of(bitmap, 1 + rng.below(150))) == plain_lines.find(bitmap).map(line => {
+fn plain_lines_on(bitmap: Bitmap, looks_for_strikes: Bool = true) -> List<Line> {
+  plain_lines.find(bitmap, looks_for_strikes).map(line => {
     Line { left: line.left, top: line.top, right: line.right, bottom: line.bottom }
   })
 }
 
-test "tilted and speckled pages have the plain version's lines" (seed: u32) {
+fn expect_no_strike(bitmap: Bitmap) {
+  expect lines_on(bitmap) == plain_lines_on(bitmap, looks_for_strikes: false)
+}
+
+test "looking for strikes changes no box of a ruled page, level or tilted" (seed: u32) {
+  var rng = random.new(seed)
+  passage = Passage(edit rng)
+  (drop, margins) = (rng.below(2) * (rng.below(41) - 20), rng.below(4))
+  (first, second) = (passage.lines[0], passage.lines[1])
+  rule = Stroke.within(edit rng, first.bottom, first.bottom + 4)
+  (pitch, lower) = (second.top - first.top, rng.below(second.top - first.bottom - 3))
+  expect_no_strike(bitmap_where(passage.width, passage.height, (x, row) => {
+    y = row - drop * x / passage.width
+    is_ascender = passage.has_ink(x, y + 4) and (x - margin) / passage.spacing % 4 == 3
+    is_rule = y >= margin and rule.has(x, margin + (y - lower - margin) % pitch)
+    passage.has_ink(x, y) or is_ascender or is_rule or (x % 5 == 0 and x < 5 * margins)
+  }))
+}
+
+test "a rule along the top of the small letters isn't a strike, though half of them cross it" {
+  expect_no_strike(bitmap_where(200, 90, (x, y) => match y % 30 {
+    4..=7 => y > 60 and 60 <= x < 100 and x % 8 < 2
+    8 => true
+    9..=22 => 60 <= x < (if y < 60 { 160 } else { 100 }) and x % 4 < 2
+    else => false
+  }))
+}
+
+test "nor are the bars of a grid, or the crossings of a lattice" {
+  expect_no_strike(bitmap_where(120, 60, (x, y) => x % 6 == 0 or y % 12 == 0))
+  expect_no_strike(bitmap_where(120, 80, (x, y) => {
+    is_lattice = (x < 20 or x >= 100) and ((x + y) % 17 < 2 or (x - y).floor_mod(17) < 2)
+    is_lattice or (30 <= x < 90 and x % 4 == 0 and 20 <= y < 32)
+  }))
+}
+
+test "nor is a thick rule that's frayed on both sides" {
+  expect_no_strike(bitmap_where(120, 30, (x, y) => 10 <= y < 18 and (12 <= y < 16 or x % 3 == 0)))
+}
+
+test "a struck line is whole by itself, or if the stroke has holes, or between ruled margins" {
+  (has_holes, has_margins) = (each(false, true), each(false, true))
+  page = bitmap_where(240, 40, (x, y) => {
+    is_hole = has_holes and 18 <= y < 22 and x % 30 == 20
+    is_stroke = 16 <= y < 24 and not is_hole
+    (has_margins and x is 2 | 6 | 232 | 236)
+      or (80 <= x < 162 and 10 <= y < 30 and (x % 4 < 2 or is_stroke))
+  })
+
+  expect lines_on(page) == [Line { left: 80, top: 10, right: 162, bottom: 30 }]
+}
+
+test "a struck heading is one line up to twice the usual height, and then it's two lines on a rule" {
+  height = each(20, 24, 25, 26)
+  page = bitmap_where(100, 100, (x, y) => {
+    y == 12 or (x % 4 == 0 and (y < height or (y >= 40 and y % 20 < 12)))
+  })
+
+  expect lines_on(page).size == if height <= 24 { 4 } else { 5 }
+}
+
+fn expect_plain_lines(edit rng: random.Rng, width: Int, height: Int) {
+  (drop, pitch, specks) = (rng.below(61) - 30, 8 + rng.below(30), rng.below(3) * rng.below(20))
+  (spacing, thickness) = (3 + rng.below(20), 1 + rng.below(6))
+  strokes = List.filled_by(rng.below(2) * rng.below(height / 4 + 1), _ => {
+    top = rng.below(height + 60)
+    Stroke.within(edit rng, top, top + 1 + rng.below(5))
+  })
+
+  bitmap = bitmap_where(width, height, (x, y) => {
+    level_y = y + 30 + drop * x / width
+    is_written = level_y % pitch < pitch / 2 and x % spacing < thickness
+    (is_written or strokes.any(stroke => stroke.has(x, level_y))) != (rng.below(1000) < specks)
+  })
+
+  expect find(page_of(bitmap, 1 + rng.below(150))) == plain_lines_on(bitmap)
+}
+
+test "tilted, struck and speckled pages have the plain version's lines" (seed: u32) {
   var rng = random.new(seed)
   (width, height) = (1 + rng.below(400), 1 + rng.below(100))
   expect_plain_lines(edit rng, width, height)

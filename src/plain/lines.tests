@@ -42,23 +42,132 @@ const min_body_height = 4
 const densest_writing = 8
 
 // Returns the box around each line's ink, from the top line down.
-pub fn find(page: Bitmap) -> List<Line> {
+pub fn find(page: Bitmap, looks_for_strikes: Bool = true) -> List<Line> {
   leveled = tilt.level(page)
   counted = List.filled_by(leveled.bitmap.height, y => Int(runs_of(leveled.bitmap.row(y)).size))
-  held = List.filled_by(counted.size, y => unfrayed(counted, y))
-  floors = flat_floors(held)
-  crossings = List.filled_by(held.size, y => held[y] - rules_at(held, floors, y))
-  bands = cut_at_valleys(crossings, held)
-    .map(band => Band { ..band, writing: writing_in(leveled.bitmap, band.body) })
-
+  strikes: List<Strike> = if looks_for_strikes { strikes_on(leveled.bitmap, counted) } else { [] }
+  usual = usual_body_height(bands_of(leveled.bitmap, counted, strikes))
+  bands = bands_of(leveled.bitmap, counted, strikes.filter(strike => strike.halves_a_line(usual)))
   text_bands(bands).map(band => box_of(leveled, band)).filter_map(line => line)
 }
 
-// The most strokes that all the rows of some body with row `y` cross, or up to two of its own.
-fn unfrayed(counted: [Int], y: Int) -> Int {
+fn bands_of(page: Bitmap, counted: [Int], strikes: [Strike]) -> List<Band> {
+  unstruck = List.filled_by(counted.size, y => {
+    strike =
+      strikes.first_where(near => near.above.bottom <= y < near.below.top) else return counted[y]
+    max(counted[strike.first_row()], counted[strike.last_row()])
+  })
+
+  (held, crossings) = profile(unstruck, min_body_height)
+  cut_at_valleys(crossings, held).map(band => Band { ..band, writing: writing_in(page, band.body) })
+}
+
+// The counts without frays of under `rows` rows, and then without upright rules too.
+fn profile(counted: [Int], rows: Int) -> (List<Int>, List<Int>) {
+  held = List.filled_by(counted.size, y => unfrayed(counted, y, rows))
+  floors = flat_floors(held)
+  (held, List.filled_by(held.size, y => held[y] - rules_at(held, floors, y)))
+}
+
+// Two halves of a line, and the rows of each that cross two thirds of its strokes.
+data Strike { upper: Band, lower: Band, above: Rows, below: Rows }
+
+fn Strike.first_row(self) -> Int { max(@above.bottom - 3, @above.top) }
+
+fn Strike.last_row(self) -> Int { min(@below.top + 3, @below.bottom) - 1 }
+
+fn Strike.height(self) -> Int { @lower.body.bottom - @upper.body.top }
+
+fn strikes_on(page: Bitmap, counted: [Int]) -> List<Strike> {
+  (held, crossings) = profile(counted, 2)
+  bands = cut_at_valleys(crossings, held)
+  var found = List<Strike>()
+  for index, upper in bands {
+    lower = bands[index + 1..].first_where(band => 3 * band.peak > upper.peak) else continue
+    (above, below) = (full_rows(upper, crossings), full_rows(lower, crossings))
+    strike = Strike { upper, lower, above, below }
+    if strike.is_shaped_as_one() and strike.is_drawn_on(page, counted) { found.push(strike) }
+  }
+
+  // A line is struck through only once.
+  found.filter(
+    strike => found.all(
+      other => other == strike
+        or other.lower.body.bottom <= strike.upper.body.top
+        or strike.lower.body.bottom <= other.upper.body.top
+    )
+  )
+}
+
+fn full_rows(band: Band, crossings: [Int]) -> Rows {
+  full = List
+    .filled_by(band.body.height(), row => band.body.top + row)
+    .filter(y => 3 * crossings[y] >= 2 * band.peak)
+  Rows { top: full[0], bottom: full[full.size - 1] + 1 }
+}
+
+fn Strike.is_shaped_as_one(self) -> Bool {
+  heights = [@upper.body.height(), @lower.body.height()]
+  3 * @upper.peak > @lower.peak
+    and @above.bottom < @below.top
+    and heights.all(height => height >= 2)
+    and heights.sum() >= 6
+    and 3 * heights.sum() >= @height()
+}
+
+fn Strike.is_drawn_on(self, page: Bitmap, counted: [Int]) -> Bool {
+  (first, last) = (@first_row(), @last_row())
+  var lowest = first
+  for y in first..=last {
+    if counted[y] < counted[lowest] { lowest = y }
+  }
+
+  widest = min(@height(), 4 * min(@upper.body.height(), @lower.body.height()))
+  has_letters = [@above.bottom - 1, @below.top].any(y => {
+    runs_of(page.row(y)).sum(run => Int(run.end - run.start)) <= widest * counted[y]
+  })
+
+  has_letters
+    and runs_of(page.row(lowest)).any(run => run.end - run.start >= @height())
+    and 2 * strokes_reached(page, first, last) > counted[last] + counted[lowest]
+    and 2 * strokes_reached(page, last, first) > counted[first] + counted[lowest]
+}
+
+// Follows the ink of row `from` to row `to`, a pixel at a time.
+fn strokes_reached(page: Bitmap, from: Int, to: Int) -> Int {
+  var reached = List.filled_by(page.width, x => page.has(x, from))
+  for step in 1..=(to - from).abs() {
+    y = from + step * (to - from).sign()
+    reached = List.filled_by(page.width, x => {
+      page.has(x, y) and reached[max(x - 1, 0)..min(x + 2, page.width)].has(true)
+    })
+  }
+
+  List
+    .filled_by(page.width, x => reached[x] and (x == 0 or not reached[x - 1]))
+    .count(starts => starts)
+}
+
+fn Strike.halves_a_line(self, usual_height: Size?) -> Bool {
+  usual = usual_height else return false
+  (fuller, other) = if @upper.crossings > @lower.crossings {
+    (@upper, @lower)
+  } else {
+    (@lower, @upper)
+  }
+
+  if 3 * other.crossings <= fuller.crossings and 3 * fuller.body.height() >= 2 * usual {
+    return false
+  }
+
+  usual / 2 <= @height() and @height() <= 2 * usual
+}
+
+// The most strokes that some `rows` rows with row `y` all cross, or up to two of its own.
+fn unfrayed(counted: [Int], y: Int, rows: Int) -> Int {
   var most = min(counted[y], 2)
-  for top in max(y + 1 - min_body_height, 0)..=min(y, counted.size - min_body_height) {
-    most = max(most, counted[top..top + min_body_height].sorted()[0])
+  for top in max(y + 1 - rows, 0)..=min(y, counted.size - rows) {
+    most = max(most, counted[top..top + rows].sorted()[0])
   }
 
   most
