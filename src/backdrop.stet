@@ -4,7 +4,8 @@
 // runs a long way along the scan's edge from a corner, and it ends sharply at the leaf. A ray goes
 // straight in from each of the band's edge pixels, until it meets something lighter than the band.
 import cores
-import ./patch { Bounds, Patch }
+import ./bounds { Bounds }
+import ./patch { Patch }
 import ./picture { Point }
 import ./scan { Side }
 import ./source { Source }

@@ -5,11 +5,11 @@
 // as if it had been scanned bare.
 import cores
 import ./backdrop { Backdrop }
+import ./bounds { Bounds }
 import ./cleaning { Notes }
 import ./lines { Line }
 import ./marks { Marks }
 import ./page { Page }
-import ./patch { Bounds }
 import ./rim { Leaf }
 import ./sauvola { Thresholds }
 import ./scan { Side }

@@ -4,8 +4,8 @@
 // the marks that it got with the whole scan.
 import masks
 import ./backdrop { Backdrop }
+import ./bounds { Bounds }
 import ./marks { Marker, Marks }
-import ./patch { Bounds }
 import ./picture { Point }
 import ./sauvola { Thresholds }
 import ./source { Source }
