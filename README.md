@@ -18,16 +18,24 @@ The scan is a binary PGM or PPM file of up to 16 bits a sample, or `-` for stand
 | `--window N` | 101 | Each pixel is judged against the N by N pixels around it. N is odd, from 3 to 1025. Make it wider than the thickest stroke, and narrower than the stains. |
 | `--strong N` | 30 | Strong ink is N percent darker than the local paper. Lower it for a faded page. |
 | `--faint N` | 10 | Faint ink is N percent darker. Raise it if a stain's edge clings to the letters. |
+| `--leaf LEFT,TOP,WIDTH,HEIGHT` | the whole scan | Find the lines within this rectangle of pixels alone. Use it for a ruler, a color chart, a gray backdrop or an ornamental border. |
 | `-j`, `--threads N` | every core | The most threads to use. |
 
 It exits with 1 for a damaged scan, 2 for a wrong command line or a file that can't be read or that changes meanwhile, and 3 if output was lost.
 
 An existing file is replaced only if it's empty, or is an earlier page, which begins with `P4` and white space. Any other is left untouched: the command prints no lines, names the file, and exits with 2. The file is checked just before the page is written, so don't let another program write to that name meanwhile.
 
+## A ruler, a gray backdrop or a border
+Those are read as part of the leaf, and can spoil every box. The remedy is to say where the leaf is, or for an ornamental border, the part that's inside it:
+
+    tmp/ink tmp/scan.pgm tmp/page.pbm --leaf 60,20,1180,760
+
+The lines are then exactly those of a scan that's cut to that rectangle, so a dark backdrop inside it is found as usual. Their boxes are still counted from the whole scan's top left. The saved page is the same as without the option, and damage anywhere in the scan is still refused. It's a wrong command line unless the rectangle is at least 1 by 1 and wholly inside the scan.
+
 ## Where the lines go wrong
 Lines are found from how many strokes each row crosses, across the whole page. That can go wrong without a warning, though it never changes the saved page.
 - **Missing.** A line of one short word can be lost if it's tight against its neighbor, or on ruling that's tilted. So can one letter by itself, or a numeral of thin stems such as II. A strip of ornament can pass for large lettering, and hide a few small lines. Lines whose letters interlock can share a box, as can those beside a picture that isn't tilted as they are.
-- **Too many.** A picture, a patch of grain or a clump of specks can get a box. An ornamental border gets many.
+- **Too many.** A picture, a patch of grain or a clump of specks can get a box. An ornamental border gets many, unless `--leaf` leaves it out.
 - **Too large.** A box takes in the specks, ruling, border or large initial that are beside its letters.
 
 ## Struck lines
@@ -50,14 +58,14 @@ If the leaf lies on a dark backdrop, the lines are found on the leaf alone, as i
 - Ink or a stain that fits it is taken for backdrop, such as a black rule along a whole edge. So is a stroke that touches a backdrop and is about as dark, as far as it runs straight in, though thin strokes at a straight, level edge are spared.
 - A sliver of ink that lies along a level edge, one pixel thick, is spared too. But it counts as the leaf's edge if it's as dark as the backdrop, runs into the leaf's corner, or is on an edge that has slivers along a third of it.
 - So a leaf that's cropped through its writing can have other boxes on a backdrop than bare, usually by a pixel or a letter. Of 4,000 such drawn leaves, 265 did, and 5 of those had a line more or less.
-- A backdrop that doesn't fit it is read as part of the leaf, such as a small wedge in one corner, or one that fades in like a shadow. So is a backdrop that's lighter than gray 64, and one that shows through a hole. So is a ruler, a label or lint of 8 pixels or more that lies on the backdrop. A ruler or a gray backdrop beside the writing stretches every line's box. A leaf that sits in the scan's very corner is missed if it's under a quarter of the scan both ways.
+- A backdrop that doesn't fit it is read as part of the leaf, such as a small wedge in one corner, or one that fades in like a shadow. So is a backdrop that's lighter than gray 64, and one that shows through a hole. So is a ruler, a label or lint of 8 pixels or more that lies on the backdrop. A ruler or a gray backdrop beside the writing stretches every line's box, unless `--leaf` leaves it out. A leaf that sits in the scan's very corner is missed if it's under a quarter of the scan both ways.
 
 ## How it works
 Each core takes a stretch of the scan's strips, and reads, marks and traces one strip at a time (`cleaning`).
 1. `sieve` builds summed-area tables of cells of 8 by 8 pixels. From those, `limits` puts bounds on each window's mean and variance, which settles most pixels as paper or strong ink.
 2. For the rest, `summed_area` builds the difference between two rows of the full tables, with a pass over columns and another over the row. `marks` takes each window's mean and variance from that, and marks strong and faint ink by Sauvola's rule. The two percentages are its k, so they ask for less where the contrast is high. The rule is applied in single precision, and again in whole numbers wherever rounding could matter.
 3. `strokes` floods the ink in each strip, joins the pieces across the seams, and keeps those that have a strong pixel. Nothing is dropped for its size.
-4. If `backdrop` finds one, `leaf` gives the leaf a page of its own, to get the lines. Only its `rim` has to be marked again. That's the last of the reading.
+4. If `backdrop` finds one, `leaf` gives the leaf a page of its own, to get the lines. Only its `rim` has to be marked again. With `--leaf`, the steps so far are done again on the rectangle alone. That's the last of the reading.
 5. `tilt` and `lines` level the writing, and cut it at the gaps between lines, other than those that `strikes` finds to be struck letters. That's done while the page is being saved.
 
 ## Speed and memory
@@ -70,6 +78,7 @@ These are for drawn manuscripts of 30,000 by 33,000 pixels, in files that the sy
 | 16-bit color | 0.9 s, 90 MB | 1.0 s, 160 MB |
 
 - Time and memory both grow with the amount of ink and grain.
+- With `--leaf`, the rectangle is read and cleaned a second time. If it's most of a gray scan, that adds about 0.3 seconds and up to 90 MB.
 - A window of 401 takes about as long, and 40 MB more. With only AVX2, it all takes about a fifth longer.
 - A file's pixels are never all in memory, unless the scan is under 256 pixels wide. A pipe's are, at a byte each, so the gray scans then take 1.1 to 1.3 seconds and 1.1 GB.
 - The slowest scan of an ordinary shape is nearly all backdrop, with light specks everywhere. It takes about 5 seconds for each billion pixels. A very long, narrow scan on a backdrop is slower still, at 6 seconds for each million rows.
@@ -110,12 +119,14 @@ Each piece of arithmetic is proved by itself, against Sauvola's rule in whole nu
 
 ### The backdrop and the lines
 **Proved.**
+- Cutting a scan to the rectangle of `--leaf` fails exactly when that isn't wholly inside it, and the second reading only starts once the scan is cut.
 - The two checks that let a ray skip a tile never pass over a pixel that's one of eight light ones in a line, given the pixels of that tile and its neighbors.
 - Given where the backdrop is, a part of the leaf keeps the whole scan's marks only if none of its windows reaches the backdrop. A part is wiped only if it's all backdrop. The parts leave no gap, and one that's marked again has no mark on the backdrop.
 
 **Only tested.**
 - Fetching the tiles, following the rays, painting over the backdrop, and putting the leaf's marks together. The backdrop, leaf and lines are compared with the plain versions in src/plain, on random scans.
 - That a backdrop changes no line, within the limits above. Drawn leaves on random backdrops are compared with the bare leaf if they're level, and with what was written if they're askew, ragged or blurred. test/cropped.py does that for leaves that are cropped through their writing. Dim and shadowed pages have to keep their lines.
+- That nothing outside `--leaf` changes a line, and that the option never changes the saved page. Random scenes are laid in random surrounds, in every format, and compared with the cut scan's lines and the whole scan's page. Reading the option's value is only tested too.
 - How clean the page is, and where its lines are. Known lines are drawn with random pictures, ruling and specks, and each has to be found.
 - That a struck line is one line, and a rule joins no two. Known lines are drawn with random strikes, which mustn't change a box. Ruled pages are compared with a plain version that doesn't look for strikes.
 

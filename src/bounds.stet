@@ -4,6 +4,25 @@ import ./scan { Side }
 
 pub data Bounds { left: Size, top: Size, width: Side, height: Side }
 
+// On the command line, it's written as LEFT,TOP,WIDTH,HEIGHT.
+pub Bounds is Shown {
+  fn text(self) -> Text { "{@left},{@top},{@width},{@height}" }
+}
+
+pub Bounds is FromText {
+  misfit = "must be LEFT,TOP,WIDTH,HEIGHT in whole pixels, with a width and a height of at least 1"
+
+  fn read(text: Str) -> Bounds? {
+    [left, top, width, height] = text.split(',').map(part => part.parse_digits(10)) else return none
+    Bounds {
+      left: try Size.of(try left),
+      top: try Size.of(try top),
+      width: try Side.of(try width),
+      height: try Side.of(try height),
+    }
+  }
+}
+
 pub fn Bounds.between(left: Int, top: Int, right: Int, bottom: Int) -> Bounds {
   require 0 <= left < right, 0 <= top < bottom
 

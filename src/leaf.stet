@@ -1,4 +1,4 @@
-// Finds the lines of a leaf that lies on a backdrop.
+// Finds the lines of a leaf that lies on a backdrop, or in a rectangle that the user gives.
 //
 // The clean page won't do for that. A backdrop leaves its rim and its grain there as ink, and it
 // darkens the windows near it, so that pale writing is lost. So the leaf gets a page of its own,
@@ -6,7 +6,7 @@
 import cores
 import ./backdrop { Backdrop }
 import ./bounds { Bounds }
-import ./cleaning { Notes }
+import ./cleaning { Cleaned, Notes }
 import ./lines { Line }
 import ./marks { Marks }
 import ./page { Page }
@@ -20,10 +20,24 @@ import ./strokes { Traced }
 pub type CleanLeaf { page: Page, bounds: Bounds }
 
 // Returns none unless the scan shows a leaf on a backdrop. It reads parts of the scan again.
-pub fn find(scan: Source, whole: Page, notes: Notes, thresholds: Thresholds) -> CleanLeaf? {
+pub fn find(scan: Source, whole: Cleaned, thresholds: Thresholds) -> CleanLeaf? {
+  notes = try whole.notes
   around = try backdrop.find(scan, notes.survey)
   bounds = try bounds_within(around)
-  CleanLeaf { page: clean(Leaf { scan, around, bounds, thresholds }, whole, notes), bounds }
+  CleanLeaf { page: clean(Leaf { scan, around, bounds, thresholds }, whole.page, notes), bounds }
+}
+
+// Cuts the scan to `given`, and then reads it again just as a scan of that size would be.
+pub fn find_within(edit scan: Source, given: Bounds, thresholds: Thresholds) -> CleanLeaf {
+  // Nothing is read until the rest has been cut off.
+  claim before Source.read(_, _, _, _, _) { Source.cut_to(bounds: given) returned _ }
+
+  scan.cut_to(given)
+  cut = cleaning.clean(scan, thresholds, strokes.strip_rows_for(scan.width))
+  var found = find(scan, cut, thresholds) else return CleanLeaf { page: cut.page, bounds: given }
+  found.bounds.left += given.left
+  found.bounds.top += given.top
+  found
 }
 
 // The boxes are counted from the scan's top left.

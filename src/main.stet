@@ -5,7 +5,8 @@ import cores
 import file_changes
 import io
 import tasks
-import ./cleaning { Cleaned }
+import ./bounds { Bounds }
+import ./cleaning
 import ./leaf
 import ./lines
 import ./netpbm
@@ -25,10 +26,13 @@ data Options {
   window: Window = 101,   // judge each pixel against the N by N pixels around it
   strong: Percent = 30,   // strong ink is N percent darker than the local paper
   faint: Percent = 10,    // faint ink is N percent darker than the local paper
+  leaf: Bounds?,          // find the lines within this rectangle of pixels alone
   threads: ThreadCount?,  // use at most N threads, and not every core
 } where faint <= strong, "--faint is above --strong"
 
-Options is cli.Cli { scan as "SCAN", page as "PAGE", threads as "-j --threads" }
+Options is cli.Cli {
+  scan as "SCAN", page as "PAGE", leaf as "--leaf LEFT,TOP,WIDTH,HEIGHT", threads as "-j --threads"
+}
 
 type PageIsScan {}
 
@@ -52,23 +56,21 @@ fn Options.thresholds(self) -> Thresholds {
 // Huge pages of memory save a few percent of the time on a scan this large.
 const huge_scan_pixels = 1 << 28
 
-// There's a `leaf` if the scan has a backdrop.
+// There's a `leaf` if the scan has a backdrop, or the user said where it is.
 type Pages { whole: Page, leaf: leaf.CleanLeaf? }
 
 // Reads and checks every pixel, and cleans the scan as it goes.
 fn read_scan(options: Options) -> Pages {
-  scan = open_scan(options)
+  var scan = open_scan(options)
   if scan.width * scan.height >= huge_scan_pixels { cores.use_huge_pages() }
-  Cleaned { page, notes } =
-    cleaning.clean(scan, options.thresholds(), strokes.strip_rows_for(scan.width))
-  found = if notes is some(noted) {
-    leaf.find(scan, page, noted, options.thresholds())
-  } else {
-    none
+  whole = cleaning.clean(scan, options.thresholds(), strokes.strip_rows_for(scan.width))
+  found = match options.leaf {
+    some(given) => leaf.find_within(edit scan, given, options.thresholds())
+    none => leaf.find(scan, whole, options.thresholds())
   }
 
   scan.close()
-  Pages { whole: page, leaf: found }
+  Pages { whole: whole.page, leaf: found }
 }
 
 type NotSaved { error: io.Error }
@@ -114,6 +116,10 @@ fn main() -> u8 {
       PageIsScan(_) => io.report(2, "ink: the page would overwrite the scan in {options.page}")
       saving.NotAPage(_) =>
         io.report(2, "ink: the page would overwrite {options.page}, which isn't an earlier page")
+      source.OutsideScan(scan) => io.report(
+        2,
+        "ink: --leaf has to be inside the scan, which is {scan.width} by {scan.height}",
+      )
       netpbm.Problem(problem) => io.report(1, "ink: {options.scan}: {problem.message}")
       io.Error(error) => io.report(2, "ink: {error}")
       NotSaved(lost) => io.report(3, "ink: the page wasn't saved: {lost.error}")

@@ -1,15 +1,23 @@
 // A scan whose pixels can be read in any order, and by several cores at once.
 import io
+import ./bounds { Bounds }
 import ./netpbm { Header, Problem }
 import ./samples { Format }
 import ./scan { Scan, Side }
 
 // The pixels begin at the byte `start`. `opened` is from before any of the file was read.
-type ScanFile { file: io.File, opened: io.Stat, start: Size, format: Format }
+type ScanFile { file: io.File, opened: io.Stat, start: Size, format: Format, width: Side }
 
 type Pixels = in_memory(Scan) | in_file(ScanFile)
 
-pub type Source { pub readonly width: Side, pub readonly height: Side, pixels: Pixels }
+// `left` and `top` are how much of the stored pixels has been cut off.
+pub type Source {
+  pub readonly width: Side,
+  pub readonly height: Side,
+  pixels: Pixels,
+  left: Size = 0,
+  top: Size = 0,
+}
 
 pub fn Source.of(take scan: Scan) -> Source {
   (width, height) = (scan.width, scan.height)
@@ -40,7 +48,22 @@ pub fn from_file(take file: io.File) -> Source {
   }
 
   Header { format, width, height } = take header
-  Source { width, height, pixels: :in_file(ScanFile { file, opened, start, format }) }
+  Source { width, height, pixels: :in_file(ScanFile { file, opened, start, format, width }) }
+}
+
+pub type OutsideScan { pub width: Side, pub height: Side }
+
+// From now on it's a scan of just that rectangle. No pixel is copied.
+pub fn Source.cut_to(edit self, bounds: Bounds) {
+  claim fails
+    == (bounds.left + bounds.width > old @width or bounds.top + bounds.height > old @height)
+
+  if bounds.left > @width - bounds.width or bounds.top > @height - bounds.height {
+    fail OutsideScan { width: @width, height: @height }
+  }
+
+  (@left, @top) = (@left + bounds.left, @top + bounds.top)
+  (@width, @height) = (bounds.width, bounds.height)
 }
 
 // Fails if the file has changed since it was opened, as what was read may then be a mix of two
@@ -69,9 +92,10 @@ fn is_whole(file: io.File, header: Header, start: Size) -> Bool {
 pub fn Source.read(self, left: Size, y: Size, edit grays: [u8], edit buffer: List<u8>) {
   require left + grays.size <= @width, y < @height
 
+  (column, row) = (@left + left, @top + y)
   match @pixels {
-    :in_memory(scan) => grays.copy_from(scan.row(y)[left..left + grays.size])
-    :in_file(stored) => stored.read(y * @width + left, edit grays, edit buffer)
+    :in_memory(scan) => grays.copy_from(scan.row(row)[column..column + grays.size])
+    :in_file(stored) => stored.read(row * stored.width + column, edit grays, edit buffer)
   }
 }
 
