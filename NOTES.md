@@ -14,6 +14,9 @@ None.
 8. Looking for a backdrop never changes the saved page, or the lines of a scan that has none. Writing that runs off a tightly cropped scan is still writing.
 9. With `--leaf`, the lines are exactly those of a scan that's cut to that rectangle. Nothing outside it changes a line, and giving it never changes the saved page.
 10. A line that's struck through once is one line, and two lines with a rule between them are two. Looking for struck lines changes no box on a page that has none. README.md has the rule that tells them apart, and its limit.
+11. With `--columns`, each part of the leaf is read in exactly one block, so dividing it never drops a line between blocks or prints one twice. A page with no gutter has the same boxes as without the option.
+12. `ltr` and `rtl` give the same boxes, grouped in the same way. Only the order of the blocks, and so their numbers, can differ.
+13. `--columns` never changes the saved page.
 
 ## Other rules
 - A window stops at the page's edge, and uses only the pixels that are there.
@@ -25,10 +28,12 @@ None.
 - Parts of a scan's file are read twice, and all reading ends before the page is saved. If a read fails, or the file's size or time of change differs afterward, the command exits with 2 and leaves the old page. A change that keeps both isn't noticed.
 - The white space after an earlier page's `P4` is a space, a tab, a line feed, a carriage return or a form feed. A page's file that can't be read to find out is left alone, and the command exits with 3.
 - The numbers in `--leaf` are digits alone, with no sign or spaces. If the scan is damaged and the rectangle is outside it too, the damage is what's reported.
-- Lines run across the page, even if it has two columns, and share one tilt of up to about five degrees. The saved page isn't straightened, so tilted lines' boxes can overlap.
-- A line has to cross two strokes that are near each other, and together at least half as wide as they're tall. Its small letters have to be at least 4 pixels tall, and a third as tall as is usual on that page, counting by strokes. Other marks stay on the page, but aren't a line of their own.
+- Without `--columns`, the whole page is one block, even if it has two columns. Lines run across their block, and share one tilt of up to about five degrees. The saved page isn't straightened, so tilted lines' boxes can overlap.
+- A line has to cross two strokes that are near each other, and together at least half as wide as they're tall. Its small letters have to be at least 4 pixels tall, and a third as tall as is usual in its block, counting by strokes. Other marks stay on the page, but aren't a line of their own.
 - A picture, a seal or a patch of grain doesn't count toward the usual height, if it's much denser than letters are.
 - Ruling is no line by itself.
 - Dots and accents are in the box of the nearer line.
-- A blank leaf on a backdrop prints only the heading.
+- A blank leaf on a backdrop prints only the row of field names.
 - On a leaf that lies askew, a line's box can overlap the backdrop, since boxes are upright.
+- If the letters on a gutter's two sides differ in height, its width is judged by the smaller.
+- The lines on a gutter's two sides needn't be beside each other. One column can end above where the other begins.
