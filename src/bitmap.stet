@@ -1,5 +1,6 @@
 // A picture with one bit for each pixel.
 import ./picture { Picture, Point, picture_where }
+import ./runs { Run }
 import ./scan { Side }
 
 // Each row takes a whole number of words, and a word's lowest bit is its leftmost pixel. The bits
@@ -37,6 +38,16 @@ pub fn Bitmap.paste(edit self, first: Size, other: Bitmap, top: Size) {
 pub fn Bitmap.clear_columns(edit self, first: Size, count: Size) {
   stride = @words_per_row()
   for y in 0..@height { @words.chunk(y, stride)[first..][..count].fill(0) }
+}
+
+// Sets or clears the columns `start..end` of row `y`, which may go past the edges.
+pub inline fn Bitmap.fill(edit self, y: Size, start: Int, end: Int, is_black: Bool) {
+  if max(start, 0) >= min(end, @width) { return }
+  columns = Run { start: u32(max(start, 0)), end: u32(min(end, @width)) }
+  edit row = @words.chunk(y, @words_per_row())
+  columns.each_word((at, mask) => {
+    row[at] = if is_black { row[at] | mask } else { row[at] & ~mask }
+  })
 }
 
 // Clears the pixels of word `at` of row `y` that aren't in `mask`.

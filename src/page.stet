@@ -175,6 +175,18 @@ pub spec fn Page.picture(self) -> Picture {
   picture.stacked(@strips.map(strip => strip.picture()), @strip_rows)
 }
 
+// `draw` overwrites a bitmap with the rows from the given one on, a strip at a time.
+pub fn Page.drawn(width: Side, height: Size, draw: fn(Int, edit Bitmap)) -> Page {
+  var part = Bitmap.blank(width, min(stack_rows, height)), strips = List<Strip>()
+  for top in 0..height by stack_rows {
+    if height - top < part.height { part = Bitmap.blank(width, height - top) }
+    draw(top, edit part)
+    strips.push(Strip(part))
+  }
+
+  Page { width, height, strip_rows: stack_rows, strips }
+}
+
 pub fn Page.words_per_row(self) -> Side { @width.ceil_div(64) }
 
 // Visits the row and the pixels of each stored word in column `at` of rows `top..bottom`, which may
