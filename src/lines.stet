@@ -48,7 +48,7 @@ data Band { rows: Rows, body: Rows, peak: Int, crossings: Int, writing: Writing 
 const valley_ratio = 3
 
 // Writing can't be read at less than this height in pixels.
-const min_body_height = 4
+pub const min_body_height = 4
 
 // Even narrow letters have fewer strokes than this, in a stretch that's as wide as they're tall.
 const densest_writing = 8

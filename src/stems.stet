@@ -1,0 +1,106 @@
+// Finds the strokes that run down a page, whatever their size. Letters are made of those, and so
+// are upright rules and folds, but level ruling and specks aren't.
+//
+// Each pixel of ink ends a path, which goes down by a row and at most one column at each step. So a
+// stem is followed straight through a rule or a strike, and never along it to the next letter.
+import ./bitmap { Bitmap }
+import ./bounds { Bounds }
+import ./lines { min_body_height }
+import ./page { Page }
+import ./runs { Run, runs_of }
+
+// `thickness` is how wide its ink usually is.
+pub data Stem { left: u32, top: u32, right: u32, bottom: u32, thickness: u32 }
+
+pub fn Stem.height(self) -> Int { @bottom - @top }
+
+pub fn Stem.bounds(self) -> Bounds { Bounds.between(@left, @top, @right, @bottom) }
+
+// The longest path to a pixel, which has no rows if that's paper. It's `shown` in the rows where no
+// level stroke hides it, and `ink` adds up its width in those. It's astray if it has stepped
+// aside since it last showed, and so may just have spread along that stroke.
+data Path {
+  rows: u32 = 0,
+  left: u32 = 0,
+  right: u32 = 0,
+  shown: u32 = 0,
+  ink: u32 = 0,
+  is_astray: Bool = false,
+}
+
+inline fn Path.extended(self, x: u32, run: Run, is_aside: Bool) -> Path {
+  var path = if @rows == 0 { Path { left: x, right: x } } else { self }
+  path.rows += 1
+
+  // A bar that's no wider than the stem is tall is part of its letter.
+  width = run.end - run.start
+  (left, right) = if width <= path.rows { (run.start, run.end) } else { (x, x + 1) }
+  (path.left, path.right) = (min(path.left, left), max(path.right, right))
+  is_shown = width <= 4 * max(Int(path.rows), min_body_height)
+  path.is_astray = not is_shown and (path.is_astray or is_aside)
+  if is_shown {
+    (path.shown, path.ink) = (path.shown + 1, path.ink.saturating_add(width))
+  }
+
+  path
+}
+
+// A frayed rule has short paths that barely show, and a blot is about as thick as it's tall.
+fn Path.stem(self, bottom: Int) -> Stem? {
+  if @shown < max(min_body_height, @rows / 3) { return none }
+  thickness = @ink / @shown
+  if 10 * Int(thickness) > 7 * Int(@rows) { return none }
+  Stem { left: @left, top: u32(bottom - @rows), right: @right, bottom: u32(bottom), thickness }
+}
+
+// This many rows are unpacked at a time.
+const batch_rows = 64
+
+pub fn find(page: Page) -> List<Stem> {
+  // The path to column `x` is at `x + 1`, so that each has two neighbors.
+  var above = List.filled(page.width + 2, Path {}), here = List.filled(page.width + 2, Path {})
+  var found = List<Stem>(), runs_above = List<Run>()
+  for top in 0..page.height by batch_rows {
+    var batch = Bitmap.blank(page.width, min(batch_rows, page.height - top))
+    page.copy_to(0, top, edit batch)
+    for y in 0..batch.height {
+      runs = runs_of(batch.row(y))
+      for run in runs { extend_paths(run, above, edit here) }
+      for run in runs_above { end_paths(run, top + y, edit above, here, edit found) }
+      swap(edit above, edit here)
+      runs_above = runs
+    }
+  }
+
+  for run in runs_above { end_paths(run, page.height, edit above, here, edit found) }
+  found
+}
+
+inline fn extend_paths(run: Run, above: [Path], edit here: [Path]) {
+  for x in run.start..run.end {
+    var longest = x + 1
+    if above[x].rows > above[longest].rows { longest = x }
+    if above[x + 2].rows > above[longest].rows { longest = x + 2 }
+    here[x + 1] = above[longest].extended(u32(x), run, longest != x + 1)
+  }
+}
+
+// Clears the run's paths, and keeps those that go no further. Neighbors of one length are one stem.
+inline fn end_paths(run: Run, y: Int, edit paths: [Path], below: [Path], edit found: List<Stem>) {
+  var ended = Path {}
+  for x in run.start..run.end {
+    path = replace(edit paths[x + 1], Path {})
+    goes_on = below[x].rows | below[x + 1].rows | below[x + 2].rows != 0
+    if goes_on or path.is_astray or path.rows != ended.rows {
+      if ended.stem(y) is some(stem) { found.push(stem) }
+      ended = Path {}
+    }
+
+    if goes_on or path.is_astray { continue }
+    if ended.rows == 0 { ended = copy path }
+    (ended.left, ended.right) = (min(ended.left, path.left), max(ended.right, path.right))
+    if path.shown > ended.shown { (ended.shown, ended.ink) = (path.shown, path.ink) }
+  }
+
+  if ended.stem(y) is some(stem) { found.push(stem) }
+}
