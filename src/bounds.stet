@@ -33,6 +33,15 @@ pub fn Bounds.right(self) -> Size { @left + @width }
 
 pub fn Bounds.bottom(self) -> Size { @top + @height }
 
+pub fn Bounds.joined_with(self, other: Bounds) -> Bounds {
+  Bounds.between(
+    min(@left, other.left),
+    min(@top, other.top),
+    max(@right(), other.right()),
+    max(@bottom(), other.bottom()),
+  )
+}
+
 // True if the pixel is inside, or no more than `margin` outside.
 pub spec fn Bounds.reaches(self, p: Point, margin: Int) -> Bool {
   @left - margin <= p.x < @right() + margin and @top - margin <= p.y < @bottom() + margin

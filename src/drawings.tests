@@ -1,6 +1,7 @@
 // Helpers that let tests make and read bitmaps a pixel at a time, and draw scans.
 import random
 import ./bitmap { Bitmap }
+import ./bounds { Bounds }
 import ./marks { Marks }
 import ./page { Page, Strip }
 import ./scan { Scan, Side }
@@ -40,6 +41,46 @@ pub fn page_of(bitmap: Bitmap, strip_rows: Side) -> Page {
 pub fn pixels_of(page: Page) -> Bitmap {
   var bitmap = Bitmap.blank(page.width, page.height)
   page.copy_to(0, 0, edit bitmap)
+  bitmap
+}
+
+// A line of square letters, which are two thirds as wide as they're tall. `words` has the number in
+// each word, and a space is as wide as a letter is tall. The line drops `slope` rows in a hundred.
+pub data Written { left: Int, top: Int, words: List<Int>, height: Int = 12, slope: Int = 0 }
+
+pub fn Written.letters(self) -> List<Bounds> {
+  var letters = List<Bounds>(), x = @left
+  for count in @words {
+    for _ in 0..count {
+      top = @top + ((x - @left) * @slope + 50).floor_div(100)
+      letters.push(Bounds { left: x, top, width: 2 * @height / 3, height: @height })
+      x += @height
+    }
+
+    x += 2 * @height / 3
+  }
+
+  letters
+}
+
+pub fn Written.bounds(self) -> Bounds {
+  letters = @letters()
+  letters[0].joined_with(letters[letters.size - 1])
+}
+
+pub fn paint(edit bitmap: Bitmap, box: Bounds, is_black: Bool = true) {
+  for y in box.top..box.bottom() { bitmap.fill(y, box.left, box.right(), is_black) }
+}
+
+pub fn bitmap_with(width: Int, height: Int, lines: [Written]) -> Bitmap {
+  var bitmap = Bitmap.blank(width, height)
+  for letter in lines.flat_map(line => line.letters()) {
+    pen = max(letter.height / 6, 2)
+    (left, top) = (letter.left + pen, letter.top + pen)
+    paint(edit bitmap, letter)
+    paint(edit bitmap, Bounds.between(left, top, letter.right() - pen, letter.bottom() - pen), false)
+  }
+
   bitmap
 }
 

@@ -1,0 +1,150 @@
+// Gathers a page's stems into phrases, without knowing its lines or the size of its letters. That's
+// enough to tell where the writing is, and so where it isn't.
+import arrays
+import ./bounds { Bounds }
+import ./page { Page }
+import ./stems { Stem }
+
+// Part of a line that has only ordinary spaces. Its `pieces` cover it from left to right, and are
+// short enough to follow a tilt. `height` is that of its small letters.
+pub data Phrase { pieces: List<Bounds>, height: Size } where pieces.size > 0
+
+// `rules` has the tall strokes that are in no phrase.
+pub data Sketch { phrases: List<Phrase>, rules: List<Bounds> }
+
+// Stems that follow each other. `top` and `bottom` are about where the last few are, and `heights`
+// and `thicknesses` are sums.
+data Chain {
+  first: Size,
+  last: Size,
+  left: Int,
+  right: Int,
+  top: Int,
+  bottom: Int,
+  count: Int = 0,
+  heights: Int = 0,
+  thicknesses: Int = 0,
+}
+
+fn Chain.height(self) -> Int { @heights / @count }
+
+// An ordinary space is at most a quarter wider than the letters are tall.
+fn Chain.takes(self, stem: Stem) -> Bool {
+  height = @height()
+  shared_rows = min(@bottom, stem.bottom) - max(@top, stem.top)
+  height <= 2 * stem.height() <= 6 * height
+    and 2 * shared_rows >= min(height, stem.height())
+    and 4 * (stem.left - @right) <= 5 * height
+}
+
+fn Chain.add(edit self, index: Size, stem: Stem) {
+  (@last, @right) = (index, max(@right, stem.right))
+  (@top, @bottom) = ((2 * @top + stem.top + 1) / 3, (2 * @bottom + stem.bottom + 1) / 3)
+  @count += 1
+  @heights += stem.height()
+  @thicknesses += stem.thickness
+}
+
+fn Chain.is_several_letters(self) -> Bool { @count >= 3 and @right - @left >= 2 * @height() }
+
+// One letter is enough at about the usual size. Grain is smaller, and ruled margins are taller and
+// far more slender.
+fn Chain.is_writing(self, usual_height: Int) -> Bool {
+  (width, height, thickness) = (@right - @left, @height(), @thicknesses / @count)
+  if 3 * height < 2 * usual_height { return @is_several_letters() }
+  if height > 3 * usual_height { return @is_several_letters() and height <= 16 * thickness }
+  2 * width >= height and 2 * width >= 3 * thickness
+}
+
+pub fn find(page: Page) -> Sketch {
+  var all = stems.find(page)
+  all.sort_by_int(stem => stem.left)
+  (chains, next) = chains_of(all)
+  var sketch = Sketch { phrases: [], rules: [] }
+  usual = usual_height(chains) else return sketch
+  for chain in chains {
+    var members: List<Stem> = [all[chain.first]], at = chain.first
+    while at != chain.last {
+      at = next[at]
+      members.push(all[at])
+    }
+
+    if chain.is_writing(usual) {
+      sketch.phrases.push(Phrase(members))
+    } else {
+      sketch.rules.extend(members.filter(stem => stem.height() >= usual).map(stem => stem.bounds()))
+    }
+  }
+
+  sketch
+}
+
+// Also returns the place of the stem that follows each one in its chain. They go from the left.
+fn chains_of(all: [Stem]) -> (List<Chain>, List<u32>) {
+  var chains = List<Chain>(), next = List<u32>.filled(all.size, 0)
+
+  // For each size of stem, the last chain to reach each band of rows. So neither a speck nor a rule
+  // hides a chain of letters.
+  var latest = List.filled(34, List<u32?>())
+  for index, stem in all {
+    size = size_of(stem)
+    var best: Size? = none
+    for near in size - 2..=size + 1 {
+      for band in bands_of(stem, near) {
+        candidate = (latest[near].get(band) else break) else continue
+        is_longer = best.map(rival => chains[candidate].count > chains[rival].count) else true
+        if is_longer and chains[candidate].takes(stem) { best = candidate }
+      }
+    }
+
+    if best is none {
+      Stem { left, top, right, bottom, .. } = stem
+      chains.push(Chain { first: index, last: index, left, right, top, bottom })
+    }
+
+    chosen = best else (chains.size - 1)
+    next[chains[chosen].last] = u32(index)
+    chains[chosen].add(index, stem)
+    for band in bands_of(stem, size) {
+      latest[size].grow_to(band + 1, none)
+      latest[size][band] = u32(chosen)
+    }
+  }
+
+  (chains, next)
+}
+
+// Each size is twice as tall as the one before.
+fn size_of(stem: Stem) -> Int { u64(stem.height()).bit_width() }
+
+// The bands that a stem is level with, when they're half as tall as the shortest of a size.
+fn bands_of(stem: Stem, size: Int) -> [Int; 3] {
+  arrays.map([1, 2, 3], quarters => (stem.top + quarters * stem.height() / 4) >> max(size - 2, 0))
+}
+
+// The median of all the stems that are in words, if there are any.
+fn usual_height(chains: [Chain]) -> Int? {
+  words = chains.filter(chain => chain.is_several_letters()).sorted_by(chain => chain.height())
+  var remaining = words.sum(chain => chain.count) / 2
+  for chain in words {
+    remaining -= chain.count
+    if remaining < 0 { return chain.height() }
+  }
+
+  none
+}
+
+fn Phrase.new(members: [Stem]) -> Phrase {
+  height = members.map(stem => stem.height()).sorted()[(members.size - 1) / 2]
+  var pieces: List<Bounds> = [members[0].bounds()]
+  for stem in members {
+    last = pieces[pieces.size - 1]
+    if stem.left > last.left + 3 * height {
+      pieces.push(stem.bounds())
+    } else {
+      pieces[pieces.size - 1] = last.joined_with(stem.bounds())
+    }
+  }
+
+  Phrase { pieces, height }
+}
