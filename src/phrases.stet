@@ -47,11 +47,11 @@ fn Chain.add(edit self, index: Size, stem: Stem) {
 
 fn Chain.is_several_letters(self) -> Bool { @count >= 3 and @right - @left >= 2 * @height() }
 
-// One letter is enough at about the usual size. Grain is smaller, and ruled margins are taller and
+// One letter is enough near the usual size. Grain is smaller, and ruled margins are taller and
 // far more slender.
 fn Chain.is_writing(self, usual_height: Int) -> Bool {
   (width, height, thickness) = (@right - @left, @height(), @thicknesses / @count)
-  if 3 * height < 2 * usual_height { return @is_several_letters() }
+  if 2 * height < usual_height { return @is_several_letters() }
   if height > 3 * usual_height { return @is_several_letters() and height <= 16 * thickness }
   2 * width >= height and 2 * width >= 3 * thickness
 }

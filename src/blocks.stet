@@ -1,0 +1,81 @@
+// Divides a page into blocks, such as columns, and finds the lines of each as if it were alone.
+import parallel
+import ./gutters { Cut }
+import ./lines { Line }
+import ./page { Page }
+import ./phrases { Phrase }
+import ./picture { Point }
+import ./regions { Region }
+
+// Whether the writing is read from the left or from the right.
+pub type Direction = ltr | rtl
+
+// `rtl_place` is how many parts come before this one, if they're read from the right.
+data Part { region: Region, rtl_place: Int = 0 }
+
+pub data Block { lines: List<Line>, rtl_place: Int }
+
+// Returns the blocks that have lines, as they're read from the left.
+pub fn find(page: Page) -> List<Block> {
+  parts = divide(Region.whole(page), phrases.find(page).phrases)
+  parallel
+    .map(parts, part => Block { lines: lines_in(part.region, page), rtl_place: part.rtl_place })
+    .filter(block => not block.lines.is_empty())
+}
+
+pub fn in_order(found: [Block], direction: Direction) -> List<Block> {
+  // The direction changes no block, and loses or repeats none.
+  claim every block: Block {
+    result.count(other => other == block) == found.count(other => other == block)
+  }
+
+  match direction {
+    :ltr => copy found
+    :rtl => found.sorted_by(block => block.rtl_place)
+  }
+}
+
+fn lines_in(region: Region, page: Page) -> List<Line> {
+  alone = region.cut_from(page) else return []
+  lines.find(alone).map(line => line.moved_by(region.left(), region.top()))
+}
+
+fn divide(take region: Region, take writing: List<Phrase>) -> List<Part> {
+  // Each pixel is in exactly one part.
+  claim every p: Point {
+    result.count(part => part.region.has(p)) == Int(region.has(p))
+  }
+
+  cut = gutters.find_cut(writing) else return [Part { region }]
+  (first, second) = region.side_by_side(seam_of(cut, region, writing))
+  var before = List<Phrase>(), after = List<Phrase>()
+  for index, phrase in take writing {
+    if cut.is_first[index] { before.push(phrase) } else { after.push(phrase) }
+  }
+
+  (earlier, later) = (divide(first, before), divide(second, after))
+  earlier.map(part => Part { ..part, rtl_place: part.rtl_place + later.size }) + later
+}
+
+// Follows the cut, but goes around each phrase that pokes over it. It leaves room for the phrase's
+// dots and accents too, unless another phrase is there.
+fn seam_of(cut: Cut, region: Region, writing: [Phrase]) -> List<Int> {
+  var seam = List.filled(region.height(), cut.place)
+  for has_room in [true, false] {
+    for index, phrase in writing {
+      room = if has_room { phrase.height } else { 0 }
+      for piece in phrase.pieces {
+        (start, end) = (piece.top - region.top(), piece.bottom() - region.top())
+        for at in max(start - room / 2, 0)..min(end + room / 2, seam.size) {
+          seam[at] = if cut.is_first[index] {
+            max(seam[at], piece.right() + room)
+          } else {
+            min(seam[at], piece.left - room)
+          }
+        }
+      }
+    }
+  }
+
+  seam
+}

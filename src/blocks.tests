@@ -1,0 +1,115 @@
+import random
+import ./bitmap { Bitmap }
+import ./bounds { Bounds }
+import ./drawings { Written, bitmap_with, page_of }
+
+fn blocks_on(bitmap: Bitmap, direction: Direction = :ltr) -> List<List<Line>> {
+  in_order(find(page_of(bitmap, 70)), direction).map(block => block.lines)
+}
+
+fn box_of(line: Written) -> Line {
+  box = line.bounds()
+  Line { left: box.left, top: box.top, right: box.right(), bottom: box.bottom() }
+}
+
+fn boxes_of(written: [List<Written>]) -> List<List<Line>> {
+  written.map(block => block.map(line => box_of(line)))
+}
+
+fn page_with(written: [List<Written>]) -> Bitmap {
+  boxes = boxes_of(written).flat_map(block => block)
+  (width, height) =
+    (boxes.map(box => box.right).max() else 0, boxes.map(box => box.bottom).max() else 0)
+  bitmap_with(width + 20, height + 20, written.flat_map(block => block))
+}
+
+fn expect_blocks(written: [List<Written>]) {
+  expect blocks_on(page_with(written)) == boxes_of(written)
+}
+
+// Each line is one word, of so many letters.
+fn column(left: Int, top: Int, letters: [Int], height: Int = 12) -> List<Written> {
+  List.filled_by(letters.size, number => {
+    Written { left, top: top + number * (2 * height + 2), words: [letters[number]], height }
+  })
+}
+
+fn expect_one_block(bitmap: Bitmap) {
+  expect blocks_on(bitmap) == [lines.find(page_of(bitmap, 70))]
+}
+
+test "a blank page has no blocks" { expect blocks_on(Bitmap.blank(100, 100)) == [] }
+
+test "a gutter is at least twice as wide as the small letters are tall" {
+  (height, spare) = (each(9, 12, 30), each(-3, -1, 0, 1))
+  first = column(20, 20, [5, 5, 5], height)
+  written = [first, column(first[0].bounds().right() + 2 * height + spare, 20, [5, 5, 5], height)]
+  if spare >= 0 { expect_blocks(written) } else { expect_one_block(page_with(written)) }
+}
+
+test "it has at least three lines on each side" {
+  (left_count, right_count) = (each(1, 2, 3, 9), each(1, 2, 3, 9))
+  written = [
+    column(20, 20, List.filled(left_count, 5)),
+    column(150, 20, List.filled(right_count, 5)),
+  ]
+  if min(left_count, right_count) >= 3 {
+    expect_blocks(written)
+  } else {
+    expect_one_block(page_with(written))
+  }
+}
+
+test "a short column between long ones is a block, and its spaces aren't a gutter" {
+  (long, space) = (List.filled(12, 5), each(12, 16, 22))
+  written = [
+    column(20, 20, long),
+    column(120, 20, [3, 3, 3]),
+    column(152 + space, 20, [3, 3, 3]),
+    column(260, 20, long),
+  ]
+  expect blocks_on(page_with(written)).map(block => block.size) == [12, 3, 12]
+}
+
+test "each column has its own size of letters" {
+  expect_blocks([column(20, 20, [5, 5, 4], 36), column(270, 30, [12, 12, 11, 12, 3], 9)])
+}
+
+test "lines that poke far into a gutter from both sides stay in their columns" {
+  var right = column(180, 20, [5, 5, 5, 5])
+  right[2] = Written { ..right[2], left: 96, words: [12] }
+  expect_blocks([column(20, 20, [5, 12, 5, 5]), right])
+}
+
+test "a line's dots stay with it, however far it pokes" {
+  var bitmap = page_with([column(20, 20, [5, 12, 5, 5]), column(200, 20, [5, 5, 5])])
+  drawings.paint(edit bitmap, Bounds { left: 156, top: 41, width: 2, height: 2 })
+  drawings.paint(edit bitmap, Bounds { left: 164, top: 56, width: 2, height: 2 })
+  expect blocks_on(bitmap)[0][1] == Line { left: 20, top: 41, right: 166, bottom: 58 }
+}
+
+// Its lines are about `width` wide, but the last may be short.
+fn any_column(edit rng: random.Rng, left: Int, top: Int, width: Int, height: Int) -> List<Written> {
+  (count, pitch) = (3 + rng.below(4), 2 * height + rng.below(height))
+  List.filled_by(count, number => {
+    letters = width / height - 1 - rng.below(2)
+    first = 2 + rng.below(letters - 3)
+    is_short = number == count - 1 and rng.below(2) == 0
+    words: List<Int> = if is_short { [first] } else { [first, letters - first] }
+    Written { left, top: top + number * pitch, words, height }
+  })
+}
+
+test "any columns are read in order, from either side, though they aren't level" (seed: u32) {
+  var rng = random.new(seed), left = 20
+  written = List.filled_by(1 + rng.below(6), _ => {
+    height = [9, 12, 15][rng.below(3)]
+    (top, width) = (20 + rng.below(40), (8 + rng.below(8)) * height)
+    drawn = any_column(edit rng, left, top, width, height)
+    left += width + 2 * height + rng.below(40)
+    drawn
+  })
+
+  expect_blocks(written)
+  expect blocks_on(page_with(written), :rtl) == boxes_of(written).reversed()
+}

@@ -1,0 +1,123 @@
+// Finds where to divide some writing in two.
+//
+// A gutter is a valley in the count of phrases that lie over each column of pixels, much as the gap
+// between two lines is a valley in the count of strokes.
+import ./phrases { Phrase }
+
+// A gutter has at least this many lines on each side.
+const min_lines = 3
+
+// A column's edge is where no more than a third of its lines go on. Those only poke out.
+const poking_ratio = 3
+
+// Where a phrase lies, and the height of its small letters.
+data Extent { left: Int, right: Int, height: Int }
+
+fn Extent.new(phrase: Phrase) -> Extent {
+  (first, last) = (phrase.pieces[0], phrase.pieces[phrase.pieces.size - 1])
+  Extent { left: first.left, right: last.right(), height: phrase.height }
+}
+
+fn Extent.center(self) -> Int { (@left + @right) / 2 }
+
+// The columns `left..right` each have `count` phrases over them.
+data Step { left: Int = 0, right: Int = 0, count: Int = 0 }
+
+fn Step.center(self) -> Int { (@left + @right) / 2 }
+
+fn steps_of(extents: [Extent]) -> List<Step> {
+  var changes = extents.flat_map(extent => [(extent.left, 1), (extent.right, -1)])
+  changes.sort_by_int(change => change.0)
+  var steps = List<Step>(), count = 0
+  for index in 1..changes.size {
+    (left, right) = (changes[index - 1].0, changes[index].0)
+    count += changes[index - 1].1
+    if left < right { steps.push(Step { left, right, count }) }
+  }
+
+  steps
+}
+
+// `floors` has the widest of the lowest steps between each peak and the next.
+data Profile { peaks: List<Step>, floors: List<Step> }
+
+// `is_valley` is given a floor's count, and the lower of those on its two sides.
+fn Profile.new(extents: [Extent], is_valley: fn(Int, Int) -> Bool) -> Profile {
+  var peaks: List<Step> = [Step {}], floors = List<Step>(), floor = Step {}
+  for step in steps_of(extents) {
+    lower = min(peaks[floors.size].count, step.count)
+    if lower >= min_lines and is_valley(floor.count, lower) {
+      floors.push(floor)
+      peaks.push(Step {})
+    }
+
+    is_higher = step.count > peaks[floors.size].count
+    is_lower = (step.count, floor.right - floor.left) < (floor.count, step.right - step.left)
+    if is_higher { peaks[floors.size] = step }
+    if is_higher or is_lower { floor = step }
+  }
+
+  Profile { peaks, floors }
+}
+
+// The first peak that a phrase reaches, or else the one on its side of the floor.
+fn Profile.peak_of(self, extent: Extent) -> Size {
+  next = @peaks.partition_point(peak => peak.right <= extent.left)
+  if next == @peaks.size { return next - 1 }
+  is_between = next > 0 and extent.right <= @peaks[next].left
+  if is_between and extent.center() < @floors[next - 1].center() { next - 1 } else { next }
+}
+
+// It lies between two columns' edges, and is clearest at `center`.
+pub data Gutter { left: Int, right: Int, center: Int }
+
+// Returns the wide gaps between columns, from the left, though a line or two may run across one.
+fn gaps_between(extents: [Extent]) -> List<Gutter> {
+  profile = Profile(extents, (floor, peak) => poking_ratio * floor <= peak)
+  var columns = List.filled(profile.peaks.size, List<Extent>())
+  for extent in extents { columns[profile.peak_of(extent)].push(extent) }
+
+  pokes = profile.peaks.map(peak => peak.count / poking_ratio)
+  gaps = List.filled_by(profile.floors.size, index => {
+    (before, after) = (columns[index], columns[index + 1])
+    left = try before.map(line => line.right).sorted().reversed().get(pokes[index])
+    right = try after.map(line => line.left).sorted().get(pokes[index + 1])
+    center = profile.floors[index].center()
+    is_wide = right - left >= 2 * min(usual_height(before), usual_height(after))
+    if is_wide { Gutter { left, right, center } } else { none }
+  })
+
+  gaps.filter_map(gap => gap)
+}
+
+// The median, by width.
+fn usual_height(extents: [Extent]) -> Int {
+  var remaining = extents.sum(extent => extent.right - extent.left) / 2
+  for extent in extents.sorted_by(extent => extent.height) {
+    remaining -= extent.right - extent.left
+    if remaining < 0 { return extent.height }
+  }
+
+  panic("a column has a line")
+}
+
+fn Gutter.is_crossed_by(self, extent: Extent) -> Bool {
+  extent.left < @left and extent.right > @right
+}
+
+// A phrase stays with the column that it reaches into.
+fn Gutter.is_right_of(self, extent: Extent) -> Bool {
+  extent.left < @left or (extent.right <= @right and extent.center() < @center)
+}
+
+// A straight line down the page at `place`. `is_first` says which phrases belong to its left.
+pub data Cut { place: Int, is_first: List<Bool> }
+
+// Returns none if the phrases are one block. Of several gutters it takes the middle one, so that a
+// page of many columns is halved each time.
+pub fn find_cut(writing: [Phrase]) -> Cut? {
+  extents = writing.map(phrase => Extent(phrase))
+  clear = gaps_between(extents).filter(gap => not extents.any(extent => gap.is_crossed_by(extent)))
+  gutter = try clear.get(clear.size / 2)
+  Cut { place: gutter.center, is_first: extents.map(extent => gutter.is_right_of(extent)) }
+}
