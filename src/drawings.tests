@@ -78,7 +78,11 @@ pub fn bitmap_with(width: Int, height: Int, lines: [Written]) -> Bitmap {
     pen = max(letter.height / 6, 2)
     (left, top) = (letter.left + pen, letter.top + pen)
     paint(edit bitmap, letter)
-    paint(edit bitmap, Bounds.between(left, top, letter.right() - pen, letter.bottom() - pen), false)
+    paint(
+      edit bitmap,
+      Bounds.between(left, top, letter.right() - pen, letter.bottom() - pen),
+      false,
+    )
   }
 
   bitmap

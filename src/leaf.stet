@@ -5,6 +5,7 @@
 // as if it had been scanned bare.
 import cores
 import ./backdrop { Backdrop }
+import ./blocks { Block }
 import ./bounds { Bounds }
 import ./cleaning { Cleaned, Notes }
 import ./lines { Line }
@@ -43,6 +44,12 @@ pub fn find_within(edit scan: Source, given: Bounds, thresholds: Thresholds) -> 
 // The boxes are counted from the scan's top left.
 pub fn CleanLeaf.lines(self) -> List<Line> {
   lines.find(@page).map(line => line.moved_by(@bounds.left, @bounds.top))
+}
+
+pub fn CleanLeaf.blocks(self) -> List<Block> {
+  blocks.find(@page).map(block => {
+    Block { ..block, lines: block.lines.map(line => line.moved_by(@bounds.left, @bounds.top)) }
+  })
 }
 
 fn bounds_within(around: Backdrop) -> Bounds? {

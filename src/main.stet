@@ -5,6 +5,7 @@ import cores
 import file_changes
 import io
 import tasks
+import ./blocks { Block, Direction }
 import ./bounds { Bounds }
 import ./cleaning
 import ./leaf
@@ -27,11 +28,16 @@ data Options {
   strong: Percent = 30,   // strong ink is N percent darker than the local paper
   faint: Percent = 10,    // faint ink is N percent darker than the local paper
   leaf: Bounds?,          // find the lines within this rectangle of pixels alone
+  columns: Direction?,    // read columns and spreads in order, from the left or from the right
   threads: ThreadCount?,  // use at most N threads, and not every core
 } where faint <= strong, "--faint is above --strong"
 
 Options is cli.Cli {
-  scan as "SCAN", page as "PAGE", leaf as "--leaf LEFT,TOP,WIDTH,HEIGHT", threads as "-j --threads"
+  scan as "SCAN",
+  page as "PAGE",
+  leaf as "--leaf LEFT,TOP,WIDTH,HEIGHT",
+  columns as "--columns DIRECTION",
+  threads as "-j --threads"
 }
 
 type PageIsScan {}
@@ -80,18 +86,35 @@ fn save(page: Page, options: Options) {
 }
 
 // The lines are found while the disk is busy with the page.
-fn save_page_and_find_lines(options: Options) -> List<lines.Line> {
+fn save_page_and_find_lines(options: Options) -> Text {
   pages = read_scan(options)
-  tasks.all(
-    () => if pages.leaf is some(found) { found.lines() } else { lines.find(pages.whole) },
-    () => save(pages.whole, options),
-  ).0
+  tasks.all(() => pages.report(options.columns), () => save(pages.whole, options)).0
+}
+
+fn Pages.report(self, columns: Direction?) -> Text {
+  direction = columns
+    else return describe(if @leaf is some(found) { found.lines() } else { lines.find(@whole) })
+
+  unordered = if @leaf is some(found) { found.blocks() } else { blocks.find(@whole) }
+  describe_blocks(blocks.in_order(unordered, direction))
+}
+
+const field_names = "left\ttop\twidth\theight"
+
+fn fields_of(line: lines.Line) -> Text {
+  "{line.left}\t{line.top}\t{line.right - line.left}\t{line.bottom - line.top}"
 }
 
 fn describe(found: [lines.Line]) -> Text {
-  var text = "left\ttop\twidth\theight\n"
-  for line in found {
-    text.add("{line.left}\t{line.top}\t{line.right - line.left}\t{line.bottom - line.top}\n")
+  var text = "{field_names}\n"
+  for line in found { text.add("{fields_of(line)}\n") }
+  text
+}
+
+fn describe_blocks(found: [Block]) -> Text {
+  var text = "{field_names}\tblock\n"
+  for index, block in found {
+    for line in block.lines { text.add("{fields_of(line)}\t{index + 1}\n") }
   }
 
   text
@@ -111,7 +134,7 @@ fn main() -> u8 {
   options = cli.read<Options>("ink") catch e { return cli.report(e) }
   if options.threads is some(count) { cores.at_most(count) }
 
-  found = save_page_and_find_lines(options) catch e {
+  report = save_page_and_find_lines(options) catch e {
     return match e {
       PageIsScan(_) => io.report(2, "ink: the page would overwrite the scan in {options.page}")
       saving.NotAPage(_) =>
@@ -126,9 +149,7 @@ fn main() -> u8 {
     }
   }
 
-  io.write_stdout(describe(found)) catch e {
-    return io.report(3, "ink: the lines weren't printed: {e}")
-  }
+  io.write_stdout(report) catch e { return io.report(3, "ink: the lines weren't printed: {e}") }
 
   0
 }

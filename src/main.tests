@@ -4,7 +4,8 @@ import sim
 import server/scenarios {
   CommandResult, check_all_or_nothing, read_file_bytes, run_command, write_file,
 }
-import ./drawings { bitmap_of, bitmap_where, page_of }
+import ./bitmap { Bitmap }
+import ./drawings { Written, bitmap_of, bitmap_where, bitmap_with, is_set, page_of }
 import ./plain/marks
 import ./scan { Scan }
 
@@ -688,5 +689,132 @@ test "--leaf gives the lines of the cut scan, and the page of the whole one" (se
       outcome_of(whole, () => run_command("{command} --leaf {left},{top},{cut.width},{cut.height}"))
     expect given.ran == CommandResult { stdout: moved_boxes(as_cut.ran.stdout, left, top) }
     expect given.page == as_whole.page
+  })
+}
+
+// Lines that start at `left`, each with the number of letters in its words.
+fn column(left: Int, top: Int, words: [List<Int>], pitch: Int = 26) -> List<Written> {
+  List.filled_by(words.size, number => Written {
+    left,
+    top: top + number * pitch,
+    words: words[number],
+  })
+}
+
+fn scan_where(width: Int, height: Int, sample_at: fn(Int, Int) -> Int) -> Text {
+  samples = List.filled_by(width * height, at => u8(sample_at(at % width, at / width)))
+  concat(["P5\n{width} {height}\n126\n", samples]).into_text() else panic("it's all ASCII")
+}
+
+fn scan_of(ink: Bitmap) -> Text {
+  scan_where(ink.width, ink.height, (x, y) => if is_set(ink, x, y) { 20 } else { 110 })
+}
+
+// Checks the rows that are printed, which are given with spaces for tabs, and that the option
+// doesn't change the page.
+fn expect_rows(scan: Str, options: Str, rows: Str) {
+  stdout = "left top width height block\n{rows}".replace(" ", "\t").trim_end() + "\n"
+  from = each("scan", "-")
+  with_scan(() => {
+    plain = outcome_of(scan, () => run_command("scan page"))
+    given = outcome_of(scan, () => run_command("{from} page {options}", input: scan))
+    expect given.ran == CommandResult { stdout }
+    expect given.page == plain.page and given.page != old_page.bytes
+  })
+}
+
+fn two_columns() -> Text {
+  left = column(14, 14, [[4, 4], [3, 2, 3], [5, 3], [3]])
+  scan_of(bitmap_with(300, 136, left + column(168, 27, [[3, 5], [2, 4, 2], [4, 3]])))
+}
+
+test "two columns that aren't level are read from the left" with scenarios {
+  expect_rows(
+    two_columns(),
+    "--columns ltr",
+    """
+      14 14 100 12 1
+      14 40 108 12 1
+      14 66 100 12 1
+      14 92 32 12 1
+      168 27 100 12 2
+      168 53 108 12 2
+      168 79 88 12 2
+      """,
+  )
+}
+
+test "or from the right" with scenarios {
+  expect_rows(
+    two_columns(),
+    "--columns rtl -j 1",
+    """
+      168 27 100 12 1
+      168 53 108 12 1
+      168 79 88 12 1
+      14 14 100 12 2
+      14 40 108 12 2
+      14 66 100 12 2
+      14 92 32 12 2
+      """,
+  )
+}
+
+test "each column within --leaf has its own tilt and size of letters" with scenarios {
+  outside = column(10, 20, [[4], [4], [4], [4]])
+  falling =
+    column(100, 18, [[4, 4, 4], [3, 6, 3], [5, 3, 4]], 40).map(line => Written { ..line, slope: 4 })
+  rising = column(310, 22, [[5, 5, 4], [4, 7, 3], [6, 4, 4], [3, 5, 6], [5, 6]], 24)
+    .map(line => Written { ..line, height: 9, slope: -3 })
+  scan = scan_of(bitmap_with(490, 150, outside + falling + rising))
+  expect_rows(
+    scan,
+    "--columns ltr --leaf 80,0,410,150",
+    """
+      100 18 156 18 1
+      100 58 156 18 1
+      100 98 156 18 1
+      310 18 135 13 2
+      310 42 135 13 2
+      310 66 135 13 2
+      310 90 135 13 2
+      310 115 102 12 2
+      """,
+  )
+}
+
+test "spaces that line up aren't a gutter, nor is a wide gap in one line" with scenarios {
+  written = column(14, 14, [[4, 6, 3], [4, 5, 4], [4], [4, 7, 2]]) + column(106, 66, [[5]])
+  expect_rows(
+    scan_of(bitmap_with(200, 126, written)),
+    "--columns ltr",
+    """
+      14 14 168 12 1
+      14 40 168 12 1
+      14 66 148 12 1
+      14 92 168 12 1
+      """,
+  )
+}
+
+test "a blank page has no blocks" with scenarios { expect_rows(blank_scan(), "--columns rtl", "") }
+
+test "without --columns, a line runs across both" with scenarios {
+  left = column(14, 14, [[4, 4], [3, 2, 3], [5, 3]])
+  written = left + column(168, 14, [[3, 5], [2, 4, 2], [4, 3]])
+  with_scan(() => {
+    write_file("scan", scan_of(bitmap_with(300, 100, written)))
+    expect run_command("scan page")
+      == CommandResult { stdout: "{heading}14\t14\t254\t12\n14\t40\t262\t12\n14\t66\t242\t12\n" }
+  })
+}
+
+test "any other --columns is refused by name" with scenarios {
+  value = each(" 2", " LTR", " l", " ltr,rtl", "=", "")
+  with_scan(() => {
+    write_file("scan", blank_scan())
+    ran = run_command("scan page --columns{value}")
+    expect ran.exit_code == 2 and ran.stdout == "" and ran.stderr.contains("--columns")
+    expect read_file_bytes("page") is none
   })
 }
