@@ -6,6 +6,7 @@ import ./page { Page }
 import ./phrases { Phrase }
 import ./picture { Point }
 import ./regions { Region }
+import ./slant
 
 // Whether the writing is read from the left or from the right.
 pub type Direction = ltr | rtl
@@ -47,31 +48,42 @@ fn divide(take region: Region, take writing: List<Phrase>) -> List<Part> {
   }
 
   cut = gutters.find_cut(writing) else return [Part { region }]
-  (first, second) = region.side_by_side(seam_of(cut, region, writing))
+  seam = seam_of(cut, region, writing)
+  (first, second) = if cut.is_upright { region.side_by_side(seam) } else { region.stacked(seam) }
   var before = List<Phrase>(), after = List<Phrase>()
   for index, phrase in take writing {
     if cut.is_first[index] { before.push(phrase) } else { after.push(phrase) }
   }
 
-  (earlier, later) = (divide(first, before), divide(second, after))
-  earlier.map(part => Part { ..part, rtl_place: part.rtl_place + later.size }) + later
+  var earlier = divide(first, before), later = divide(second, after)
+  if cut.is_upright {
+    for edit part in earlier { part.rtl_place += later.size }
+  } else {
+    for edit part in later { part.rtl_place += earlier.size }
+  }
+
+  earlier + later
 }
 
-// Follows the cut, but goes around each phrase that pokes over it. It leaves room for the phrase's
-// dots and accents too, unless another phrase is there.
+// Follows the cut, but goes around each phrase that pokes over it. In a gutter it leaves room for
+// the phrase's dots and accents too, unless another phrase is there.
 fn seam_of(cut: Cut, region: Region, writing: [Phrase]) -> List<Int> {
-  var seam = List.filled(region.height(), cut.place)
-  for has_room in [true, false] {
+  (first, length) = if cut.is_upright {
+    (region.top(), region.height())
+  } else {
+    (region.left(), region.width())
+  }
+
+  var seam = List.filled_by(length, at => cut.place + slant.drift(cut.slope, first + at))
+  for has_room in [cut.is_upright, false] {
     for index, phrase in writing {
       room = if has_room { phrase.height } else { 0 }
       for piece in phrase.pieces {
-        (start, end) = (piece.top - region.top(), piece.bottom() - region.top())
-        for at in max(start - room / 2, 0)..min(end + room / 2, seam.size) {
-          seam[at] = if cut.is_first[index] {
-            max(seam[at], piece.right() + room)
-          } else {
-            min(seam[at], piece.left - room)
-          }
+        across = (piece.left - room, piece.right() + room)
+        down = (piece.top - room / 2, piece.bottom() + room / 2)
+        ((start, end), (near, far)) = if cut.is_upright { (down, across) } else { (across, down) }
+        for at in max(start - first, 0)..min(end - first, length) {
+          seam[at] = if cut.is_first[index] { max(seam[at], far) } else { min(seam[at], near) }
         }
       }
     }

@@ -113,3 +113,71 @@ test "any columns are read in order, from either side, though they aren't level"
   expect_blocks(written)
   expect blocks_on(page_with(written), :rtl) == boxes_of(written).reversed()
 }
+
+fn two_columns(top: Int) -> List<List<Written>> {
+  [column(20, top, [9, 9, 8]), column(170, top + 5, [9, 8, 4])]
+}
+
+test "a heading stays one line, wherever its space falls" {
+  (left, height) = (each(0..60), each(12, 27))
+  heading = Written { left: 60 + left, top: 20, words: [72 / height, 72 / height], height }
+  expect_blocks([[heading]] + two_columns(70))
+}
+
+test "so does one with a wide space in the gutter" {
+  page = page_with([column(70, 20, [6]), column(160, 20, [6])] + two_columns(50))
+  expect blocks_on(page)
+    == [[Line { left: 70, top: 20, right: 228, bottom: 32 }]] + boxes_of(two_columns(50))
+}
+
+test "but a line that pokes almost to its neighbor stays in its column" {
+  expect_blocks([column(20, 20, [9, 12, 9]), column(each(176, 180), 20, [9, 9, 9])])
+}
+
+test "a short heading needn't reach the columns" {
+  expect_blocks([column(each(120, 130, 140), 20, [3])] + two_columns(50))
+}
+
+test "columns that are too short are one block with the lines around them" {
+  expect_one_block(page_with([
+    column(20, 20, [20, 20]),
+    column(20, 72, [9, 9]),
+    column(170, 72, [9, 9]),
+    column(20, 124, [20]),
+  ]))
+}
+
+test "a long passage doesn't hide the columns below it, whose gutters needn't line up" {
+  passage = column(20, 20, List.filled(15, 21))
+  three = [20, 110, 200].map(left => column(left, 550, [5, 5, 4]))
+  expect_blocks([passage] + two_columns(420) + [column(20, 515, [21])] + three)
+}
+
+// Sections of columns with headings between them, in a page that's 480 wide. It's returned as it's
+// read from each side.
+fn any_page(edit rng: random.Rng, left: Int) -> (List<List<Written>>, List<List<Written>>) {
+  var ltr = List<List<Written>>(), rtl = List<List<Written>>(), top = 20 + rng.below(20)
+  first = rng.below(2)
+  for number in first..first + 2 + rng.below(3) {
+    count = if number % 2 == 0 { 1 } else { 2 + rng.below(2) }
+    section = List.filled_by(count, at => if count == 1 {
+      column(left + rng.below(60), top, List.filled(1 + rng.below(3), 30 + rng.below(4)))
+    } else {
+      any_column(edit rng, left + at * 480 / count, top + rng.below(20), 480 / count - 36, 12)
+    })
+
+    top = section.flat_map(block => block).map(line => line.top + 20 + rng.below(20)).max() else top
+    ltr.extend(section)
+    rtl.extend(section.reversed())
+  }
+
+  (ltr, rtl)
+}
+
+test "a spread is read page by page, and each page section by section" (seed: u32) {
+  var rng = random.new(seed)
+  pages = List.filled_by(1 + rng.below(2), number => any_page(edit rng, 20 + 520 * number))
+  written = pages.flat_map(page => page.0)
+  expect_blocks(written)
+  expect blocks_on(page_with(written), :rtl) == boxes_of(pages.reversed().flat_map(page => page.1))
+}

@@ -33,6 +33,8 @@ pub fn Bounds.right(self) -> Size { @left + @width }
 
 pub fn Bounds.bottom(self) -> Size { @top + @height }
 
+pub fn Bounds.center(self) -> (Int, Int) { (@left + @width / 2, @top + @height / 2) }
+
 pub fn Bounds.joined_with(self, other: Bounds) -> Bounds {
   Bounds.between(
     min(@left, other.left),

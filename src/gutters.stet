@@ -2,7 +2,10 @@
 //
 // A gutter is a valley in the count of phrases that lie over each column of pixels, much as the gap
 // between two lines is a valley in the count of strokes.
+part headings
+
 import ./phrases { Phrase }
+import ./slant
 
 // A gutter has at least this many lines on each side.
 const min_lines = 3
@@ -10,13 +13,22 @@ const min_lines = 3
 // A column's edge is where no more than a third of its lines go on. Those only poke out.
 const poking_ratio = 3
 
-// Where a phrase lies, and the height of its small letters.
-data Extent { left: Int, right: Int, height: Int }
+// Where a phrase lies once the page is leveled, and the height of its small letters.
+data Extent { left: Int, right: Int, top: Int, middle: Int, bottom: Int, height: Int }
 
-fn Extent.new(phrase: Phrase) -> Extent {
-  (first, last) = (phrase.pieces[0], phrase.pieces[phrase.pieces.size - 1])
-  Extent { left: first.left, right: last.right(), height: phrase.height }
+fn Extent.new(phrase: Phrase, tilt: F64) -> Extent {
+  var top = Int.max_value(), bottom = Int.min_value(), sum = 0
+  for piece in phrase.pieces {
+    upper = piece.top - slant.drift(tilt, piece.center().0)
+    (top, bottom) = (min(top, upper), max(bottom, upper + piece.height))
+    sum += upper + piece.height / 2
+  }
+
+  (left, right) = (phrase.pieces[0].left, phrase.pieces[phrase.pieces.size - 1].right())
+  Extent { left, right, top, middle: sum / phrase.pieces.size, bottom, height: phrase.height }
 }
+
+fn Extent.meets(self, left: Int, right: Int) -> Bool { @left < right and left < @right }
 
 fn Extent.center(self) -> Int { (@left + @right) / 2 }
 
@@ -68,8 +80,9 @@ fn Profile.peak_of(self, extent: Extent) -> Size {
   if is_between and extent.center() < @floors[next - 1].center() { next - 1 } else { next }
 }
 
-// It lies between two columns' edges, and is clearest at `center`.
-pub data Gutter { left: Int, right: Int, center: Int }
+// It lies between two columns' edges, and is clearest at `center`. The columns fill `span`, and
+// `height` is that of the smaller one's letters.
+data Gutter { left: Int, right: Int, center: Int, span: (Int, Int), height: Int }
 
 // Returns the wide gaps between columns, from the left, though a line or two may run across one.
 fn gaps_between(extents: [Extent]) -> List<Gutter> {
@@ -82,9 +95,10 @@ fn gaps_between(extents: [Extent]) -> List<Gutter> {
     (before, after) = (columns[index], columns[index + 1])
     left = try before.map(line => line.right).sorted().reversed().get(pokes[index])
     right = try after.map(line => line.left).sorted().get(pokes[index + 1])
-    center = profile.floors[index].center()
-    is_wide = right - left >= 2 * min(usual_height(before), usual_height(after))
-    if is_wide { Gutter { left, right, center } } else { none }
+    height = min(usual_height(before), usual_height(after))
+    if right - left < 2 * height { return none }
+    span = (try before.map(line => line.left).min(), try after.map(line => line.right).max())
+    Gutter { left, right, center: profile.floors[index].center(), span, height }
   })
 
   gaps.filter_map(gap => gap)
@@ -101,8 +115,15 @@ fn usual_height(extents: [Extent]) -> Int {
   panic("a column has a line")
 }
 
-fn Gutter.is_crossed_by(self, extent: Extent) -> Bool {
-  extent.left < @left and extent.right > @right
+// Returns a gutter that runs the whole height of the phrases. Of several it takes the middle one,
+// so that a page of many columns is halved each time.
+fn clear_gutter(extents: [Extent]) -> Gutter? {
+  gaps = gaps_between(extents)
+  gaps[try from_middle(gaps.size).first_where(at => gaps[at].headings(extents).is_empty())]
+}
+
+fn from_middle(count: Size) -> List<Int> {
+  List.filled_by(count, at => at).sorted_by(at => (at - count / 2).abs())
 }
 
 // A phrase stays with the column that it reaches into.
@@ -110,14 +131,15 @@ fn Gutter.is_right_of(self, extent: Extent) -> Bool {
   extent.left < @left or (extent.right <= @right and extent.center() < @center)
 }
 
-// A straight line down the page at `place`. `is_first` says which phrases belong to its left.
-pub data Cut { place: Int, is_first: List<Bool> }
+// A straight line down the page or across it. It meets the page's edge at `place`, and drifts by
+// `slope` from there. `is_first` says which phrases belong to its left, or above it.
+pub data Cut { is_upright: Bool, place: Int, slope: F64, is_first: List<Bool> }
 
-// Returns none if the phrases are one block. Of several gutters it takes the middle one, so that a
-// page of many columns is halved each time.
+// Returns none if the phrases are one block.
 pub fn find_cut(writing: [Phrase]) -> Cut? {
-  extents = writing.map(phrase => Extent(phrase))
-  clear = gaps_between(extents).filter(gap => not extents.any(extent => gap.is_crossed_by(extent)))
-  gutter = try clear.get(clear.size / 2)
-  Cut { place: gutter.center, is_first: extents.map(extent => gutter.is_right_of(extent)) }
+  tilt = slant.tilt_of(writing)
+  extents = writing.map(phrase => Extent(phrase, tilt))
+  gutter = clear_gutter(extents) else return cut_at_heading(extents, tilt)
+  is_first = extents.map(extent => gutter.is_right_of(extent))
+  Cut { is_upright: true, place: gutter.center, slope: 0.0, is_first }
 }

@@ -760,6 +760,39 @@ test "or from the right" with scenarios {
   )
 }
 
+test "a spread on a backdrop is read page by page, though only one has a heading" with scenarios {
+  written = [
+    column(70, 34, [[8, 3]]),
+    column(36, 64, [[3, 3], [4, 2], [2, 4]]),
+    column(164, 64, [[2, 4], [3, 3], [5]]),
+    column(336, 40, [[4, 3], [2, 5], [3, 4], [4]]),
+  ]
+
+  ink = bitmap_with(470, 176, written.flat_map(block => block))
+  scan = scan_where(470, 176, (x, y) => {
+    if not (20 <= x < 450 and 20 <= y < 156) { return 9 }
+    if 288 <= x < 292 { 45 } else if is_set(ink, x, y) { 20 } else { 110 }
+  })
+
+  expect_rows(
+    scan,
+    "--columns rtl",
+    """
+      336 40 88 12 1
+      336 66 88 12 1
+      336 92 88 12 1
+      336 118 44 12 1
+      70 34 136 12 2
+      164 64 76 12 3
+      164 90 76 12 3
+      164 116 56 12 3
+      36 64 76 12 4
+      36 90 76 12 4
+      36 116 76 12 4
+      """,
+  )
+}
+
 test "each column within --leaf has its own tilt and size of letters" with scenarios {
   outside = column(10, 20, [[4], [4], [4], [4]])
   falling =

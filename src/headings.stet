@@ -1,0 +1,123 @@
+// Finds the lines that are written across a gutter, which are all called headings here, and the
+// sections of columns between them.
+part of gutters
+
+fn Extent.is_level_with(self, other: Extent) -> Bool {
+  2 * (@middle - other.middle).abs() < @height + other.height
+}
+
+// Returns the lines that are written across the gutter.
+fn Gutter.headings(self, extents: [Extent]) -> List<Extent> {
+  near = extents
+    .filter(extent => extent.meets(@left - 2 * extent.height, @right + 2 * extent.height))
+    .sorted_by(extent => extent.left)
+  halfway = (@left + @right) / 2
+  near
+    .filter(extent => extent.meets(halfway - extent.height, halfway + extent.height))
+    .map(extent => @whole_line(extent, near))
+    .filter(
+      line => (line.left < @left and line.right > @right) or @is_centered_alone(line, extents)
+    )
+}
+
+// Widens a phrase to take in those that are only a space away. `near` goes from the left.
+fn Gutter.whole_line(self, phrase: Extent, near: [Extent]) -> Extent {
+  var line = phrase
+  for next in near {
+    if @is_space(line, next) { line.right = max(line.right, next.right) }
+  }
+
+  for previous in reverse near {
+    if @is_space(previous, line) { line.left = min(line.left, previous.left) }
+  }
+
+  line
+}
+
+// A gap that's narrower than a gutter is a space, unless it's at a column's edge. There it's what a
+// poking line leaves of the gutter.
+fn Gutter.is_space(self, before: Extent, after: Extent) -> Bool {
+  before.is_level_with(after)
+    and before.left < after.left
+    and after.left - before.right < 2 * min(before.height, after.height)
+    and 2 * min((before.right - @left).abs(), (after.left - @right).abs()) > @height
+}
+
+// A short heading needn't reach both columns, if neither has a line beside it.
+fn Gutter.is_centered_alone(self, line: Extent, extents: [Extent]) -> Bool {
+  @left < line.center() < @right
+    and line.left < (@left + @right) / 2 < line.right
+    and line.right - line.left >= 2 * @height
+    and not extents.any(other => {
+      2 * (other.middle - line.middle).abs() < 3 * @height
+        and other.meets(@span.0, @span.1)
+        and not (line.left <= other.left and other.right <= line.right)
+    })
+}
+
+// The phrases between two headings, which aren't level with either.
+data Section { above: Extent?, below: Extent?, extents: List<Extent> = [] }
+
+// Returns them from the middle of the page outward.
+fn sections_between(headings: [Extent], extents: [Extent]) -> List<Section> {
+  sorted = headings.sorted_by(heading => heading.middle)
+  var sections = List.filled_by(sorted.size + 1, at => {
+    Section { above: sorted.get(at - 1), below: sorted.get(at) }
+  })
+
+  for extent in extents {
+    at = sorted.partition_point(heading => heading.middle < extent.middle)
+    neighbors = sorted[max(at - 1, 0)..min(at + 1, sorted.size)]
+    if not neighbors.any(heading => heading.is_level_with(extent)) {
+      sections[at].extents.push(extent)
+    }
+  }
+
+  from_middle(sections.size).map(at => sections[at])
+}
+
+// Cuts between a section of columns and its heading. Any dip in the count of phrases may be a
+// gutter with lines across it, and those with the fewest are tried first.
+fn cut_at_heading(extents: [Extent], tilt: F64) -> Cut? {
+  floors = Profile(extents, (floor, peak) => peak - floor >= min_lines - 1).floors
+  for at in from_middle(floors.size).sorted_by(at => floors[at].count) {
+    left = floors.get(at - 1)?.left else Int.min_value()
+    right = floors.get(at + 1)?.right else Int.max_value()
+    near = extents.filter(extent => extent.meets(left, right))
+    section = headed_section(near, floors[at]) else continue
+    return section.cut_off(extents, tilt)
+  }
+
+  none
+}
+
+// Some of the phrases over the floor may only poke, which is known once the gutter's edges are.
+fn headed_section(extents: [Extent], floor: Step) -> Section? {
+  over = extents.filter(extent => extent.meets(floor.left, floor.right))
+  for rough in sections_between(over, extents) {
+    for gap in gaps_between(rough.extents) {
+      headings = gap.headings(extents)
+      if headings.is_empty() { continue }
+      for section in sections_between(headings, extents) {
+        if clear_gutter(section.extents) is not none { return section }
+      }
+    }
+  }
+
+  none
+}
+
+// Cuts below the heading that's above the section, or else above the one that's below it.
+fn Section.cut_off(self, extents: [Extent], tilt: F64) -> Cut {
+  heading = @above else (@below else panic("the section has a heading"))
+  is_first = extents.map(extent => {
+    if extent.is_level_with(heading) { @above is not none } else { extent.middle < heading.middle }
+  })
+
+  var bottom = Int.min_value(), top = Int.max_value()
+  for index, extent in extents {
+    if is_first[index] { bottom = max(bottom, extent.bottom) } else { top = min(top, extent.top) }
+  }
+
+  Cut { is_upright: false, place: (bottom + top) / 2, slope: tilt, is_first }
+}
