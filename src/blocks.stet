@@ -1,5 +1,7 @@
 // Divides a page into blocks, such as columns, and finds the lines of each as if it were alone.
 import parallel
+import ./bounds { Bounds }
+import ./folds
 import ./gutters { Cut }
 import ./lines { Line }
 import ./page { Page }
@@ -18,7 +20,17 @@ pub data Block { lines: List<Line>, rtl_place: Int }
 
 // Returns the blocks that have lines, as they're read from the left.
 pub fn find(page: Page) -> List<Block> {
-  parts = divide(Region.whole(page), phrases.find(page).phrases)
+  sketch = phrases.find(page)
+  var gaps = List<Bounds>()
+  parts = divide(Region.whole(page), sketch.phrases, edit gaps)
+  if folds.wiped(page, sketch, gaps) is some(wiped) {
+    blocks_of(parts, wiped)
+  } else {
+    blocks_of(parts, page)
+  }
+}
+
+fn blocks_of(parts: [Part], page: Page) -> List<Block> {
   parallel
     .map(parts, part => Block { lines: lines_in(part.region, page), rtl_place: part.rtl_place })
     .filter(block => not block.lines.is_empty())
@@ -41,13 +53,15 @@ fn lines_in(region: Region, page: Page) -> List<Line> {
   lines.find(alone).map(line => line.moved_by(region.left(), region.top()))
 }
 
-fn divide(take region: Region, take writing: List<Phrase>) -> List<Part> {
+// Adds the inside of each gutter to `gaps`.
+fn divide(take region: Region, take writing: List<Phrase>, edit gaps: List<Bounds>) -> List<Part> {
   // Each pixel is in exactly one part.
   claim every p: Point {
     result.count(part => part.region.has(p)) == Int(region.has(p))
   }
 
   cut = gutters.find_cut(writing) else return [Part { region }]
+  gaps.append(cut.gutter.inside(region.top(), region.top() + region.height()))
   seam = seam_of(cut, region, writing)
   (first, second) = if cut.is_upright { region.side_by_side(seam) } else { region.stacked(seam) }
   var before = List<Phrase>(), after = List<Phrase>()
@@ -55,7 +69,7 @@ fn divide(take region: Region, take writing: List<Phrase>) -> List<Part> {
     if cut.is_first[index] { before.push(phrase) } else { after.push(phrase) }
   }
 
-  var earlier = divide(first, before), later = divide(second, after)
+  var earlier = divide(first, before, edit gaps), later = divide(second, after, edit gaps)
   if cut.is_upright {
     for edit part in earlier { part.rtl_place += later.size }
   } else {

@@ -1,7 +1,7 @@
 import random
 import ./bitmap { Bitmap }
 import ./bounds { Bounds }
-import ./drawings { Written, bitmap_with, page_of }
+import ./drawings { Written, bitmap_where, bitmap_with, is_set, page_of }
 
 fn blocks_on(bitmap: Bitmap, direction: Direction = :ltr) -> List<List<Line>> {
   in_order(find(page_of(bitmap, 70)), direction).map(block => block.lines)
@@ -180,4 +180,64 @@ test "a spread is read page by page, and each page section by section" (seed: u3
   written = pages.flat_map(page => page.0)
   expect_blocks(written)
   expect blocks_on(page_with(written), :rtl) == boxes_of(pages.reversed().flat_map(page => page.1))
+}
+
+// The blocks that are found once some other marks are added.
+fn blocks_with(written: [List<Written>], is_marked: fn(Int, Int) -> Bool) -> List<List<Line>> {
+  bare = page_with(written)
+  blocks_on(bitmap_where(bare.width, bare.height, (x, y) => is_set(bare, x, y) or is_marked(x, y)))
+}
+
+test "a rule down the narrowest gutter is in no box, even if it's double" {
+  written = [column(20, 20, [9, 9, 9]), column(148, 20, [9, 9, 9])]
+  (left, right, step) = each((135, 137, 1), (132, 140, 1), (133, 140, 3))
+  expect blocks_with(written, (x, _) => left <= x < right and (x - left) % step == 0)
+    == boxes_of(written)
+}
+
+// A wider one can hide a whole letter, and what's left looks like two lines that poke.
+test "a fold runs through a heading, and doesn't break it or stretch its box" {
+  (left, width) = (each(136..156), each(1..=5))
+  written = [[Written { left: 60, top: 50, words: [7, 6] }]] + two_columns(80)
+  expect blocks_with(written, (x, _) => left <= x < left + width) == boxes_of(written)
+}
+
+test "no fold or specks close a gutter or make a line, however it's frayed" (seed: u32) {
+  var rng = random.new(seed)
+  written = [any_column(edit rng, 20, 40, 120, 12), any_column(edit rng, 200, 50, 120, 12)]
+  (core, fringe, specks) = (1 + rng.below(8), 1 + rng.below(5), rng.below(10))
+  found = blocks_with(written, (x, _) => {
+    outside = (x - 170).abs() - core
+    outside < 0 or rng.below(fringe) > outside or (outside < 4 and rng.below(100) < specks)
+  })
+
+  expect found == boxes_of(written)
+}
+
+test "no ruling closes a gutter or makes a line, even if it crosses a fold" (seed: u32) {
+  var rng = random.new(seed)
+  (thickness, offset, fraying) = (1 + rng.below(3), 12 + rng.below(3), rng.below(2) * rng.below(40))
+  written = [column(20, 20, [9, 9, 9, 9]), column(170 + rng.below(40), 20, [9, 9, 9, 4])]
+  has_fold = rng.below(2) == 0
+  found = blocks_with(written, (x, y) => {
+    row = (y - 20 - offset).floor_mod(26)
+    row < thickness or (row == thickness and rng.below(100) < fraying) or (has_fold and x == 147)
+  })
+
+  expect found.map(block => block.size) == [4, 4]
+  for number, block in boxes_of(written) {
+    for at, line in block {
+      box = found[number][at]
+      expect box.left <= line.left and line.right <= box.right
+      expect box.top <= line.top and line.bottom <= box.bottom <= line.top + 26
+    }
+  }
+}
+
+test "a small note in a gutter is read once, beside a rule" {
+  (left, rule) = (each(130..200), 215)
+  note = Written { left, top: 140, words: [2], height: 9 }
+  written = [column(20, 20, [7, 7, 7, 7]) + [note], column(330, 20, [7, 7, 7, 7])]
+  found = blocks_with(written, (x, y) => x == rule and y < 120).flat_map(block => block)
+  expect found.size == 9 and found.has(box_of(note))
 }

@@ -4,6 +4,7 @@
 // between two lines is a valley in the count of strokes.
 part headings
 
+import ./bounds { Bounds }
 import ./phrases { Phrase }
 import ./slant
 
@@ -82,7 +83,7 @@ fn Profile.peak_of(self, extent: Extent) -> Size {
 
 // It lies between two columns' edges, and is clearest at `center`. The columns fill `span`, and
 // `height` is that of the smaller one's letters.
-data Gutter { left: Int, right: Int, center: Int, span: (Int, Int), height: Int }
+pub data Gutter { left: Int, right: Int, center: Int, span: (Int, Int), height: Int }
 
 // Returns the wide gaps between columns, from the left, though a line or two may run across one.
 fn gaps_between(extents: [Extent]) -> List<Gutter> {
@@ -131,9 +132,15 @@ fn Gutter.is_right_of(self, extent: Extent) -> Bool {
   extent.left < @left or (extent.right <= @right and extent.center() < @center)
 }
 
+// Covers the gutter in the rows `top..bottom`, but for a margin beside each column.
+pub fn Gutter.inside(self, top: Size, bottom: Size) -> List<Bounds> {
+  [Bounds.between(@left + @height / 2, top, @right - @height / 2, bottom)]
+}
+
 // A straight line down the page or across it. It meets the page's edge at `place`, and drifts by
-// `slope` from there. `is_first` says which phrases belong to its left, or above it.
-pub data Cut { is_upright: Bool, place: Int, slope: F64, is_first: List<Bool> }
+// `slope` from there. `is_first` says which phrases belong to its left, or above it. `gutter` is
+// the one that it runs down, or that it ends.
+pub data Cut { is_upright: Bool, place: Int, slope: F64, is_first: List<Bool>, gutter: Gutter }
 
 // Returns none if the phrases are one block.
 pub fn find_cut(writing: [Phrase]) -> Cut? {
@@ -141,5 +148,5 @@ pub fn find_cut(writing: [Phrase]) -> Cut? {
   extents = writing.map(phrase => Extent(phrase, tilt))
   gutter = clear_gutter(extents) else return cut_at_heading(extents, tilt)
   is_first = extents.map(extent => gutter.is_right_of(extent))
-  Cut { is_upright: true, place: gutter.center, slope: 0.0, is_first }
+  Cut { is_upright: true, place: gutter.center, slope: 0.0, is_first, gutter }
 }

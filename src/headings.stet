@@ -84,22 +84,22 @@ fn cut_at_heading(extents: [Extent], tilt: F64) -> Cut? {
     left = floors.get(at - 1)?.left else Int.min_value()
     right = floors.get(at + 1)?.right else Int.max_value()
     near = extents.filter(extent => extent.meets(left, right))
-    section = headed_section(near, floors[at]) else continue
-    return section.cut_off(extents, tilt)
+    (section, gutter) = headed_section(near, floors[at]) else continue
+    return section.cut_off(gutter, extents, tilt)
   }
 
   none
 }
 
 // Some of the phrases over the floor may only poke, which is known once the gutter's edges are.
-fn headed_section(extents: [Extent], floor: Step) -> Section? {
+fn headed_section(extents: [Extent], floor: Step) -> (Section, Gutter)? {
   over = extents.filter(extent => extent.meets(floor.left, floor.right))
   for rough in sections_between(over, extents) {
     for gap in gaps_between(rough.extents) {
       headings = gap.headings(extents)
       if headings.is_empty() { continue }
       for section in sections_between(headings, extents) {
-        if clear_gutter(section.extents) is not none { return section }
+        if clear_gutter(section.extents) is some(gutter) { return (section, gutter) }
       }
     }
   }
@@ -108,7 +108,7 @@ fn headed_section(extents: [Extent], floor: Step) -> Section? {
 }
 
 // Cuts below the heading that's above the section, or else above the one that's below it.
-fn Section.cut_off(self, extents: [Extent], tilt: F64) -> Cut {
+fn Section.cut_off(self, gutter: Gutter, extents: [Extent], tilt: F64) -> Cut {
   heading = @above else (@below else panic("the section has a heading"))
   is_first = extents.map(extent => {
     if extent.is_level_with(heading) { @above is not none } else { extent.middle < heading.middle }
@@ -119,5 +119,5 @@ fn Section.cut_off(self, extents: [Extent], tilt: F64) -> Cut {
     if is_first[index] { bottom = max(bottom, extent.bottom) } else { top = min(top, extent.top) }
   }
 
-  Cut { is_upright: false, place: (bottom + top) / 2, slope: tilt, is_first }
+  Cut { is_upright: false, place: (bottom + top) / 2, slope: tilt, is_first, gutter }
 }

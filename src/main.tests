@@ -760,6 +760,46 @@ test "or from the right" with scenarios {
   )
 }
 
+test "headings part the columns above them from those below" with scenarios {
+  written = [
+    column(62, 12, [[9, 3]]),
+    column(86, 38, [[8, 2]]),
+    column(14, 64, [[4, 4], [3, 2, 3], [5, 3]]),
+    column(172, 64, [[3, 5], [2, 4, 2], [4, 3]]),
+    column(74, 146, [[8, 4]]),
+    column(14, 176, [[5, 3], [2, 3, 3], [4, 4]]),
+    column(172, 176, [[4, 4], [6, 2], [3]]),
+  ]
+
+  var ink = bitmap_with(300, 262, written.flat_map(block => block))
+  strike = Bounds.between(14, 95, 122, 97)
+  for mark in [strike, Bounds.between(146, 60, 148, 134), Bounds.between(146, 170, 148, 246)] {
+    drawings.paint(edit ink, mark)
+  }
+
+  expect_rows(
+    scan_of(ink),
+    "--columns ltr",
+    """
+      62 12 148 12 1
+      86 38 124 12 1
+      14 64 100 12 2
+      14 90 108 12 2
+      14 116 100 12 2
+      172 64 100 12 3
+      172 90 108 12 3
+      172 116 88 12 3
+      74 146 148 12 4
+      14 176 100 12 5
+      14 202 108 12 5
+      14 228 100 12 5
+      172 176 100 12 6
+      172 202 100 12 6
+      172 228 32 12 6
+      """,
+  )
+}
+
 test "a spread on a backdrop is read page by page, though only one has a heading" with scenarios {
   written = [
     column(70, 34, [[8, 3]]),

@@ -9,7 +9,7 @@ import ./picture { Picture, Point, picture_where }
 import ./scan { Side }
 
 // A stack is one column of words in this many rows.
-const stack_rows = 64
+pub const stack_rows = 64
 
 // For each stack in reading order, `inked` has a bit for each word that's stored, and `starts` has
 // the place of the first in `words`.
@@ -175,7 +175,7 @@ pub spec fn Page.picture(self) -> Picture {
   picture.stacked(@strips.map(strip => strip.picture()), @strip_rows)
 }
 
-// `draw` overwrites a bitmap with the rows from the given one on, a strip at a time.
+// `draw` overwrites a bitmap with the rows from the given one on, `stack_rows` at a time.
 pub fn Page.drawn(width: Side, height: Size, draw: fn(Int, edit Bitmap)) -> Page {
   var part = Bitmap.blank(width, min(stack_rows, height)), strips = List<Strip>()
   for top in 0..height by stack_rows {

@@ -9,8 +9,8 @@ import ./stems { Stem }
 // short enough to follow a tilt. `height` is that of its small letters.
 pub data Phrase { pieces: List<Bounds>, height: Size } where pieces.size > 0
 
-// `rules` has the tall strokes that are in no phrase.
-pub data Sketch { phrases: List<Phrase>, rules: List<Bounds> }
+// `rules` has the tall strokes that are in no phrase, and `height` is the small letters' usual one.
+pub data Sketch { phrases: List<Phrase> = [], rules: List<Bounds> = [], height: Size = 0 }
 
 // Stems that follow each other. `top` and `bottom` are about where the last few are, and `heights`
 // and `thicknesses` are sums.
@@ -47,36 +47,57 @@ fn Chain.add(edit self, index: Size, stem: Stem) {
 
 fn Chain.is_several_letters(self) -> Bool { @count >= 3 and @right - @left >= 2 * @height() }
 
+// A stroke that's over this many times the usual height is seldom a letter's.
+const tallest_letters = 3
+
 // One letter is enough near the usual size. Grain is smaller, and ruled margins are taller and
 // far more slender.
 fn Chain.is_writing(self, usual_height: Int) -> Bool {
   (width, height, thickness) = (@right - @left, @height(), @thicknesses / @count)
   if 2 * height < usual_height { return @is_several_letters() }
-  if height > 3 * usual_height { return @is_several_letters() and height <= 16 * thickness }
+  if height > tallest_letters * usual_height { return @is_several_letters() and height <= 16 * thickness }
   2 * width >= height and 2 * width >= 3 * thickness
+}
+
+// The ragged edges of a fold's shadow can pass for a few letters.
+fn Chain.is_fringe_of(self, rule: Stem, usual_height: Int) -> Bool {
+  rule.left - usual_height <= @left
+    and @right <= rule.right + usual_height
+    and @right - @left <= 2 * Int(rule.thickness) + usual_height
+}
+
+// `next` has the place of the stem that follows each one.
+fn Chain.members(self, all: [Stem], next: [u32]) -> List<Stem> {
+  var members: List<Stem> = [all[@first]], at = @first
+  while at != @last {
+    at = next[at]
+    members.push(all[at])
+  }
+
+  members
 }
 
 pub fn find(page: Page) -> Sketch {
   var all = stems.find(page)
   all.sort_by_int(stem => stem.left)
   (chains, next) = chains_of(all)
-  var sketch = Sketch { phrases: [], rules: [] }
-  usual = usual_height(chains) else return sketch
-  for chain in chains {
-    var members: List<Stem> = [all[chain.first]], at = chain.first
-    while at != chain.last {
-      at = next[at]
-      members.push(all[at])
-    }
+  usual = usual_height(chains) else return Sketch {}
+  rules = chains.filter(chain => not chain.is_writing(usual)).flat_map(chain => {
+    chain.members(all, next).filter(stem => stem.height() >= usual)
+  })
 
-    if chain.is_writing(usual) {
-      sketch.phrases.push(Phrase(members))
-    } else {
-      sketch.rules.extend(members.filter(stem => stem.height() >= usual).map(stem => stem.bounds()))
-    }
+  var by_band = List.filled(page.height.ceil_div(usual), List<Stem>())
+  for rule in rules.filter(rule => rule.height() > tallest_letters * usual) {
+    for edit band in by_band[rule.top / usual..Int(rule.bottom).ceil_div(usual)] { band.push(rule) }
   }
 
-  sketch
+  phrases = chains.filter_map(chain => {
+    if not chain.is_writing(usual) { return none }
+    is_fringe = by_band[chain.top / usual].any(rule => chain.is_fringe_of(rule, usual))
+    if is_fringe { none } else { Phrase(chain.members(all, next)) }
+  })
+
+  Sketch { phrases, rules: rules.map(rule => rule.bounds()), height: usual }
 }
 
 // Also returns the place of the stem that follows each one in its chain. They go from the left.

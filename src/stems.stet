@@ -16,7 +16,7 @@ pub fn Stem.height(self) -> Int { @bottom - @top }
 
 pub fn Stem.bounds(self) -> Bounds { Bounds.between(@left, @top, @right, @bottom) }
 
-// The longest path to a pixel, which has no rows if that's paper. It's `shown` in the rows where no
+// A path to a pixel, which has no rows if that's paper. It's `shown` in the rows where no
 // level stroke hides it, and `ink` adds up its width in those. It's astray if it has stepped
 // aside since it last showed, and so may just have spread along that stroke.
 data Path {
@@ -73,7 +73,28 @@ pub fn find(page: Page) -> List<Stem> {
   }
 
   for run in runs_above { end_paths(run, page.height, edit above, here, edit found) }
+  found.sort_by_int(stem => (Int(stem.top) << 31) + stem.left)
+  join_branches(edit found)
   found
+}
+
+// A stroke that forks has several ends, and a frayed rule has one at every bump. They all start in
+// the same row, and overlap.
+fn join_branches(edit stems: List<Stem>) {
+  var count = 0
+  for at in 0..stems.size {
+    stem = stems[at]
+    if count > 0 and stems[count - 1].top == stem.top and stem.left < stems[count - 1].right {
+      edit last = stems[count - 1]
+      if stem.bottom > last.bottom { (last.bottom, last.thickness) = (stem.bottom, stem.thickness) }
+      last.right = max(last.right, stem.right)
+    } else {
+      stems[count] = stem
+      count += 1
+    }
+  }
+
+  stems.truncate(count)
 }
 
 inline fn extend_paths(run: Run, above: [Path], edit here: [Path]) {
@@ -81,6 +102,13 @@ inline fn extend_paths(run: Run, above: [Path], edit here: [Path]) {
     var longest = x + 1
     if above[x].rows > above[longest].rows { longest = x }
     if above[x + 2].rows > above[longest].rows { longest = x + 2 }
+
+    // A letter that touches an upright rule keeps its own path.
+    straight = above[x + 1]
+    if straight.shown > 0 and above[longest].rows / 2 > straight.rows + min_body_height {
+      longest = x + 1
+    }
+
     here[x + 1] = above[longest].extended(u32(x), run, longest != x + 1)
   }
 }
@@ -99,7 +127,8 @@ inline fn end_paths(run: Run, y: Int, edit paths: [Path], below: [Path], edit fo
     if goes_on or path.is_astray { continue }
     if ended.rows == 0 { ended = copy path }
     (ended.left, ended.right) = (min(ended.left, path.left), max(ended.right, path.right))
-    if path.shown > ended.shown { (ended.shown, ended.ink) = (path.shown, path.ink) }
+    is_clearer = (path.shown, ended.ink) > (ended.shown, path.ink)
+    if is_clearer { (ended.shown, ended.ink) = (path.shown, path.ink) }
   }
 
   if ended.stem(y) is some(stem) { found.push(stem) }
