@@ -8,7 +8,6 @@ import ./page { Page }
 import ./phrases { Phrase }
 import ./picture { Point }
 import ./regions { Region }
-import ./slant
 
 // Whether the writing is read from the left or from the right.
 pub type Direction = ltr | rtl
@@ -61,7 +60,7 @@ fn divide(take region: Region, take writing: List<Phrase>, edit gaps: List<Bound
   }
 
   cut = gutters.find_cut(writing) else return [Part { region }]
-  gaps.append(cut.gutter.inside(region.top(), region.top() + region.height()))
+  gaps.append(cut.inside_of_gutter(region.top(), region.top() + region.height()))
   seam = seam_of(cut, region, writing)
   (first, second) = if cut.is_upright { region.side_by_side(seam) } else { region.stacked(seam) }
   var before = List<Phrase>(), after = List<Phrase>()
@@ -88,7 +87,7 @@ fn seam_of(cut: Cut, region: Region, writing: [Phrase]) -> List<Int> {
     (region.left(), region.width())
   }
 
-  var seam = List.filled_by(length, at => cut.place + slant.drift(cut.slope, first + at))
+  var seam = List.filled_by(length, at => cut.place_at(first + at))
   for has_room in [cut.is_upright, false] {
     for index, phrase in writing {
       room = if has_room { phrase.height } else { 0 }

@@ -241,3 +241,28 @@ test "a small note in a gutter is read once, beside a rule" {
   found = blocks_with(written, (x, y) => x == rule and y < 120).flat_map(block => block)
   expect found.size == 9 and found.has(box_of(note))
 }
+
+// Each line is moved `lean` columns to the right for every hundred rows, and drops by `slope`.
+fn askew(written: [List<Written>], lean: Int, slope: Int) -> List<List<Written>> {
+  written.map(block => block.map(line => Written {
+    ..line,
+    left: 100 + line.left + lean * line.top / 100,
+    top: 100 + line.top + slope * line.left / 100,
+    slope,
+  }))
+}
+
+test "a narrow gutter can lean further than it's wide, with a rule down it" {
+  (lean, has_rule) = (each(-9, -4, 2, 9), each(false, true))
+  columns = [20, 160].map(left => column(left, 20, List.filled(30, 9)))
+  written = askew(columns, lean, each(0, -lean))
+  expect blocks_with(written, (x, y) => has_rule and x == 242 + lean * (y - 100) / 100)
+    == boxes_of(written)
+}
+
+test "a spread that lies askew is read as a straight one is" (seed: u32) {
+  var rng = random.new(seed)
+  slope = rng.below(17) - 8
+  pages = List.filled_by(1 + rng.below(2), number => any_page(edit rng, 20 + 520 * number).0)
+  expect_blocks(askew(pages.flat_map(page => page), -slope * rng.below(2), slope))
+}

@@ -4,9 +4,10 @@
 // between two lines is a valley in the count of strokes.
 part headings
 
+import arrays
 import ./bounds { Bounds }
 import ./phrases { Phrase }
-import ./slant
+import ./slant { Slant }
 
 // A gutter has at least this many lines on each side.
 const min_lines = 3
@@ -14,18 +15,18 @@ const min_lines = 3
 // A column's edge is where no more than a third of its lines go on. Those only poke out.
 const poking_ratio = 3
 
-// Where a phrase lies once the page is leveled, and the height of its small letters.
+// Where a phrase lies once the page is straightened, and the height of its small letters.
 data Extent { left: Int, right: Int, top: Int, middle: Int, bottom: Int, height: Int }
 
-fn Extent.new(phrase: Phrase, tilt: F64) -> Extent {
+fn Extent.new(phrase: Phrase, askew: Slant) -> Extent {
   var top = Int.max_value(), bottom = Int.min_value(), sum = 0
   for piece in phrase.pieces {
-    upper = piece.top - slant.drift(tilt, piece.center().0)
+    upper = piece.top - slant.drift(askew.tilt, piece.center().0)
     (top, bottom) = (min(top, upper), max(bottom, upper + piece.height))
     sum += upper + piece.height / 2
   }
 
-  (left, right) = (phrase.pieces[0].left, phrase.pieces[phrase.pieces.size - 1].right())
+  [left, right] = arrays.map(phrase.ends(), ((x, y)) => x - slant.drift(askew.lean, y))
   Extent { left, right, top, middle: sum / phrase.pieces.size, bottom, height: phrase.height }
 }
 
@@ -132,21 +133,53 @@ fn Gutter.is_right_of(self, extent: Extent) -> Bool {
   extent.left < @left or (extent.right <= @right and extent.center() < @center)
 }
 
-// Covers the gutter in the rows `top..bottom`, but for a margin beside each column.
-pub fn Gutter.inside(self, top: Size, bottom: Size) -> List<Bounds> {
-  [Bounds.between(@left + @height / 2, top, @right - @height / 2, bottom)]
+// A straight line down the page or across it. It meets the page's edge at `place`, and drifts from
+// there as the page does. `is_first` says which phrases belong to its left, or above it. `gutter`
+// is the one that it runs down, or that it ends.
+pub data Cut { is_upright: Bool, place: Int, askew: Slant, is_first: List<Bool>, gutter: Gutter }
+
+// The column where it meets a row, or the row where it meets a column.
+pub fn Cut.place_at(self, along: Int) -> Int {
+  @place + slant.drift(if @is_upright { @askew.lean } else { @askew.tilt }, along)
 }
 
-// A straight line down the page or across it. It meets the page's edge at `place`, and drifts by
-// `slope` from there. `is_first` says which phrases belong to its left, or above it. `gutter` is
-// the one that it runs down, or that it ends.
-pub data Cut { is_upright: Bool, place: Int, slope: F64, is_first: List<Bool>, gutter: Gutter }
+// Covers its gutter in the rows `top..bottom`, but for a margin beside each column.
+pub fn Cut.inside_of_gutter(self, top: Size, bottom: Size) -> List<Bounds> {
+  Gutter { left, right, height, .. } = @gutter
+  var slices = List<Bounds>()
+  for y in top..bottom by height {
+    drift = slant.drift(@askew.lean, y + height / 2)
+    (start, end) = (max(left + drift + height / 2, 0), right + drift - height / 2)
+    if start < end {
+      slices.push(Bounds.between(start, y, end, min(y + height, bottom)))
+    }
+  }
+
+  slices
+}
 
 // Returns none if the phrases are one block.
 pub fn find_cut(writing: [Phrase]) -> Cut? {
+  if writing.size < 2 * min_lines { return none }
+
+  // Ragged edges can line up by chance, so the page may be upright after all.
+  var leans: List<F64> = [0.0]
+  leans.push_unique(slant.lean_of(writing))
   tilt = slant.tilt_of(writing)
-  extents = writing.map(phrase => Extent(phrase, tilt))
-  gutter = clear_gutter(extents) else return cut_at_heading(extents, tilt)
-  is_first = extents.map(extent => gutter.is_right_of(extent))
-  Cut { is_upright: true, place: gutter.center, slope: 0.0, is_first, gutter }
+  views = leans.reversed().map(lean => {
+    askew = Slant { tilt, lean }
+    (askew, writing.map(phrase => Extent(phrase, askew)))
+  })
+
+  for (askew, extents) in views {
+    gutter = clear_gutter(extents) else continue
+    is_first = extents.map(extent => gutter.is_right_of(extent))
+    return Cut { is_upright: true, place: gutter.center, askew, is_first, gutter }
+  }
+
+  for (askew, extents) in views {
+    if cut_at_heading(extents, askew) is some(cut) { return cut }
+  }
+
+  none
 }

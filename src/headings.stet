@@ -78,14 +78,14 @@ fn sections_between(headings: [Extent], extents: [Extent]) -> List<Section> {
 
 // Cuts between a section of columns and its heading. Any dip in the count of phrases may be a
 // gutter with lines across it, and those with the fewest are tried first.
-fn cut_at_heading(extents: [Extent], tilt: F64) -> Cut? {
+fn cut_at_heading(extents: [Extent], askew: Slant) -> Cut? {
   floors = Profile(extents, (floor, peak) => peak - floor >= min_lines - 1).floors
   for at in from_middle(floors.size).sorted_by(at => floors[at].count) {
     left = floors.get(at - 1)?.left else Int.min_value()
     right = floors.get(at + 1)?.right else Int.max_value()
     near = extents.filter(extent => extent.meets(left, right))
     (section, gutter) = headed_section(near, floors[at]) else continue
-    return section.cut_off(gutter, extents, tilt)
+    return section.cut_off(gutter, extents, askew)
   }
 
   none
@@ -108,7 +108,7 @@ fn headed_section(extents: [Extent], floor: Step) -> (Section, Gutter)? {
 }
 
 // Cuts below the heading that's above the section, or else above the one that's below it.
-fn Section.cut_off(self, gutter: Gutter, extents: [Extent], tilt: F64) -> Cut {
+fn Section.cut_off(self, gutter: Gutter, extents: [Extent], askew: Slant) -> Cut {
   heading = @above else (@below else panic("the section has a heading"))
   is_first = extents.map(extent => {
     if extent.is_level_with(heading) { @above is not none } else { extent.middle < heading.middle }
@@ -119,5 +119,5 @@ fn Section.cut_off(self, gutter: Gutter, extents: [Extent], tilt: F64) -> Cut {
     if is_first[index] { bottom = max(bottom, extent.bottom) } else { top = min(top, extent.top) }
   }
 
-  Cut { is_upright: false, place: (bottom + top) / 2, slope: tilt, is_first, gutter }
+  Cut { is_upright: false, place: (bottom + top) / 2, askew, is_first, gutter }
 }

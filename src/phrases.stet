@@ -9,6 +9,12 @@ import ./stems { Stem }
 // short enough to follow a tilt. `height` is that of its small letters.
 pub data Phrase { pieces: List<Bounds>, height: Size } where pieces.size > 0
 
+// The middles of its left and right sides.
+pub fn Phrase.ends(self) -> [(Int, Int); 2] {
+  (first, last) = (@pieces[0], @pieces[@pieces.size - 1])
+  [(first.left, first.center().1), (last.right(), last.center().1)]
+}
+
 // `rules` has the tall strokes that are in no phrase, and `height` is the small letters' usual one.
 pub data Sketch { phrases: List<Phrase> = [], rules: List<Bounds> = [], height: Size = 0 }
 
@@ -55,7 +61,10 @@ const tallest_letters = 3
 fn Chain.is_writing(self, usual_height: Int) -> Bool {
   (width, height, thickness) = (@right - @left, @height(), @thicknesses / @count)
   if 2 * height < usual_height { return @is_several_letters() }
-  if height > tallest_letters * usual_height { return @is_several_letters() and height <= 16 * thickness }
+  if height > tallest_letters * usual_height {
+    return @is_several_letters() and height <= 16 * thickness
+  }
+
   2 * width >= height and 2 * width >= 3 * thickness
 }
 

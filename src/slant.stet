@@ -1,5 +1,8 @@
-// Measures how some phrases lie askew. `tilt` can't, since it would level one column with the next.
+// Measures how some phrases lie askew. The module `tilt` would level one column with the next.
 import ./phrases { Phrase }
+
+// `tilt` is the slope of the lines, and `lean` is that of the columns.
+pub data Slant { tilt: F64, lean: F64 }
 
 // How far something with this slope moves aside, over a distance.
 pub fn drift(slope: F64, distance: Int) -> Int {
@@ -19,4 +22,48 @@ pub fn tilt_of(writing: [Phrase]) -> F64 {
   }
 
   if squares == 0.0 { 0.0 } else { products / squares }
+}
+
+// As with a tilt, the steepest lean is 1 in 11.
+const rows_per_column = 11
+
+// A lean is judged by about this many phrases, which is plenty for a page of any size.
+const sample_size = 512
+
+// How far the columns' edges move right for each row. It's the lean that lines up the most ends of
+// phrases. A page that's only turned leans against its tilt, but one that's warped needn't.
+pub fn lean_of(writing: [Phrase]) -> F64 {
+  var ends = List<(Int, Int)>(), heights = List<Int>()
+  for at in 0..writing.size by max(writing.size / sample_size, 1) {
+    ends.extend(writing[at].ends())
+    heights.push(writing[at].height)
+  }
+
+  step = (heights.sorted().get(heights.size / 2) else return 0.0) / 2
+  rows = ends.map(end => end.1).sorted()
+  height = rows[rows.size - 1] - rows[0]
+  var best = 0.0, most = alignment(ends, 0.0, step)
+  for moved in step..=height / rows_per_column + step / 2 by step {
+    for lean in [F64(moved) / F64(height), F64(-moved) / F64(height)] {
+      score = alignment(ends, lean, step)
+      if score > most { (best, most) = (lean, score) }
+    }
+  }
+
+  best
+}
+
+// Counts the pairs of ends that are in line. A pair counts for how much less than `reach` it's
+// apart.
+fn alignment(ends: [(Int, Int)], lean: F64, reach: Int) -> Int {
+  var places = ends.map(((x, y)) => x - drift(lean, y))
+  places.sort_by_int(place => place)
+  var score = 0, first = 0, sum = 0
+  for at, place in places {
+    while places[first] < place - reach { (sum, first) = (sum - places[first], first + 1) }
+    score += (at - first) * (reach - place) + sum
+    sum += place
+  }
+
+  score
 }

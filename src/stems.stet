@@ -86,7 +86,10 @@ fn join_branches(edit stems: List<Stem>) {
     stem = stems[at]
     if count > 0 and stems[count - 1].top == stem.top and stem.left < stems[count - 1].right {
       edit last = stems[count - 1]
-      if stem.bottom > last.bottom { (last.bottom, last.thickness) = (stem.bottom, stem.thickness) }
+      if stem.bottom > last.bottom {
+        (last.bottom, last.thickness) = (stem.bottom, stem.thickness)
+      }
+
       last.right = max(last.right, stem.right)
     } else {
       stems[count] = stem
