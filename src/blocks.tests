@@ -266,3 +266,29 @@ test "a spread that lies askew is read as a straight one is" (seed: u32) {
   pages = List.filled_by(1 + rng.below(2), number => any_page(edit rng, 20 + 520 * number).0)
   expect_blocks(askew(pages.flat_map(page => page), -slope * rng.below(2), slope))
 }
+
+test "wide spaces that line up in a column don't hide the gutter beside it" {
+  first_words = column(20, 20, [4, 4, 9, 4])
+  second_words = [20, 46].map(top => Written { left: 82, top, words: [4] })
+  found = blocks_on(page_with([first_words, second_words, column(170, 20, [9, 9, 9])]))
+  expect found.map(block => block.map(line => line.right)) == [[126, 126, 124, 64], [274, 274, 274]]
+}
+
+test "two lines are too few, though one has smaller marks within it" {
+  var bitmap = page_with([
+    [Written { left: 20, top: 20, words: [2, 2], height: 24 }],
+    column(20, 60, [9]),
+    column(200, 20, [9, 9, 9]),
+  ])
+  for left in [68, 72, 76] {
+    drawings.paint(edit bitmap, Bounds { left, top: 26, width: 1, height: 8 })
+  }
+
+  expect_one_block(bitmap)
+}
+
+test "a lone letter at the end of a line isn't wiped as a rule" {
+  written = [column(20, 20, [9, 9, 9]), column(220, 20, [9, 9, 9])]
+  found = blocks_with(written, (x, y) => 142 <= x < 149 and 46 <= y < 58)
+  expect found[0][1] == Line { left: 20, top: 46, right: 149, bottom: 58 }
+}

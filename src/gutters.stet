@@ -30,6 +30,10 @@ fn Extent.new(phrase: Phrase, askew: Slant) -> Extent {
   Extent { left, right, top, middle: sum / phrase.pieces.size, bottom, height: phrase.height }
 }
 
+fn Extent.is_level_with(self, other: Extent) -> Bool {
+  2 * (@middle - other.middle).abs() < @height + other.height
+}
+
 fn Extent.meets(self, left: Int, right: Int) -> Bool { @left < right and left < @right }
 
 fn Extent.center(self) -> Int { (@left + @right) / 2 }
@@ -90,15 +94,22 @@ pub data Gutter { left: Int, right: Int, center: Int, span: (Int, Int), height: 
 fn gaps_between(extents: [Extent]) -> List<Gutter> {
   profile = Profile(extents, (floor, peak) => poking_ratio * floor <= peak)
   var columns = List.filled(profile.peaks.size, List<Extent>())
-  for extent in extents { columns[profile.peak_of(extent)].push(extent) }
+  for extent in extents {
+    first = profile.peak_of(extent)
+    end = max(profile.peaks.partition_point(peak => peak.left < extent.right), first + 1)
+    for edit column in columns[first..end] { column.push(extent) }
+  }
 
   pokes = profile.peaks.map(peak => peak.count / poking_ratio)
   gaps = List.filled_by(profile.floors.size, index => {
     (before, after) = (columns[index], columns[index + 1])
     left = try before.map(line => line.right).sorted().reversed().get(pokes[index])
     right = try after.map(line => line.left).sorted().get(pokes[index + 1])
-    height = min(usual_height(before), usual_height(after))
-    if right - left < 2 * height { return none }
+    height = min(try usual_height(before), try usual_height(after))
+    if right - left < 2 * height or min(line_count(before), line_count(after)) < min_lines {
+      return none
+    }
+
     span = (try before.map(line => line.left).min(), try after.map(line => line.right).max())
     Gutter { left, right, center: profile.floors[index].center(), span, height }
   })
@@ -106,15 +117,19 @@ fn gaps_between(extents: [Extent]) -> List<Gutter> {
   gaps.filter_map(gap => gap)
 }
 
-// The median, by width.
-fn usual_height(extents: [Extent]) -> Int {
-  var remaining = extents.sum(extent => extent.right - extent.left) / 2
-  for extent in extents.sorted_by(extent => extent.height) {
-    remaining -= extent.right - extent.left
-    if remaining < 0 { return extent.height }
+// A peak can be higher than this, since part of a broken letter may be a phrase within another.
+fn line_count(extents: [Extent]) -> Int {
+  var count = 0, last: Extent? = none
+  for extent in extents.sorted_by(extent => extent.middle + extent.height / 2) {
+    if last is some(above) and above.is_level_with(extent) { continue }
+    (count, last) = (count + 1, extent)
   }
 
-  panic("a column has a line")
+  count
+}
+
+fn usual_height(extents: [Extent]) -> Int? {
+  phrases.median(extents.map(extent => (extent.height, extent.right - extent.left)))
 }
 
 // Returns a gutter that runs the whole height of the phrases. Of several it takes the middle one,

@@ -2,10 +2,6 @@
 // sections of columns between them.
 part of gutters
 
-fn Extent.is_level_with(self, other: Extent) -> Bool {
-  2 * (@middle - other.middle).abs() < @height + other.height
-}
-
 // Returns the lines that are written across the gutter.
 fn Gutter.headings(self, extents: [Extent]) -> List<Extent> {
   near = extents
@@ -35,12 +31,15 @@ fn Gutter.whole_line(self, phrase: Extent, near: [Extent]) -> Extent {
 }
 
 // A gap that's narrower than a gutter is a space, unless it's at a column's edge. There it's what a
-// poking line leaves of the gutter.
+// poking line leaves of the gutter. The nearer it is to an ordinary space, the more exactly it has
+// to be at the edge.
 fn Gutter.is_space(self, before: Extent, after: Extent) -> Bool {
+  (gap, height) = (after.left - before.right, max(before.height, after.height))
+  off_edge = min((before.right - @left).abs(), (after.left - @right).abs())
   before.is_level_with(after)
     and before.left < after.left
-    and after.left - before.right < 2 * min(before.height, after.height)
-    and 2 * min((before.right - @left).abs(), (after.left - @right).abs()) > @height
+    and gap < 2 * min(before.height, after.height)
+    and off_edge > gap - phrases.widest_space(height)
 }
 
 // A short heading needn't reach both columns, if neither has a line beside it.
@@ -94,7 +93,7 @@ fn cut_at_heading(extents: [Extent], askew: Slant) -> Cut? {
 // Some of the phrases over the floor may only poke, which is known once the gutter's edges are.
 fn headed_section(extents: [Extent], floor: Step) -> (Section, Gutter)? {
   over = extents.filter(extent => extent.meets(floor.left, floor.right))
-  for rough in sections_between(over, extents) {
+  for rough in sections_between([], extents) + sections_between(over, extents) {
     for gap in gaps_between(rough.extents) {
       headings = gap.headings(extents)
       if headings.is_empty() { continue }

@@ -35,12 +35,14 @@ data Chain {
 fn Chain.height(self) -> Int { @heights / @count }
 
 // An ordinary space is at most a quarter wider than the letters are tall.
+pub fn widest_space(height: Int) -> Int { 5 * height / 4 }
+
 fn Chain.takes(self, stem: Stem) -> Bool {
   height = @height()
   shared_rows = min(@bottom, stem.bottom) - max(@top, stem.top)
   height <= 2 * stem.height() <= 6 * height
     and 2 * shared_rows >= min(height, stem.height())
-    and 4 * (stem.left - @right) <= 5 * height
+    and stem.left - @right <= widest_space(height)
 }
 
 fn Chain.add(edit self, index: Size, stem: Stem) {
@@ -92,7 +94,7 @@ pub fn find(page: Page) -> Sketch {
   (chains, next) = chains_of(all)
   usual = usual_height(chains) else return Sketch {}
   rules = chains.filter(chain => not chain.is_writing(usual)).flat_map(chain => {
-    chain.members(all, next).filter(stem => stem.height() >= usual)
+    chain.members(all, next).filter(stem => stem.height() > 2 * usual)
   })
 
   var by_band = List.filled(page.height.ceil_div(usual), List<Stem>())
@@ -154,18 +156,24 @@ fn bands_of(stem: Stem, size: Int) -> [Int; 3] {
 
 // The median of all the stems that are in words, if there are any.
 fn usual_height(chains: [Chain]) -> Int? {
-  words = chains.filter(chain => chain.is_several_letters()).sorted_by(chain => chain.height())
-  var remaining = words.sum(chain => chain.count) / 2
-  for chain in words {
-    remaining -= chain.count
-    if remaining < 0 { return chain.height() }
+  words = chains.filter(chain => chain.is_several_letters())
+  median(words.map(chain => (chain.height(), chain.count)))
+}
+
+// The middle of some values, each of which has a weight.
+pub fn median(weighted: [(Int, Int)]) -> Int? {
+  var remaining = weighted.sum(pair => pair.1) / 2
+  for (value, weight) in weighted.sorted() {
+    remaining -= weight
+    if remaining < 0 { return value }
   }
 
   none
 }
 
 fn Phrase.new(members: [Stem]) -> Phrase {
-  height = members.map(stem => stem.height()).sorted()[(members.size - 1) / 2]
+  // Curved letters have short stems too, which would pull a plain median down.
+  height = median(members.map(stem => (stem.height(), stem.height()))) else panic("it has a stem")
   var pieces: List<Bounds> = [members[0].bounds()]
   for stem in members {
     last = pieces[pieces.size - 1]
