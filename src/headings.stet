@@ -80,8 +80,9 @@ fn sections_between(headings: [Extent], extents: [Extent]) -> List<Section> {
 fn cut_at_heading(extents: [Extent], askew: Slant) -> Cut? {
   floors = Profile(extents, (floor, peak) => peak - floor >= min_lines - 1).floors
   for at in from_middle(floors.size).sorted_by(at => floors[at].count) {
-    left = floors.get(at - 1)?.left else Int.min_value()
-    right = floors.get(at + 1)?.right else Int.max_value()
+    // Only the phrases near it matter, though a heading can make a second dip in the same gutter.
+    left = floors.get(at - 2)?.left else Int.min_value()
+    right = floors.get(at + 2)?.right else Int.max_value()
     near = extents.filter(extent => extent.meets(left, right))
     (section, gutter) = headed_section(near, floors[at]) else continue
     return section.cut_off(gutter, extents, askew)

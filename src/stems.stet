@@ -32,9 +32,11 @@ inline fn Path.extended(self, x: u32, run: Run, is_aside: Bool) -> Path {
   var path = if @rows == 0 { Path { left: x, right: x } } else { self }
   path.rows += 1
 
-  // A bar that's no wider than the stem is tall is part of its letter.
+  // A bar that's no wider than the stem is tall is part of its letter. But it could be a bit of
+  // tilted ruling, so only the near part counts.
   width = run.end - run.start
-  (left, right) = if width <= path.rows { (run.start, run.end) } else { (x, x + 1) }
+  reach = if width <= path.rows { path.rows / 3 } else { 0 }
+  (left, right) = (x - min(x - run.start, reach), x + 1 + min(run.end - x - 1, reach))
   (path.left, path.right) = (min(path.left, left), max(path.right, right))
   is_shown = width <= 4 * max(Int(path.rows), min_body_height)
   path.is_astray = not is_shown and (path.is_astray or is_aside)

@@ -5,7 +5,7 @@ fn stems_on(bitmap: Bitmap) -> List<Text> {
   find(page_of(bitmap, 70)).sorted_by(stem => stem.left).map(stem => "{stem.bounds()}")
 }
 
-test "a stem can be upright or slanted, and takes in its letter's bars" {
+test "a stem can be upright or slanted, and takes in the near part of a bar" {
   page = bitmap_of("""
     #.......#..#....
     #......#...#....
@@ -13,7 +13,7 @@ test "a stem can be upright or slanted, and takes in its letter's bars" {
     #....#.....#....
     #...#......#####
     """)
-  expect stems_on(page) == ["0,0,1,5", "4,0,5,5", "11,0,5,5"]
+  expect stems_on(page) == ["0,0,1,5", "4,0,5,5", "11,0,3,5"]
 }
 
 test "a strike doesn't cut stems or join them" {
@@ -36,4 +36,9 @@ test "specks, blots and ruling aren't stems, though the ruling is frayed or tilt
   })
 
   expect stems_on(page) == []
+}
+
+test "a stem takes in little of the tilted ruling that it stands on" {
+  page = bitmap_where(100, 60, (x, y) => y == 40 + x / 11 or (x == 44 and 33 <= y < 45))
+  expect stems_on(page).size == 1 and find(page_of(page, 70))[0].right == 50
 }
