@@ -20,8 +20,7 @@ pub data Block { lines: List<Line>, rtl_place: Int }
 // Returns the blocks that have lines, as they're read from the left.
 pub fn find(page: Page) -> List<Block> {
   sketch = phrases.find(page)
-  var gaps = List<Bounds>()
-  parts = divide(Region.whole(page), sketch.phrases, edit gaps)
+  Layout { parts, gaps } = divide(Region.whole(page), sketch.phrases)
   if folds.wiped(page, sketch, gaps) is some(wiped) {
     blocks_of(parts, wiped)
   } else {
@@ -52,30 +51,35 @@ fn lines_in(region: Region, page: Page) -> List<Line> {
   lines.find(alone).map(line => line.moved_by(region.left(), region.top()))
 }
 
-// Adds the inside of each gutter to `gaps`.
-fn divide(take region: Region, take writing: List<Phrase>, edit gaps: List<Bounds>) -> List<Part> {
+// The parts as they're read from the left, and the inside of each gutter between them.
+data Layout { parts: List<Part>, gaps: List<Bounds> = [] }
+
+fn divide(region: Region, writing: [Phrase]) -> Layout {
   // Each pixel is in exactly one part.
   claim every p: Point {
-    result.count(part => part.region.has(p)) == Int(region.has(p))
+    result.parts.count(part => part.region.has(p)) == Int(region.has(p))
   }
 
-  cut = gutters.find_cut(writing) else return [Part { region }]
-  gaps.append(cut.inside_of_gutter(region.top(), region.top() + region.height()))
+  cut = gutters.find_cut(writing) else return Layout { parts: [Part { region }] }
   seam = seam_of(cut, region, writing)
   (first, second) = if cut.is_upright { region.side_by_side(seam) } else { region.stacked(seam) }
   var before = List<Phrase>(), after = List<Phrase>()
-  for index, phrase in take writing {
+  for index, phrase in writing {
     if cut.is_first[index] { before.push(phrase) } else { after.push(phrase) }
   }
 
-  var earlier = divide(first, before, edit gaps), later = divide(second, after, edit gaps)
+  var (earlier, later) =
+    parallel.both_complete(() => divide(first, before), () => divide(second, after))
   if cut.is_upright {
-    for edit part in earlier { part.rtl_place += later.size }
+    for edit part in earlier.parts { part.rtl_place += later.parts.size }
   } else {
-    for edit part in later { part.rtl_place += earlier.size }
+    for edit part in later.parts { part.rtl_place += earlier.parts.size }
   }
 
-  earlier + later
+  earlier.parts.append(take later.parts)
+  earlier.gaps.append(take later.gaps)
+  earlier.gaps.append(cut.inside_of_gutter(region.top(), region.top() + region.height()))
+  earlier
 }
 
 // Follows the cut, but goes around each phrase that pokes over it. In a gutter it leaves room for

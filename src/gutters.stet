@@ -165,9 +165,14 @@ pub fn Cut.inside_of_gutter(self, top: Size, bottom: Size) -> List<Bounds> {
   for y in top..bottom by height {
     drift = slant.drift(@askew.lean, y + height / 2)
     (start, end) = (max(left + drift + height / 2, 0), right + drift - height / 2)
-    if start < end {
-      slices.push(Bounds.between(start, y, end, min(y + height, bottom)))
+    if start >= end { continue }
+    var slice = Bounds.between(start, y, end, min(y + height, bottom))
+    if slices.last() is some(last) and (last.left, last.right()) == (start, end) {
+      slice = slice.joined_with(last)
+      slices.truncate(slices.size - 1)
     }
+
+    slices.push(slice)
   }
 
   slices

@@ -79,11 +79,15 @@ fn sections_between(headings: [Extent], extents: [Extent]) -> List<Section> {
 // gutter with lines across it, and those with the fewest are tried first.
 fn cut_at_heading(extents: [Extent], askew: Slant) -> Cut? {
   floors = Profile(extents, (floor, peak) => peak - floor >= min_lines - 1).floors
+  by_left = extents.sorted_by(extent => extent.left)
+  widest = try extents.map(extent => extent.right - extent.left).max()
   for at in from_middle(floors.size).sorted_by(at => floors[at].count) {
     // Only the phrases near it matter, though a heading can make a second dip in the same gutter.
     left = floors.get(at - 2)?.left else Int.min_value()
     right = floors.get(at + 2)?.right else Int.max_value()
-    near = extents.filter(extent => extent.meets(left, right))
+    start = by_left.partition_point(extent => extent.left + widest <= left)
+    end = by_left.partition_point(extent => extent.left < right)
+    near = by_left[start..end].filter(extent => extent.meets(left, right))
     (section, gutter) = headed_section(near, floors[at]) else continue
     return section.cut_off(gutter, extents, askew)
   }

@@ -89,8 +89,7 @@ fn Chain.members(self, all: [Stem], next: [u32]) -> List<Stem> {
 }
 
 pub fn find(page: Page) -> Sketch {
-  var all = stems.find(page)
-  all.sort_by_int(stem => stem.left)
+  all = stems.find(page)
   (chains, next) = chains_of(all)
   usual = usual_height(chains) else return Sketch {}
   rules = chains.filter(chain => not chain.is_writing(usual)).flat_map(chain => {

@@ -27,23 +27,26 @@ pub fn tilt_of(writing: [Phrase]) -> F64 {
 // As with a tilt, the steepest lean is 1 in 11.
 const rows_per_column = 11
 
-// A lean is judged by about this many phrases, which is plenty for a page of any size.
-const sample_size = 512
+// A tall page has many leans to try, so it's judged by a sample, to place about this many phrases.
+const placings = 1 << 14
 
 // How far the columns' edges move right for each row. It's the lean that lines up the most ends of
 // phrases. A page that's only turned leans against its tilt, but one that's warped needn't.
 pub fn lean_of(writing: [Phrase]) -> F64 {
-  var ends = List<(Int, Int)>(), heights = List<Int>()
-  for at in 0..writing.size by max(writing.size / sample_size, 1) {
-    ends.extend(writing[at].ends())
-    heights.push(writing[at].height)
+  step = (phrases.median(writing.map(phrase => (phrase.height, 1))) else return 0.0) / 2
+  var all = writing[0].pieces[0]
+  for phrase in writing {
+    for piece in phrase.pieces { all = all.joined_with(piece) }
   }
 
-  step = (heights.sorted().get(heights.size / 2) else return 0.0) / 2
-  rows = ends.map(end => end.1).sorted()
-  height = rows[rows.size - 1] - rows[0]
+  // The sample still needs a few phrases for each column.
+  (height, furthest) = (all.height, all.height / rows_per_column + step / 2)
+  sample = max(placings / (2 * furthest / step + 1), 32 + all.width / (8 * step))
+  var ends = List<(Int, Int)>()
+  for at in 0..writing.size by writing.size.ceil_div(sample) { ends.extend(writing[at].ends()) }
+
   var best = 0.0, most = alignment(ends, 0.0, step)
-  for moved in step..=height / rows_per_column + step / 2 by step {
+  for moved in step..=furthest by step {
     for lean in [F64(moved) / F64(height), F64(-moved) / F64(height)] {
       score = alignment(ends, lean, step)
       if score > most { (best, most) = (lean, score) }

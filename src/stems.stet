@@ -3,6 +3,7 @@
 //
 // Each pixel of ink ends a path, which goes down by a row and at most one column at each step. So a
 // stem is followed straight through a rule or a strike, and never along it to the next letter.
+import parallel
 import ./bitmap { Bitmap }
 import ./bounds { Bounds }
 import ./lines { min_body_height }
@@ -58,13 +59,40 @@ fn Path.stem(self, bottom: Int) -> Stem? {
 // This many rows are unpacked at a time.
 const batch_rows = 64
 
+// A thread takes this many columns at a time, with a margin that's wider than any letter.
+const slab_width = 4096
+const slab_margin = 256
+
+// Returns them from the left.
 pub fn find(page: Page) -> List<Stem> {
+  slabs = parallel.filled_by(page.width.ceil_div(slab_width), slab => {
+    (start, end) = (slab * slab_width, (slab + 1) * slab_width)
+    left = max(start - slab_margin, 0)
+    var found = find_between(page, left, min(end + slab_margin, page.width))
+    for edit stem in found {
+      (stem.left, stem.right) = (stem.left + u32(left), stem.right + u32(left))
+    }
+
+    found.retain(stem => start <= (stem.left + stem.right) / 2 < end)
+    found
+  })
+
+  var all = List<Stem>()
+  all.reserve(slabs.sum(found => found.size))
+  for found in take slabs { all.append(found) }
+  parallel.sort_by_int(edit all, stem => stem.left)
+  all
+}
+
+// The stems' columns are counted from `left`.
+fn find_between(page: Page, left: Size, right: Size) -> List<Stem> {
   // The path to column `x` is at `x + 1`, so that each has two neighbors.
-  var above = List.filled(page.width + 2, Path {}), here = List.filled(page.width + 2, Path {})
+  width = right - left
+  var above = List.filled(width + 2, Path {}), here = List.filled(width + 2, Path {})
   var found = List<Stem>(), runs_above = List<Run>()
   for top in 0..page.height by batch_rows {
-    var batch = Bitmap.blank(page.width, min(batch_rows, page.height - top))
-    page.copy_to(0, top, edit batch)
+    var batch = Bitmap.blank(width, min(batch_rows, page.height - top))
+    page.copy_to(left, top, edit batch)
     for y in 0..batch.height {
       runs = runs_of(batch.row(y))
       for run in runs { extend_paths(run, above, edit here) }
