@@ -78,7 +78,14 @@ fn sections_between(headings: [Extent], extents: [Extent]) -> List<Section> {
 // Cuts between a section of columns and its heading. Any dip in the count of phrases may be a
 // gutter with lines across it, and those with the fewest are tried first.
 fn cut_at_heading(extents: [Extent], askew: Slant) -> Cut? {
-  floors = Profile(extents, (floor, peak) => peak - floor >= min_lines - 1).floors
+  // Grain makes a dip every few pixels, so it's only the lowest in each gutter's width.
+  narrowest = 2 * (try usual_height(extents))
+  dips = Profile(extents, (floor, peak) => peak - floor >= min_lines - 1).floors
+  var floors = List<Step>()
+  for close in dips.chunks_by(dip => dip.left.floor_div(narrowest)) {
+    floors.push(try close.min_by(dip => dip.count))
+  }
+
   by_left = extents.sorted_by(extent => extent.left)
   widest = try extents.map(extent => extent.right - extent.left).max()
   for at in from_middle(floors.size).sorted_by(at => floors[at].count) {
