@@ -292,3 +292,31 @@ test "a lone letter at the end of a line isn't wiped as a rule" {
   found = blocks_with(written, (x, y) => 142 <= x < 149 and 46 <= y < 58)
   expect found[0][1] == Line { left: 20, top: 46, right: 149, bottom: 58 }
 }
+
+test "a patch of grain or a seal is no column, and has no gutter" (seed: u32) {
+  var rng = random.new(seed)
+  bare = bitmap_with(500, 400, any_column(edit rng, 20, 20, 200, 15))
+  (left, top) = [(280, 20), (rng.below(300), 280)][rng.below(2)]
+  (is_seal, percent, step) = (rng.below(4) == 0, rng.below(50), 4 + rng.below(16))
+  expect_one_block(bitmap_where(500, 400, (x, y) => {
+    if not (left <= x < left + 200 and top <= y < top + 120) { return is_set(bare, x, y) }
+    if not is_seal { return rng.below(100) < percent }
+    ((x - left - 100).pow(2) + (y - top - 60).pow(2)).isqrt() % step < 2
+  }))
+}
+
+test "columns are found though the letters waver as they would by hand" (seed: u32) {
+  var rng = random.new(seed)
+  letters =
+    [20, 260].flat_map(left => column(left, 20, [8, 8, 8, 8], 24)).flat_map(line => line.letters())
+  wavering = letters.map(letter => {
+    Written {
+      left: letter.left,
+      top: letter.top + rng.below(5),
+      words: [1],
+      height: 23 + rng.below(4),
+    }
+  })
+
+  expect blocks_on(page_with([wavering])).map(block => block.size) == [4, 4]
+}

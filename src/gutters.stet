@@ -16,7 +16,15 @@ const min_lines = 3
 const poking_ratio = 3
 
 // Where a phrase lies once the page is straightened, and the height of its small letters.
-data Extent { left: Int, right: Int, top: Int, middle: Int, bottom: Int, height: Int }
+data Extent {
+  left: Int,
+  right: Int,
+  top: Int,
+  middle: Int,
+  bottom: Int,
+  height: Int,
+  is_even: Bool,
+}
 
 fn Extent.new(phrase: Phrase, askew: Slant) -> Extent {
   var top = Int.max_value(), bottom = Int.min_value(), sum = 0
@@ -27,7 +35,15 @@ fn Extent.new(phrase: Phrase, askew: Slant) -> Extent {
   }
 
   [left, right] = arrays.map(phrase.ends(), ((x, y)) => x - slant.drift(askew.lean, y))
-  Extent { left, right, top, middle: sum / phrase.pieces.size, bottom, height: phrase.height }
+  Extent {
+    left,
+    right,
+    top,
+    middle: sum / phrase.pieces.size,
+    bottom,
+    height: phrase.height,
+    is_even: phrase.is_even,
+  }
 }
 
 fn Extent.is_level_with(self, other: Extent) -> Bool {
@@ -35,6 +51,8 @@ fn Extent.is_level_with(self, other: Extent) -> Bool {
 }
 
 fn Extent.meets(self, left: Int, right: Int) -> Bool { @left < right and left < @right }
+
+fn Extent.width(self) -> Int { @right - @left }
 
 fn Extent.center(self) -> Int { (@left + @right) / 2 }
 
@@ -106,15 +124,19 @@ fn gaps_between(extents: [Extent]) -> List<Gutter> {
     left = try before.map(line => line.right).sorted().reversed().get(pokes[index])
     right = try after.map(line => line.left).sorted().get(pokes[index + 1])
     height = min(try usual_height(before), try usual_height(after))
-    if right - left < 2 * height or min(line_count(before), line_count(after)) < min_lines {
-      return none
-    }
+    if right - left < 2 * height or not is_column(before) or not is_column(after) { return none }
 
     span = (try before.map(line => line.left).min(), try after.map(line => line.right).max())
     Gutter { left, right, center: profile.floors[index].center(), span, height }
   })
 
   gaps.filter_map(gap => gap)
+}
+
+fn is_column(extents: [Extent]) -> Bool {
+  even = extents.filter(extent => extent.is_even)
+  line_count(even) >= min_lines
+    and 2 * even.sum(extent => extent.width()) > extents.sum(extent => extent.width())
 }
 
 // A peak can be higher than this, since part of a broken letter may be a phrase within another.
@@ -129,7 +151,7 @@ fn line_count(extents: [Extent]) -> Int {
 }
 
 fn usual_height(extents: [Extent]) -> Int? {
-  phrases.median(extents.map(extent => (extent.height, extent.right - extent.left)))
+  phrases.median(extents.map(extent => (extent.height, extent.width())))
 }
 
 // Returns a gutter that runs the whole height of the phrases. Of several it takes the middle one,

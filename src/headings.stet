@@ -46,7 +46,7 @@ fn Gutter.is_space(self, before: Extent, after: Extent) -> Bool {
 fn Gutter.is_centered_alone(self, line: Extent, extents: [Extent]) -> Bool {
   @left < line.center() < @right
     and line.left < (@left + @right) / 2 < line.right
-    and line.right - line.left >= 2 * @height
+    and line.width() >= 2 * @height
     and not extents.any(other => {
       2 * (other.middle - line.middle).abs() < 3 * @height
         and other.meets(@span.0, @span.1)
@@ -87,7 +87,7 @@ fn cut_at_heading(extents: [Extent], askew: Slant) -> Cut? {
   }
 
   by_left = extents.sorted_by(extent => extent.left)
-  widest = try extents.map(extent => extent.right - extent.left).max()
+  widest = try extents.map(extent => extent.width()).max()
   for at in from_middle(floors.size).sorted_by(at => floors[at].count) {
     // Only the phrases near it matter, though a heading can make a second dip in the same gutter.
     left = floors.get(at - 2)?.left else Int.min_value()

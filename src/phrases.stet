@@ -6,8 +6,9 @@ import ./page { Page }
 import ./stems { Stem }
 
 // Part of a line that has only ordinary spaces. Its `pieces` cover it from left to right, and are
-// short enough to follow a tilt. `height` is that of its small letters.
-pub data Phrase { pieces: List<Bounds>, height: Size } where pieces.size > 0
+// short enough to follow a tilt. `height` is that of its small letters. Grain and pictures make
+// phrases too, but few that are even.
+pub data Phrase { pieces: List<Bounds>, height: Size, is_even: Bool } where pieces.size > 0
 
 // The middles of its left and right sides.
 pub fn Phrase.ends(self) -> [(Int, Int); 2] {
@@ -19,7 +20,7 @@ pub fn Phrase.ends(self) -> [(Int, Int); 2] {
 pub data Sketch { phrases: List<Phrase> = [], rules: List<Bounds> = [], height: Size = 0 }
 
 // Stems that follow each other. `top` and `bottom` are about where the last few are, and `heights`
-// and `thicknesses` are sums.
+// and `thicknesses` are sums. `in_line` counts those that start or end level with the one before.
 data Chain {
   first: Size,
   last: Size,
@@ -30,6 +31,7 @@ data Chain {
   count: Int = 0,
   heights: Int = 0,
   thicknesses: Int = 0,
+  in_line: Int = 0,
 }
 
 fn Chain.height(self) -> Int { @heights / @count }
@@ -45,7 +47,10 @@ fn Chain.takes(self, stem: Stem) -> Bool {
     and stem.left - @right <= widest_space(height)
 }
 
-fn Chain.add(edit self, index: Size, stem: Stem) {
+fn Chain.add(edit self, index: Size, all: [Stem]) {
+  (previous, stem) = (all[@last], all[index])
+  step = min((Int(stem.top) - previous.top).abs(), (Int(stem.bottom) - previous.bottom).abs())
+  if @count > 0 and 8 * step <= min(stem.height(), previous.height()) { @in_line += 1 }
   (@last, @right) = (index, max(@right, stem.right))
   (@top, @bottom) = ((2 * @top + stem.top + 1) / 3, (2 * @bottom + stem.bottom + 1) / 3)
   @count += 1
@@ -53,7 +58,12 @@ fn Chain.add(edit self, index: Size, stem: Stem) {
   @thicknesses += stem.thickness
 }
 
-fn Chain.is_several_letters(self) -> Bool { @count >= 3 and @right - @left >= 2 * @height() }
+// In type, over three quarters of the stems are in line, and in grain about a fifth.
+fn Chain.is_even(self) -> Bool { 5 * @in_line >= 2 * @count }
+
+fn Chain.is_several_letters(self) -> Bool {
+  @count >= 3 and @right - @left >= 2 * @height() and @is_even()
+}
 
 // A stroke that's over this many times the usual height is seldom a letter's.
 const tallest_letters = 3
@@ -62,7 +72,11 @@ const tallest_letters = 3
 // far more slender.
 fn Chain.is_writing(self, usual_height: Int) -> Bool {
   (width, height, thickness) = (@right - @left, @height(), @thicknesses / @count)
-  if 2 * height < usual_height { return @is_several_letters() }
+  if 2 * height < usual_height {
+    // A patch of grain has so many chains that some are even by chance.
+    return @is_several_letters() and @in_line >= 3 and 3 * @in_line >= 2 * @count
+  }
+
   if height > tallest_letters * usual_height {
     return @is_several_letters() and height <= 16 * thickness
   }
@@ -104,7 +118,7 @@ pub fn find(page: Page) -> Sketch {
   phrases = chains.filter_map(chain => {
     if not chain.is_writing(usual) { return none }
     is_fringe = by_band[chain.top / usual].any(rule => chain.is_fringe_of(rule, usual))
-    if is_fringe { none } else { Phrase(chain.members(all, next)) }
+    if is_fringe { none } else { Phrase(chain.members(all, next), chain.is_even()) }
   })
 
   Sketch { phrases, rules: rules.map(rule => rule.bounds()), height: usual }
@@ -135,7 +149,7 @@ fn chains_of(all: [Stem]) -> (List<Chain>, List<u32>) {
 
     chosen = best else (chains.size - 1)
     next[chains[chosen].last] = u32(index)
-    chains[chosen].add(index, stem)
+    chains[chosen].add(index, all)
     for band in bands_of(stem, size) {
       latest[size].grow_to(band + 1, none)
       latest[size][band] = u32(chosen)
@@ -170,7 +184,7 @@ pub fn median(weighted: [(Int, Int)]) -> Int? {
   none
 }
 
-fn Phrase.new(members: [Stem]) -> Phrase {
+fn Phrase.new(members: [Stem], is_even: Bool) -> Phrase {
   // Curved letters have short stems too, which would pull a plain median down.
   height = median(members.map(stem => (stem.height(), stem.height()))) else panic("it has a stem")
   var pieces: List<Bounds> = [members[0].bounds()]
@@ -183,5 +197,5 @@ fn Phrase.new(members: [Stem]) -> Phrase {
     }
   }
 
-  Phrase { pieces, height }
+  Phrase { pieces, height, is_even }
 }
