@@ -1,13 +1,13 @@
 // Divides a page into blocks, such as columns, and finds the lines of each as if it were alone.
 import parallel
 import ./bounds { Bounds }
-import ./folds
 import ./gutters { Cut }
 import ./lines { Line }
 import ./page { Page }
 import ./phrases { Phrase }
 import ./picture { Point }
 import ./regions { Region }
+import ./wiping
 
 // Whether the writing is read from the left or from the right.
 pub type Direction = ltr | rtl
@@ -21,11 +21,8 @@ pub data Block { lines: List<Line>, rtl_place: Int }
 pub fn find(page: Page) -> List<Block> {
   sketch = phrases.find(page)
   Layout { parts, gaps } = divide(Region.whole(page), sketch.phrases)
-  if folds.wiped(page, sketch, gaps) is some(wiped) {
-    blocks_of(parts, wiped)
-  } else {
-    blocks_of(parts, page)
-  }
+  if gaps.is_empty() { return blocks_of(parts, page) }
+  blocks_of(parts, wiping.wiped(page, sketch, gaps))
 }
 
 fn blocks_of(parts: [Part], page: Page) -> List<Block> {

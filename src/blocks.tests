@@ -320,3 +320,23 @@ test "columns are found though the letters waver as they would by hand" (seed: u
 
   expect blocks_on(page_with([wavering])).map(block => block.size) == [4, 4]
 }
+
+test "specks in a gutter make no line and are in no box, though they're in pairs" (seed: u32) {
+  var rng = random.new(seed)
+  written = [column(20, 20, [9, 9, 9]), column(170, 20, [9, 9, 9, 9, 9, 9])]
+  var bitmap = page_with(written)
+  for top in 0..bitmap.height - 6 by 8 {
+    (left, size) = (134 + rng.below(12), 1 + rng.below(6))
+    for x in [left, left + 8] {
+      drawings.paint(edit bitmap, Bounds { left: x, top, width: size, height: size })
+    }
+  }
+
+  expect blocks_on(bitmap) == boxes_of(written)
+}
+
+test "a note in a gutter is still read if it's too small to be a phrase" {
+  written = [column(20, 20, [7, 7, 7, 7]), column(330, 20, [7, 7, 7, 7, 7, 7, 7])]
+  found = blocks_with(written, (x, y) => x is 150 | 153 | 156 and 150 <= y < 155)
+  expect found[0].last() == Line { left: 150, top: 150, right: 157, bottom: 155 }
+}

@@ -16,8 +16,14 @@ pub fn Phrase.ends(self) -> [(Int, Int); 2] {
   [(first.left, first.center().1), (last.right(), last.center().1)]
 }
 
-// `rules` has the tall strokes that are in no phrase, and `height` is the small letters' usual one.
-pub data Sketch { phrases: List<Phrase> = [], rules: List<Bounds> = [], height: Size = 0 }
+// Of the stems that are in no phrase, `rules` has the tall ones, and `strays` the rest. `height` is
+// the small letters' usual one.
+pub data Sketch {
+  phrases: List<Phrase> = [],
+  rules: List<Bounds> = [],
+  strays: List<Bounds> = [],
+  height: Size = 0,
+}
 
 // Stems that follow each other. `top` and `bottom` are about where the last few are, and `heights`
 // and `thicknesses` are sums. `in_line` counts those that start or end level with the one before.
@@ -106,9 +112,13 @@ pub fn find(page: Page) -> Sketch {
   all = stems.find(page)
   (chains, next) = chains_of(all)
   usual = usual_height(chains) else return Sketch {}
-  rules = chains.filter(chain => not chain.is_writing(usual)).flat_map(chain => {
-    chain.members(all, next).filter(stem => stem.height() > 2 * usual)
-  })
+  var rules = List<Stem>(), strays = List<Bounds>()
+  for chain in chains {
+    if chain.is_writing(usual) { continue }
+    for stem in chain.members(all, next) {
+      if stem.height() > 2 * usual { rules.push(stem) } else { strays.push(stem.bounds()) }
+    }
+  }
 
   var by_band = List.filled(page.height.ceil_div(usual), List<Stem>())
   for rule in rules.filter(rule => rule.height() > tallest_letters * usual) {
@@ -121,7 +131,7 @@ pub fn find(page: Page) -> Sketch {
     if is_fringe { none } else { Phrase(chain.members(all, next), chain.is_even()) }
   })
 
-  Sketch { phrases, rules: rules.map(rule => rule.bounds()), height: usual }
+  Sketch { phrases, rules: rules.map(rule => rule.bounds()), strays, height: usual }
 }
 
 // Also returns the place of the stem that follows each one in its chain. They go from the left.

@@ -1,27 +1,31 @@
-// Wipes the rules and folds out of a page's gutters, so that neither column takes them in.
+// Wipes the rules, folds and specks out of a page's gutters, so that neither column takes them in.
 import ./bitmap { Bitmap }
 import ./bounds { Bounds }
 import ./page { Page, stack_rows }
 import ./phrases { Sketch }
 
-// Wipes only what's both in `gutters` and beside a rule, and spares any phrase that's there. It
-// returns none if there's nothing to wipe.
-pub fn wiped(whole: Page, sketch: Sketch, gutters: [Bounds]) -> Page? {
-  if gutters.is_empty() or sketch.rules.is_empty() { return none }
+// Wipes what's in `gutters` and is beside a rule, or else far from any letter. It spares every
+// phrase, and leaves room for its punctuation.
+pub fn wiped(whole: Page, sketch: Sketch, gutters: [Bounds]) -> Page {
   limit = Bounds.between(0, 0, whole.width, whole.height)
-  var open = Stencil(limit), ruled = Stencil(limit), written = Stencil(limit)
+  var open = Stencil(limit), ruled = Stencil(limit)
+  var written = Stencil(limit), lettered = Stencil(limit)
   for gutter in gutters { open.add(gutter, 0, 0) }
   for rule in sketch.rules { ruled.add(rule, sketch.height / 2, sketch.height / 2) }
+  for stem in sketch.strays { lettered.add(stem, sketch.height / 2, sketch.height / 2) }
   for phrase in sketch.phrases {
-    for piece in phrase.pieces { written.add(piece, phrase.height / 2, 0) }
+    for piece in phrase.pieces {
+      written.add(piece, phrase.height / 2, 0)
+      lettered.add(piece, 3 * phrase.height / 4, phrase.height)
+    }
   }
 
   Page.drawn(whole.width, whole.height, (top, edit part) => {
     whole.copy_to(0, top, edit part)
-    (is_open, is_ruled) = (open.strip_at(top), ruled.strip_at(top))
-    is_written = written.strip_at(top)
+    (is_open, is_ruled) = (open.strip_at(top).words, ruled.strip_at(top).words)
+    (is_written, is_lettered) = (written.strip_at(top).words, lettered.strip_at(top).words)
     for at, edit word in part.words[..] {
-      word &= ~(is_open.words[at] & is_ruled.words[at]) | is_written.words[at]
+      word &= ~is_open[at] | is_written[at] | (is_lettered[at] & ~is_ruled[at])
     }
   })
 }
