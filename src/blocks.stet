@@ -20,7 +20,7 @@ pub data Block { lines: List<Line>, rtl_place: Int }
 // Returns the blocks that have lines, as they're read from the left.
 pub fn find(page: Page) -> List<Block> {
   sketch = phrases.find(page)
-  Layout { parts, gaps } = divide(Region.whole(page), sketch.phrases)
+  Layout { parts, gaps } = divide(Region.whole(page), sketch.phrases, sketch.strays)
   if gaps.is_empty() { return blocks_of(parts, page) }
   blocks_of(parts, wiping.wiped(page, sketch, gaps))
 }
@@ -51,22 +51,25 @@ fn lines_in(region: Region, page: Page) -> List<Line> {
 // The parts as they're read from the left, and the inside of each gutter between them.
 data Layout { parts: List<Part>, gaps: List<Bounds> = [] }
 
-fn divide(region: Region, writing: [Phrase]) -> Layout {
+fn divide(region: Region, writing: [Phrase], strays: [Bounds]) -> Layout {
   // Each pixel is in exactly one part.
   claim every p: Point {
     result.parts.count(part => part.region.has(p)) == Int(region.has(p))
   }
 
   cut = gutters.find_cut(writing) else return Layout { parts: [Part { region }] }
-  seam = seam_of(cut, region, writing)
+  seam = seam_of(cut, region, writing, strays)
   (first, second) = if cut.is_upright { region.side_by_side(seam) } else { region.stacked(seam) }
   var before = List<Phrase>(), after = List<Phrase>()
   for index, phrase in writing {
     if cut.is_first[index] { before.push(phrase) } else { after.push(phrase) }
   }
 
-  var (earlier, later) =
-    parallel.both_complete(() => divide(first, before), () => divide(second, after))
+  var (earlier, later) = parallel.both_complete(
+    () => divide(first, before, strays.filter(stray => cut.comes_after(stray))),
+    () => divide(second, after, strays.filter(stray => not cut.comes_after(stray))),
+  )
+
   if cut.is_upright {
     for edit part in earlier.parts { part.rtl_place += later.parts.size }
   } else {
@@ -79,29 +82,36 @@ fn divide(region: Region, writing: [Phrase]) -> Layout {
   earlier
 }
 
-// Follows the cut, but goes around each phrase that pokes over it. In a gutter it leaves room for
-// the phrase's dots and accents too, unless another phrase is there.
-fn seam_of(cut: Cut, region: Region, writing: [Phrase]) -> List<Int> {
-  (first, length) = if cut.is_upright {
-    (region.top(), region.height())
-  } else {
-    (region.left(), region.width())
+// Follows the cut, but goes around each stray mark, and above all around each phrase. In a gutter
+// it leaves room for a phrase's dots and accents too, unless another phrase is there.
+fn seam_of(cut: Cut, region: Region, writing: [Phrase], strays: [Bounds]) -> List<Int> {
+  first = if cut.is_upright { region.top() } else { region.left() }
+  length = if cut.is_upright { region.height() } else { region.width() }
+  var seam = Seam {
+    is_upright: cut.is_upright,
+    first,
+    places: List.filled_by(length, at => cut.place_at(first + at)),
   }
 
-  var seam = List.filled_by(length, at => cut.place_at(first + at))
+  for stray in strays { seam.go_around(stray, 0, cut.comes_after(stray)) }
   for has_room in [cut.is_upright, false] {
     for index, phrase in writing {
       room = if has_room { phrase.height } else { 0 }
-      for piece in phrase.pieces {
-        across = (piece.left - room, piece.right() + room)
-        down = (piece.top - room / 2, piece.bottom() + room / 2)
-        ((start, end), (near, far)) = if cut.is_upright { (down, across) } else { (across, down) }
-        for at in max(start - first, 0)..min(end - first, length) {
-          seam[at] = if cut.is_first[index] { max(seam[at], far) } else { min(seam[at], near) }
-        }
-      }
+      for piece in phrase.pieces { seam.go_around(piece, room, cut.is_first[index]) }
     }
   }
 
-  seam
+  seam.places
+}
+
+// Where each row, or each column, is cut, from the `first` on.
+type Seam { is_upright: Bool, first: Size, places: List<Int> }
+
+fn Seam.go_around(edit self, box: Bounds, room: Size, is_first: Bool) {
+  across = (box.left - room, box.right() + room)
+  down = (box.top - room / 2, box.bottom() + room / 2)
+  ((start, end), (near, far)) = if @is_upright { (down, across) } else { (across, down) }
+  for at in max(start - @first, 0)..min(end - @first, @places.size) {
+    @places[at] = if is_first { max(@places[at], far) } else { min(@places[at], near) }
+  }
 }

@@ -337,6 +337,49 @@ test "specks in a gutter make no line and are in no box, though they're in pairs
 
 test "a note in a gutter is still read if it's too small to be a phrase" {
   written = [column(20, 20, [7, 7, 7, 7]), column(330, 20, [7, 7, 7, 7, 7, 7, 7])]
-  found = blocks_with(written, (x, y) => x is 150 | 153 | 156 and 150 <= y < 155)
-  expect found[0].last() == Line { left: 150, top: 150, right: 157, bottom: 155 }
+  left = each(190..240)
+  found = blocks_with(written, (x, y) => x - left is 0 | 3 | 6 and 196 <= y < 201)
+  expect found.flat_map(block => block).filter(line => line.top > 190)
+    == [Line { left, top: 196, right: left + 7, bottom: 201 }]
+}
+
+test "a column's third line can be one letter" {
+  expect_blocks([column(20, 20, [9, 9, 1]), column(170, 20, [9, 9, 1])])
+}
+
+test "a large letter in a gutter is neither wiped as a rule nor cut in two" {
+  letter = Written { left: each(130..210), top: 120, words: [1], height: 48 }
+  found = blocks_on(page_with([column(20, 20, [7, 7, 7]), [letter], column(270, 20, [7, 7, 7])]))
+  expect found.flat_map(block => block).filter(line => line.top >= 120) == [box_of(letter)]
+}
+
+test "however lines lie about a gutter, each is in just one box" (seed: u32) {
+  var rng = random.new(seed)
+  stagger = rng.below(2) * rng.below(26)
+  var written = List<Written>()
+  for number in 0..3 + rng.below(10) {
+    top = 20 + 30 * number
+    (first, second) = ([3, 8, 9, 9, 9, 11, 13][rng.below(7)], [0, 0, 0, 0, 1, 3][rng.below(6)])
+    if rng.below(6) == 0 {
+      written.push(Written { left: 20 + rng.below(150), top, words: [2 + rng.below(6), 3] })
+    } else {
+      written.push(Written { left: 20, top, words: [first] })
+      written.push(Written { left: 220 - 12 * second, top: top + stagger / 2, words: [9] })
+    }
+  }
+
+  found = blocks_on(page_with([written]))
+  for line in written {
+    box = box_of(line)
+    expect found.sum(block => block.count(printed => printed.has(box))) >= 1
+    expect found.count(block => block.any(printed => printed.meets(box))) == 1
+  }
+}
+
+fn Line.has(self, other: Line) -> Bool {
+  @left <= other.left and other.right <= @right and @top <= other.top and other.bottom <= @bottom
+}
+
+fn Line.meets(self, other: Line) -> Bool {
+  @left < other.right and other.left < @right and @top < other.bottom and other.top < @bottom
 }

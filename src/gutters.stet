@@ -133,9 +133,11 @@ fn gaps_between(extents: [Extent]) -> List<Gutter> {
   gaps.filter_map(gap => gap)
 }
 
+// One of its lines may be a lone letter, which can't be even.
 fn is_column(extents: [Extent]) -> Bool {
   even = extents.filter(extent => extent.is_even)
-  line_count(even) >= min_lines
+  line_count(extents) >= min_lines
+    and line_count(even) >= min_lines - 1
     and 2 * even.sum(extent => extent.width()) > extents.sum(extent => extent.width())
 }
 
@@ -178,6 +180,12 @@ pub data Cut { is_upright: Bool, place: Int, askew: Slant, is_first: List<Bool>,
 // The column where it meets a row, or the row where it meets a column.
 pub fn Cut.place_at(self, along: Int) -> Int {
   @place + slant.drift(if @is_upright { @askew.lean } else { @askew.tilt }, along)
+}
+
+// True if the middle of the box is to its left, or above it.
+pub fn Cut.comes_after(self, box: Bounds) -> Bool {
+  (x, y) = box.center()
+  if @is_upright { x < @place_at(y) } else { y < @place_at(x) }
 }
 
 // Covers its gutter in the rows `top..bottom`, but for a margin beside each column.

@@ -891,3 +891,47 @@ test "any other --columns is refused by name" with scenarios {
     expect read_file_bytes("page") is none
   })
 }
+
+// Returns the rows of each block, without their numbers, which have to count up from 1.
+fn blocks_printed(printed: Str) -> List<List<Text>> {
+  var found = List<List<Text>>()
+  for row in printed.lines()[1..] {
+    (box, number) = row.cut_last('\t')
+    if number?.to_int() == found.size + 1 { found.push([]) }
+    expect number?.to_int() == found.size
+    found[found.size - 1].push(box)
+  }
+
+  found
+}
+
+test "in any surround, each direction gives the cut scan's blocks, and the same page" (seed: u32)
+    with scenarios {
+  var rng = random.new(seed)
+  written = [14, 110, 206].flat_map(left => {
+    // Some lines are long enough to poke into a gutter, or to cross it.
+    lengths =
+      List.filled_by(rng.below(6), _ => List.filled(1, [2, 4, 5, 5, 5, 7, 12][rng.below(7)]))
+    column(left, 10 + rng.below(20), lengths)
+  })
+
+  ink = bitmap_with(380, 160, written)
+  (left, top, surround) = (rng.below(70), rng.below(30), rng.below(127))
+  whole = scan_where(left + 390, top + 170, (x, y) => {
+    if not (0 <= x - left < 380 and 0 <= y - top < 160) { return surround }
+    if is_set(ink, x - left, y - top) { 20 } else { 110 }
+  })
+
+  command = "scan page --leaf {left},{top},380,160 --columns"
+  with_scan(() => {
+    plain = outcome_of(whole, () => run_command("scan page"))
+    ltr = outcome_of(whole, () => run_command("{command} ltr"))
+    rtl = outcome_of(whole, () => run_command("{command} rtl"))
+    expected = blocks.find(page_of(ink, 64))
+      .map(block => { block.lines.map(line => fields_of(line.moved_by(left, top))) })
+
+    expect blocks_printed(ltr.ran.stdout) == expected
+    expect blocks_printed(rtl.ran.stdout).sorted() == expected.sorted()
+    expect ltr.page == plain.page and rtl.page == plain.page
+  })
+}

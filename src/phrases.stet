@@ -16,8 +16,8 @@ pub fn Phrase.ends(self) -> [(Int, Int); 2] {
   [(first.left, first.center().1), (last.right(), last.center().1)]
 }
 
-// Of the stems that are in no phrase, `rules` has the tall ones, and `strays` the rest. `height` is
-// the small letters' usual one.
+// Of the stems that are in no phrase, `rules` has the tall, straight ones, and `strays` a box
+// around each group of the rest. `height` is the small letters' usual one.
 pub data Sketch {
   phrases: List<Phrase> = [],
   rules: List<Bounds> = [],
@@ -115,9 +115,17 @@ pub fn find(page: Page) -> Sketch {
   var rules = List<Stem>(), strays = List<Bounds>()
   for chain in chains {
     if chain.is_writing(usual) { continue }
+    var stray: Bounds? = none
     for stem in chain.members(all, next) {
-      if stem.height() > 2 * usual { rules.push(stem) } else { strays.push(stem.bounds()) }
+      is_straight = 4 * (Int(stem.right) - stem.left - stem.thickness) <= stem.height()
+      if is_straight and stem.height() > 2 * usual {
+        rules.push(stem)
+      } else {
+        stray = stem.bounds().joined_with(stray else stem.bounds())
+      }
     }
+
+    if stray is some(box) { strays.push(box) }
   }
 
   var by_band = List.filled(page.height.ceil_div(usual), List<Stem>())

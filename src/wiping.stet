@@ -12,7 +12,7 @@ pub fn wiped(whole: Page, sketch: Sketch, gutters: [Bounds]) -> Page {
   var written = Stencil(limit), lettered = Stencil(limit)
   for gutter in gutters { open.add(gutter, 0, 0) }
   for rule in sketch.rules { ruled.add(rule, sketch.height / 2, sketch.height / 2) }
-  for stem in sketch.strays { lettered.add(stem, sketch.height / 2, sketch.height / 2) }
+  for stray in sketch.strays { lettered.add(stray, sketch.height / 2, sketch.height / 2) }
   for phrase in sketch.phrases {
     for piece in phrase.pieces {
       written.add(piece, phrase.height / 2, 0)
