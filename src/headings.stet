@@ -4,16 +4,19 @@ part of gutters
 
 // Returns the lines that are written across the gutter.
 fn Gutter.headings(self, extents: [Extent]) -> List<Extent> {
-  near = extents
-    .filter(extent => extent.meets(@left - 2 * extent.height, @right + 2 * extent.height))
-    .sorted_by(extent => extent.left)
+  beside =
+    extents.filter(extent => extent.meets(@span.0, @span.1)).sorted_by(extent => extent.middle)
   halfway = (@left + @right) / 2
-  near
-    .filter(extent => extent.meets(halfway - extent.height, halfway + extent.height))
-    .map(extent => @whole_line(extent, near))
-    .filter(
-      line => (line.left < @left and line.right > @right) or @is_centered_alone(line, extents)
-    )
+  beside.filter_map(phrase => {
+    if not phrase.meets(halfway - phrase.height, halfway + phrase.height) { return none }
+    reach = 2 * max(phrase.height, @height)
+    first = beside.partition_point(other => other.middle < phrase.middle - reach)
+    end = beside.partition_point(other => other.middle < phrase.middle + reach)
+    near = beside[first..end].sorted_by(other => other.left)
+    line = @whole_line(phrase, near)
+    is_across = line.left < @left and line.right > @right
+    if is_across or @is_centered_alone(line, near) { line } else { none }
+  })
 }
 
 // Widens a phrase to take in those that are only a space away. `near` goes from the left.
@@ -43,13 +46,12 @@ fn Gutter.is_space(self, before: Extent, after: Extent) -> Bool {
 }
 
 // A short heading needn't reach both columns, if neither has a line beside it.
-fn Gutter.is_centered_alone(self, line: Extent, extents: [Extent]) -> Bool {
+fn Gutter.is_centered_alone(self, line: Extent, near: [Extent]) -> Bool {
   @left < line.center() < @right
     and line.left < (@left + @right) / 2 < line.right
     and line.width() >= 2 * @height
-    and not extents.any(other => {
+    and not near.any(other => {
       2 * (other.middle - line.middle).abs() < 3 * @height
-        and other.meets(@span.0, @span.1)
         and not (line.left <= other.left and other.right <= line.right)
     })
 }
