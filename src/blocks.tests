@@ -287,10 +287,11 @@ test "two lines are too few, though one has smaller marks within it" {
   expect_one_block(bitmap)
 }
 
-test "a lone letter at the end of a line isn't wiped as a rule" {
+test "a lone letter at the end of a line isn't wiped as a rule or a dash" {
   written = [column(20, 20, [9, 9, 9]), column(220, 20, [9, 9, 9])]
-  found = blocks_with(written, (x, y) => 142 <= x < 149 and 46 <= y < 58)
-  expect found[0][1] == Line { left: 20, top: 46, right: 149, bottom: 58 }
+  (left, right) = each((142, 149), (142, 144), (136, 138))
+  found = blocks_with(written, (x, y) => left <= x < right and 46 <= y < 58)
+  expect found[0][1] == Line { left: 20, top: 46, right, bottom: 58 }
 }
 
 test "a patch of grain or a seal is no column, and has no gutter" (seed: u32) {
@@ -382,4 +383,22 @@ fn Line.has(self, other: Line) -> Bool {
 
 fn Line.meets(self, other: Line) -> Bool {
   @left < other.right and other.left < @right and @top < other.bottom and other.top < @bottom
+}
+
+test "a heading over two of three columns leaves the third whole, though a line runs under all" {
+  expect_blocks([
+    column(40, 20, [17]),
+    column(20, 50, [9, 9, 9]),
+    column(160, 50, [9, 9, 9]),
+    column(300, 20, [9, 9, 9, 9]),
+    column(40, 130, [28]),
+  ])
+}
+
+test "a broken rule down a gutter is in no box" {
+  spare = each(0, 3, 8)
+  written = [column(20, 20, [9, 9, 9]), column(148 + 2 * spare, 20, [9, 9, 9])]
+  dash = each(2, 6, 12, 20, 30)
+  expect blocks_with(written, (x, y) => x - spare is 135 | 136 and y % (dash + 3) < dash)
+    == boxes_of(written)
 }

@@ -108,16 +108,21 @@ fn cut_at_heading(extents: [Extent], askew: Slant) -> Cut? {
 fn headed_section(extents: [Extent], floor: Step) -> (Section, Gutter)? {
   over = extents.filter(extent => extent.meets(floor.left, floor.right))
   for rough in sections_between([], extents) + sections_between(over, extents) {
-    for gap in gaps_between(rough.extents) {
-      headings = gap.headings(extents)
-      if headings.is_empty() { continue }
-      for section in sections_between(headings, extents) {
-        if clear_gutter(section.extents) is some(gutter) { return (section, gutter) }
-      }
+    gaps = gaps_between(rough.extents)
+    gap = gaps.first_where(found => found.is_at(floor)) else continue
+    headings = gap.headings(extents)
+    if headings.is_empty() { continue }
+    for section in sections_between(headings, extents) {
+      if clear_gutter(section.extents) is some(gutter) { return (section, gutter) }
     }
   }
 
   none
+}
+
+// The floor can be a little way into a ragged column.
+fn Gutter.is_at(self, floor: Step) -> Bool {
+  @left - 2 * @height < floor.right and floor.left < @right + 2 * @height
 }
 
 // Cuts below the heading that's above the section, or else above the one that's below it.

@@ -125,7 +125,9 @@ pub fn find(page: Page) -> Sketch {
       }
     }
 
-    if stray is some(box) { strays.push(box) }
+    if stray is some(box) and not (chain.count == 1 and is_dash(all[chain.first], all)) {
+      strays.push(box)
+    }
   }
 
   var by_band = List.filled(page.height.ceil_div(usual), List<Stem>())
@@ -133,10 +135,10 @@ pub fn find(page: Page) -> Sketch {
     for edit band in by_band[rule.top / usual..Int(rule.bottom).ceil_div(usual)] { band.push(rule) }
   }
 
-  phrases = chains.filter_map(chain => {
-    if not chain.is_writing(usual) { return none }
+  phrases = chains.flat_map(chain => {
+    if not chain.is_writing(usual) { return List<Phrase>() }
     is_fringe = by_band[chain.top / usual].any(rule => chain.is_fringe_of(rule, usual))
-    if is_fringe { none } else { Phrase(chain.members(all, next), chain.is_even()) }
+    if is_fringe { [] } else { phrases_in(chain.members(all, next), all, chain.is_even()) }
   })
 
   Sketch { phrases, rules: rules.map(rule => rule.bounds()), strays, height: usual }
@@ -202,9 +204,43 @@ pub fn median(weighted: [(Int, Int)]) -> Int? {
   none
 }
 
-fn Phrase.new(members: [Stem], is_even: Bool) -> Phrase {
+// True if it's thin, and another stem carries it on after a short break, as in a broken rule.
+fn is_dash(stem: Stem, all: [Stem]) -> Bool {
+  (height, aside) = (stem.height(), 2 + stem.height() / 8)
+  if 2 * Int(stem.right - stem.left) >= height { return false }
+  for left in stem.left - aside..=stem.left + aside {
+    at = all.partition_point(other => (Int(other.left), other.top) < (left, stem.top))
+    for other in all[max(at - 1, 0)..min(at + 2, all.size)] {
+      gap = max(Int(other.top) - stem.bottom, Int(stem.top) - other.bottom)
+      is_in_line = other.left == left and other.right <= stem.right + aside
+      if is_in_line and 0 < gap <= 2 * height / 3 { return true }
+    }
+  }
+
+  false
+}
+
+// A dash with a wide space on each side is no letter, and parts its chain.
+fn phrases_in(members: [Stem], all: [Stem], is_even: Bool) -> List<Phrase> {
   // Curved letters have short stems too, which would pull a plain median down.
   height = median(members.map(stem => (stem.height(), stem.height()))) else panic("it has a stem")
+  var found = List<Phrase>(), first = 0, word = 0, right = 0
+  for at, stem in members {
+    right = max(right, stem.right)
+    if members.get(at + 1) is some(next) and 8 * (next.left - right) < 7 * height { continue }
+    if 3 * (right - members[word].left) <= height and is_dash(stem, all) {
+      if first < word { found.push(Phrase(members[first..word], height, is_even)) }
+      first = at + 1
+    }
+
+    word = at + 1
+  }
+
+  if first < word { found.push(Phrase(members[first..], height, is_even)) }
+  found
+}
+
+fn Phrase.new(members: [Stem], height: Size, is_even: Bool) -> Phrase {
   var pieces: List<Bounds> = [members[0].bounds()]
   for stem in members {
     last = pieces[pieces.size - 1]

@@ -63,7 +63,7 @@ const batch_rows = 64
 const slab_width = 4096
 const slab_margin = 256
 
-// Returns them from the left.
+// Returns them from the left, and then from the top.
 pub fn find(page: Page) -> List<Stem> {
   slabs = parallel.filled_by(page.width.ceil_div(slab_width), slab => {
     (start, end) = (slab * slab_width, (slab + 1) * slab_width)
@@ -80,7 +80,7 @@ pub fn find(page: Page) -> List<Stem> {
   var all = List<Stem>()
   all.reserve(slabs.sum(found => found.size))
   for found in take slabs { all.append(found) }
-  parallel.sort_by_int(edit all, stem => stem.left)
+  parallel.sort_by_int(edit all, stem => (Int(stem.left) << 31) + stem.top)
   all
 }
 
