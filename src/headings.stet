@@ -77,6 +77,34 @@ fn sections_between(headings: [Extent], extents: [Extent]) -> List<Section> {
   from_middle(sections.size).map(at => sections[at])
 }
 
+// The phrases in the columns `left..right`, listed by each upright slab that they're in.
+type Slabs { left: Int, right: Int, width: Int, extents: List<List<Extent>> }
+
+fn Slabs.new(all: [Extent], width: Int) -> Slabs {
+  left = all.map(extent => extent.left).min() else panic("there's a phrase")
+  right = all.map(extent => extent.right).max() else panic("there's a phrase")
+  var extents = List.filled((right - left).ceil_div(width), List<Extent>())
+  for extent in all {
+    (first, end) = ((extent.left - left) / width, (extent.right - left).ceil_div(width))
+    for edit slab in extents[first..end] { slab.push(extent) }
+  }
+
+  Slabs { left, right, width, extents }
+}
+
+fn Slabs.meeting(self, left: Int, right: Int) -> List<Extent> {
+  var found = List<Extent>()
+  first = (left - @left) / @width
+  for slab in first..(right - @left).ceil_div(@width) {
+    for extent in @extents[slab] {
+      is_new = slab == first or extent.left >= @left + slab * @width
+      if is_new and extent.meets(left, right) { found.push(extent) }
+    }
+  }
+
+  found
+}
+
 // Cuts between a section of columns and its heading. Any dip in the count of phrases may be a
 // gutter with lines across it, and those with the fewest are tried first.
 fn cut_at_heading(extents: [Extent], askew: Slant) -> Cut? {
@@ -88,15 +116,13 @@ fn cut_at_heading(extents: [Extent], askew: Slant) -> Cut? {
     floors.push(try close.min_by(dip => dip.count))
   }
 
-  by_left = extents.sorted_by(extent => extent.left)
-  widest = try extents.map(extent => extent.width()).max()
+  slabs = Slabs(extents, 16 * narrowest)
   for at in from_middle(floors.size).sorted_by(at => floors[at].count) {
     // Only the phrases near it matter, though a heading can make a second dip in the same gutter.
-    left = floors.get(at - 2)?.left else Int.min_value()
-    right = floors.get(at + 2)?.right else Int.max_value()
-    start = by_left.partition_point(extent => extent.left + widest <= left)
-    end = by_left.partition_point(extent => extent.left < right)
-    near = by_left[start..end].filter(extent => extent.meets(left, right))
+    near = slabs.meeting(
+      floors.get(at - 2)?.left else slabs.left,
+      floors.get(at + 2)?.right else slabs.right,
+    )
     (section, gutter) = headed_section(near, floors[at]) else continue
     return section.cut_off(gutter, extents, askew)
   }
