@@ -130,6 +130,13 @@ test "so does one with a wide space in the gutter" {
     == [[Line { left: 70, top: 20, right: 228, bottom: 32 }]] + boxes_of(two_columns(50))
 }
 
+test "and one whose spaces are all wide, even if one is at a column's edge" {
+  left = each(0..64)
+  words = [0, 1, 2, 3].map(number => Written { left: left + 64 * number, top: 20, words: [4] })
+  expect blocks_on(page_with([words] + two_columns(50)))
+    == [[Line { left, top: 20, right: left + 236, bottom: 32 }]] + boxes_of(two_columns(50))
+}
+
 test "but a line that pokes almost to its neighbor stays in its column" {
   expect_blocks([column(20, 20, [9, 12, 9]), column(each(176, 180), 20, [9, 9, 9])])
 }

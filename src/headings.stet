@@ -22,27 +22,36 @@ fn Gutter.headings(self, extents: [Extent]) -> List<Extent> {
 // Widens a phrase to take in those that are only a space away. `near` goes from the left.
 fn Gutter.whole_line(self, phrase: Extent, near: [Extent]) -> Extent {
   var line = phrase
+  space = phrase.widest_space(near)
   for next in near {
-    if @is_space(line, next) { line.right = max(line.right, next.right) }
+    if @is_space(line, next, space) { line.right = max(line.right, next.right) }
   }
 
   for previous in reverse near {
-    if @is_space(previous, line) { line.left = min(line.left, previous.left) }
+    if @is_space(previous, line, space) { line.left = min(line.left, previous.left) }
   }
 
   line
 }
 
+// Some hands leave wide spaces. One gap in the line doesn't show that, but two do.
+fn Extent.widest_space(self, near: [Extent]) -> Int {
+  line = near.filter(other => other.is_level_with(self))
+  gaps = List.filled_by(line.size - 1, at => line[at + 1].left - line[at].right)
+  second = gaps.filter(gap => gap < 2 * @height).sorted().reversed().get(1) else 0
+  max(second + @height / 4, phrases.widest_space(@height))
+}
+
 // A gap that's narrower than a gutter is a space, unless it's at a column's edge. There it's what a
 // poking line leaves of the gutter. The nearer it is to an ordinary space, the more exactly it has
 // to be at the edge.
-fn Gutter.is_space(self, before: Extent, after: Extent) -> Bool {
-  (gap, height) = (after.left - before.right, max(before.height, after.height))
+fn Gutter.is_space(self, before: Extent, after: Extent, ordinary: Int) -> Bool {
+  gap = after.left - before.right
   off_edge = min((before.right - @left).abs(), (after.left - @right).abs())
   before.is_level_with(after)
     and before.left < after.left
     and gap < 2 * min(before.height, after.height)
-    and off_edge > gap - phrases.widest_space(height)
+    and off_edge > gap - ordinary
 }
 
 // A short heading needn't reach both columns, if neither has a line beside it.
