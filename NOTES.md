@@ -1,7 +1,7 @@
 # Notes
 
 ## Open questions
-None.
+1. Should a short line that's centered in a gutter, such as a page number or a short title, be a heading? It reaches neither column. It's a block of its own if it's at least twice as wide as the letters are tall and has no line beside it. Otherwise it joins a column.
 
 ## Rules that must always hold
 1. Faint ink is kept exactly when it connects to strong ink, by sides or corners, however many strips it crosses.
@@ -14,7 +14,7 @@ None.
 8. Looking for a backdrop never changes the saved page, or the lines of a scan that has none. Writing that runs off a tightly cropped scan is still writing.
 9. With `--leaf`, the lines are exactly those of a scan that's cut to that rectangle. Nothing outside it changes a line, and giving it never changes the saved page.
 10. A line that's struck through once is one line, and two lines with a rule between them are two. Looking for struck lines changes no box on a page that has none. README.md has the rule that tells them apart, and its limit.
-11. With `--columns`, each part of the leaf is read in exactly one block, so dividing it never drops a line between blocks or prints one twice. A page with no gutter has the same boxes as without the option.
+11. With `--columns`, each part of the leaf is read in exactly one block, so dividing it never drops a line between blocks or prints one twice. Only the rules, folds and specks in a gutter are left out. A page with no gutter has the same boxes as without the option.
 12. `ltr` and `rtl` give the same boxes, grouped in the same way. Only the order of the blocks, and so their numbers, can differ.
 13. `--columns` never changes the saved page.
 

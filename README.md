@@ -6,7 +6,7 @@
     python3 test/manuscript.py tmp/scan.pgm    # draws a stained page to try
     tmp/ink tmp/scan.pgm tmp/page.pbm
 
-The scan is a binary PGM or PPM file of up to 16 bits a sample, or `-` for standard input. The page is a PBM file of the same size. Each line's box is printed in pixels from the top left, with tabs between the columns:
+The scan is a binary PGM or PPM file of up to 16 bits a sample, or `-` for standard input. The page is a PBM file of the same size. Each line's box is printed in pixels from the top left, with tabs between the fields:
 
     left	top	width	height
     88	41	1015	84
@@ -19,6 +19,7 @@ The scan is a binary PGM or PPM file of up to 16 bits a sample, or `-` for stand
 | `--strong N` | 30 | Strong ink is N percent darker than the local paper. Lower it for a faded page. |
 | `--faint N` | 10 | Faint ink is N percent darker. Raise it if a stain's edge clings to the letters. |
 | `--leaf LEFT,TOP,WIDTH,HEIGHT` | the whole scan | Find the lines within this rectangle of pixels alone. Use it for a ruler, a color chart, a gray backdrop or an ornamental border. |
+| `--columns ltr`, `--columns rtl` | off | Read columns and two-page spreads in order, from the left or from the right. |
 | `-j`, `--threads N` | every core | The most threads to use. |
 
 It exits with 1 for a damaged scan, 2 for a wrong command line or a file that can't be read or that changes meanwhile, and 3 if output was lost.
@@ -32,8 +33,42 @@ Those are read as part of the leaf, and can spoil every box. The remedy is to sa
 
 The lines are then exactly those of a scan that's cut to that rectangle, so a dark backdrop inside it is found as usual. Their boxes are still counted from the whole scan's top left. The saved page is the same as without the option, and damage anywhere in the scan is still refused. It's a wrong command line unless the rectangle is at least 1 by 1 and wholly inside the scan.
 
+## Columns and spreads
+With `--columns`, the page is divided into blocks, and each has its own lines, tilt and usual letter height. Take a page that's laid out like this:
+
+          BEGINNING ONE
+    Here runs    and after
+    all of the   it goes on
+    first one    more
+
+    tmp/ink tmp/scan.pgm tmp/page.pbm --columns ltr
+
+    left	top	width	height	block
+    86	12	148	12	1
+    14	40	100	12	2
+    14	66	108	12	2
+    14	92	100	12	2
+    172	40	100	12	3
+    172	66	108	12	3
+    172	92	44	12	3
+
+With `rtl`, the right column is block 2 and the left is block 3. Blocks are numbered as they're printed. A page with no gutter has the same boxes as without the option, all in block 1. The saved page never changes.
+
+**The rule.** A gutter is a gap that's at least twice as wide as the small letters are tall, with at least three lines on each side. It may lean by up to about five degrees.
+- A gutter that runs the whole height of the writing divides it first. Otherwise it's divided above and below the lines that cross one, starting with the gutter that has the fewest. Each part is then divided in the same way.
+- Up to a third of a column's lines can poke into a gutter, and they stay in their column. A line crosses it if it reaches from one column into the other, with only spaces on the way. So does a short line that's centered in the gutter, with no line beside it.
+- Rules, folds, ruling and specks inside a gutter are left out of the boxes, unless they're right beside the letters.
+
+**Its limit.** The rule goes by the gaps alone, and not by what the writing means.
+- A table of three rows or more is read column by column, if its gaps are wide enough. So are verse numbers or notes in a margin. A note of one or two lines is no column, so it joins the block beside it, and shares a box with any line that it's level with.
+- A line that pokes to within a word's space of the line beside it counts as crossing. A heading is cut in two if it has a gap as wide as a gutter there, or an unusually wide space right at a column's edge. A full stop doesn't fill a gap, and a fold that hides a whole letter makes one.
+- Blocks are divided right across or right down. So if one heading is over the first two columns, and another is over the last two, one of them is read with the line beside it.
+- A picture isn't a heading, and doesn't part the columns above it from those below. A column has to have letters that mostly stand in line, so a patch of grain seldom passes for one, and a very uneven hand can be missed. So can a column of short words that's under half the page's usual height.
+- A fold outside any gutter, as beside a blank page, is read as it is without the option. Use `--leaf` for that.
+- Of 894 drawn pages of real type, with headings, rules, folds and a tilt, 39 had a block or a line too many or too few. Most that were looked at had a heading cut after a punctuation mark. In typewriter type, whose spaces are wide, 41 of 106 did. Of pages with one column, none of 894 was divided, but 4 of 106 typewritten ones were, and 7 of 300 with a patch of grain.
+
 ## Where the lines go wrong
-Lines are found from how many strokes each row crosses, across the whole page. That can go wrong without a warning, though it never changes the saved page.
+Lines are found from how many strokes each row crosses, across the whole page or block. That can go wrong without a warning, though it never changes the saved page.
 - **Missing.** A line of one short word can be lost if it's tight against its neighbor, or on ruling that's tilted. So can one letter by itself, or a numeral of thin stems such as II. A strip of ornament can pass for large lettering, and hide a few small lines. Lines whose letters interlock can share a box, as can those beside a picture that isn't tilted as they are.
 - **Too many.** A picture, a patch of grain or a clump of specks can get a box. An ornamental border gets many, unless `--leaf` leaves it out.
 - **Too large.** A box takes in the specks, ruling, border or large initial that are beside its letters.
@@ -67,6 +102,7 @@ Each core takes a stretch of the scan's strips, and reads, marks and traces one 
 3. `strokes` floods the ink in each strip, joins the pieces across the seams, and keeps those that have a strong pixel. Nothing is dropped for its size.
 4. If `backdrop` finds one, `leaf` gives the leaf a page of its own, to get the lines. Only its `rim` has to be marked again. With `--leaf`, the steps so far are done again on the rectangle alone. That's the last of the reading.
 5. `tilt` and `lines` level the writing, and cut it at the gaps between lines, other than those that `strikes` finds to be struck letters. That's done while the page is being saved.
+6. With `--columns`, that's done for each of the `blocks`. `stems` finds the upright strokes at any size, and `phrases` chains them along the lines. `gutters` looks for valleys between the phrases, `regions` cuts the page along seams that go around them, and `wiping` clears the gutters.
 
 ## Speed and memory
 These are for drawn manuscripts of 30,000 by 33,000 pixels, in files that the system has cached, on four cores with AVX-512. They include syncing the page to the disk.
@@ -79,6 +115,7 @@ These are for drawn manuscripts of 30,000 by 33,000 pixels, in files that the sy
 
 - Time and memory both grow with the amount of ink and grain.
 - With `--leaf`, the rectangle is read and cleaned a second time. If it's most of a gray scan, that adds about 0.3 seconds and up to 90 MB.
+- `--columns` adds about 0.5 seconds and 60 MB for 23 columns. For 200 columns of small letters, or 75,000 blocks, it adds up to 2 seconds and 350 MB. A billion pixels of pure grain take 16 seconds and 1.5 GB with it.
 - A window of 401 takes about as long, and 40 MB more. With only AVX2, it all takes about a fifth longer.
 - A file's pixels are never all in memory, unless the scan is under 256 pixels wide. A pipe's are, at a byte each, so the gray scans then take 1.1 to 1.3 seconds and 1.1 GB.
 - The slowest scan of an ordinary shape is nearly all backdrop, with light specks everywhere. It takes about 5 seconds for each billion pixels. A very long, narrow scan on a backdrop is slower still, at 6 seconds for each million rows.
@@ -129,5 +166,15 @@ Each piece of arithmetic is proved by itself, against Sauvola's rule in whole nu
 - That nothing outside `--leaf` changes a line, and that the option never changes the saved page. Random scenes are laid in random surrounds, in every format, and compared with the cut scan's lines and the whole scan's page. Reading the option's value is only tested too.
 - How clean the page is, and where its lines are. Known lines are drawn with random pictures, ruling and specks, and each has to be found.
 - That a struck line is one line, and a rule joins no two. Known lines are drawn with random strikes, which mustn't change a box. Ruled pages are compared with a plain version that doesn't look for strikes.
+
+### Columns
+**Proved.**
+- However the gutters fall, dividing the page puts each of its pixels in exactly one block.
+- Putting the blocks in order, for either direction, changes none and loses or repeats none. They're found before the direction is looked at.
+
+**Only tested.**
+- Copying each block's pixels out, and that no line is lost by it. Random seams have to give back each pixel once. That a seam cuts no line, and that clearing a gutter wipes none, is tested on known lines.
+- Where the gutters are, the order of the blocks, and their numbers. Known columns, headings and spreads are drawn with random sizes, tilts, ruling, folds and specks, and each line has to be found in its block.
+- That the option never changes the saved page, that `--leaf` gives the cut scan's blocks, and that the count of threads doesn't matter. test/columns.py reads stained spreads, and a billion pixels in 24 columns.
 
 All of it was tried on drawn manuscripts, and not on real scans or photographs. The indexes, sums and sizes that the compiler can't prove right are checked at run time.

@@ -935,3 +935,25 @@ test "in any surround, each direction gives the cut scan's blocks, and the same 
     expect ltr.page == plain.page and rtl.page == plain.page
   })
 }
+
+test "README.md's page of two columns with a heading" with scenarios {
+  written = [
+    column(86, 12, [[9, 3]]),
+    column(14, 40, [[4, 4], [3, 2, 3], [5, 3]]),
+    column(172, 40, [[3, 5], [2, 4, 2], [4]]),
+  ]
+
+  expect_rows(
+    scan_of(bitmap_with(300, 120, written.flat_map(block => block))),
+    "--columns ltr",
+    """
+      86 12 148 12 1
+      14 40 100 12 2
+      14 66 108 12 2
+      14 92 100 12 2
+      172 40 100 12 3
+      172 66 108 12 3
+      172 92 44 12 3
+      """,
+  )
+}
