@@ -4,7 +4,6 @@
 // between two lines is a valley in the count of strokes.
 part headings
 
-import arrays
 import ./bounds { Bounds }
 import ./phrases { Phrase }
 import ./slant { Slant }
@@ -34,7 +33,9 @@ fn Extent.new(phrase: Phrase, askew: Slant) -> Extent {
     sum += upper + piece.height / 2
   }
 
-  [left, right] = arrays.map(phrase.ends(), ((x, y)) => x - slant.drift(askew.lean, y))
+  [start, end] = phrase.ends()
+  (left, right) =
+    (start.0 - slant.drift(askew.lean, start.1), end.0 - slant.drift(askew.lean, end.1))
   Extent {
     left,
     right,

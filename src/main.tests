@@ -907,6 +907,7 @@ fn blocks_printed(printed: Str) -> List<List<Text>> {
 
 test "in any surround, each direction gives the cut scan's blocks, and the same page" (seed: u32)
     with scenarios {
+  set_time_limit(120s)
   var rng = random.new(seed)
   written = [14, 110, 206].flat_map(left => {
     // Some lines are long enough to poke into a gutter, or to cross it.

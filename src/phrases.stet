@@ -1,6 +1,5 @@
 // Gathers a page's stems into phrases, without knowing its lines or the size of its letters. That's
 // enough to tell where the writing is, and so where it isn't.
-import arrays
 import ./bounds { Bounds }
 import ./page { Page }
 import ./stems { Stem }
@@ -184,7 +183,8 @@ fn size_of(stem: Stem) -> Int { u64(stem.height()).bit_width() }
 
 // The bands that a stem is level with, when they're half as tall as the shortest of a size.
 fn bands_of(stem: Stem, size: Int) -> [Int; 3] {
-  arrays.map([1, 2, 3], quarters => (stem.top + quarters * stem.height() / 4) >> max(size - 2, 0))
+  (top, height, shift) = (Int(stem.top), stem.height(), max(size - 2, 0))
+  [(top + height / 4) >> shift, (top + height / 2) >> shift, (top + 3 * height / 4) >> shift]
 }
 
 // The median of all the stems that are in words, if there are any.
