@@ -1,7 +1,7 @@
 # Notes
 
 ## Open questions
-1. Should a short line that's centered in a gutter, such as a page number or a short title, be a heading? It reaches neither column. It's a block of its own if it's at least twice as wide as the letters are tall and has no line beside it. Otherwise it joins a column.
+1. With `--shrink`, should a square that's part ink and part paper always be black? The ticket leaves it open. It's black, since going by the majority would drop dots and break hairlines, against rules 1 and 2. The price is that the writing is bolder, and that specks grow.
 
 ## Rules that must always hold
 1. Faint ink is kept exactly when it connects to strong ink, by sides or corners, however many strips it crosses.
@@ -17,6 +17,9 @@
 11. With `--columns`, each part of the leaf is read in exactly one block, so dividing it never drops a line between blocks or prints one twice. Only the rules, folds and specks in a gutter are left out. A page with no gutter has the same boxes as without the option.
 12. `ltr` and `rtl` give the same boxes, grouped in the same way. Only the order of the blocks, and so their numbers, can differ.
 13. `--columns` never changes the saved page.
+14. With `--shrink`, a square that's all paper is white, and one with any ink is black. So rules 1 and 2 hold on the small page too.
+15. Shrinking changes only the boxes' units. The same lines are printed, in the same order and blocks. Each box is the smallest that covers its full-size one, so none is empty or reaches outside the saved page.
+16. Without `--shrink`, or with `--shrink 1`, the page and the boxes are at full size, pixel for pixel.
 
 ## Other rules
 - A window stops at the page's edge, and uses only the pixels that are there.
@@ -37,3 +40,4 @@
 - On a leaf that lies askew, a line's box can overlap the backdrop, since boxes are upright.
 - If the letters on a gutter's two sides differ in height, its width is judged by the smaller.
 - The lines on a gutter's two sides needn't be beside each other. One column can end above where the other begins.
+- A short line that's centered in a gutter, such as a page number, is a block of its own if it's at least twice as wide as the letters are tall and has no line beside it. Otherwise it joins a column.
