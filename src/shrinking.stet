@@ -1,0 +1,55 @@
+// Makes a smaller page for reading, on which each pixel stands for a square of the full one.
+//
+// A square is black if it has any ink. Going by the majority would drop dots and break hairlines.
+import parallel
+import ./bitmap { Bitmap }
+import ./page { Page, Strip }
+
+// The side of a square, in the full page's pixels.
+pub type Factor = Int where 1 <= it <= 64
+
+pub fn shrink_page(full: Page, factor: Factor) -> Page {
+  (height, strip_rows) = (full.height.ceil_div(factor), full.strip_rows.ceil_div(factor))
+  strips = parallel.filled_by(height.ceil_div(strip_rows), index => {
+    top = index * strip_rows * factor
+    var part = Bitmap.blank(full.width, min(strip_rows * factor, full.height - top))
+    full.copy_to(0, top, edit part)
+    Strip(shrink_bitmap(part, factor))
+  })
+
+  Page { width: full.width.ceil_div(factor), height, strip_rows, strips }
+}
+
+simd fn shrink_bitmap(full: Bitmap, factor: Factor) -> Bitmap {
+  var small = Bitmap.blank(full.width.ceil_div(factor), full.height.ceil_div(factor))
+  stride = small.words_per_row()
+  for y in 0..small.height {
+    inked = inked_columns(full, y * factor, min((y + 1) * factor, full.height))
+    mark_squares(inked, factor, edit small.words.chunk(y, stride))
+  }
+
+  small
+}
+
+// Has a bit for each column with any ink in the rows `top..bottom`.
+inline fn inked_columns(full: Bitmap, top: Size, bottom: Size) -> List<u64> {
+  var inked = List<u64>.filled(full.words_per_row(), 0)
+  for y in top..bottom {
+    row = full.row(y)[..inked.size]
+    for at in 0..row.size { inked[at] |= row[at] }
+  }
+
+  inked
+}
+
+// Sets the bit of each square that has an inked column.
+inline fn mark_squares(inked: [u64], factor: Factor, edit squares: [u64]) {
+  for at, word in inked {
+    var left = word
+    while left != 0 {
+      x = (64 * at + left.trailing_zeros()) / factor
+      squares[x / 64] |= u64(1) << (x % 64)
+      left &= left - 1
+    }
+  }
+}
