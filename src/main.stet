@@ -14,6 +14,7 @@ import ./netpbm
 import ./page { Page }
 import ./sauvola { Percent, Thresholds, Window }
 import ./saving
+import ./shrinking { Factor, shrink_blocks, shrink_lines, shrink_page }
 import ./source { Source }
 import ./strokes
 
@@ -29,6 +30,7 @@ data Options {
   faint: Percent = 10,    // faint ink is N percent darker than the local paper
   leaf: Bounds?,          // find the lines within this rectangle of pixels alone
   columns: Direction?,    // read columns and spreads in order, from the left or from the right
+  shrink: Factor = 1,     // save the page N times smaller each way, and print its boxes
   threads: ThreadCount?,  // use at most N threads, and not every core
 } where faint <= strong, "--faint is above --strong"
 
@@ -88,15 +90,24 @@ fn save(page: Page, options: Options) {
 // The lines are found while the disk is busy with the page.
 fn save_page_and_find_lines(options: Options) -> Text {
   pages = read_scan(options)
-  tasks.all(() => pages.report(options.columns), () => save(pages.whole, options)).0
+  tasks.all(
+    () => pages.report(options.columns, options.shrink),
+    () => {
+      if options.shrink == 1 { return save(pages.whole, options) }
+      save(shrink_page(pages.whole, options.shrink), options)
+    },
+  ).0
 }
 
-fn Pages.report(self, columns: Direction?) -> Text {
-  direction = columns
-    else return describe(if @leaf is some(found) { found.lines() } else { lines.find(@whole) })
+// The lines are found at full size, so shrinking changes only their units.
+fn Pages.report(self, columns: Direction?, shrink: Factor) -> Text {
+  direction = columns else {
+    full = if @leaf is some(found) { found.lines() } else { lines.find(@whole) }
+    return describe(shrink_lines(full, shrink))
+  }
 
   unordered = if @leaf is some(found) { found.blocks() } else { blocks.find(@whole) }
-  describe_blocks(blocks.in_order(unordered, direction))
+  describe_blocks(shrink_blocks(blocks.in_order(unordered, direction), shrink))
 }
 
 const field_names = "left\ttop\twidth\theight"

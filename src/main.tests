@@ -219,10 +219,11 @@ test "a page that can't be saved is reported" with scenarios {
 
 test "whatever fails, the page is the old one or the new one" with scenarios {
   scan = each(scan_file(), wide_scan("P5", 255, 1))
+  options = each("", " --shrink 3")
   with_scan(() => {
     write_file("scan", scan)
     write_file("page", old_page)
-    check_all_or_nothing("scan page")
+    check_all_or_nothing("scan page{options}")
   })
 }
 
@@ -957,4 +958,106 @@ test "README.md's page of two columns with a heading" with scenarios {
       172 92 44 12 3
       """,
   )
+}
+
+fn three_written_lines(width: Int, height: Int, left: Int, top: Int, pitch: Int) -> Text {
+  scan_of(bitmap_with(width, height, column(left, top, [[4, 4], [3, 2, 3], [5, 3]], pitch)))
+}
+
+// Checks what's printed, which is given with spaces for tabs, and the saved page's size.
+fn expect_shrunk(scan: Str, options: Str, size: Str, printed: Str) {
+  from = each("scan", "-")
+  with_scan(() => {
+    given = outcome_of(scan, () => run_command("{from} page {options}", input: scan))
+    expect given.ran == CommandResult { stdout: printed.replace(" ", "\t") + "\n" }
+    expect given.page is some(page) and page.starts_with("P4\n{size}\n")
+  })
+}
+
+test "--shrink 2 halves the page and the boxes" with scenarios {
+  expect_shrunk(
+    three_written_lines(160, 100, 14, 14, 26),
+    "--shrink 2",
+    "80 50",
+    """
+      left top width height
+      7 7 50 6
+      7 20 54 6
+      7 33 50 6
+      """,
+  )
+}
+
+test "--shrink 1 changes nothing" with scenarios {
+  scan = three_written_lines(160, 100, 14, 14, 26)
+  with_scan(() => {
+    given = outcome_of(scan, () => run_command("scan page --shrink 1"))
+    expect given.ran.stdout == "{heading}14\t14\t100\t12\n14\t40\t108\t12\n14\t66\t100\t12\n"
+    expect given == outcome_of(scan, () => run_command("scan page"))
+  })
+}
+
+test "a small page's size is rounded up, and its boxes outward" with scenarios {
+  expect_shrunk(
+    three_written_lines(161, 103, 15, 13, 27),
+    "--shrink 4",
+    "41 26",
+    """
+      left top width height
+      3 3 26 4
+      3 10 28 3
+      3 16 26 4
+      """,
+  )
+}
+
+test "--leaf is in the scan's pixels, and the squares start at the scan's corner" with scenarios {
+  written = [
+    column(10, 20, [[4], [4], [4], [4]]),
+    column(101, 14, [[4, 4], [3, 2, 3], [5, 3], [3]]),
+    column(257, 27, [[3, 5], [2, 4, 2], [4, 3]]),
+  ]
+
+  expect_shrunk(
+    scan_of(bitmap_with(400, 136, written.flat_map(block => block))),
+    "--shrink 3 --columns rtl --leaf 80,5,320,131",
+    "134 46",
+    """
+      left top width height block
+      85 9 34 4 1
+      85 17 37 5 1
+      85 26 30 5 1
+      33 4 34 5 2
+      33 13 37 5 2
+      33 22 34 4 2
+      33 30 12 5 2
+      """,
+  )
+}
+
+test "a blank scan that's smaller than a square gives one white pixel" with scenarios {
+  scan = scan_of(Bitmap.blank(30, 20))
+  with_scan(() => {
+    expect outcome_of(scan, () => run_command("scan page --shrink 64"))
+      == Outcome { ran: CommandResult { stdout: heading }, page: copy "P4\n1 1\n\0".bytes }
+  })
+}
+
+test "lines that shrink to the same pixel are each printed" with scenarios {
+  expect_shrunk(
+    scan_where(62, 44, (x, y) => three_lines(x, y)),
+    "--shrink 64",
+    "1 1",
+    "left top width height\n0 0 1 1\n0 0 1 1\n0 0 1 1",
+  )
+}
+
+test "any other --shrink is refused by name" with scenarios {
+  value = each(" 0", " 65", " -1", "=-4", " 2.5", " 2x", " 1/2", " 18446744073709551618", "=", "")
+  with_scan(() => {
+    write_file("scan", blank_scan())
+    ran = run_command("scan page --shrink{value}")
+    expect ran.exit_code == 2 and ran.stdout == "" and ran.stderr.contains("--shrink")
+    expect read_file_bytes("page") is none
+  })
 }

@@ -3,10 +3,25 @@
 // A square is black if it has any ink. Going by the majority would drop dots and break hairlines.
 import parallel
 import ./bitmap { Bitmap }
+import ./blocks { Block }
+import ./lines { Line }
 import ./page { Page, Strip }
 
 // The side of a square, in the full page's pixels.
 pub type Factor = Int where 1 <= it <= 64
+
+pub fn shrink_blocks(full: [Block], factor: Factor) -> List<Block> {
+  full.map(block => Block { ..block, lines: shrink_lines(block.lines, factor) })
+}
+
+pub fn shrink_lines(full: [Line], factor: Factor) -> List<Line> {
+  full.map(line => Line {
+    left: line.left.floor_div(factor),
+    top: line.top.floor_div(factor),
+    right: line.right.ceil_div(factor),
+    bottom: line.bottom.ceil_div(factor),
+  })
+}
 
 pub fn shrink_page(full: Page, factor: Factor) -> Page {
   (height, strip_rows) = (full.height.ceil_div(factor), full.strip_rows.ceil_div(factor))
