@@ -1061,3 +1061,61 @@ test "any other --shrink is refused by name" with scenarios {
     expect read_file_bytes("page") is none
   })
 }
+
+// Reads a page that the command saved.
+fn pixels_in(file: List<u8>?) -> Bitmap {
+  (size, some(rows)) = (file else panic("a page"))[3..].cut('\n') else panic("a header")
+  [width, height] = size.split(' ').filter_map(part => part.to_int()) else panic("a size")
+  expect rows.size == height * width.ceil_div(8)
+  bitmap_where(
+    width,
+    height,
+    (x, y) => (rows[y * width.ceil_div(8) + x / 8] >> (7 - x % 8)) & 1 == 1,
+  )
+}
+
+fn numbers_printed(printed: Str) -> List<List<Int>> {
+  printed.lines()[1..].map(row => row.split('\t').filter_map(part => part.to_int()))
+}
+
+test "with any other options, --shrink only maps each pixel and box to its squares" (seed: u32)
+    with scenarios {
+  set_time_limit(120s)
+  var rng = random.new(seed)
+  scan = drawings.any_scene(edit rng)
+  factor = 1 + rng.below([8, 64][rng.below(2)])
+  (left, top) = (rng.below(scan.width / 2 + 1), rng.below(scan.height / 2 + 1))
+  leaf = ["", " --leaf {left},{top},{scan.width - left},{scan.height - top}"][rng.below(2)]
+  columns = ["", " --columns ltr", " --columns rtl"][rng.below(3)]
+  command = "scan page --window {[15, 101][rng.below(2)]}{leaf}{columns}"
+  with_scan(() => {
+    full = outcome_of(file_of(scan, 1), () => run_command(command))
+    small = outcome_of(file_of(scan, 1), () => run_command("{command} --shrink {factor}"))
+    expect full.ran.exit_code == 0 and small.ran.exit_code == 0
+
+    ink = pixels_in(full.page)
+    var page = Bitmap.blank((scan.width - 1) / factor + 1, (scan.height - 1) / factor + 1)
+    for y in 0..scan.height {
+      for x in 0..scan.width {
+        if is_set(ink, x, y) { page.fill(y / factor, x / factor, x / factor + 1, true) }
+      }
+    }
+
+    expect pixels_in(small.page) == page
+
+    // A box goes from its first pixel's square to its last pixel's, and keeps its block.
+    boxes = numbers_printed(small.ran.stdout)
+    expect boxes == numbers_printed(full.ran.stdout).map(row => {
+      (x, y) = (row[0] / factor, row[1] / factor)
+      (last_x, last_y) = ((row[0] + row[2] - 1) / factor, (row[1] + row[3] - 1) / factor)
+      var box: List<Int> = [x, y, last_x - x + 1, last_y - y + 1]
+      box.extend(row[4..])
+      box
+    })
+
+    for box in boxes {
+      expect 0 <= box[0] < box[0] + box[2] <= page.width
+      expect 0 <= box[1] < box[1] + box[3] <= page.height
+    }
+  })
+}
