@@ -1,32 +1,18 @@
 // Makes a smaller page for reading, on which each pixel stands for a square of the full one.
 //
 // A square is black if it has any ink. Going by the majority would drop dots and break hairlines.
+part proofs/shrinking
+
 import parallel
 import ./bitmap { Bitmap }
+import ./bits
 import ./blocks { Block }
 import ./lines { Line }
 import ./page { Page, Strip }
+import ./picture { Point }
 
 // The side of a square, in the full page's pixels.
 pub type Factor = Int where 1 <= it <= 64
-
-// True if the squares `start..end` cover the pixels `from..to`, and no fewer would.
-spec fn just_cover(start: Int, end: Int, from: Int, to: Int, factor: Int) -> Bool {
-  start * factor <= from < (start + 1) * factor and (end - 1) * factor < to <= end * factor
-}
-
-// True if they're the same lines in the same order, each in the smallest box that covers it.
-spec fn are_shrunk(small: [Line], full: [Line], factor: Int) -> Bool {
-  small.size == full.size and every i, line in full {
-    just_cover(small[i].left, small[i].right, line.left, line.right, factor)
-      and just_cover(small[i].top, small[i].bottom, line.top, line.bottom, factor)
-  }
-}
-
-// True if the box isn't empty, and is inside a page of this size.
-spec fn is_on_page(line: Line, width: Int, height: Int) -> Bool {
-  0 <= line.left < line.right <= width and 0 <= line.top < line.bottom <= height
-}
 
 // A box that was on the full page is on the small one, whose size is as `shrink_page` claims.
 pub proof fn boxes_stay_on_page(full: [Line], factor: Factor, width: Size, height: Size) {
@@ -44,6 +30,7 @@ pub fn shrink_blocks(full: [Block], factor: Factor) -> List<Block> {
 }
 
 pub fn shrink_lines(full: [Line], factor: Factor) -> List<Line> {
+  // They're the same lines in the same order, each in the smallest box that covers it.
   claim are_shrunk(result, full, factor)
 
   full.map(line => Line {
@@ -70,35 +57,110 @@ pub fn shrink_page(full: Page, factor: Factor) -> Page {
 }
 
 simd fn shrink_bitmap(full: Bitmap, factor: Factor) -> Bitmap {
+  // No ink is lost, and no square of paper turns black.
+  claim every p: Point { result.picture().has(p) == square_has_ink(full, p, factor) }
+
   var small = Bitmap.blank(full.width.ceil_div(factor), full.height.ceil_div(factor))
-  stride = small.words_per_row()
   for y in 0..small.height {
-    inked = inked_columns(full, y * factor, min((y + 1) * factor, full.height))
-    mark_squares(inked, factor, edit small.words.chunk(y, stride))
+    invariant small.width == full.width.ceil_div(factor)
+      and small.height == full.height.ceil_div(factor)
+    invariant every p: Point {
+      small.picture().has(p) == (p.y < y and square_has_ink(full, p, factor))
+    }
+
+    set_row(edit small, y, shrink_row(full, y, factor))
   }
 
   small
 }
 
+inline fn set_row(edit bitmap: Bitmap, y: Size, row: [u64]) {
+  require y < bitmap.height, row.size == bitmap.words_per_row()
+  claim bitmap.width == old bitmap.width and bitmap.height == old bitmap.height
+  claim every p: Point {
+    bitmap.picture().has(p)
+      == if p.y == y { has_pixel(row, p.x) } else { (old bitmap).picture().has(p) }
+  }
+
+  stride = bitmap.words_per_row()
+  bitmap.words.chunk(y, stride).copy_from(row)
+}
+
+inline fn shrink_row(full: Bitmap, y: Size, factor: Factor) -> List<u64> {
+  claim every x: Int {
+    has_pixel(result, x) == square_has_ink(full, Point { x, y }, factor)
+  }
+
+  inked_squares(inked_columns(full, y * factor, min((y + 1) * factor, full.height)), factor)
+}
+
 // Has a bit for each column with any ink in the rows `top..bottom`.
 inline fn inked_columns(full: Bitmap, top: Size, bottom: Size) -> List<u64> {
+  claim every x: Int { has_pixel(result, x) == has_ink(full, x, top, bottom) }
+
   var inked = List<u64>.filled(full.words_per_row(), 0)
   for y in top..bottom {
-    row = full.row(y)[..inked.size]
-    for at in 0..row.size { inked[at] |= row[at] }
+    invariant inked.size == full.words_per_row()
+    invariant every x: Int { has_pixel(inked, x) == has_ink(full, x, top, y) }
+
+    add_row(full.row(y), edit inked)
   }
 
   inked
 }
 
-// Sets the bit of each square that has an inked column.
-inline fn mark_squares(inked: [u64], factor: Factor, edit squares: [u64]) {
-  for at, word in inked {
-    var left = word
-    while left != 0 {
-      x = (64 * at + left.trailing_zeros()) / factor
-      squares[x / 64] |= u64(1) << (x % 64)
-      left &= left - 1
-    }
+inline fn add_row(row: [u64], edit inked: [u64]) {
+  require row.size == inked.size
+  claim every x: Int {
+    has_pixel(inked, x) == (has_pixel(old inked, x) or has_pixel(row, x))
   }
+
+  for at in 0..row.size { inked[at] |= row[at] }
+}
+
+// Has a bit for each square that has an inked column.
+inline fn inked_squares(inked: [u64], factor: Factor) -> List<u64> {
+  claim result.size == inked.size.ceil_div(factor)
+  claim every square: Int {
+    has_pixel(result, square) == is_marked(inked, 64 * inked.size, square, factor)
+  }
+
+  var squares = List<u64>.filled(inked.size.ceil_div(factor), 0)
+  for at, word in inked {
+    invariant squares.size == inked.size.ceil_div(factor)
+    invariant every square: Int {
+      has_pixel(squares, square) == is_marked(inked, 64 * at, square, factor)
+    }
+
+    var rest = word
+    spec var done = 0
+    while rest != 0 {
+      invariant squares.size == inked.size.ceil_div(factor) and 0 <= done <= 64
+      invariant every k in 0..64 { has_bit(rest, k) == (k >= done and has_bit(word, k)) }
+      invariant every square: Int {
+        has_pixel(squares, square) == is_marked(inked, 64 * at + done, square, factor)
+      }
+
+      proof bits.lowest_bit(rest)
+      x = 64 * at + rest.trailing_zeros()
+      prove has_pixel(inked, x)
+      prove every other in 64 * at + done..x { not has_pixel(inked, other) }
+      set_pixel(edit squares, x / factor)
+      spec done = rest.trailing_zeros() + 1
+      rest &= rest - 1
+    }
+
+    proof zero_has_no_bits()
+    prove every other in 64 * at + done..64 * at + 64 { not has_pixel(inked, other) }
+  }
+
+  squares
+}
+
+inline fn set_pixel(edit row: [u64], x: Size) {
+  claim every other: Int {
+    has_pixel(row, other) == (has_pixel(old row, other) or other == x)
+  }
+
+  row[x / 64] |= u64(1) << (x % 64)
 }
