@@ -62,8 +62,6 @@ simd fn shrink_bitmap(full: Bitmap, factor: Factor) -> Bitmap {
 
   var small = Bitmap.blank(full.width.ceil_div(factor), full.height.ceil_div(factor))
   for y in 0..small.height {
-    invariant small.width == full.width.ceil_div(factor)
-      and small.height == full.height.ceil_div(factor)
     invariant every p: Point {
       small.picture().has(p) == (p.y < y and square_has_ink(full, p, factor))
     }
@@ -100,7 +98,6 @@ inline fn inked_columns(full: Bitmap, top: Size, bottom: Size) -> List<u64> {
 
   var inked = List<u64>.filled(full.words_per_row(), 0)
   for y in top..bottom {
-    invariant inked.size == full.words_per_row()
     invariant every x: Int { has_pixel(inked, x) == has_ink(full, x, top, y) }
 
     add_row(full.row(y), edit inked)
@@ -127,7 +124,7 @@ inline fn inked_squares(inked: [u64], factor: Factor) -> List<u64> {
 
   var squares = List<u64>.filled(inked.size.ceil_div(factor), 0)
   for at, word in inked {
-    invariant squares.size == inked.size.ceil_div(factor)
+    // The squares are marked for every pixel before this word, and then for `done` of its own.
     invariant every square: Int {
       has_pixel(squares, square) == is_marked(inked, 64 * at, square, factor)
     }
@@ -144,14 +141,10 @@ inline fn inked_squares(inked: [u64], factor: Factor) -> List<u64> {
       proof bits.lowest_bit(rest)
       x = 64 * at + rest.trailing_zeros()
       prove has_pixel(inked, x)
-      prove every other in 64 * at + done..x { not has_pixel(inked, other) }
       set_pixel(edit squares, x / factor)
       spec done = rest.trailing_zeros() + 1
       rest &= rest - 1
     }
-
-    proof zero_has_no_bits()
-    prove every other in 64 * at + done..64 * at + 64 { not has_pixel(inked, other) }
   }
 
   squares
