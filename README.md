@@ -6,7 +6,7 @@
     python3 test/manuscript.py tmp/scan.pgm    # draws a stained page to try
     tmp/ink tmp/scan.pgm tmp/page.pbm
 
-The scan is a binary PGM or PPM file of up to 16 bits a sample, or `-` for standard input. The page is a PBM file of the same size. Each line's box is printed in pixels from the top left, with tabs between the fields:
+The scan is a binary PGM or PPM file of up to 16 bits a sample, or `-` for standard input. The page is a PBM file of the same size, unless `--shrink` makes it smaller. Each line's box is printed in the page's pixels from the top left, with tabs between the fields:
 
     left	top	width	height
     88	41	1015	84
@@ -20,11 +20,21 @@ The scan is a binary PGM or PPM file of up to 16 bits a sample, or `-` for stand
 | `--faint N` | 10 | Faint ink is N percent darker. Raise it if a stain's edge clings to the letters. |
 | `--leaf LEFT,TOP,WIDTH,HEIGHT` | the whole scan | Find the lines within this rectangle of pixels alone. Use it for a ruler, a color chart, a gray backdrop or an ornamental border. |
 | `--columns ltr`, `--columns rtl` | off | Read columns and two-page spreads in order, from the left or from the right. |
+| `--shrink N` | 1 | Save the page N times smaller each way, and print the boxes in its pixels. N is a whole number from 1 to 64. |
 | `-j`, `--threads N` | every core | The most threads to use. |
 
 It exits with 1 for a damaged scan, 2 for a wrong command line or a file that can't be read or that changes meanwhile, and 3 if output was lost.
 
 An existing file is replaced only if it's empty, or is an earlier page, which begins with `P4` and white space. Any other is left untouched: the command prints no lines, names the file, and exits with 2. The file is checked just before the page is written, so don't let another program write to that name meanwhile.
+
+## A smaller page for reading
+    tmp/ink tmp/scan.pgm tmp/page.pbm --shrink 4
+
+**How it's made.** The scan is cleaned at full size, as always. That page is then divided into N by N squares from its top left, and each becomes one pixel. A square is black if it has any ink at all, and white if it's all paper. So no dot is lost, and no hairline is broken. The width and height are rounded up, so the last squares may be partial.
+
+The lines are found at full size too, so the same ones are printed, in the same order and blocks. Each box is the smallest that covers its full-size box: with N of 4, `15 13 100 12` becomes `3 3 26 4`. `--window` and `--leaf` are still given in the scan's pixels.
+
+**Its limit.** The writing comes out bolder, since a stroke grows to fill the squares that it touches. A gap of under two squares can close, so keep N to about a sixth of the small letters' height, or less. A speck becomes a whole pixel, and dense grain, as on a backdrop, can turn solid black. Neighboring lines' boxes can overlap, or even be the same.
 
 ## A ruler, a gray backdrop or a border
 Those are read as part of the leaf, and can spoil every box. The remedy is to say where the leaf is, or for an ornamental border, the part that's inside it:
@@ -103,6 +113,7 @@ Each core takes a stretch of the scan's strips, and reads, marks and traces one 
 4. If `backdrop` finds one, `leaf` gives the leaf a page of its own, to get the lines. Only its `rim` has to be marked again. With `--leaf`, the steps so far are done again on the rectangle alone. That's the last of the reading.
 5. `tilt` and `lines` level the writing, and cut it at the gaps between lines, other than those that `strikes` finds to be struck letters. That's done while the page is being saved.
 6. With `--columns`, that's done for each of the `blocks`. `stems` finds the upright strokes at any size, and `phrases` chains them along the lines. `gutters` looks for valleys between the phrases, `regions` cuts the page along seams that go around them, and `wiping` clears the gutters.
+7. With `--shrink`, `shrinking` makes the small page from the full one on every core, and converts the boxes just before they're printed.
 
 ## Speed and memory
 These are for drawn manuscripts of 30,000 by 33,000 pixels, in files that the system has cached, on four cores with AVX-512. They include syncing the page to the disk.
@@ -116,6 +127,7 @@ These are for drawn manuscripts of 30,000 by 33,000 pixels, in files that the sy
 - Time and memory both grow with the amount of ink and grain.
 - With `--leaf`, the rectangle is read and cleaned a second time. If it's most of a gray scan, that adds about 0.3 seconds and up to 90 MB.
 - `--columns` adds about 0.5 seconds and 60 MB for 23 columns. For 200 columns of small letters, or 75,000 blocks, it adds up to 2 seconds and 350 MB. A billion pixels of pure grain take 16 seconds and 1.5 GB with it.
+- `--shrink` makes a manuscript a little quicker, since there's less to save, and takes about the same memory. A billion pixels of pure grain take up to 0.3 seconds longer with it.
 - A window of 401 takes about as long, and 40 MB more. With only AVX2, it all takes about a fifth longer.
 - A file's pixels are never all in memory, unless the scan is under 256 pixels wide. A pipe's are, at a byte each, so the gray scans then take 1.1 to 1.3 seconds and 1.1 GB.
 - The slowest scan of an ordinary shape is nearly all backdrop, with light specks everywhere. It takes about 5 seconds for each billion pixels. A very long, narrow scan on a backdrop is slower still, at 6 seconds for each million rows.
@@ -176,5 +188,15 @@ Each piece of arithmetic is proved by itself, against Sauvola's rule in whole nu
 - Copying each block's pixels out, and that no line is lost by it. Random seams have to give back each pixel once. That a seam cuts no line, and that clearing a gutter wipes none, is tested on known lines.
 - Where the gutters are, the order of the blocks, and their numbers. Known columns, headings and spreads are drawn with random sizes, tilts, ruling, folds and specks, and each line has to be found in its block.
 - That the option never changes the saved page, that `--leaf` gives the cut scan's blocks, and that the count of threads doesn't matter. test/columns.py reads stained spreads, and a billion pixels in 24 columns.
+
+### The smaller page
+**Proved.**
+- Given a strip of the full page's rows, a small pixel is black exactly when its square has ink. The small page's width and height are the full one's divided by N, rounded up.
+- Converting the boxes keeps every line, in its order and its block, and gives each the smallest box that covers it. If a box isn't empty and is inside the full page, the same is true on the small one.
+
+**Only tested.**
+- Copying the strips out of the full page, and putting the small ones together. Random pages are compared with a version that goes pixel by pixel.
+- That the full-size boxes are inside the page, that the command uses the same N for the page and the boxes, and that it refuses a wrong N. Random scenes, with and without `--leaf` and `--columns`, are compared with their full-size page and boxes.
+- That `--shrink 1` changes nothing, and that the count of threads doesn't matter. test/shrink.py checks every pixel and box for each N, and a billion pixels for three of them.
 
 All of it was tried on drawn manuscripts, and not on real scans or photographs. The indexes, sums and sizes that the compiler can't prove right are checked at run time.
