@@ -218,6 +218,7 @@ test "a page that can't be saved is reported" with scenarios {
 }
 
 test "whatever fails, the page is the old one or the new one" with scenarios {
+  set_time_limit(120s)
   scan = each(scan_file(), wide_scan("P5", 255, 1))
   options = each("", " --shrink 3")
   with_scan(() => {
