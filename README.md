@@ -133,65 +133,71 @@ These are for drawn manuscripts of 30,000 by 33,000 pixels, in files that the sy
 - The slowest scan of an ordinary shape is nearly all backdrop, with light specks everywhere. It takes about 5 seconds for each billion pixels. A very long, narrow scan on a backdrop is slower still, at 6 seconds for each million rows.
 
 ## What's proved, and what's tested
-The proofs are about the fast code itself, and most of their steps are in src/proofs. They say what a step gives if it finishes. That it finishes, without a failed check, is only tested.
+The proofs are about the fast code itself, and most of their steps are in src/proofs. Two gaps apply to all of them:
+- A proof says what one step gives if it finishes. That it finishes, without a failed check, is only tested.
+- Nothing proves that a line of text is found, or that a box holds one. That's only tested, and "Where the lines go wrong" lists known failures.
 
 ### Following strokes
-**Proved.** Given each strip's marks, the page has exactly the ink that connects to a strong pixel, by sides or corners and across any number of strips. So no strong mark is lost, no stroke is cut short, and no paper turns black. That covers the sweeps and floods within a strip, its runs and pieces, the seams, the erasing, and how a strip is stored.
+**Proved.** Each pixel is first marked as paper, faint ink or strong ink. Given those marks, the page has exactly the ink that connects to a strong pixel, by sides or corners and across any number of strips. So no strong mark is lost, no stroke is cut short, and nothing that's marked as paper turns black. That covers the work within each strip, and joining the strips.
 
 **Only tested.** Handing over the strips' marks in order, and turning the page into a PBM file. The whole step is also compared with a plain flood fill, on random pages and on every page of 3 by 3 pixels. A script follows one winding hairline through a billion pixels.
 
 ### The marks
-Each piece of arithmetic is proved by itself, against Sauvola's rule in whole numbers. No proof joins them from the scan to the marks.
+Pixels are marked by Sauvola's rule. Each piece of its arithmetic is proved by itself. That the marks as a whole are right is only tested.
 
 **Proved.**
-- Every way of turning a row of samples into grays, with vectors or without, gives the grays of one plain formula. The row is refused exactly when a sample is above white.
-- Moving a window down keeps its columns' totals exact. From those, its sum comes back exactly, and its squares to within a sixteenth for each pixel. Neither overflows.
-- Given those totals, single precision either marks a pixel as the rule does, or says that it's too close to call. The code for the close ones applies the rule exactly to the totals that it's given.
-- Given the totals and extremes of a square of cells inside a window and of one around it, the sieve's limits settle no pixel wrongly.
+- In every format, a row of samples is turned into grays by the same formula. The row is refused exactly when a sample is above the header's maximum.
+- Moving a window down keeps its columns' totals exact. From those, the sum of its grays is exact, and the sum of their squares is off by at most a sixteenth for each pixel. Neither overflows.
+- Given those totals, rounding changes no mark. The quick arithmetic either agrees with the rule, or says that the pixel is too close to call. The code for those pixels applies the rule exactly.
+- The sieve, a shortcut for pixels that are plainly paper or strong ink, settles none wrongly if it's given the right totals and the darkest and lightest grays nearby.
 
 **Only tested.** That each of those is given the right pixels, columns and cells, and that its answer goes to the right pixel. So it's only tested that nothing outside a window changes a mark. The marks and the sieve's tables are compared with sums taken pixel by pixel. That the sieve settles most pixels is only tested too.
 
 ### Threads
-**Proved.** In whatever order the workers ask, no strip is given out twice, and none drops out of those that are left to give.
+**Proved.** When the scan's strips are shared among the threads, none is given out twice, and none drops off the waiting list, in whatever order the threads ask.
 
 **Checked on every run.** That each strip came back exactly once.
 
-**Only tested.** That nothing a worker has left from earlier strips changes the next one, and that the output is the same with six thread counts from 1 to 16. The count changes which core gets a strip, and never the strips themselves.
+**Only tested.** That every thread count gives the same pixels and lines. Six counts from 1 to 16 are compared. It's also tested that nothing a thread has left from earlier strips changes the next one. The count changes which core gets a strip, and never the strips themselves.
 
 ### Reading and saving
-**Proved.** No page is saved until the step that reads the scan has succeeded, and the check that its file stayed the same has passed. No pixel is read outside that step, so it includes the second reading of a leaf. The step that replaces a file waits for a check of that file. Once the file is open, the check passes exactly when it's empty or begins with `P4` and white space.
+**Proved.**
+- No page is saved until all reading of the scan has ended without an error. That includes the second reading of a leaf.
+- The usual way of saving replaces a file only after a check of it has passed.
+- The test of a file's first bytes accepts exactly those files that are empty, or begin with `P4` and white space. So it accepts any binary PBM file, whoever made it.
 
 **Only tested.**
 - That damaged scans are refused, and that a file and a pipe give the same output in every format.
-- That the check notices a file that's rewritten or cut short at any moment. It goes by the file's size and time of change.
-- That the check opens the right file, that only a missing one skips it, and that a crash or a failed call leaves the old page or the new one.
+- That a scan is refused if it's rewritten or cut short while it's being read. That goes by the file's size and time of change.
+- That any other file is left untouched. The proofs don't show that the check applies that test to the right file. Nor do they cover a second way of saving, which has no check, and is meant for devices such as /dev/null.
+- That a crash or a failed call leaves the old page or the new one.
 
 ### The backdrop and the lines
 **Proved.**
-- Cutting a scan to the rectangle of `--leaf` fails exactly when that isn't wholly inside it, and the second reading only starts once the scan is cut.
-- The two checks that let a ray skip a tile never pass over a pixel that's one of eight light ones in a line, given the pixels of that tile and its neighbors.
-- Given where the backdrop is, a part of the leaf keeps the whole scan's marks only if none of its windows reaches the backdrop. A part is wiped only if it's all backdrop. The parts leave no gap, and one that's marked again has no mark on the backdrop.
+- Cutting a scan to the rectangle of `--leaf` fails exactly when that isn't wholly inside it. The second reading only starts once the scan is cut.
+- The search for the leaf's edge has two shortcuts for skipping dark ground. Given the right pixels, neither skips eight light ones in a line.
+- Given where the backdrop is, every part of the leaf is kept, wiped or marked again. It's kept only if none of its windows reaches the backdrop, and wiped only if it's all backdrop. If it's marked again, it has no mark on the backdrop.
 
 **Only tested.**
-- Fetching the tiles, following the rays, painting over the backdrop, and putting the leaf's marks together. The backdrop, leaf and lines are compared with the plain versions in src/plain, on random scans.
+- Finding where the backdrop is, painting over it, and putting the leaf's marks together. The backdrop, leaf and lines are compared with the plain versions in src/plain, on random scans.
 - That a backdrop changes no line, within the limits above. Drawn leaves on random backdrops are compared with the bare leaf if they're level, and with what was written if they're askew, ragged or blurred. test/cropped.py does that for leaves that are cropped through their writing. Dim and shadowed pages have to keep their lines.
 - That nothing outside `--leaf` changes a line, and that the option never changes the saved page. Random scenes are laid in random surrounds, in every format, and compared with the cut scan's lines and the whole scan's page. Reading the option's value is only tested too.
-- How clean the page is, and where its lines are. Known lines are drawn with random pictures, ruling and specks, and each has to be found.
+- How clean the page is, and where its lines are. Known lines are drawn with random ruling and specks, and with random pictures above them, and each has to be found.
 - That a struck line is one line, and a rule joins no two. Known lines are drawn with random strikes, which mustn't change a box. Ruled pages are compared with a plain version that doesn't look for strikes.
 
 ### Columns
 **Proved.**
-- However the gutters fall, dividing the page puts each of its pixels in exactly one block.
-- Putting the blocks in order, for either direction, changes none and loses or repeats none. They're found before the direction is looked at.
+- However the gutters fall, the areas that the page is divided into cover all of it, and don't overlap.
+- Putting the blocks in order, for either direction, changes none and loses or repeats none.
 
 **Only tested.**
-- Copying each block's pixels out, and that no line is lost by it. Random seams have to give back each pixel once. That a seam cuts no line, and that clearing a gutter wipes none, is tested on known lines.
-- Where the gutters are, the order of the blocks, and their numbers. Known columns, headings and spreads are drawn with random sizes, tilts, ruling, folds and specks, and each line has to be found in its block.
+- That no line is lost or cut in two. The proof doesn't show that, since the gutters are then wiped, and each area's lines are found by themselves. It's tested on known lines, and random divisions have to give back each pixel once. A page number that's centered on a gutter can still be lost.
+- Where the gutters are, the order of the blocks, their numbers, and that `ltr` and `rtl` print the same boxes. Known columns, headings and spreads are drawn with random sizes, tilts, ruling, folds and specks, and each line has to be found in its block.
 - That the option never changes the saved page, that `--leaf` gives the cut scan's blocks, and that the count of threads doesn't matter. test/columns.py reads stained spreads, and a billion pixels in 24 columns.
 
 ### The smaller page
 **Proved.**
-- Given a strip of the full page's rows, a small pixel is black exactly when its square has ink. The small page's width and height are the full one's divided by N, rounded up.
+- Within each strip of rows, a small pixel is black exactly when its square has ink. The small page's width and height are the full one's divided by N, rounded up.
 - Converting the boxes keeps every line, in its order and its block, and gives each the smallest box that covers it. If a box isn't empty and is inside the full page, the same is true on the small one.
 
 **Only tested.**
