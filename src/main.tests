@@ -1120,3 +1120,60 @@ test "with any other options, --shrink only maps each pixel and box to its squar
     }
   })
 }
+
+// These are set in DejaVu Sans Bold.
+const arabic: [u8] = embed "scans/arabic.pbm"
+const bold_english: [u8] = embed "scans/bold.pbm"
+const arabic_columns: [u8] = embed "scans/arabic_columns.pbm"
+
+fn scan_from(file: [u8]) -> Text {
+  ink = pixels_in(copy file)
+  scan_where(ink.width, ink.height, (x, y) => if is_set(ink, x, y) { 35 } else { 110 })
+}
+
+test "one column of Arabic is one block" with scenarios {
+  expect_rows(
+    scan_from(arabic),
+    "--columns rtl",
+    """
+      16 15 295 24 1
+      16 59 325 24 1
+      16 103 264 24 1
+      16 147 334 24 1
+      13 191 321 24 1
+      """,
+  )
+}
+
+test "so is one of bold English" with scenarios {
+  expect_rows(
+    scan_from(bold_english),
+    "--columns ltr",
+    """
+      15 14 285 19 1
+      16 52 243 15 1
+      15 90 283 15 1
+      16 128 294 15 1
+      15 166 298 19 1
+      """,
+  )
+}
+
+test "two columns of Arabic are two blocks" with scenarios {
+  expect_rows(
+    scan_from(arabic_columns),
+    "--columns rtl",
+    """
+      472 15 324 24 1
+      469 59 347 24 1
+      471 103 207 24 1
+      472 147 276 24 1
+      472 191 258 24 1
+      15 15 348 24 2
+      16 59 275 24 2
+      15 103 304 24 2
+      16 147 304 24 2
+      16 191 337 24 2
+      """,
+  )
+}
