@@ -409,3 +409,69 @@ test "a broken rule down a gutter is in no box" {
   expect blocks_with(written, (x, y) => x - spare is 135 | 136 and y % (dash + 3) < dash)
     == boxes_of(written)
 }
+
+// Draws a line that's at most `width` wide and 12 tall. It starts with square letters, but any
+// others may be solid blobs, or as low and flat as Arabic's. A word's letters may be joined.
+fn write_any_script(edit rng: random.Rng, edit bitmap: Bitmap, left: Int, top: Int, width: Int) {
+  var x = left
+  while x + 48 <= left + width {
+    (start, is_joined) = (x, rng.below(2) == 0)
+    for _ in 0..3 {
+      kind = if start == left { 0 } else { rng.below(4) }
+      (across, down) = [(8, 12), (12, 12), (11, 11), (13, 7)][kind]
+      drawings.paint(edit bitmap, Bounds.between(x, top + 12 - down, x + across, top + 12))
+      if kind == 0 {
+        drawings.paint(edit bitmap, Bounds.between(x + 2, top + 2, x + 6, top + 10), false)
+      }
+
+      x += across + 3
+    }
+
+    if is_joined {
+      drawings.paint(edit bitmap, Bounds.between(start, top + 10, x - 3, top + 12))
+    }
+
+    x += 3 + rng.below(6)
+  }
+}
+
+// Returns one or two columns, each by itself on a page of the same size.
+fn columns_in_any_script(edit rng: random.Rng) -> List<Bitmap> {
+  (count, width, rows) = (1 + rng.below(2), 200 + rng.below(200), 3 + rng.below(6))
+  pitch = width + 30 + rng.below(30)
+  List.filled_by(count, number => {
+    var bitmap = Bitmap.blank(40 + count * pitch, 40 + 30 * rows)
+    for row in 0..rows {
+      write_any_script(edit rng, edit bitmap, 20 + number * pitch, 20 + 30 * row, width)
+    }
+
+    bitmap
+  })
+}
+
+test "in any script or weight, each column has the boxes that it has alone" (seed: u32) {
+  var rng = random.new(seed)
+  columns = columns_in_any_script(edit rng)
+  page = bitmap_where(
+    columns[0].width,
+    columns[0].height,
+    (x, y) => columns.any(alone => is_set(alone, x, y)),
+  )
+  expect blocks_on(page) == columns.map(alone => lines.find(page_of(alone, 70)))
+}
+
+test "and each line is in a box of its own block, though it stands on ruling" (seed: u32) {
+  var rng = random.new(seed)
+  columns = columns_in_any_script(edit rng)
+  thickness = 1 + rng.below(2)
+  found = blocks_on(bitmap_where(columns[0].width, columns[0].height, (x, y) => {
+    (y >= 32 and (y - 32) % 30 < thickness) or columns.any(alone => is_set(alone, x, y))
+  }))
+
+  expect found.size == columns.size
+  for number, alone in columns {
+    written = lines.find(page_of(alone, 70))
+    expect found[number].size == written.size
+    for at, line in written { expect found[number][at].has(line) }
+  }
+}
