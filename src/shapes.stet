@@ -1,0 +1,142 @@
+// Finds the box around each connected shape on a page, such as a letter or a joined-up word.
+import parallel
+import ./bitmap { Bitmap }
+import ./bounds { Bounds }
+import ./lines { min_body_height }
+import ./page { Page }
+import ./runs { Run, runs_of }
+
+pub data Shape { left: u32, top: u32, right: u32, bottom: u32 }
+
+pub fn Shape.of(box: Bounds) -> Shape {
+  Shape {
+    left: u32(box.left),
+    top: u32(box.top),
+    right: u32(box.right()),
+    bottom: u32(box.bottom()),
+  }
+}
+
+pub fn Shape.width(self) -> Int { @right - @left }
+
+pub fn Shape.height(self) -> Int { @bottom - @top }
+
+pub fn Shape.bounds(self) -> Bounds { Bounds.between(@left, @top, @right, @bottom) }
+
+fn Shape.joined_with(self, other: Shape) -> Shape {
+  Shape {
+    left: min(@left, other.left),
+    top: min(@top, other.top),
+    right: max(@right, other.right),
+    bottom: max(@bottom, other.bottom),
+  }
+}
+
+// This many rows are unpacked at a time.
+const batch_rows = 64
+
+// A thread takes this many columns at a time. A shape is cut off at a margin beyond them.
+const slab_width = 4096
+const slab_margin = 512
+
+// It sees only the ink that's at least `thinnest` rows thick, and leaves out the smallest specks.
+pub fn find(page: Page, thinnest: Size) -> List<Shape> {
+  slabs = parallel.filled_by(page.width.ceil_div(slab_width), slab => {
+    (start, end) = (slab * slab_width, (slab + 1) * slab_width)
+    left = max(start - slab_margin, 0)
+    var found = find_between(page, left, min(end + slab_margin, page.width), thinnest)
+    for edit shape in found {
+      (shape.left, shape.right) = (shape.left + u32(left), shape.right + u32(left))
+    }
+
+    found.retain(shape => start <= (shape.left + shape.right) / 2 < end)
+    found
+  })
+
+  slabs.flat_map(found => found)
+}
+
+// The shapes' columns are counted from `left`.
+simd fn find_between(page: Page, left: Size, right: Size, thinnest: Size) -> List<Shape> {
+  var sweep = Sweep {}, batch = Bitmap.blank(right - left, batch_rows + thinnest - 1)
+  for top in 0..page.height by batch_rows {
+    page.copy_to(left, top, edit batch)
+    for y in 0..min(batch_rows, page.height - top) {
+      var row = copy batch.row(y)
+      for below in y + 1..y + thinnest {
+        for at, word in batch.row(below) { row[at] &= word }
+      }
+
+      sweep.add_row(runs_of(row), top + y, top + y + thinnest)
+    }
+
+    sweep.set_aside_ended()
+  }
+
+  sweep.runs.clear()
+  sweep.set_aside_ended()
+  sweep.ended
+}
+
+// `runs` are the last row's, each with its place in `open`. A shape that has run into another has
+// that one as its leader, and any other leads itself.
+type Sweep {
+  runs: List<(Run, u32)> = [],
+  open: List<Shape> = [],
+  leaders: List<u32> = [],
+  ended: List<Shape> = [],
+}
+
+// The runs are at least in the rows `top..bottom`.
+inline fn Sweep.add_row(edit self, runs: [Run], top: Size, bottom: Size) {
+  var first = 0
+  @runs = runs.map(run => {
+    var shape = Shape { left: run.start, top: u32(top), right: run.end, bottom: u32(bottom) }
+    var owner = u32(@open.size)
+    while first < @runs.size and @runs[first].0.end < run.start { first += 1 }
+    for (above, place) in @runs[first..] {
+      if above.start > run.end { break }
+      leader = leader_of(edit @leaders, place)
+      if owner == @open.size { owner = leader }
+      (@leaders[leader], shape) = (owner, shape.joined_with(@open[leader]))
+    }
+
+    if owner == @open.size {
+      @open.push(shape)
+      @leaders.push(owner)
+    } else {
+      @open[owner] = shape
+    }
+
+    (run, owner)
+  })
+}
+
+// Keeps open only the shapes that reach the last row, so that grain doesn't fill the memory.
+fn Sweep.set_aside_ended(edit self) {
+  var going_on = List<Shape>(), places = List<u32?>.filled(@open.size, none)
+  for edit run in @runs {
+    leader = leader_of(edit @leaders, run.1)
+    run.1 = places[leader] else u32(going_on.size)
+    if run.1 == going_on.size { going_on.push(@open[leader]) }
+    places[leader] = run.1
+  }
+
+  for at, shape in @open {
+    has_ended = @leaders[at] == at and places[at] is none
+    if has_ended and max(shape.width(), shape.height()) >= min_body_height { @ended.push(shape) }
+  }
+
+  @leaders = List.filled_by(going_on.size, at => u32(at))
+  @open = going_on
+}
+
+inline fn leader_of(edit leaders: [u32], start: u32) -> u32 {
+  var at = start
+  while leaders[at] != at {
+    leaders[at] = leaders[leaders[at]]
+    at = leaders[at]
+  }
+
+  at
+}
