@@ -1,7 +1,7 @@
 # Notes
 
 ## Open questions
-1. With `--shrink`, should a square that's part ink and part paper always be black? The ticket leaves it open. It's black, since going by the majority would drop dots and break hairlines, against rules 1 and 2. The price is that the writing is bolder, and that specks grow.
+None.
 
 ## Rules that must always hold
 1. Faint ink is kept exactly when it connects to strong ink, by sides or corners, however many strips it crosses.
@@ -14,7 +14,7 @@
 8. Looking for a backdrop never changes the saved page, or the lines of a scan that has none. Writing that runs off a tightly cropped scan is still writing.
 9. With `--leaf`, the lines are exactly those of a scan that's cut to that rectangle. Nothing outside it changes a line, and giving it never changes the saved page.
 10. A line that's struck through once is one line, and two lines with a rule between them are two. Looking for struck lines changes no box on a page that has none. README.md has the rule that tells them apart, and its limit.
-11. With `--columns`, each part of the leaf is read in exactly one block, so dividing it never drops a line between blocks or prints one twice. Only the rules, folds and specks in a gutter are left out. A page with no gutter has the same boxes as without the option.
+11. With `--columns`, each part of the leaf is read in exactly one block, so dividing it never drops a line between blocks or prints one twice. Only the rules, folds and specks in a gutter are left out, and never writing. A page with no gutter has the same boxes as without the option, in any script or weight.
 12. `ltr` and `rtl` give the same boxes, grouped in the same way. Only the order of the blocks, and so their numbers, can differ.
 13. `--columns` never changes the saved page.
 14. With `--shrink`, a square that's all paper is white, and one with any ink is black. So rules 1 and 2 hold on the small page too.

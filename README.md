@@ -65,6 +65,7 @@ With `--columns`, the page is divided into blocks, and each has its own lines, t
 With `rtl`, the right column is block 2 and the left is block 3. Blocks are numbered as they're printed. A page with no gutter has the same boxes as without the option, all in block 1. The saved page never changes.
 
 **The rule.** A gutter is a gap that's at least twice as wide as the small letters are tall, with at least three lines on each side. It may lean by up to about five degrees.
+- Any shape of a letter's size fills a gap, whatever its script or weight, and even if it stands on ruling. In Arabic, the letters' height is usually that of the tall ones, so a gutter has to be about one and a half times the type's size.
 - A gutter that runs the whole height of the writing divides it first. Otherwise it's divided above and below the lines that cross one, starting with the gutter that has the fewest. Each part is then divided in the same way.
 - Up to a third of a column's lines can poke into a gutter, and they stay in their column. A line crosses it if it reaches from one column into the other, with only spaces on the way. So does a short line that's centered in the gutter, with no line beside it.
 - Rules, folds, ruling and specks inside a gutter are left out of the boxes, unless they're right beside the letters.
@@ -112,7 +113,7 @@ Each core takes a stretch of the scan's strips, and reads, marks and traces one 
 3. `strokes` floods the ink in each strip, joins the pieces across the seams, and keeps those that have a strong pixel. Nothing is dropped for its size.
 4. If `backdrop` finds one, `leaf` gives the leaf a page of its own, to get the lines. Only its `rim` has to be marked again. With `--leaf`, the steps so far are done again on the rectangle alone. That's the last of the reading.
 5. `tilt` and `lines` level the writing, and cut it at the gaps between lines, other than those that `strikes` finds to be struck letters. That's done while the page is being saved.
-6. With `--columns`, that's done for each of the `blocks`. `stems` finds the upright strokes at any size, and `phrases` chains them along the lines. `gutters` looks for valleys between the phrases, `regions` cuts the page along seams that go around them, and `wiping` clears the gutters.
+6. With `--columns`, that's done for each of the `blocks`. `stems` finds the upright strokes at any size, and `phrases` chains them along the lines, and grows them over the `shapes` of the other letters. `gutters` looks for valleys between the phrases, `regions` cuts the page along seams that go around them, and `wiping` clears the gutters.
 7. With `--shrink`, `shrinking` makes the small page from the full one on every core, and converts the boxes just before they're printed.
 
 ## Speed and memory
@@ -192,7 +193,7 @@ Pixels are marked by Sauvola's rule. Each piece of its arithmetic is proved by i
 
 **Only tested.**
 - That no line is lost or cut in two. The proof doesn't show that, since the gutters are then wiped, and each area's lines are found by themselves. It's tested on known lines, and random divisions have to give back each pixel once. A page number that's centered on a gutter can still be lost.
-- Where the gutters are, the order of the blocks, their numbers, and that `ltr` and `rtl` print the same boxes. Known columns, headings and spreads are drawn with random sizes, tilts, ruling, folds and specks, and each line has to be found in its block.
+- Where the gutters are, the order of the blocks, their numbers, and that `ltr` and `rtl` print the same boxes. Known columns, headings and spreads are drawn with random sizes, tilts, ruling, folds and specks, and each line has to be found in its block. Columns of solid, flat and joined-up letters have to give the boxes that each has alone.
 - That the option never changes the saved page, that `--leaf` gives the cut scan's blocks, and that the count of threads doesn't matter. test/columns.py reads stained spreads, and a billion pixels in 24 columns.
 
 ### The smaller page

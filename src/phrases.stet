@@ -1,7 +1,12 @@
 // Gathers a page's stems into phrases, without knowing its lines or the size of its letters. That's
 // enough to tell where the writing is, and so where it isn't.
+part growing
+
+import parallel
 import ./bounds { Bounds }
+import ./lines { min_body_height }
 import ./page { Page }
+import ./shapes { Shape }
 import ./stems { Stem }
 
 // Part of a line that has only ordinary spaces. Its `pieces` cover it from left to right, and are
@@ -109,7 +114,8 @@ fn Chain.members(self, all: [Stem], next: [u32]) -> List<Stem> {
 
 pub fn find(page: Page) -> Sketch {
   all = stems.find(page)
-  (chains, next) = chains_of(all)
+  ((chains, next), connected) =
+    parallel.both_complete(() => chains_of(all), () => shapes.find(page, 1))
   usual = usual_height(chains) else return Sketch {}
   var rules = List<Stem>(), strays = List<Bounds>()
   for chain in chains {
@@ -134,13 +140,20 @@ pub fn find(page: Page) -> Sketch {
     for edit band in by_band[rule.top / usual..Int(rule.bottom).ceil_div(usual)] { band.push(rule) }
   }
 
-  phrases = chains.flat_map(chain => {
+  chained = chains.flat_map(chain => {
     if not chain.is_writing(usual) { return List<Phrase>() }
     is_fringe = by_band[chain.top / usual].any(rule => chain.is_fringe_of(rule, usual))
     if is_fringe { [] } else { phrases_in(chain.members(all, next), all, chain.is_even()) }
   })
 
-  Sketch { phrases, rules: rules.map(rule => rule.bounds()), strays, height: usual }
+  (phrases, letters) =
+    grown(chained, items_on(page, connected, chained, strays, usual), usual, page.height)
+  Sketch {
+    phrases,
+    rules: rules.map(rule => rule.bounds()),
+    strays: strays + letters,
+    height: usual,
+  }
 }
 
 // Also returns the place of the stem that follows each one in its chain. They go from the left.
@@ -189,7 +202,13 @@ fn bands_of(stem: Stem, size: Int) -> [Int; 3] {
 
 // The median of all the stems that are in words, if there are any.
 fn usual_height(chains: [Chain]) -> Int? {
-  words = chains.filter(chain => chain.is_several_letters())
+  var words = chains.filter(chain => chain.is_several_letters())
+
+  // In a heavy hand, a joined-up word may be one wide stem.
+  if words.is_empty() {
+    words = chains.filter(chain => chain.right - chain.left >= 2 * chain.height())
+  }
+
   median(words.map(chain => (chain.height(), chain.count)))
 }
 
