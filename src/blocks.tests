@@ -475,3 +475,21 @@ test "and each line is in a box of its own block, though it stands on ruling" (s
     for at, line in written { expect found[number][at].has(line) }
   }
 }
+
+test "a page number in line with the gutter is a block, though it's one thin digit between dashes" {
+  (middle, top) = (each(160..=170), each(10, 140))
+  written = [column(20, 50, [9, 9, 9]), column(206, 50, [9, 9, 9])]
+  var bitmap = bitmap_with(330, 170, written.flat_map(block => block))
+  for y in 0..18 {
+    bitmap.fill(top + y, middle + 3 - y / 3, middle + 5 - y / 3, true)
+  }
+
+  for (left, y, width) in [(-6, 0, 11), (-22, 10, 7), (14, 10, 7)] {
+    drawings.paint(edit bitmap, Bounds { left: middle + left, top: top + y, width, height: 2 })
+  }
+
+  var expected = boxes_of(written)
+  number = Line { left: middle - 22, top, right: middle + 21, bottom: top + 18 }
+  expected.insert(if top < 50 { 0 } else { 2 }, [number])
+  expect blocks_on(bitmap) == expected
+}
