@@ -192,7 +192,7 @@ Pixels are marked by Sauvola's rule. Each piece of its arithmetic is proved by i
 - Putting the blocks in order, for either direction, changes none and loses or repeats none.
 
 **Only tested.**
-- That no line is lost or cut in two. The proof doesn't show that, since the gutters are then wiped, and each area's lines are found by themselves. It's tested on known lines, and random divisions have to give back each pixel once. A page number that's centered on a gutter can still be lost.
+- That no line is lost or cut in two. The proof doesn't show that, since the gutters are then wiped, and each area's lines are found by themselves. It's tested on known lines, and random divisions have to give back each pixel once. A page number of one digit can still be lost in a gutter, if it has no dashes.
 - Where the gutters are, the order of the blocks, their numbers, and that `ltr` and `rtl` print the same boxes. Known columns, headings and spreads are drawn with random sizes, tilts, ruling, folds and specks, and each line has to be found in its block. Columns of solid, flat and joined-up letters have to give the boxes that each has alone.
 - That the option never changes the saved page, that `--leaf` gives the cut scan's blocks, and that the count of threads doesn't matter. test/columns.py reads stained spreads, and a billion pixels in 24 columns.
 

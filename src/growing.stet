@@ -34,10 +34,17 @@ fn grown(
     whole.push(shelves.grow(found[index], found))
   }
 
-  lone = shelves.items.filter(
-    item => not item.is_taken and item.kind is :shape and is_lettering(item.box, usual_height)
-  )
-  (whole, lone.map(item => item.box.bounds()))
+  var lone = List<Bounds>()
+  for at in 0..shelves.items.size {
+    Item { box, kind, is_taken } = shelves.items[at]
+    if is_taken or kind is not :shape or not is_lettering(box, usual_height) { continue }
+    shelves.items[at].is_taken = true
+    word =
+      shelves.grow(Phrase { pieces: [box.bounds()], height: usual_height, is_even: false }, found)
+    if Part(word).is_short() { lone.extend(word.pieces) } else { whole.push(word) }
+  }
+
+  (whole, lone)
 }
 
 fn Shelves.grow(edit self, start: Phrase, found: [Phrase]) -> Phrase {
@@ -110,6 +117,8 @@ fn Part.new(phrase: Phrase) -> Part {
 
 fn Part.width(self) -> Int { @right - @left }
 
+fn Part.is_short(self) -> Bool { @width() < 2 * @height }
+
 fn Growth.new(phrase: Phrase) -> Growth { Growth { pieces: phrase.pieces, parts: [Part(phrase)] } }
 
 fn Growth.phrase(take self) -> Phrase {
@@ -141,10 +150,17 @@ fn Growth.takes(self, item: Item, beside: Bounds) -> Bool {
   (box, height) = (item.box, @height())
   shared_rows = min(Int(box.bottom), beside.bottom()) - max(Int(box.top), beside.top)
   not item.is_taken and 2 * shared_rows >= min(box.height(), height) and match item.kind {
-    :shape => is_lettering(box, height)
+    :shape => is_lettering(box, height) or @parts[0].has_dash(box)
     :stroke => box.height() <= tallest_letters * height
     :phrase(_) => false
   }
+}
+
+// A page number of one digit is no line without the dashes beside it.
+fn Part.has_dash(self, box: Shape) -> Bool {
+  @is_short()
+    and 2 * box.height() <= box.width() <= 2 * @height
+    and max(box.left - @right, @left - box.right) <= widest_space(@height)
 }
 
 // Any phrase on its left has been grown already, and would have taken this one in.
