@@ -1177,3 +1177,35 @@ test "two columns of Arabic are two blocks" with scenarios {
       """,
   )
 }
+
+// Returns the boxes that are printed for this ink, which `--columns` mustn't change.
+fn boxes_printed(ink: Bitmap) -> List<List<Int>> {
+  write_file("scan", scan_of(ink))
+  boxes = numbers_printed(run_command("scan page").stdout)
+  expect numbers_printed(run_command("scan page --columns ltr").stdout)
+    == boxes.map(box => box + [1])
+  boxes
+}
+
+// Two entries at the left and their sums at the right, which are `lower` by so many rows.
+fn account(lower: Int, slope: Int) -> Bitmap {
+  bitmap_with(800, 130, [
+    Written { left: 14, top: 14, words: [3, 4, 3], slope },
+    Written { left: 640, top: 14 + lower, words: [4, 3, 3], slope },
+    Written { left: 14, top: 66, words: [4, 2, 4], slope },
+    Written { left: 640, top: 66 + lower, words: [3, 5], slope },
+  ])
+}
+
+test "level lines that alternate between left and right each have a box" with scenarios {
+  with_scan(() => {
+    expect boxes_printed(account(26, 0))
+      == [[14, 14, 132, 12], [640, 40, 132, 12], [14, 66, 132, 12], [640, 92, 100, 12]]
+  })
+}
+
+test "on a tilted page, an entry and its sum share one" with scenarios {
+  with_scan(() => {
+    expect boxes_printed(account(25, 4)) == [[14, 14, 758, 42], [14, 66, 726, 41]]
+  })
+}
