@@ -1,6 +1,6 @@
 import random
 import ./bitmap { Bitmap }
-import ./drawings { bitmap_of, bitmap_where, page_of }
+import ./drawings { Written, bitmap_of, bitmap_where, bitmap_with, page_of }
 import ./plain/lines as plain_lines
 
 fn lines_on(bitmap: Bitmap) -> List<Line> { find(page_of(bitmap, 70)) }
@@ -421,4 +421,39 @@ test "so does a page with several batches of rows, or several words to a slab" {
   var rng = random.new(each(1, 2))
   (width, height) = each((200, 2200), (8500, 90))
   expect_plain_lines(edit rng, width, height)
+}
+
+fn Line.around(written: Written) -> Line {
+  box = written.bounds()
+  Line { left: box.left, top: box.top, right: box.right(), bottom: box.bottom() }
+}
+
+test "level lines with blank rows between them have a box each, wherever they stand" (seed: u32) {
+  var rng = random.new(seed), top = 10
+  (height, width) = ([9, 12, 18][rng.below(3)], [100, 400, 1500, 6000][rng.below(4)])
+  (has_two_sides, indent) = (rng.below(2) == 0, width / 2 + rng.below(width / 2))
+  written = List.filled_by(2 + rng.below(6), number => {
+    top += height + 2 + rng.below(2 * height)
+    left = if has_two_sides { 10 + number % 2 * indent } else { rng.below(width) }
+    Written { left, top, words: List.filled_by(1 + rng.below(4), _ => 3 + rng.below(3)), height }
+  })
+
+  expect lines_on(bitmap_with(width + 30 * height, top + 2 * height, written))
+    == written.map(line => Line.around(line))
+}
+
+test "on a page that's tilted, the two ends of a line share a box across any gap" (seed: u32) {
+  var rng = random.new(seed)
+  (slope, gap) = ((2 + rng.below(7)) * (2 * rng.below(2) - 1), 200 + rng.below(1000))
+  pairs = List.filled_by(1 + rng.below(4), number => {
+    [0, gap].map(across => Written {
+      left: 20 + across,
+      top: 130 + 30 * number + across * slope / 100,
+      words: List.filled_by(3, _ => 3 + rng.below(2)),
+      slope,
+    })
+  })
+
+  expect lines_on(bitmap_with(gap + 200, 400, pairs.flat_map(pair => pair)))
+    == pairs.map(pair => Line.around(pair[0]).joined_with(Line.around(pair[1])))
 }
