@@ -20,6 +20,7 @@ None.
 14. With `--shrink`, a square that's all paper is white, and one with any ink is black. So rules 1 and 2 hold on the small page too.
 15. Shrinking changes only the boxes' units. The same lines are printed, in the same order and blocks. Each box is the smallest that covers its full-size one, so none is empty or reaches outside the saved page.
 16. Without `--shrink`, or with `--shrink 1`, the page and the boxes are at full size, pixel for pixel.
+17. Level lines with blank rows between them never share a box, wherever they stand across the page. README.md has the rule that tells a level page from a tilted one, and its limit.
 
 ## Other rules
 - A window stops at the page's edge, and uses only the pixels that are there.

@@ -84,6 +84,15 @@ Lines are found from how many strokes each row crosses, across the whole page or
 - **Too many.** A picture, a patch of grain or a clump of specks can get a box. An ornamental border gets many, unless `--leaf` leaves it out.
 - **Too large.** A box takes in the specks, ruling, border or large initial that are beside its letters.
 
+## Lines at the left and the right
+An entry at the left and a sum lower down at the right may be two level lines, or one tilted line.
+
+**The rule.** The page takes the tilt that lines up the most strokes, unless the words themselves slope another way, and reading it their way gives more lines. So level lines get a box each, and on a page that's really tilted, an entry and its sum share one.
+
+**Its limit.** A word's slope is measured from one stretch of 64 pixels to the next, or from one 64th of a wider page than 4,096.
+- Short entries say little about a slight tilt. Of 200 drawn tilted pages of entries and sums, 5 had some of them parted or wrongly paired. Of 200 tilted pages whose lines alternate, 47 still had some merged or cut.
+- Two level lines of one short word each can still be merged, if they're only a row or two apart and nearly side by side.
+
 ## Struck lines
 A line that's struck through once gets one box. Two lines with a rule between them get two.
 

@@ -9,7 +9,7 @@ part strikes
 import parallel
 import ./page { Page }
 import ./runs { Run, runs_of }
-import ./tilt
+import ./tilt { Drops }
 
 // The pixels in columns `left..right` of rows `top..bottom`.
 pub data Line { left: Int, top: Int, right: Int, bottom: Int }
@@ -56,6 +56,10 @@ const densest_writing = 8
 // A page with each column of words moved down by its shift, so that the lines run along rows.
 type Leveled { page: read Page, shifts: List<Size> }
 
+fn Leveled.new(page: Page, drop: Int) -> Leveled {
+  Leveled { page, shifts: tilt.leveling_shifts(page, drop) }
+}
+
 // Visits the words of column `at` that are moved into `rows`, each with its row on the page.
 inline fn Leveled.each_word(self, at: Size, rows: Rows, visit: fn(Int, u64)) {
   @page.each_word(at, rows.top - @shifts[at], rows.bottom - @shifts[at], visit)
@@ -66,8 +70,27 @@ const batch_rows = 512
 
 // Returns the box around each line's ink, from the top line down.
 pub fn find(page: Page) -> List<Line> {
-  drop = tilt.measure_drop(page)
-  leveled = Leveled { page, shifts: tilt.leveling_shifts(page, drop) }
+  at_likelier(tilt.measure_drops(page), drop => boxes_of(text_bands_on(page, drop), page, drop))
+}
+
+// Takes the rival drop if it parts lines that the best one brings together, from a line's height
+// apart.
+fn at_likelier(drops: Drops, lines_at: fn(Int) -> List<Line>) -> List<Line> {
+  found = lines_at(drops.best)
+  rival = drops.rival else return found
+  parted = lines_at(rival)
+  if parted.size <= found.size { return found }
+  heights = parted.map(line => line.bottom - line.top).sorted()
+  if (drops.best - rival).abs() >= heights[heights.size / 2] { parted } else { found }
+}
+
+fn boxes_of(bands: [Band], page: Page, drop: Int) -> List<Line> {
+  leveled = Leveled(page, drop)
+  parallel.map(bands, band => box_of(leveled, band)).filter_map(line => line)
+}
+
+fn text_bands_on(page: Page, drop: Int) -> List<Band> {
+  leveled = Leveled(page, drop)
   height = page.height + drop.abs()
   batches = parallel.filled_by(height.ceil_div(batch_rows), batch => {
     page.crossings(0, leveled.shifts, batch * batch_rows, min((batch + 1) * batch_rows, height))
@@ -82,7 +105,7 @@ pub fn find(page: Page) -> List<Line> {
   fitting = strikes.filter(strike => strike.halves_a_line(usual))
   if fitting != strikes { bands = bands_of(leveled, unstruck(counted, fitting)) }
 
-  parallel.map(text_bands(bands), band => box_of(leveled, band)).filter_map(line => line)
+  text_bands(bands)
 }
 
 fn bands_of(leveled: Leveled, counted: [Int]) -> List<Band> {

@@ -43,12 +43,26 @@ const densest_writing = 8
 
 // Returns the box around each line's ink, from the top line down.
 pub fn find(page: Bitmap, looks_for_strikes: Bool = true) -> List<Line> {
-  leveled = tilt.level(page)
+  drops = tilt.measure_drops(page)
+  readings = drops.map(drop => {
+    leveled = tilt.level(page, drop)
+    text_bands_on(leveled, looks_for_strikes).filter_map(band => box_of(leveled, band))
+  })
+
+  // The second drop has to part some lines, and differ by the height of one.
+  is_parted = drops.size == 2
+    and readings[1].size > readings[0].size
+    and 2 * readings[1].count(line => line.bottom - line.top <= (drops[0] - drops[1]).abs())
+      > readings[1].size
+  readings[Int(is_parted)]
+}
+
+fn text_bands_on(leveled: Leveled, looks_for_strikes: Bool) -> List<Band> {
   counted = List.filled_by(leveled.bitmap.height, y => Int(runs_of(leveled.bitmap.row(y)).size))
   strikes: List<Strike> = if looks_for_strikes { strikes_on(leveled.bitmap, counted) } else { [] }
   usual = usual_body_height(bands_of(leveled.bitmap, counted, strikes))
   bands = bands_of(leveled.bitmap, counted, strikes.filter(strike => strike.halves_a_line(usual)))
-  text_bands(bands).map(band => box_of(leveled, band)).filter_map(line => line)
+  text_bands(bands)
 }
 
 fn bands_of(page: Bitmap, counted: [Int], strikes: [Strike]) -> List<Band> {

@@ -5,9 +5,8 @@ import ../runs { runs_of }
 // A page with each column of words moved down by its shift, so that the lines run along rows.
 pub data Leveled { bitmap: Bitmap, shifts: List<Size> }
 
-pub fn level(page: Bitmap) -> Leveled {
+pub fn level(page: Bitmap, drop: Int) -> Leveled {
   stride = page.words_per_row()
-  drop = measure_drop(page)
   shifts = List.filled_by(stride, at => shift_at(at, stride, drop))
 
   var bitmap = Bitmap.blank(page.width, page.height + drop.abs())
@@ -31,11 +30,22 @@ fn shift_at(column: Size, count: Size, drop: Int) -> Size {
 const max_slabs = 64
 const steps_each_way = 64
 
-// Returns how many rows lower a line is at the page's right edge than at its left. It's the drop
-// that packs the strokes into the fewest rows, up to a slope of 1 in 11, which is about five
-// degrees.
-fn measure_drop(page: Bitmap) -> Int {
+// Returns how many rows lower a line is at the page's right edge than at its left. The first drop
+// packs the strokes into the fewest rows. There's a second if the words slope another way.
+pub fn measure_drops(page: Bitmap) -> List<Int> {
   slabs = crossings_by_slab(page)
+  best = best_drop(page, drop => sharpness(slabs, drop))
+  if best == 0 { return [best] }
+
+  own = best_drop(page, drop => likeness(slabs, drop))
+  (enough, of_level, of_best) =
+    (97 * likeness(slabs, own), likeness(slabs, 0), likeness(slabs, best))
+  if of_level >= of_best and 100 * of_level >= enough { return [best, 0] }
+  if 100 * of_best >= enough { [best] } else { [best, own] }
+}
+
+// It goes up to a slope of 1 in 11, which is about five degrees.
+fn best_drop(page: Bitmap, score: fn(Int) -> i128) -> Int {
   steepest = min(page.width / 11, page.height)
 
   // Search coarsely, and then more finely around the best so far.
@@ -45,7 +55,7 @@ fn measure_drop(page: Bitmap) -> Int {
     drops = List
       .filled_by(2 * (reach / step) + 1, index => best + (index - reach / step) * step)
       .filter(drop => drop.abs() <= steepest)
-    scored = drops.map(drop => (sharpness(slabs, drop), -drop.abs(), drop))
+    scored = drops.map(drop => (score(drop), -drop.abs(), drop))
     best = (scored.max() else panic("the best so far is always tried")).2
     reach = step - 1
   }
@@ -74,5 +84,18 @@ fn sharpness(slabs: [List<u32>], drop: Int) -> i128 {
 
   var total = i128(0)
   for count in counts { total += i128(count) * i128(count) }
+  total
+}
+
+// The sum of the products of neighboring slabs' crossings, in each leveled row.
+fn likeness(slabs: [List<u32>], drop: Int) -> i128 {
+  var total = i128(0)
+  for index in 1..slabs.size {
+    step = shift_at(index, slabs.size, drop) - shift_at(index - 1, slabs.size, drop)
+    for y, count in slabs[index] {
+      total += i128(count) * i128(slabs[index - 1].get(y + step) else 0)
+    }
+  }
+
   total
 }
