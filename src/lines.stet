@@ -42,7 +42,14 @@ fn Rows.gap_to(self, other: Rows) -> Int { max(other.top - @bottom, @top - other
 data Writing { stretches: List<Run> = [], ink: Int = 0 }
 
 // The rows between two valleys. In a line of text, the body is as tall as the small letters.
-data Band { rows: Rows, body: Rows, peak: Int, crossings: Int, writing: Writing = Writing {} }
+data Band {
+  rows: Rows,
+  body: Rows,
+  peak: Int,
+  crossings: Int,
+  writing: Writing = Writing {},
+  starts_blank: Bool = false,
+}
 
 // A valley has at most a third as many crossings as the peaks on both sides.
 const valley_ratio = 3
@@ -111,7 +118,11 @@ fn text_bands_on(page: Page, drop: Int) -> List<Band> {
 fn bands_of(leveled: Leveled, counted: [Int]) -> List<Band> {
   crossings = without_frays(counted, min_body_height)
   parallel.map(cut_at_valleys(without_upright_rules(crossings), crossings), band => {
-    Band { ..band, writing: writing_in(leveled, band.body) }
+    Band {
+      ..band,
+      writing: writing_in(leveled, band.body),
+      starts_blank: crossings[band.rows.top] == 0,
+    }
   })
 }
 
@@ -231,13 +242,25 @@ fn Band.is_fringe_of(self, other: Band) -> Bool {
     and 2 * @body.gap_to(other.body) < other.body.height()
     and @peak < other.peak
     and other.is_lettering()
+    and not @is_word_like(other)
+}
+
+// A short line is about as tall and as dense as a long one, and a blank row sets it apart.
+fn Band.is_word_like(self, other: Band) -> Bool {
+  (if @body.top < other.body.top { other.starts_blank } else { @starts_blank })
+    and @width() > 0
+    and 4 * @body.height() >= 3 * other.body.height()
+    and 3 * @crossings * other.width() >= 2 * other.crossings * @width()
+}
+
+fn Band.width(self) -> Int {
+  @writing.stretches.sum(words => Int(words.end - words.start))
 }
 
 // False for a picture, a patch of grain or a rule, and for a band that has no writing at all.
 fn Band.is_lettering(self) -> Bool {
-  width = @writing.stretches.sum(words => Int(words.end - words.start))
   @body.height() >= min_body_height
-    and @crossings <= densest_writing * width
+    and @crossings <= densest_writing * @width()
     and not @is_mostly_ruling()
 }
 

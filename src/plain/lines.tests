@@ -30,7 +30,14 @@ fn Rows.gap_to(self, other: Rows) -> Int { max(other.top - @bottom, @top - other
 data Writing { stretches: List<Run> = [], ink: Int = 0 }
 
 // The rows between two valleys. In a line of text, the body is as tall as the small letters.
-data Band { rows: Rows, body: Rows, peak: Int, crossings: Int, writing: Writing = Writing {} }
+data Band {
+  rows: Rows,
+  body: Rows,
+  peak: Int,
+  crossings: Int,
+  writing: Writing = Writing {},
+  starts_blank: Bool = false,
+}
 
 // A valley has at most a third as many crossings as the peaks on both sides.
 const valley_ratio = 3
@@ -73,7 +80,9 @@ fn bands_of(page: Bitmap, counted: [Int], strikes: [Strike]) -> List<Band> {
   })
 
   (held, crossings) = profile(unstruck, min_body_height)
-  cut_at_valleys(crossings, held).map(band => Band { ..band, writing: writing_in(page, band.body) })
+  cut_at_valleys(crossings, held).map(band => {
+    Band { ..band, writing: writing_in(page, band.body), starts_blank: held[band.rows.top] == 0 }
+  })
 }
 
 // The counts without frays of under `rows` rows, and then without upright rules too.
@@ -286,7 +295,14 @@ fn Band.is_mostly_ruling(self) -> Bool { @writing.ink > 2 * @body.height() * @cr
 // Dots and ascenders can be as tall as small writing, but they sit right against a much fuller
 // band.
 fn Band.is_fringe_of(self, other: Band) -> Bool {
-  3 * @crossings <= other.crossings
+  // A short line is about as tall and as dense as the other, and has a blank row between.
+  widths = [self, other].map(band => band.writing.stretches.sum(run => Int(run.end - run.start)))
+  is_apart = [self, other].max_by(band => band.rows.top)?.starts_blank == true
+  is_alike = widths[0] > 0
+    and 4 * @body.height() >= 3 * other.body.height()
+    and 3 * @crossings * widths[1] >= 2 * other.crossings * widths[0]
+  not (is_apart and is_alike)
+    and 3 * @crossings <= other.crossings
     and 2 * @body.gap_to(other.body) < other.body.height()
     and @peak < other.peak
     and other.is_lettering()
