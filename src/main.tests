@@ -1209,3 +1209,49 @@ test "on a tilted page, an entry and its sum share one" with scenarios {
     expect boxes_printed(account(25, 4)) == [[14, 14, 758, 42], [14, 66, 726, 41]]
   })
 }
+
+// Each letter is an n, 20 pixels tall.
+fn is_word(x: Int, y: Int, left: Int, top: Int, letters: Int) -> Bool {
+  (across, down) = ((x - left) % 24, y - top)
+  is_inside = left <= x < left + 24 * letters and 0 <= down < 20 and across < 17
+  is_inside and (down < 3 or across < 4 or across >= 13)
+}
+
+// Adds rules that run right down the page from each of `lefts`, and right across it from `top` on.
+fn ruled(ink: Bitmap, lefts: [Int], top: Int, pitch: Int, thickness: Int) -> Bitmap {
+  bitmap_where(ink.width, ink.height, (x, y) => {
+    is_level_rule = y >= top and (y - top) % pitch < thickness
+    is_set(ink, x, y) or is_level_rule or lefts.any(left => 0 <= x - left < thickness)
+  })
+}
+
+test "a blank sheet of squared paper has no lines" with scenarios {
+  sheet = ruled(Bitmap.blank(240, 200), List.filled_by(10, at => 14 + 24 * at), 14, 24, 2)
+  with_scan(() => { expect boxes_printed(sheet) == [] })
+}
+
+test "a written one has just its own, which take in the ruling beside them" with scenarios {
+  ink = bitmap_where(800, 640, (x, y) => is_word(x, y, 100, 140, 20) or is_word(x, y, 100, 220, 20))
+  with_scan(() => {
+    expect boxes_printed(ruled(ink, List.filled_by(19, at => 50 + 40 * at), 50, 40, 2))
+      == [[80, 111, 513, 80], [80, 191, 513, 80]]
+  })
+}
+
+test "double margins give the same lines as single ones" with scenarios {
+  ink = bitmap_with(400, 420, column(70, 54, [[5, 6, 5, 4], [4, 5, 6]], 196))
+  margins = [10, 380, 20, 370][..each(2, 4)]
+  with_scan(() => {
+    expect boxes_printed(ruled(ink, margins, 10, 98, 3)) == [[70, 54, 260, 12], [70, 250, 192, 12]]
+  })
+}
+
+test "a short entry in a ruled ledger has its box, as it does without the upright rules"
+    with scenarios {
+  ink = bitmap_with(640, 320, column(60, 54, [[6, 5, 6, 5, 6, 5], [3], [5, 6, 5, 6, 5, 6]], 98))
+  uprights = [10, 560, 590, 620][..each(0, 4)]
+  with_scan(() => {
+    expect boxes_printed(ruled(ink, uprights, 10, 98, 2))
+      == [[60, 54, 432, 12], [60, 152, 32, 12], [60, 250, 432, 12]]
+  })
+}
