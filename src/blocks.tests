@@ -493,3 +493,12 @@ test "a page number in line with the gutter is a block, though it's one thin dig
   expected.insert(if top < 50 { 0 } else { 2 }, [number])
   expect blocks_on(bitmap) == expected
 }
+
+test "on squared paper, a heading and its columns have just their own lines" {
+  written = [[Written { left: 60, top: 20, words: [7, 6] }]] + two_columns(60)
+  found = blocks_with(written, (x, y) => x % 24 is 2 | 3 or y % 26 is 2 | 3)
+  expect found.map(block => block.size) == [1, 3, 3]
+  for number, block in boxes_of(written) {
+    for at, line in block { expect found[number][at].has(line) }
+  }
+}

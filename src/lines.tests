@@ -457,3 +457,87 @@ test "on a page that's tilted, the two ends of a line share a box across any gap
   expect lines_on(bitmap_with(gap + 200, 400, pairs.flat_map(pair => pair)))
     == pairs.map(pair => Line.around(pair[0]).joined_with(Line.around(pair[1])))
 }
+
+// Level rules that are `pitch` apart, and upright ones at `lefts`. The sheet is turned by `slope`
+// in a hundred.
+type Sheet { width: Int, height: Int, pitch: Int, lefts: List<Int>, thickness: Int, slope: Int }
+
+// It has squares, a ledger's columns, double margins or no upright rules. It's level, or tilted by
+// up to two degrees or so.
+fn Sheet.new(edit rng: random.Rng) -> Sheet {
+  (width, pitch, thickness) = (400 + rng.below(400), 26 + rng.below(70), 1 + rng.below(3))
+  inner = 13 + thickness + rng.below(10)
+  lefts: List<Int> = match rng.below(4) {
+    0 => List.filled_by(width / pitch, at => 11 + at * pitch)
+    1 => List.filled_by(2 + rng.below(6), at => if at == 0 { 11 } else { width - 25 * at })
+    2 => [11, inner, width - inner - 3, width - 14]
+    else => []
+  }
+
+  Sheet {
+    width,
+    height: 80 + 4 * pitch,
+    pitch,
+    lefts,
+    thickness,
+    slope: rng.below(2) * (rng.below(9) - 4),
+  }
+}
+
+fn Sheet.drop_at(self, x: Int) -> Int { (x * @slope).floor_div(100) }
+
+fn Sheet.has_rule(self, x: Int, y: Int) -> Bool {
+  (across, down) = (x + (y - @height / 2) * @slope / 100, y - @drop_at(x) - 40)
+  down.floor_mod(@pitch) < @thickness or @lefts.any(left => 0 <= across - left < @thickness)
+}
+
+// Words that are `raised` so many rows off the rule under the row.
+fn Sheet.entry(self, row: Int, raised: Int, words: [Int]) -> Written {
+  top = 40 + (row + 1) * @pitch - 12 - raised + @drop_at(70)
+  Written { left: 70, top, words: copy words, slope: @slope }
+}
+
+// Each entry has a box around it, and there are no more. A level one reaches no other entry.
+fn Sheet.expect_a_box_each(self, written: [Written]) {
+  ink = bitmap_with(@width, @height, written)
+  found =
+    lines_on(bitmap_where(@width, @height, (x, y) => @has_rule(x, y) or drawings.is_set(ink, x, y)))
+  expect found.size == written.size
+  for number, line in found {
+    expect line.joined_with(Line.around(written[number])) == line
+    if @slope == 0 {
+      expect written.count(other => other.top < line.bottom and line.top < other.top + 12) == 1
+    }
+  }
+}
+
+test "no ruling makes a line, level or tilted, on a blank sheet or a written one" (seed: u32) {
+  var rng = random.new(seed)
+  sheet = Sheet(edit rng)
+  rows = [0, 1, 2, 3].filter(_ => rng.below(3) == 0)
+  sheet.expect_a_box_each(rows.map(row => sheet.entry(row, rng.below(sheet.pitch - 20), [5, 4, 5])))
+}
+
+test "a large heading in a fine pen isn't taken for ruling" {
+  (height, left) = (each(48, 64, 90), each(20, 50))
+  page = bitmap_where(500, 240, (x, y) => {
+    (across, down, width) = ((x - left) % height, y - 20, 2 * height / 3)
+    is_letter = left <= x < left + 4 * height and 0 <= down < height and across < width
+    is_stroke = across < 2 or across >= width - 2 or down < 2
+    (is_letter and is_stroke) or (x % 5 < 2 and 150 <= y < 222 and y % 30 < 12)
+  })
+
+  expect lines_on(page).size == 4
+  expect lines_on(page)[0]
+    == Line { left, top: 20, right: left + 3 * height + 2 * height / 3, bottom: 20 + height }
+}
+
+test "no ruling hides an entry, however short it is, and whatever else is written" (seed: u32) {
+  var rng = random.new(seed)
+  sheet = Sheet(edit rng)
+  rows = [0, 1, 2, 3].filter(_ => rng.below(2) == 0)
+  sheet.expect_a_box_each(rows.map(row => {
+    words: List<Int> = if rng.below(3) == 0 { [5, 4, 5] } else { [3 + rng.below(3)] }
+    sheet.entry(row, rng.below(2) * rng.below(sheet.pitch - 20), words)
+  }))
+}
