@@ -2,6 +2,7 @@
 // ink are stored, and only those are visited.
 part proofs/page
 
+import parallel
 import ./bitmap { Bitmap }
 import ./bits { rank }
 import ./flood { Canvas, Pixels }
@@ -187,7 +188,29 @@ pub fn Page.drawn(width: Side, height: Size, draw: fn(Int, edit Bitmap)) -> Page
   Page { width, height, strip_rows: stack_rows, strips }
 }
 
+// Returns a copy, in which `change` has edited each strip. It's given the strip's top row.
+pub fn Page.edited(self, change: pure fn(Int, edit Bitmap)) -> Page {
+  strips = parallel.filled_by(@strips.size, index => {
+    var part = Bitmap.blank(@width, @strips[index].height)
+    @copy_to(0, index * @strip_rows, edit part)
+    change(index * @strip_rows, edit part)
+    Strip(part)
+  })
+
+  Page { width: @width, height: @height, strip_rows: @strip_rows, strips }
+}
+
 pub fn Page.words_per_row(self) -> Side { @width.ceil_div(64) }
+
+// Word `at` of row `y`, which is blank if it's off the page.
+pub inline fn Page.word_at(self, y: Int, at: Int) -> u64 {
+  if not (0 <= y < @height and 0 <= at < @words_per_row()) { return 0 }
+  strip = @strips[y / @strip_rows]
+  row = y % @strip_rows
+  stack = row / stack_rows * strip.stride + at
+  if (strip.inked[stack] >> (row % stack_rows)) & 1 == 0 { return 0 }
+  strip.words[Int(strip.starts[stack]) + (strip.inked[stack] & rows_above(row)).count_ones()]
+}
 
 // Visits the row and the pixels of each stored word in column `at` of rows `top..bottom`, which may
 // go past the page. A word that has been erased is 0.
