@@ -21,6 +21,7 @@ None.
 15. Shrinking changes only the boxes' units. The same lines are printed, in the same order and blocks. Each box is the smallest that covers its full-size one, so none is empty or reaches outside the saved page.
 16. Without `--shrink`, or with `--shrink 1`, the page and the boxes are at full size, pixel for pixel.
 17. Level lines with blank rows between them never share a box, wherever they stand across the page. README.md has the rule that tells a level page from a tilted one, and its limit.
+18. Ruling makes no line and hides none. That's within README.md's rule for ruling, and its limit.
 
 ## Other rules
 - A window stops at the page's edge, and uses only the pixels that are there.
@@ -35,7 +36,6 @@ None.
 - Without `--columns`, the whole page is one block, even if it has two columns. Lines run across their block, and share one tilt of up to about five degrees. The saved page isn't straightened, so tilted lines' boxes can overlap.
 - A line has to cross two strokes that are near each other, and together at least half as wide as they're tall. Its small letters have to be at least 4 pixels tall, and a third as tall as is usual in its block, counting by strokes. Other marks stay on the page, but aren't a line of their own.
 - A picture, a seal or a patch of grain doesn't count toward the usual height, if it's much denser than letters are.
-- Ruling is no line by itself.
 - Dots and accents are in the box of the nearer line.
 - A blank leaf on a backdrop prints only the row of field names.
 - On a leaf that lies askew, a line's box can overlap the backdrop, since boxes are upright.

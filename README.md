@@ -93,6 +93,15 @@ An entry at the left and a sum lower down at the right may be two level lines, o
 - Short entries say little about a slight tilt. Of 200 drawn tilted pages of entries and sums, 5 had some of them parted or wrongly paired. Of 200 tilted pages whose lines alternate, 47 still had some merged or cut.
 - Two level lines of one short word each can still be merged, if they're only a row or two apart and nearly side by side.
 
+## Ruling
+Squared paper, a ledger's columns and double margins give just the lines that are written on them. The saved page keeps its ruling.
+
+**The rule.** An upright rule is an unbroken stroke that leans by up to about seven degrees, and is at least 64 pixels long, and 32 times as long as it's thick. It doesn't end in a short bar, as a large letter's stem does. Upright rules are left out when the lines are looked for, and a level rule is no line. A box still takes in the ruling that's right beside its letters, up to about two letters' heights above and below them.
+
+**Its limit.**
+- Upright rules that are shorter, thicker or dashed are read as letters. So the empty rows of a small table can still be printed, or hide a short entry.
+- A bare stroke of a very large, slender letter is taken for a rule.
+
 ## Struck lines
 A line that's struck through once gets one box. Two lines with a rule between them get two.
 
@@ -121,7 +130,7 @@ Each core takes a stretch of the scan's strips, and reads, marks and traces one 
 2. For the rest, `summed_area` builds the difference between two rows of the full tables, with a pass over columns and another over the row. `marks` takes each window's mean and variance from that, and marks strong and faint ink by Sauvola's rule. The two percentages are its k, so they ask for less where the contrast is high. The rule is applied in single precision, and again in whole numbers wherever rounding could matter.
 3. `strokes` floods the ink in each strip, joins the pieces across the seams, and keeps those that have a strong pixel. Nothing is dropped for its size.
 4. If `backdrop` finds one, `leaf` gives the leaf a page of its own, to get the lines. Only its `rim` has to be marked again. With `--leaf`, the steps so far are done again on the rectangle alone. That's the last of the reading.
-5. `tilt` and `lines` level the writing, and cut it at the gaps between lines, other than those that `strikes` finds to be struck letters. That's done while the page is being saved.
+5. `tilt` and `lines` level the writing, and cut it at the gaps between lines, other than those that `strikes` finds to be struck letters. Upright `ruling` is left out of that. It's all done while the page is being saved.
 6. With `--columns`, that's done for each of the `blocks`. `stems` finds the upright strokes at any size, and `phrases` chains them along the lines, and grows them over the `shapes` of the other letters. `gutters` looks for valleys between the phrases, `regions` cuts the page along seams that go around them, and `wiping` clears the gutters.
 7. With `--shrink`, `shrinking` makes the small page from the full one on every core, and converts the boxes just before they're printed.
 
@@ -193,6 +202,8 @@ Pixels are marked by Sauvola's rule. Each piece of its arithmetic is proved by i
 - That a backdrop changes no line, within the limits above. Drawn leaves on random backdrops are compared with the bare leaf if they're level, and with what was written if they're askew, ragged or blurred. test/cropped.py does that for leaves that are cropped through their writing. Dim and shadowed pages have to keep their lines.
 - That nothing outside `--leaf` changes a line, and that the option never changes the saved page. Random scenes are laid in random surrounds, in every format, and compared with the cut scan's lines and the whole scan's page. Reading the option's value is only tested too.
 - How clean the page is, and where its lines are. Known lines are drawn with random ruling and specks, and with random pictures above them, and each has to be found.
+- That ruling makes no line and hides none. Known lines are drawn on random sheets of squares, ledgers and margins. The plain version of the lines is given the page that the real code erased the rules from, so erasing them is tested by itself, on known rules and letters.
+- That level lines get a box each. Known lines are put anywhere across random pages.
 - That a struck line is one line, and a rule joins no two. Known lines are drawn with random strikes, which mustn't change a box. Ruled pages are compared with a plain version that doesn't look for strikes.
 
 ### Columns

@@ -7,6 +7,7 @@ import ./page { Page }
 import ./phrases { Phrase }
 import ./picture { Point }
 import ./regions { Region }
+import ./ruling
 import ./wiping
 
 // Whether the writing is read from the left or from the right.
@@ -26,8 +27,13 @@ pub fn find(page: Page) -> List<Block> {
 }
 
 fn blocks_of(parts: [Part], page: Page) -> List<Block> {
+  // A part may have too little of a rule to know it by.
+  unruled = ruling.erased(page)
   parallel
-    .map(parts, part => Block { lines: lines_in(part.region, page), rtl_place: part.rtl_place })
+    .map(parts, part => Block {
+      lines: lines_in(part.region, page, unruled),
+      rtl_place: part.rtl_place,
+    })
     .filter(block => not block.lines.is_empty())
 }
 
@@ -43,9 +49,11 @@ pub fn in_order(found: [Block], direction: Direction) -> List<Block> {
   }
 }
 
-fn lines_in(region: Region, page: Page) -> List<Line> {
+fn lines_in(region: Region, page: Page, unruled: Page?) -> List<Line> {
   alone = region.cut_from(page) else return []
-  lines.find(alone).map(line => line.moved_by(region.left(), region.top()))
+  found =
+    lines.find_given(alone, if unruled is some(whole) { region.cut_from(whole) } else { none })
+  found.map(line => line.moved_by(region.left(), region.top()))
 }
 
 // The parts as they're read from the left, and the inside of each gutter between them.

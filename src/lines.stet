@@ -3,11 +3,12 @@
 // A row through the middle of a line crosses many strokes, and a row between lines crosses few. So
 // the page is cut into bands at the valleys of that count. Strokes are counted and not pixels, so
 // that a blot or a black margin weighs no more than a letter's stem. The valley that a
-// struck line has along its middle is filled in first.
+// struck line has along its middle is filled in first, and upright rules aren't counted.
 part strikes
 
 import parallel
 import ./page { Page }
+import ./ruling
 import ./runs { Run, runs_of }
 import ./tilt { Drops }
 
@@ -76,8 +77,15 @@ inline fn Leveled.each_word(self, at: Size, rows: Rows, visit: fn(Int, u64)) {
 const batch_rows = 512
 
 // Returns the box around each line's ink, from the top line down.
-pub fn find(page: Page) -> List<Line> {
-  at_likelier(tilt.measure_drops(page), drop => boxes_of(text_bands_on(page, drop), page, drop))
+pub fn find(page: Page) -> List<Line> { find_given(page, ruling.erased(page)) }
+
+// The same, given the page without its upright rules, if it has any.
+pub fn find_given(page: Page, without_rules: Page?) -> List<Line> {
+  unruled = without_rules else page
+  at_likelier(
+    tilt.measure_drops(unruled),
+    drop => boxes_of(text_bands_on(unruled, drop), unruled, page, drop),
+  )
 }
 
 // Takes the rival drop if it parts lines that the best one brings together, from a line's height
@@ -91,9 +99,10 @@ fn at_likelier(drops: Drops, lines_at: fn(Int) -> List<Line>) -> List<Line> {
   if (drops.best - rival).abs() >= heights[heights.size / 2] { parted } else { found }
 }
 
-fn boxes_of(bands: [Band], page: Page, drop: Int) -> List<Line> {
-  leveled = Leveled(page, drop)
-  parallel.map(bands, band => box_of(leveled, band)).filter_map(line => line)
+// The bands were found on `bare`, which is the page with some marks erased.
+fn boxes_of(bands: [Band], bare: Page, page: Page, drop: Int) -> List<Line> {
+  (kept, whole) = (Leveled(bare, drop), Leveled(page, drop))
+  parallel.map(bands, band => box_of(band, kept, whole)).filter_map(line => line)
 }
 
 fn text_bands_on(page: Page, drop: Int) -> List<Band> {
@@ -281,16 +290,9 @@ fn usual_body_height(bands: [Band]) -> Size? {
 }
 
 // Returns the box around a band's writing on the original page, or none if it has only specks.
-simd fn box_of(leveled: Leveled, band: Band) -> Line? {
+simd fn box_of(band: Band, kept: Leveled, leveled: Leveled) -> Line? {
   columns = try band.written_columns(leveled.page.width)
-
-  // Ascenders and descenders go no further than this, though the band may take in a whole margin.
-  reach = 2 * band.body.height()
-  rows = Rows {
-    top: max(band.rows.top, band.body.top - reach),
-    bottom: min(band.rows.bottom, band.body.bottom + reach),
-  }
-
+  rows = try band.written_rows(columns, kept, leveled)
   var line: Line? = none
   columns.each_word((at, mask) => {
     var ink: u64 = 0, top = Int.max_value(), bottom = 0
@@ -312,6 +314,34 @@ simd fn box_of(leveled: Leveled, band: Band) -> Line? {
   })
 
   line
+}
+
+// Returns the rows of its ink on the `kept` page. What was erased may be part of a letter, so they
+// go on as far as the `whole` page's ink does without a break.
+fn Band.written_rows(self, columns: Run, kept: Leveled, whole: Leveled) -> Rows? {
+  // Ascenders and descenders go no further than this, though the band may take in a whole margin.
+  reach = 2 * @body.height()
+  rows = Rows {
+    top: max(@rows.top, @body.top - reach),
+    bottom: min(@rows.bottom, @body.bottom + reach),
+  }
+
+  (is_kept, is_inked) = (inked_rows(kept, rows, columns), inked_rows(whole, rows, columns))
+  var top = try is_kept.find(true), bottom = 1 + try is_kept.find_last_where(has_ink => has_ink)
+  while is_inked.get(top - 1) == true { top -= 1 }
+  while is_inked.get(bottom) == true { bottom += 1 }
+  Rows { top: rows.top + top, bottom: rows.top + bottom }
+}
+
+fn inked_rows(leveled: Leveled, rows: Rows, columns: Run) -> List<Bool> {
+  var is_inked = List.filled(rows.height(), false)
+  columns.each_word((at, mask) => {
+    leveled.each_word(at, rows, (y, word) => {
+      if word & mask != 0 { is_inked[y + leveled.shifts[at] - rows.top] = true }
+    })
+  })
+
+  is_inked
 }
 
 // Returns the columns from the first word to the last, and a little more for strokes that overhang.

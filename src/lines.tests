@@ -328,7 +328,8 @@ test "no rule joins two lines, though it touches one and some stems of the other
 }
 
 fn plain_lines_on(bitmap: Bitmap, looks_for_strikes: Bool = true) -> List<Line> {
-  plain_lines.find(bitmap, looks_for_strikes).map(line => {
+  unruled = ruling.erased(page_of(bitmap, 70)).map(page => drawings.pixels_of(page)) else bitmap
+  plain_lines.find(bitmap, unruled, looks_for_strikes).map(line => {
     Line { left: line.left, top: line.top, right: line.right, bottom: line.bottom }
   })
 }

@@ -48,12 +48,13 @@ const min_body_height = 4
 // Even narrow letters have fewer strokes than this, in a stretch that's as wide as they're tall.
 const densest_writing = 8
 
-// Returns the box around each line's ink, from the top line down.
-pub fn find(page: Bitmap, looks_for_strikes: Bool = true) -> List<Line> {
-  drops = tilt.measure_drops(page)
+// Returns the box around each line's ink, from the top line down. `unruled` is the page without its
+// upright rules.
+pub fn find(page: Bitmap, unruled: Bitmap, looks_for_strikes: Bool = true) -> List<Line> {
+  drops = tilt.measure_drops(unruled)
   readings = drops.map(drop => {
-    leveled = tilt.level(page, drop)
-    text_bands_on(leveled, looks_for_strikes).filter_map(band => box_of(leveled, band))
+    (whole, kept) = (tilt.level(page, drop), tilt.level(unruled, drop))
+    text_bands_on(kept, looks_for_strikes).filter_map(band => box_of(whole, kept, band))
   })
 
   // The second drop has to part some lines, and differ by the height of one.
@@ -333,16 +334,27 @@ fn usual_body_height(bands: [Band]) -> Size? {
 }
 
 // Returns the box around a band's writing on the original page, or none if it has only specks.
-fn box_of(leveled: Leveled, band: Band) -> Line? {
+fn box_of(leveled: Leveled, kept: Leveled, band: Band) -> Line? {
   columns = try band.written_columns(leveled.bitmap.width)
 
   // Ascenders and descenders go no further than this, though the band may take in a whole margin.
   reach = 2 * band.body.height()
+  (first, end) =
+    (max(band.rows.top, band.body.top - reach), min(band.rows.bottom, band.body.bottom + reach))
+
+  // The rows with ink come in stretches, which only count from the first that has any `kept` ink to
+  // the last.
+  stretches = List
+    .filled_by(end - first, row => first + row)
+    .split_where(y => count_ink(leveled.bitmap, Rows { top: y, bottom: y + 1 }, columns) == 0)
+    .map(rows => copy rows)
+  are_kept = stretches.map(
+    rows => rows.any(y => count_ink(kept.bitmap, Rows { top: y, bottom: y + 1 }, columns) > 0)
+  )
   var line: Line? = none
-  for y in max(band.rows.top, band.body.top - reach)..min(
-    band.rows.bottom,
-    band.body.bottom + reach,
-  ) {
+  for y in stretches[
+    try are_kept.find(true)..=try are_kept.find_last_where(is_kept => is_kept)
+  ].flat_map(rows => rows) {
     row = leveled.bitmap.row(y)
     columns.each_word((at, mask) => {
       ink = row[at] & mask
