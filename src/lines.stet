@@ -234,7 +234,8 @@ fn text_bands(bands: [Band]) -> List<Band> {
 // There's no usual height if the page has no lettering.
 fn Band.could_be_line(self, usual_height: Size?) -> Bool {
   is_tall = match usual_height {
-    some(usual) => @body.height() >= if @is_mostly_ruling() { 2 * usual / 3 } else { usual / 3 }
+    some(usual) if @is_mostly_ruling() => @body.height() >= 2 * usual / 3 and @peak >= 4
+    some(usual) => @body.height() >= usual / 3
     none => not @is_mostly_ruling()
   }
 
@@ -392,16 +393,19 @@ fn is_writing(cluster: Run, height: Size, ink: Int, inked_columns: Int) -> Bool 
   2 * inked_columns >= height and ink >= 2 * height and ink >= area / 20
 }
 
-// True if any one of the rows does, within these columns.
+// True if any row of the original page does, within these leveled rows and columns. Leveling cuts a
+// tilted rule into steps, which aren't strokes of their own.
 fn crosses_two_strokes(leveled: Leveled, rows: Rows, columns: Run) -> Bool {
   // For each row, where its first stroke has got to.
-  var ends = List<Int?>.filled(rows.height(), none), is_found = false
+  (first, last) = (leveled.shifts[columns.start / 64], leveled.shifts[(columns.end - 1) / 64])
+  top = rows.top - max(first, last)
+  var ends = List<Int?>.filled(rows.height() + (first - last).abs(), none), is_found = false
   columns.each_word((at, mask) => {
     if is_found { return }
     leveled.each_word(at, rows, (y, word) => {
       ink = word & mask
       if ink == 0 { return }
-      edit end = ends[y + leveled.shifts[at] - rows.top]
+      edit end = ends[y - top]
       (start, width) = (64 * at + ink.trailing_zeros(), ink.bit_width() - ink.trailing_zeros())
       if ink.count_ones() < width or (end else start) != start { is_found = true }
       end = start + width

@@ -242,7 +242,8 @@ pub inline fn Page.each_word(self, at: Size, top: Int, bottom: Int, visit: fn(In
 }
 
 // Counts the strokes that each of the rows `top..bottom` crosses, in the columns of words from
-// `first` on, once each of those is moved down by its item of `shifts`.
+// `first` on, once each of those is moved down by its item of `shifts`. That cuts a tilted rule
+// at each step, so a stroke of 8 pixels or more that starts at a step isn't counted again.
 pub simd fn Page.crossings(self, first: Size, shifts: [Size], top: Int, bottom: Int) -> List<u32> {
   var counts = List<u32>.filled(bottom - top, 0)
 
@@ -250,9 +251,11 @@ pub simd fn Page.crossings(self, first: Size, shifts: [Size], top: Int, bottom: 
   var entering = List<u32>.filled(bottom - top, 0)
   for column, shift in shifts {
     number = u32(column + 1)
+    is_step = column > 0 and shift != shifts[column - 1]
     @each_word(first + column, top - shift, bottom - shift, (y, word) => {
       row = y + shift - top
-      counts[row] += u32((word & ~((word <<% 1) | u64(entering[row] == number))).count_ones())
+      is_entering = entering[row] == number or (is_step and word & 0xff == 0xff)
+      counts[row] += u32((word & ~((word <<% 1) | u64(is_entering))).count_ones())
       entering[row] = number + u32(word >> 63)
     })
   }

@@ -65,15 +65,24 @@ pub fn find(page: Bitmap, unruled: Bitmap, looks_for_strikes: Bool = true) -> Li
   readings[Int(is_parted)]
 }
 
+// A long stroke that starts where the leveling takes a step is taken to go on from the left.
+fn strokes_in_row(leveled: Leveled, y: Int) -> Int {
+  runs_of(leveled.bitmap.row(y)).count(run => {
+    at = run.start / 64
+    is_at_step = run.start % 64 == 0 and at > 0 and leveled.shifts[at] != leveled.shifts[at - 1]
+    not is_at_step or run.end - run.start < 8
+  })
+}
+
 fn text_bands_on(leveled: Leveled, looks_for_strikes: Bool) -> List<Band> {
-  counted = List.filled_by(leveled.bitmap.height, y => Int(runs_of(leveled.bitmap.row(y)).size))
+  counted = List.filled_by(leveled.bitmap.height, y => strokes_in_row(leveled, y))
   strikes: List<Strike> = if looks_for_strikes { strikes_on(leveled.bitmap, counted) } else { [] }
-  usual = usual_body_height(bands_of(leveled.bitmap, counted, strikes))
-  bands = bands_of(leveled.bitmap, counted, strikes.filter(strike => strike.halves_a_line(usual)))
+  usual = usual_body_height(bands_of(leveled, counted, strikes))
+  bands = bands_of(leveled, counted, strikes.filter(strike => strike.halves_a_line(usual)))
   text_bands(bands)
 }
 
-fn bands_of(page: Bitmap, counted: [Int], strikes: [Strike]) -> List<Band> {
+fn bands_of(leveled: Leveled, counted: [Int], strikes: [Strike]) -> List<Band> {
   unstruck = List.filled_by(counted.size, y => {
     strike =
       strikes.first_where(near => near.above.bottom <= y < near.below.top) else return counted[y]
@@ -82,7 +91,7 @@ fn bands_of(page: Bitmap, counted: [Int], strikes: [Strike]) -> List<Band> {
 
   (held, crossings) = profile(unstruck, min_body_height)
   cut_at_valleys(crossings, held).map(band => {
-    Band { ..band, writing: writing_in(page, band.body), starts_blank: held[band.rows.top] == 0 }
+    Band { ..band, writing: writing_in(leveled, band.body), starts_blank: held[band.rows.top] == 0 }
   })
 }
 
@@ -287,7 +296,9 @@ fn Band.could_be_line(self, usual_height: Size?) -> Bool {
     none => not @is_mostly_ruling()
   }
 
-  @peak >= 2 and @body.height() >= min_body_height and is_tall
+  @peak >= (if @is_mostly_ruling() { 4 } else { 2 })
+    and @body.height() >= min_body_height
+    and is_tall
 }
 
 // A level rule that wavers can be as tall as small writing, but its strokes are far longer.
@@ -383,17 +394,18 @@ fn Band.written_columns(self, page_width: Int) -> Run? {
 }
 
 // Ruling along the edge of a body can join a short word to a cluster that doesn't pass for writing.
-fn writing_in(page: Bitmap, body: Rows) -> Writing {
-  writing = writing_across(page, body, body)
+fn writing_in(leveled: Leveled, body: Rows) -> Writing {
+  writing = writing_across(leveled, body, body)
   if writing.stretches.is_empty() {
-    writing_across(page, body, body.middle_third())
+    writing_across(leveled, body, body.middle_third())
   } else {
     writing
   }
 }
 
 // Groups the columns that have ink in these rows into clusters, and returns those that are writing.
-fn writing_across(page: Bitmap, body: Rows, rows: Rows) -> Writing {
+fn writing_across(leveled: Leveled, body: Rows, rows: Rows) -> Writing {
+  page = leveled.bitmap
   var has_ink = List<u64>.filled(page.words_per_row(), 0)
   for y in rows.top..rows.bottom {
     for at, word in page.row(y) { has_ink[at] |= word }
@@ -410,7 +422,7 @@ fn writing_across(page: Bitmap, body: Rows, rows: Rows) -> Writing {
     (first, inked_columns, all_ink) = (index + 1, 0, all_ink + ink)
   }
 
-  has_letters = stretches.any(cluster => crosses_two_strokes(page, body, cluster))
+  has_letters = stretches.any(cluster => crosses_two_strokes(leveled, body, cluster))
   Writing { stretches: if has_letters { stretches } else { [] }, ink: all_ink }
 }
 
@@ -421,9 +433,13 @@ fn is_writing(cluster: Run, height: Size, ink: Int, inked_columns: Int) -> Bool 
   2 * inked_columns >= height and ink >= 2 * height and ink >= area / 20
 }
 
-fn crosses_two_strokes(page: Bitmap, rows: Rows, columns: Run) -> Bool {
-  any y in rows.top..rows.bottom {
-    runs_of(page.row(y)).count(run => run.start < columns.end and columns.start < run.end) >= 2
+// The two strokes have to be in one row of the page as it was before it was leveled.
+fn crosses_two_strokes(leveled: Leveled, rows: Rows, columns: Run) -> Bool {
+  any y in 0..rows.bottom {
+    runs_of(List.filled_by(leveled.shifts.size, at => {
+      moved = y + leveled.shifts[at]
+      if rows.top <= moved < rows.bottom { leveled.bitmap.row(moved)[at] } else { 0 }
+    })).count(run => run.start < columns.end and columns.start < run.end) >= 2
   }
 }
 
