@@ -80,7 +80,7 @@ With `rtl`, the right column is block 2 and the left is block 3. Blocks are numb
 
 ## Where the lines go wrong
 Lines are found from how many strokes each row crosses, across the whole page or block. That can go wrong without a warning, though it never changes the saved page.
-- **Missing.** A line of one short word can be lost if no blank row parts it from its neighbor, or on ruling that's tilted. So can one letter by itself, or a numeral of thin stems such as II. A strip of ornament can pass for large lettering, and hide a few small lines. Lines whose letters interlock can share a box, as can those beside a picture that isn't tilted as they are.
+- **Missing.** A line of one short word can be lost if no blank row parts it from its neighbor. So can one letter by itself, or a numeral of thin stems such as II. A strip of ornament can pass for large lettering, and hide a few small lines. Lines whose letters interlock can share a box, as can those beside a picture that isn't tilted as they are.
 - **Too many.** A picture, a patch of grain or a clump of specks can get a box. An ornamental border gets many, unless `--leaf` leaves it out.
 - **Too large.** A box takes in the specks, ruling, border or large initial that are beside its letters.
 
@@ -101,6 +101,8 @@ Squared paper, a ledger's columns and double margins give just the lines that ar
 **Its limit.**
 - Upright rules that are shorter, thicker or dashed are read as letters. So the empty rows of a small table can still be printed, or hide a short entry.
 - A bare stroke of a very large, slender letter is taken for a rule.
+- A thick rule that runs through a short word is a strike, and can hide the word if it leaves too little showing.
+- Tilted ruling can still lose a short word or add a line. Of 1,200 drawn ruled pages, none had a line too many or too few when level, 3 did at up to three degrees, and 21 at three to five.
 
 ## Struck lines
 A line that's struck through once gets one box. Two lines with a rule between them get two.

@@ -49,6 +49,7 @@ data Band {
   peak: Int,
   crossings: Int,
   writing: Writing = Writing {},
+  is_mostly_ruling: Bool = false,
   starts_blank: Bool = false,
 }
 
@@ -127,11 +128,13 @@ fn text_bands_on(page: Page, drop: Int) -> List<Band> {
 fn bands_of(leveled: Leveled, counted: [Int]) -> List<Band> {
   crossings = without_frays(counted, min_body_height)
   parallel.map(cut_at_valleys(without_upright_rules(crossings), crossings), band => {
-    Band {
+    written = Band {
       ..band,
       writing: writing_in(leveled, band.body),
       starts_blank: crossings[band.rows.top] == 0,
     }
+
+    Band { ..written, is_mostly_ruling: written.has_long_strokes(leveled, crossings) }
   })
 }
 
@@ -234,16 +237,26 @@ fn text_bands(bands: [Band]) -> List<Band> {
 // There's no usual height if the page has no lettering.
 fn Band.could_be_line(self, usual_height: Size?) -> Bool {
   is_tall = match usual_height {
-    some(usual) if @is_mostly_ruling() => @body.height() >= 2 * usual / 3 and @peak >= 4
+    some(usual) if @is_mostly_ruling => @body.height() >= 2 * usual / 3 and @peak >= 4
     some(usual) => @body.height() >= usual / 3
-    none => not @is_mostly_ruling()
+    none => not @is_mostly_ruling
   }
 
   @peak >= 2 and @body.height() >= min_body_height and is_tall
 }
 
 // A level rule that wavers can be as tall as small writing, but its strokes are far longer.
-fn Band.is_mostly_ruling(self) -> Bool { @writing.ink > 2 * @body.height() * @crossings }
+// A short word on a long rule has only a few such rows.
+fn Band.has_long_strokes(self, leveled: Leveled, crossings: [Int]) -> Bool {
+  longest = 2 * @body.height()
+  if @writing.ink <= longest * @crossings { return false }
+  var long_rows = 0
+  for y in @body.top..@body.bottom {
+    long_rows += Int(leveled.ink_in_row(y) > longest * crossings[y])
+  }
+
+  2 * long_rows >= @body.height()
+}
 
 // Dots and ascenders can be as tall as small writing, but they sit right against a much fuller
 // band.
@@ -271,7 +284,7 @@ fn Band.width(self) -> Int {
 fn Band.is_lettering(self) -> Bool {
   @body.height() >= min_body_height
     and @crossings <= densest_writing * @width()
-    and not @is_mostly_ruling()
+    and not @is_mostly_ruling
 }
 
 // How many strokes of letters it has side by side.

@@ -542,3 +542,11 @@ test "no ruling hides an entry, however short it is, and whatever else is writte
     sheet.entry(row, rng.below(2) * rng.below(sheet.pitch - 20), words)
   }))
 }
+
+test "a short word that stands on a long rule has its box" {
+  (width, rule_top) = (each(400, 2000), each(29, 31, 32))
+  ink = bitmap_with(width, 60, [Written { left: 70, top: 20, words: [3] }])
+  page = bitmap_where(width, 60, (x, y) => 0 <= y - rule_top < 3 or drawings.is_set(ink, x, y))
+  expect lines_on(page).size == 1
+  expect lines_on(page)[0].has(80, 20)
+}

@@ -36,6 +36,7 @@ data Band {
   peak: Int,
   crossings: Int,
   writing: Writing = Writing {},
+  is_mostly_ruling: Bool = false,
   starts_blank: Bool = false,
 }
 
@@ -91,7 +92,19 @@ fn bands_of(leveled: Leveled, counted: [Int], strikes: [Strike]) -> List<Band> {
 
   (held, crossings) = profile(unstruck, min_body_height)
   cut_at_valleys(crossings, held).map(band => {
-    Band { ..band, writing: writing_in(leveled, band.body), starts_blank: held[band.rows.top] == 0 }
+    writing = writing_in(leveled, band.body)
+
+    // A level rule that wavers can be as tall as small writing, but its strokes are far longer, on
+    // the whole and in half of its rows.
+    height = band.body.height()
+    are_long = List.filled_by(height, row => {
+      y = band.body.top + row
+      runs_of(leveled.bitmap.row(y)).sum(run => Int(run.end - run.start)) > 2 * height * held[y]
+    })
+
+    is_mostly_ruling =
+      writing.ink > 2 * height * band.crossings and 2 * are_long.count(is_long => is_long) >= height
+    Band { ..band, writing, is_mostly_ruling, starts_blank: held[band.rows.top] == 0 }
   })
 }
 
@@ -292,17 +305,12 @@ fn text_bands(bands: [Band]) -> List<Band> {
 // There's no usual height if the page has no lettering.
 fn Band.could_be_line(self, usual_height: Size?) -> Bool {
   is_tall = match usual_height {
-    some(usual) => @body.height() >= if @is_mostly_ruling() { 2 * usual / 3 } else { usual / 3 }
-    none => not @is_mostly_ruling()
+    some(usual) => @body.height() >= if @is_mostly_ruling { 2 * usual / 3 } else { usual / 3 }
+    none => not @is_mostly_ruling
   }
 
-  @peak >= (if @is_mostly_ruling() { 4 } else { 2 })
-    and @body.height() >= min_body_height
-    and is_tall
+  @peak >= (if @is_mostly_ruling { 4 } else { 2 }) and @body.height() >= min_body_height and is_tall
 }
-
-// A level rule that wavers can be as tall as small writing, but its strokes are far longer.
-fn Band.is_mostly_ruling(self) -> Bool { @writing.ink > 2 * @body.height() * @crossings }
 
 // Dots and ascenders can be as tall as small writing, but they sit right against a much fuller
 // band.
@@ -325,7 +333,7 @@ fn Band.is_lettering(self) -> Bool {
   width = @writing.stretches.sum(words => Int(words.end - words.start))
   @body.height() >= min_body_height
     and @crossings <= densest_writing * width
-    and not @is_mostly_ruling()
+    and not @is_mostly_ruling
 }
 
 // How many strokes of letters it has side by side.
