@@ -1255,3 +1255,21 @@ test "a short entry in a ruled ledger has its box, as it does without the uprigh
       == [[60, 54, 432, 12], [60, 152, 32, 12], [60, 250, 432, 12]]
   })
 }
+
+test "each line beside a hatched picture has its own box" with scenarios {
+  (slant, tops) = (each(0, 1), List.filled_by(7, number => 100 + 60 * number))
+  ink = bitmap_where(1400, 600, (x, y) => {
+    is_hatched = 700 <= x < 1000 and 80 <= y < 520 and (x + slant * y) % 10 < 3
+    is_hatched or tops.any(top => is_word(x, y, 50, top, 20))
+  })
+
+  with_scan(() => {
+    boxes = boxes_printed(ink)
+    expect boxes.size == 7
+    for number, box in boxes {
+      expect box[0] == 50 and box[2] >= 473
+      expect tops[number] - 40 <= box[1] <= tops[number]
+      expect tops[number] + 20 <= box[1] + box[3] <= tops[number] + 60
+    }
+  })
+}
