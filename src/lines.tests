@@ -550,3 +550,57 @@ test "a short word that stands on a long rule has its box" {
   expect lines_on(page).size == 1
   expect lines_on(page)[0].has(80, 20)
 }
+
+// Hatching at any slant that fills its area or an oval in it, or else a lattice or grain.
+type Picture { area: Line, kind: Int, step: Int, slant: Int }
+
+fn Picture.has(self, x: Int, y: Int, edit rng: random.Rng) -> Bool {
+  if not @area.has(x, y) { return false }
+  (across, down) = (2 * x - @area.left - @area.right, 2 * y - @area.top - @area.bottom)
+  (width, height) = (@area.right - @area.left, @area.bottom - @area.top)
+  is_hatched = (x + @slant * y / 4).floor_mod(@step) < 2
+  match @kind {
+    0 => is_hatched
+    1 => is_hatched and (across * height).pow(2) + (down * width).pow(2) <= (width * height).pow(2)
+    2 => (x + y) % (2 * @step) < 2 or (x - y).floor_mod(2 * @step) < 2
+    else => rng.below(4) == 0
+  }
+}
+
+// The picture may get boxes of its own.
+fn Passage.expect_a_box_each_beside(self, picture: Picture, edit rng: random.Rng) {
+  found = @lines_with((x, y) => picture.has(x, y, edit rng))
+  @expect_a_box_each(found.filter(line => line.joined_with(picture.area) != picture.area))
+}
+
+test "no picture beside the writing joins its lines" (seed: u32) {
+  var rng = random.new(seed)
+  var passage = Passage(edit rng)
+  (size, gap) = (70 + rng.below(300), passage.letter_height + rng.below(150))
+  (top, bottom) = (margin - rng.below(40), passage.height - margin + rng.below(40))
+  is_on_left = rng.below(2) == 0
+  moved = if is_on_left { (size + gap).round_up(passage.spacing) } else { 0 }
+  left = if is_on_left { margin + moved - gap - size } else { passage.lines[0].right + gap }
+  area = Line { left, top, right: left + size, bottom }
+  picture = Picture {
+    area,
+    kind: rng.below(4),
+    step: 5 + rng.below(5),
+    slant: rng.below(2) * (rng.below(13) - 6),
+  }
+
+  passage.lines = passage.lines.map(line => line.moved_by(moved, 0))
+  passage.width += size + gap
+  passage.expect_a_box_each_beside(picture, edit rng)
+}
+
+test "nor does hatching hide the only line that's beside it" (seed: u32) {
+  var rng = random.new(seed)
+  var passage = Passage(edit rng)
+  top = passage.lines[passage.lines.size - 1].top - 2
+  left = passage.lines[0].right + 30 + rng.below(150)
+  area = Line { left, top, right: left + 70 + rng.below(200), bottom: top + 100 + rng.below(100) }
+  picture = Picture { area, kind: 0, step: 5 + rng.below(5), slant: rng.below(9) - 4 }
+  (passage.width, passage.height) = (area.right + margin, area.bottom + margin)
+  passage.expect_a_box_each_beside(picture, edit rng)
+}
