@@ -60,7 +60,7 @@ const valley_ratio = 3
 pub const min_body_height = 4
 
 // Even narrow letters have fewer strokes than this, in a stretch that's as wide as they're tall.
-const densest_writing = 8
+pub const densest_writing = 8
 
 // A page with each column of words moved down by its shift, so that the lines run along rows.
 type Leveled { page: read Page, shifts: List<Size> }
