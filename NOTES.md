@@ -22,6 +22,7 @@ None.
 16. Without `--shrink`, or with `--shrink 1`, the page and the boxes are at full size, pixel for pixel.
 17. Level lines with blank rows between them never share a box, wherever they stand across the page. README.md has the rule that tells a level page from a tilted one, and its limit.
 18. Ruling makes no line and hides none. That's within README.md's rule for ruling, and its limit.
+19. A picture beside level lines doesn't join them. That's within README.md's rule for a picture, and its limit.
 
 ## Other rules
 - A window stops at the page's edge, and uses only the pixels that are there.

@@ -80,7 +80,7 @@ With `rtl`, the right column is block 2 and the left is block 3. Blocks are numb
 
 ## Where the lines go wrong
 Lines are found from how many strokes each row crosses, across the whole page or block. That can go wrong without a warning, though it never changes the saved page.
-- **Missing.** A line of one short word can be lost if no blank row parts it from its neighbor. So can one letter by itself, or a numeral of thin stems such as II. A strip of ornament can pass for large lettering, and hide a few small lines. Lines whose letters interlock can share a box, as can those beside a picture that isn't tilted as they are.
+- **Missing.** A line of one short word can be lost if no blank row parts it from its neighbor. So can one letter by itself, or a numeral of thin stems such as II. A strip of ornament can pass for large lettering, and hide a few small lines. Lines whose letters interlock can share a box.
 - **Too many.** A picture, a patch of grain or a clump of specks can get a box. An ornamental border gets many, unless `--leaf` leaves it out.
 - **Too large.** A box takes in the specks, ruling, border or large initial that are beside its letters.
 
@@ -103,6 +103,16 @@ Squared paper, a ledger's columns and double margins give just the lines that ar
 - A bare stroke of a very large, slender letter is taken for a rule.
 - A thick rule that runs through a short word is a strike, and can hide the word if it leaves too little showing.
 - Tilted ruling can still lose a short word or add a line. Of 1,200 drawn ruled pages, none had a line too many or too few when level, 3 did at up to three degrees, and 21 at three to five.
+
+## Pictures
+Lines beside a picture get a box each. A box may take in the part of the picture that's beside it, and the picture may get boxes of its own. The saved page keeps the picture.
+
+**The rule.** A picture is ink that runs down past two of the lines beside it with no blank row, and is evenly fuller than letters are: it's over three times as tall as its strokes are apart. If it's over eight times, running past one line is enough. It's left out when the lines are looked for.
+
+**Its limit.** The rule goes by shape alone, and needs lines with blank rows between them to go by.
+- A sparse or uneven picture, such as an outline or a scribble, is read as writing, in whole or in part. What's left of it can still join lines, or hide a line of one short word. Of 1,000 drawn pages with a picture, 16 had a wrong line, and 9 of those were scribbles.
+- A small picture that's beside one line is in that line's box.
+- Large, narrow lettering that stands beside several small lines can be taken for a picture.
 
 ## Struck lines
 A line that's struck through once gets one box. Two lines with a rule between them get two.
@@ -132,7 +142,7 @@ Each core takes a stretch of the scan's strips, and reads, marks and traces one 
 2. For the rest, `summed_area` builds the difference between two rows of the full tables, with a pass over columns and another over the row. `marks` takes each window's mean and variance from that, and marks strong and faint ink by Sauvola's rule. The two percentages are its k, so they ask for less where the contrast is high. The rule is applied in single precision, and again in whole numbers wherever rounding could matter.
 3. `strokes` floods the ink in each strip, joins the pieces across the seams, and keeps those that have a strong pixel. Nothing is dropped for its size.
 4. If `backdrop` finds one, `leaf` gives the leaf a page of its own, to get the lines. Only its `rim` has to be marked again. With `--leaf`, the steps so far are done again on the rectangle alone. That's the last of the reading.
-5. `tilt` and `lines` level the writing, and cut it at the gaps between lines, other than those that `strikes` finds to be struck letters. Upright `ruling` is left out of that. It's all done while the page is being saved.
+5. `tilt` and `lines` level the writing, and cut it at the gaps between lines, other than those that `strikes` finds to be struck letters. Upright `ruling`, and `pictures` beside the lines, are left out of that. It's all done while the page is being saved.
 6. With `--columns`, that's done for each of the `blocks`. `stems` finds the upright strokes at any size, and `phrases` chains them along the lines, and grows them over the `shapes` of the other letters. `gutters` looks for valleys between the phrases, `regions` cuts the page along seams that go around them, and `wiping` clears the gutters.
 7. With `--shrink`, `shrinking` makes the small page from the full one on every core, and converts the boxes just before they're printed.
 
@@ -203,7 +213,7 @@ Pixels are marked by Sauvola's rule. Each piece of its arithmetic is proved by i
 - Finding where the backdrop is, painting over it, and putting the leaf's marks together. The backdrop, leaf and lines are compared with the plain versions in src/plain, on random scans.
 - That a backdrop changes no line, within the limits above. Drawn leaves on random backdrops are compared with the bare leaf if they're level, and with what was written if they're askew, ragged or blurred. test/cropped.py does that for leaves that are cropped through their writing. Dim and shadowed pages have to keep their lines.
 - That nothing outside `--leaf` changes a line, and that the option never changes the saved page. Random scenes are laid in random surrounds, in every format, and compared with the cut scan's lines and the whole scan's page. Reading the option's value is only tested too.
-- How clean the page is, and where its lines are. Known lines are drawn with random ruling and specks, and with random pictures above them, and each has to be found.
+- How clean the page is, and where its lines are. Known lines are drawn with random ruling and specks, and with random pictures above and beside them, and each has to be found.
 - That ruling makes no line and hides none. Known lines are drawn on random sheets of squares, ledgers and margins. The plain version of the lines is given the page that the real code erased the rules from, so erasing them is tested by itself, on known rules and letters.
 - That level lines get a box each. Known lines are put anywhere across random pages.
 - That a struck line is one line, and a rule joins no two. Known lines are drawn with random strikes, which mustn't change a box. Ruled pages are compared with a plain version that doesn't look for strikes.

@@ -3,11 +3,13 @@
 // A row through the middle of a line crosses many strokes, and a row between lines crosses few. So
 // the page is cut into bands at the valleys of that count. Strokes are counted and not pixels, so
 // that a blot or a black margin weighs no more than a letter's stem. The valley that a
-// struck line has along its middle is filled in first, and upright rules aren't counted.
+// struck line has along its middle is filled in first, and upright rules and pictures aren't
+// counted.
 part strikes
 
 import parallel
 import ./page { Page }
+import ./pictures
 import ./ruling
 import ./runs { Run, runs_of }
 import ./tilt { Drops }
@@ -83,10 +85,19 @@ pub fn find(page: Page) -> List<Line> { find_given(page, ruling.erased(page)) }
 // The same, given the page without its upright rules, if it has any.
 pub fn find_given(page: Page, without_rules: Page?) -> List<Line> {
   unruled = without_rules else page
-  at_likelier(
-    tilt.measure_drops(unruled),
-    drop => boxes_of(text_bands_on(unruled, drop), unruled, page, drop),
-  )
+  drops = tilt.measure_drops(unruled)
+  bare = pictures.erased(unruled, tilt.leveling_shifts(page, drops.rival else drops.best))
+    else return at_likelier(
+      drops,
+      drop => boxes_of(text_bands_on(unruled, drop), unruled, page, drop),
+    )
+
+  // A picture sways the tilt. And letters may have been erased with it, so the boxes take it in.
+  at_likelier(tilt.measure_drops(bare), drop => {
+    pictured = Leveled(unruled, drop)
+    bands = parallel.map(text_bands_on(bare, drop), band => band.widened_on(pictured))
+    boxes_of(bands, bare, page, drop)
+  })
 }
 
 // Takes the rival drop if it parts lines that the best one brings together, from a line's height
@@ -365,6 +376,16 @@ fn Band.written_columns(self, page_width: Int) -> Run? {
     start: u32(max(first.start - @body.height(), 0)),
     end: u32(min(last.end + @body.height(), page_width)),
   }
+}
+
+// Adds what passes for writing on another page, before its first word and after its last.
+fn Band.widened_on(self, leveled: Leveled) -> Band {
+  own = @writing.stretches[..]
+  if own.is_empty() { return self }
+  more = writing_in(leveled, @body).stretches
+  before = more.filter(stretch => stretch.start < own[0].start)
+  after = more.filter(stretch => stretch.end > own[own.size - 1].end)
+  Band { ..self, writing: Writing { ..@writing, stretches: before + own + after } }
 }
 
 // Ruling along the edge of a body can join a short word to a cluster that doesn't pass for writing.

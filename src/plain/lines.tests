@@ -1,6 +1,7 @@
 // The plain version of ../lines, which works on a whole bitmap. Tests compare the two.
 import ../bitmap { Bitmap }
 import ../runs { Run, runs_of }
+import ./pictures
 import ./tilt { Leveled }
 
 // The pixels in columns `left..right` of rows `top..bottom`.
@@ -52,10 +53,15 @@ const densest_writing = 8
 // Returns the box around each line's ink, from the top line down. `unruled` is the page without its
 // upright rules.
 pub fn find(page: Bitmap, unruled: Bitmap, looks_for_strikes: Bool = true) -> List<Line> {
-  drops = tilt.measure_drops(unruled)
+  first_drops = tilt.measure_drops(unruled)
+  bare = pictures.erased(unruled, tilt.level(unruled, first_drops[first_drops.size - 1]).shifts)
+  drops = if bare == unruled { first_drops } else { tilt.measure_drops(bare) }
   readings = drops.map(drop => {
-    (whole, kept) = (tilt.level(page, drop), tilt.level(unruled, drop))
-    text_bands_on(kept, looks_for_strikes).filter_map(band => box_of(whole, kept, band))
+    (whole, pictured, kept) =
+      (tilt.level(page, drop), tilt.level(unruled, drop), tilt.level(bare, drop))
+    text_bands_on(kept, looks_for_strikes).filter_map(band => {
+      box_of(whole, kept, band, writing_in(pictured, band.body).stretches)
+    })
   })
 
   // The second drop has to part some lines, and differ by the height of one.
@@ -353,8 +359,10 @@ fn usual_body_height(bands: [Band]) -> Size? {
 }
 
 // Returns the box around a band's writing on the original page, or none if it has only specks.
-fn box_of(leveled: Leveled, kept: Leveled, band: Band) -> Line? {
-  columns = try band.written_columns(leveled.bitmap.width)
+// It takes in `more` writing, which is what's there with the pictures.
+fn box_of(leveled: Leveled, kept: Leveled, band: Band, more: [Run]) -> Line? {
+  if band.writing.stretches.is_empty() { return none }
+  columns = try band.written_columns(more, leveled.bitmap.width)
 
   // Ascenders and descenders go no further than this, though the band may take in a whole margin.
   reach = 2 * band.body.height()
@@ -393,8 +401,9 @@ fn box_of(leveled: Leveled, kept: Leveled, band: Band) -> Line? {
 }
 
 // Returns the columns from the first word to the last, and a little more for strokes that overhang.
-fn Band.written_columns(self, page_width: Int) -> Run? {
-  (first, last) = (try @writing.stretches.first(), try @writing.stretches.last())
+fn Band.written_columns(self, more: [Run], page_width: Int) -> Run? {
+  all = @writing.stretches + more
+  (first, last) = (try all.min_by(run => run.start), try all.max_by(run => run.end))
   Run {
     start: u32(max(first.start - @body.height(), 0)),
     end: u32(min(last.end + @body.height(), page_width)),
