@@ -155,9 +155,9 @@ These are for drawn manuscripts of 30,000 by 33,000 pixels, in files that the sy
 | 8-bit color | 0.6 s, 95 MB | 0.7 s, 115 MB |
 | 16-bit color | 0.9 s, 90 MB | 1.0 s, 160 MB |
 
-- Time and memory both grow with the amount of ink and grain.
+- Time and memory both grow with the amount of ink and grain. A gray scan of squared paper takes 0.7 seconds and 255 MB.
 - With `--leaf`, the rectangle is read and cleaned a second time. If it's most of a gray scan, that adds about 0.3 seconds and up to 90 MB.
-- `--columns` adds about 0.5 seconds and 60 MB for 23 columns. For 200 columns of small letters, or 75,000 blocks, it adds up to 2 seconds and 350 MB. A billion pixels of pure grain take 16 seconds and 1.5 GB with it.
+- `--columns` adds about 0.5 seconds and 60 MB for 23 columns. For 200 columns of small letters, or 75,000 blocks, it adds up to 2 seconds and 350 MB. On squared paper it adds about 2.5 seconds. A billion pixels of pure grain take 32 seconds and 1.7 GB with it.
 - `--shrink` makes a manuscript a little quicker, since there's less to save, and takes about the same memory. A billion pixels of pure grain take up to 0.3 seconds longer with it.
 - A window of 401 takes about as long, and 40 MB more. With only AVX2, it all takes about a fifth longer.
 - A file's pixels are never all in memory, unless the scan is under 256 pixels wide. A pipe's are, at a byte each, so the gray scans then take 1.1 to 1.3 seconds and 1.1 GB.
@@ -214,7 +214,7 @@ Pixels are marked by Sauvola's rule. Each piece of its arithmetic is proved by i
 - That a backdrop changes no line, within the limits above. Drawn leaves on random backdrops are compared with the bare leaf if they're level, and with what was written if they're askew, ragged or blurred. test/cropped.py does that for leaves that are cropped through their writing. Dim and shadowed pages have to keep their lines.
 - That nothing outside `--leaf` changes a line, and that the option never changes the saved page. Random scenes are laid in random surrounds, in every format, and compared with the cut scan's lines and the whole scan's page. Reading the option's value is only tested too.
 - How clean the page is, and where its lines are. Known lines are drawn with random ruling and specks, and with random pictures above and beside them, and each has to be found.
-- That ruling makes no line and hides none. Known lines are drawn on random sheets of squares, ledgers and margins. The plain version of the lines is given the page that the real code erased the rules from, so erasing them is tested by itself, on known rules and letters.
+- That ruling makes no line and hides none. Known lines are drawn on random sheets of squares, ledgers and margins, and test/ledger.py reads a billion pixels of squares with a picture. The plain version of the lines is given the page that the real code erased the rules from, so erasing them is tested by itself, on known rules and letters.
 - That level lines get a box each. Known lines are put anywhere across random pages.
 - That a struck line is one line, and a rule joins no two. Known lines are drawn with random strikes, which mustn't change a box. Ruled pages are compared with a plain version that doesn't look for strikes.
 
