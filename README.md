@@ -25,7 +25,12 @@ The scan is a binary PGM or PPM file of up to 16 bits a sample, or `-` for stand
 
 It exits with 1 for a damaged scan, 2 for a wrong command line or a file that can't be read or that changes meanwhile, and 3 if output was lost.
 
-An existing file is replaced only if it's empty, or is an earlier page, which begins with `P4` and white space. Any other is left untouched: the command prints no lines, names the file, and exits with 2. The file is checked just before the page is written, so don't let another program write to that name meanwhile.
+An existing file is replaced only if it's empty, or is an earlier page, which begins with `P4` and white space. Any other is left untouched: the command prints no lines, names the file, and exits with 2. The file is checked just before the page is written, so don't let another program write to that name meanwhile. Any file that begins that way passes for an earlier page. So a black and white master in PBM isn't protected, nor a note that begins "P4 is", and a `--shrink` copy replaces a full-size page of the same name.
+
+## Where the page goes wrong
+Neither of these gives a warning.
+- A faded page comes out blank, and has no lines. Ink of gray 160 on paper of 215 needs `--strong 15`.
+- A stain's sharp edge can leave a thick black ring, which hides the words on it and stretches their boxes. Raise `--faint` for that scan.
 
 ## A smaller page for reading
     tmp/ink tmp/scan.pgm tmp/page.pbm --shrink 4
@@ -37,7 +42,7 @@ The lines are found at full size too, so the same ones are printed, in the same 
 **Its limit.** The writing comes out bolder, since a stroke grows to fill the squares that it touches. A gap of under two squares can close, so keep N to about a sixth of the small letters' height, or less. A speck becomes a whole pixel, and dense grain, as on a backdrop, can turn solid black. Neighboring lines' boxes can overlap, or even be the same.
 
 ## A ruler, a gray backdrop or a border
-Those are read as part of the leaf, and can spoil every box. The remedy is to say where the leaf is, or for an ornamental border, the part that's inside it:
+Those are read as part of the leaf, and can spoil every box. So can a white scanner lid around darker paper, which stretches the boxes to the leaf's whole width. The remedy is to say where the leaf is, or for an ornamental border, the part that's inside it:
 
     tmp/ink tmp/scan.pgm tmp/page.pbm --leaf 60,20,1180,760
 
@@ -75,13 +80,17 @@ With `rtl`, the right column is block 2 and the left is block 3. Blocks are numb
 - A line that pokes to within a word's space of the line beside it counts as crossing. A heading is cut in two if it has a gap as wide as a gutter there, or an unusually wide space right at a column's edge. A full stop doesn't fill a gap, and a fold that hides a whole letter makes one.
 - Blocks are divided right across or right down. So if one heading is over the first two columns, and another is over the last two, one of them is read with the line beside it.
 - A picture isn't a heading, and doesn't part the columns above it from those below. A column has to have letters that mostly stand in line, so a patch of grain seldom passes for one, and a very uneven hand can be missed. So can a column of short words that's under half the page's usual height.
+- A last column of only one or two lines is no column either, so it's merged into the top lines of the one beside it.
+- A blot that's three lines tall can be taken for a gutter, and cut those lines in two.
 - A fold outside any gutter, as beside a blank page, is read as it is without the option. Use `--leaf` for that.
-- Of 894 drawn pages of real type, with headings, rules, folds and a tilt, 39 had a block or a line too many or too few. Most that were looked at had a heading cut after a punctuation mark. In typewriter type, whose spaces are wide, 41 of 106 did. Of pages with one column, none of 894 was divided, but 4 of 106 typewritten ones were, and 7 of 300 with a patch of grain.
+- Of 894 drawn pages of real type, with headings, rules, folds and a tilt, 39 had a block or a line too many or too few. Most that were looked at had a heading cut after a punctuation mark. In typewriter type, whose spaces are wide, 41 of 106 did. Of pages with one column, none of 894 was divided, but 4 of 106 typewritten ones were.
+- Of 200 pages of one column in each of several scripts and weights, none was divided but 1 in very light type, and 17 in typewritten Arabic, whose spaces are as wide as a gutter. With a patch of grain, up to 3 of 300 were. Of 200 with two columns of bold Arabic, 2 had the wrong blocks.
 
 ## Where the lines go wrong
 Lines are found from how many strokes each row crosses, across the whole page or block. That can go wrong without a warning, though it never changes the saved page.
-- **Missing.** A line of one short word can be lost if no blank row parts it from its neighbor. So can one letter by itself, or a numeral of thin stems such as II. A strip of ornament can pass for large lettering, and hide a few small lines. Lines whose letters interlock can share a box.
-- **Too many.** A picture, a patch of grain or a clump of specks can get a box. An ornamental border gets many, unless `--leaf` leaves it out.
+- **Missing.** A line of one short word can be lost if no blank row parts it from its neighbor. So can one letter by itself, or a numeral of thin stems such as II. A strip of ornament can pass for large lettering, and hide a few small lines. A line that's under a third as tall as a title gets no box, if the title has most of the strokes. A short line of Arabic with vowel marks can be lost.
+- **Merged.** Lines whose letters interlock can share a box. A tilt of over five or six degrees gives one box for the whole page.
+- **Too many.** A picture, a patch of grain or a clump of specks can get a box. Scattered foxing can get many, and so does an ornamental border, unless `--leaf` leaves it out. So does writing that runs sideways, above all with `--columns`. A short Arabic line's vowel marks can be printed as a line of their own.
 - **Too large.** A box takes in the specks, ruling, border or large initial that are beside its letters.
 
 ## Lines at the left and the right
@@ -122,7 +131,7 @@ A line that's struck through once gets one box. Two lines with a rule between th
 **Its limit.** Two lines that both touch a rule look just like one struck line of twice the height.
 - So a struck heading of over twice the usual height still gets two boxes. And two lines whose letters mostly touch a rule from both sides get one, unless most of the page's writing is in other lines of their size.
 - A grid of just two rows can pass for a struck line too, as can thick ruling that's deeply frayed, or a patch of dense grain.
-- A strike has to leave a third of the small letters' height showing, which is at least 6 rows, with 2 on each side. A line that's struck twice can still be split, as can one short word, above all on ruling.
+- A strike has to leave a third of the small letters' height showing, which is at least 6 rows, with 2 on each side. A line that's struck twice can still be split, or get no box at all. One short word can be split too, above all on ruling.
 - Of 1,000 drawn pages of real type, with 4,254 struck lines, 10 had a line too many or too few. With ruling, 96 of 946 did. Without the strikes, looking for them changed one ruled page, where a rule ran through a short word's tall letters.
 
 ## A dark backdrop
@@ -134,7 +143,7 @@ If the leaf lies on a dark backdrop, the lines are found on the leaf alone, as i
 - Ink or a stain that fits it is taken for backdrop, such as a black rule along a whole edge. So is a stroke that touches a backdrop and is about as dark, as far as it runs straight in, though thin strokes at a straight, level edge are spared.
 - A sliver of ink that lies along a level edge, one pixel thick, is spared too. But it counts as the leaf's edge if it's as dark as the backdrop, runs into the leaf's corner, or is on an edge that has slivers along a third of it.
 - So a leaf that's cropped through its writing can have other boxes on a backdrop than bare, usually by a pixel or a letter. Of 4,000 such drawn leaves, 265 did, and 5 of those had a line more or less.
-- A backdrop that doesn't fit it is read as part of the leaf, such as a small wedge in one corner, or one that fades in like a shadow. So is a backdrop that's lighter than gray 64, and one that shows through a hole. So is a ruler, a label or lint of 8 pixels or more that lies on the backdrop. A ruler or a gray backdrop beside the writing stretches every line's box, unless `--leaf` leaves it out. A leaf that sits in the scan's very corner is missed if it's under a quarter of the scan both ways.
+- A backdrop that doesn't fit it is read as part of the leaf, such as a small wedge in one corner, or one that fades in like a shadow or glows near the leaf, which can add false lines. So is a backdrop that's lighter than gray 64, and one that shows through a hole. So is a ruler, a label or lint of 8 pixels or more that lies on the backdrop. A ruler or a gray backdrop beside the writing stretches every line's box, unless `--leaf` leaves it out. A leaf that sits in the scan's very corner is missed if it's under a quarter of the scan both ways.
 
 ## How it works
 Each core takes a stretch of the scan's strips, and reads, marks and traces one strip at a time (`cleaning`).
