@@ -1,6 +1,6 @@
 import random
 import ./cleaning
-import ./drawings { any_scene }
+import ./drawings { any_scene, scan_where }
 import ./plain/backdrop as plain_backdrop
 import ./sauvola { Thresholds }
 import ./scan { Scan }
@@ -28,16 +28,8 @@ test "a thin scratch on the cloth ends the same rays as in the plain version" (s
   expect backdrop_of(scan) == plain_backdrop.find(scan)
 }
 
-fn scan_where(width: Int, height: Int, gray_at: fn(Int, Int) -> u8) -> Scan {
-  Scan {
-    width,
-    height,
-    pixels: List.filled_by(width * height, at => gray_at(at % width, at / width)),
-  }
-}
-
 // The depths from the top edge of a scan that's 40 by 40.
-fn top_depths(gray_at: fn(Int, Int) -> u8) -> List<u32>? {
+fn top_depths(gray_at: fn(Int, Int) -> Int) -> List<u32>? {
   backdrop_of(scan_where(40, 40, gray_at))?.top
 }
 
@@ -79,13 +71,13 @@ test "a dark stain on the leaf's edge ends a darker backdrop" {
 }
 
 test "a shadow, a pattern or a scan that's all dark has no backdrop" {
-  expect top_depths((_, y) => u8(20 + 3 * y)) is none
+  expect top_depths((_, y) => 20 + 3 * y) is none
   expect top_depths((x, y) => if y < 20 and (x + y) % 2 == 0 { 10 } else { 200 }) is none
   expect top_depths((_, _) => 10) is none
 }
 
 test "the backdrop takes in a blurred edge" {
-  expect top_depths((_, y) => u8((10 + 40 * (y - 4)).clamp(10, 200))) == List<u32>.filled(40, 9)
+  expect top_depths((_, y) => (10 + 40 * (y - 4)).clamp(10, 200)) == List<u32>.filled(40, 9)
 }
 
 test "at a level edge, a stroke is on the leaf and a notch isn't" {

@@ -1,7 +1,7 @@
 import random
 import ./bitmap { Bitmap }
 import ./bounds { Bounds }
-import ./drawings { Written, bitmap_where, bitmap_with, is_set, page_of }
+import ./drawings { Written, bitmap_where, bitmap_with, column, is_set, page_of }
 
 fn blocks_on(bitmap: Bitmap, direction: Direction = :ltr) -> List<List<Line>> {
   in_order(find(page_of(bitmap, 70)), direction).map(block => block.lines)
@@ -25,13 +25,6 @@ fn page_with(written: [List<Written>]) -> Bitmap {
 
 fn expect_blocks(written: [List<Written>]) {
   expect blocks_on(page_with(written)) == boxes_of(written)
-}
-
-// Each line is one word, of so many letters.
-fn column(left: Int, top: Int, letters: [Int], height: Int = 12) -> List<Written> {
-  List.filled_by(letters.size, number => {
-    Written { left, top: top + number * (2 * height + 2), words: [letters[number]], height }
-  })
 }
 
 fn expect_one_block(bitmap: Bitmap) {

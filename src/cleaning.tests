@@ -1,6 +1,5 @@
 import random
-import ./drawings { any_scene, pixels_of }
-import ./scan { Scan }
+import ./drawings { any_scene, pixels_of, scan_where }
 
 // All that comes of a strip: its ink, its page, its faint ink and its courses.
 fn Worker.outcome(
@@ -35,12 +34,10 @@ test "whatever strips a worker did before, it cleans a strip as a new worker wou
 }
 
 test "a strip's faint ink isn't left behind on the dark ground of the next" {
-  pixels: List<u8> = List.filled_by(640 * 32, at => {
-    (x, y) = (at % 640, at / 640)
+  scan = Source.of(scan_where(640, 32, (x, y) => {
     if y >= 16 and not (192 <= x < 448) { 30 } else if y % 16 == 4 { 165 } else { 200 }
-  })
+  }))
 
-  scan = Source.of(Scan { width: 640, height: 32, pixels })
   thresholds = Thresholds { window: 9, strong: 30, faint: 10 }
   var worker = Worker(640, 32, thresholds), fresh = Worker(640, 32, thresholds)
   expect worker.outcome(scan, 0, 16).2.row(4).all(word => word != 0)

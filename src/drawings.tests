@@ -44,6 +44,11 @@ pub fn pixels_of(page: Page) -> Bitmap {
   bitmap
 }
 
+pub fn scan_where(width: Int, height: Int, gray_at: fn(Int, Int) -> Int) -> Scan {
+  pixels = List.filled_by(width * height, at => u8(gray_at(at % width, at / width)))
+  Scan { width, height, pixels }
+}
+
 // A line of square letters, which are two thirds as wide as they're tall. `words` has the number in
 // each word, and a space is as wide as a letter is tall. The line drops `slope` rows in a hundred.
 pub data Written { left: Int, top: Int, words: List<Int>, height: Int = 12, slope: Int = 0 }
@@ -66,6 +71,24 @@ pub fn Written.letters(self) -> List<Bounds> {
 pub fn Written.bounds(self) -> Bounds {
   letters = @letters()
   letters[0].joined_with(letters[letters.size - 1])
+}
+
+// Lines that start at `left` and are `pitch` apart, each with the number of letters in its words.
+pub fn paragraph(
+  left: Int,
+  top: Int,
+  words: [List<Int>],
+  pitch: Int = 26,
+  height: Int = 12,
+) -> List<Written> {
+  List.filled_by(words.size, number => {
+    Written { left, top: top + number * pitch, words: words[number], height }
+  })
+}
+
+// A paragraph whose lines are one word each, of so many letters.
+pub fn column(left: Int, top: Int, letters: [Int], height: Int = 12) -> List<Written> {
+  paragraph(left, top, letters.map(count => List.filled(1, count)), 2 * height + 2, height)
 }
 
 pub fn paint(edit bitmap: Bitmap, box: Bounds, is_black: Bool = true) {

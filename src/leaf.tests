@@ -1,6 +1,6 @@
 import random
 import ./bitmap { Bitmap }
-import ./drawings { any_scene, bitmap_where, follow, is_set, pixels_of }
+import ./drawings { any_scene, bitmap_where, follow, is_set, pixels_of, scan_where }
 import ./plain/backdrop as plain_backdrop
 import ./plain/marks as plain_marks
 import ./scan { Scan }
@@ -84,10 +84,8 @@ test "so are they with a backdrop of any shape" (seed: u32) {
 }
 
 // Its first pixel is black, so that it gets notes.
-fn scan_where(width: Int, height: Int, gray_at: fn(Int, Int) -> u8) -> Scan {
-  var pixels = List.filled_by(width * height, at => gray_at(at % width, at / width))
-  pixels[0] = 0
-  Scan { width, height, pixels }
+fn dark_cornered(width: Int, height: Int, gray_at: fn(Int, Int) -> Int) -> Scan {
+  scan_where(width, height, (x, y) => if (x, y) == (0, 0) { 0 } else { gray_at(x, y) })
 }
 
 fn no_backdrop(scan: Scan) -> Backdrop {
@@ -97,7 +95,7 @@ fn no_backdrop(scan: Scan) -> Backdrop {
 
 test "no mark is left where the backdrop takes a wide bite out of the leaf" {
   var rng = random.new(each(0..4))
-  scan = scan_where(320, 64, (x, y) => if x % 9 == 4 and y % 7 == 3 { 20 } else { 200 })
+  scan = dark_cornered(320, 64, (x, y) => if x % 9 == 4 and y % 7 == 3 { 20 } else { 200 })
   var around = no_backdrop(scan)
   around.top[50..270].fill(40)
   expect_plain_pages(scan, around, edit rng)
@@ -106,7 +104,7 @@ test "no mark is left where the backdrop takes a wide bite out of the leaf" {
 test "a faint stroke on a dark margin is lost with the strong dot that the backdrop covers" {
   var rng = random.new(each(0..4))
   is_flipped = each(false, true)
-  scan = scan_where(640, 32, (column, y) => {
+  scan = dark_cornered(640, 32, (column, y) => {
     x = if is_flipped { 639 - column } else { column }
     if x >= 384 { 200 } else if y != 12 or x > 300 { 60 } else if x == 4 { 0 } else { 48 }
   })
@@ -118,8 +116,7 @@ test "a faint stroke on a dark margin is lost with the strong dot that the backd
 
 test "any patch is painted over as the whole scan would be" (seed: u32) {
   var rng = random.new(seed)
-  pixels = List.filled_by(60 * 50, _ => u8(rng.below(256)))
-  scan = Scan { width: 60, height: 50, pixels }
+  scan = scan_where(60, 50, (_, _) => rng.below(256))
   (around, width) = (any_backdrop(edit rng, scan), 1 + rng.below(20))
   var painted = copy scan
   plain_backdrop.paint_over(around, edit painted, width)
@@ -136,7 +133,7 @@ test "any patch is painted over as the whole scan would be" (seed: u32) {
 
 test "a part keeps its marks exactly when none of its windows reaches the backdrop" {
   thresholds = Thresholds { window: 21, strong: 30, faint: 10 }
-  scan = scan_where(320, 64, (_, _) => 200)
+  scan = dark_cornered(320, 64, (_, _) => 200)
   source = Source.of(scan)
   notes = cleaning.clean(source, thresholds, 64).notes else panic("a dark corner gets notes")
   var around = no_backdrop(scan)

@@ -5,7 +5,9 @@ import server/scenarios {
   CommandResult, check_all_or_nothing, read_file_bytes, run_command, write_file,
 }
 import ./bitmap { Bitmap }
-import ./drawings { Written, bitmap_of, bitmap_where, bitmap_with, is_set, page_of }
+import ./drawings {
+  Written, bitmap_of, bitmap_where, bitmap_with, is_set, page_of, paragraph, scan_where,
+}
 import ./plain/marks
 import ./scan { Scan }
 
@@ -318,7 +320,7 @@ fn lines_printed(
   options: Str,
   sample_at: fn(Int, Int) -> Int,
 ) -> Text {
-  samples = List.filled_by(width * height, at => u8(sample_at(at % width, at / width)))
+  samples = scan_where(width, height, sample_at).pixels
   write_file("scan", concat(["P5 {width} {height} {white}\n", samples]))
   ran = run_command("scan page{options}")
   expect ran.exit_code == 0
@@ -694,22 +696,13 @@ test "--leaf gives the lines of the cut scan, and the page of the whole one" (se
   })
 }
 
-// Lines that start at `left`, each with the number of letters in its words.
-fn column(left: Int, top: Int, words: [List<Int>], pitch: Int = 26) -> List<Written> {
-  List.filled_by(words.size, number => Written {
-    left,
-    top: top + number * pitch,
-    words: words[number],
-  })
-}
-
-fn scan_where(width: Int, height: Int, sample_at: fn(Int, Int) -> Int) -> Text {
-  samples = List.filled_by(width * height, at => u8(sample_at(at % width, at / width)))
+fn pgm_where(width: Int, height: Int, sample_at: fn(Int, Int) -> Int) -> Text {
+  samples = scan_where(width, height, sample_at).pixels
   concat(["P5\n{width} {height}\n126\n", samples]).into_text() else panic("it's all ASCII")
 }
 
-fn scan_of(ink: Bitmap) -> Text {
-  scan_where(ink.width, ink.height, (x, y) => if is_set(ink, x, y) { 20 } else { 110 })
+fn pgm_of(ink: Bitmap) -> Text {
+  pgm_where(ink.width, ink.height, (x, y) => if is_set(ink, x, y) { 20 } else { 110 })
 }
 
 // Checks the rows that are printed, which are given with spaces for tabs, and that the option
@@ -726,8 +719,8 @@ fn expect_rows(scan: Str, options: Str, rows: Str) {
 }
 
 fn two_columns() -> Text {
-  left = column(14, 14, [[4, 4], [3, 2, 3], [5, 3], [3]])
-  scan_of(bitmap_with(300, 136, left + column(168, 27, [[3, 5], [2, 4, 2], [4, 3]])))
+  left = paragraph(14, 14, [[4, 4], [3, 2, 3], [5, 3], [3]])
+  pgm_of(bitmap_with(300, 136, left + paragraph(168, 27, [[3, 5], [2, 4, 2], [4, 3]])))
 }
 
 test "two columns that aren't level are read from the left" with scenarios {
@@ -764,13 +757,13 @@ test "or from the right" with scenarios {
 
 test "headings part the columns above them from those below" with scenarios {
   written = [
-    column(62, 12, [[9, 3]]),
-    column(86, 38, [[8, 2]]),
-    column(14, 64, [[4, 4], [3, 2, 3], [5, 3]]),
-    column(172, 64, [[3, 5], [2, 4, 2], [4, 3]]),
-    column(74, 146, [[8, 4]]),
-    column(14, 176, [[5, 3], [2, 3, 3], [4, 4]]),
-    column(172, 176, [[4, 4], [6, 2], [3]]),
+    paragraph(62, 12, [[9, 3]]),
+    paragraph(86, 38, [[8, 2]]),
+    paragraph(14, 64, [[4, 4], [3, 2, 3], [5, 3]]),
+    paragraph(172, 64, [[3, 5], [2, 4, 2], [4, 3]]),
+    paragraph(74, 146, [[8, 4]]),
+    paragraph(14, 176, [[5, 3], [2, 3, 3], [4, 4]]),
+    paragraph(172, 176, [[4, 4], [6, 2], [3]]),
   ]
 
   var ink = bitmap_with(300, 262, written.flat_map(block => block))
@@ -780,7 +773,7 @@ test "headings part the columns above them from those below" with scenarios {
   }
 
   expect_rows(
-    scan_of(ink),
+    pgm_of(ink),
     "--columns ltr",
     """
       62 12 148 12 1
@@ -804,14 +797,14 @@ test "headings part the columns above them from those below" with scenarios {
 
 test "a spread on a backdrop is read page by page, though only one has a heading" with scenarios {
   written = [
-    column(70, 34, [[8, 3]]),
-    column(36, 64, [[3, 3], [4, 2], [2, 4]]),
-    column(164, 64, [[2, 4], [3, 3], [5]]),
-    column(336, 40, [[4, 3], [2, 5], [3, 4], [4]]),
+    paragraph(70, 34, [[8, 3]]),
+    paragraph(36, 64, [[3, 3], [4, 2], [2, 4]]),
+    paragraph(164, 64, [[2, 4], [3, 3], [5]]),
+    paragraph(336, 40, [[4, 3], [2, 5], [3, 4], [4]]),
   ]
 
   ink = bitmap_with(470, 176, written.flat_map(block => block))
-  scan = scan_where(470, 176, (x, y) => {
+  scan = pgm_where(470, 176, (x, y) => {
     if not (20 <= x < 450 and 20 <= y < 156) { return 9 }
     if 288 <= x < 292 { 45 } else if is_set(ink, x, y) { 20 } else { 110 }
   })
@@ -836,12 +829,12 @@ test "a spread on a backdrop is read page by page, though only one has a heading
 }
 
 test "each column within --leaf has its own tilt and size of letters" with scenarios {
-  outside = column(10, 20, [[4], [4], [4], [4]])
-  falling =
-    column(100, 18, [[4, 4, 4], [3, 6, 3], [5, 3, 4]], 40).map(line => Written { ..line, slope: 4 })
-  rising = column(310, 22, [[5, 5, 4], [4, 7, 3], [6, 4, 4], [3, 5, 6], [5, 6]], 24)
+  outside = paragraph(10, 20, [[4], [4], [4], [4]])
+  falling = paragraph(100, 18, [[4, 4, 4], [3, 6, 3], [5, 3, 4]], 40)
+    .map(line => Written { ..line, slope: 4 })
+  rising = paragraph(310, 22, [[5, 5, 4], [4, 7, 3], [6, 4, 4], [3, 5, 6], [5, 6]], 24)
     .map(line => Written { ..line, height: 9, slope: -3 })
-  scan = scan_of(bitmap_with(490, 150, outside + falling + rising))
+  scan = pgm_of(bitmap_with(490, 150, outside + falling + rising))
   expect_rows(
     scan,
     "--columns ltr --leaf 80,0,410,150",
@@ -859,9 +852,9 @@ test "each column within --leaf has its own tilt and size of letters" with scena
 }
 
 test "spaces that line up aren't a gutter, nor is a wide gap in one line" with scenarios {
-  written = column(14, 14, [[4, 6, 3], [4, 5, 4], [4], [4, 7, 2]]) + column(106, 66, [[5]])
+  written = paragraph(14, 14, [[4, 6, 3], [4, 5, 4], [4], [4, 7, 2]]) + paragraph(106, 66, [[5]])
   expect_rows(
-    scan_of(bitmap_with(200, 126, written)),
+    pgm_of(bitmap_with(200, 126, written)),
     "--columns ltr",
     """
       14 14 168 12 1
@@ -875,10 +868,10 @@ test "spaces that line up aren't a gutter, nor is a wide gap in one line" with s
 test "a blank page has no blocks" with scenarios { expect_rows(blank_scan(), "--columns rtl", "") }
 
 test "without --columns, a line runs across both" with scenarios {
-  left = column(14, 14, [[4, 4], [3, 2, 3], [5, 3]])
-  written = left + column(168, 14, [[3, 5], [2, 4, 2], [4, 3]])
+  left = paragraph(14, 14, [[4, 4], [3, 2, 3], [5, 3]])
+  written = left + paragraph(168, 14, [[3, 5], [2, 4, 2], [4, 3]])
   with_scan(() => {
-    write_file("scan", scan_of(bitmap_with(300, 100, written)))
+    write_file("scan", pgm_of(bitmap_with(300, 100, written)))
     expect run_command("scan page")
       == CommandResult { stdout: "{heading}14\t14\t254\t12\n14\t40\t262\t12\n14\t66\t242\t12\n" }
   })
@@ -915,12 +908,12 @@ test "in any surround, each direction gives the cut scan's blocks, and the same 
     // Some lines are long enough to poke into a gutter, or to cross it.
     lengths =
       List.filled_by(rng.below(6), _ => List.filled(1, [2, 4, 5, 5, 5, 7, 12][rng.below(7)]))
-    column(left, 10 + rng.below(20), lengths)
+    paragraph(left, 10 + rng.below(20), lengths)
   })
 
   ink = bitmap_with(380, 160, written)
   (left, top, surround) = (rng.below(70), rng.below(30), rng.below(127))
-  whole = scan_where(left + 390, top + 170, (x, y) => {
+  whole = pgm_where(left + 390, top + 170, (x, y) => {
     if not (0 <= x - left < 380 and 0 <= y - top < 160) { return surround }
     if is_set(ink, x - left, y - top) { 20 } else { 110 }
   })
@@ -941,13 +934,13 @@ test "in any surround, each direction gives the cut scan's blocks, and the same 
 
 test "README.md's page of two columns with a heading" with scenarios {
   written = [
-    column(86, 12, [[9, 3]]),
-    column(14, 40, [[4, 4], [3, 2, 3], [5, 3]]),
-    column(172, 40, [[3, 5], [2, 4, 2], [4]]),
+    paragraph(86, 12, [[9, 3]]),
+    paragraph(14, 40, [[4, 4], [3, 2, 3], [5, 3]]),
+    paragraph(172, 40, [[3, 5], [2, 4, 2], [4]]),
   ]
 
   expect_rows(
-    scan_of(bitmap_with(300, 120, written.flat_map(block => block))),
+    pgm_of(bitmap_with(300, 120, written.flat_map(block => block))),
     "--columns ltr",
     """
       86 12 148 12 1
@@ -962,7 +955,7 @@ test "README.md's page of two columns with a heading" with scenarios {
 }
 
 fn three_written_lines(width: Int, height: Int, left: Int, top: Int, pitch: Int) -> Text {
-  scan_of(bitmap_with(width, height, column(left, top, [[4, 4], [3, 2, 3], [5, 3]], pitch)))
+  pgm_of(bitmap_with(width, height, paragraph(left, top, [[4, 4], [3, 2, 3], [5, 3]], pitch)))
 }
 
 // Checks what's printed, which is given with spaces for tabs, and the saved page's size.
@@ -1014,13 +1007,13 @@ test "a small page's size is rounded up, and its boxes outward" with scenarios {
 
 test "--leaf is in the scan's pixels, and the squares start at the scan's corner" with scenarios {
   written = [
-    column(10, 20, [[4], [4], [4], [4]]),
-    column(101, 14, [[4, 4], [3, 2, 3], [5, 3], [3]]),
-    column(257, 27, [[3, 5], [2, 4, 2], [4, 3]]),
+    paragraph(10, 20, [[4], [4], [4], [4]]),
+    paragraph(101, 14, [[4, 4], [3, 2, 3], [5, 3], [3]]),
+    paragraph(257, 27, [[3, 5], [2, 4, 2], [4, 3]]),
   ]
 
   expect_shrunk(
-    scan_of(bitmap_with(400, 136, written.flat_map(block => block))),
+    pgm_of(bitmap_with(400, 136, written.flat_map(block => block))),
     "--shrink 3 --columns rtl --leaf 80,5,320,131",
     "134 46",
     """
@@ -1037,7 +1030,7 @@ test "--leaf is in the scan's pixels, and the squares start at the scan's corner
 }
 
 test "a blank scan that's smaller than a square gives one white pixel" with scenarios {
-  scan = scan_of(Bitmap.blank(30, 20))
+  scan = pgm_of(Bitmap.blank(30, 20))
   with_scan(() => {
     expect outcome_of(scan, () => run_command("scan page --shrink 64"))
       == Outcome { ran: CommandResult { stdout: heading }, page: copy "P4\n1 1\n\0".bytes }
@@ -1046,7 +1039,7 @@ test "a blank scan that's smaller than a square gives one white pixel" with scen
 
 test "lines that shrink to the same pixel are each printed" with scenarios {
   expect_shrunk(
-    scan_where(62, 44, (x, y) => three_lines(x, y)),
+    pgm_where(62, 44, (x, y) => three_lines(x, y)),
     "--shrink 64",
     "1 1",
     "left top width height\n0 0 1 1\n0 0 1 1\n0 0 1 1",
@@ -1128,7 +1121,7 @@ const arabic_columns: [u8] = embed "scans/arabic_columns.pbm"
 
 fn scan_from(file: [u8]) -> Text {
   ink = pixels_in(copy file)
-  scan_where(ink.width, ink.height, (x, y) => if is_set(ink, x, y) { 35 } else { 110 })
+  pgm_where(ink.width, ink.height, (x, y) => if is_set(ink, x, y) { 35 } else { 110 })
 }
 
 test "one column of Arabic is one block" with scenarios {
@@ -1180,7 +1173,7 @@ test "two columns of Arabic are two blocks" with scenarios {
 
 // Returns the boxes that are printed for this ink, which `--columns` mustn't change.
 fn boxes_printed(ink: Bitmap) -> List<List<Int>> {
-  write_file("scan", scan_of(ink))
+  write_file("scan", pgm_of(ink))
   boxes = numbers_printed(run_command("scan page").stdout)
   expect numbers_printed(run_command("scan page --columns ltr").stdout)
     == boxes.map(box => box + [1])
@@ -1239,7 +1232,7 @@ test "a written one has just its own, which take in the ruling beside them" with
 }
 
 test "double margins give the same lines as single ones" with scenarios {
-  ink = bitmap_with(400, 420, column(70, 54, [[5, 6, 5, 4], [4, 5, 6]], 196))
+  ink = bitmap_with(400, 420, paragraph(70, 54, [[5, 6, 5, 4], [4, 5, 6]], 196))
   margins = [10, 380, 20, 370][..each(2, 4)]
   with_scan(() => {
     expect boxes_printed(ruled(ink, margins, 10, 98, 3)) == [[70, 54, 260, 12], [70, 250, 192, 12]]
@@ -1248,7 +1241,7 @@ test "double margins give the same lines as single ones" with scenarios {
 
 test "a short entry in a ruled ledger has its box, as it does without the upright rules"
     with scenarios {
-  ink = bitmap_with(640, 320, column(60, 54, [[6, 5, 6, 5, 6, 5], [3], [5, 6, 5, 6, 5, 6]], 98))
+  ink = bitmap_with(640, 320, paragraph(60, 54, [[6, 5, 6, 5, 6, 5], [3], [5, 6, 5, 6, 5, 6]], 98))
   uprights = [10, 560, 590, 620][..each(0, 4)]
   with_scan(() => {
     expect boxes_printed(ruled(ink, uprights, 10, 98, 2))

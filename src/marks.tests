@@ -1,5 +1,5 @@
 import random
-import ./drawings { bitmap_where }
+import ./drawings { bitmap_where, scan_where }
 import ./plain/marks as plain_marks
 import ./scan { Scan }
 
@@ -44,17 +44,12 @@ fn is_plainly_ink(scan: Scan, x: Int, y: Int, window: Int, percent: Int) -> Bool
   left < 0 or left * left < k * k * sum * sum * (n * squares - sum * sum)
 }
 
-fn scan_of(width: Int, height: Int, gray_at: fn(Int, Int) -> Int) -> Scan {
-  pixels = List.filled_by(width * height, at => u8(gray_at(at % width, at / width)))
-  Scan { width, height, pixels }
-}
-
 test "the marks follow the plain rule, however the work is cut up" (seed: u32) {
   var rng = random.new(seed)
   width = 1 + rng.below(if rng.below(3) == 0 { 140 } else { 12 })
   height = 1 + rng.below(14)
   darkest = rng.below(256)
-  scan = scan_of(width, height, (_, _) => darkest + rng.below(256 - darkest))
+  scan = scan_where(width, height, (_, _) => darkest + rng.below(256 - darkest))
   window = 3 + 2 * rng.below(5)
   faint = rng.below(30)
   strong = faint + rng.below(101 - faint)
@@ -66,12 +61,12 @@ test "the marks follow the plain rule, however the work is cut up" (seed: u32) {
 }
 
 test "even paper of any shade has no ink" (gray: u8, window: sauvola.Window) {
-  marks = marked(scan_of(70, 5, (_, _) => gray), Thresholds { window, strong: 0, faint: 0 })
+  marks = marked(scan_where(70, 5, (_, _) => gray), Thresholds { window, strong: 0, faint: 0 })
   expect marks.ink == Bitmap.blank(70, 5)
 }
 
 test "ink in bright light is found though it's paler than the paper in shadow" {
-  scan = scan_of(200, 9, (x, _) => if x % 20 == 10 { (250 - x) / 2 } else { 250 - x })
+  scan = scan_where(200, 9, (x, _) => if x % 20 == 10 { (250 - x) / 2 } else { 250 - x })
   marks = marked(scan, Thresholds { window: 9, strong: 30, faint: 8 })
   expect marks.strong == bitmap_where(200, 9, (x, _) => x % 20 == 10)
   expect marks.ink == marks.strong
@@ -80,7 +75,7 @@ test "ink in bright light is found though it's paler than the paper in shadow" {
 // Grainy paper in uneven light, with blots of any size and shade.
 fn any_scan(edit rng: random.Rng, width: Int, height: Int) -> Scan {
   (paper, grain, fading) = (rng.below(256), [0, 1, 6, 40][rng.below(4)], rng.below(3))
-  var scan = scan_of(width, height, (x, y) => {
+  var scan = scan_where(width, height, (x, y) => {
     (paper - fading * (x + y) / 9 + rng.below(2 * grain + 1) - grain).clamp(0, 255)
   })
 
@@ -118,7 +113,7 @@ test "so does a scan with the widest panels, or windows whose squares overflow 3
 test "on even paper, where the sieve's bounds are tightest, dots of every gray are marked exactly" {
   paper = each(97, 103, 112, 118)
   scan =
-    scan_of(32 * 64, 40, (x, y) => if x % 32 == 19 and y == 19 { paper - x / 32 } else { paper })
+    scan_where(32 * 64, 40, (x, y) => if x % 32 == 19 and y == 19 { paper - x / 32 } else { paper })
   thresholds = Thresholds { window: 17, strong: 30, faint: 10 }
   expect marked(scan, thresholds) == plain_marks.mark(scan, thresholds)
 }
@@ -159,7 +154,7 @@ test "a pixel's marks stay the same, whatever is painted outside its window" (se
   (scan, stains) = (any_scan(edit rng, width, height), any_scan(edit rng, width, height))
   (left, top) = (rng.below(width), rng.below(height))
   (right, bottom) = (min(left + 1 + rng.below(20), width), min(top + 1 + rng.below(20), height))
-  stained = scan_of(width, height, (x, y) => {
+  stained = scan_where(width, height, (x, y) => {
     is_seen = left - radius <= x < right + radius and top - radius <= y < bottom + radius
     if is_seen { scan.row(y)[x] } else { stains.row(y)[x] }
   })
