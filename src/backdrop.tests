@@ -126,7 +126,7 @@ test "at a level edge, a sliver of ink that lies along the backdrop is on the le
     == List<u32>.filled(40, 5)
 }
 
-test "a long step of the backdrop's own shade isn't" {
+test "at a level edge, a long step of the backdrop's own shade isn't on the leaf" {
   expect top_depths((x, y) => if y < 5 or (y == 5 and 10 <= x < 21) { 10 } else { 200 })
     == List.filled_by(40, x => if 10 <= x < 21 { u32(6) } else { 5 })
 }

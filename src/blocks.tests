@@ -40,7 +40,7 @@ test "a gutter is at least twice as wide as the small letters are tall" {
   if spare >= 0 { expect_blocks(written) } else { expect_one_block(page_with(written)) }
 }
 
-test "it has at least three lines on each side" {
+test "a gutter has at least three lines on each side" {
   (left_count, right_count) = (each(1, 2, 3, 9), each(1, 2, 3, 9))
   written = [
     column(20, 20, List.filled(left_count, 5)),
@@ -117,20 +117,20 @@ test "a heading stays one line, wherever its space falls" {
   expect_blocks([[heading]] + two_columns(70))
 }
 
-test "so does one with a wide space in the gutter" {
+test "a heading with a wide space in the gutter stays one line" {
   page = page_with([column(70, 20, [6]), column(160, 20, [6])] + two_columns(50))
   expect blocks_on(page)
     == [[Line { left: 70, top: 20, right: 228, bottom: 32 }]] + boxes_of(two_columns(50))
 }
 
-test "and one whose spaces are all wide, even if one is at a column's edge" {
+test "a heading whose spaces are all wide stays one line, even if one is at a column's edge" {
   left = each(0..64)
   words = [0, 1, 2, 3].map(number => Written { left: left + 64 * number, top: 20, words: [4] })
   expect blocks_on(page_with([words] + two_columns(50)))
     == [[Line { left, top: 20, right: left + 236, bottom: 32 }]] + boxes_of(two_columns(50))
 }
 
-test "but a line that pokes almost to its neighbor stays in its column" {
+test "a line that pokes almost to its neighbor stays in its column" {
   expect_blocks([column(20, 20, [9, 12, 9]), column(each(176, 180), 20, [9, 9, 9])])
 }
 
@@ -453,7 +453,9 @@ test "in any script or weight, each column has the boxes that it has alone" (see
   expect blocks_on(page) == columns.map(alone => lines.find(page_of(alone, 70)))
 }
 
-test "and each line is in a box of its own block, though it stands on ruling" (seed: u32) {
+test "in any script, each line is in a box of its own block, though it stands on ruling" (
+  seed: u32,
+) {
   var rng = random.new(seed)
   columns = columns_in_any_script(edit rng)
   thickness = 1 + rng.below(2)

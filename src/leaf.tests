@@ -75,7 +75,7 @@ fn any_backdrop(edit rng: random.Rng, scan: Scan) -> Backdrop {
   }
 }
 
-test "so are they with a backdrop of any shape" (seed: u32) {
+test "a page and its leaf's are the plain version's, with a backdrop of any shape" (seed: u32) {
   var rng = random.new(seed)
   var scan = any_scene(edit rng)
   scan.pixels[0] = 0

@@ -362,7 +362,7 @@ test "a rule along the top of the small letters isn't a strike, though half of t
   }))
 }
 
-test "nor are the bars of a grid, or the crossings of a lattice" {
+test "the bars of a grid aren't strikes, nor are the crossings of a lattice" {
   expect_no_strike(bitmap_where(120, 60, (x, y) => x % 6 == 0 or y % 12 == 0))
   expect_no_strike(bitmap_where(120, 80, (x, y) => {
     is_lattice = (x < 20 or x >= 100) and ((x + y) % 17 < 2 or (x - y).floor_mod(17) < 2)
@@ -370,7 +370,7 @@ test "nor are the bars of a grid, or the crossings of a lattice" {
   }))
 }
 
-test "nor is a thick rule that's frayed on both sides" {
+test "a thick rule that's frayed on both sides isn't a strike" {
   expect_no_strike(bitmap_where(120, 30, (x, y) => 10 <= y < 18 and (12 <= y < 16 or x % 3 == 0)))
 }
 
@@ -418,7 +418,7 @@ test "tilted, struck and speckled pages have the plain version's lines" (seed: u
   expect_plain_lines(edit rng, width, height)
 }
 
-test "so does a page with several batches of rows, or several words to a slab" {
+test "a page of several batches of rows, or several words to a slab, has the plain version's lines" {
   var rng = random.new(each(1, 2))
   (width, height) = each((200, 2200), (8500, 90))
   expect_plain_lines(edit rng, width, height)
@@ -594,7 +594,7 @@ test "no picture beside the writing joins its lines" (seed: u32) {
   passage.expect_a_box_each_beside(picture, edit rng)
 }
 
-test "nor does hatching hide the only line that's beside it" (seed: u32) {
+test "hatching doesn't hide the only line that's beside it" (seed: u32) {
   var rng = random.new(seed)
   var passage = Passage(edit rng)
   top = passage.lines[passage.lines.size - 1].top - 2

@@ -142,7 +142,7 @@ test "the scan is never overwritten" with scenarios {
   })
 }
 
-test "nor is any other file that holds a scan, however the scan comes in" with scenarios {
+test "no other file that holds a scan is overwritten, however the scan comes in" with scenarios {
   (kind, white, pixel_bytes) = each(("P5", 255, 1), ("P5", 40_000, 2), ("P6", 255, 3))
   other = wide_scan(kind, white, pixel_bytes)
   (from, piped) = each(("-", other), ("-", scan_file()), ("scan", ""))
@@ -157,7 +157,7 @@ test "nor is any other file that holds a scan, however the scan comes in" with s
   })
 }
 
-test "nor is a master in another format, whose conversion is piped in" with scenarios {
+test "a master in another format isn't overwritten when its conversion is piped in" with scenarios {
   master = "II*\0\u{8}\0\0\0 the only copy"
   with_scan(() => {
     write_file("master.tif", master)
@@ -197,7 +197,7 @@ test "a file is replaced exactly when it's empty or an earlier page" (seed: u32)
   })
 }
 
-test "nor is a file that only begins somewhat as a page does" with scenarios {
+test "a file that only begins somewhat as a page does isn't replaced" with scenarios {
   contents = each("P", "P4", "P50 notes", "P45 notes", "P4# notes", " P4\n", "P1\n1 1\n0", "\n")
   with_scan(() => {
     write_file("page", contents)
@@ -739,7 +739,7 @@ test "two columns that aren't level are read from the left" with scenarios {
   )
 }
 
-test "or from the right" with scenarios {
+test "two columns that aren't level are read from the right" with scenarios {
   expect_rows(
     two_columns(),
     "--columns rtl -j 1",
@@ -1138,7 +1138,7 @@ test "one column of Arabic is one block" with scenarios {
   )
 }
 
-test "so is one of bold English" with scenarios {
+test "one column of bold English is one block" with scenarios {
   expect_rows(
     scan_from(bold_english),
     "--columns ltr",
@@ -1197,7 +1197,7 @@ test "level lines that alternate between left and right each have a box" with sc
   })
 }
 
-test "on a tilted page, an entry and its sum share one" with scenarios {
+test "on a tilted page, an entry and its sum share one box" with scenarios {
   with_scan(() => {
     expect boxes_printed(account(25, 4)) == [[14, 14, 758, 42], [14, 66, 726, 41]]
   })
@@ -1223,7 +1223,8 @@ test "a blank sheet of squared paper has no lines" with scenarios {
   with_scan(() => { expect boxes_printed(sheet) == [] })
 }
 
-test "a written one has just its own, which take in the ruling beside them" with scenarios {
+test "a written sheet of squared paper has just its own lines, which take in the ruling beside them"
+    with scenarios {
   ink = bitmap_where(800, 640, (x, y) => is_word(x, y, 100, 140, 20) or is_word(x, y, 100, 220, 20))
   with_scan(() => {
     expect boxes_printed(ruled(ink, List.filled_by(19, at => 50 + 40 * at), 50, 40, 2))

@@ -101,7 +101,7 @@ test "blotted paper has the plain version's marks" (seed: u32) {
     == plain_marks.mark(scan, thresholds)
 }
 
-test "so does a scan with the widest panels, or windows whose squares overflow 32 bits" {
+test "the widest panels, and windows whose squares overflow 32 bits, give the plain version's marks" {
   set_time_limit(120s)
   var rng = random.new(each(1, 2))
   (width, height, window) = each((4200, 40, 17), (500, 450, 401), (1070, 1050, 1025))

@@ -39,7 +39,7 @@ test "the page is what a flood from the strong pixels reaches, for any strip hei
   expect_plain_page(edit rng, width)
 }
 
-test "so is a page that's wide enough to be swept with vectors" (seed: u32) {
+test "a page that's wide enough to be swept with vectors matches the flood" (seed: u32) {
   var rng = random.new(seed)
   width = 64 * (10 + rng.below(10)) - rng.below(2) * rng.below(64)
   expect_plain_page(edit rng, width)
