@@ -1,50 +1,12 @@
 // These tests run the real main on a simulated machine.
 import random
 import sim
-import server/scenarios {
-  CommandResult, check_all_or_nothing, read_file_bytes, run_command, write_file,
-}
+import server/scenarios { CommandResult, read_file_bytes, run_command, write_file }
 import ./bitmap { Bitmap }
-import ./drawings {
-  Written, bitmap_of, bitmap_where, bitmap_with, is_set, page_of, paragraph, scan_where,
-}
+import ./command/samples { old_page, page_file, scan_file, wide_scan }
+import ./drawings { Written, bitmap_where, bitmap_with, is_set, page_of, paragraph, scan_where }
 import ./plain/marks
 import ./scan { Scan }
-
-// # is strong ink, + is faint ink that connects to it, and o is faint ink that doesn't.
-const drawing = """
-  ....................
-  ..#.................
-  ....................
-  ..#....#.......o....
-  ..#....#.......o....
-  ..#..++#.......o....
-  ..#++..#............
-  ..#....#+++.........
-  ....................
-  """
-
-// Out of 127, the paper is 120, faint ink is 100 and strong ink is 50, which are all ASCII.
-fn scan_file() -> Text {
-  var file = "P5 20 9 127\n"
-  for pixel in drawing.replace("\n", "").bytes {
-    file.add(match pixel {
-      '.' => "x"
-      '#' => "2"
-      else => "d"
-    })
-  }
-
-  file
-}
-
-fn page_file(black: Str) -> List<u8> {
-  var file = List<u8>()
-  netpbm.encode(page_of(bitmap_of(drawing, black), 64), piece => file.extend(piece))
-  file
-}
-
-const old_page = "P4\n1 1\n "
 
 fn with_scan(scene: fn()) {
   scenarios.run(main, autostart: false, () => {
@@ -96,12 +58,6 @@ test "a missing or damaged scan leaves no page" with scenarios {
   })
 }
 
-// It's wide enough to be left in its file. Each sample is one ASCII byte, or two that are alike.
-fn wide_scan(kind: Str, white: Int, pixel_bytes: Int) -> Text {
-  row = ("x".repeat(7 * pixel_bytes) + "F".repeat(3 * pixel_bytes)).repeat(30)
-  "{kind} 300 20 #\n{white}\n{row.repeat(20)}"
-}
-
 test "a wide scan gives the same page from a file as from a pipe, in every format" with scenarios {
   (kind, white, pixel_bytes) =
     each(("P5", 255, 1), ("P5", 127, 1), ("P5", 40_000, 2), ("P6", 255, 3), ("P6", 65_535, 6))
@@ -128,105 +84,6 @@ test "a wide scan's first fault is named, and it leaves no page" with scenarios 
     expect run_command("scan page")
       == CommandResult { exit_code: 1, stderr: "ink: scan: {message}\n" }
     expect read_file_bytes("page") is none
-  })
-}
-
-test "the scan is never overwritten" with scenarios {
-  with_scan(() => {
-    expect run_command("scan ./scan") == CommandResult {
-      exit_code: 2,
-      stderr: "ink: the page would overwrite the scan in ./scan\n",
-    }
-
-    expect read_file_bytes("scan") == scan_file().into_bytes()
-  })
-}
-
-test "no other file that holds a scan is overwritten, however the scan comes in" with scenarios {
-  (kind, white, pixel_bytes) = each(("P5", 255, 1), ("P5", 40_000, 2), ("P6", 255, 3))
-  other = wide_scan(kind, white, pixel_bytes)
-  (from, piped) = each(("-", other), ("-", scan_file()), ("scan", ""))
-  with_scan(() => {
-    write_file("other", other)
-    expect run_command("{from} other", input: piped) == CommandResult {
-      exit_code: 2,
-      stderr: "ink: the page would overwrite other, which isn't an earlier page\n",
-    }
-
-    expect read_file_bytes("other") == other.bytes
-  })
-}
-
-test "a master in another format isn't overwritten when its conversion is piped in" with scenarios {
-  master = "II*\0\u{8}\0\0\0 the only copy"
-  with_scan(() => {
-    write_file("master.tif", master)
-    ran = run_command("- master.tif", input: scan_file())
-    expect read_file_bytes("master.tif") == master.bytes
-    expect ran.exit_code == 2 and ran.stdout == "" and ran.stderr.contains("master.tif")
-  })
-}
-
-// It's "P4" and a line feed, with a few of its bytes changed, and then it's cut short or goes on.
-fn draw_near_page(edit rng: random.Rng) -> List<u8> {
-  likely = " \t\n\u{b}\u{c}\r#Pp1456".bytes
-  var contents = copy "P4\n".bytes
-  for _ in 0..rng.below(3) {
-    byte = if rng.below(3) == 0 { u8(rng.below(256)) } else { likely[rng.below(likely.size)] }
-    contents[rng.below(3)] = byte
-  }
-
-  contents.extend(List.filled_by(20, _ => u8(rng.below(256))))
-  contents.truncate([0, 1, 2, 3, 23, 23, 23][rng.below(7)])
-  contents
-}
-
-test "a file is replaced exactly when it's empty or an earlier page" (seed: u32) with scenarios {
-  var rng = random.new(seed)
-  contents = draw_near_page(edit rng)
-  is_page = ["P4 ", "P4\t", "P4\n", "P4\u{c}", "P4\r"].any(start => contents.starts_with(start))
-  with_scan(() => {
-    write_file("target", contents)
-    ran = run_command("{["scan", "-"][rng.below(2)]} target", input: scan_file())
-    if contents.is_empty() or is_page {
-      expect ran.exit_code == 0 and read_file_bytes("target") == page_file("#+")
-    } else {
-      expect read_file_bytes("target") == contents
-      expect ran.exit_code == 2 and ran.stdout == "" and ran.stderr.contains("target")
-    }
-  })
-}
-
-test "a file that only begins somewhat as a page does isn't replaced" with scenarios {
-  contents = each("P", "P4", "P50 notes", "P45 notes", "P4# notes", " P4\n", "P1\n1 1\n0", "\n")
-  with_scan(() => {
-    write_file("page", contents)
-    expect run_command("scan page").exit_code == 2
-    expect read_file_bytes("page") == contents.bytes
-  })
-}
-
-test "an empty file or an earlier page is replaced" with scenarios {
-  contents = each("", "P4\n1 1\n ", "P4\n1 1\n\0", "P4 ")
-  with_scan(() => {
-    write_file("page", contents)
-    expect run_command("scan page").exit_code == 0
-    expect read_file_bytes("page") == page_file("#+")
-  })
-}
-
-test "a page that can't be saved is reported" with scenarios {
-  with_scan(() => { expect run_command("scan missing/page").exit_code == 3 })
-}
-
-test "whatever fails, the page is the old one or the new one" with scenarios {
-  set_time_limit(120s)
-  scan = each(scan_file(), wide_scan("P5", 255, 1))
-  options = each("", " --shrink 3")
-  with_scan(() => {
-    write_file("scan", scan)
-    write_file("page", old_page)
-    check_all_or_nothing("scan page{options}")
   })
 }
 
