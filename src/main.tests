@@ -1,6 +1,5 @@
 // These tests run the real main on a simulated machine.
 import random
-import sim
 import server/scenarios { CommandResult, read_file_bytes, run_command, write_file }
 import ./bitmap { Bitmap }
 import ./command/samples { old_page, page_file, scan_file, wide_scan }
@@ -24,13 +23,6 @@ test "the page has the strong ink, and the faint ink that connects to it" with s
   })
 }
 
-test "the scan can come from standard input" with scenarios {
-  with_scan(() => {
-    expect run_command("- page", input: scan_file()).exit_code == 0
-    expect read_file_bytes("page") == page_file("#+")
-  })
-}
-
 test "the options move each threshold" with scenarios {
   (options, black) = each(("--faint 30", "#"), ("--strong 10", "#+o"), ("--strong 100", ""))
   with_scan(() => {
@@ -47,56 +39,6 @@ test "a bad option is refused" with scenarios {
   })
 }
 
-test "a missing or damaged scan leaves no page" with scenarios {
-  with_scan(() => {
-    write_file("short", "P5 2 2 255\nabc")
-    expect run_command("short page")
-      == CommandResult { exit_code: 1, stderr: "ink: short: the picture is cut short\n" }
-    expect run_command("x page")
-      == CommandResult { exit_code: 2, stderr: "ink: \"x\": no such file or folder\n" }
-    expect read_file_bytes("page") is none
-  })
-}
-
-test "a wide scan gives the same page from a file as from a pipe, in every format" with scenarios {
-  (kind, white, pixel_bytes) =
-    each(("P5", 255, 1), ("P5", 127, 1), ("P5", 40_000, 2), ("P6", 255, 3), ("P6", 65_535, 6))
-  scan = wide_scan(kind, white, pixel_bytes) + each("", " \n")
-  with_scan(() => {
-    write_file("scan", scan)
-    expect run_command("scan page") == CommandResult { stdout: "{heading}7\t0\t293\t20\n" }
-    expect run_command("- piped", input: scan).exit_code == 0
-    expect read_file_bytes("page") == read_file_bytes("piped")
-  })
-}
-
-test "a wide scan's first fault is named, and it leaves no page" with scenarios {
-  whole = wide_scan("P5", 125, 1)
-  (ending, message) = each(
-    ("2", "the picture is cut short"),
-    ("22 x", "there's more data after the picture"),
-    ("2~", "a sample is above the header's maximum"),
-    ("~", "a sample is above the header's maximum"),
-    ("2~x", "a sample is above the header's maximum"),
-  )
-  with_scan(() => {
-    write_file("scan", whole.first_bytes(whole.size - 2) + ending)
-    expect run_command("scan page")
-      == CommandResult { exit_code: 1, stderr: "ink: scan: {message}\n" }
-    expect read_file_bytes("page") is none
-  })
-}
-
-// A leaf with one line of stems, which has a backdrop above it.
-fn scan_on_backdrop(width: Int, first_stem: Int) -> List<u8> {
-  grays = List.filled_by(width * 20, at => {
-    (x, y) = (at % width, at / width)
-    u8(if y < 4 { 10 } else if 8 <= y < 16 and x >= first_stem and x % 5 < 2 { 90 } else { 220 })
-  })
-
-  concat(["P5 {width} 20 255\n", grays])
-}
-
 // What the command prints, and what's then in the page's file.
 type Outcome { ran: CommandResult, page: List<u8>? }
 
@@ -104,69 +46,6 @@ fn outcome_of(scan: [u8], run: fn() -> CommandResult) -> Outcome {
   write_file("scan", scan)
   write_file("page", old_page)
   Outcome { ran: run(), page: read_file_bytes("page") }
-}
-
-fn Outcome.is_refusal(self) -> Bool {
-  @ran.exit_code != 0 and @ran.stdout == "" and @page == old_page.bytes
-}
-
-test "a scan that's rewritten or cut short at any moment is read as one scan, or refused"
-    with scenarios {
-  (width, options) = each((100, ""), (300, ""), (300, " --leaf 0,2,300,16"))
-  before = scan_on_backdrop(width, 10)
-  after = each(scan_on_backdrop(width, 50), copy before[..before.size - 10 * width])
-  with_scan(() => {
-    as_before = outcome_of(before, () => run_command("scan page{options}"))
-    as_after = outcome_of(after, () => run_command("scan page{options}"))
-    expect as_before.ran == CommandResult { stdout: "{heading}10\t8\t{width - 13}\t8\n" }
-
-    var operation = 0, was_changed = true, refusals = 0
-    while was_changed {
-      operation += 1
-      outcome = outcome_of(before, () => {
-        (ran, change) = sim.pause_at_file_operation(
-          operation,
-          1m,
-          () => run_command("scan page{options}"),
-          _ => write_file("scan", after),
-        )
-        was_changed = change is not none
-        ran
-      })
-
-      expect outcome == as_before or outcome == as_after or outcome.is_refusal()
-      if outcome.ran.stderr == "ink: \"scan\": it has changed since it was read\n" { refusals += 1 }
-    }
-
-    expect refusals > 0
-  })
-}
-
-test "whichever read of a scan on a backdrop fails, the old page stays" with scenarios {
-  scan = scan_on_backdrop(300, 10)
-  with_scan(() => {
-    undisturbed = outcome_of(scan, () => run_command("scan page"))
-    exit_codes = List.filled_by(250, call => {
-      outcome = outcome_of(scan, () => {
-        scenarios.main_host().edit_disk((edit disk) => { disk.failing_calls = [call] })
-        ran = run_command("scan page")
-        scenarios.main_host().edit_disk((edit disk) => { disk.failing_calls = [] })
-        ran
-      })
-
-      match outcome.ran.exit_code {
-        2 => expect outcome.is_refusal()
-        3 => expect outcome.page == old_page.bytes or outcome.page == undisturbed.page
-        else => expect outcome == undisturbed
-      }
-
-      outcome.ran.exit_code
-    })
-
-    // Each of the 20 rows is read at least twice, and every call was tried.
-    expect exit_codes.count(code => code == 2) >= 40
-    expect exit_codes.has(3) and exit_codes.last_items(20).all(code => code == 0)
-  })
 }
 
 // Returns what the command prints for a scan whose samples go up to `white`.

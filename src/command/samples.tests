@@ -1,5 +1,5 @@
 // The files that the command's tests give it, and the pages that they expect.
-import ../drawings { bitmap_of, page_of }
+import ../drawings { bitmap_of, page_of, scan_where }
 import ../netpbm
 
 // # is strong ink, + is faint ink that connects to it, and o is faint ink that doesn't.
@@ -41,4 +41,9 @@ pub const old_page = "P4\n1 1\n "
 pub fn wide_scan(kind: Str, white: Int, pixel_bytes: Int) -> Text {
   row = ("x".repeat(7 * pixel_bytes) + "F".repeat(3 * pixel_bytes)).repeat(30)
   "{kind} 300 20 #\n{white}\n{row.repeat(20)}"
+}
+
+// A PGM file whose samples go up to `white`.
+pub fn pgm_where(width: Int, height: Int, white: Int, sample_at: fn(Int, Int) -> Int) -> List<u8> {
+  concat(["P5\n{width} {height}\n{white}\n", scan_where(width, height, sample_at).pixels])
 }
