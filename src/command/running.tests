@@ -1,6 +1,7 @@
 // Runs the real main on a simulated machine, and reads what it prints and saves. The other files in
 // this folder test one feature each.
 import server/scenarios { CommandResult, read_file_bytes, run_command, write_file }
+import ../lines { Line }
 import ../main as program
 
 // How the command ended, and what's then in the page's file.
@@ -52,4 +53,17 @@ pub fn Outcome.boxes(self) -> List<List<Int>> {
 
   expect @ran == CommandResult { stdout }
   boxes
+}
+
+// Moves boxes as `Outcome.boxes` gives them.
+pub fn moved(boxes: [List<Int>], across: Int, down: Int) -> List<List<Int>> {
+  boxes.map(box => {
+    var fields = copy box
+    (fields[0], fields[1]) = (box[0] + across, box[1] + down)
+    fields
+  })
+}
+
+pub fn fields_of(line: Line) -> List<Int> {
+  [line.left, line.top, line.right - line.left, line.bottom - line.top]
 }

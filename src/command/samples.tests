@@ -1,4 +1,5 @@
 // The files that the command's tests give it, and the pages that they expect.
+import ../bitmap { Bitmap }
 import ../drawings { bitmap_of, page_of, scan_where }
 import ../netpbm
 
@@ -29,11 +30,7 @@ pub fn scan_file() -> Text {
   file
 }
 
-pub fn page_file(black: Str) -> List<u8> {
-  var file = List<u8>()
-  netpbm.encode(page_of(bitmap_of(drawing, black), 64), piece => file.extend(piece))
-  file
-}
+pub fn page_file(black: Str) -> List<u8> { pbm_of(bitmap_of(drawing, black)) }
 
 pub const old_page = "P4\n1 1\n "
 
@@ -46,4 +43,20 @@ pub fn wide_scan(kind: Str, white: Int, pixel_bytes: Int) -> Text {
 // A PGM file whose samples go up to `white`.
 pub fn pgm_where(width: Int, height: Int, white: Int, sample_at: fn(Int, Int) -> Int) -> List<u8> {
   concat(["P5\n{width} {height}\n{white}\n", scan_where(width, height, sample_at).pixels])
+}
+
+// Three lines of stems that fill 62 by 44 pixels, out of 126. Their ink is gray 40, which is as
+// dark as a backdrop.
+pub fn three_lines(x: Int, y: Int) -> Int {
+  (left, right) = if y < 18 { (0, 62) } else if y < 36 { (0, 17) } else { (5, 62) }
+  if left <= x < right and 0 <= y < 44 and x % 5 < 2 and y % 18 < 8 { 20 } else { 110 }
+}
+
+pub fn for_each_edge(draw: fn() -> Int) -> (Int, Int, Int, Int) { (draw(), draw(), draw(), draw()) }
+
+// The page's file for this ink.
+pub fn pbm_of(ink: Bitmap) -> List<u8> {
+  var file = List<u8>()
+  netpbm.encode(page_of(ink, 64), piece => file.extend(piece))
+  file
 }
