@@ -2,9 +2,10 @@
 import random
 import server/scenarios { CommandResult, read_file_bytes, run_command, write_file }
 import ./bitmap { Bitmap }
-import ./command/samples { for_each_edge, old_page, page_file, scan_file, three_lines, wide_scan }
+import ./command/samples {
+  blank_scan, draft, file_of, is_letter, old_page, page_file, scan_file, three_lines,
+}
 import ./drawings { Written, bitmap_where, bitmap_with, is_set, page_of, paragraph, scan_where }
-import ./scan { Scan }
 
 fn with_scan(scene: fn()) {
   scenarios.run(main, autostart: false, () => {
@@ -64,19 +65,6 @@ fn lines_printed(
 
 const heading = "left\ttop\twidth\theight\n"
 
-// A line of square letters from column 12, which are 8 pixels wide and 12 tall.
-fn is_letter(x: Int, y: Int, top: Int, count: Int) -> Bool {
-  (across, down) = ((x - 12) % 12, y - top)
-  is_inside = 12 <= x < 12 + 12 * count and across < 8 and 0 <= down < 12
-  is_inside and not (2 <= across < 6 and 2 <= down < 10)
-}
-
-// It fills 110 by 92 pixels, out of 126. Its second line may be struck through.
-fn draft(x: Int, y: Int, is_struck: Bool = false) -> Int {
-  is_written = is_letter(x, y, 14, 7) or is_letter(x, y, 40, 6) or is_letter(x, y, 66, 3)
-  if is_written or (is_struck and 12 <= x < 80 and 45 <= y < 47) { 20 } else { 110 }
-}
-
 fn draft_boxes(left: Int, top: Int) -> Text {
   boxes =
     [(14, 80), (40, 68), (66, 32)].map(((y, width)) => "{left + 12}\t{top + y}\t{width}\t12\n")
@@ -99,138 +87,6 @@ test "two lines with a rule between them are two" with scenarios {
     })
 
     expect printed == "{heading}12\t12\t80\t16\n12\t32\t80\t12\n"
-  })
-}
-
-test "--leaf leaves out a ruler, and a dark backdrop inside it is found as usual" with scenarios {
-  with_scan(() => {
-    printed = lines_printed(170, 116, 126, " --leaf 4,2,130,112", (x, y) => {
-      if 14 <= x < 124 and 12 <= y < 104 {
-        draft(x - 14, y - 12)
-      } else if 140 <= x < 160 and 10 <= y < 106 {
-        if x < 149 and y % 6 < 2 { 15 } else { 120 }
-      } else {
-        9
-      }
-    })
-
-    expect printed == draft_boxes(14, 12)
-  })
-}
-
-test "--leaf leaves out a gray backdrop, in a scan that's piped in" with scenarios {
-  samples = List.filled_by(130 * 108, at => {
-    (x, y) = (at % 130 - 20, at / 130 - 16)
-    u8(if x >= 0 and y >= 0 { draft(x, y) } else { 45 })
-  })
-
-  scan = concat(["P5\n130 108\n126\n", samples]).into_text() else panic("it's all ASCII")
-  with_scan(() => {
-    expect run_command("- page --leaf 20,16,110,92 -j 1", input: scan)
-      == CommandResult { stdout: draft_boxes(20, 16) }
-  })
-}
-
-fn blank_scan(last_sample: Str = "n") -> Text { "P5\n12 8\n126\n{"n".repeat(95)}{last_sample}" }
-
-test "a --leaf that isn't a rectangle inside the scan is refused by name" with scenarios {
-  value = each(
-    "2,0,11,8",
-    "0,1,12,8",
-    "12,0,1,1",
-    "0,8,1,1",
-    "2,2,0,4",
-    "2,2,4,0",
-    "",
-    "1,2,3",
-    "1,2,3,4,5",
-    "1,2,3,4,",
-    "1,,3,4",
-    "-1,2,3,4",
-    "+1,2,3,4",
-    "1,2,3.0,4",
-    "1,2,3x4",
-    "a,b,c,d",
-    "72057594037927936,0,1,1",
-    "0,0,2147483647,1",
-    "0,0,1,4294967297",
-    "18446744073709551617,0,1,1",
-  )
-  (from, joint) = (each("scan", "-"), each(" ", "="))
-  with_scan(() => {
-    write_file("scan", blank_scan())
-    ran = run_command("{from} page --leaf{joint}{value}", input: blank_scan())
-    expect ran.exit_code == 2 and ran.stdout == "" and ran.stderr.contains("--leaf")
-    expect read_file_bytes("page") is none
-  })
-}
-
-test "a --leaf can be the whole scan, or any corner's pixel" with scenarios {
-  value = each("0,0,12,8", "0,0,1,1", "11,0,1,1", "0,7,1,1", "11,07,1,1")
-  with_scan(() => {
-    write_file("scan", blank_scan())
-    expect run_command("scan page --leaf {value}") == CommandResult { stdout: heading }
-  })
-}
-
-test "damage outside the --leaf is still refused" with scenarios {
-  wide = wide_scan("P5", 125, 1)
-  scan = each(
-    blank_scan("\u{7f}"),
-    blank_scan(""),
-    blank_scan("nn"),
-    wide.first_bytes(wide.size - 1) + "~",
-  )
-  (from, value) = (each("scan", "-"), each("0,0,6,4", "0,0,600,4"))
-  with_scan(() => {
-    write_file("scan", scan)
-    ran = run_command("{from} page --leaf {value}", input: scan)
-    expect ran.exit_code == 1 and ran.stdout == ""
-    expect read_file_bytes("page") is none
-  })
-}
-
-// Each gray is written as 1, 2, 3 or 6 equal bytes, which keeps its value in every format.
-fn file_of(scan: Scan, pixel_bytes: Int) -> List<u8> {
-  (kind, white) =
-    (if pixel_bytes < 3 { 5 } else { 6 }, if pixel_bytes % 2 == 0 { 65_535 } else { 255 })
-  samples = scan.pixels.flat_map(gray => List.filled(pixel_bytes, gray))
-  concat(["P{kind} {scan.width} {scan.height} {white}\n", samples])
-}
-
-fn moved_boxes(printed: Str, across: Int, down: Int) -> Text {
-  describe(printed.lines()[1..].map(row => {
-    [left, top, width, height] =
-      row.split('\t').filter_map(part => part.to_int()) else panic("a box")
-    lines.Line { left, top, right: left + width, bottom: top + height }.moved_by(across, down)
-  }))
-}
-
-test "--leaf gives the lines of the cut scan, and the page of the whole one" (seed: u32)
-    with scenarios {
-  var rng = random.new(seed)
-  cut = drawings.any_scene(edit rng)
-  (left, top, right, bottom) = for_each_edge(() => rng.below(2) * rng.below(70))
-  (width, height) = (left + cut.width + right, top + cut.height + bottom)
-  (darkest, range) = [(0, 30), (70, 30), (200, 1), (0, 256)][rng.below(4)]
-  pixels = List.filled_by(width * height, at => {
-    (x, y) = (at % width - left, at / width - top)
-    if 0 <= x < cut.width and 0 <= y < cut.height {
-      cut.row(y)[x]
-    } else {
-      u8(darkest + rng.below(range))
-    }
-  })
-
-  whole = file_of(Scan { width, height, pixels }, [1, 2, 3, 6][rng.below(4)])
-  command = "scan page --window {[15, 101][rng.below(2)]} --strong {20 + rng.below(20)}"
-  with_scan(() => {
-    as_cut = outcome_of(file_of(cut, 1), () => run_command(command))
-    as_whole = outcome_of(whole, () => run_command(command))
-    given =
-      outcome_of(whole, () => run_command("{command} --leaf {left},{top},{cut.width},{cut.height}"))
-    expect given.ran == CommandResult { stdout: moved_boxes(as_cut.ran.stdout, left, top) }
-    expect given.page == as_whole.page
   })
 }
 

@@ -2,6 +2,7 @@
 import ../bitmap { Bitmap }
 import ../drawings { bitmap_of, page_of, scan_where }
 import ../netpbm
+import ../scan { Scan }
 
 // # is strong ink, + is faint ink that connects to it, and o is faint ink that doesn't.
 const drawing = """
@@ -59,4 +60,30 @@ pub fn pbm_of(ink: Bitmap) -> List<u8> {
   var file = List<u8>()
   netpbm.encode(page_of(ink, 64), piece => file.extend(piece))
   file
+}
+
+// A line of square letters from column 12, which are 8 pixels wide and 12 tall.
+pub fn is_letter(x: Int, y: Int, top: Int, count: Int) -> Bool {
+  (across, down) = ((x - 12) % 12, y - top)
+  is_inside = 12 <= x < 12 + 12 * count and across < 8 and 0 <= down < 12
+  is_inside and not (2 <= across < 6 and 2 <= down < 10)
+}
+
+// It fills 110 by 92 pixels, out of 126. Its second line may be struck through.
+pub fn draft(x: Int, y: Int, is_struck: Bool = false) -> Int {
+  is_written = is_letter(x, y, 14, 7) or is_letter(x, y, 40, 6) or is_letter(x, y, 66, 3)
+  if is_written or (is_struck and 12 <= x < 80 and 45 <= y < 47) { 20 } else { 110 }
+}
+
+pub const draft_boxes: List<List<Int>> = [[12, 14, 80, 12], [12, 40, 68, 12], [12, 66, 32, 12]]
+
+pub fn blank_scan(last_sample: Str = "n") -> Text { "P5\n12 8\n126\n{"n".repeat(95)}{last_sample}" }
+
+// A PGM or PPM file. Each gray is written as 1, 2, 3 or 6 equal bytes, which keeps its value in
+// every format.
+pub fn file_of(scan: Scan, pixel_bytes: Int) -> List<u8> {
+  (kind, white) =
+    (if pixel_bytes < 3 { 5 } else { 6 }, if pixel_bytes % 2 == 0 { 65_535 } else { 255 })
+  samples = scan.pixels.flat_map(gray => List.filled(pixel_bytes, gray))
+  concat(["P{kind} {scan.width} {scan.height} {white}\n", samples])
 }
