@@ -2,9 +2,7 @@
 import random
 import server/scenarios { CommandResult, read_file_bytes, run_command, write_file }
 import ./bitmap { Bitmap }
-import ./command/samples {
-  blank_scan, draft, file_of, is_letter, old_page, page_file, scan_file, three_lines,
-}
+import ./command/samples { blank_scan, file_of, old_page, page_file, scan_file, three_lines }
 import ./drawings { Written, bitmap_where, bitmap_with, is_set, page_of, paragraph, scan_where }
 
 fn with_scan(scene: fn()) {
@@ -48,47 +46,7 @@ fn outcome_of(scan: [u8], run: fn() -> CommandResult) -> Outcome {
   Outcome { ran: run(), page: read_file_bytes("page") }
 }
 
-// Returns what the command prints for a scan whose samples go up to `white`.
-fn lines_printed(
-  width: Int,
-  height: Int,
-  white: Int,
-  options: Str,
-  sample_at: fn(Int, Int) -> Int,
-) -> Text {
-  samples = scan_where(width, height, sample_at).pixels
-  write_file("scan", concat(["P5 {width} {height} {white}\n", samples]))
-  ran = run_command("scan page{options}")
-  expect ran.exit_code == 0
-  ran.stdout
-}
-
 const heading = "left\ttop\twidth\theight\n"
-
-fn draft_boxes(left: Int, top: Int) -> Text {
-  boxes =
-    [(14, 80), (40, 68), (66, 32)].map(((y, width)) => "{left + 12}\t{top + y}\t{width}\t12\n")
-  heading + boxes.join("")
-}
-
-test "a struck line is one line" with scenarios {
-  with_scan(() => {
-    write_file("page", old_page)
-    expect lines_printed(110, 92, 126, "", (x, y) => draft(x, y, is_struck: true))
-      == draft_boxes(0, 0)
-  })
-}
-
-test "two lines with a rule between them are two" with scenarios {
-  with_scan(() => {
-    printed = lines_printed(110, 56, 126, "", (x, y) => {
-      is_rule = 12 <= x < 92 and 26 <= y < 28
-      if is_rule or is_letter(x, y, 12, 7) or is_letter(x, y, 32, 7) { 20 } else { 110 }
-    })
-
-    expect printed == "{heading}12\t12\t80\t16\n12\t32\t80\t12\n"
-  })
-}
 
 fn pgm_where(width: Int, height: Int, sample_at: fn(Int, Int) -> Int) -> Text {
   samples = scan_where(width, height, sample_at).pixels
@@ -563,101 +521,4 @@ test "two columns of Arabic are two blocks" with scenarios {
       16 191 337 24 2
       """,
   )
-}
-
-// Returns the boxes that are printed for this ink, which `--columns` mustn't change.
-fn boxes_printed(ink: Bitmap) -> List<List<Int>> {
-  write_file("scan", pgm_of(ink))
-  boxes = numbers_printed(run_command("scan page").stdout)
-  expect numbers_printed(run_command("scan page --columns ltr").stdout)
-    == boxes.map(box => box + [1])
-  boxes
-}
-
-// Two entries at the left and their sums at the right, which are `lower` by so many rows.
-fn account(lower: Int, slope: Int) -> Bitmap {
-  bitmap_with(800, 130, [
-    Written { left: 14, top: 14, words: [3, 4, 3], slope },
-    Written { left: 640, top: 14 + lower, words: [4, 3, 3], slope },
-    Written { left: 14, top: 66, words: [4, 2, 4], slope },
-    Written { left: 640, top: 66 + lower, words: [3, 5], slope },
-  ])
-}
-
-test "level lines that alternate between left and right each have a box" with scenarios {
-  with_scan(() => {
-    expect boxes_printed(account(26, 0))
-      == [[14, 14, 132, 12], [640, 40, 132, 12], [14, 66, 132, 12], [640, 92, 100, 12]]
-  })
-}
-
-test "on a tilted page, an entry and its sum share one box" with scenarios {
-  with_scan(() => {
-    expect boxes_printed(account(25, 4)) == [[14, 14, 758, 42], [14, 66, 726, 41]]
-  })
-}
-
-// Each letter is an n, 20 pixels tall.
-fn is_word(x: Int, y: Int, left: Int, top: Int, letters: Int) -> Bool {
-  (across, down) = ((x - left) % 24, y - top)
-  is_inside = left <= x < left + 24 * letters and 0 <= down < 20 and across < 17
-  is_inside and (down < 3 or across < 4 or across >= 13)
-}
-
-// Adds rules that run right down the page from each of `lefts`, and right across it from `top` on.
-fn ruled(ink: Bitmap, lefts: [Int], top: Int, pitch: Int, thickness: Int) -> Bitmap {
-  bitmap_where(ink.width, ink.height, (x, y) => {
-    is_level_rule = y >= top and (y - top) % pitch < thickness
-    is_set(ink, x, y) or is_level_rule or lefts.any(left => 0 <= x - left < thickness)
-  })
-}
-
-test "a blank sheet of squared paper has no lines" with scenarios {
-  sheet = ruled(Bitmap.blank(240, 200), List.filled_by(10, at => 14 + 24 * at), 14, 24, 2)
-  with_scan(() => { expect boxes_printed(sheet) == [] })
-}
-
-test "a written sheet of squared paper has just its own lines, which take in the ruling beside them"
-    with scenarios {
-  ink = bitmap_where(800, 640, (x, y) => is_word(x, y, 100, 140, 20) or is_word(x, y, 100, 220, 20))
-  with_scan(() => {
-    expect boxes_printed(ruled(ink, List.filled_by(19, at => 50 + 40 * at), 50, 40, 2))
-      == [[80, 111, 513, 80], [80, 191, 513, 80]]
-  })
-}
-
-test "double margins give the same lines as single ones" with scenarios {
-  ink = bitmap_with(400, 420, paragraph(70, 54, [[5, 6, 5, 4], [4, 5, 6]], 196))
-  margins = [10, 380, 20, 370][..each(2, 4)]
-  with_scan(() => {
-    expect boxes_printed(ruled(ink, margins, 10, 98, 3)) == [[70, 54, 260, 12], [70, 250, 192, 12]]
-  })
-}
-
-test "a short entry in a ruled ledger has its box, as it does without the upright rules"
-    with scenarios {
-  ink = bitmap_with(640, 320, paragraph(60, 54, [[6, 5, 6, 5, 6, 5], [3], [5, 6, 5, 6, 5, 6]], 98))
-  uprights = [10, 560, 590, 620][..each(0, 4)]
-  with_scan(() => {
-    expect boxes_printed(ruled(ink, uprights, 10, 98, 2))
-      == [[60, 54, 432, 12], [60, 152, 32, 12], [60, 250, 432, 12]]
-  })
-}
-
-test "each line beside a hatched picture has its own box" with scenarios {
-  (slant, tops) = (each(0, 1), List.filled_by(7, number => 100 + 60 * number))
-  ink = bitmap_where(1400, 600, (x, y) => {
-    is_hatched = 700 <= x < 1000 and 80 <= y < 520 and (x + slant * y) % 10 < 3
-    is_hatched or tops.any(top => is_word(x, y, 50, top, 20))
-  })
-
-  with_scan(() => {
-    boxes = boxes_printed(ink)
-    expect boxes.size == 7
-    for number, box in boxes {
-      expect box[0] == 50 and box[2] >= 473
-      expect tops[number] - 40 <= box[1] <= tops[number]
-      expect tops[number] + 20 <= box[1] + box[3] <= tops[number] + 60
-    }
-  })
 }

@@ -1,6 +1,6 @@
 // The files that the command's tests give it, and the pages that they expect.
 import ../bitmap { Bitmap }
-import ../drawings { bitmap_of, page_of, scan_where }
+import ../drawings { bitmap_of, is_set, page_of, scan_where }
 import ../netpbm
 import ../scan { Scan }
 
@@ -86,4 +86,9 @@ pub fn file_of(scan: Scan, pixel_bytes: Int) -> List<u8> {
     (if pixel_bytes < 3 { 5 } else { 6 }, if pixel_bytes % 2 == 0 { 65_535 } else { 255 })
   samples = scan.pixels.flat_map(gray => List.filled(pixel_bytes, gray))
   concat(["P{kind} {scan.width} {scan.height} {white}\n", samples])
+}
+
+// A PGM file of this ink on plain paper, out of 126.
+pub fn pgm_of(ink: Bitmap, ink_gray: Int = 20) -> List<u8> {
+  pgm_where(ink.width, ink.height, 126, (x, y) => if is_set(ink, x, y) { ink_gray } else { 110 })
 }
