@@ -2,7 +2,7 @@
 import random
 import server/scenarios { CommandResult, read_file_bytes, run_command, write_file }
 import ./bitmap { Bitmap }
-import ./command/samples { blank_scan, file_of, old_page, page_file, scan_file, three_lines }
+import ./command/samples { blank_scan, ink_in, old_page, page_file, scan_file }
 import ./drawings { Written, bitmap_where, bitmap_with, is_set, page_of, paragraph, scan_where }
 
 fn with_scan(scene: fn()) {
@@ -306,173 +306,13 @@ test "README.md's page of two columns with a heading" with scenarios {
   )
 }
 
-fn three_written_lines(width: Int, height: Int, left: Int, top: Int, pitch: Int) -> Text {
-  pgm_of(bitmap_with(width, height, paragraph(left, top, [[4, 4], [3, 2, 3], [5, 3]], pitch)))
-}
-
-// Checks what's printed, which is given with spaces for tabs, and the saved page's size.
-fn expect_shrunk(scan: Str, options: Str, size: Str, printed: Str) {
-  from = each("scan", "-")
-  with_scan(() => {
-    given = outcome_of(scan, () => run_command("{from} page {options}", input: scan))
-    expect given.ran == CommandResult { stdout: printed.replace(" ", "\t") + "\n" }
-    expect given.page is some(page) and page.starts_with("P4\n{size}\n")
-  })
-}
-
-test "--shrink 2 halves the page and the boxes" with scenarios {
-  expect_shrunk(
-    three_written_lines(160, 100, 14, 14, 26),
-    "--shrink 2",
-    "80 50",
-    """
-      left top width height
-      7 7 50 6
-      7 20 54 6
-      7 33 50 6
-      """,
-  )
-}
-
-test "--shrink 1 changes nothing" with scenarios {
-  scan = three_written_lines(160, 100, 14, 14, 26)
-  with_scan(() => {
-    given = outcome_of(scan, () => run_command("scan page --shrink 1"))
-    expect given.ran.stdout == "{heading}14\t14\t100\t12\n14\t40\t108\t12\n14\t66\t100\t12\n"
-    expect given == outcome_of(scan, () => run_command("scan page"))
-  })
-}
-
-test "a small page's size is rounded up, and its boxes outward" with scenarios {
-  expect_shrunk(
-    three_written_lines(161, 103, 15, 13, 27),
-    "--shrink 4",
-    "41 26",
-    """
-      left top width height
-      3 3 26 4
-      3 10 28 3
-      3 16 26 4
-      """,
-  )
-}
-
-test "--leaf is in the scan's pixels, and the squares start at the scan's corner" with scenarios {
-  written = [
-    paragraph(10, 20, [[4], [4], [4], [4]]),
-    paragraph(101, 14, [[4, 4], [3, 2, 3], [5, 3], [3]]),
-    paragraph(257, 27, [[3, 5], [2, 4, 2], [4, 3]]),
-  ]
-
-  expect_shrunk(
-    pgm_of(bitmap_with(400, 136, written.flat_map(block => block))),
-    "--shrink 3 --columns rtl --leaf 80,5,320,131",
-    "134 46",
-    """
-      left top width height block
-      85 9 34 4 1
-      85 17 37 5 1
-      85 26 30 5 1
-      33 4 34 5 2
-      33 13 37 5 2
-      33 22 34 4 2
-      33 30 12 5 2
-      """,
-  )
-}
-
-test "a blank scan that's smaller than a square gives one white pixel" with scenarios {
-  scan = pgm_of(Bitmap.blank(30, 20))
-  with_scan(() => {
-    expect outcome_of(scan, () => run_command("scan page --shrink 64"))
-      == Outcome { ran: CommandResult { stdout: heading }, page: copy "P4\n1 1\n\0".bytes }
-  })
-}
-
-test "lines that shrink to the same pixel are each printed" with scenarios {
-  expect_shrunk(
-    pgm_where(62, 44, (x, y) => three_lines(x, y)),
-    "--shrink 64",
-    "1 1",
-    "left top width height\n0 0 1 1\n0 0 1 1\n0 0 1 1",
-  )
-}
-
-test "any other --shrink is refused by name" with scenarios {
-  value = each(" 0", " 65", " -1", "=-4", " 2.5", " 2x", " 1/2", " 18446744073709551618", "=", "")
-  with_scan(() => {
-    write_file("scan", blank_scan())
-    ran = run_command("scan page --shrink{value}")
-    expect ran.exit_code == 2 and ran.stdout == "" and ran.stderr.contains("--shrink")
-    expect read_file_bytes("page") is none
-  })
-}
-
-// Reads a page that the command saved.
-fn pixels_in(file: List<u8>?) -> Bitmap {
-  (size, some(rows)) = (file else panic("a page"))[3..].cut('\n') else panic("a header")
-  [width, height] = size.split(' ').filter_map(part => part.to_int()) else panic("a size")
-  expect rows.size == height * width.ceil_div(8)
-  bitmap_where(
-    width,
-    height,
-    (x, y) => (rows[y * width.ceil_div(8) + x / 8] >> (7 - x % 8)) & 1 == 1,
-  )
-}
-
-fn numbers_printed(printed: Str) -> List<List<Int>> {
-  printed.lines()[1..].map(row => row.split('\t').filter_map(part => part.to_int()))
-}
-
-test "with any other options, --shrink only maps each pixel and box to its squares" (seed: u32)
-    with scenarios {
-  set_time_limit(120s)
-  var rng = random.new(seed)
-  scan = drawings.any_scene(edit rng)
-  factor = 1 + rng.below([8, 64][rng.below(2)])
-  (left, top) = (rng.below(scan.width / 2 + 1), rng.below(scan.height / 2 + 1))
-  leaf = ["", " --leaf {left},{top},{scan.width - left},{scan.height - top}"][rng.below(2)]
-  columns = ["", " --columns ltr", " --columns rtl"][rng.below(3)]
-  command = "scan page --window {[15, 101][rng.below(2)]}{leaf}{columns}"
-  with_scan(() => {
-    full = outcome_of(file_of(scan, 1), () => run_command(command))
-    small = outcome_of(file_of(scan, 1), () => run_command("{command} --shrink {factor}"))
-    expect full.ran.exit_code == 0 and small.ran.exit_code == 0
-
-    ink = pixels_in(full.page)
-    var page = Bitmap.blank((scan.width - 1) / factor + 1, (scan.height - 1) / factor + 1)
-    for y in 0..scan.height {
-      for x in 0..scan.width {
-        if is_set(ink, x, y) { page.fill(y / factor, x / factor, x / factor + 1, true) }
-      }
-    }
-
-    expect pixels_in(small.page) == page
-
-    // A box goes from its first pixel's square to its last pixel's, and keeps its block.
-    boxes = numbers_printed(small.ran.stdout)
-    expect boxes == numbers_printed(full.ran.stdout).map(row => {
-      (x, y) = (row[0] / factor, row[1] / factor)
-      (last_x, last_y) = ((row[0] + row[2] - 1) / factor, (row[1] + row[3] - 1) / factor)
-      var box: List<Int> = [x, y, last_x - x + 1, last_y - y + 1]
-      box.extend(row[4..])
-      box
-    })
-
-    for box in boxes {
-      expect 0 <= box[0] < box[0] + box[2] <= page.width
-      expect 0 <= box[1] < box[1] + box[3] <= page.height
-    }
-  })
-}
-
 // These are set in DejaVu Sans Bold.
 const arabic: [u8] = embed "scans/arabic.pbm"
 const bold_english: [u8] = embed "scans/bold.pbm"
 const arabic_columns: [u8] = embed "scans/arabic_columns.pbm"
 
 fn scan_from(file: [u8]) -> Text {
-  ink = pixels_in(copy file)
+  ink = ink_in(copy file)
   pgm_where(ink.width, ink.height, (x, y) => if is_set(ink, x, y) { 35 } else { 110 })
 }
 

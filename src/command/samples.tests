@@ -1,6 +1,6 @@
 // The files that the command's tests give it, and the pages that they expect.
 import ../bitmap { Bitmap }
-import ../drawings { bitmap_of, is_set, page_of, scan_where }
+import ../drawings { bitmap_of, bitmap_where, is_set, page_of, scan_where }
 import ../netpbm
 import ../scan { Scan }
 
@@ -91,4 +91,16 @@ pub fn file_of(scan: Scan, pixel_bytes: Int) -> List<u8> {
 // A PGM file of this ink on plain paper, out of 126.
 pub fn pgm_of(ink: Bitmap, ink_gray: Int = 20) -> List<u8> {
   pgm_where(ink.width, ink.height, 126, (x, y) => if is_set(ink, x, y) { ink_gray } else { 110 })
+}
+
+// Reads a page's file, without the program's own code.
+pub fn ink_in(file: List<u8>?) -> Bitmap {
+  (size, some(rows)) = (file else panic("a page"))[3..].cut('\n') else panic("a header")
+  [width, height] = size.split(' ').filter_map(part => part.to_int()) else panic("a size")
+  expect rows.size == height * width.ceil_div(8)
+  bitmap_where(
+    width,
+    height,
+    (x, y) => (rows[y * width.ceil_div(8) + x / 8] >> (7 - x % 8)) & 1 == 1,
+  )
 }
