@@ -10,8 +10,8 @@ pub data Outcome { ran: CommandResult, page: List<u8>?, has_columns: Bool = fals
 // For a test that has to disturb the machine. The others call `run`.
 pub fn on_machine(scene: fn()) { scenarios.run(program.main, autostart: false, scene) }
 
-// Runs `ink FROM TO OPTIONS` on a new machine, which has the scan in the file "scan" and on
-// standard input. The file `to` starts with the `existing` bytes, if there are any.
+// Runs `ink FROM TO OPTIONS` on a new machine. The scan is in the file "scan", or is piped in if
+// it's from "-". The file `to` starts with the `existing` bytes, if there are any.
 pub fn run(
   scan: [u8],
   options: Str = "",
@@ -26,9 +26,9 @@ pub fn run(
   }
 
   on_machine(() => {
-    write_file("scan", scan)
+    if from == "scan" { write_file("scan", scan) }
     if existing is some(contents) { write_file(to, contents) }
-    outcome.ran = run_command("{from} {to} {options}", input: scan)
+    outcome.ran = run_command("{from} {to} {options}", input: if from == "-" { scan } else { [] })
     outcome.page = read_file_bytes(to)
   })
 
