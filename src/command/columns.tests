@@ -153,6 +153,25 @@ test "README.md's page of two columns with a heading" with scenarios {
   ]
 }
 
+test "a short line that's centered under the gutter is the last block" with scenarios {
+  written = [
+    paragraph(14, 14, [[4, 4], [3, 5], [5, 3]]),
+    paragraph(194, 14, [[3, 5], [4, 4], [4, 3]]),
+    paragraph(138, 104, [[3]]),
+  ]
+
+  scan = pgm_of(bitmap_with(320, 136, written.flat_map(block => block)))
+  expect boxes_with(scan, "--columns rtl") == [
+    [194, 14, 100, 12, 1],
+    [194, 40, 100, 12, 1],
+    [194, 66, 88, 12, 1],
+    [14, 14, 100, 12, 2],
+    [14, 40, 100, 12, 2],
+    [14, 66, 100, 12, 2],
+    [138, 104, 32, 12, 3],
+  ]
+}
+
 test "a blank page has no blocks" with scenarios {
   expect boxes_with(blank_scan(), "--columns rtl") == []
 }

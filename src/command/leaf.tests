@@ -53,6 +53,13 @@ test "a --leaf that isn't a rectangle inside the scan is refused by name" with s
   expect outcome.is_refusal(2, naming: "--leaf") and outcome.page is none
 }
 
+test "a --leaf that starts beyond the largest scan is outside it, as any other is" with scenarios {
+  far = each(2_147_483_647, 2_147_483_648, 4_294_967_296, 72_057_594_037_927_935)
+  value = each("{far},0,1,1", "0,{far},1,2147483647")
+  expect run(blank_scan(), "--leaf {value}")
+    .is_refusal(2, naming: "inside the scan, which is 12 by 8")
+}
+
 test "a --leaf can be the whole scan, or any corner's pixel" with scenarios {
   value = each("0,0,12,8", "0,0,1,1", "11,0,1,1", "0,7,1,1", "11,07,1,1")
   expect run(blank_scan(), "--leaf {value}").boxes() == []

@@ -102,3 +102,13 @@ test "each line beside a hatched picture has its own box" with scenarios {
     expect tops[number] + 20 <= box[1] + box[3] <= tops[number] + 60
   }
 }
+
+test "lines beside slanted hatching each take in the part of it that's beside them" with scenarios {
+  ink = bitmap_with(400, 150, paragraph(14, 20, [[4, 4, 4], [3, 5, 3, 3], [4, 5, 3], [4, 4]], 30))
+  page = bitmap_where(400, 150, (x, y) => {
+    is_set(ink, x, y) or (260 <= x < 380 and 10 <= y < 140 and (x + y) % 6 < 2)
+  })
+
+  expect run(pgm_of(page)).boxes()
+    == [[14, 10, 366, 31], [14, 41, 366, 30], [14, 71, 366, 30], [14, 101, 366, 39]]
+}

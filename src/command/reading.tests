@@ -1,8 +1,9 @@
 // Reading a scan from a file or a pipe, which may be damaged or change meanwhile.
 import sim
 import server/scenarios { CommandResult, read_file_bytes, run_command, write_file }
+import ../drawings { bitmap_with, is_set, paragraph }
 import ./running { Outcome, on_machine, run }
-import ./samples { old_page, page_file, pgm_where, scan_file, wide_scan }
+import ./samples { blank_scan, old_page, page_file, pbm_of, pgm_where, scan_file, wide_scan }
 
 test "the scan can come from standard input" with scenarios {
   outcome = run(scan_file(), from: "-")
@@ -16,6 +17,25 @@ test "a missing or damaged scan leaves no page" with scenarios {
   )
   expect run("P5 2 2 255\nabc", from: from)
     == Outcome { ran: CommandResult { exit_code, stderr }, page: none }
+}
+
+test "a file with a second picture is refused, and leaves no page" with scenarios {
+  outcome = run(blank_scan().repeat(2))
+  expect outcome.is_refusal(1, naming: "scan") and outcome.page is none
+}
+
+test "a scan in 16-bit color, with a note in its header, has its lines" with scenarios {
+  ink = bitmap_with(140, 70, paragraph(14, 14, [[4, 4], [3, 2, 3]]))
+  var scan = "P6 # a scanner's note\n140 70\n32382\n"
+  for y in 0..70 {
+    for x in 0..140 {
+      scan.add(if is_set(ink, x, y) { "00\u{1c}\u{1c}\u{10}\u{10}" } else { "ppjjXX" })
+    }
+  }
+
+  outcome = run(scan, from: "-")
+  expect outcome.boxes() == [[14, 14, 100, 12], [14, 40, 108, 12]]
+  expect outcome.page == pbm_of(ink)
 }
 
 test "a wide scan gives the same page from a file as from a pipe, in every format" with scenarios {

@@ -2,7 +2,7 @@
 import random
 import server/scenarios { CommandResult, check_all_or_nothing, write_file }
 import ./running { on_machine, run }
-import ./samples { old_page, page_file, scan_file, wide_scan }
+import ./samples { blank_scan, old_page, page_file, scan_file, wide_scan }
 
 test "the scan is never overwritten" with scenarios {
   outcome = run(scan_file(), to: "./scan")
@@ -69,7 +69,8 @@ test "an empty file or an earlier page is replaced" with scenarios {
 }
 
 test "a page that can't be saved is reported" with scenarios {
-  expect run(scan_file(), to: "missing/page").ran.exit_code == 3
+  outcome = run(each(scan_file(), blank_scan()), to: "missing/page")
+  expect outcome.is_refusal(3, naming: "saved") and outcome.page is none
 }
 
 test "whatever fails, the page is the old one or the new one" with scenarios {
