@@ -1,11 +1,10 @@
 #!/usr/bin/env python3
 """Crops the stained page through its writing, and compares its lines on a backdrop with those that
 it has bare."""
-import os
 import random
-import subprocess
 
 import manuscript
+from ink import clean, moved
 from manuscript import HEIGHT, WIDTH, Manuscript
 
 # These leaves have a box that's off by up to a letter, at one of README.md's limits.
@@ -17,9 +16,7 @@ page = Manuscript().rows()
 
 def boxes(rows, border):
     manuscript.save("scan.pgm", rows)
-    printed = subprocess.check_output([os.environ["PROGRAM"], "scan.pgm", "/dev/null"], text=True)
-    found = [map(int, line.split("\t")) for line in printed.splitlines()[1:]]
-    return [(left - border, top - border, width, height) for left, top, width, height in found]
+    return moved(clean("scan.pgm", page="/dev/null").boxes, -border, -border)
 
 
 for seed in range(220):

@@ -3,8 +3,10 @@
 
 One faint hairline starts at a strong pixel, and winds down and up the whole page a thousand times.
 Halfway across, it has a gap of one pixel. Lone strong dots lie between its turns."""
-import os
-import subprocess
+import io
+import itertools
+
+from ink import clean
 
 SIDE = 32_000
 PAPER, FAINT, STRONG = 200, 160, 20
@@ -40,13 +42,8 @@ def each_row(make_row):
         yield row
 
 
-with subprocess.Popen([os.environ["PROGRAM"], "-", "page.pbm"],
-                      stdin=subprocess.PIPE, stdout=subprocess.DEVNULL) as program:
-    program.stdin.write(b"P5 %d %d 255\n" % (SIDE, SIDE))
-    program.stdin.writelines(each_row(draw))
-assert program.returncode == 0
-
-with open("page.pbm", "rb") as page:
+scan = itertools.chain([b"P5 %d %d 255\n" % (SIDE, SIDE)], each_row(draw))
+with io.BytesIO(clean(scan).page) as page:
     assert page.readline() + page.readline() == b"P4\n%d %d\n" % (SIDE, SIDE)
     for y, bits in enumerate(each_row(expected_bits)):
         assert page.read(SIDE // 8) == bits, f"row {y} is wrong"

@@ -2,7 +2,8 @@
 """Reads a billion pixels of squared paper, with long and short entries. Half are beside a hatched picture."""
 import functools
 import os
-import subprocess
+
+from ink import clean
 
 SIDE, SQUARE = 32_000, 40
 INK, PAPER = b"\x1e", b"\xdc"
@@ -34,12 +35,11 @@ def row_at(y):
 with open("scan.pgm", "wb") as file:
     file.write(b"P5 %d %d 255\n" % (SIDE, SIDE))
     file.writelines(map(row_at, range(SIDE)))
-printed = subprocess.check_output([os.environ["PROGRAM"], "scan.pgm", "/dev/null"], text=True, timeout=60)
+boxes = clean("scan.pgm", page="/dev/null").boxes
 os.remove("scan.pgm")
 
-boxes = [tuple(map(int, line.split())) for line in printed.splitlines()[1:]]
 assert len(boxes) == len(ENTRIES), len(boxes)
-for (left, top, width, height), (entry_top, letters) in zip(boxes, ENTRIES.items()):
-    assert left <= LEFT and LEFT + 24 * letters - 7 <= left + width, (entry_top, left, width)
+for (left, top, right, bottom), (entry_top, letters) in zip(boxes, ENTRIES.items()):
+    assert left <= LEFT and LEFT + 24 * letters - 7 <= right, (entry_top, left, right)
     assert entry_top - 2 * SQUARE <= top <= entry_top, (entry_top, top)
-    assert entry_top + LETTER_HEIGHT <= top + height <= entry_top + 2 * SQUARE, (entry_top, top, height)
+    assert entry_top + LETTER_HEIGHT <= bottom <= entry_top + 2 * SQUARE, (entry_top, top, bottom)

@@ -1,24 +1,22 @@
 #!/usr/bin/env python3
 """Shrinks stained pages, up to a billion pixels of them, and checks every pixel and box."""
 import functools
+import io
 import operator
 import os
-import subprocess
 
 import manuscript
+from ink import clean
 
 
-def clean(*options):
+def unpacked(outcome):
     """Returns the page's width, its rows as numbers, and the boxes."""
-    # STET_CORES lets the count of threads go above this machine's.
-    printed = subprocess.check_output([os.environ["PROGRAM"], "scan.pgm", "page.pbm", *options],
-                                      env={**os.environ, "STET_CORES": "16"}, timeout=60)
-    with open("page.pbm", "rb") as page:
+    with io.BytesIO(outcome.page) as page:
         assert page.readline() == b"P4\n"
         width, height = map(int, page.readline().split())
         rows = [int.from_bytes(page.read((width + 7) // 8), "big") >> -width % 8 for _ in range(height)]
         assert not page.read()
-    return width, rows, [tuple(map(int, line.split())) for line in printed.splitlines()[1:]]
+    return width, rows, outcome.boxes
 
 
 @functools.cache
@@ -27,9 +25,9 @@ def shrunk_row(row, width, factor):
     return int("".join("01"["1" in bits[x:x + factor]] for x in range(0, width, factor)), 2)
 
 
-def shrunk_box(factor, left, top, width, height):
-    last_x, last_y = (left + width - 1) // factor, (top + height - 1) // factor
-    return left // factor, top // factor, last_x - left // factor + 1, last_y - top // factor + 1
+def shrunk_box(factor, left, top, right, bottom):
+    last_x, last_y = (right - 1) // factor, (bottom - 1) // factor
+    return left // factor, top // factor, last_x + 1, last_y + 1
 
 
 def shrunk(factor, width, rows, boxes):
@@ -41,10 +39,11 @@ def shrunk(factor, width, rows, boxes):
 leaf = manuscript.Manuscript().rows()
 for across, down, factors, thread_counts in (1, 2, range(1, 65), (1, 3, 16)), (24, 36, (2, 7, 64), (4,)):
     manuscript.save("scan.pgm", [row * across for row in leaf] * down)
-    full = clean()
+    full = unpacked(clean("scan.pgm", threads=16))
     assert len(full[2]) == down * manuscript.LINE_COUNT
     for factor in factors:
         expected = shrunk(factor, *full)
         for threads in thread_counts:
-            assert clean("--shrink", str(factor), "-j", str(threads)) == expected, (across, factor, threads)
+            small = clean("scan.pgm", "--shrink", str(factor), threads=threads)
+            assert unpacked(small) == expected, (across, factor, threads)
 os.remove("scan.pgm")

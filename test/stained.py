@@ -1,17 +1,14 @@
 #!/usr/bin/env python3
 """Cleans stained pages with the default options, and compares the results with what was written."""
-import os
-import subprocess
-
 import manuscript
+from ink import clean
 from manuscript import HEIGHT, WIDTH, Manuscript
 
 for seed, slope in enumerate([0, 0.03, -0.07]):
     written = Manuscript(slope, seed)
     manuscript.save("scan.pgm", written.rows())
-    printed = subprocess.check_output([os.environ["PROGRAM"], "scan.pgm", "page.pbm"], text=True)
-    with open("page.pbm", "rb") as file:
-        bits = file.read().removeprefix(b"P4\n%d %d\n" % (WIDTH, HEIGHT))
+    found = clean("scan.pgm")
+    bits = found.page.removeprefix(b"P4\n%d %d\n" % (WIDTH, HEIGHT))
     black = {(at % WIDTH, at // WIDTH) for at in range(WIDTH * HEIGHT) if bits[at // 8] << at % 8 & 128}
 
     dark = {pixel for pixel, shade in written.ink.items() if shade == manuscript.DARK}
@@ -20,7 +17,4 @@ for seed, slope in enumerate([0, 0.03, -0.07]):
     assert len(faint & black) >= 0.99 * len(faint), "hairlines were lost"
     assert not written.ghosts & black, "the other side's writing shows"
     assert len(black - written.ink.keys()) <= 0.001 * len(black), "stains show"
-
-    boxes = [map(int, line.split("\t")) for line in printed.splitlines()[1:]]
-    found = [(left, top, left + width, top + height) for left, top, width, height in boxes]
-    assert found == written.boxes, (found, written.boxes)
+    assert found.boxes == written.boxes, (found.boxes, written.boxes)

@@ -1,10 +1,9 @@
 #!/usr/bin/env python3
 """Strikes through lines of the stained page, and compares the boxes with what was written."""
 import math
-import os
-import subprocess
 
 import manuscript
+from ink import clean
 from manuscript import DARK, WIDTH, X_HEIGHT, Manuscript
 
 
@@ -25,7 +24,5 @@ for slope, numbers, thickness, waver in [
     for number in numbers:
         strike(written, number, thickness, waver)
     manuscript.save("scan.pgm", written.rows())
-    printed = subprocess.check_output([os.environ["PROGRAM"], "scan.pgm", "/dev/null"], text=True)
-    boxes = [map(int, line.split("\t")) for line in printed.splitlines()[1:]]
-    found = [(left, top, left + width, top + height) for left, top, width, height in boxes]
+    found = clean("scan.pgm", page="/dev/null").boxes
     assert found == written.boxes, (slope, thickness, waver, found, written.boxes)

@@ -1,20 +1,9 @@
 #!/usr/bin/env python3
 """Checks that real threads, in any number, give the same page and the same lines."""
-import os
 import random
-import subprocess
 
 import manuscript
-
-
-def clean(threads):
-    # STET_CORES lets the count go above this machine's.
-    lines = subprocess.check_output(
-        [os.environ["PROGRAM"], "scan.pgm", "page.pbm", "--threads", str(threads)],
-        env={**os.environ, "STET_CORES": "16"})
-    with open("page.pbm", "rb") as file:
-        return file.read(), lines
-
+from ink import clean
 
 # In the maze, 40% of the pixels are faint and a few are strong, so shapes wind through every seam.
 shades = bytes([0] + [150] * 102 + [220] * 153)
@@ -27,7 +16,7 @@ askew = [noise.randbytes(400 - y // 16).translate(grain) + row + noise.randbytes
 
 for rows in maze, writing, askew:
     manuscript.save("scan.pgm", rows)
-    expected = clean(1)
-    assert len(set(expected[0])) > 50, "the page is all but blank"
+    expected = clean("scan.pgm", threads=1)
+    assert len(set(expected.page)) > 50, "the page is all but blank"
     for threads in 2, 3, 4, 7, 16:
-        assert clean(threads) == expected, f"{threads} threads differ from one"
+        assert clean("scan.pgm", threads=threads) == expected, f"{threads} threads differ from one"
