@@ -76,7 +76,7 @@ pub fn Backdrop.painted_over(self, scan: Source, wanted: Bounds, width: Size) ->
 
 // Extends a rectangle inward, to take in the pixels whose images are in it.
 fn Edge.with_originals(self, bounds: Bounds, depths: [u32], width: Size) -> Bounds {
-  Extent { first_ray, end_ray, near, far } = @extent_of(bounds)
+  RayRange { first_ray, end_ray, near, far } = @range_of(bounds)
   var end = far
   for depth in depths[first_ray..end_ray] {
     first_image = max(@mirror_start(depth, width), near)
@@ -89,7 +89,7 @@ fn Edge.with_originals(self, bounds: Bounds, depths: [u32], width: Size) -> Boun
 
 // Paints the images whose originals are in the patch too.
 simd fn Edge.mirror(self, depths: [u32], width: Size, edit patch: Patch) {
-  Extent { first_ray, end_ray, near, far } = @extent_of(patch.bounds)
+  RayRange { first_ray, end_ray, near, far } = @range_of(patch.bounds)
   var ray = first_ray
   while ray < end_ray {
     depth = Int(depths[ray])
@@ -123,14 +123,14 @@ fn Edge.mirror_start(self, depth: Int, width: Size) -> Int {
 }
 
 // A rectangle as it's seen from an edge: the depths `near..far` of the rays `first_ray..end_ray`.
-data Extent { first_ray: Int, end_ray: Int, near: Int, far: Int }
+data RayRange { first_ray: Int, end_ray: Int, near: Int, far: Int }
 
-fn Edge.extent_of(self, bounds: Bounds) -> Extent {
+fn Edge.range_of(self, bounds: Bounds) -> RayRange {
   columns = (bounds.left, bounds.right())
   rows = (bounds.top, bounds.bottom())
   ((first_ray, end_ray), (start, end)) = if @is_upright { (columns, rows) } else { (rows, columns) }
   near = if @is_far { @span - end } else { start }
-  Extent { first_ray, end_ray, near, far: near + end - start }
+  RayRange { first_ray, end_ray, near, far: near + end - start }
 }
 
 fn Backdrop.depths_by_edge(self) -> [[u32]; 4] { [@top[..], @bottom[..], @left[..], @right[..]] }
@@ -202,10 +202,10 @@ fn View.starts_on_leaf(edit self, ray: Int) -> Bool {
 }
 
 // `limit` is a band's lightest gray, and `blur` is how much further it fades into the leaf.
-data Band { limit: u8, blur: Size }
+data DarkBand { limit: u8, blur: Size }
 
 // Returns none if the dark stretch `start..end` of the edge isn't a backdrop.
-fn View.measure_band(edit self, start: Size, end: Size) -> Band? {
+fn View.measure_band(edit self, start: Size, end: Size) -> DarkBand? {
   if start == end { return none }
   step = (end - start).ceil_div(probe_count)
   probes = List.filled_by((end - start).ceil_div(step), index => start + index * step)
@@ -224,13 +224,13 @@ fn View.measure_band(edit self, start: Size, end: Size) -> Band? {
   }
 
   is_sharp = 2 * ends.count(probe => @is_sharp(probe, limit)) > ends.size
-  if is_long and is_sharp { Band { limit, blur: @usual_blur(ends) } } else { none }
+  if is_long and is_sharp { DarkBand { limit, blur: @usual_blur(ends) } } else { none }
 }
 
 // If `is_cut`, the last pixel is lighter than the backdrop, and was only taken for part of it.
 data Reach { depth: u32, is_cut: Bool }
 
-fn View.reach(edit self, ray: Int, band: Band) -> Reach {
+fn View.reach(edit self, ray: Int, band: DarkBand) -> Reach {
   depth = min(@dark_depth(ray, band.limit) + band.blur, @edge.span)
 
   // The leaf's edge may cut through the next pixel, which is then partly backdrop.

@@ -13,26 +13,26 @@ import ./wiping
 // Whether the writing is read from the left or from the right.
 pub type Direction = ltr | rtl
 
-// `rtl_place` is how many parts come before this one, if they're read from the right.
-data Part { region: Region, rtl_place: Int = 0 }
+// `rtl_place` is how many areas come before this one, if they're read from the right.
+data Area { region: Region, rtl_place: Int = 0 }
 
 pub data Block { lines: List<Line>, rtl_place: Int }
 
 // Returns the blocks that have lines, as they're read from the left.
 pub fn find(page: Page) -> List<Block> {
   sketch = phrases.find(page)
-  Layout { parts, gaps } = divide(Region.whole(page), sketch.phrases, sketch.strays)
-  if gaps.is_empty() { return blocks_of(parts, page) }
-  blocks_of(parts, wiping.wiped(page, sketch, gaps))
+  Layout { areas, gaps } = divide(Region.whole(page), sketch.phrases, sketch.strays)
+  if gaps.is_empty() { return blocks_of(areas, page) }
+  blocks_of(areas, wiping.wiped(page, sketch, gaps))
 }
 
-fn blocks_of(parts: [Part], page: Page) -> List<Block> {
-  // A part may have too little of a rule to know it by.
+fn blocks_of(areas: [Area], page: Page) -> List<Block> {
+  // An area may have too little of a rule to know it by.
   unruled = ruling.erased(page)
   parallel
-    .map(parts, part => Block {
-      lines: lines_in(part.region, page, unruled),
-      rtl_place: part.rtl_place,
+    .map(areas, area => Block {
+      lines: lines_in(area.region, page, unruled),
+      rtl_place: area.rtl_place,
     })
     .filter(block => not block.lines.is_empty())
 }
@@ -56,16 +56,16 @@ fn lines_in(region: Region, page: Page, unruled: Page?) -> List<Line> {
   found.map(line => line.moved_by(region.left(), region.top()))
 }
 
-// The parts as they're read from the left, and the inside of each gutter between them.
-data Layout { parts: List<Part>, gaps: List<Bounds> = [] }
+// The areas as they're read from the left, and the inside of each gutter between them.
+data Layout { areas: List<Area>, gaps: List<Bounds> = [] }
 
 fn divide(region: Region, writing: [Phrase], strays: [Bounds]) -> Layout {
-  // Each pixel is in exactly one part.
+  // Each pixel is in exactly one area.
   claim every p: Point {
-    result.parts.count(part => part.region.has(p)) == Int(region.has(p))
+    result.areas.count(area => area.region.has(p)) == Int(region.has(p))
   }
 
-  cut = gutters.find_cut(writing) else return Layout { parts: [Part { region }] }
+  cut = gutters.find_cut(writing) else return Layout { areas: [Area { region }] }
   seam = seam_of(cut, region, writing, strays)
   (first, second) = if cut.is_upright { region.side_by_side(seam) } else { region.stacked(seam) }
   var before = List<Phrase>(), after = List<Phrase>()
@@ -79,12 +79,12 @@ fn divide(region: Region, writing: [Phrase], strays: [Bounds]) -> Layout {
   )
 
   if cut.is_upright {
-    for edit part in earlier.parts { part.rtl_place += later.parts.size }
+    for edit area in earlier.areas { area.rtl_place += later.areas.size }
   } else {
-    for edit part in later.parts { part.rtl_place += earlier.parts.size }
+    for edit area in later.areas { area.rtl_place += earlier.areas.size }
   }
 
-  earlier.parts.append(take later.parts)
+  earlier.areas.append(take later.areas)
   earlier.gaps.append(take later.gaps)
   earlier.gaps.append(cut.inside_of_gutter(region.top(), region.top() + region.height()))
   earlier

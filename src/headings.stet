@@ -87,9 +87,9 @@ fn sections_between(headings: [Extent], extents: [Extent]) -> List<Section> {
 }
 
 // The phrases in the columns `left..right`, listed by each upright slab that they're in.
-type Slabs { left: Int, right: Int, width: Int, extents: List<List<Extent>> }
+type ExtentIndex { left: Int, right: Int, width: Int, extents: List<List<Extent>> }
 
-fn Slabs.new(all: [Extent], width: Int) -> Slabs {
+fn ExtentIndex.new(all: [Extent], width: Int) -> ExtentIndex {
   left = all.map(extent => extent.left).min() else panic("there's a phrase")
   right = all.map(extent => extent.right).max() else panic("there's a phrase")
   var extents = List.filled((right - left).ceil_div(width), List<Extent>())
@@ -98,10 +98,10 @@ fn Slabs.new(all: [Extent], width: Int) -> Slabs {
     for edit slab in extents[first..end] { slab.push(extent) }
   }
 
-  Slabs { left, right, width, extents }
+  ExtentIndex { left, right, width, extents }
 }
 
-fn Slabs.meeting(self, left: Int, right: Int) -> List<Extent> {
+fn ExtentIndex.meeting(self, left: Int, right: Int) -> List<Extent> {
   var found = List<Extent>()
   first = (left - @left) / @width
   for slab in first..(right - @left).ceil_div(@width) {
@@ -125,12 +125,12 @@ fn cut_at_heading(extents: [Extent], askew: Slant) -> Cut? {
     floors.push(try close.min_by(dip => dip.count))
   }
 
-  slabs = Slabs(extents, 16 * narrowest)
+  index = ExtentIndex(extents, 16 * narrowest)
   for at in from_middle(floors.size).sorted_by(at => floors[at].count) {
     // Only the phrases near it matter, though a heading can make a second dip in the same gutter.
-    near = slabs.meeting(
-      floors.get(at - 2)?.left else slabs.left,
-      floors.get(at + 2)?.right else slabs.right,
+    near = index.meeting(
+      floors.get(at - 2)?.left else index.left,
+      floors.get(at + 2)?.right else index.right,
     )
     (section, gutter) = headed_section(near, floors[at]) else continue
     return section.cut_off(gutter, extents, askew)

@@ -205,10 +205,10 @@ inline fn copy_words(bytes: [u8], edit words: [u64]) {
 }
 
 // A bit for each of a panel's groups of 16 pixels.
-type Groups = [u64; 4]
+type GroupMask = [u64; 4]
 
 // Visits each group's place among those that are set, and its number.
-inline fn each_group(groups: Groups, visit: fn(u8, u8)) {
+inline fn each_group(groups: GroupMask, visit: fn(u8, u8)) {
   var place: u8 = 0
   for block in 0..4 {
     var rest = groups[block]
@@ -224,7 +224,7 @@ inline fn each_group(groups: Groups, visit: fn(u8, u8)) {
 simd fn Panel.settle(
   self,
   y: Size,
-  doubts: Groups,
+  doubts: GroupMask,
   windows: Windows,
   edit scratch: Scratch,
   edit marked: PanelRow,

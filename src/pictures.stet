@@ -46,31 +46,31 @@ pub fn erased(page: Page, shifts: [Size]) -> Page? {
     columns[at].filter(cell => cell.outruns(beside)).flat_map(cell => {
       (top, height) = (cell.top - shifts[at], cell.height())
       if is_even(words_in(page, at, top, height)) {
-        patches_around(page, at, top, height, usual)
+        erasures_around(page, at, top, height, usual)
       } else {
         []
       }
     })
   })
 
-  patches = by_column.flat_map(found => found)
-  if patches.is_empty() { return none }
+  erasures = by_column.flat_map(found => found)
+  if erasures.is_empty() { return none }
   page.edited((top, edit strip) => {
-    for patch in patches {
-      for y in max(patch.top - top, 0)..min(patch.bottom - top, strip.height) {
-        strip.keep_only(y, patch.at, ~patch.columns)
+    for erasure in erasures {
+      for y in max(erasure.top - top, 0)..min(erasure.bottom - top, strip.height) {
+        strip.keep_only(y, erasure.at, ~erasure.columns)
       }
     }
   })
 }
 
 // Some `columns` of the words at `at`, in the page's rows `top..bottom`.
-data Patch { at: Size, columns: u64, top: Size, bottom: Size }
+data Erasure { at: Size, columns: u64, top: Size, bottom: Size }
 
 // A picture's edge can be anywhere in its cell or in the words next to it, with letters beside it.
 // So those are divided at their blank columns and rows, and it has the parts that are too tall.
-fn patches_around(page: Page, middle: Size, top: Size, height: Size, usual: Int) -> List<Patch> {
-  var patches = List<Patch>()
+fn erasures_around(page: Page, middle: Size, top: Size, height: Size, usual: Int) -> List<Erasure> {
+  var erasures = List<Erasure>()
   for at in max(middle - 1, 0)..min(middle + 2, page.words_per_row()) {
     words = words_in(page, at, top, height)
     var inked: u64 = 0
@@ -82,7 +82,7 @@ fn patches_around(page: Page, middle: Size, top: Size, height: Size, usual: Int)
         var y = top
         for part in words.map(word => word & columns).split_where(word => word == 0) {
           if 2 * part.size > 3 * usual and is_even(part) {
-            patches.push(Patch { at, columns, top: y, bottom: y + part.size })
+            erasures.push(Erasure { at, columns, top: y, bottom: y + part.size })
           }
 
           y += part.size + 1
@@ -91,7 +91,7 @@ fn patches_around(page: Page, middle: Size, top: Size, height: Size, usual: Int)
     }
   }
 
-  patches
+  erasures
 }
 
 fn words_in(page: Page, at: Size, top: Size, height: Size) -> List<u64> {

@@ -8,13 +8,13 @@ import ./scan { Scan, Side }
 // The pixels begin at the byte `start`. `opened` is from before any of the file was read.
 type ScanFile { file: io.File, opened: io.Stat, start: Size, format: Format, width: Side }
 
-type Pixels = in_memory(Scan) | in_file(ScanFile)
+type Storage = in_memory(Scan) | in_file(ScanFile)
 
 // `left` and `top` are how much of the stored pixels has been cut off.
 pub type Source {
   pub readonly width: Side,
   pub readonly height: Side,
-  pixels: Pixels,
+  pixels: Storage,
   left: Size = 0,
   top: Size = 0,
 }
@@ -112,10 +112,4 @@ fn ScanFile.read(self, first_pixel: Size, edit grays: [u8], edit buffer: List<u8
 // A file that has shrunk since it was opened fails as it does in an `io.Reader`.
 fn ScanFile.read_bytes(self, at: Size, edit bytes: [u8]) {
   if @file.read_at(at, edit bytes) < bytes.size { fail @file.error(:busy) }
-}
-
-pub fn Source.read_all(self) -> Scan {
-  var pixels = List<u8>.filled(@width * @height, 0), buffer = List<u8>()
-  for y in 0..@height { @read(0, y, edit pixels.chunk(y, @width), edit buffer) }
-  Scan { width: @width, height: @height, pixels }
 }

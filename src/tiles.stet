@@ -46,10 +46,10 @@ pub fn Tiles.has_light_run(edit self, column: Size, course: Size, limit: u8) -> 
 }
 
 // The light pixels of a tile, with a word for each row.
-type Rows = [u64; 8]
+type LightRows = [u64; 8]
 
 // True if these are the `light` pixels of that tile.
-spec fn are_rows_of(rows: Rows, light: Picture, column: Int, course: Int) -> Bool {
+spec fn are_rows_of(rows: LightRows, light: Picture, column: Int, course: Int) -> Bool {
   every p: Point {
     (x, y) = (p.x - tile_width * column, p.y - tile_height * course)
     if light.has(p) and 0 <= x < tile_width and 0 <= y < tile_height { has_bit(rows[y], x) }
@@ -57,16 +57,16 @@ spec fn are_rows_of(rows: Rows, light: Picture, column: Int, course: Int) -> Boo
 }
 
 // A run in some light pixels, which meets the tile in this column and course.
-spec data Sighting { light: Picture, run: LightRun, column: Int, course: Int }
+spec data TileSighting { light: Picture, run: LightRun, column: Int, course: Int }
 
-spec fn Sighting.is_in(self, own: Rows) -> Bool {
+spec fn TileSighting.is_in(self, own: LightRows) -> Bool {
   @run.is_in(@light)
     and @run.meets_tile(@column, @course)
     and are_rows_of(own, @light, @column, @course)
 }
 
-fn is_blank(own: Rows) -> Bool {
-  claim every seen: Sighting {
+fn is_blank(own: LightRows) -> Bool {
+  claim every seen: TileSighting {
     if seen.is_in(own) { not result }
   }
 
@@ -74,9 +74,15 @@ fn is_blank(own: Rows) -> Bool {
 }
 
 // A tile and the four that share a side with it.
-type Neighborhood { own: Rows, above: Rows, below: Rows, left: Rows, right: Rows }
+type Neighborhood {
+  own: LightRows,
+  above: LightRows,
+  below: LightRows,
+  left: LightRows,
+  right: LightRows,
+}
 
-spec fn Neighborhood.shows(self, seen: Sighting) -> Bool {
+spec fn Neighborhood.shows(self, seen: TileSighting) -> Bool {
   seen.is_in(@own)
     and are_rows_of(@above, seen.light, seen.column, seen.course - 1)
     and are_rows_of(@below, seen.light, seen.column, seen.course + 1)
@@ -86,7 +92,7 @@ spec fn Neighborhood.shows(self, seen: Sighting) -> Bool {
 
 fn Neighborhood.has_light_run(self) -> Bool {
   // No tile that has a pixel of such a line is skipped.
-  claim every seen: Sighting {
+  claim every seen: TileSighting {
     if @shows(seen) { result }
   } by {
     run_is_found(self, seen)
@@ -145,7 +151,7 @@ fn crosses_in_a_run(left: u64, right: u64) -> Bool {
 }
 
 // Returns a word for each of a tile's rows. A tile that's off the scan has no light pixels.
-simd fn Tiles.lighter_than(edit self, limit: u8, column: Int, course: Int) -> Rows {
+simd fn Tiles.lighter_than(edit self, limit: u8, column: Int, course: Int) -> LightRows {
   var rows = [u64(0); 8]
   if 0 <= column * tile_width < @source.width and 0 <= course * tile_height < @source.height {
     @move_to(column, course)

@@ -29,7 +29,7 @@ pub data Drops { best: Int, rival: Int? = none }
 
 // The steepest has a slope of 1 in 11, which is about five degrees.
 pub fn measure_drops(page: Page) -> Drops {
-  slabs = Slabs(page, min(page.width / 11, page.height))
+  slabs = SlabCrossings(page, min(page.width / 11, page.height))
   best = slabs.sharpest(:all)
   if best == 0 { return Drops { best } }
 
@@ -46,7 +46,7 @@ fn is_nearly(sharpness: i128, greatest: i128) -> Bool { 100 * sharpness >= 97 * 
 // Which slabs' strokes a drop is judged by lining up.
 type Pairs = all | neighbors
 
-fn Slabs.sharpest(self, pairs: Pairs) -> Int {
+fn SlabCrossings.sharpest(self, pairs: Pairs) -> Int {
   // Search coarsely, and then more finely around the best so far.
   var best = 0, reach = @steepest
   while reach > 0 {
@@ -66,7 +66,7 @@ fn Slabs.sharpest(self, pairs: Pairs) -> Int {
 // The page cut into upright slabs, with the number of strokes that each row of each one crosses. If
 // it counted pixels, a scanner's black border would outweigh the writing. There are `steepest`
 // blank rows above the page, and enough below it to fill `leveled_rows` at any drop.
-type Slabs { crossings: List<List<u32>>, steepest: Size, leveled_rows: Size }
+type SlabCrossings { crossings: List<List<u32>>, steepest: Size, leveled_rows: Size }
 
 // This many rows are added up in registers, and scored for every drop while they're in the cache.
 const rows_at_once = 128
@@ -74,7 +74,7 @@ const rows_at_once = 128
 // A thread takes this many at a time.
 const batch_rows = 16 * rows_at_once
 
-fn Slabs.new(page: Page, steepest: Size) -> Slabs {
+fn SlabCrossings.new(page: Page, steepest: Size) -> SlabCrossings {
   stride = page.words_per_row()
   count = min(stride, max_slabs)
   leveled_rows = (page.height + steepest).round_up(rows_at_once)
@@ -83,11 +83,11 @@ fn Slabs.new(page: Page, steepest: Size) -> Slabs {
     page.crossings(first, List<Size>.filled(end - first, 0), -steepest, leveled_rows)
   })
 
-  Slabs { crossings, steepest, leveled_rows }
+  SlabCrossings { crossings, steepest, leveled_rows }
 }
 
 // For each drop, the sum of the products of those pairs' crossings, in each leveled row.
-fn Slabs.sharpness_of(self, drops: [Int], pairs: Pairs) -> List<i128> {
+fn SlabCrossings.sharpness_of(self, drops: [Int], pairs: Pairs) -> List<i128> {
   count = @crossings.size
   starts = drops.map(drop => List.filled_by(count, slab => @steepest - shift_at(slab, count, drop)))
   batches = parallel.filled_by(@leveled_rows.ceil_div(batch_rows), batch => {
@@ -102,7 +102,7 @@ fn Slabs.sharpness_of(self, drops: [Int], pairs: Pairs) -> List<i128> {
 }
 
 // For each drop, `starts` has the place of the first leveled row in each slab.
-simd fn Slabs.sharpness_in(
+simd fn SlabCrossings.sharpness_in(
   self,
   top: Size,
   bottom: Size,
@@ -126,7 +126,7 @@ simd fn Slabs.sharpness_in(
   totals
 }
 
-inline fn Slabs.squares_of_sums(self, starts: [Int], y: Size) -> [u64; 16] {
+inline fn SlabCrossings.squares_of_sums(self, starts: [Int], y: Size) -> [u64; 16] {
   // A row has about 2^30 crossings at most, so neither a count nor eight squares can wrap.
   var counts = [[u32(0); 16]; 8], squares = [u64(0); 16]
   for index, slab in @crossings {
@@ -148,7 +148,7 @@ inline fn Slabs.squares_of_sums(self, starts: [Int], y: Size) -> [u64; 16] {
 }
 
 // They're less than the squares, so they can't wrap either.
-inline fn Slabs.products_of_neighbors(self, starts: [Int], y: Size) -> [u64; 16] {
+inline fn SlabCrossings.products_of_neighbors(self, starts: [Int], y: Size) -> [u64; 16] {
   var products = [u64(0); 16]
   for index in 1..@crossings.size {
     left = @crossings[index - 1][starts[index - 1] + y..][..rows_at_once]

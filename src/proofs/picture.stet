@@ -1,8 +1,8 @@
 part of picture
 
-spec data Chain { points: List<Point> }
+spec data PixelChain { points: List<Point> }
 
-spec fn Picture.has_chain(self, chain: Chain, from: Point, to: Point) -> Bool {
+spec fn Picture.has_chain(self, chain: PixelChain, from: Point, to: Point) -> Bool {
   points = chain.points
   points.size > 0
     and points[0] == from
@@ -13,7 +13,7 @@ spec fn Picture.has_chain(self, chain: Chain, from: Point, to: Point) -> Bool {
 
 spec fn Picture.chains(self, from: Point, to: Point) -> Bool {
   opaque
-  any chain: Chain { @has_chain(chain, from, to) }
+  any chain: PixelChain { @has_chain(chain, from, to) }
 }
 
 // This checks the definition of `connects` against the everyday one.
@@ -31,8 +31,8 @@ pub proof fn connected_means_chained(ink: Picture, p: Point, q: Point) {
     chain_goes_on(ink, p, a, b)
   }
 
-  prove ink.has(p) == ink.has_chain(Chain { points: [p] }, p, p)
-  prove every chain: Chain {
+  prove ink.has(p) == ink.has_chain(PixelChain { points: [p] }, p, p)
+  prove every chain: PixelChain {
     if ink.has_chain(chain, p, q) { ink.connects(p, q) }
   } by {
     chain_connects(ink, chain, p, q, chain.points.size - 1)
@@ -43,14 +43,14 @@ proof fn chain_goes_on(ink: Picture, from: Point, a: Point, b: Point) {
   require ink.chains(from, a), ink.has(b), are_neighbors(a, b)
   claim ink.chains(from, b)
 
-  prove every chain: Chain {
+  prove every chain: PixelChain {
     if ink.has_chain(chain, from, a) { ink.chains(from, b) }
   } by {
-    prove ink.has_chain(Chain { points: chain.points + [b] }, from, b)
+    prove ink.has_chain(PixelChain { points: chain.points + [b] }, from, b)
   }
 }
 
-proof fn chain_connects(ink: Picture, chain: Chain, from: Point, to: Point, at: Int) {
+proof fn chain_connects(ink: Picture, chain: PixelChain, from: Point, to: Point, at: Int) {
   require ink.has_chain(chain, from, to), 0 <= at < chain.points.size
   claim ink.connects(from, chain.points[at])
   decreases at

@@ -1,6 +1,6 @@
 part of tiles
 
-proof fn run_down_is_found(tiles: Neighborhood, seen: Sighting) {
+proof fn run_down_is_found(tiles: Neighborhood, seen: TileSighting) {
   require tiles.shows(seen), seen.run.is_down
   claim any first in 0..tile_height { tiles.runs_down_from(first) != 0 }
 
@@ -22,7 +22,7 @@ proof fn run_down_is_found(tiles: Neighborhood, seen: Sighting) {
   prove has_bit(tiles.runs_down_from(first), x)
 }
 
-proof fn run_across_is_found(tiles: Neighborhood, seen: Sighting) {
+proof fn run_across_is_found(tiles: Neighborhood, seen: TileSighting) {
   require tiles.shows(seen), not seen.run.is_down
   claim any y in 0..tile_height { tiles.has_run_across(y) }
 
@@ -42,7 +42,7 @@ proof fn row_has_run(left: u64, own: u64, right: u64, start: Int) {
   claim has_eight_in_a_row(own) or crosses_in_a_run(left, own) or crosses_in_a_run(own, right)
 }
 
-proof fn run_is_found(tiles: Neighborhood, seen: Sighting) {
+proof fn run_is_found(tiles: Neighborhood, seen: TileSighting) {
   require tiles.shows(seen)
   claim (any first in 0..tile_height { tiles.runs_down_from(first) != 0 })
     or any y in 0..tile_height { tiles.has_run_across(y) }
