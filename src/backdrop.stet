@@ -6,7 +6,7 @@
 import cores
 import ./bounds { Bounds }
 import ./patch { Patch }
-import ./picture { Point }
+import ./pixel_sets { Point }
 import ./scan { Side }
 import ./source { Source }
 import ./survey { Survey, lightest_backdrop, probe_count, tile_height, tile_width }

@@ -1,5 +1,5 @@
-// A picture with one bit for each pixel.
-import ./picture { Picture, Point, picture_where }
+// An image with one bit for each pixel.
+import ./pixel_sets { PixelSet, Point, pixels_where }
 import ./runs { Run }
 import ./scan { Side }
 
@@ -21,7 +21,7 @@ pub fn Bitmap.row(self, y: Size) -> [u64] {
 }
 
 pub inline fn Bitmap.has(self, x: Size, y: Size) -> Bool {
-  claim result == @picture().has(Point { x, y })
+  claim result == @pixel_set().has(Point { x, y })
 
   word = @row(y)[x / 64]
   (word >> (x % 64)) & 1 == 1
@@ -56,8 +56,8 @@ pub inline fn Bitmap.keep_only(edit self, y: Size, at: Size, mask: u64) {
 
   claim @width == old @width and @height == old @height
   claim every p: Point {
-    @picture().has(p)
-      == ((old self).picture().has(p) and (p.y != y or p.x / 64 != at or has_bit(mask, p.x % 64)))
+    @pixel_set().has(p)
+      == ((old self).pixel_set().has(p) and (p.y != y or p.x / 64 != at or has_bit(mask, p.x % 64)))
   }
 
   @words[y * @words_per_row() + at] &= mask
@@ -73,7 +73,7 @@ pub spec fn Bitmap.word(self, y: Int, at: Int) -> u64 {
   if 0 <= y < @height and 0 <= at < stride { @words[y * stride + at] } else { 0 }
 }
 
-pub spec fn Bitmap.picture(self) -> Picture {
+pub spec fn Bitmap.pixel_set(self) -> PixelSet {
   opaque
 
   claim every p: Point {
@@ -84,5 +84,5 @@ pub spec fn Bitmap.picture(self) -> Picture {
     if result.has(p) { 0 <= p.x < 64 * @words_per_row() and 0 <= p.y < @height }
   }
 
-  picture_where(64 * @words_per_row(), @height, p => has_bit(@word(p.y, p.x / 64), p.x % 64))
+  pixels_where(64 * @words_per_row(), @height, p => has_bit(@word(p.y, p.x / 64), p.x % 64))
 }

@@ -5,7 +5,7 @@ import ./gutters { Cut }
 import ./lines { Line }
 import ./page { Page }
 import ./phrases { Phrase }
-import ./picture { Point }
+import ./pixel_sets { Point }
 import ./regions { Region }
 import ./ruling
 import ./wiping

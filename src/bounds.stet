@@ -1,5 +1,5 @@
 // Where a rectangle lies on a scan, in pixels from the top left.
-import ./picture { Point }
+import ./pixel_sets { Point }
 import ./scan { Side }
 
 pub data Bounds { left: Size, top: Size, width: Side, height: Side }

@@ -4,7 +4,7 @@ part proofs/flood
 import ./bitmap
 import ./bits
 import ./marks { Marks }
-import ./picture { Picture, Point, are_neighbors, picture_where }
+import ./pixel_sets { PixelSet, Point, are_neighbors, pixels_where }
 
 // Returns the runs of `ink` that have one of the `seeds`.
 pub inline fn runs_with(seeds: u64, ink: u64) -> u64 { go_left(go_right(seeds, ink), ink) }
@@ -39,12 +39,12 @@ pub spec fn Pixels.has(self, p: Point) -> Bool {
   p.y == @y and @y >= 0 and p.x >= 0 and p.x / 64 == @at and has_bit(@bits, p.x % 64)
 }
 
-pub spec fn Pixels.picture(self) -> Picture {
+pub spec fn Pixels.pixel_set(self) -> PixelSet {
   opaque
 
   claim every p: Point { result.has(p) == @has(p) }
 
-  picture_where(64 * @at + 64, @y + 1, p => @has(p))
+  pixels_where(64 * @at + 64, @y + 1, p => @has(p))
 }
 
 pub spec fn any_has(list: [Pixels], p: Point) -> Bool {
@@ -54,19 +54,19 @@ pub spec fn any_has(list: [Pixels], p: Point) -> Bool {
 
 // True if going from the open ink `before` to that `after` takes the runs of one word that have a
 // touched pixel, and those are `taken`.
-pub spec fn takes_runs(before: Picture, after: Picture, touched: Pixels, taken: Pixels) -> Bool {
+pub spec fn takes_runs(before: PixelSet, after: PixelSet, touched: Pixels, taken: Pixels) -> Bool {
   (every p: Point { after.has(p) == (before.has(p) and not taken.has(p)) })
     and (every p: Point {
       if touched.has(p) { not after.has(p) }
     })
     and (every p: Point {
-      if taken.has(p) { before.leads(touched.picture(), p) }
+      if taken.has(p) { before.leads(touched.pixel_set(), p) }
     })
     and splits_no_word(before, after)
 }
 
 // True if no pixel was taken that's beside an open one in the same word.
-pub spec fn splits_no_word(before: Picture, after: Picture) -> Bool {
+pub spec fn splits_no_word(before: PixelSet, after: PixelSet) -> Bool {
   every p: Point {
     every q: Point {
       if before.has(p)
@@ -80,12 +80,12 @@ pub spec fn splits_no_word(before: Picture, after: Picture) -> Bool {
   }
 }
 
-// A picture of `rows` by `stride` words, whose ink is open until a flood takes it.
+// A surface of `rows` by `stride` words, whose ink is open until a flood takes it.
 pub trait Canvas {
-  spec open(self) -> Picture
+  spec open(self) -> PixelSet
 
   // Whatever else a flood has to leave as it is.
-  spec background(self) -> Picture
+  spec background(self) -> PixelSet
 
   spec size(self) -> (Int, Int)
 
@@ -110,9 +110,9 @@ pub trait Canvas {
 
 // A pixel is taken by making it strong.
 pub Marks is Canvas {
-  spec fn open(self) -> Picture { @ink.picture().without(@strong.picture()) }
+  spec fn open(self) -> PixelSet { @ink.pixel_set().without(@strong.pixel_set()) }
 
-  spec fn background(self) -> Picture { @all_ink() }
+  spec fn background(self) -> PixelSet { @all_ink() }
 
   spec fn size(self) -> (Int, Int) { (@ink.height, @ink.words_per_row()) }
 
@@ -139,22 +139,22 @@ pub type Flood { waiting: List<Pixels>, pub readonly on_borders: List<Pixels> }
 pub fn Flood.new() -> Flood { Flood { waiting: [], on_borders: [] } }
 
 // True if all the open ink that connects to `start` is taken, and no other.
-pub spec fn floods(before: Picture, after: Picture, start: Pixels) -> Bool {
+pub spec fn floods(before: PixelSet, after: PixelSet, start: Pixels) -> Bool {
   before.includes(after)
     and before.is_uncut_by(after)
     and is_taken(after, start)
     and every p: Point {
-      if before.has(p) and not after.has(p) { before.leads(start.picture(), p) }
+      if before.has(p) and not after.has(p) { before.leads(start.pixel_set(), p) }
     }
 }
 
-pub spec fn is_taken(open: Picture, pixels: Pixels) -> Bool {
+pub spec fn is_taken(open: PixelSet, pixels: Pixels) -> Bool {
   every p: Point {
     if pixels.has(p) { not open.has(p) }
   }
 }
 
-pub spec fn lists_borders(list: [Pixels], before: Picture, after: Picture, rows: Int) -> Bool {
+pub spec fn lists_borders(list: [Pixels], before: PixelSet, after: PixelSet, rows: Int) -> Bool {
   every p: Point {
     any_has(list, p) == (before.has(p) and not after.has(p) and (p.y == 0 or p.y == rows - 1))
   }
@@ -262,7 +262,12 @@ inline fn Flood.enter<C: Canvas>(
   claim is_under_way(self, canvas, goal, from)
   claim (old canvas).open().includes(canvas.open()) and is_taken(canvas.open(), touched)
 
-  proof picture.leads_by_way_of(goal.open, goal.start.picture(), canvas.open(), touched.picture())
+  proof pixel_sets.leads_by_way_of(
+    goal.open,
+    goal.start.pixel_set(),
+    canvas.open(),
+    touched.pixel_set(),
+  )
   taken = Pixels { ..touched, bits: canvas.take_runs(touched) }
   proof blank_has_none(taken)
   if taken.bits == 0 { return }

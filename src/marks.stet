@@ -1,7 +1,7 @@
 // Marks strong and faint ink against the local paper, as a scan's rows go by.
 import masks
 import ./bitmap { Bitmap }
-import ./picture { Picture }
+import ./pixel_sets { PixelSet }
 import ./ring { Ring }
 import ./sauvola { Estimator, Shades, Thresholds }
 import ./scan { Side }
@@ -12,7 +12,7 @@ import ./summed_area { Columns, Lanes, next_windows, window_total }
 pub data Marks { ink: Bitmap, strong: Bitmap }
   where strong.width == ink.width and strong.height == ink.height
 
-pub spec fn Marks.all_ink(self) -> Picture { @ink.picture().union(@strong.picture()) }
+pub spec fn Marks.all_ink(self) -> PixelSet { @ink.pixel_set().union(@strong.pixel_set()) }
 
 pub fn Marks.blank(width: Side, height: Size) -> Marks {
   Marks { ink: Bitmap.blank(width, height), strong: Bitmap.blank(width, height) }

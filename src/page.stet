@@ -6,7 +6,7 @@ import parallel
 import ./bitmap { Bitmap }
 import ./bits { rank }
 import ./flood { Canvas, Pixels }
-import ./picture { Picture, Point, picture_where }
+import ./pixel_sets { PixelSet, Point, pixels_where }
 import ./scan { Side }
 
 // A stack is one column of words in this many rows.
@@ -18,7 +18,7 @@ pub type Strip { height: Size, stride: Side, inked: List<u64>, starts: List<u32>
   claim @inked.size == @height.ceil_div(stack_rows) * @stride and @starts.size == @inked.size
   claim are_apart(@inked, @starts, @inked.size, @words.size)
 
-pub spec fn Strip.picture(self) -> Picture {
+pub spec fn Strip.pixel_set(self) -> PixelSet {
   opaque
 
   claim every p: Point {
@@ -29,11 +29,11 @@ pub spec fn Strip.picture(self) -> Picture {
     if result.has(p) { 0 <= p.x < 64 * @stride and 0 <= p.y < @height }
   }
 
-  picture_where(64 * @stride, @height, p => has_bit(@word(p.y, p.x / 64), p.x % 64))
+  pixels_where(64 * @stride, @height, p => has_bit(@word(p.y, p.x / 64), p.x % 64))
 }
 
 pub simd fn Strip.new(bitmap: Bitmap) -> Strip {
-  claim result.picture().matches(bitmap.picture())
+  claim result.pixel_set().matches(bitmap.pixel_set())
   claim result.size() == (bitmap.height, bitmap.words_per_row())
 
   stride = bitmap.words_per_row()
@@ -139,9 +139,9 @@ inline fn rows_above(y: Size) -> u64 { (u64(1) << (y % stack_rows)) - 1 }
 
 // A pixel is taken by erasing it.
 pub Strip is Canvas {
-  spec fn open(self) -> Picture { @picture() }
+  spec fn open(self) -> PixelSet { @pixel_set() }
 
-  spec fn background(self) -> Picture { Picture {} }
+  spec fn background(self) -> PixelSet { PixelSet {} }
 
   spec fn size(self) -> (Int, Int) { (@height, @stride) }
 
@@ -172,8 +172,8 @@ pub Strip is Canvas {
 pub data Page { width: Side, height: Size, strip_rows: Side, strips: List<Strip> }
   where strips.size == height.ceil_div(strip_rows)
 
-pub spec fn Page.picture(self) -> Picture {
-  picture.stacked(@strips.map(strip => strip.picture()), @strip_rows)
+pub spec fn Page.pixel_set(self) -> PixelSet {
+  pixel_sets.stacked(@strips.map(strip => strip.pixel_set()), @strip_rows)
 }
 
 // `draw` overwrites a bitmap with the rows from the given one on, `stack_rows` at a time.

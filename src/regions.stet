@@ -1,7 +1,7 @@
 // A part of a page, whose sides can lean and wind. Dividing one loses no pixel and repeats none.
 import ./bitmap { Bitmap }
 import ./page { Page }
-import ./picture { Point }
+import ./pixel_sets { Point }
 
 // The pixels `start..end` of one row or column, which may be none.
 data Span { start: u32, end: u32 }

@@ -6,7 +6,7 @@ import masks
 import ./backdrop { Backdrop }
 import ./bounds { Bounds }
 import ./marks { Marker, Marks }
-import ./picture { Point }
+import ./pixel_sets { Point }
 import ./sauvola { Thresholds }
 import ./source { Source }
 import ./survey { Survey }
@@ -190,8 +190,8 @@ spec fn is_cleared(
     is_done = p.x / 64 < at or (p.x / 64 == at and p.y < row)
     stays = not is_done
       or (p.x < part.width and not around.covers(Point { x: part.left + p.x, y: part.top + p.y }))
-    after.ink.picture().has(p) == (before.ink.picture().has(p) and stays)
-      and after.strong.picture().has(p) == (before.strong.picture().has(p) and stays)
+    after.ink.pixel_set().has(p) == (before.ink.pixel_set().has(p) and stays)
+      and after.strong.pixel_set().has(p) == (before.strong.pixel_set().has(p) and stays)
   }
 }
 

@@ -9,7 +9,7 @@ import ./bits
 import ./blocks { Block }
 import ./lines { Line }
 import ./page { Page, Strip }
-import ./picture { Point }
+import ./pixel_sets { Point }
 
 // The side of a square, in the full page's pixels.
 pub type Factor = Int where 1 <= it <= 64
@@ -58,12 +58,12 @@ pub fn shrink_page(full: Page, factor: Factor) -> Page {
 
 simd fn shrink_bitmap(full: Bitmap, factor: Factor) -> Bitmap {
   // No ink is lost, and no square of paper turns black.
-  claim every p: Point { result.picture().has(p) == square_has_ink(full, p, factor) }
+  claim every p: Point { result.pixel_set().has(p) == square_has_ink(full, p, factor) }
 
   var small = Bitmap.blank(full.width.ceil_div(factor), full.height.ceil_div(factor))
   for y in 0..small.height {
     invariant every p: Point {
-      small.picture().has(p) == (p.y < y and square_has_ink(full, p, factor))
+      small.pixel_set().has(p) == (p.y < y and square_has_ink(full, p, factor))
     }
 
     set_row(edit small, y, shrink_row(full, y, factor))
@@ -76,8 +76,8 @@ inline fn set_row(edit bitmap: Bitmap, y: Size, row: [u64]) {
   require y < bitmap.height, row.size == bitmap.words_per_row()
   claim bitmap.width == old bitmap.width and bitmap.height == old bitmap.height
   claim every p: Point {
-    bitmap.picture().has(p)
-      == if p.y == y { has_pixel(row, p.x) } else { (old bitmap).picture().has(p) }
+    bitmap.pixel_set().has(p)
+      == if p.y == y { has_pixel(row, p.x) } else { (old bitmap).pixel_set().has(p) }
   }
 
   stride = bitmap.words_per_row()

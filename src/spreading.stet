@@ -5,13 +5,13 @@ import ./bitmap { Bitmap }
 import ./bits
 import ./flood { Canvas, Flood, Pixels, runs_with, widened }
 import ./marks { Marks }
-import ./picture { Picture, Point, are_neighbors }
+import ./pixel_sets { PixelSet, Point, are_neighbors }
 
 // Makes strong all the ink that connects to a strong pixel.
 pub simd fn spread(edit marks: Marks) {
   spec ink = (old marks).all_ink()
-  spec seeds = (old marks).strong.picture()
-  claim every p: Point { marks.strong.picture().has(p) == ink.leads(seeds, p) }
+  spec seeds = (old marks).strong.pixel_set()
+  claim every p: Point { marks.strong.pixel_set().has(p) == ink.leads(seeds, p) }
   claim marks.all_ink().matches(ink) and marks.size() == (old marks).size()
 
   // A sweep down and a sweep up reach nearly all of it.

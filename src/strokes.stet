@@ -13,7 +13,7 @@ import ./flood { Canvas, Flood, Pixels, any_has }
 import ./groups { Groups, Link }
 import ./marks { Marks }
 import ./page { Page, Strip }
-import ./picture { Picture, Point, are_neighbors }
+import ./pixel_sets { PixelSet, Point, are_neighbors }
 import ./runs { Run, runs_of, touching }
 import ./scan { Side }
 import ./spreading
@@ -35,22 +35,22 @@ fn Start.pixel(self) -> Pixels { Pixels { y: @y, at: @x / 64, bits: u64(1) << (@
 pub type Traced {
   strip: Strip,
   borders: Borders,
-  pub readonly ink: ProofOnly<Picture>,
-  pub readonly strong: ProofOnly<Picture>,
+  pub readonly ink: ProofOnly<PixelSet>,
+  pub readonly strong: ProofOnly<PixelSet>,
 }
   claim is_traced(@strip, @borders, Pieces { ink: @ink, strong: @strong, starts: @borders.starts })
 
 // Leaves the strong marks overwritten.
 pub fn trace(edit marks: Marks) -> Traced {
   require marks.ink.height > 0
-  claim result.ink == (old marks).all_ink() and result.strong == (old marks).strong.picture()
+  claim result.ink == (old marks).all_ink() and result.strong == (old marks).strong.pixel_set()
 
-  spec pieces = Pieces { ink: marks.all_ink(), strong: marks.strong.picture(), starts: [] }
+  spec pieces = Pieces { ink: marks.all_ink(), strong: marks.strong.pixel_set(), starts: [] }
   spreading.spread(edit marks)
   proof strong_piece_is_first(pieces, marks)
   borders = add_border_pieces(edit marks, proof_only(pieces))
   strip = Strip(marks.strong)
-  proof same_pixels(pieces.with_starts(borders.starts), marks.strong.picture(), strip.picture())
+  proof same_pixels(pieces.with_starts(borders.starts), marks.strong.pixel_set(), strip.pixel_set())
 
   Traced { strip, borders, ink: proof_only(pieces.ink), strong: proof_only(pieces.strong) }
 }
@@ -77,8 +77,8 @@ fn add_border_pieces(edit marks: Marks, first: ProofOnly<Pieces>) -> Borders {
   (above, below) = (Border(top, numbering.on_top), Border(bottom, numbering.on_bottom))
 
   // Each run on either border is all in the piece that was noted at its start.
-  proof runs_are_in_pieces(above, numbering.on_top, pieces, marks.strong.picture(), 0)
-  proof runs_are_in_pieces(below, numbering.on_bottom, pieces, marks.strong.picture(), last)
+  proof runs_are_in_pieces(above, numbering.on_top, pieces, marks.strong.pixel_set(), 0)
+  proof runs_are_in_pieces(below, numbering.on_bottom, pieces, marks.strong.pixel_set(), last)
   Borders { top: above, bottom: below, starts: take numbering.starts }
 }
 
@@ -102,13 +102,13 @@ simd fn Numbering.add_pieces(
 ) {
   proved require are_runs_in(runs, first.ink, y) and is_numbered(self, first, marks)
   claim is_numbered(self, first, marks) and marks.size() == (old marks).size()
-  claim marks.strong.picture().includes((old marks).strong.picture())
-  claim every run in runs { marks.strong.picture().has(Point { x: run.start, y }) }
+  claim marks.strong.pixel_set().includes((old marks).strong.pixel_set())
+  claim every run in runs { marks.strong.pixel_set().has(Point { x: run.start, y }) }
 
   var flood = Flood()
   for index, run in runs {
     // Each run so far is in some piece.
-    invariant every k in 0..index { marks.strong.picture().has(Point { x: runs[k].start, y }) }
+    invariant every k in 0..index { marks.strong.pixel_set().has(Point { x: runs[k].start, y }) }
 
     prove first.ink.has(Point { x: run.start, y })
     if not marks.strong.has(run.start, y) {
@@ -126,8 +126,8 @@ inline fn Numbering.add_piece(
 ) {
   proved require is_numbered(self, first, marks) and marks.open().has(start.point())
   claim is_numbered(self, first, marks) and marks.size() == (old marks).size()
-  claim marks.strong.picture().includes((old marks).strong.picture())
-  claim marks.strong.picture().has(start.point())
+  claim marks.strong.pixel_set().includes((old marks).strong.pixel_set())
+  claim marks.strong.pixel_set().has(start.point())
 
   spec (before, last) = (first.with_starts(@starts), marks.ink.height - 1)
   flood.run(edit marks, start.pixel())
@@ -196,12 +196,12 @@ fn Border.new(runs: [Run], by_column: [u32]) -> Border {
 }
 
 // The marks of the whole page that some strips were traced from.
-pub spec fn all_ink(traced: [Traced], strip_rows: Int) -> Picture {
-  picture.stacked(traced.map(part => part.ink), strip_rows)
+pub spec fn all_ink(traced: [Traced], strip_rows: Int) -> PixelSet {
+  pixel_sets.stacked(traced.map(part => part.ink), strip_rows)
 }
 
-pub spec fn all_strong(traced: [Traced], strip_rows: Int) -> Picture {
-  picture.stacked(traced.map(part => part.strong), strip_rows)
+pub spec fn all_strong(traced: [Traced], strip_rows: Int) -> PixelSet {
+  pixel_sets.stacked(traced.map(part => part.strong), strip_rows)
 }
 
 // Returns the ink that's connected to a strong pixel in any strip, by sides or by corners.
@@ -212,12 +212,12 @@ pub fn join(take traced: List<Traced>, width: Side, height: Size, strip_rows: Si
   require every i in 0..traced.size - 1 { traced[i].strip.rows() == strip_rows }
 
   // Faint ink is kept exactly when it connects to strong ink, however many strips it crosses.
-  claim every p: Point { result.picture().has(p) == ink.leads(strong, p) }
+  claim every p: Point { result.pixel_set().has(p) == ink.leads(strong, p) }
 
   // No strong mark is lost, no stroke is cut short, and no paper turns black.
-  claim result.picture().includes(strong)
-  claim ink.is_uncut_by(result.picture())
-  claim ink.includes(result.picture())
+  claim result.pixel_set().includes(strong)
+  claim ink.is_uncut_by(result.pixel_set())
+  claim ink.includes(result.pixel_set())
 
   spec parts = traced
   var strips = List<Strip>(), borders = List<Borders>(), first_pieces: List<u32> = [0]
@@ -236,7 +236,7 @@ pub fn join(take traced: List<Traced>, width: Side, height: Size, strip_rows: Si
   strips.parallel_each((index, edit strip) => {
     // Each strip is left with just the pieces that were chosen.
     invariant every i in 0..index {
-      keeps(strips[i].picture(), parts[i].pieces(), is_kept, first_pieces[i])
+      keeps(strips[i].pixel_set(), parts[i].pieces(), is_kept, first_pieces[i])
     }
 
     erase_pieces(edit strip, borders[index].starts, is_kept, first_pieces[index])
@@ -248,7 +248,7 @@ pub fn join(take traced: List<Traced>, width: Side, height: Size, strip_rows: Si
     borders,
     first_pieces,
     is_kept,
-    kept: strips.map(strip => strip.picture()),
+    kept: strips.map(strip => strip.pixel_set()),
   }
 
   proof page_is_right(joined)
@@ -297,10 +297,10 @@ fn strong_pieces(first_pieces: [u32]) -> List<Bool> {
 
 // Floods each piece again, since to have stored their pixels would take more time and memory.
 simd fn erase_pieces(edit strip: Strip, starts: [Start], is_kept: [Bool], first: u32) {
-  spec whole = (old strip).picture()
+  spec whole = (old strip).pixel_set()
   claim every pieces: Pieces {
     if pieces.starts == starts and pieces.make_up(whole) {
-      keeps(strip.picture(), pieces, is_kept, first)
+      keeps(strip.pixel_set(), pieces, is_kept, first)
     }
   }
 
@@ -308,18 +308,18 @@ simd fn erase_pieces(edit strip: Strip, starts: [Start], is_kept: [Bool], first:
   for index, start in starts {
     invariant every pieces: Pieces {
       if pieces.starts == starts and pieces.make_up(whole) {
-        is_erased_up_to(index, strip.picture(), whole, pieces, is_kept, first)
+        is_erased_up_to(index, strip.pixel_set(), whole, pieces, is_kept, first)
       }
     }
 
-    spec before = strip.picture()
+    spec before = strip.pixel_set()
     if not is_kept[Int(first) + index + 1] { flood.run(edit strip, start.pixel()) }
     prove every pieces: Pieces {
       if pieces.starts == starts and pieces.make_up(whole) {
-        is_erased_up_to(index + 1, strip.picture(), whole, pieces, is_kept, first)
+        is_erased_up_to(index + 1, strip.pixel_set(), whole, pieces, is_kept, first)
       }
     } by {
-      one_more_erased(index, before, strip.picture(), whole, pieces, is_kept, first)
+      one_more_erased(index, before, strip.pixel_set(), whole, pieces, is_kept, first)
     }
   }
 }

@@ -2,7 +2,7 @@
 // search for a backdrop reads little of the scan again. They never change what it finds.
 //
 // The scan is cut into courses of 8 rows, and those into tiles of 64 columns.
-import ./picture { Picture, Point }
+import ./pixel_sets { PixelSet, Point }
 import ./ring { Ring }
 import ./scan { Side }
 
@@ -170,7 +170,7 @@ pub spec fn LightRun.point(self, step: Int) -> Point {
   }
 }
 
-pub spec fn LightRun.is_in(self, light: Picture) -> Bool {
+pub spec fn LightRun.is_in(self, light: PixelSet) -> Bool {
   every step in 0..8 { light.has(@point(step)) }
 }
 
@@ -183,7 +183,7 @@ pub spec fn LightRun.meets_tile(self, column: Int, course: Int) -> Bool {
 }
 
 // True if the levels were taken from a scan in which the `light` pixels are lighter than `limit`.
-spec fn Survey.is_of(self, scan: [[[u8]]], light: Picture, limit: u8) -> Bool {
+spec fn Survey.is_of(self, scan: [[[u8]]], light: PixelSet, limit: u8) -> Bool {
   scan.size == @courses.size
     and (every course, rows in scan { are_levels(@courses[course].levels, rows) })
     and every p: Point {
@@ -196,12 +196,12 @@ spec fn Survey.is_of(self, scan: [[[u8]]], light: Picture, limit: u8) -> Bool {
 }
 
 // A run in a scan, whose rows are in courses.
-spec data Sighting { scan: List<List<List<u8>>>, light: Picture, run: LightRun }
+spec data Sighting { scan: List<List<List<u8>>>, light: PixelSet, run: LightRun }
 
 proof fn run_raises_a_level(
   survey: Survey,
   scan: [[[u8]]],
-  light: Picture,
+  light: PixelSet,
   limit: u8,
   run: LightRun,
 ) {

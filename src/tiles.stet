@@ -2,7 +2,7 @@
 part proofs/tiles
 
 import masks
-import ./picture { Picture, Point }
+import ./pixel_sets { PixelSet, Point }
 import ./source { Source }
 import ./survey { LightRun, Survey, Tile, tile_height, tile_width }
 
@@ -49,7 +49,7 @@ pub fn Tiles.has_light_run(edit self, column: Size, course: Size, limit: u8) -> 
 type LightRows = [u64; 8]
 
 // True if these are the `light` pixels of that tile.
-spec fn are_rows_of(rows: LightRows, light: Picture, column: Int, course: Int) -> Bool {
+spec fn are_rows_of(rows: LightRows, light: PixelSet, column: Int, course: Int) -> Bool {
   every p: Point {
     (x, y) = (p.x - tile_width * column, p.y - tile_height * course)
     if light.has(p) and 0 <= x < tile_width and 0 <= y < tile_height { has_bit(rows[y], x) }
@@ -57,7 +57,7 @@ spec fn are_rows_of(rows: LightRows, light: Picture, column: Int, course: Int) -
 }
 
 // A run in some light pixels, which meets the tile in this column and course.
-spec data TileSighting { light: Picture, run: LightRun, column: Int, course: Int }
+spec data TileSighting { light: PixelSet, run: LightRun, column: Int, course: Int }
 
 spec fn TileSighting.is_in(self, own: LightRows) -> Bool {
   @run.is_in(@light)

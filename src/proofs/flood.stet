@@ -27,40 +27,40 @@ proof fn bit_of_runs(seeds: u64, ink: u64, k: Int) {
 spec fn point_in(word: Pixels, k: Int) -> Point { Point { x: 64 * word.at + k, y: word.y } }
 
 // `word` is in `ink`, at the same place as `touched`.
-spec fn is_within(ink: Picture, touched: Pixels, word: u64) -> Bool {
+spec fn is_within(ink: PixelSet, touched: Pixels, word: u64) -> Bool {
   touched.y >= 0 and touched.at >= 0 and every k in 0..64 {
     if has_bit(word, k) { ink.has(point_in(touched, k)) }
   }
 }
 
-proof fn carry_leads(ink: Picture, touched: Pixels, word: u64, k: Int) {
+proof fn carry_leads(ink: PixelSet, touched: Pixels, word: u64, k: Int) {
   require is_within(ink, touched, word), has_bit(go_right(touched.bits, word), k)
-  claim ink.leads(touched.picture(), point_in(touched, k))
+  claim ink.leads(touched.pixel_set(), point_in(touched, k))
   decreases k
 
   if not has_bit(touched.bits, k) {
     carry_leads(ink, touched, word, k - 1)
-    picture.leads_to_neighbor(
+    pixel_sets.leads_to_neighbor(
       ink,
-      touched.picture(),
+      touched.pixel_set(),
       point_in(touched, k - 1),
       point_in(touched, k),
     )
   }
 }
 
-proof fn run_leads(ink: Picture, touched: Pixels, word: u64, k: Int) {
+proof fn run_leads(ink: PixelSet, touched: Pixels, word: u64, k: Int) {
   require is_within(ink, touched, word), has_bit(runs_with(touched.bits, word), k)
-  claim ink.leads(touched.picture(), point_in(touched, k))
+  claim ink.leads(touched.pixel_set(), point_in(touched, k))
   decreases 64 - k
 
   if has_bit(go_right(touched.bits, word), k) {
     carry_leads(ink, touched, word, k)
   } else {
     run_leads(ink, touched, word, k + 1)
-    picture.leads_to_neighbor(
+    pixel_sets.leads_to_neighbor(
       ink,
-      touched.picture(),
+      touched.pixel_set(),
       point_in(touched, k + 1),
       point_in(touched, k),
     )
@@ -78,13 +78,13 @@ pub proof fn runs_are_whole(seeds: u64, ink: u64, j: Int, k: Int) {
 }
 
 // `word` has some of the `ink`, at the touched place.
-pub proof fn runs_lead(ink: Picture, touched: Pixels, word: u64, p: Point) {
+pub proof fn runs_lead(ink: PixelSet, touched: Pixels, word: u64, p: Point) {
   require every q: Point {
     if Pixels { ..touched, bits: word }.has(q) { ink.has(q) }
   }
 
   require Pixels { ..touched, bits: runs_with(touched.bits, word) }.has(p)
-  claim ink.leads(touched.picture(), p)
+  claim ink.leads(touched.pixel_set(), p)
 
   run_leads(ink, touched, word, p.x % 64)
 }
@@ -94,7 +94,7 @@ pub proof fn no_runs(seeds: u64, ink: u64) {
 }
 
 // What a Canvas has to show, if `word` has the open pixels at the touched place.
-pub proof fn runs_are_taken(before: Picture, after: Picture, touched: Pixels, word: u64) {
+pub proof fn runs_are_taken(before: PixelSet, after: PixelSet, touched: Pixels, word: u64) {
   spec open = Pixels { ..touched, bits: word }
   spec taken = Pixels { ..touched, bits: runs_with(touched.bits, word) }
 
@@ -116,7 +116,7 @@ pub proof fn runs_are_taken(before: Picture, after: Picture, touched: Pixels, wo
   }
 
   prove every p: Point {
-    if taken.has(p) { before.leads(touched.picture(), p) }
+    if taken.has(p) { before.leads(touched.pixel_set(), p) }
   } by {
     runs_lead(before, touched, word, p)
   }
@@ -148,7 +148,7 @@ proof fn made_strong(before: Marks, after: Marks, touched: Pixels) {
   claim after.all_ink().matches(before.all_ink())
 
   prove every p: Point {
-    after.strong.picture().has(p) == (before.strong.picture().has(p) or taken.has(p))
+    after.strong.pixel_set().has(p) == (before.strong.pixel_set().has(p) or taken.has(p))
   }
 
   prove every p: Point {
@@ -161,7 +161,7 @@ proof fn made_strong(before: Marks, after: Marks, touched: Pixels) {
 }
 
 // A canvas as it was when a flood began.
-spec data Goal { open: Picture, background: Picture, start: Pixels, rows: Int, stride: Int }
+spec data Goal { open: PixelSet, background: PixelSet, start: Pixels, rows: Int, stride: Int }
 
 spec fn Goal.covers(self, pixels: Pixels) -> Bool {
   0 <= pixels.y < @rows and 0 <= pixels.at < @stride
@@ -169,12 +169,12 @@ spec fn Goal.covers(self, pixels: Pixels) -> Bool {
 
 spec fn Goal.leads_to(self, pixels: Pixels) -> Bool {
   every p: Point {
-    if pixels.has(p) and @open.has(p) { @open.leads(@start.picture(), p) }
+    if pixels.has(p) and @open.has(p) { @open.leads(@start.pixel_set(), p) }
   }
 }
 
 // True if the pixels were taken by this flood.
-spec fn is_led_to(goal: Goal, open: Picture, pixels: Pixels) -> Bool {
+spec fn is_led_to(goal: Goal, open: PixelSet, pixels: Pixels) -> Bool {
   goal.covers(pixels) and every p: Point {
     if pixels.has(p) { goal.open.has(p) and not open.has(p) }
   }
@@ -190,7 +190,7 @@ spec fn is_under_way<C: Canvas>(flood: Flood, canvas: C, goal: Goal, from: Pixel
     and lists_borders(flood.on_borders, before, open, goal.rows)
     and (every pixels in flood.waiting { is_led_to(goal, open, pixels) })
     and (every p: Point {
-      if before.has(p) and not open.has(p) { before.leads(goal.start.picture(), p) }
+      if before.has(p) and not open.has(p) { before.leads(goal.start.pixel_set(), p) }
     })
     and every p: Point {
       every q: Point {
@@ -263,23 +263,33 @@ proof fn touch_leads(goal: Goal, from: Pixels, q: Point) {
     q.y >= 0,
     -1 <= q.y - from.y <= 1
   require every p: Point {
-    if from.has(p) { goal.open.leads(goal.start.picture(), p) }
+    if from.has(p) { goal.open.leads(goal.start.pixel_set(), p) }
   }
 
   require goal.open.has(q)
   require from.over(q.y).has(q) or from.left_in(q.y).has(q) or from.right_in(q.y).has(q)
-  claim goal.open.leads(goal.start.picture(), q)
+  claim goal.open.leads(goal.start.pixel_set(), q)
 
   what_is_touched(from, q)
-  picture.leads_to_neighbor(goal.open, goal.start.picture(), Point { x: q.x - 1, y: from.y }, q)
-  picture.leads_to_neighbor(goal.open, goal.start.picture(), Point { x: q.x, y: from.y }, q)
-  picture.leads_to_neighbor(goal.open, goal.start.picture(), Point { x: q.x + 1, y: from.y }, q)
+  pixel_sets.leads_to_neighbor(
+    goal.open,
+    goal.start.pixel_set(),
+    Point { x: q.x - 1, y: from.y },
+    q,
+  )
+  pixel_sets.leads_to_neighbor(goal.open, goal.start.pixel_set(), Point { x: q.x, y: from.y }, q)
+  pixel_sets.leads_to_neighbor(
+    goal.open,
+    goal.start.pixel_set(),
+    Point { x: q.x + 1, y: from.y },
+    q,
+  )
 }
 
 proof fn touches_lead(goal: Goal, from: Pixels) {
   require 0 <= from.y <= 1 << 56, 0 <= from.at <= 1 << 56
   require every p: Point {
-    if from.has(p) { goal.open.leads(goal.start.picture(), p) }
+    if from.has(p) { goal.open.leads(goal.start.pixel_set(), p) }
   }
 
   claim every y in max(from.y - 1, 0)..from.y + 2 {
@@ -290,7 +300,7 @@ proof fn touches_lead(goal: Goal, from: Pixels) {
     prove every q: Point {
       if goal.open.has(q)
           and (from.over(y).has(q) or from.left_in(y).has(q) or from.right_in(y).has(q)) {
-        goal.open.leads(goal.start.picture(), q)
+        goal.open.leads(goal.start.pixel_set(), q)
       }
     } by {
       touch_leads(goal, from, q)

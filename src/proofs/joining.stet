@@ -119,7 +119,7 @@ proof fn choice_is_least(
 }
 
 // `kept` has the strong piece, and those others that are flagged from `first` on.
-spec fn keeps(kept: Picture, pieces: Pieces, flags: [Bool], first: Int) -> Bool {
+spec fn keeps(kept: PixelSet, pieces: Pieces, flags: [Bool], first: Int) -> Bool {
   opaque
   (every p: Point {
     if kept.has(p) {
@@ -137,8 +137,8 @@ spec fn keeps(kept: Picture, pieces: Pieces, flags: [Bool], first: Int) -> Bool 
 
 spec fn is_erased_up_to(
   last: Int,
-  kept: Picture,
-  whole: Picture,
+  kept: PixelSet,
+  whole: PixelSet,
   pieces: Pieces,
   flags: [Bool],
   first: Int,
@@ -154,9 +154,9 @@ spec fn is_erased_up_to(
 
 proof fn one_more_erased(
   index: Size,
-  before: Picture,
-  after: Picture,
-  whole: Picture,
+  before: PixelSet,
+  after: PixelSet,
+  whole: PixelSet,
   pieces: Pieces,
   flags: [Bool],
   first: Int,
@@ -188,7 +188,7 @@ spec data Joined {
   borders: List<Borders>,
   first_pieces: List<u32>,
   is_kept: List<Bool>,
-  kept: List<Picture>,
+  kept: List<PixelSet>,
 }
 
 spec fn Joined.is_sound(self) -> Bool {
@@ -205,18 +205,18 @@ spec fn Joined.is_sound(self) -> Bool {
     }
 }
 
-spec fn Joined.ink(self) -> Picture { all_ink(@parts, @strip_rows) }
+spec fn Joined.ink(self) -> PixelSet { all_ink(@parts, @strip_rows) }
 
-spec fn Joined.strong(self) -> Picture { all_strong(@parts, @strip_rows) }
+spec fn Joined.strong(self) -> PixelSet { all_strong(@parts, @strip_rows) }
 
-spec fn Joined.page(self) -> Picture { picture.stacked(@kept, @strip_rows) }
+spec fn Joined.page(self) -> PixelSet { pixel_sets.stacked(@kept, @strip_rows) }
 
 spec fn Joined.on_page(self, strip: Int, p: Point) -> Point {
-  p.down(picture.top_of(strip, @strip_rows))
+  p.down(pixel_sets.top_of(strip, @strip_rows))
 }
 
 spec fn Joined.in_strip(self, strip: Int, p: Point) -> Point {
-  p.down(-picture.top_of(strip, @strip_rows))
+  p.down(-pixel_sets.top_of(strip, @strip_rows))
 }
 
 proof fn strip_is_on_page(joined: Joined, strip: Int, p: Point) {
@@ -234,7 +234,7 @@ proof fn piece_is_connected(joined: Joined, strip: Int, piece: Int, p: Point, q:
   claim joined.ink().leads(joined.strong(), joined.on_page(strip, q))
 
   spec pieces = joined.parts[strip].pieces()
-  spec top = picture.top_of(strip, joined.strip_rows)
+  spec top = pixel_sets.top_of(strip, joined.strip_rows)
   prove every r: Point {
     if pieces.ink.has(r) { joined.ink().has(r.down(top)) }
   } by {
@@ -247,15 +247,15 @@ proof fn piece_is_connected(joined: Joined, strip: Int, piece: Int, p: Point, q:
         joined.ink().leads(joined.strong(), q.down(top))
       }
     } by {
-      picture.connects_lower_down(pieces.ink, joined.ink(), top, seed, q)
+      pixel_sets.connects_lower_down(pieces.ink, joined.ink(), top, seed, q)
     }
   } else {
     // Both pixels connect to the piece's start, and so to each other.
     spec start = pieces.starts[piece - 1].point()
-    picture.connects_back(pieces.ink, start, p)
-    picture.connects_onward(pieces.ink, p, start, q)
-    picture.connects_lower_down(pieces.ink, joined.ink(), top, p, q)
-    picture.leads_onward(joined.ink(), joined.strong(), p.down(top), q.down(top))
+    pixel_sets.connects_back(pieces.ink, start, p)
+    pixel_sets.connects_onward(pieces.ink, p, start, q)
+    pixel_sets.connects_lower_down(pieces.ink, joined.ink(), top, p, q)
+    pixel_sets.leads_onward(joined.ink(), joined.strong(), p.down(top), q.down(top))
   }
 }
 
@@ -300,13 +300,13 @@ proof fn touching_are_due_alike(joined: Joined, seam: Int, pair: Link) {
   due_by_one_pixel(joined, seam, above.pieces[pair.a], p)
   strip_is_on_page(joined, seam, p)
   strip_is_on_page(joined, seam + 1, q)
-  picture.leads_to_neighbor(
+  pixel_sets.leads_to_neighbor(
     joined.ink(),
     joined.strong(),
     joined.on_page(seam, p),
     joined.on_page(seam + 1, q),
   )
-  picture.leads_to_neighbor(
+  pixel_sets.leads_to_neighbor(
     joined.ink(),
     joined.strong(),
     joined.on_page(seam + 1, q),
@@ -419,8 +419,8 @@ proof fn neighbor_is_kept(joined: Joined, a: Int, b: Int, p: Point, q: Point) {
   claim joined.kept[b].has(q)
 
   kept_is_in_piece(joined, a, p)
-  picture.tops_are_apart(a, b, joined.strip_rows)
-  picture.tops_are_apart(b, a, joined.strip_rows)
+  pixel_sets.tops_are_apart(a, b, joined.strip_rows)
+  pixel_sets.tops_are_apart(b, a, joined.strip_rows)
   if a == b {
     prove every piece in 0..joined.borders[a].starts.size + 1 {
       if joined.parts[a].pieces().has(piece, p) { joined.kept[a].has(q) }
@@ -506,5 +506,5 @@ proof fn page_is_right(joined: Joined) {
   }
 
   // A page that has the strong pixels and cuts no stroke has all that connects to them.
-  picture.leads_no_further(ink, strong, page)
+  pixel_sets.leads_no_further(ink, strong, page)
 }

@@ -71,14 +71,14 @@ proof fn erases_runs(before: Strip, after: Strip, touched: Pixels, erased: u64) 
     after.words[i] == if i == slot { word ^ erased } else { before.words[i] }
   }
 
-  claim flood.takes_runs(before.picture(), after.picture(), touched, Pixels {
+  claim flood.takes_runs(before.pixel_set(), after.pixel_set(), touched, Pixels {
     ..touched,
     bits: erased,
   })
 
   prove every p: Point {
-    after.picture().has(p)
-      == (before.picture().has(p) and not Pixels { ..touched, bits: erased }.has(p))
+    after.pixel_set().has(p)
+      == (before.pixel_set().has(p) and not Pixels { ..touched, bits: erased }.has(p))
   } by {
     prove after.slot(p.y, p.x / 64) == before.slot(p.y, p.x / 64)
 
@@ -90,7 +90,7 @@ proof fn erases_runs(before: Strip, after: Strip, touched: Pixels, erased: u64) 
     }
   }
 
-  flood.runs_are_taken(before.picture(), after.picture(), touched, word)
+  flood.runs_are_taken(before.pixel_set(), after.pixel_set(), touched, word)
 }
 
 spec fn noted(stack: u64, word: u64, y: Size) -> u64 {

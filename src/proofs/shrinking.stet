@@ -19,7 +19,7 @@ spec fn is_on_page(line: Line, width: Int, height: Int) -> Bool {
 }
 
 spec fn has_ink(full: Bitmap, x: Int, top: Int, bottom: Int) -> Bool {
-  any y in top..bottom { full.picture().has(Point { x, y }) }
+  any y in top..bottom { full.pixel_set().has(Point { x, y }) }
 }
 
 // True if the square at `p` on the small page has any ink on the full one.

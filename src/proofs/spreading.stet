@@ -4,9 +4,9 @@ part of spreading
 spec fn is_spread_from(first: Marks, marks: Marks) -> Bool {
   marks.size() == first.size()
     and marks.all_ink().matches(first.all_ink())
-    and marks.strong.picture().includes(first.strong.picture())
+    and marks.strong.pixel_set().includes(first.strong.pixel_set())
     and every p: Point {
-      if marks.strong.picture().has(p) { first.all_ink().leads(first.strong.picture(), p) }
+      if marks.strong.pixel_set().has(p) { first.all_ink().leads(first.strong.pixel_set(), p) }
     }
 }
 
@@ -21,13 +21,13 @@ spec fn around(bitmap: Bitmap, y: Int, at: Int) -> u64 {
     | touched_by_row(bitmap, y + 1, at)
 }
 
-spec fn is_beside(set: Picture, q: Point) -> Bool {
+spec fn is_beside(set: PixelSet, q: Point) -> Bool {
   opaque
   any p: Point { set.has(p) and are_neighbors(p, q) }
 }
 
 proof fn bit_touched_by_row(bitmap: Bitmap, y: Int, x: Int) {
-  spec set = bitmap.picture()
+  spec set = bitmap.pixel_set()
 
   require x >= 0
 
@@ -44,14 +44,14 @@ proof fn bit_touched_by_row(bitmap: Bitmap, y: Int, x: Int) {
 
 proof fn bit_around(bitmap: Bitmap, q: Point) {
   require q.x >= 0
-  claim has_bit(around(bitmap, q.y, q.x / 64), q.x % 64) == is_beside(bitmap.picture(), q)
+  claim has_bit(around(bitmap, q.y, q.x / 64), q.x % 64) == is_beside(bitmap.pixel_set(), q)
 
-  unfold is_beside(bitmap.picture(), q)
+  unfold is_beside(bitmap.pixel_set(), q)
   bit_touched_by_row(bitmap, q.y - 1, q.x)
   bit_touched_by_row(bitmap, q.y, q.x)
   bit_touched_by_row(bitmap, q.y + 1, q.x)
   prove every p: Point {
-    if bitmap.picture().has(p) and are_neighbors(p, q) {
+    if bitmap.pixel_set().has(p) and are_neighbors(p, q) {
       has_bit(touched_by_row(bitmap, p.y, q.x / 64), q.x % 64)
     }
   }
@@ -59,9 +59,9 @@ proof fn bit_around(bitmap: Bitmap, q: Point) {
 
 proof fn beside_strong_is_led_to(first: Marks, marks: Marks, q: Point) {
   spec ink = first.all_ink()
-  spec seeds = first.strong.picture()
+  spec seeds = first.strong.pixel_set()
 
-  require is_spread_from(first, marks), is_beside(marks.strong.picture(), q), ink.has(q)
+  require is_spread_from(first, marks), is_beside(marks.strong.pixel_set(), q), ink.has(q)
 
   claim ink.leads(seeds, q)
 
@@ -119,7 +119,7 @@ proof fn one_row_swept(before: Marks, after: Marks, from: Size, y: Size) {
 
 proof fn swept_pixel(first: Marks, before: Marks, from: Size, y: Size, p: Point) {
   spec ink = first.all_ink()
-  spec seeds = first.strong.picture()
+  spec seeds = first.strong.pixel_set()
   spec at = p.x / 64
   spec open = before.ink.word(y, at) & ~before.strong.word(y, at)
 
@@ -134,7 +134,7 @@ proof fn swept_pixel(first: Marks, before: Marks, from: Size, y: Size, p: Point)
     if Pixels { ..touched, bits: open }.has(q) { ink.has(q) }
   } by {
     unfold Pixels { ..touched, bits: open }.has(q)
-    prove before.ink.picture().has(q)
+    prove before.ink.pixel_set().has(q)
     prove before.all_ink().has(q)
   }
 
@@ -148,7 +148,7 @@ proof fn swept_pixel(first: Marks, before: Marks, from: Size, y: Size, p: Point)
     beside_strong_is_led_to(first, before, q)
   }
 
-  picture.leads_by_way_of(ink, seeds, ink, touched.picture())
+  pixel_sets.leads_by_way_of(ink, seeds, ink, touched.pixel_set())
 }
 
 proof fn sweep_spreads(first: Marks, before: Marks, after: Marks, from: Size, y: Size) {
@@ -157,14 +157,14 @@ proof fn sweep_spreads(first: Marks, before: Marks, after: Marks, from: Size, y:
   claim is_spread_from(first, after)
 
   prove every p: Point {
-    if before.strong.picture().has(p) { after.strong.picture().has(p) }
+    if before.strong.pixel_set().has(p) { after.strong.pixel_set().has(p) }
   } by {
     prove is_word_swept(before, after, from, y, p)
   }
 
   prove every p: Point {
-    if after.strong.picture().has(p) and not before.strong.picture().has(p) {
-      first.all_ink().leads(first.strong.picture(), p)
+    if after.strong.pixel_set().has(p) and not before.strong.pixel_set().has(p) {
+      first.all_ink().leads(first.strong.pixel_set(), p)
     }
   } by {
     prove is_word_swept(before, after, from, y, p)
@@ -174,7 +174,7 @@ proof fn sweep_spreads(first: Marks, before: Marks, after: Marks, from: Size, y:
 
 // True of ink that isn't strong yet, and is beside some that is.
 spec fn is_unfinished(marks: Marks, p: Point) -> Bool {
-  marks.open().has(p) and is_beside(marks.strong.picture(), p)
+  marks.open().has(p) and is_beside(marks.strong.pixel_set(), p)
 }
 
 spec fn index_of(marks: Marks, p: Point) -> Int { p.y * marks.ink.words_per_row() + p.x / 64 }
@@ -208,9 +208,9 @@ proof fn quiet_is_finished(marks: Marks, p: Point, q: Point) {
 
   require is_quiet(at, stride, marks.ink.words, reached)
 
-  claim not (marks.open().has(q) and marks.strong.picture().has(p) and are_neighbors(p, q))
+  claim not (marks.open().has(q) and marks.strong.pixel_set().has(p) and are_neighbors(p, q))
 
-  if marks.open().has(q) and marks.strong.picture().has(p) and are_neighbors(p, q) {
+  if marks.open().has(q) and marks.strong.pixel_set().has(p) and are_neighbors(p, q) {
     unfold marks.ink.word(q.y, q.x / 64)
     unfold marks.strong.word(p.y, p.x / 64)
     prove has_bit(marks.ink.words[at] & ~reached[at], q.x % 64)
@@ -234,7 +234,9 @@ proof fn skipped_are_finished(marks: Marks, first: Size, unfinished: u32) {
       has_bit32(unfinished, index_of(marks, q) - first)
     }
   } by {
-    prove every p: Point { not (marks.strong.picture().has(p) and are_neighbors(p, q)) } by {
+    prove every p: Point {
+      not (marks.strong.pixel_set().has(p) and are_neighbors(p, q))
+    } by {
       quiet_is_finished(marks, p, q)
     }
   }
@@ -242,7 +244,7 @@ proof fn skipped_are_finished(marks: Marks, first: Size, unfinished: u32) {
 
 proof fn flood_spreads(first: Marks, before: Marks, after: Marks, start: Pixels) {
   spec ink = first.all_ink()
-  spec seeds = first.strong.picture()
+  spec seeds = first.strong.pixel_set()
 
   require is_spread_from(first, before),
     start.y >= 0,
@@ -264,11 +266,11 @@ proof fn flood_spreads(first: Marks, before: Marks, after: Marks, start: Pixels)
     beside_strong_is_led_to(first, before, q)
   }
 
-  picture.leads_by_way_of(ink, seeds, before.open(), start.picture())
+  pixel_sets.leads_by_way_of(ink, seeds, before.open(), start.pixel_set())
   prove every q: Point {
     if is_unfinished(after, q) { is_unfinished(before, q) }
   } by {
-    unfold is_beside(after.strong.picture(), q)
+    unfold is_beside(after.strong.pixel_set(), q)
   }
 
   prove every q: Point {
@@ -285,8 +287,8 @@ proof fn nothing_is_left(first: Marks, marks: Marks) {
   }
 
   claim every p: Point {
-    marks.strong.picture().has(p) == first.all_ink().leads(first.strong.picture(), p)
+    marks.strong.pixel_set().has(p) == first.all_ink().leads(first.strong.pixel_set(), p)
   }
 
-  picture.leads_no_further(first.all_ink(), first.strong.picture(), marks.strong.picture())
+  pixel_sets.leads_no_further(first.all_ink(), first.strong.pixel_set(), marks.strong.pixel_set())
 }

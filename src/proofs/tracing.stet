@@ -1,7 +1,7 @@
 part of strokes
 
 // A strip's marks, and a pixel of each of its pieces but the strong one.
-spec data Pieces { ink: Picture, strong: Picture, starts: List<Start> }
+spec data Pieces { ink: PixelSet, strong: PixelSet, starts: List<Start> }
 
 spec fn Start.point(self) -> Point { Point { x: @x, y: @y } }
 
@@ -26,7 +26,7 @@ proof fn piece_has_neighbor(pieces: Pieces, piece: Int, p: Point, q: Point) {
 }
 
 // The pieces make up `whole`, and no two of them overlap.
-spec fn Pieces.make_up(self, whole: Picture) -> Bool {
+spec fn Pieces.make_up(self, whole: PixelSet) -> Bool {
   @ink.includes(@strong)
     and @ink.is_uncut_by(whole)
     and (every start in @starts { @ink.has(start.point()) })
@@ -51,7 +51,7 @@ spec fn Pieces.make_up(self, whole: Picture) -> Bool {
 
 // The pieces are what has been made strong so far.
 spec fn are_flooded(pieces: Pieces, marks: Marks) -> Bool {
-  marks.all_ink().matches(pieces.ink) and pieces.make_up(marks.strong.picture())
+  marks.all_ink().matches(pieces.ink) and pieces.make_up(marks.strong.pixel_set())
 }
 
 proof fn strong_piece_is_first(pieces: Pieces, marks: Marks) {
@@ -59,7 +59,7 @@ proof fn strong_piece_is_first(pieces: Pieces, marks: Marks) {
     pieces.ink.includes(pieces.strong),
     marks.all_ink().matches(pieces.ink)
   require every p: Point {
-    marks.strong.picture().has(p) == pieces.ink.leads(pieces.strong, p)
+    marks.strong.pixel_set().has(p) == pieces.ink.leads(pieces.strong, p)
   }
 
   claim are_flooded(pieces, marks)
@@ -72,7 +72,7 @@ proof fn strong_piece_is_first(pieces: Pieces, marks: Marks) {
 }
 
 // A flood of some whole pieces of the ink takes the one that it starts in.
-proof fn flood_takes_a_piece(ink: Picture, before: Picture, after: Picture, start: Start) {
+proof fn flood_takes_a_piece(ink: PixelSet, before: PixelSet, after: PixelSet, start: Start) {
   require ink.includes(before), ink.is_uncut_by(before), before.has(start.point())
   require flood.floods(before, after, start.pixel())
   claim every p: Point {
@@ -86,7 +86,7 @@ proof fn flood_takes_a_piece(ink: Picture, before: Picture, after: Picture, star
   prove every p: Point {
     ink.connects(start.point(), p) == (before.has(p) and not after.has(p))
   } by {
-    picture.more_ink_connects(before, ink, start.point(), p)
+    pixel_sets.more_ink_connects(before, ink, start.point(), p)
   }
 }
 
@@ -107,24 +107,24 @@ proof fn one_more_piece(pieces: Pieces, start: Start, before: Marks, after: Mark
   }
 
   claim are_flooded(more, after)
-  claim after.strong.picture().has(start.point())
+  claim after.strong.pixel_set().has(start.point())
 
   prove every p: Point {
-    after.strong.picture().has(p) == (pieces.ink.has(p) and not after.open().has(p))
+    after.strong.pixel_set().has(p) == (pieces.ink.has(p) and not after.open().has(p))
   }
 
   flood_takes_a_piece(pieces.ink, before.open(), after.open(), start)
-  picture.neighbors_connect(pieces.ink, start.point(), start.point())
+  pixel_sets.neighbors_connect(pieces.ink, start.point(), start.point())
   prove every p: Point {
     every piece in 0..count + 1 { more.has(piece, p) == pieces.has(piece, p) }
   }
 
   prove every p: Point {
-    after.strong.picture().has(p) == (before.strong.picture().has(p) or more.has(count + 1, p))
+    after.strong.pixel_set().has(p) == (before.strong.pixel_set().has(p) or more.has(count + 1, p))
   }
 
   prove every p: Point {
-    if after.strong.picture().has(p) {
+    if after.strong.pixel_set().has(p) {
       any piece in 0..count + 2 { more.has(piece, p) }
     }
   }
@@ -133,7 +133,7 @@ proof fn one_more_piece(pieces: Pieces, start: Start, before: Marks, after: Mark
 spec fn left_of(p: Point) -> Point { Point { x: p.x - 1, y: p.y } }
 
 // `by_column` has the piece of each run of row `y` that has been reached, where that run starts.
-spec fn is_noted(by_column: [u32], pieces: Pieces, reached: Picture, y: Int) -> Bool {
+spec fn is_noted(by_column: [u32], pieces: Pieces, reached: PixelSet, y: Int) -> Bool {
   every p: Point {
     if p.y == y and reached.has(p) and not pieces.ink.has(left_of(p)) {
       0 <= p.x < by_column.size and pieces.has(by_column[p.x], p)
@@ -146,8 +146,8 @@ spec fn is_numbered(numbering: Numbering, first: Pieces, marks: Marks) -> Bool {
   are_flooded(pieces, marks)
     and numbering.on_top.size == columns
     and numbering.on_bottom.size == columns
-    and is_noted(numbering.on_top, pieces, marks.strong.picture(), 0)
-    and is_noted(numbering.on_bottom, pieces, marks.strong.picture(), marks.ink.height - 1)
+    and is_noted(numbering.on_top, pieces, marks.strong.pixel_set(), 0)
+    and is_noted(numbering.on_bottom, pieces, marks.strong.pixel_set(), marks.ink.height - 1)
 }
 
 spec fn numbers_runs(taken: [Pixels], y: Int, piece: u32, before: [u32], after: [u32]) -> Bool {
@@ -209,13 +209,13 @@ proof fn one_more_noted(
   }
 
   require after.all_ink().matches(before.all_ink())
-  require is_noted(was, pieces, before.strong.picture(), y),
+  require is_noted(was, pieces, before.strong.pixel_set(), y),
     numbers_runs(taken, y, u32(count + 1), was, now)
 
-  claim is_noted(now, more, after.strong.picture(), y)
+  claim is_noted(now, more, after.strong.pixel_set(), y)
 }
 
-spec fn are_runs_in(row: [Run], ink: Picture, y: Int) -> Bool {
+spec fn are_runs_in(row: [Run], ink: PixelSet, y: Int) -> Bool {
   runs.is_in_order(row)
     and (every run in row {
       every x in run.start..run.end { ink.has(Point { x, y }) }
@@ -262,7 +262,7 @@ proof fn runs_are_in_pieces(
   border: Border,
   by_column: [u32],
   pieces: Pieces,
-  reached: Picture,
+  reached: PixelSet,
   y: Int,
 ) {
   require are_runs_in(border.runs, pieces.ink, y), is_noted(by_column, pieces, reached, y)
@@ -283,7 +283,7 @@ proof fn runs_are_in_pieces(
 }
 
 spec fn is_traced(strip: Strip, borders: Borders, pieces: Pieces) -> Bool {
-  pieces.make_up(strip.picture())
+  pieces.make_up(strip.pixel_set())
     and (every p: Point {
       if pieces.ink.has(p) { 0 <= p.y < strip.size().0 }
     })
@@ -291,7 +291,7 @@ spec fn is_traced(strip: Strip, borders: Borders, pieces: Pieces) -> Bool {
     and is_border(borders.bottom, pieces, strip.size().0 - 1)
 }
 
-proof fn same_pixels(pieces: Pieces, whole: Picture, other: Picture) {
+proof fn same_pixels(pieces: Pieces, whole: PixelSet, other: PixelSet) {
   require pieces.make_up(whole), other.matches(whole)
   claim pieces.make_up(other)
 }
