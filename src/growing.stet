@@ -122,7 +122,7 @@ fn Part.is_short(self) -> Bool { @width() < 2 * @height }
 fn Growth.new(phrase: Phrase) -> Growth { Growth { pieces: phrase.pieces, parts: [Part(phrase)] } }
 
 fn Growth.phrase(take self) -> Phrase {
-  height = median(@parts.map(part => (part.height, part.width()))) else panic("it has a part")
+  height = median.of(@parts.map(part => (part.height, part.width()))) else panic("it has a part")
   is_even = @has_even_stems() or @has_even_letters(height)
   Phrase { pieces: take @pieces, height, is_even }
 }

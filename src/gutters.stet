@@ -5,6 +5,7 @@
 part headings
 
 import ./bounds { Bounds }
+import ./median
 import ./phrases { Phrase }
 import ./slant { Slant }
 
@@ -154,7 +155,7 @@ fn line_count(extents: [Extent]) -> Int {
 }
 
 fn usual_height(extents: [Extent]) -> Int? {
-  phrases.median(extents.map(extent => (extent.height, extent.width())))
+  median.of(extents.map(extent => (extent.height, extent.width())))
 }
 
 // Returns a gutter that runs the whole height of the phrases. Of several it takes the middle one,

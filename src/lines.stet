@@ -8,6 +8,8 @@
 part strikes
 
 import parallel
+import ./letters { densest_writing, min_body_height }
+import ./median
 import ./page { Page }
 import ./pictures
 import ./ruling
@@ -57,12 +59,6 @@ data Band {
 
 // A valley has at most a third as many crossings as the peaks on both sides.
 const valley_ratio = 3
-
-// Writing can't be read at less than this height in pixels.
-pub const min_body_height = 4
-
-// Even narrow letters have fewer strokes than this, in a stretch that's as wide as they're tall.
-pub const densest_writing = 8
 
 // A page with each column of words moved down by its shift, so that the lines run along rows.
 type Leveled { page: read Page, shifts: List<Size> }
@@ -246,7 +242,7 @@ fn text_bands(bands: [Band]) -> List<Band> {
 }
 
 // There's no usual height if the page has no lettering.
-fn Band.could_be_line(self, usual_height: Size?) -> Bool {
+fn Band.could_be_line(self, usual_height: Int?) -> Bool {
   is_tall = match usual_height {
     some(usual) if @is_mostly_ruling => @body.height() >= 2 * usual / 3 and @peak >= 4
     some(usual) => @body.height() >= usual / 3
@@ -304,14 +300,8 @@ fn Band.strokes(self) -> Int {
 }
 
 // The median of all the strokes, so that neither many specks nor one tall thing outvotes the text.
-fn usual_body_height(bands: [Band]) -> Size? {
-  var remaining = bands.sum(band => band.strokes()) / 2
-  for band in bands.sorted_by(band => band.body.height()) {
-    remaining -= band.strokes()
-    if remaining < 0 { return band.body.height() }
-  }
-
-  none
+fn usual_body_height(bands: [Band]) -> Int? {
+  median.of(bands.map(band => (band.body.height(), band.strokes())))
 }
 
 // Returns the box around a band's writing on the original page, or none if it has only specks.

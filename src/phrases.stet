@@ -4,7 +4,8 @@ part growing
 
 import parallel
 import ./bounds { Bounds }
-import ./lines { min_body_height }
+import ./letters { min_body_height }
+import ./median
 import ./page { Page }
 import ./shapes { Shape }
 import ./stems { Stem }
@@ -209,18 +210,7 @@ fn usual_height(chains: [Chain]) -> Int? {
     words = chains.filter(chain => chain.right - chain.left >= 2 * chain.height())
   }
 
-  median(words.map(chain => (chain.height(), chain.count)))
-}
-
-// The middle of some values, each of which has a weight.
-pub fn median(weighted: [(Int, Int)]) -> Int? {
-  var remaining = weighted.sum(pair => pair.1) / 2
-  for (value, weight) in weighted.sorted() {
-    remaining -= weight
-    if remaining < 0 { return value }
-  }
-
-  none
+  median.of(words.map(chain => (chain.height(), chain.count)))
 }
 
 // True if it's thin, and another stem carries it on after a short break, as in a broken rule.
@@ -242,7 +232,8 @@ fn is_dash(stem: Stem, all: [Stem]) -> Bool {
 // A dash with a wide space on each side is no letter, and parts its chain.
 fn phrases_in(members: [Stem], all: [Stem], is_even: Bool) -> List<Phrase> {
   // Curved letters have short stems too, which would pull a plain median down.
-  height = median(members.map(stem => (stem.height(), stem.height()))) else panic("it has a stem")
+  height =
+    median.of(members.map(stem => (stem.height(), stem.height()))) else panic("it has a stem")
   var found = List<Phrase>(), first = 0, word = 0, right = 0
   for at, stem in members {
     right = max(right, stem.right)

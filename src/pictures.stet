@@ -3,9 +3,9 @@
 // Each column of words is cut into cells at its blank rows. In writing a cell is a bit of one line,
 // and in a picture it goes on past the lines beside it.
 import parallel
-import ./lines { densest_writing, min_body_height }
+import ./letters { densest_writing, min_body_height }
+import ./median
 import ./page { Page }
-import ./phrases { median }
 import ./runs { runs_of }
 
 // The rows `top..bottom` of a column of words, once the page is leveled. `strokes` is the most that
@@ -184,7 +184,7 @@ fn in_lines(columns: [List<Cell>]) -> List<Cell> {
 fn usual_height(lettered: [Cell]) -> Int? {
   sparse = lettered.filter(cell => not cell.is_too_full())
   judged = if sparse.is_empty() { lettered } else { sparse[..] }
-  median(judged.map(cell => (cell.height(), cell.strokes)))
+  median.of(judged.map(cell => (cell.height(), cell.strokes)))
 }
 
 // For each row, the highest bottom of a line whose middle is there or lower, and the highest middle

@@ -2,7 +2,7 @@
 import parallel
 import ./bitmap { Bitmap }
 import ./bounds { Bounds }
-import ./lines { min_body_height }
+import ./letters { min_body_height }
 import ./page { Page }
 import ./runs { Run, runs_of }
 

@@ -1,4 +1,5 @@
 // Measures how some phrases lie askew. The module `tilt` would level one column with the next.
+import ./median
 import ./phrases { Phrase }
 
 // `tilt` is the slope of the lines, and `lean` is that of the columns.
@@ -33,7 +34,7 @@ const placings = 1 << 14
 // How far the columns' edges move right for each row. It's the lean that lines up the most ends of
 // phrases. A page that's only turned leans against its tilt, but one that's warped needn't.
 pub fn lean_of(writing: [Phrase]) -> F64 {
-  step = (phrases.median(writing.map(phrase => (phrase.height, 1))) else return 0.0) / 2
+  step = (median.of(writing.map(phrase => (phrase.height, 1))) else return 0.0) / 2
   var all = writing[0].pieces[0]
   for phrase in writing {
     for piece in phrase.pieces { all = all.joined_with(piece) }

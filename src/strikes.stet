@@ -30,7 +30,7 @@ fn unstruck(counted: [Int], strikes: [Strike]) -> List<Int> {
 
 // Two lines that both touch a rule look just like a struck line of twice their height. And a rule
 // along the edge of the small letters parts only a fringe from them, which joins them anyway.
-fn Strike.halves_a_line(self, usual_height: Size?) -> Bool {
+fn Strike.halves_a_line(self, usual_height: Int?) -> Bool {
   usual = usual_height else return false
   is_along_edge = [(@upper, @lower), (@lower, @upper)].any(((letters, fringe)) => {
     3 * letters.body.height() >= 2 * usual and 3 * fringe.crossings <= letters.crossings
