@@ -126,8 +126,8 @@ fn Edge.mirror_start(self, depth: Int, width: Size) -> Int {
 data RayRange { first_ray: Int, end_ray: Int, near: Int, far: Int }
 
 fn Edge.range_of(self, bounds: Bounds) -> RayRange {
-  columns = (bounds.left, bounds.right())
-  rows = (bounds.top, bounds.bottom())
+  columns = (bounds.left(), bounds.right())
+  rows = (bounds.top(), bounds.bottom())
   ((first_ray, end_ray), (start, end)) = if @is_upright { (columns, rows) } else { (rows, columns) }
   near = if @is_far { @span - end } else { start }
   RayRange { first_ray, end_ray, near, far: near + end - start }

@@ -116,8 +116,8 @@ fn seam_of(cut: Cut, region: Region, writing: [Phrase], strays: [Bounds]) -> Lis
 type Seam { is_upright: Bool, first: Size, places: List<Int> }
 
 fn Seam.go_around(edit self, box: Bounds, room: Size, is_first: Bool) {
-  across = (box.left - room, box.right() + room)
-  down = (box.top - room / 2, box.bottom() + room / 2)
+  across = (box.left() - room, box.right() + room)
+  down = (box.top() - room / 2, box.bottom() + room / 2)
   ((start, end), (near, far)) = if @is_upright { (down, across) } else { (across, down) }
   for at in max(start - @first, 0)..min(end - @first, @places.size) {
     @places[at] = if is_first { max(@places[at], far) } else { min(@places[at], near) }

@@ -9,7 +9,7 @@ fn blocks_on(bitmap: Bitmap, direction: Direction = :ltr) -> List<List<Line>> {
 
 fn box_of(line: Written) -> Line {
   box = line.bounds()
-  Line { left: box.left, top: box.top, right: box.right(), bottom: box.bottom() }
+  Line { left: box.left(), top: box.top(), right: box.right(), bottom: box.bottom() }
 }
 
 fn boxes_of(written: [List<Written>]) -> List<List<Line>> {
@@ -76,8 +76,8 @@ test "lines that poke far into a gutter from both sides stay in their columns" {
 
 test "a line's dots stay with it, however far it pokes" {
   var bitmap = page_with([column(20, 20, [5, 12, 5, 5]), column(200, 20, [5, 5, 5])])
-  drawings.paint(edit bitmap, Bounds { left: 156, top: 41, width: 2, height: 2 })
-  drawings.paint(edit bitmap, Bounds { left: 164, top: 56, width: 2, height: 2 })
+  drawings.paint(edit bitmap, Bounds.sized(156, 41, 2, 2))
+  drawings.paint(edit bitmap, Bounds.sized(164, 56, 2, 2))
   expect blocks_on(bitmap)[0][1] == Line { left: 20, top: 41, right: 166, bottom: 58 }
 }
 
@@ -280,9 +280,7 @@ test "two lines are too few, though one has smaller marks within it" {
     column(20, 60, [9]),
     column(200, 20, [9, 9, 9]),
   ])
-  for left in [68, 72, 76] {
-    drawings.paint(edit bitmap, Bounds { left, top: 26, width: 1, height: 8 })
-  }
+  for left in [68, 72, 76] { drawings.paint(edit bitmap, Bounds.sized(left, 26, 1, 8)) }
 
   expect_one_block(bitmap)
 }
@@ -312,8 +310,8 @@ test "columns are found though the letters waver as they would by hand" (seed: u
     [20, 260].flat_map(left => column(left, 20, [8, 8, 8, 8], 24)).flat_map(line => line.letters())
   wavering = letters.map(letter => {
     Written {
-      left: letter.left,
-      top: letter.top + rng.below(5),
+      left: letter.left(),
+      top: letter.top() + rng.below(5),
       words: [1],
       height: 23 + rng.below(4),
     }
@@ -329,7 +327,7 @@ test "specks in a gutter make no line and are in no box, though they're in pairs
   for top in 0..bitmap.height - 6 by 8 {
     (left, size) = (134 + rng.below(12), 1 + rng.below(6))
     for x in [left, left + 8] {
-      drawings.paint(edit bitmap, Bounds { left: x, top, width: size, height: size })
+      drawings.paint(edit bitmap, Bounds.sized(x, top, size, size))
     }
   }
 
@@ -480,7 +478,7 @@ test "a page number in line with the gutter is a block, though it's one thin dig
   }
 
   for (left, y, width) in [(-6, 0, 11), (-22, 10, 7), (14, 10, 7)] {
-    drawings.paint(edit bitmap, Bounds { left: middle + left, top: top + y, width, height: 2 })
+    drawings.paint(edit bitmap, Bounds.sized(middle + left, top + y, width, 2))
   }
 
   var expected = boxes_of(written)

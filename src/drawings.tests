@@ -58,7 +58,7 @@ pub fn Written.letters(self) -> List<Bounds> {
   for count in @words {
     for _ in 0..count {
       top = @top + ((x - @left) * @slope + 50).floor_div(100)
-      letters.push(Bounds { left: x, top, width: 2 * @height / 3, height: @height })
+      letters.push(Bounds.sized(x, top, 2 * @height / 3, @height))
       x += @height
     }
 
@@ -92,14 +92,14 @@ pub fn column(left: Int, top: Int, letters: [Int], height: Int = 12) -> List<Wri
 }
 
 pub fn paint(edit bitmap: Bitmap, box: Bounds, is_black: Bool = true) {
-  for y in box.top..box.bottom() { bitmap.fill(y, box.left, box.right(), is_black) }
+  for y in box.top()..box.bottom() { bitmap.fill(y, box.left(), box.right(), is_black) }
 }
 
 pub fn bitmap_with(width: Int, height: Int, lines: [Written]) -> Bitmap {
   var bitmap = Bitmap.blank(width, height)
   for letter in lines.flat_map(line => line.letters()) {
-    pen = max(letter.height / 6, 2)
-    (left, top) = (letter.left + pen, letter.top + pen)
+    pen = max(letter.height() / 6, 2)
+    (left, top) = (letter.left() + pen, letter.top() + pen)
     paint(edit bitmap, letter)
     paint(
       edit bitmap,

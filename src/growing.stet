@@ -63,7 +63,7 @@ fn items_on(
   usual_height: Int,
 ) -> List<Item> {
   var items = all.map(box => Item { box, kind: :shape })
-  for stray in strays.filter(stray => 3 * stray.height >= 2 * usual_height) {
+  for stray in strays.filter(stray => 3 * stray.height() >= 2 * usual_height) {
     items.push(Item { box: Shape.of(stray), kind: :stroke })
   }
 
@@ -101,7 +101,7 @@ fn Shelves.new(take items: List<Item>, rows: Int, page_height: Int) -> Shelves {
 // The band that's level with a piece, and how many of its items start further left.
 fn Shelves.place_of(self, piece: Bounds) -> (Size, Size) {
   band = piece.center().1 / @rows
-  (band, @bands[band].partition_point(at => @items[at].box.left < piece.left))
+  (band, @bands[band].partition_point(at => @items[at].box.left < piece.left()))
 }
 
 // A phrase as it grows. `parts` are the ones that it's made of, and `letters` are the items that it
@@ -148,7 +148,7 @@ fn Growth.right(self) -> Int { @pieces[@pieces.size - 1].right() }
 
 fn Growth.takes(self, item: Item, beside: Bounds) -> Bool {
   (box, height) = (item.box, @height())
-  shared_rows = min(Int(box.bottom), beside.bottom()) - max(Int(box.top), beside.top)
+  shared_rows = min(Int(box.bottom), beside.bottom()) - max(Int(box.top), beside.top())
   not item.is_taken and 2 * shared_rows >= min(box.height(), height) and match item.kind {
     :shape => is_lettering(box, height) or @parts[0].has_dash(box)
     :stroke => box.height() <= tallest_letters * height
@@ -167,7 +167,7 @@ fn Part.has_dash(self, box: Shape) -> Bool {
 fn Growth.grow_left(edit self, edit shelves: Shelves) {
   first = @pieces[0]
   (band, end) = shelves.place_of(first)
-  var left = first.left, right = first.right()
+  var left = first.left(), right = first.right()
   for at in reverse shelves.bands[band][..end] {
     edit item = shelves.items[at]
     limit = left - widest_space(@height())
@@ -177,8 +177,8 @@ fn Growth.grow_left(edit self, edit shelves: Shelves) {
     }
   }
 
-  if left < first.left {
-    @pieces.insert(0, Bounds.between(left, first.top, first.left, first.bottom()))
+  if left < first.left() {
+    @pieces.insert(0, Bounds.between(left, first.top(), first.left(), first.bottom()))
   }
 
   @reach(right)
@@ -192,7 +192,7 @@ fn Growth.grow_right(edit self, edit shelves: Shelves, found: [Phrase]) {
     (band, start) = shelves.place_of(piece)
     for at in shelves.bands[band][start..] {
       edit item = shelves.items[at]
-      end = @pieces.get(place + 1)?.left else (@right() + widest_space(@height()) + 1)
+      end = @pieces.get(place + 1)?.left() else (@right() + widest_space(@height()) + 1)
       if item.box.left >= end { break }
       if @takes(item, piece) {
         item.is_taken = true
@@ -214,15 +214,15 @@ fn Growth.grow_right(edit self, edit shelves: Shelves, found: [Phrase]) {
 fn Growth.reach(edit self, right: Int) {
   last = @pieces[@pieces.size - 1]
   if right > last.right() + @height() {
-    @pieces.push(Bounds.between(last.right(), last.top, right, last.bottom()))
+    @pieces.push(Bounds.between(last.right(), last.top(), right, last.bottom()))
   } else if right > last.right() {
-    @pieces[@pieces.size - 1].width = right - last.left
+    @pieces[@pieces.size - 1] = last.with_right(right)
   }
 }
 
 fn Growth.goes_on_with(self, phrase: Phrase, piece: Bounds) -> Bool {
   next = phrase.pieces[0]
-  2 * (next.center().1 - piece.center().1).abs() < max(next.height, piece.height)
+  2 * (next.center().1 - piece.center().1).abs() < max(next.height(), piece.height())
     and max(@height(), phrase.height) <= tallest_letters * min(@height(), phrase.height)
 }
 
@@ -230,8 +230,8 @@ fn Growth.goes_on_with(self, phrase: Phrase, piece: Bounds) -> Bool {
 fn Growth.join(edit self, phrase: Phrase, place: Size) {
   @parts.push(Part(phrase))
   for next in phrase.pieces {
-    at = place + @pieces[place + 1..].partition_point(piece => piece.left <= next.left)
-    if at == @pieces.size - 1 and next.left > @pieces[at].left and next.right() > @right() {
+    at = place + @pieces[place + 1..].partition_point(piece => piece.left() <= next.left())
+    if at == @pieces.size - 1 and next.left() > @pieces[at].left() and next.right() > @right() {
       @pieces.push(next)
     } else {
       @pieces[at] = @pieces[at].joined_with(next)

@@ -29,9 +29,9 @@ data Extent {
 fn Extent.new(phrase: Phrase, askew: Slant) -> Extent {
   var top = Int.max_value(), bottom = Int.min_value(), sum = 0
   for piece in phrase.pieces {
-    upper = piece.top - slant.drift(askew.tilt, piece.center().0)
-    (top, bottom) = (min(top, upper), max(bottom, upper + piece.height))
-    sum += upper + piece.height / 2
+    upper = piece.top() - slant.drift(askew.tilt, piece.center().0)
+    (top, bottom) = (min(top, upper), max(bottom, upper + piece.height()))
+    sum += upper + piece.height() / 2
   }
 
   [start, end] = phrase.ends()
@@ -199,7 +199,7 @@ pub fn Cut.inside_of_gutter(self, top: Size, bottom: Size) -> List<Bounds> {
     (start, end) = (max(left + drift + height / 2, 0), right + drift - height / 2)
     if start >= end { continue }
     var slice = Bounds.between(start, y, end, min(y + height, bottom))
-    if slices.last() is some(last) and (last.left, last.right()) == (start, end) {
+    if slices.last() is some(last) and (last.left(), last.right()) == (start, end) {
       slice = slice.joined_with(last)
       slices.truncate(slices.size - 1)
     }

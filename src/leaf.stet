@@ -13,7 +13,6 @@ import ./marks { Marks }
 import ./page { Page }
 import ./rim { Leaf }
 import ./sauvola { Thresholds }
-import ./scan { Side }
 import ./source { Source }
 import ./strokes { Traced }
 
@@ -36,30 +35,26 @@ pub fn find_within(edit scan: Source, given: Bounds, thresholds: Thresholds) -> 
   scan.cut_to(given)
   cut = cleaning.clean(scan, thresholds, strokes.strip_rows_for(scan.width))
   var found = find(scan, cut, thresholds) else return CleanLeaf { page: cut.page, bounds: given }
-  found.bounds.left += given.left
-  found.bounds.top += given.top
+  found.bounds = found.bounds.moved_by(given.left(), given.top())
   found
 }
 
 // The boxes are counted from the scan's top left.
 pub fn CleanLeaf.lines(self) -> List<Line> {
-  lines.find(@page).map(line => line.moved_by(@bounds.left, @bounds.top))
+  lines.find(@page).map(line => line.moved_by(@bounds.left(), @bounds.top()))
 }
 
 pub fn CleanLeaf.blocks(self) -> List<Block> {
   blocks.find(@page).map(block => {
-    Block { ..block, lines: block.lines.map(line => line.moved_by(@bounds.left, @bounds.top)) }
+    Block { ..block, lines: block.lines.map(line => line.moved_by(@bounds.left(), @bounds.top())) }
   })
 }
 
 fn bounds_within(around: Backdrop) -> Bounds? {
   (left, top) = (try around.left.min(), try around.top.min())
-  Bounds {
-    left,
-    top,
-    width: try Side.of(around.top.size - left - try around.right.min()),
-    height: try Side.of(around.left.size - top - try around.bottom.min()),
-  }
+  right = around.top.size - try around.right.min()
+  bottom = around.left.size - try around.bottom.min()
+  if left < right and top < bottom { Bounds.between(left, top, right, bottom) } else { none }
 }
 
 // The rim is marked for this many strips at a time, so that fewer rows are read twice.
@@ -67,19 +62,19 @@ const strips_per_tier = 2
 
 fn clean(leaf: Leaf, whole: Page, notes: Notes) -> Page {
   tier_rows = strips_per_tier * whole.strip_rows
-  count = leaf.bounds.height.ceil_div(tier_rows)
+  count = leaf.bounds.height().ceil_div(tier_rows)
 
   // The tiers at the top and the bottom have the most rim, so they go first.
   order = List.filled_by(count, turn => if turn % 2 == 0 { turn / 2 } else { count - 1 - turn / 2 })
   var tiers = cores.map(order, tier => {
-    top = leaf.bounds.top + tier * tier_rows
+    top = leaf.bounds.top() + tier * tier_rows
     (tier, trace_tier(leaf, top, min(top + tier_rows, leaf.bounds.bottom()), whole, notes))
   })
 
   tiers.sort_by(pair => pair.0)
   var traced = List<Traced>()
   for pair in take tiers { traced.append(take pair.1) }
-  strokes.join(traced, leaf.bounds.width, leaf.bounds.height, whole.strip_rows)
+  strokes.join(traced, leaf.bounds.width(), leaf.bounds.height(), whole.strip_rows)
 }
 
 // Traces the leaf's strips in the rows `top..bottom` of the scan.
@@ -87,22 +82,22 @@ fn trace_tier(leaf: Leaf, top: Size, bottom: Size, whole: Page, notes: Notes) ->
   parts = leaf.parts_of_tier(top, bottom, notes.survey).filter(part => part.fate is not :kept)
   var replacements = List<Marks?>()
   var traced = List<Traced>()
-  var marks = Marks.blank(leaf.bounds.width, 0)
+  var marks = Marks.blank(leaf.bounds.width(), 0)
   for part in parts {
     replacements.push(if part.fate is :replaced { leaf.mark(part.bounds) } else { none })
   }
 
   for y in top..bottom by whole.strip_rows {
     marks.resize(min(whole.strip_rows, bottom - y))
-    notes.restore_marks(whole, leaf.bounds.left, y, edit marks)
+    notes.restore_marks(whole, leaf.bounds.left(), y, edit marks)
     for index, part in parts {
-      first = (part.bounds.left - leaf.bounds.left) / 64
+      first = (part.bounds.left() - leaf.bounds.left()) / 64
       if replacements[index] is some(fresh) {
         marks.ink.paste(first, fresh.ink, y - top)
         marks.strong.paste(first, fresh.strong, y - top)
       } else {
-        marks.ink.clear_columns(first, part.bounds.width.ceil_div(64))
-        marks.strong.clear_columns(first, part.bounds.width.ceil_div(64))
+        marks.ink.clear_columns(first, part.bounds.width().ceil_div(64))
+        marks.strong.clear_columns(first, part.bounds.width().ceil_div(64))
       }
     }
 

@@ -9,23 +9,24 @@ import ./scan { Scan }
 fn plain_page(scan: Scan, around: Backdrop, bounds: Bounds, thresholds: Thresholds) -> Bitmap {
   var painted = copy scan, pixels = List<u8>()
   plain_backdrop.paint_over(around, edit painted, thresholds.window / 2)
-  for y in bounds.top..bounds.bottom() {
-    pixels.extend(painted.row(y)[bounds.left..bounds.right()])
+  for y in bounds.top()..bounds.bottom() {
+    pixels.extend(painted.row(y)[bounds.left()..bounds.right()])
   }
 
-  marked = plain_marks.mark(Scan { width: bounds.width, height: bounds.height, pixels }, thresholds)
+  marked =
+    plain_marks.mark(Scan { width: bounds.width(), height: bounds.height(), pixels }, thresholds)
   follow(
     Marks {
       ink: on_leaf(marked.ink, around, bounds),
       strong: on_leaf(marked.strong, around, bounds),
     },
-    bounds.height,
+    bounds.height(),
   )
 }
 
 fn on_leaf(marked: Bitmap, around: Backdrop, bounds: Bounds) -> Bitmap {
-  bitmap_where(bounds.width, bounds.height, (column, row) => {
-    is_set(marked, column, row) and not covers(around, bounds.left + column, bounds.top + row)
+  bitmap_where(bounds.width(), bounds.height(), (column, row) => {
+    is_set(marked, column, row) and not covers(around, bounds.left() + column, bounds.top() + row)
   })
 }
 
@@ -122,10 +123,10 @@ test "any patch is painted over as the whole scan would be" (seed: u32) {
   plain_backdrop.paint_over(around, edit painted, width)
   for _ in 0..50 {
     (left, top) = (rng.below(60), rng.below(50))
-    wanted = Bounds { left, top, width: 1 + rng.below(60 - left), height: 1 + rng.below(50 - top) }
+    wanted = Bounds.sized(left, top, 1 + rng.below(60 - left), 1 + rng.below(50 - top))
     patch = around.painted_over(Source.of(scan), wanted, width)
     for y in top..wanted.bottom() {
-      expect patch.pixels[patch.index((left, y))..][..wanted.width]
+      expect patch.pixels[patch.index((left, y))..][..wanted.width()]
         == painted.row(y)[left..wanted.right()]
     }
   }
@@ -156,6 +157,6 @@ test "a part keeps its marks exactly when none of its windows reaches the backdr
     thresholds,
   }.parts_of_tier(24, 32, notes.survey)
 
-  expect parts.any(part => part.fate is :kept and part.bounds.left <= 128 < part.bounds.right())
+  expect parts.any(part => part.fate is :kept and part.bounds.left() <= 128 < part.bounds.right())
     == (beside + short > 0)
 }

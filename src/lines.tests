@@ -426,7 +426,7 @@ test "a page of several batches of rows, or several words to a slab, has the pla
 
 fn Line.around(written: Written) -> Line {
   box = written.bounds()
-  Line { left: box.left, top: box.top, right: box.right(), bottom: box.bottom() }
+  Line { left: box.left(), top: box.top(), right: box.right(), bottom: box.bottom() }
 }
 
 test "level lines with blank rows between them have a box each, wherever they stand" (seed: u32) {

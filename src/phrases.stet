@@ -18,7 +18,7 @@ pub data Phrase { pieces: List<Bounds>, height: Size, is_even: Bool } where piec
 // The middles of its left and right sides.
 pub fn Phrase.ends(self) -> [(Int, Int); 2] {
   (first, last) = (@pieces[0], @pieces[@pieces.size - 1])
-  [(first.left, first.center().1), (last.right(), last.center().1)]
+  [(first.left(), first.center().1), (last.right(), last.center().1)]
 }
 
 // Of the stems that are in no phrase, `rules` has the tall, straight ones, and `strays` a box
@@ -254,7 +254,7 @@ fn Phrase.new(members: [Stem], height: Size, is_even: Bool) -> Phrase {
   var pieces: List<Bounds> = [members[0].bounds()]
   for stem in members {
     last = pieces[pieces.size - 1]
-    if stem.left > last.left + 3 * height {
+    if stem.left > last.left() + 3 * height {
       pieces.push(stem.bounds())
     } else {
       pieces[pieces.size - 1] = last.joined_with(stem.bounds())

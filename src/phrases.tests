@@ -35,7 +35,7 @@ test "each phrase has its own size of letters" {
 
 test "upright rules are no phrase, and don't break one" {
   lines = [Written { left: 30, top: 40, words: [4, 4, 4] }]
-  rules = [10, 14, 79, 250, 254].map(left => Bounds { left, top: 5, width: 2, height: 75 })
+  rules = [10, 14, 79, 250, 254].map(left => Bounds.sized(left, 5, 2, 75))
   var bitmap = bitmap_with(300, 100, lines)
   for rule in rules { paint(edit bitmap, rule) }
   expect phrases_on(bitmap) == phrases_of(lines)

@@ -28,7 +28,7 @@ const widest_part = 2048
 pub fn Leaf.parts_of_tier(self, top: Size, bottom: Size, survey: Survey) -> List<Part> {
   require top < bottom <= @bounds.bottom()
 
-  claim fill_the_tier(result, @bounds.left, @bounds.right(), top, bottom)
+  claim fill_the_tier(result, @bounds.left(), @bounds.right(), top, bottom)
   claim every part in result { part.is_sound(@around, @thresholds.window / 2) }
 
   (width, height, radius) = (@around.top.size, @around.left.size, @thresholds.window / 2)
@@ -40,8 +40,8 @@ pub fn Leaf.parts_of_tier(self, top: Size, bottom: Size, survey: Survey) -> List
   (first_light, last_light) = survey.light_columns(top, bottom)
 
   var parts = List<Part>()
-  for left in @bounds.left..@bounds.right() by 64 {
-    invariant fill_the_tier(parts, @bounds.left, min(left, @bounds.right()), top, bottom)
+  for left in @bounds.left()..@bounds.right() by 64 {
+    invariant fill_the_tier(parts, @bounds.left(), min(left, @bounds.right()), top, bottom)
     invariant every part in parts { part.is_sound(@around, radius) }
 
     right = min(left + 64, @bounds.right())
@@ -57,8 +57,8 @@ pub fn Leaf.parts_of_tier(self, top: Size, bottom: Size, survey: Survey) -> List
       and most(@around.top[before..after]) <= above
       and below <= height - most(@around.bottom[before..after])
     fate: Fate = if is_covered { :cleared } else if is_unchanged { :kept } else { :replaced }
-    if edit parts.last() is some(last) and last.fate == fate and last.bounds.width < widest_part {
-      last.bounds.width += right - left
+    if edit parts.last() is some(last) and last.fate == fate and last.bounds.width() < widest_part {
+      last.bounds = last.bounds.with_right(right)
     } else {
       parts.push(Part { bounds: Bounds.between(left, top, right, bottom), fate })
     }
@@ -72,9 +72,9 @@ spec fn fill_the_tier(parts: [Part], left: Int, right: Int, top: Int, bottom: In
   (if parts.last() is some(last) { last.bounds.right() } else { left }) == right
     and every index in 0..parts.size {
       bounds = parts[index].bounds
-      bounds.left == (if index > 0 { parts[index - 1].bounds.right() } else { left })
-        and (bounds.left - left) % 64 == 0
-        and bounds.top == top
+      bounds.left() == (if index > 0 { parts[index - 1].bounds.right() } else { left })
+        and (bounds.left() - left) % 64 == 0
+        and bounds.top() == top
         and bounds.bottom() == bottom
     }
 }
@@ -108,7 +108,7 @@ pub fn Leaf.mark(self, part: Bounds) -> Marks {
   claim if succeeds {
     every p: Point {
       if result.all_ink().has(p) {
-        not @around.covers(Point { x: part.left + p.x, y: part.top + p.y })
+        not @around.covers(Point { x: part.left() + p.x, y: part.top() + p.y })
       }
     }
   }
@@ -118,16 +118,16 @@ pub fn Leaf.mark(self, part: Bounds) -> Marks {
   patch = @around.painted_over(@scan, seen, radius)
 
   // The marker's columns have to start at a whole word, and no window reaches the padding.
-  margin = (part.left - seen.left).round_up(64)
-  padding = margin - (part.left - seen.left)
-  var marker = Marker(padding + seen.width, seen.height, @thresholds)
-  var marked = Marks.blank(part.width, part.height)
-  marker.keep_to(margin, margin + part.width)
+  margin = (part.left() - seen.left()).round_up(64)
+  padding = margin - (part.left() - seen.left())
+  var marker = Marker(padding + seen.width(), seen.height(), @thresholds)
+  var marked = Marks.blank(part.width(), part.height())
+  marker.keep_to(margin, margin + part.width())
   marker.mark(
-    part.top - seen.top,
+    part.top() - seen.top(),
     edit marked,
     (y, edit grays) => grays[padding..].copy_from(
-      patch.pixels[patch.index((seen.left, seen.top + y))..][..seen.width]
+      patch.pixels[patch.index((seen.left(), seen.top() + y))..][..seen.width()]
     ),
     (_, _) => {},
   )
@@ -138,16 +138,16 @@ pub fn Leaf.mark(self, part: Bounds) -> Marks {
 
 // Some backdrop is still within the leaf's bounds if it's askew or ragged.
 simd fn clear_backdrop(around: Backdrop, part: Bounds, edit marked: Marks) {
-  require marked.ink.width == part.width, marked.ink.height == part.height
+  require marked.ink.width == part.width(), marked.ink.height == part.height()
 
-  claim is_cleared(around, part, old marked, marked, part.width.ceil_div(64), 0)
+  claim is_cleared(around, part, old marked, marked, part.width().ceil_div(64), 0)
 
   spec before = marked
-  (width, height, stride) = (around.top.size, around.left.size, part.width.ceil_div(64))
+  (width, height, stride) = (around.top.size, around.left.size, part.width().ceil_div(64))
   for at in 0..stride {
     invariant is_cleared(around, part, before, marked, at, 0)
 
-    left = part.left + 64 * at
+    left = part.left() + 64 * at
     count = min(part.right() - left, 64)
     var first_rows = [u32(0); 64], end_rows = [u32(0); 64]
     for k in 0..count {
@@ -164,10 +164,10 @@ simd fn clear_backdrop(around: Backdrop, part: Bounds, edit marked: Marks) {
       (first_rows[k], end_rows[k]) = (around.top[left + k], u32(height - around.bottom[left + k]))
     }
 
-    for row in 0..part.height {
+    for row in 0..part.height() {
       invariant is_cleared(around, part, before, marked, at, row)
 
-      y = u32(part.top + row)
+      y = u32(part.top() + row)
       on_leaf = masks.bitmask_x64(k => (first_rows[k] <= y) & (y < end_rows[k]))
         & ~pixels_before(around.left[y] - left)
         & pixels_before(width - around.right[y] - left)
@@ -186,10 +186,11 @@ spec fn is_cleared(
   at: Int,
   row: Int,
 ) -> Bool {
-  after.ink.width == part.width and after.ink.height == part.height and every p: Point {
+  after.ink.width == part.width() and after.ink.height == part.height() and every p: Point {
     is_done = p.x / 64 < at or (p.x / 64 == at and p.y < row)
     stays = not is_done
-      or (p.x < part.width and not around.covers(Point { x: part.left + p.x, y: part.top + p.y }))
+      or (p.x < part.width()
+        and not around.covers(Point { x: part.left() + p.x, y: part.top() + p.y }))
     after.ink.pixel_set().has(p) == (before.ink.pixel_set().has(p) and stays)
       and after.strong.pixel_set().has(p) == (before.strong.pixel_set().has(p) and stays)
   }

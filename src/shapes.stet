@@ -10,8 +10,8 @@ pub data Shape { left: u32, top: u32, right: u32, bottom: u32 }
 
 pub fn Shape.of(box: Bounds) -> Shape {
   Shape {
-    left: u32(box.left),
-    top: u32(box.top),
+    left: u32(box.left()),
+    top: u32(box.top()),
     right: u32(box.right()),
     bottom: u32(box.bottom()),
   }

@@ -7,13 +7,13 @@ fn shapes_on(bitmap: Bitmap, thinnest: Size) -> List<Text> {
 
 // Erases the shape that has this pixel, and returns its box.
 fn take_shape(edit bitmap: Bitmap, x: Int, y: Int) -> Bounds {
-  var box = Bounds { left: x, top: y, width: 1, height: 1 }
+  var box = Bounds.sized(x, y, 1, 1)
   var open: List<(Int, Int)> = [(x, y)]
   while open.pop() is some((left, top)) {
     is_inside = 0 <= left < bitmap.width and 0 <= top < bitmap.height
     if not is_inside or not is_set(bitmap, left, top) { continue }
     bitmap.fill(top, left, left + 1, false)
-    box = box.joined_with(Bounds { left, top, width: 1, height: 1 })
+    box = box.joined_with(Bounds.sized(left, top, 1, 1))
     for near in 0..9 { open.push((left + near % 3 - 1, top + near / 3 - 1)) }
   }
 
@@ -29,7 +29,7 @@ test "any page has the shapes that a plain flood fill finds" (seed: u32) {
     for x in 0..rest.width {
       if not is_set(rest, x, y) { continue }
       box = take_shape(edit rest, x, y)
-      if max(box.width, box.height) >= min_body_height { expected.push("{box}") }
+      if max(box.width(), box.height()) >= min_body_height { expected.push("{box}") }
     }
   }
 

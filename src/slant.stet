@@ -17,7 +17,7 @@ pub fn tilt_of(writing: [Phrase]) -> F64 {
     mean = F64(phrase.pieces.sum(piece => piece.center().0)) / F64(phrase.pieces.size)
     for piece in phrase.pieces {
       (x, y) = piece.center()
-      products += (F64(x) - mean) * F64(y - phrase.pieces[0].top)
+      products += (F64(x) - mean) * F64(y - phrase.pieces[0].top())
       squares += (F64(x) - mean) * (F64(x) - mean)
     }
   }
@@ -41,8 +41,8 @@ pub fn lean_of(writing: [Phrase]) -> F64 {
   }
 
   // The sample still needs a few phrases for each column.
-  (height, furthest) = (all.height, all.height / rows_per_column + step / 2)
-  sample = max(placings / (2 * furthest / step + 1), 32 + all.width / (8 * step))
+  (height, furthest) = (all.height(), all.height() / rows_per_column + step / 2)
+  sample = max(placings / (2 * furthest / step + 1), 32 + all.width() / (8 * step))
   var ends = List<(Int, Int)>()
   for at in 0..writing.size by writing.size.ceil_div(sample) { ends.extend(writing[at].ends()) }
 

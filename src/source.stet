@@ -55,15 +55,14 @@ pub type OutsideScan { pub width: Side, pub height: Side }
 
 // From now on it's a scan of just that rectangle. No pixel is copied.
 pub fn Source.cut_to(edit self, bounds: Bounds) {
-  claim fails
-    == (bounds.left + bounds.width > old @width or bounds.top + bounds.height > old @height)
+  claim fails == (bounds.right() > old @width or bounds.bottom() > old @height)
 
-  if bounds.left > @width - bounds.width or bounds.top > @height - bounds.height {
+  if bounds.right() > @width or bounds.bottom() > @height {
     fail OutsideScan { width: @width, height: @height }
   }
 
-  (@left, @top) = (@left + bounds.left, @top + bounds.top)
-  (@width, @height) = (bounds.width, bounds.height)
+  (@left, @top) = (@left + bounds.left(), @top + bounds.top())
+  (@width, @height) = (bounds.width(), bounds.height())
 }
 
 // Fails if the file has changed since it was opened, as what was read may then be a mix of two

@@ -34,21 +34,21 @@ pub fn wiped(whole: Page, sketch: Sketch, gutters: [Bounds]) -> Page {
 type Stencil { limit: Bounds, strips: List<List<Bounds>> }
 
 fn Stencil.new(limit: Bounds) -> Stencil {
-  Stencil { limit, strips: List.filled(limit.height.ceil_div(stack_rows), List<Bounds>()) }
+  Stencil { limit, strips: List.filled(limit.height().ceil_div(stack_rows), List<Bounds>()) }
 }
 
 // Adds a rectangle with margins at its sides and its ends.
 fn Stencil.add(edit self, box: Bounds, side: Size, end: Size) {
-  (top, bottom) = (max(box.top - end, 0), min(box.bottom() + end, @limit.height))
-  grown = Bounds.between(max(box.left - side, 0), top, box.right() + side, bottom)
+  (top, bottom) = (max(box.top() - end, 0), min(box.bottom() + end, @limit.height()))
+  grown = Bounds.between(max(box.left() - side, 0), top, box.right() + side, bottom)
   for edit strip in @strips[top / stack_rows..bottom.ceil_div(stack_rows)] { strip.push(grown) }
 }
 
 fn Stencil.strip_at(self, top: Size) -> Bitmap {
-  var strip = Bitmap.blank(@limit.width, min(stack_rows, @limit.height - top))
+  var strip = Bitmap.blank(@limit.width(), min(stack_rows, @limit.height() - top))
   for box in @strips[top / stack_rows] {
-    for y in max(box.top - top, 0)..min(box.bottom() - top, strip.height) {
-      strip.fill(y, box.left, box.right(), true)
+    for y in max(box.top() - top, 0)..min(box.bottom() - top, strip.height) {
+      strip.fill(y, box.left(), box.right(), true)
     }
   }
 
