@@ -2,7 +2,7 @@
 import parallel
 import ./bounds { Bounds }
 import ./gutters { Cut }
-import ./lines { Line }
+import ./lines
 import ./page { Page }
 import ./phrases { Phrase }
 import ./pixel_sets { Point }
@@ -16,7 +16,7 @@ pub type Direction = ltr | rtl
 // `rtl_place` is how many areas come before this one, if they're read from the right.
 data Area { region: Region, rtl_place: Int = 0 }
 
-pub data Block { lines: List<Line>, rtl_place: Int }
+pub data Block { lines: List<Bounds>, rtl_place: Int }
 
 // Returns the blocks that have lines, as they're read from the left.
 pub fn find(page: Page) -> List<Block> {
@@ -49,7 +49,7 @@ pub fn in_order(found: [Block], direction: Direction) -> List<Block> {
   }
 }
 
-fn lines_in(region: Region, page: Page, unruled: Page?) -> List<Line> {
+fn lines_in(region: Region, page: Page, unruled: Page?) -> List<Bounds> {
   alone = region.cut_from(page) else return []
   found =
     lines.find_given(alone, if unruled is some(whole) { region.cut_from(whole) } else { none })

@@ -3,23 +3,18 @@ import ./bitmap { Bitmap }
 import ./bounds { Bounds }
 import ./drawings { Written, bitmap_where, bitmap_with, column, is_set, page_of }
 
-fn blocks_on(bitmap: Bitmap, direction: Direction = :ltr) -> List<List<Line>> {
+fn blocks_on(bitmap: Bitmap, direction: Direction = :ltr) -> List<List<Bounds>> {
   in_order(find(page_of(bitmap, 70)), direction).map(block => block.lines)
 }
 
-fn box_of(line: Written) -> Line {
-  box = line.bounds()
-  Line { left: box.left(), top: box.top(), right: box.right(), bottom: box.bottom() }
-}
-
-fn boxes_of(written: [List<Written>]) -> List<List<Line>> {
-  written.map(block => block.map(line => box_of(line)))
+fn boxes_of(written: [List<Written>]) -> List<List<Bounds>> {
+  written.map(block => block.map(line => line.bounds()))
 }
 
 fn page_with(written: [List<Written>]) -> Bitmap {
   boxes = boxes_of(written).flat_map(block => block)
   (width, height) =
-    (boxes.map(box => box.right).max() else 0, boxes.map(box => box.bottom).max() else 0)
+    (boxes.map(box => box.right()).max() else 0, boxes.map(box => box.bottom()).max() else 0)
   bitmap_with(width + 20, height + 20, written.flat_map(block => block))
 }
 
@@ -78,7 +73,7 @@ test "a line's dots stay with it, however far it pokes" {
   var bitmap = page_with([column(20, 20, [5, 12, 5, 5]), column(200, 20, [5, 5, 5])])
   drawings.paint(edit bitmap, Bounds.sized(156, 41, 2, 2))
   drawings.paint(edit bitmap, Bounds.sized(164, 56, 2, 2))
-  expect blocks_on(bitmap)[0][1] == Line { left: 20, top: 41, right: 166, bottom: 58 }
+  expect blocks_on(bitmap)[0][1] == Bounds.between(20, 41, 166, 58)
 }
 
 // Its lines are about `width` wide, but the last may be short.
@@ -119,15 +114,14 @@ test "a heading stays one line, wherever its space falls" {
 
 test "a heading with a wide space in the gutter stays one line" {
   page = page_with([column(70, 20, [6]), column(160, 20, [6])] + two_columns(50))
-  expect blocks_on(page)
-    == [[Line { left: 70, top: 20, right: 228, bottom: 32 }]] + boxes_of(two_columns(50))
+  expect blocks_on(page) == [[Bounds.between(70, 20, 228, 32)]] + boxes_of(two_columns(50))
 }
 
 test "a heading whose spaces are all wide stays one line, even if one is at a column's edge" {
   left = each(0..64)
   words = [0, 1, 2, 3].map(number => Written { left: left + 64 * number, top: 20, words: [4] })
   expect blocks_on(page_with([words] + two_columns(50)))
-    == [[Line { left, top: 20, right: left + 236, bottom: 32 }]] + boxes_of(two_columns(50))
+    == [[Bounds.between(left, 20, left + 236, 32)]] + boxes_of(two_columns(50))
 }
 
 test "a line that pokes almost to its neighbor stays in its column" {
@@ -183,7 +177,7 @@ test "a spread is read page by page, and each page section by section" (seed: u3
 }
 
 // The blocks that are found once some other marks are added.
-fn blocks_with(written: [List<Written>], is_marked: fn(Int, Int) -> Bool) -> List<List<Line>> {
+fn blocks_with(written: [List<Written>], is_marked: fn(Int, Int) -> Bool) -> List<List<Bounds>> {
   bare = page_with(written)
   blocks_on(bitmap_where(bare.width, bare.height, (x, y) => is_set(bare, x, y) or is_marked(x, y)))
 }
@@ -228,8 +222,8 @@ test "no ruling closes a gutter or makes a line, even if it crosses a fold" (see
   for number, block in boxes_of(written) {
     for at, line in block {
       box = found[number][at]
-      expect box.left <= line.left and line.right <= box.right
-      expect box.top <= line.top and line.bottom <= box.bottom <= line.top + 26
+      expect box.left() <= line.left() and line.right() <= box.right()
+      expect box.top() <= line.top() and line.bottom() <= box.bottom() <= line.top() + 26
     }
   }
 }
@@ -239,7 +233,7 @@ test "a small note in a gutter is read once, beside a rule" {
   note = Written { left, top: 140, words: [2], height: 9 }
   written = [column(20, 20, [7, 7, 7, 7]) + [note], column(330, 20, [7, 7, 7, 7])]
   found = blocks_with(written, (x, y) => x == rule and y < 120).flat_map(block => block)
-  expect found.size == 9 and found.has(box_of(note))
+  expect found.size == 9 and found.has(note.bounds())
 }
 
 // Each line is moved `lean` columns to the right for every hundred rows, and drops by `slope`.
@@ -271,7 +265,8 @@ test "wide spaces that line up in a column don't hide the gutter beside it" {
   first_words = column(20, 20, [4, 4, 9, 4])
   second_words = [20, 46].map(top => Written { left: 82, top, words: [4] })
   found = blocks_on(page_with([first_words, second_words, column(170, 20, [9, 9, 9])]))
-  expect found.map(block => block.map(line => line.right)) == [[126, 126, 124, 64], [274, 274, 274]]
+  expect found.map(block => block.map(line => line.right()))
+    == [[126, 126, 124, 64], [274, 274, 274]]
 }
 
 test "two lines are too few, though one has smaller marks within it" {
@@ -289,7 +284,7 @@ test "a lone letter at the end of a line isn't wiped as a rule or a dash" {
   written = [column(20, 20, [9, 9, 9]), column(220, 20, [9, 9, 9])]
   (left, right) = each((142, 149), (142, 144), (136, 138))
   found = blocks_with(written, (x, y) => left <= x < right and 46 <= y < 58)
-  expect found[0][1] == Line { left: 20, top: 46, right, bottom: 58 }
+  expect found[0][1] == Bounds.between(20, 46, right, 58)
 }
 
 test "a patch of grain or a seal is no column, and has no gutter" (seed: u32) {
@@ -338,8 +333,8 @@ test "a note in a gutter is still read if it's too small to be a phrase" {
   written = [column(20, 20, [7, 7, 7, 7]), column(330, 20, [7, 7, 7, 7, 7, 7, 7])]
   left = each(190..240)
   found = blocks_with(written, (x, y) => x - left is 0 | 3 | 6 and 196 <= y < 201)
-  expect found.flat_map(block => block).filter(line => line.top > 190)
-    == [Line { left, top: 196, right: left + 7, bottom: 201 }]
+  expect found.flat_map(block => block).filter(line => line.top() > 190)
+    == [Bounds.between(left, 196, left + 7, 201)]
 }
 
 test "a column's third line can be one letter" {
@@ -349,7 +344,7 @@ test "a column's third line can be one letter" {
 test "a large letter in a gutter is neither wiped as a rule nor cut in two" {
   letter = Written { left: each(130..210), top: 120, words: [1], height: 48 }
   found = blocks_on(page_with([column(20, 20, [7, 7, 7]), [letter], column(270, 20, [7, 7, 7])]))
-  expect found.flat_map(block => block).filter(line => line.top >= 120) == [box_of(letter)]
+  expect found.flat_map(block => block).filter(line => line.top() >= 120) == [letter.bounds()]
 }
 
 test "however lines lie about a gutter, each is in just one box" (seed: u32) {
@@ -369,18 +364,24 @@ test "however lines lie about a gutter, each is in just one box" (seed: u32) {
 
   found = blocks_on(page_with([written]))
   for line in written {
-    box = box_of(line)
+    box = line.bounds()
     expect found.sum(block => block.count(printed => printed.has(box))) >= 1
     expect found.count(block => block.any(printed => printed.meets(box))) == 1
   }
 }
 
-fn Line.has(self, other: Line) -> Bool {
-  @left <= other.left and other.right <= @right and @top <= other.top and other.bottom <= @bottom
+fn Bounds.has(self, other: Bounds) -> Bool {
+  @left() <= other.left()
+    and other.right() <= @right()
+    and @top() <= other.top()
+    and other.bottom() <= @bottom()
 }
 
-fn Line.meets(self, other: Line) -> Bool {
-  @left < other.right and other.left < @right and @top < other.bottom and other.top < @bottom
+fn Bounds.meets(self, other: Bounds) -> Bool {
+  @left() < other.right()
+    and other.left() < @right()
+    and @top() < other.bottom()
+    and other.top() < @bottom()
 }
 
 test "a heading over two of three columns leaves the third whole, though a line runs under all" {
@@ -482,7 +483,7 @@ test "a page number in line with the gutter is a block, though it's one thin dig
   }
 
   var expected = boxes_of(written)
-  number = Line { left: middle - 22, top, right: middle + 21, bottom: top + 18 }
+  number = Bounds.between(middle - 22, top, middle + 21, top + 18)
   expected.insert(if top < 50 { 0 } else { 2 }, [number])
   expect blocks_on(bitmap) == expected
 }

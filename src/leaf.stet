@@ -8,7 +8,7 @@ import ./backdrop { Backdrop }
 import ./blocks { Block }
 import ./bounds { Bounds }
 import ./cleaning { Cleaned, Notes }
-import ./lines { Line }
+import ./lines
 import ./marks { Marks }
 import ./page { Page }
 import ./rim { Leaf }
@@ -40,7 +40,7 @@ pub fn find_within(edit scan: Source, given: Bounds, thresholds: Thresholds) -> 
 }
 
 // The boxes are counted from the scan's top left.
-pub fn CleanLeaf.lines(self) -> List<Line> {
+pub fn CleanLeaf.lines(self) -> List<Bounds> {
   lines.find(@page).map(line => line.moved_by(@bounds.left(), @bounds.top()))
 }
 

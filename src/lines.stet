@@ -8,6 +8,7 @@
 part strikes
 
 import parallel
+import ./bounds { Bounds }
 import ./letters { densest_writing, min_body_height }
 import ./median
 import ./page { Page }
@@ -15,22 +16,6 @@ import ./pictures
 import ./ruling
 import ./runs { Run, runs_of }
 import ./tilt { Drops }
-
-// The pixels in columns `left..right` of rows `top..bottom`.
-pub data Line { left: Int, top: Int, right: Int, bottom: Int }
-
-pub fn Line.moved_by(self, across: Int, down: Int) -> Line {
-  Line { left: @left + across, top: @top + down, right: @right + across, bottom: @bottom + down }
-}
-
-fn Line.joined_with(self, other: Line) -> Line {
-  Line {
-    left: min(@left, other.left),
-    top: min(@top, other.top),
-    right: max(@right, other.right),
-    bottom: max(@bottom, other.bottom),
-  }
-}
 
 // The rows `top..bottom`.
 data Rows { top: Size, bottom: Size } where top < bottom
@@ -76,10 +61,10 @@ inline fn Leveled.each_word(self, at: Size, rows: Rows, visit: fn(Int, u64)) {
 const batch_rows = 512
 
 // Returns the box around each line's ink, from the top line down.
-pub fn find(page: Page) -> List<Line> { find_given(page, ruling.erased(page)) }
+pub fn find(page: Page) -> List<Bounds> { find_given(page, ruling.erased(page)) }
 
 // The same, given the page without its upright rules, if it has any.
-pub fn find_given(page: Page, without_rules: Page?) -> List<Line> {
+pub fn find_given(page: Page, without_rules: Page?) -> List<Bounds> {
   unruled = without_rules else page
   drops = tilt.measure_drops(unruled)
   bare = pictures.erased(unruled, tilt.leveling_shifts(page, drops.rival else drops.best))
@@ -98,17 +83,17 @@ pub fn find_given(page: Page, without_rules: Page?) -> List<Line> {
 
 // Takes the rival drop if it parts lines that the best one brings together, from a line's height
 // apart.
-fn at_likelier(drops: Drops, lines_at: fn(Int) -> List<Line>) -> List<Line> {
+fn at_likelier(drops: Drops, lines_at: fn(Int) -> List<Bounds>) -> List<Bounds> {
   found = lines_at(drops.best)
   rival = drops.rival else return found
   parted = lines_at(rival)
   if parted.size <= found.size { return found }
-  heights = parted.map(line => line.bottom - line.top).sorted()
+  heights = parted.map(line => line.height()).sorted()
   if (drops.best - rival).abs() >= heights[heights.size / 2] { parted } else { found }
 }
 
 // The bands were found on `bare`, which is the page with some marks erased.
-fn boxes_of(bands: [Band], bare: Page, page: Page, drop: Int) -> List<Line> {
+fn boxes_of(bands: [Band], bare: Page, page: Page, drop: Int) -> List<Bounds> {
   (kept, whole) = (Leveled(bare, drop), Leveled(page, drop))
   parallel.map(bands, band => box_of(band, kept, whole)).filter_map(line => line)
 }
@@ -305,10 +290,10 @@ fn usual_body_height(bands: [Band]) -> Int? {
 }
 
 // Returns the box around a band's writing on the original page, or none if it has only specks.
-simd fn box_of(band: Band, kept: Leveled, leveled: Leveled) -> Line? {
+simd fn box_of(band: Band, kept: Leveled, leveled: Leveled) -> Bounds? {
   columns = try band.written_columns(leveled.page.width)
   rows = try band.written_rows(columns, kept, leveled)
-  var line: Line? = none
+  var line: Bounds? = none
   columns.each_word((at, mask) => {
     var ink: u64 = 0, top = Int.max_value(), bottom = 0
     leveled.each_word(at, rows, (y, word) => {
@@ -318,13 +303,7 @@ simd fn box_of(band: Band, kept: Leveled, leveled: Leveled) -> Line? {
     })
 
     if ink == 0 { return }
-    part = Line {
-      left: at * 64 + ink.trailing_zeros(),
-      top,
-      right: at * 64 + ink.bit_width(),
-      bottom,
-    }
-
+    part = Bounds.between(at * 64 + ink.trailing_zeros(), top, at * 64 + ink.bit_width(), bottom)
     line = part.joined_with(line else part)
   })
 

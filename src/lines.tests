@@ -3,7 +3,7 @@ import ./bitmap { Bitmap }
 import ./drawings { Written, bitmap_of, bitmap_where, bitmap_with, page_of }
 import ./plain/lines as plain_lines
 
-fn lines_on(bitmap: Bitmap) -> List<Line> { find(page_of(bitmap, 70)) }
+fn lines_on(bitmap: Bitmap) -> List<Bounds> { find(page_of(bitmap, 70)) }
 
 test "a blank page has no lines" { expect lines_on(Bitmap.blank(100, 100)) == [] }
 
@@ -31,10 +31,7 @@ test "dots belong to the line below them, and specks and rules to none" {
     ........................
     ########################
     """)
-  expect lines_on(page) == [
-    Line { left: 2, top: 1, right: 9, bottom: 7 },
-    Line { left: 1, top: 9, right: 6, bottom: 15 },
-  ]
+  expect lines_on(page) == [Bounds.between(2, 1, 9, 7), Bounds.between(1, 9, 6, 15)]
 }
 
 test "two lines stay apart when a descender joins them" {
@@ -50,18 +47,12 @@ test "two lines stay apart when a descender joins them" {
     #.#.#..
     #.#.#..
     """)
-  expect lines_on(page) == [
-    Line { left: 0, top: 0, right: 7, bottom: 5 },
-    Line { left: 0, top: 5, right: 5, bottom: 10 },
-  ]
+  expect lines_on(page) == [Bounds.between(0, 0, 7, 5), Bounds.between(0, 5, 5, 10)]
 }
 
 test "a ruled margin is no part of a line" {
   page = bitmap_where(120, 60, (x, y) => x == 2 or (x >= 40 and x % 4 == 0 and 10 <= y % 30 < 20))
-  expect lines_on(page) == [
-    Line { left: 40, top: 10, right: 117, bottom: 20 },
-    Line { left: 40, top: 40, right: 117, bottom: 50 },
-  ]
+  expect lines_on(page) == [Bounds.between(40, 10, 117, 20), Bounds.between(40, 40, 117, 50)]
 }
 
 test "whatever is on a page, each box is inside it" (seed: u32) {
@@ -70,7 +61,8 @@ test "whatever is on a page, each box is inside it" (seed: u32) {
   densities = List.filled_by(1 + rng.below(12), _ => rng.below(11).pow(2))
   page = bitmap_where(width, densities.size * 3, (_, y) => rng.below(100) < densities[y / 3])
   for line in lines_on(page) {
-    expect 0 <= line.left < line.right <= width and 0 <= line.top < line.bottom <= page.height
+    expect 0 <= line.left() < line.right() <= width
+      and 0 <= line.top() < line.bottom() <= page.height
   }
 }
 
@@ -82,13 +74,13 @@ test "tilted lines are told apart, though no blank row lies between them" {
   })
 
   expect lines_on(page) == [60, 84, 108].map(top => {
-    Line { left: 0, top: top + min(drop, 0), right: 641, bottom: top + 12 + max(drop, 0) }
+    Bounds.between(0, top + min(drop, 0), 641, top + 12 + max(drop, 0))
   })
 }
 
 test "tall accents aren't a line of their own" {
   page = bitmap_where(60, 20, (x, y) => (y < 5 and x % 12 == 0) or (7 <= y < 19 and x % 4 == 0))
-  expect lines_on(page) == [Line { left: 0, top: 0, right: 57, bottom: 19 }]
+  expect lines_on(page) == [Bounds.between(0, 0, 57, 19)]
 }
 
 test "a scanner's level black border doesn't hide the tilt of the writing" {
@@ -97,8 +89,7 @@ test "a scanner's level black border doesn't hide the tilt of the writing" {
     y < 30 or (x % 5 == 0 and 0 <= level_y < 72 and level_y % 24 < 12)
   })
 
-  expect lines_on(page)
-    == [60, 84, 108].map(top => Line { left: 0, top, right: 641, bottom: top + 52 })
+  expect lines_on(page) == [60, 84, 108].map(top => Bounds.between(0, top, 641, top + 52))
 }
 
 test "scattered specks aren't a line" {
@@ -113,7 +104,7 @@ test "a hatched picture doesn't hide the writing below it" {
   })
 
   expect lines_on(page).last_items(2)
-    == [100, 120].map(top => Line { left: 0, top, right: 197, bottom: top + 10 })
+    == [100, 120].map(top => Bounds.between(0, top, 197, top + 10))
 }
 
 test "a line isn't lost if the ruling under it has a frayed edge" {
@@ -124,7 +115,7 @@ test "a line isn't lost if the ruling under it has a frayed edge" {
     else => false
   })
 
-  expect lines_on(page).map(line => (line.top, line.bottom)) == [(10, 22), (40, 52)]
+  expect lines_on(page).map(line => (line.top(), line.bottom())) == [(10, 22), (40, 52)]
 }
 
 test "a paragraph's short last line isn't lost between double ruled margins" {
@@ -133,7 +124,7 @@ test "a paragraph's short last line isn't lost between double ruled margins" {
     x is 2 | 6 | 232 | 236 or (40 <= x < right and x % 4 == 0 and y < 90 and 10 <= y % 30 < 20)
   })
 
-  expect lines_on(page).map(line => (line.left, line.right)) == [(40, 197), (40, 197), (40, 61)]
+  expect lines_on(page).map(line => (line.left(), line.right())) == [(40, 197), (40, 197), (40, 61)]
 }
 
 test "a descender stays with its line, though a stem above looked like a ruled margin" {
@@ -141,12 +132,12 @@ test "a descender stays with its line, though a stem above looked like a ruled m
     (x == 8 and y < 42) or (x % 4 == 0 and (y < 10 or 20 <= y < 30 or 44 <= y < 54))
   })
 
-  expect lines_on(page).map(line => (line.top, line.bottom)) == [(0, 15), (15, 42), (44, 54)]
+  expect lines_on(page).map(line => (line.top(), line.bottom())) == [(0, 15), (15, 42), (44, 54)]
 }
 
 test "the descenders of a line that was cropped off don't join the next line" {
   page = bitmap_where(200, 40, (x, y) => (y < 8 and x % 50 == 0) or (16 <= y < 28 and x % 4 == 0))
-  expect lines_on(page) == [Line { left: 0, top: 16, right: 197, bottom: 28 }]
+  expect lines_on(page) == [Bounds.between(0, 16, 197, 28)]
 }
 
 test "a bar that fills out a short line doesn't make it ruling" {
@@ -154,7 +145,7 @@ test "a bar that fills out a short line doesn't make it ruling" {
     10 <= y % 25 < 20 and if y < 25 or x < 20 { x % 4 == 0 } else { true }
   })
 
-  expect lines_on(page).map(line => (line.top, line.bottom)) == [(10, 20), (35, 45)]
+  expect lines_on(page).map(line => (line.top(), line.bottom())) == [(10, 20), (35, 45)]
 }
 
 test "a speck isn't a line just because another is level with it" {
@@ -162,12 +153,12 @@ test "a speck isn't a line just because another is level with it" {
     (10 <= y < 20 and x % 4 == 0) or (40 <= y < 44 and (20 <= x < 24 or x == 180))
   })
 
-  expect lines_on(page) == [Line { left: 0, top: 10, right: 197, bottom: 20 }]
+  expect lines_on(page) == [Bounds.between(0, 10, 197, 20)]
 }
 
 // Level lines of stems, with a wide margin all around. The first two lines are full, and any other
 // may be one short word.
-type Passage { lines: List<Line>, letter_height: Int, spacing: Int, width: Int, height: Int }
+type Passage { lines: List<Bounds>, letter_height: Int, spacing: Int, width: Int, height: Int }
 
 const margin = 90
 
@@ -177,26 +168,21 @@ fn Passage.new(edit rng: random.Rng) -> Passage {
   lines = List.filled_by(2 + rng.below(4), number => {
     stems = if number < 2 or rng.below(2) == 0 { 50 } else { 5 + rng.below(10) }
     top = margin + number * pitch
-    Line {
-      left: margin,
-      top,
-      right: margin + (stems - 1) * spacing + 2,
-      bottom: top + letter_height,
-    }
+    Bounds.between(margin, top, margin + (stems - 1) * spacing + 2, top + letter_height)
   })
 
   (width, height) = (2 * margin + 50 * spacing, 2 * margin + lines.size * pitch)
   Passage { lines, letter_height, spacing, width, height }
 }
 
-fn Line.has(self, x: Int, y: Int) -> Bool { @left <= x < @right and @top <= y < @bottom }
+fn Bounds.has(self, x: Int, y: Int) -> Bool { @left() <= x < @right() and @top() <= y < @bottom() }
 
 fn Passage.has_ink(self, x: Int, y: Int) -> Bool {
   @lines.any(line => line.has(x, y)) and (x - margin) % @spacing < 2
 }
 
 // The lines that are found once some other marks are added.
-fn Passage.lines_with(self, is_marked: fn(Int, Int) -> Bool) -> List<Line> {
+fn Passage.lines_with(self, is_marked: fn(Int, Int) -> Bool) -> List<Bounds> {
   lines_on(bitmap_where(@width, @height, (x, y) => @has_ink(x, y) or is_marked(x, y)))
 }
 
@@ -215,15 +201,15 @@ test "no picture above the writing changes its lines" (seed: u32) {
     }
   )
 
-  expect found.filter(line => line.bottom > height) == passage.lines
+  expect found.filter(line => line.bottom() > height) == passage.lines
 }
 
 // Each line that was written has a box around it, which reaches no other, and there are no more.
-fn Passage.expect_a_box_each(self, found: [Line]) {
+fn Passage.expect_a_box_each(self, found: [Bounds]) {
   expect found.size == @lines.size
   for number, line in found {
     expect line.joined_with(@lines[number]) == line
-    expect @lines.count(other => other.top < line.bottom and line.top < other.bottom) == 1
+    expect @lines.count(other => other.top() < line.bottom() and line.top() < other.bottom()) == 1
   }
 }
 
@@ -235,9 +221,9 @@ test "no ruling above or below the letters loses a line, however it's frayed" (s
   frays = passage.lines.map(_ => (rng.below(100), rng.below(100)))
   passage.expect_a_box_each(passage.lines_with((x, y) => {
     number =
-      passage.lines.find_where(line => -1 <= y - line.top - offset <= thickness) else return false
+      passage.lines.find_where(line => -1 <= y - line.top() - offset <= thickness) else return false
 
-    row = y - passage.lines[number].top - offset
+    row = y - passage.lines[number].top() - offset
     percent = if row < 0 {
       frays[number].0
     } else if row < thickness {
@@ -267,7 +253,7 @@ test "no specks that lie well apart make a line" (seed: u32) {
   passage = Passage(edit rng)
   specks = List.filled_by(passage.width / 70, place => {
     (left, top) = (70 * place + rng.below(10), 20 + rng.below(10))
-    Line { left, top, right: left + 1 + rng.below(9), bottom: top + 1 + rng.below(9) }
+    Bounds.between(left, top, left + 1 + rng.below(9), top + 1 + rng.below(9))
   })
 
   expect passage.lines_with((x, y) => specks.any(speck => speck.has(x, y))) == passage.lines
@@ -290,7 +276,7 @@ fn Stroke.within(edit rng: random.Rng, top: Int, bottom: Int) -> Stroke {
 }
 
 // The same as `lines_with`, on a page whose right edge is `drop` rows lower than its left.
-fn Passage.tilted_lines_with(self, drop: Int, is_marked: fn(Int, Int) -> Bool) -> List<Line> {
+fn Passage.tilted_lines_with(self, drop: Int, is_marked: fn(Int, Int) -> Bool) -> List<Bounds> {
   lines_on(bitmap_where(@width, @height, (x, row) => {
     y = row - drop * x / @width
     @has_ink(x, y) or is_marked(x, y)
@@ -302,7 +288,7 @@ test "striking any of the lines through changes no box" (seed: u32) {
   passage = Passage(edit rng)
   drop = rng.below(2) * (rng.below(41) - 20)
   struck = passage.lines.filter(_ => rng.below(2) == 0)
-  strokes = struck.map(line => Stroke.within(edit rng, line.top + 3, line.bottom - 3))
+  strokes = struck.map(line => Stroke.within(edit rng, line.top() + 3, line.bottom() - 3))
   found = passage.tilted_lines_with(drop, (x, y) => {
     struck.find_where(line => line.has(x, y)) is some(number) and strokes[number].has(x, y)
   })
@@ -314,24 +300,23 @@ test "no rule joins two lines, though it touches one and some stems of the other
   var rng = random.new(seed)
   var passage = Passage(edit rng)
   passage.lines.truncate(2 + rng.below(2))
-  (above, below) = (passage.lines[0].bottom, passage.lines[1].top)
+  (above, below) = (passage.lines[0].bottom(), passage.lines[1].top())
   spared = rng.below(2)
   rule = Stroke.within(edit rng, above + spared, below - 1 + spared)
   stems_apart = (8 + rng.below(8)) * passage.spacing
   found = passage.lines_with((x, y) => {
     is_stem = above <= y < below and (x - margin) % stems_apart < 2
-    margin <= x < passage.lines[0].right and (is_stem or rule.has(x, y))
+    margin <= x < passage.lines[0].right() and (is_stem or rule.has(x, y))
   })
 
   expect found.size == passage.lines.size
   for number, line in found { expect line.joined_with(passage.lines[number]) == line }
 }
 
-fn plain_lines_on(bitmap: Bitmap, looks_for_strikes: Bool = true) -> List<Line> {
+fn plain_lines_on(bitmap: Bitmap, looks_for_strikes: Bool = true) -> List<Bounds> {
   unruled = ruling.erased(page_of(bitmap, 70)).map(page => drawings.pixels_of(page)) else bitmap
-  plain_lines.find(bitmap, unruled, looks_for_strikes).map(line => {
-    Line { left: line.left, top: line.top, right: line.right, bottom: line.bottom }
-  })
+  plain_lines.find(bitmap, unruled, looks_for_strikes)
+    .map(line => { Bounds.between(line.left, line.top, line.right, line.bottom) })
 }
 
 fn expect_no_strike(bitmap: Bitmap) {
@@ -343,8 +328,8 @@ test "looking for strikes changes no box of a ruled page, level or tilted" (seed
   passage = Passage(edit rng)
   (drop, margins) = (rng.below(2) * (rng.below(41) - 20), rng.below(4))
   (first, second) = (passage.lines[0], passage.lines[1])
-  rule = Stroke.within(edit rng, first.bottom, first.bottom + 4)
-  (pitch, lower) = (second.top - first.top, rng.below(second.top - first.bottom - 3))
+  rule = Stroke.within(edit rng, first.bottom(), first.bottom() + 4)
+  (pitch, lower) = (second.top() - first.top(), rng.below(second.top() - first.bottom() - 3))
   expect_no_strike(bitmap_where(passage.width, passage.height, (x, row) => {
     y = row - drop * x / passage.width
     is_ascender = passage.has_ink(x, y + 4) and (x - margin) / passage.spacing % 4 == 3
@@ -383,7 +368,7 @@ test "a struck line is whole by itself, or if the stroke has holes, or between r
       or (80 <= x < 162 and 10 <= y < 30 and (x % 4 < 2 or is_stroke))
   })
 
-  expect lines_on(page) == [Line { left: 80, top: 10, right: 162, bottom: 30 }]
+  expect lines_on(page) == [Bounds.between(80, 10, 162, 30)]
 }
 
 test "a struck heading is one line up to twice the usual height, and then it's two lines on a rule" {
@@ -424,11 +409,6 @@ test "a page of several batches of rows, or several words to a slab, has the pla
   expect_plain_lines(edit rng, width, height)
 }
 
-fn Line.around(written: Written) -> Line {
-  box = written.bounds()
-  Line { left: box.left(), top: box.top(), right: box.right(), bottom: box.bottom() }
-}
-
 test "level lines with blank rows between them have a box each, wherever they stand" (seed: u32) {
   var rng = random.new(seed), top = 10
   (height, width) = ([9, 12, 18][rng.below(3)], [100, 400, 1500, 6000][rng.below(4)])
@@ -440,7 +420,7 @@ test "level lines with blank rows between them have a box each, wherever they st
   })
 
   expect lines_on(bitmap_with(width + 30 * height, top + 2 * height, written))
-    == written.map(line => Line.around(line))
+    == written.map(line => line.bounds())
 }
 
 test "on a page that's tilted, the two ends of a line share a box across any gap" (seed: u32) {
@@ -456,7 +436,7 @@ test "on a page that's tilted, the two ends of a line share a box across any gap
   })
 
   expect lines_on(bitmap_with(gap + 200, 400, pairs.flat_map(pair => pair)))
-    == pairs.map(pair => Line.around(pair[0]).joined_with(Line.around(pair[1])))
+    == pairs.map(pair => pair[0].bounds().joined_with(pair[1].bounds()))
 }
 
 // Level rules that are `pitch` apart, and upright ones at `lefts`. The sheet is turned by `slope`
@@ -505,9 +485,9 @@ fn Sheet.expect_a_box_each(self, written: [Written]) {
     lines_on(bitmap_where(@width, @height, (x, y) => @has_rule(x, y) or drawings.is_set(ink, x, y)))
   expect found.size == written.size
   for number, line in found {
-    expect line.joined_with(Line.around(written[number])) == line
+    expect line.joined_with(written[number].bounds()) == line
     if @slope == 0 {
-      expect written.count(other => other.top < line.bottom and line.top < other.top + 12) == 1
+      expect written.count(other => other.top < line.bottom() and line.top() < other.top + 12) == 1
     }
   }
 }
@@ -530,7 +510,7 @@ test "a large heading in a fine pen isn't taken for ruling" {
 
   expect lines_on(page).size == 4
   expect lines_on(page)[0]
-    == Line { left, top: 20, right: left + 3 * height + 2 * height / 3, bottom: 20 + height }
+    == Bounds.between(left, 20, left + 3 * height + 2 * height / 3, 20 + height)
 }
 
 test "no ruling hides an entry, however short it is, and whatever else is written" (seed: u32) {
@@ -552,12 +532,12 @@ test "a short word that stands on a long rule has its box" {
 }
 
 // Hatching at any slant that fills its area or an oval in it, or else a lattice or grain.
-type Picture { area: Line, kind: Int, step: Int, slant: Int }
+type Picture { area: Bounds, kind: Int, step: Int, slant: Int }
 
 fn Picture.has(self, x: Int, y: Int, edit rng: random.Rng) -> Bool {
   if not @area.has(x, y) { return false }
-  (across, down) = (2 * x - @area.left - @area.right, 2 * y - @area.top - @area.bottom)
-  (width, height) = (@area.right - @area.left, @area.bottom - @area.top)
+  (across, down) = (2 * x - @area.left() - @area.right(), 2 * y - @area.top() - @area.bottom())
+  (width, height) = (@area.width(), @area.height())
   is_hatched = (x + @slant * y / 4).floor_mod(@step) < 2
   match @kind {
     0 => is_hatched
@@ -580,8 +560,8 @@ test "no picture beside the writing joins its lines" (seed: u32) {
   (top, bottom) = (margin - rng.below(40), passage.height - margin + rng.below(40))
   is_on_left = rng.below(2) == 0
   moved = if is_on_left { (size + gap).round_up(passage.spacing) } else { 0 }
-  left = if is_on_left { margin + moved - gap - size } else { passage.lines[0].right + gap }
-  area = Line { left, top, right: left + size, bottom }
+  left = if is_on_left { margin + moved - gap - size } else { passage.lines[0].right() + gap }
+  area = Bounds.between(left, top, left + size, bottom)
   picture = Picture {
     area,
     kind: rng.below(4),
@@ -597,10 +577,10 @@ test "no picture beside the writing joins its lines" (seed: u32) {
 test "hatching doesn't hide the only line that's beside it" (seed: u32) {
   var rng = random.new(seed)
   var passage = Passage(edit rng)
-  top = passage.lines[passage.lines.size - 1].top - 2
-  left = passage.lines[0].right + 30 + rng.below(150)
-  area = Line { left, top, right: left + 70 + rng.below(200), bottom: top + 100 + rng.below(100) }
+  top = passage.lines[passage.lines.size - 1].top() - 2
+  left = passage.lines[0].right() + 30 + rng.below(150)
+  area = Bounds.between(left, top, left + 70 + rng.below(200), top + 100 + rng.below(100))
   picture = Picture { area, kind: 0, step: 5 + rng.below(5), slant: rng.below(9) - 4 }
-  (passage.width, passage.height) = (area.right + margin, area.bottom + margin)
+  (passage.width, passage.height) = (area.right() + margin, area.bottom() + margin)
   passage.expect_a_box_each_beside(picture, edit rng)
 }

@@ -112,11 +112,11 @@ fn Pages.report(self, columns: Direction?, shrink: Factor) -> Text {
 
 const field_names = "left\ttop\twidth\theight"
 
-fn fields_of(line: lines.Line) -> Text {
-  "{line.left}\t{line.top}\t{line.right - line.left}\t{line.bottom - line.top}"
+fn fields_of(line: Bounds) -> Text {
+  "{line.left()}\t{line.top()}\t{line.width()}\t{line.height()}"
 }
 
-fn describe(found: [lines.Line]) -> Text {
+fn describe(found: [Bounds]) -> Text {
   var text = "{field_names}\n"
   for line in found { text.add("{fields_of(line)}\n") }
   text

@@ -7,7 +7,7 @@ import parallel
 import ./bitmap { Bitmap }
 import ./bits
 import ./blocks { Block }
-import ./lines { Line }
+import ./bounds { Bounds }
 import ./page { Page, Strip }
 import ./pixel_sets { Point }
 
@@ -15,7 +15,7 @@ import ./pixel_sets { Point }
 pub type Factor = Int where 1 <= it <= 64
 
 // A box that was on the full page is on the small one, whose size is as `shrink_page` claims.
-pub proof fn boxes_stay_on_page(full: [Line], factor: Factor, width: Size, height: Size) {
+pub proof fn boxes_stay_on_page(full: [Bounds], factor: Factor, width: Size, height: Size) {
   require every line in full { is_on_page(line, width, height) }
   claim every line in shrink_lines(full, factor) {
     is_on_page(line, width.ceil_div(factor), height.ceil_div(factor))
@@ -29,16 +29,18 @@ pub fn shrink_blocks(full: [Block], factor: Factor) -> List<Block> {
   full.map(block => Block { ..block, lines: shrink_lines(block.lines, factor) })
 }
 
-pub fn shrink_lines(full: [Line], factor: Factor) -> List<Line> {
+pub fn shrink_lines(full: [Bounds], factor: Factor) -> List<Bounds> {
   // They're the same lines in the same order, each in the smallest box that covers it.
   claim are_shrunk(result, full, factor)
 
-  full.map(line => Line {
-    left: line.left.floor_div(factor),
-    top: line.top.floor_div(factor),
-    right: line.right.ceil_div(factor),
-    bottom: line.bottom.ceil_div(factor),
-  })
+  full.map(
+    line => Bounds.between(
+      line.left() / factor,
+      line.top() / factor,
+      line.right().ceil_div(factor),
+      line.bottom().ceil_div(factor),
+    )
+  )
 }
 
 pub fn shrink_page(full: Page, factor: Factor) -> Page {

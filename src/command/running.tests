@@ -1,7 +1,7 @@
 // Runs the real main on a simulated machine, and reads what it prints and saves. The other files in
 // this folder test one feature each.
 import server/scenarios { CommandResult, read_file_bytes, run_command, write_file }
-import ../lines { Line }
+import ../bounds { Bounds }
 import ../main as program
 
 // How the command ended, and what's then in the page's file.
@@ -64,6 +64,6 @@ pub fn moved(boxes: [List<Int>], across: Int, down: Int) -> List<List<Int>> {
   })
 }
 
-pub fn fields_of(line: Line) -> List<Int> {
-  [line.left, line.top, line.right - line.left, line.bottom - line.top]
+pub fn fields_of(line: Bounds) -> List<Int> {
+  [line.left(), line.top(), line.width(), line.height()]
 }

@@ -6,16 +6,16 @@ spec fn just_cover(start: Int, end: Int, from: Int, to: Int, factor: Int) -> Boo
 }
 
 // True if they're the same lines in the same order, each in the smallest box that covers it.
-spec fn are_shrunk(small: [Line], full: [Line], factor: Int) -> Bool {
+spec fn are_shrunk(small: [Bounds], full: [Bounds], factor: Int) -> Bool {
   small.size == full.size and every i, line in full {
-    just_cover(small[i].left, small[i].right, line.left, line.right, factor)
-      and just_cover(small[i].top, small[i].bottom, line.top, line.bottom, factor)
+    just_cover(small[i].left(), small[i].right(), line.left(), line.right(), factor)
+      and just_cover(small[i].top(), small[i].bottom(), line.top(), line.bottom(), factor)
   }
 }
 
 // True if the box isn't empty, and is inside a page of this size.
-spec fn is_on_page(line: Line, width: Int, height: Int) -> Bool {
-  0 <= line.left < line.right <= width and 0 <= line.top < line.bottom <= height
+spec fn is_on_page(line: Bounds, width: Int, height: Int) -> Bool {
+  0 <= line.left() < line.right() <= width and 0 <= line.top() < line.bottom() <= height
 }
 
 spec fn has_ink(full: Bitmap, x: Int, top: Int, bottom: Int) -> Bool {
