@@ -18,8 +18,16 @@ data Area { region: Region, rtl_place: Int = 0 }
 
 pub data Block { lines: List<Bounds>, rtl_place: Int }
 
+// Returns them in the order that they're read. Without `columns`, the whole page is one block.
+pub fn find(page: Page, columns: Direction?) -> List<Block> {
+  match columns {
+    some(direction) => in_order(between_gutters(page), direction)
+    none => [Block { lines: lines.find(page), rtl_place: 0 }]
+  }
+}
+
 // Returns the blocks that have lines, as they're read from the left.
-pub fn find(page: Page) -> List<Block> {
+fn between_gutters(page: Page) -> List<Block> {
   sketch = phrases.find(page)
   Layout { areas, gaps } = divide(Region.whole(page), sketch.phrases, sketch.strays)
   if gaps.is_empty() { return blocks_of(areas, page) }
@@ -37,7 +45,7 @@ fn blocks_of(areas: [Area], page: Page) -> List<Block> {
     .filter(block => not block.lines.is_empty())
 }
 
-pub fn in_order(found: [Block], direction: Direction) -> List<Block> {
+fn in_order(found: [Block], direction: Direction) -> List<Block> {
   // The direction changes no block, and loses or repeats none.
   claim every block: Block {
     result.count(other => other == block) == found.count(other => other == block)

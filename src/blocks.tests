@@ -4,7 +4,7 @@ import ./bounds { Bounds }
 import ./drawings { Written, bitmap_where, bitmap_with, column, is_set, page_of }
 
 fn blocks_on(bitmap: Bitmap, direction: Direction = :ltr) -> List<List<Bounds>> {
-  in_order(find(page_of(bitmap, 70)), direction).map(block => block.lines)
+  find(page_of(bitmap, 70), direction).map(block => block.lines)
 }
 
 fn boxes_of(written: [List<Written>]) -> List<List<Bounds>> {

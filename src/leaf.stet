@@ -5,10 +5,9 @@
 // as if it had been scanned bare.
 import cores
 import ./backdrop { Backdrop }
-import ./blocks { Block }
+import ./blocks { Block, Direction }
 import ./bounds { Bounds }
 import ./cleaning { Cleaned, Notes }
-import ./lines
 import ./marks { Marks }
 import ./page { Page }
 import ./rim { Leaf }
@@ -40,12 +39,8 @@ pub fn find_within(edit scan: Source, given: Bounds, thresholds: Thresholds) -> 
 }
 
 // The boxes are counted from the scan's top left.
-pub fn CleanLeaf.lines(self) -> List<Bounds> {
-  lines.find(@page).map(line => line.moved_by(@bounds.left(), @bounds.top()))
-}
-
-pub fn CleanLeaf.blocks(self) -> List<Block> {
-  blocks.find(@page).map(block => {
+pub fn CleanLeaf.blocks(self, columns: Direction?) -> List<Block> {
+  blocks.find(@page, columns).map(block => {
     Block { ..block, lines: block.lines.map(line => line.moved_by(@bounds.left(), @bounds.top())) }
   })
 }

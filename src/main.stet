@@ -9,12 +9,11 @@ import ./blocks { Block, Direction }
 import ./bounds { Bounds }
 import ./cleaning
 import ./leaf
-import ./lines
 import ./netpbm
 import ./page { Page }
 import ./sauvola { Percent, Thresholds, Window }
 import ./saving
-import ./shrinking { Factor, shrink_blocks, shrink_lines, shrink_page }
+import ./shrinking { Factor, shrink_blocks, shrink_page }
 import ./source { Source }
 import ./strokes
 
@@ -101,31 +100,22 @@ fn save_page_and_find_lines(options: Options) -> Text {
 
 // The lines are found at full size, so shrinking changes only their units.
 fn Pages.report(self, columns: Direction?, shrink: Factor) -> Text {
-  direction = columns else {
-    full = if @leaf is some(found) { found.lines() } else { lines.find(@whole) }
-    return describe(shrink_lines(full, shrink))
+  found = match @leaf {
+    some(own) => own.blocks(columns)
+    none => blocks.find(@whole, columns)
   }
 
-  unordered = if @leaf is some(found) { found.blocks() } else { blocks.find(@whole) }
-  describe_blocks(shrink_blocks(blocks.in_order(unordered, direction), shrink))
+  describe(shrink_blocks(found, shrink), numbers_blocks: columns is not none)
 }
 
-const field_names = "left\ttop\twidth\theight"
-
-fn fields_of(line: Bounds) -> Text {
-  "{line.left()}\t{line.top()}\t{line.width()}\t{line.height()}"
-}
-
-fn describe(found: [Bounds]) -> Text {
-  var text = "{field_names}\n"
-  for line in found { text.add("{fields_of(line)}\n") }
-  text
-}
-
-fn describe_blocks(found: [Block]) -> Text {
-  var text = "{field_names}\tblock\n"
+fn describe(found: [Block], numbers_blocks: Bool) -> Text {
+  var text = "left\ttop\twidth\theight"
+  text.add(if numbers_blocks { "\tblock\n" } else { "\n" })
   for index, block in found {
-    for line in block.lines { text.add("{fields_of(line)}\t{index + 1}\n") }
+    ending: Text = if numbers_blocks { "\t{index + 1}\n" } else { "\n" }
+    for line in block.lines {
+      text.add("{line.left()}\t{line.top()}\t{line.width()}\t{line.height()}{ending}")
+    }
   }
 
   text

@@ -29,7 +29,7 @@ pub fn shrink_blocks(full: [Block], factor: Factor) -> List<Block> {
   full.map(block => Block { ..block, lines: shrink_lines(block.lines, factor) })
 }
 
-pub fn shrink_lines(full: [Bounds], factor: Factor) -> List<Bounds> {
+fn shrink_lines(full: [Bounds], factor: Factor) -> List<Bounds> {
   // They're the same lines in the same order, each in the smallest box that covers it.
   claim are_shrunk(result, full, factor)
 

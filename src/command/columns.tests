@@ -221,7 +221,7 @@ test "in any surround, each direction gives the cut scan's blocks, and the same 
 
   options = "--leaf {left},{top},380,160 --columns"
   (plain, ltr, rtl) = (run(whole), run(whole, "{options} ltr"), run(whole, "{options} rtl"))
-  expected = blocks.find(page_of(ink, 64))
+  expected = blocks.find(page_of(ink, 64), :ltr)
     .map(block => { moved(block.lines.map(line => fields_of(line)), left, top) })
 
   expect by_block(ltr.boxes()) == expected
