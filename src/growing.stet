@@ -6,7 +6,7 @@ part of phrases
 const longest_word = 16
 
 // True if it could be a letter or a word of that height, and not a speck, a rule or a picture.
-fn is_lettering(box: Shape, height: Int) -> Bool {
+fn is_lettering(box: Bounds, height: Int) -> Bool {
   height / 2 <= box.width() <= longest_word * height
     and height <= 3 * box.height()
     and box.height() <= (tallest_letters + 1) * height
@@ -16,7 +16,7 @@ fn is_lettering(box: Shape, height: Int) -> Bool {
 // A stroke may be only part of a letter. A phrase is listed by its first piece.
 type Kind = shape | stroke | phrase(u32)
 
-data Item { box: Shape, kind: Kind, is_taken: Bool = false }
+data Item { box: Bounds, kind: Kind, is_taken: Bool = false }
 
 // Returns the phrases once each has taken in what's only a space away, and the letters of the usual
 // size that are in none.
@@ -39,8 +39,7 @@ fn grown(
     Item { box, kind, is_taken } = shelves.items[at]
     if is_taken or kind is not :shape or not is_lettering(box, usual_height) { continue }
     shelves.items[at].is_taken = true
-    word =
-      shelves.grow(Phrase { pieces: [box.bounds()], height: usual_height, is_even: false }, found)
+    word = shelves.grow(Phrase { pieces: [box], height: usual_height, is_even: false }, found)
     if Part(word).is_short() { lone.extend(word.pieces) } else { whole.push(word) }
   }
 
@@ -57,14 +56,14 @@ fn Shelves.grow(edit self, start: Phrase, found: [Phrase]) -> Phrase {
 // Returns them from the left.
 fn items_on(
   page: Page,
-  all: [Shape],
+  all: [Bounds],
   found: [Phrase],
   strays: [Bounds],
   usual_height: Int,
 ) -> List<Item> {
   var items = all.map(box => Item { box, kind: :shape })
   for stray in strays.filter(stray => 3 * stray.height() >= 2 * usual_height) {
-    items.push(Item { box: Shape.of(stray), kind: :stroke })
+    items.push(Item { box: stray, kind: :stroke })
   }
 
   // Letters that touch the ruling are one shape with it, but are thicker from top to bottom.
@@ -77,10 +76,10 @@ fn items_on(
   tallest = found.map(phrase => Int(phrase.height)).max() else 0
   items.retain(item => item.box.height() <= (tallest_letters + 1) * max(tallest, usual_height))
   for index, phrase in found {
-    items.push(Item { box: Shape.of(phrase.pieces[0]), kind: :phrase(u32(index)) })
+    items.push(Item { box: phrase.pieces[0], kind: :phrase(u32(index)) })
   }
 
-  parallel.sort_by_int(edit items, item => item.box.left)
+  parallel.sort_by_int(edit items, item => item.box.left())
   items
 }
 
@@ -91,7 +90,7 @@ fn Shelves.new(take items: List<Item>, rows: Int, page_height: Int) -> Shelves {
   var bands = List.filled(page_height.ceil_div(rows), List<u32>())
   for at, item in items {
     near = max(item.box.height(), rows) / 2
-    (top, bottom) = (max(item.box.top - near, 0), min(item.box.bottom + near, page_height))
+    (top, bottom) = (max(item.box.top() - near, 0), min(item.box.bottom() + near, page_height))
     for edit band in bands[top / rows..bottom.ceil_div(rows)] { band.push(u32(at)) }
   }
 
@@ -101,12 +100,12 @@ fn Shelves.new(take items: List<Item>, rows: Int, page_height: Int) -> Shelves {
 // The band that's level with a piece, and how many of its items start further left.
 fn Shelves.place_of(self, piece: Bounds) -> (Size, Size) {
   band = piece.center().1 / @rows
-  (band, @bands[band].partition_point(at => @items[at].box.left < piece.left()))
+  (band, @bands[band].partition_point(at => @items[at].box.left() < piece.left()))
 }
 
 // A phrase as it grows. `parts` are the ones that it's made of, and `letters` are the items that it
 // has taken in, as far as they follow one another.
-type Growth { pieces: List<Bounds>, parts: List<Part>, letters: List<Shape> = [] }
+type Growth { pieces: List<Bounds>, parts: List<Part>, letters: List<Bounds> = [] }
 
 data Part { left: Int, right: Int, height: Int, is_even: Bool }
 
@@ -136,7 +135,7 @@ fn Growth.has_even_stems(self) -> Bool {
 fn Growth.has_even_letters(self, height: Int) -> Bool {
   var in_line = 0
   for at in 1..@letters.size {
-    in_line += Int(8 * (Int(@letters[at].bottom) - @letters[at - 1].bottom).abs() <= height)
+    in_line += Int(8 * (@letters[at].bottom() - @letters[at - 1].bottom()).abs() <= height)
   }
 
   in_line >= 2 and 2 * in_line >= @letters.size
@@ -148,7 +147,7 @@ fn Growth.right(self) -> Int { @pieces[@pieces.size - 1].right() }
 
 fn Growth.takes(self, item: Item, beside: Bounds) -> Bool {
   (box, height) = (item.box, @height())
-  shared_rows = min(Int(box.bottom), beside.bottom()) - max(Int(box.top), beside.top())
+  shared_rows = min(box.bottom(), beside.bottom()) - max(box.top(), beside.top())
   not item.is_taken and 2 * shared_rows >= min(box.height(), height) and match item.kind {
     :shape => is_lettering(box, height) or @parts[0].has_dash(box)
     :stroke => box.height() <= tallest_letters * height
@@ -157,10 +156,10 @@ fn Growth.takes(self, item: Item, beside: Bounds) -> Bool {
 }
 
 // A page number of one digit is no line without the dashes beside it.
-fn Part.has_dash(self, box: Shape) -> Bool {
+fn Part.has_dash(self, box: Bounds) -> Bool {
   @is_short()
     and 2 * box.height() <= box.width() <= 2 * @height
-    and max(box.left - @right, @left - box.right) <= widest_space(@height)
+    and max(box.left() - @right, @left - box.right()) <= widest_space(@height)
 }
 
 // Any phrase on its left has been grown already, and would have taken this one in.
@@ -171,9 +170,9 @@ fn Growth.grow_left(edit self, edit shelves: Shelves) {
   for at in reverse shelves.bands[band][..end] {
     edit item = shelves.items[at]
     limit = left - widest_space(@height())
-    if item.box.left < limit - longest_word * @height() { break }
-    if item.box.right >= limit and @takes(item, first) {
-      (left, right, item.is_taken) = (item.box.left, max(right, item.box.right), true)
+    if item.box.left() < limit - longest_word * @height() { break }
+    if item.box.right() >= limit and @takes(item, first) {
+      (left, right, item.is_taken) = (item.box.left(), max(right, item.box.right()), true)
     }
   }
 
@@ -193,11 +192,11 @@ fn Growth.grow_right(edit self, edit shelves: Shelves, found: [Phrase]) {
     for at in shelves.bands[band][start..] {
       edit item = shelves.items[at]
       end = @pieces.get(place + 1)?.left() else (@right() + widest_space(@height()) + 1)
-      if item.box.left >= end { break }
+      if item.box.left() >= end { break }
       if @takes(item, piece) {
         item.is_taken = true
-        if (@letters.last()?.right else 0) <= item.box.left { @letters.push(item.box) }
-        @reach(item.box.right)
+        if (@letters.last()?.right() else 0) <= item.box.left() { @letters.push(item.box) }
+        @reach(item.box.right())
       } else if item.kind is :phrase(index)
           and not item.is_taken
           and @goes_on_with(found[index], piece) {

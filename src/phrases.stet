@@ -7,7 +7,7 @@ import ./bounds { Bounds }
 import ./letters { min_body_height }
 import ./median
 import ./page { Page }
-import ./shapes { Shape }
+import ./shapes
 import ./stems { Stem }
 
 // Part of a line that has only ordinary spaces. Its `pieces` cover it from left to right, and are
@@ -52,18 +52,21 @@ pub fn widest_space(height: Int) -> Int { 5 * height / 4 }
 
 fn Chain.takes(self, stem: Stem) -> Bool {
   height = @height()
-  shared_rows = min(@bottom, stem.bottom) - max(@top, stem.top)
+  shared_rows = min(@bottom, stem.box.bottom()) - max(@top, stem.box.top())
   height <= 2 * stem.height() <= 6 * height
     and 2 * shared_rows >= min(height, stem.height())
-    and stem.left - @right <= widest_space(height)
+    and stem.box.left() - @right <= widest_space(height)
 }
 
 fn Chain.add(edit self, index: Size, all: [Stem]) {
   (previous, stem) = (all[@last], all[index])
-  step = min((Int(stem.top) - previous.top).abs(), (Int(stem.bottom) - previous.bottom).abs())
+  step = min(
+    (stem.box.top() - previous.box.top()).abs(),
+    (stem.box.bottom() - previous.box.bottom()).abs(),
+  )
   if @count > 0 and 8 * step <= min(stem.height(), previous.height()) { @in_line += 1 }
-  (@last, @right) = (index, max(@right, stem.right))
-  (@top, @bottom) = ((2 * @top + stem.top + 1) / 3, (2 * @bottom + stem.bottom + 1) / 3)
+  (@last, @right) = (index, max(@right, stem.box.right()))
+  (@top, @bottom) = ((2 * @top + stem.box.top() + 1) / 3, (2 * @bottom + stem.box.bottom() + 1) / 3)
   @count += 1
   @heights += stem.height()
   @thicknesses += stem.thickness
@@ -97,8 +100,8 @@ fn Chain.is_writing(self, usual_height: Int) -> Bool {
 
 // The ragged edges of a fold's shadow can pass for a few letters.
 fn Chain.is_fringe_of(self, rule: Stem, usual_height: Int) -> Bool {
-  rule.left - usual_height <= @left
-    and @right <= rule.right + usual_height
+  rule.box.left() - usual_height <= @left
+    and @right <= rule.box.right() + usual_height
     and @right - @left <= 2 * Int(rule.thickness) + usual_height
 }
 
@@ -123,11 +126,11 @@ pub fn find(page: Page) -> Sketch {
     if chain.is_writing(usual) { continue }
     var stray: Bounds? = none
     for stem in chain.members(all, next) {
-      is_straight = 4 * (Int(stem.right) - stem.left - stem.thickness) <= stem.height()
+      is_straight = 4 * (stem.box.width() - stem.thickness) <= stem.height()
       if is_straight and stem.height() > 2 * usual {
         rules.push(stem)
       } else {
-        stray = stem.bounds().joined_with(stray else stem.bounds())
+        stray = stem.box.joined_with(stray else stem.box)
       }
     }
 
@@ -138,7 +141,9 @@ pub fn find(page: Page) -> Sketch {
 
   var by_band = List.filled(page.height.ceil_div(usual), List<Stem>())
   for rule in rules.filter(rule => rule.height() > tallest_letters * usual) {
-    for edit band in by_band[rule.top / usual..Int(rule.bottom).ceil_div(usual)] { band.push(rule) }
+    for edit band in by_band[rule.box.top() / usual..rule.box.bottom().ceil_div(usual)] {
+      band.push(rule)
+    }
   }
 
   chained = chains.flat_map(chain => {
@@ -149,12 +154,7 @@ pub fn find(page: Page) -> Sketch {
 
   (phrases, letters) =
     grown(chained, items_on(page, connected, chained, strays, usual), usual, page.height)
-  Sketch {
-    phrases,
-    rules: rules.map(rule => rule.bounds()),
-    strays: strays + letters,
-    height: usual,
-  }
+  Sketch { phrases, rules: rules.map(rule => rule.box), strays: strays + letters, height: usual }
 }
 
 // Also returns the place of the stem that follows each one in its chain. They go from the left.
@@ -176,7 +176,8 @@ fn chains_of(all: [Stem]) -> (List<Chain>, List<u32>) {
     }
 
     if best is none {
-      Stem { left, top, right, bottom, .. } = stem
+      (left, right) = (stem.box.left(), stem.box.right())
+      (top, bottom) = (stem.box.top(), stem.box.bottom())
       chains.push(Chain { first: index, last: index, left, right, top, bottom })
     }
 
@@ -197,7 +198,7 @@ fn size_of(stem: Stem) -> Int { u64(stem.height()).bit_width() }
 
 // The bands that a stem is level with, when they're half as tall as the shortest of a size.
 fn bands_of(stem: Stem, size: Int) -> [Int; 3] {
-  (top, height, shift) = (Int(stem.top), stem.height(), max(size - 2, 0))
+  (top, height, shift) = (stem.box.top(), stem.height(), max(size - 2, 0))
   [(top + height / 4) >> shift, (top + height / 2) >> shift, (top + 3 * height / 4) >> shift]
 }
 
@@ -216,12 +217,12 @@ fn usual_height(chains: [Chain]) -> Int? {
 // True if it's thin, and another stem carries it on after a short break, as in a broken rule.
 fn is_dash(stem: Stem, all: [Stem]) -> Bool {
   (height, aside) = (stem.height(), 2 + stem.height() / 8)
-  if 2 * Int(stem.right - stem.left) >= height { return false }
-  for left in stem.left - aside..=stem.left + aside {
-    at = all.partition_point(other => (Int(other.left), other.top) < (left, stem.top))
+  if 2 * stem.box.width() >= height { return false }
+  for left in stem.box.left() - aside..=stem.box.left() + aside {
+    at = all.partition_point(other => (other.box.left(), other.box.top()) < (left, stem.box.top()))
     for other in all[max(at - 1, 0)..min(at + 2, all.size)] {
-      gap = max(Int(other.top) - stem.bottom, Int(stem.top) - other.bottom)
-      is_in_line = other.left == left and other.right <= stem.right + aside
+      gap = max(other.box.top() - stem.box.bottom(), stem.box.top() - other.box.bottom())
+      is_in_line = other.box.left() == left and other.box.right() <= stem.box.right() + aside
       if is_in_line and 0 < gap <= 2 * height / 3 { return true }
     }
   }
@@ -236,9 +237,9 @@ fn phrases_in(members: [Stem], all: [Stem], is_even: Bool) -> List<Phrase> {
     median.of(members.map(stem => (stem.height(), stem.height()))) else panic("it has a stem")
   var found = List<Phrase>(), first = 0, word = 0, right = 0
   for at, stem in members {
-    right = max(right, stem.right)
-    if members.get(at + 1) is some(next) and 8 * (next.left - right) < 7 * height { continue }
-    if 3 * (right - members[word].left) <= height and is_dash(stem, all) {
+    right = max(right, stem.box.right())
+    if members.get(at + 1) is some(next) and 8 * (next.box.left() - right) < 7 * height { continue }
+    if 3 * (right - members[word].box.left()) <= height and is_dash(stem, all) {
       if first < word { found.push(Phrase(members[first..word], height, is_even)) }
       first = at + 1
     }
@@ -251,13 +252,13 @@ fn phrases_in(members: [Stem], all: [Stem], is_even: Bool) -> List<Phrase> {
 }
 
 fn Phrase.new(members: [Stem], height: Size, is_even: Bool) -> Phrase {
-  var pieces: List<Bounds> = [members[0].bounds()]
+  var pieces: List<Bounds> = [members[0].box]
   for stem in members {
     last = pieces[pieces.size - 1]
-    if stem.left > last.left() + 3 * height {
-      pieces.push(stem.bounds())
+    if stem.box.left() > last.left() + 3 * height {
+      pieces.push(stem.box)
     } else {
-      pieces[pieces.size - 1] = last.joined_with(stem.bounds())
+      pieces[pieces.size - 1] = last.joined_with(stem.box)
     }
   }
 

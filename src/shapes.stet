@@ -6,32 +6,6 @@ import ./letters { min_body_height }
 import ./page { Page }
 import ./runs { Run, runs_of }
 
-pub data Shape { left: u32, top: u32, right: u32, bottom: u32 }
-
-pub fn Shape.of(box: Bounds) -> Shape {
-  Shape {
-    left: u32(box.left()),
-    top: u32(box.top()),
-    right: u32(box.right()),
-    bottom: u32(box.bottom()),
-  }
-}
-
-pub fn Shape.width(self) -> Int { @right - @left }
-
-pub fn Shape.height(self) -> Int { @bottom - @top }
-
-pub fn Shape.bounds(self) -> Bounds { Bounds.between(@left, @top, @right, @bottom) }
-
-fn Shape.joined_with(self, other: Shape) -> Shape {
-  Shape {
-    left: min(@left, other.left),
-    top: min(@top, other.top),
-    right: max(@right, other.right),
-    bottom: max(@bottom, other.bottom),
-  }
-}
-
 // This many rows are unpacked at a time.
 const batch_rows = 64
 
@@ -40,16 +14,14 @@ const slab_width = 4096
 const slab_margin = 512
 
 // It sees only the ink that's at least `thinnest` rows thick, and leaves out the smallest specks.
-pub fn find(page: Page, thinnest: Size) -> List<Shape> {
+pub fn find(page: Page, thinnest: Size) -> List<Bounds> {
   slabs = parallel.filled_by(page.width.ceil_div(slab_width), slab => {
     (start, end) = (slab * slab_width, (slab + 1) * slab_width)
     left = max(start - slab_margin, 0)
     var found = find_between(page, left, min(end + slab_margin, page.width), thinnest)
-    for edit shape in found {
-      (shape.left, shape.right) = (shape.left + u32(left), shape.right + u32(left))
-    }
+    for edit shape in found { shape = shape.moved_by(left, 0) }
 
-    found.retain(shape => start <= (shape.left + shape.right) / 2 < end)
+    found.retain(shape => start <= shape.center().0 < end)
     found
   })
 
@@ -57,7 +29,7 @@ pub fn find(page: Page, thinnest: Size) -> List<Shape> {
 }
 
 // The shapes' columns are counted from `left`.
-simd fn find_between(page: Page, left: Size, right: Size, thinnest: Size) -> List<Shape> {
+simd fn find_between(page: Page, left: Size, right: Size, thinnest: Size) -> List<Bounds> {
   var sweep = Sweep {}, batch = Bitmap.blank(right - left, batch_rows + thinnest - 1)
   for top in 0..page.height by batch_rows {
     page.copy_to(left, top, edit batch)
@@ -82,16 +54,16 @@ simd fn find_between(page: Page, left: Size, right: Size, thinnest: Size) -> Lis
 // that one as its leader, and any other leads itself.
 type Sweep {
   runs: List<(Run, u32)> = [],
-  open: List<Shape> = [],
+  open: List<Bounds> = [],
   leaders: List<u32> = [],
-  ended: List<Shape> = [],
+  ended: List<Bounds> = [],
 }
 
 // The runs are at least in the rows `top..bottom`.
 inline fn Sweep.add_row(edit self, runs: [Run], top: Size, bottom: Size) {
   var first = 0
   @runs = runs.map(run => {
-    var shape = Shape { left: run.start, top: u32(top), right: run.end, bottom: u32(bottom) }
+    var shape = Bounds.between(run.start, top, run.end, bottom)
     var owner = u32(@open.size)
     while first < @runs.size and @runs[first].0.end < run.start { first += 1 }
     for (above, place) in @runs[first..] {
@@ -114,7 +86,7 @@ inline fn Sweep.add_row(edit self, runs: [Run], top: Size, bottom: Size) {
 
 // Keeps open only the shapes that reach the last row, so that grain doesn't fill the memory.
 fn Sweep.set_aside_ended(edit self) {
-  var going_on = List<Shape>(), places = List<u32?>.filled(@open.size, none)
+  var going_on = List<Bounds>(), places = List<u32?>.filled(@open.size, none)
   for edit run in @runs {
     leader = leader_of(edit @leaders, run.1)
     run.1 = places[leader] else u32(going_on.size)

@@ -2,7 +2,7 @@ import random
 import ./drawings { bitmap_of, bitmap_where, is_set, page_of }
 
 fn shapes_on(bitmap: Bitmap, thinnest: Size) -> List<Text> {
-  find(page_of(bitmap, 70), thinnest).map(shape => "{shape.bounds()}").sorted()
+  find(page_of(bitmap, 70), thinnest).map(shape => "{shape}").sorted()
 }
 
 // Erases the shape that has this pixel, and returns its box.

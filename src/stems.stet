@@ -11,11 +11,9 @@ import ./page { Page }
 import ./runs { Run, runs_of }
 
 // `thickness` is how wide its ink usually is.
-pub data Stem { left: u32, top: u32, right: u32, bottom: u32, thickness: u32 }
+pub data Stem { box: Bounds, thickness: u32 }
 
-pub fn Stem.height(self) -> Int { @bottom - @top }
-
-pub fn Stem.bounds(self) -> Bounds { Bounds.between(@left, @top, @right, @bottom) }
+pub fn Stem.height(self) -> Int { @box.height() }
 
 // A path to a pixel, which has no rows if that's paper. It's `shown` in the rows where no
 // level stroke hides it, and `ink` adds up its width in those. It's astray if it has stepped
@@ -53,7 +51,7 @@ fn Path.stem(self, bottom: Int) -> Stem? {
   if @shown < max(min_body_height, @rows / 3) { return none }
   thickness = @ink / @shown
   if 10 * Int(thickness) > 7 * Int(@rows) { return none }
-  Stem { left: @left, top: u32(bottom - @rows), right: @right, bottom: u32(bottom), thickness }
+  Stem { box: Bounds.between(@left, bottom - @rows, @right, bottom), thickness }
 }
 
 // This many rows are unpacked at a time.
@@ -69,18 +67,16 @@ pub fn find(page: Page) -> List<Stem> {
     (start, end) = (slab * slab_width, (slab + 1) * slab_width)
     left = max(start - slab_margin, 0)
     var found = find_between(page, left, min(end + slab_margin, page.width))
-    for edit stem in found {
-      (stem.left, stem.right) = (stem.left + u32(left), stem.right + u32(left))
-    }
+    for edit stem in found { stem.box = stem.box.moved_by(left, 0) }
 
-    found.retain(stem => start <= (stem.left + stem.right) / 2 < end)
+    found.retain(stem => start <= stem.box.center().0 < end)
     found
   })
 
   var all = List<Stem>()
   all.reserve(slabs.sum(found => found.size))
   for found in take slabs { all.append(found) }
-  parallel.sort_by_int(edit all, stem => (Int(stem.left) << 31) + stem.top)
+  parallel.sort_by_int(edit all, stem => (stem.box.left() << 31) + stem.box.top())
   all
 }
 
@@ -103,7 +99,7 @@ fn find_between(page: Page, left: Size, right: Size) -> List<Stem> {
   }
 
   for run in runs_above { end_paths(run, page.height, edit above, here, edit found) }
-  found.sort_by_int(stem => (Int(stem.top) << 31) + stem.left)
+  found.sort_by_int(stem => (stem.box.top() << 31) + stem.box.left())
   join_branches(edit found)
   found
 }
@@ -114,13 +110,10 @@ fn join_branches(edit stems: List<Stem>) {
   var count = 0
   for at in 0..stems.size {
     stem = stems[at]
-    if count > 0 and stems[count - 1].top == stem.top and stem.left < stems[count - 1].right {
+    if count > 0 and stem.branches_from(stems[count - 1]) {
       edit last = stems[count - 1]
-      if stem.bottom > last.bottom {
-        (last.bottom, last.thickness) = (stem.bottom, stem.thickness)
-      }
-
-      last.right = max(last.right, stem.right)
+      if stem.height() > last.height() { last.thickness = stem.thickness }
+      last.box = last.box.joined_with(stem.box)
     } else {
       stems[count] = stem
       count += 1
@@ -128,6 +121,10 @@ fn join_branches(edit stems: List<Stem>) {
   }
 
   stems.truncate(count)
+}
+
+fn Stem.branches_from(self, earlier: Stem) -> Bool {
+  @box.top() == earlier.box.top() and @box.left() < earlier.box.right()
 }
 
 inline fn extend_paths(run: Run, above: [Path], edit here: [Path]) {

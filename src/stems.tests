@@ -1,9 +1,7 @@
 import ./drawings { bitmap_of, bitmap_where, page_of }
 
 // Each stem's left, top, width and height.
-fn stems_on(bitmap: Bitmap) -> List<Text> {
-  find(page_of(bitmap, 70)).map(stem => "{stem.bounds()}")
-}
+fn stems_on(bitmap: Bitmap) -> List<Text> { find(page_of(bitmap, 70)).map(stem => "{stem.box}") }
 
 test "a stem can be upright or slanted, and takes in the near part of a bar" {
   page = bitmap_of("""
@@ -40,7 +38,7 @@ test "specks, blots and ruling aren't stems, though the ruling is frayed or tilt
 
 test "a stem takes in little of the tilted ruling that it stands on" {
   page = bitmap_where(100, 60, (x, y) => y == 40 + x / 11 or (x == 44 and 33 <= y < 45))
-  expect stems_on(page).size == 1 and find(page_of(page, 70))[0].right == 50
+  expect stems_on(page).size == 1 and find(page_of(page, 70))[0].box.right() == 50
 }
 
 test "each stem is found once, wherever it lies among the threads' slabs" {
@@ -48,5 +46,5 @@ test "each stem is found once, wherever it lies among the threads' slabs" {
   page = bitmap_where(2 * slab_width + 10, 20, (x, y) => (x + y / 3) % 7 == first and 4 <= y < 16)
   found = find(page_of(page, 70)).filter(stem => stem.height() == 12)
   expect found.size >= page.width / 7 - 1
-  for at in 1..found.size { expect found[at].left == found[at - 1].left + 7 }
+  for at in 1..found.size { expect found[at].box.left() == found[at - 1].box.left() + 7 }
 }
