@@ -1,39 +1,22 @@
 // Finds the box around each connected shape on a page, such as a letter or a joined-up word.
-import parallel
-import ./bitmap { Bitmap }
 import ./bounds { Bounds }
 import ./letters { min_body_height }
 import ./page { Page }
 import ./runs { Run, runs_of }
+import ./slabs { Slab }
 
-// This many rows are unpacked at a time.
-const batch_rows = 64
-
-// A thread takes this many columns at a time. A shape is cut off at a margin beyond them.
-const slab_width = 4096
+// A shape may be a whole joined-up word, so it needs a wider margin than a stem does.
 const slab_margin = 512
 
 // It sees only the ink that's at least `thinnest` rows thick, and leaves out the smallest specks.
 pub fn find(page: Page, thinnest: Size) -> List<Bounds> {
-  slabs = parallel.filled_by(page.width.ceil_div(slab_width), slab => {
-    (start, end) = (slab * slab_width, (slab + 1) * slab_width)
-    left = max(start - slab_margin, 0)
-    var found = find_between(page, left, min(end + slab_margin, page.width), thinnest)
-    for edit shape in found { shape = shape.moved_by(left, 0) }
-
-    found.retain(shape => start <= shape.center().0 < end)
-    found
-  })
-
-  slabs.flat_map(found => found)
+  slabs.find_all(page, slab_margin, slab => shapes_in(slab, thinnest), shape => shape)
 }
 
-// The shapes' columns are counted from `left`.
-simd fn find_between(page: Page, left: Size, right: Size, thinnest: Size) -> List<Bounds> {
-  var sweep = Sweep {}, batch = Bitmap.blank(right - left, batch_rows + thinnest - 1)
-  for top in 0..page.height by batch_rows {
-    page.copy_to(left, top, edit batch)
-    for y in 0..min(batch_rows, page.height - top) {
+simd fn shapes_in(slab: Slab, thinnest: Size) -> List<Bounds> {
+  var sweep = Sweep {}
+  slab.each_batch(thinnest - 1, (top, rows, batch) => {
+    for y in 0..rows {
       var row = copy batch.row(y)
       for below in y + 1..y + thinnest {
         for at, word in batch.row(below) { row[at] &= word }
@@ -43,10 +26,11 @@ simd fn find_between(page: Page, left: Size, right: Size, thinnest: Size) -> Lis
     }
 
     sweep.set_aside_ended()
-  }
+  })
 
   sweep.runs.clear()
   sweep.set_aside_ended()
+  for edit shape in sweep.ended { shape = shape.moved_by(slab.left, 0) }
   sweep.ended
 }
 

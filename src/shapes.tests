@@ -1,5 +1,7 @@
 import random
+import ./bitmap { Bitmap }
 import ./drawings { bitmap_of, bitmap_where, is_set, page_of }
+import ./slabs { slab_width }
 
 fn shapes_on(bitmap: Bitmap, thinnest: Size) -> List<Text> {
   find(page_of(bitmap, 70), thinnest).map(shape => "{shape}").sorted()

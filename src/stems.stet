@@ -4,11 +4,11 @@
 // Each pixel of ink ends a path, which goes down by a row and at most one column at each step. So a
 // stem is followed straight through a rule or a strike, and never along it to the next letter.
 import parallel
-import ./bitmap { Bitmap }
 import ./bounds { Bounds }
 import ./letters { min_body_height }
 import ./page { Page }
 import ./runs { Run, runs_of }
+import ./slabs { Slab }
 
 // `thickness` is how wide its ink usually is.
 pub data Stem { box: Bounds, thickness: u32 }
@@ -54,53 +54,37 @@ fn Path.stem(self, bottom: Int) -> Stem? {
   Stem { box: Bounds.between(@left, bottom - @rows, @right, bottom), thickness }
 }
 
-// This many rows are unpacked at a time.
-const batch_rows = 64
-
-// A thread takes this many columns at a time, with a margin that's wider than any letter.
-const slab_width = 4096
+// A stem is no wider than one letter.
 const slab_margin = 256
 
 // Returns them from the left, and then from the top.
 pub fn find(page: Page) -> List<Stem> {
-  slabs = parallel.filled_by(page.width.ceil_div(slab_width), slab => {
-    (start, end) = (slab * slab_width, (slab + 1) * slab_width)
-    left = max(start - slab_margin, 0)
-    var found = find_between(page, left, min(end + slab_margin, page.width))
-    for edit stem in found { stem.box = stem.box.moved_by(left, 0) }
-
-    found.retain(stem => start <= stem.box.center().0 < end)
-    found
-  })
-
-  var all = List<Stem>()
-  all.reserve(slabs.sum(found => found.size))
-  for found in take slabs { all.append(found) }
+  var all = slabs.find_all(page, slab_margin, slab => stems_in(slab), stem => stem.box)
   parallel.sort_by_int(edit all, stem => (stem.box.left() << 31) + stem.box.top())
   all
 }
 
-// The stems' columns are counted from `left`.
-fn find_between(page: Page, left: Size, right: Size) -> List<Stem> {
+fn stems_in(slab: Slab) -> List<Stem> {
   // The path to column `x` is at `x + 1`, so that each has two neighbors.
-  width = right - left
-  var above = List.filled(width + 2, Path {}), here = List.filled(width + 2, Path {})
+  var above = List.filled(slab.width + 2, Path {}), here = List.filled(slab.width + 2, Path {})
   var found = List<Stem>(), runs_above = List<Run>()
-  for top in 0..page.height by batch_rows {
-    var batch = Bitmap.blank(width, min(batch_rows, page.height - top))
-    page.copy_to(left, top, edit batch)
-    for y in 0..batch.height {
+  slab.each_batch(0, (top, rows, batch) => {
+    for y in 0..rows {
       runs = runs_of(batch.row(y))
       for run in runs { extend_paths(run, above, edit here) }
       for run in runs_above { end_paths(run, top + y, edit above, here, edit found) }
       swap(edit above, edit here)
       runs_above = runs
     }
+  })
+
+  for run in runs_above {
+    end_paths(run, slab.page.height, edit above, here, edit found)
   }
 
-  for run in runs_above { end_paths(run, page.height, edit above, here, edit found) }
   found.sort_by_int(stem => (stem.box.top() << 31) + stem.box.left())
   join_branches(edit found)
+  for edit stem in found { stem.box = stem.box.moved_by(slab.left, 0) }
   found
 }
 

@@ -1,4 +1,6 @@
+import ./bitmap { Bitmap }
 import ./drawings { bitmap_of, bitmap_where, page_of }
+import ./slabs { slab_width }
 
 // Each stem's left, top, width and height.
 fn stems_on(bitmap: Bitmap) -> List<Text> { find(page_of(bitmap, 70)).map(stem => "{stem.box}") }
