@@ -127,6 +127,16 @@ test "a paragraph's short last line isn't lost between double ruled margins" {
   expect lines_on(page).map(line => (line.left(), line.right())) == [(40, 197), (40, 197), (40, 61)]
 }
 
+test "a short line isn't lost between margins that are too short to be erased as ruling" {
+  page = bitmap_where(240, 62, (x, y) => {
+    right = if y < 40 { 200 } else { 64 }
+    x is 2 | 6 | 232 | 236 or (40 <= x < right and x % 4 == 0 and 5 <= y % 20 < 15)
+  })
+
+  expect ruling.erased(page_of(page, 70)) is none
+  expect lines_on(page).map(line => (line.left(), line.right())) == [(40, 197), (40, 197), (40, 61)]
+}
+
 test "a descender stays with its line, though a stem above looked like a ruled margin" {
   page = bitmap_where(60, 60, (x, y) => {
     (x == 8 and y < 42) or (x % 4 == 0 and (y < 10 or 20 <= y < 30 or 44 <= y < 54))

@@ -3,7 +3,10 @@
 // A row along a strike crosses just that one stroke, so it looks like the valley between two lines.
 // But the letters' strokes are only hidden there. They run into the strike from above and come out
 // below, which few do at a rule between lines.
-part of lines
+import parallel
+import ./bands { Band, valley_ratio }
+import ./leveling { Leveled, Rows }
+import ./runs { runs_of }
 
 // At least this many rows of the letters have to show on each side. One could be a frayed edge.
 const min_half_height = 2
@@ -13,12 +16,12 @@ const followed_rows = 3
 
 // The halves of a line's letters. The strike hides their strokes in the rows `covered`, and the
 // rows `crossed` go a little further into each half.
-data Strike { upper: Band, lower: Band, covered: Rows, crossed: Rows }
+pub data Strike { upper: Band, lower: Band, covered: Rows, crossed: Rows }
 
 fn Strike.body(self) -> Rows { Rows { top: @upper.body.top, bottom: @lower.body.bottom } }
 
 // Returns the crossings as they'd be without the strikes.
-fn unstruck(counted: [Int], strikes: [Strike]) -> List<Int> {
+pub fn unstruck(counted: [Int], strikes: [Strike]) -> List<Int> {
   var crossings = copy counted
   for strike in strikes {
     strokes = max(counted[strike.crossed.top], counted[strike.crossed.bottom - 1])
@@ -30,7 +33,7 @@ fn unstruck(counted: [Int], strikes: [Strike]) -> List<Int> {
 
 // Two lines that both touch a rule look just like a struck line of twice their height. And a rule
 // along the edge of the small letters parts only a fringe from them, which joins them anyway.
-fn Strike.halves_a_line(self, usual_height: Int?) -> Bool {
+pub fn Strike.halves_a_line(self, usual_height: Int?) -> Bool {
   usual = usual_height else return false
   is_along_edge = [(@upper, @lower), (@lower, @upper)].any(((letters, fringe)) => {
     3 * letters.body.height() >= 2 * usual and 3 * fringe.crossings <= letters.crossings
@@ -40,14 +43,13 @@ fn Strike.halves_a_line(self, usual_height: Int?) -> Bool {
 }
 
 // Returns the places that look like a struck line, from the top down, whatever their height.
-fn find_strikes(leveled: Leveled, counted: [Int]) -> List<Strike> {
-  held = without_frays(counted, min_half_height)
-  crossings = without_upright_rules(held)
-  bands = cut_at_valleys(crossings, held)
-  by_band = parallel.filled_by(bands.size, index => {
+pub fn find(leveled: Leveled, counted: [Int]) -> List<Strike> {
+  banding = bands.cut(counted, min_half_height)
+  all = banding.bands[..]
+  by_band = parallel.filled_by(all.size, index => {
     // The holes in a thick stroke can make small bands between the halves.
-    lower = try bands[index + 1..].first_where(band => valley_ratio * band.peak > bands[index].peak)
-    strike = try Strike.between(bands[index], lower, crossings)
+    lower = try all[index + 1..].first_where(band => valley_ratio * band.peak > all[index].peak)
+    strike = try Strike.between(all[index], lower, banding.above_floors)
     if strike.is_drawn_on(leveled, counted) { strike } else { none }
   })
 
@@ -76,7 +78,7 @@ fn Strike.between(upper: Band, lower: Band, crossings: [Int]) -> Strike? {
     and upper.body.gap_to(lower.body) <= 2 * shown
   if not are_halves { return none }
 
-  (above, below) = (upper.full_rows(crossings), lower.full_rows(crossings))
+  (above, below) = (full_rows(upper, crossings), full_rows(lower, crossings))
   if above.gap_to(below) == 0 { return none }
   crossed = Rows {
     top: max(above.bottom - followed_rows, above.top),
@@ -87,10 +89,10 @@ fn Strike.between(upper: Band, lower: Band, crossings: [Int]) -> Strike? {
 }
 
 // From the first to the last row that crosses most of the band's strokes.
-fn Band.full_rows(self, crossings: [Int]) -> Rows {
-  var top = @body.top, bottom = @body.bottom
-  while 3 * crossings[top] < 2 * @peak { top += 1 }
-  while 3 * crossings[bottom - 1] < 2 * @peak { bottom -= 1 }
+fn full_rows(band: Band, crossings: [Int]) -> Rows {
+  var top = band.body.top, bottom = band.body.bottom
+  while 3 * crossings[top] < 2 * band.peak { top += 1 }
+  while 3 * crossings[bottom - 1] < 2 * band.peak { bottom -= 1 }
   Rows { top, bottom }
 }
 
@@ -108,28 +110,17 @@ fn Strike.is_drawn_on(self, leveled: Leveled, counted: [Int]) -> Bool {
 
   // Ruled margins run through any valley, so the strokes that still show there don't count.
   not is_stepped and [(first, last), (last, first)].all(((from, to)) => {
-    2 * (leveled.strokes_reached(from, to) - counted[lowest]) > counted[to] - counted[lowest]
+    2 * (strokes_reached(leveled, from, to) - counted[lowest]) > counted[to] - counted[lowest]
   })
 }
 
-fn Leveled.row(self, y: Size) -> List<u64> {
-  var words = List<u64>.filled(@shifts.size, 0)
-  for at, edit word in words {
-    @each_word(at, Rows { top: y, bottom: y + 1 }, (_, ink) => { word = ink })
-  }
-
-  words
-}
-
-fn Leveled.ink_in_row(self, y: Size) -> Int { @row(y).sum(word => word.count_ones()) }
-
 // Counts the strokes of row `to` that can be reached from row `from`, by going through ink and at
 // most one pixel aside for each row.
-fn Leveled.strokes_reached(self, from: Size, to: Size) -> Int {
-  var reached = @row(from), y = from
+fn strokes_reached(leveled: Leveled, from: Size, to: Size) -> Int {
+  var reached = leveled.row(from), y = from
   while y != to {
     y += (to - y).sign()
-    var next = @row(y)
+    var next = leveled.row(y)
     for at, edit word in next {
       (before, after) = (reached.get(at - 1) else 0, reached.get(at + 1) else 0)
       rightward = (reached[at] <<% 1) | (before >> 63)
