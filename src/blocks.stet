@@ -59,8 +59,8 @@ fn in_order(found: [Block], direction: Direction) -> List<Block> {
 
 fn lines_in(region: Region, page: Page, unruled: Page?) -> List<Bounds> {
   alone = region.cut_from(page) else return []
-  found =
-    lines.find_given(alone, if unruled is some(whole) { region.cut_from(whole) } else { none })
+  alone_unruled = if unruled is some(whole) { region.cut_from(whole) } else { none }
+  found = lines.find_given(alone, alone_unruled else alone)
   found.map(line => line.moved_by(region.left(), region.top()))
 }
 

@@ -178,8 +178,8 @@ test "a spread is read page by page, and each page section by section" (seed: u3
 
 // The blocks that are found once some other marks are added.
 fn blocks_with(written: [List<Written>], is_marked: fn(Int, Int) -> Bool) -> List<List<Bounds>> {
-  bare = page_with(written)
-  blocks_on(bitmap_where(bare.width, bare.height, (x, y) => is_set(bare, x, y) or is_marked(x, y)))
+  ink = page_with(written)
+  blocks_on(bitmap_where(ink.width, ink.height, (x, y) => is_set(ink, x, y) or is_marked(x, y)))
 }
 
 test "a rule down the narrowest gutter is in no box, even if it's double" {
@@ -289,11 +289,11 @@ test "a lone letter at the end of a line isn't wiped as a rule or a dash" {
 
 test "a patch of grain or a seal is no column, and has no gutter" (seed: u32) {
   var rng = random.new(seed)
-  bare = bitmap_with(500, 400, any_column(edit rng, 20, 20, 200, 15))
+  ink = bitmap_with(500, 400, any_column(edit rng, 20, 20, 200, 15))
   (left, top) = [(280, 20), (rng.below(300), 280)][rng.below(2)]
   (is_seal, percent, step) = (rng.below(4) == 0, rng.below(50), 4 + rng.below(16))
   expect_one_block(bitmap_where(500, 400, (x, y) => {
-    if not (left <= x < left + 200 and top <= y < top + 120) { return is_set(bare, x, y) }
+    if not (left <= x < left + 200 and top <= y < top + 120) { return is_set(ink, x, y) }
     if not is_seal { return rng.below(100) < percent }
     ((x - left - 100).pow(2) + (y - top - 60).pow(2)).isqrt() % step < 2
   }))

@@ -73,7 +73,7 @@ fn join_nearer_line(marks: Band, edit lines: [Candidate]) {
   }
 }
 
-pub fn Candidate.height(self) -> Size { @band.body.height() }
+fn Candidate.height(self) -> Size { @band.body.height() }
 
 // There's no usual height if the page has no lettering.
 fn Candidate.could_be_line(self, usual_height: Int?) -> Bool {

@@ -17,11 +17,13 @@ pub fn Rows.gap_to(self, other: Rows) -> Int { max(other.top - @bottom, @top - o
 
 // Each column of words is moved down by its shift, so that lines that drop by `drop` rows across
 // the page run along rows. The methods' rows are counted after that move.
-pub type Leveled { pub readonly page: read Page, drop: Int, pub readonly shifts: List<Size> }
+pub type Leveled { page: read Page, drop: Int, pub readonly shifts: List<Size> }
 
 pub fn Leveled.new(page: Page, drop: Int) -> Leveled {
   Leveled { page, drop, shifts: tilt.leveling_shifts(page, drop) }
 }
+
+pub fn Leveled.width(self) -> Int { @page.width }
 
 // Visits the words of column `at` that are moved into `rows`, each with its row on the page.
 pub inline fn Leveled.each_word(self, at: Size, rows: Rows, visit: fn(Int, u64)) {

@@ -54,11 +54,12 @@ const densest_writing = 8
 // upright rules.
 pub fn find(page: Bitmap, unruled: Bitmap, looks_for_strikes: Bool = true) -> List<Line> {
   first_drops = tilt.measure_drops(unruled)
-  bare = pictures.erased(unruled, tilt.level(unruled, first_drops[first_drops.size - 1]).shifts)
-  drops = if bare == unruled { first_drops } else { tilt.measure_drops(bare) }
+  unpictured =
+    pictures.erased(unruled, tilt.level(unruled, first_drops[first_drops.size - 1]).shifts)
+  drops = if unpictured == unruled { first_drops } else { tilt.measure_drops(unpictured) }
   readings = drops.map(drop => {
     (whole, pictured, kept) =
-      (tilt.level(page, drop), tilt.level(unruled, drop), tilt.level(bare, drop))
+      (tilt.level(page, drop), tilt.level(unruled, drop), tilt.level(unpictured, drop))
     text_bands_on(kept, looks_for_strikes).filter_map(band => {
       box_of(whole, kept, band, writing_in(pictured, band.body).stretches)
     })

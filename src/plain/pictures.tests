@@ -75,7 +75,7 @@ pub fn erased(page: Bitmap, shifts: [Size]) -> Bitmap {
   usual = heights.get(heights.size / 2) else return copy page
   lines = in_lines.filter(cell => 2 * cell.height() >= usual)
 
-  var bare = copy page
+  var unpictured = copy page
   for cell in columns.flat_map(cells => cells.filter(cell => cell.is_picture(lines))) {
     top = cell.top - shifts[cell.at]
     for at in max(cell.at - 1, 0)..min(cell.at + 2, shifts.size) {
@@ -83,14 +83,14 @@ pub fn erased(page: Bitmap, shifts: [Size]) -> Bitmap {
       for mask in parts_of(rows.map(y => page.row(y)[at])) {
         for unbroken in rows.split_where(y => page.row(y)[at] & mask == 0) {
           if 2 * unbroken.size > 3 * usual and is_even(unbroken.map(y => page.row(y)[at] & mask)) {
-            for y in unbroken { bare.words[y * shifts.size + at] &= ~mask }
+            for y in unbroken { unpictured.words[y * shifts.size + at] &= ~mask }
           }
         }
       }
     }
   }
 
-  bare
+  unpictured
 }
 
 // Divides the inked columns wherever three in a row are blank.
