@@ -127,14 +127,16 @@ test "a paragraph's short last line isn't lost between double ruled margins" {
   expect lines_on(page).map(line => (line.left(), line.right())) == [(40, 197), (40, 197), (40, 61)]
 }
 
-test "a short line isn't lost between margins that are too short to be erased as ruling" {
+test "a very short line isn't lost beside margins that are too short to be erased as ruling" {
   page = bitmap_where(240, 62, (x, y) => {
-    right = if y < 40 { 200 } else { 64 }
-    x is 2 | 6 | 232 | 236 or (40 <= x < right and x % 4 == 0 and 5 <= y % 20 < 15)
+    right = if y < 40 { 200 } else { 52 }
+    x is 2 | 3 | 6 | 7 or (40 <= x < right and x % 4 < 2 and 5 <= y % 20 < 15)
   })
 
   expect ruling.erased(page_of(page, 70)) is none
-  expect lines_on(page).map(line => (line.left(), line.right())) == [(40, 197), (40, 197), (40, 61)]
+  expect lines_on(page) == [(5, 198), (25, 198), (45, 50)].map(
+    ((top, right)) => Bounds.between(40, top, right, top + 10)
+  )
 }
 
 test "a descender stays with its line, though a stem above looked like a ruled margin" {
