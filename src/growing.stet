@@ -2,17 +2,6 @@
 // do whole words of Arabic, so by its stems alone a line is full of gaps that aren't there.
 part of phrases
 
-// A joined-up word is at most this many times as wide as its letters are tall. Ruling is wider.
-const longest_word = 16
-
-// True if it could be a letter or a word of that height, and not a speck, a rule or a picture.
-fn is_lettering(box: Bounds, height: Int) -> Bool {
-  height / 2 <= box.width() <= longest_word * height
-    and height <= 3 * box.height()
-    and box.height() <= (tallest_letters + 1) * height
-    and 3 * max(box.width(), box.height()) >= 2 * height
-}
-
 // A stroke may be only part of a letter. A phrase is listed by its first piece.
 type Kind = shape | stroke | phrase(u32)
 
@@ -37,7 +26,7 @@ fn grown(
   var lone = List<Bounds>()
   for at in 0..shelves.items.size {
     Item { box, kind, is_taken } = shelves.items[at]
-    if is_taken or kind is not :shape or not is_lettering(box, usual_height) { continue }
+    if is_taken or kind is not :shape or not is_letter_sized(box, usual_height) { continue }
     shelves.items[at].is_taken = true
     word = shelves.grow(Phrase { pieces: [box], height: usual_height, is_even: false }, found)
     if Part(word).is_short() { lone.extend(word.pieces) } else { whole.push(word) }
@@ -74,7 +63,7 @@ fn items_on(
   }
 
   tallest = found.map(phrase => Int(phrase.height)).max() else 0
-  items.retain(item => item.box.height() <= (tallest_letters + 1) * max(tallest, usual_height))
+  items.retain(item => item.box.height() <= tallest_shape * max(tallest, usual_height))
   for index, phrase in found {
     items.push(Item { box: phrase.pieces[0], kind: :phrase(u32(index)) })
   }
@@ -149,7 +138,7 @@ fn Growth.takes(self, item: Item, beside: Bounds) -> Bool {
   (box, height) = (item.box, @height())
   shared_rows = min(box.bottom(), beside.bottom()) - max(box.top(), beside.top())
   not item.is_taken and 2 * shared_rows >= min(box.height(), height) and match item.kind {
-    :shape => is_lettering(box, height) or @parts[0].has_dash(box)
+    :shape => is_letter_sized(box, height) or @parts[0].has_dash(box)
     :stroke => box.height() <= tallest_letters * height
     :phrase(_) => false
   }

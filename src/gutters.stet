@@ -5,6 +5,7 @@
 part headings
 
 import ./bounds { Bounds }
+import ./letters
 import ./median
 import ./phrases { Phrase }
 import ./slant { Slant }

@@ -39,7 +39,7 @@ fn Extent.widest_space(self, near: [Extent]) -> Int {
   line = near.filter(other => other.is_level_with(self))
   gaps = List.filled_by(line.size - 1, at => line[at + 1].left - line[at].right)
   second = gaps.filter(gap => gap < 2 * @height).sorted().reversed().get(1) else 0
-  max(second + @height / 4, phrases.widest_space(@height))
+  max(second + @height / 4, letters.widest_space(@height))
 }
 
 // A gap that's narrower than a gutter is a space, unless it's at a column's edge. There it's what a
