@@ -1,21 +1,34 @@
 // Gathers a page's stems into phrases, without knowing its lines or the size of its letters. That's
 // enough to tell where the writing is, and so where it isn't.
+//
+// The stems are linked into `chains`, and `sorting` decides which of those are writing. Those are
+// made into phrases here. Then `growing` carries each one on over its `neighbors`.
 part growing
 
 import parallel
 import ./bounds { Bounds }
 import ./chains
-import ./letters { min_body_height, tallest_letters, widest_space }
+import ./letters { tallest_letters, widest_space }
 import ./median
+import ./neighbors { Neighbor, Neighbors }
 import ./page { Page }
 import ./shapes
-import ./sorting { Sorted, is_dash, is_letter_sized, longest_word, tallest_shape }
+import ./sorting { Sorted, is_in_dashed_rule, is_letter_sized, longest_word }
 import ./stems { Stem }
 
 // Part of a line that has only ordinary spaces. Its `pieces` cover it from left to right, and are
 // short enough to follow a tilt. `height` is that of its small letters. Grain and pictures make
 // phrases too, but few that are even.
 pub data Phrase { pieces: List<Bounds>, height: Size, is_even: Bool } where pieces.size > 0
+
+fn Phrase.left(self) -> Int { @pieces[0].left() }
+
+fn Phrase.right(self) -> Int { @pieces[@pieces.size - 1].right() }
+
+fn Phrase.width(self) -> Int { @right() - @left() }
+
+// It's a letter or two.
+fn Phrase.is_short(self) -> Bool { @width() < 2 * @height }
 
 // The middles of its left and right sides.
 pub fn Phrase.ends(self) -> [(Int, Int); 2] {
@@ -42,12 +55,13 @@ pub fn find(page: Page) -> Sketch {
     phrases_in(linked.members(chain, all), all, chain.is_even())
   })
 
-  (phrases, letters) =
-    grown(chained, items_on(page, connected, chained, strays, usual), usual, page.height)
-  Sketch { phrases, rules, strays: strays + letters, height: usual }
+  starts = chained.map(phrase => (phrase.pieces[0], Int(phrase.height)))
+  near = neighbors.find(page, connected, strays, starts, usual)
+  (phrases, lone_letters) = grow_all(chained, near, usual)
+  Sketch { phrases, rules, strays: strays + lone_letters, height: usual }
 }
 
-// A dash with a wide space on each side is no letter, and parts its chain.
+// A piece of a dashed rule, with a wide space on each side, is no letter and parts its chain.
 fn phrases_in(members: [Stem], all: [Stem], is_even: Bool) -> List<Phrase> {
   // Curved letters have short stems too, which would pull a plain median down.
   height =
@@ -56,7 +70,7 @@ fn phrases_in(members: [Stem], all: [Stem], is_even: Bool) -> List<Phrase> {
   for at, stem in members {
     right = max(right, stem.box.right())
     if members.get(at + 1) is some(next) and 8 * (next.box.left() - right) < 7 * height { continue }
-    if 3 * (right - members[word].box.left()) <= height and is_dash(stem, all) {
+    if 3 * (right - members[word].box.left()) <= height and is_in_dashed_rule(stem, all) {
       if first < word { found.push(Phrase(members[first..word], height, is_even)) }
       first = at + 1
     }

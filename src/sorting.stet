@@ -36,7 +36,7 @@ pub const tallest_shape = tallest_letters + 1
 // True if it could be a letter or a word of that height, and not a speck, a rule or a picture.
 //
 // It's there for the letters that have no stems, and those can be flat, as in Arabic. So it allows
-// a third of the height where `is_writing` asks for half, but then the shape has to be long. A box
+// a third of the height where `is_writing` asks for half, but then the shape has to be wider. A box
 // can't show that it's several letters in line, so no other size gets a second chance.
 pub fn is_letter_sized(shape: Bounds, height: Int) -> Bool {
   height / 2 <= shape.width() <= longest_word * height
@@ -67,7 +67,8 @@ pub fn sort(linked: Chains, stems: [Stem], usual_height: Int, page_height: Int) 
       }
     }
 
-    if stray is some(box) and not (chain.count == 1 and is_dash(stems[chain.first], stems)) {
+    if stray is some(box)
+        and not (chain.count == 1 and is_in_dashed_rule(stems[chain.first], stems)) {
       strays.push(box)
     }
   }
@@ -106,7 +107,7 @@ fn TallRules.have_fringe(self, chain: Chain) -> Bool {
 }
 
 // True if it's thin, and another stem carries it on after a short break, as in a broken rule.
-pub fn is_dash(stem: Stem, stems: [Stem]) -> Bool {
+pub fn is_in_dashed_rule(stem: Stem, stems: [Stem]) -> Bool {
   (height, aside) = (stem.height(), 2 + stem.height() / 8)
   if 2 * stem.box.width() >= height { return false }
   for left in stem.box.left() - aside..=stem.box.left() + aside {
