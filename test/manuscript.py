@@ -1,4 +1,7 @@
-"""Draws a stained manuscript whose ink is known. `python3 manuscript.py FILE` saves it as PGM."""
+"""Draws a stained manuscript whose ink is known.
+
+`python3 manuscript.py FILE` saves a page as PGM, and `python3 manuscript.py FILE --spread` saves two
+side by side. README.md's examples read those."""
 import math
 import random
 import sys
@@ -83,5 +86,11 @@ def save(path, rows):
         file.writelines(rows)
 
 
+def spread():
+    """The right page is 30 rows lower, which is about half a line."""
+    rows = Manuscript().rows()
+    return [left + right for left, right in zip(rows, rows[-30:] + rows[:-30])]
+
+
 if __name__ == "__main__":
-    save(sys.argv[1], Manuscript(slope=0.03).rows())
+    save(sys.argv[1], spread() if sys.argv[2:] == ["--spread"] else Manuscript(slope=0.03).rows())

@@ -134,7 +134,7 @@ test "spaces that line up aren't a gutter, nor is a wide gap in one line" with s
     == [[14, 14, 168, 12, 1], [14, 40, 168, 12, 1], [14, 66, 148, 12, 1], [14, 92, 168, 12, 1]]
 }
 
-test "README.md's page of two columns with a heading" with scenarios {
+test "a heading over two columns is read before them" with scenarios {
   written = [
     paragraph(86, 12, [[9, 3]]),
     paragraph(14, 40, [[4, 4], [3, 2, 3], [5, 3]]),
