@@ -3,7 +3,8 @@
 // ones.
 //
 // A rule is told from a letter by being far more slender. It's followed through whatever crosses
-// it, and erased only in the rows where it stands alone, so that the rest stays whole.
+// it, and erased only in the rows where it stands alone, so that the rest stays whole. The rules
+// that are too short or too thick for that are left to `bands.without_floors`.
 import parallel
 import ./bitmap { Bitmap }
 import ./page { Page }
@@ -46,7 +47,8 @@ fn Stroke.is_rule(self, page: Page) -> Bool {
 // A tilted rule goes right across three words within this many rows.
 const bar_rows = 12
 
-// A rule ends bare or on another rule, but a large letter in a fine pen turns into a short bar.
+// A rule just stops, or ends on another rule, but a large letter in a fine pen turns into a short
+// bar.
 fn Stroke.has_bar_at(self, x: Size, y: Size, page: Page) -> Bool {
   (start, end) = run_around(x, at => {
     var columns: u64 = 0
